@@ -1,0 +1,37 @@
+test "tables and blocks fill the region without overlapping" (start: u16, extra: u16, small: u8) {
+  zones = each(1, 3, 64)
+  unit = Int(small) + 1
+  size = zones * (124 + unit + 4) + unit + extra
+  layout = Layout(start, size, unit, zones)
+
+  last_table = layout.table(zones - 1)
+  expect layout.table(0).start == start
+  expect last_table.end * 4 <= layout.table_bytes and layout.table_bytes % 64 == 0
+  expect last_table.start + layout.table_bytes <= layout.blocks_start
+  expect layout.blocks_start % unit == 0
+
+  last = Place { zone: zones - 1, slot: last_table.end - 1 }
+  end = layout.address_of(last) + unit
+  expect 0 <= start + size - end < zones * (unit + 65) + unit
+  expect layout.place_of(end - unit) == last and layout.place_of(end) is none
+}
+
+test "only the start of a unit has a place" {
+  layout = Layout(0, 4096, 32, 2)
+  expect layout.place_of(layout.blocks_start) == Place { zone: 0, slot: 16 }
+  expect layout.place_of(layout.blocks_start + 1) is none
+  expect layout.place_of(layout.blocks_start - 32) is none
+}
+
+test "a region that can't be divided is refused" {
+  expect Layout(0, each(0, 10, 190), 32, 1) fails :zones_too_small
+  expect Layout(0, 191, 32, 1).zone_units == 1
+  expect Layout(0, 4 << 20, 32, 1) fails :zones_too_large
+  expect Layout(1, 1 << 32, 1024, 64) fails :past_last_address
+  expect Layout(0, 1 << 32, 1024, 64) succeeds
+}
+
+test "a request is rounded up to whole units" {
+  layout = Layout(0, 4096, 32, 2)
+  expect [0, 1, 32, 33].map(bytes => layout.units_for(bytes)) == [1, 1, 1, 2]
+}
