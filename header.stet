@@ -33,7 +33,7 @@ pub fn encode(header: Header) -> u32 {
   claim decode(result) == header
 
   match header {
-    :blank => join(blank_tag, 0)
+    :blank => join(blank_tag, 0xffff)  // The same as an erased slot.
     :block(units) => join(block_tag, units)
     :span(units) => join(span_tag, units)
     :links(links) => join(u16(links.next), links.previous)

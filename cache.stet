@@ -1,0 +1,102 @@
+// A few lines of the header tables, kept in local memory. All of the heap's transfers start here.
+//
+// A change to a header waits in its line. When the line has to make room, or at a flush, all of its
+// changes go out in one burst, from the first changed byte to the last.
+
+import ./bus { Address, Bus, Cost }
+import ./header { Header, Slot, slot_bytes }
+import ./layout { Table, line_bytes }
+
+const line_count = 8
+
+// Every slot in this is blank. It's a constant, so it takes none of the local budget.
+const blank_slots = [u8(0xff); 1024]
+
+type Offset = u8 where it <= line_bytes
+type LineNumber = u8 where it < line_count
+
+// The bytes in `changed_from..changed_to` are newer than the chip's.
+type Line {
+  address: u32? = none,
+  changed_from: Offset = line_bytes,
+  changed_to: Offset = 0,
+  bytes: [u8; line_bytes] = [0; line_bytes],
+}
+
+pub type Cache {
+  lines: [Line; line_count],
+  newest_first: [LineNumber; line_count],
+  pub readonly cost: Cost,
+}
+
+pub fn Cache.new() -> Cache {
+  Cache { lines: [Line {}; line_count], newest_first: [0, 1, 2, 3, 4, 5, 6, 7], cost: Cost {} }
+}
+
+pub fn Cache.reset_cost(edit self) { @cost = Cost {} }
+
+pub fn Cache.get(edit self, table: Table, slot: Slot) -> Header {
+  require slot < table.end
+
+  offset = slot * slot_bytes % line_bytes
+  number = @fetch(table.start + slot * slot_bytes - offset)
+  header.decode(@lines[number].bytes.load_le32(offset))
+}
+
+pub fn Cache.set(edit self, table: Table, slot: Slot, value: Header) {
+  require slot < table.end
+
+  offset = slot * slot_bytes % line_bytes
+  number = @fetch(table.start + slot * slot_bytes - offset)
+  edit line = @lines[number]
+  word = header.encode(value)
+  if line.bytes.load_le32(offset) == word { return }
+  line.bytes.store_le32(offset, word)
+  line.changed_from = min(line.changed_from, u8(offset))
+  line.changed_to = max(line.changed_to, u8(offset + slot_bytes))
+}
+
+// Sends every change that's waiting. The lines stay in the cache.
+pub fn Cache.flush(edit self) {
+  for edit line in @lines { line.write_back(edit @cost) }
+}
+
+// Blanks a table on the chip. This goes past the cache, so it's only for one that hasn't been used.
+pub fn Cache.erase(edit self, table: Table) {
+  size = table.end * slot_bytes
+  for done in 0..size by blank_slots.size {
+    send(table.start + done, blank_slots.first_items(size - done), edit @cost)
+  }
+}
+
+// Returns the line that holds this address. If there's none, it replaces the least recently used.
+fn Cache.fetch(edit self, address: Address) -> LineNumber {
+  found = @newest_first.find_where(number => @lines[number].address == u32(address))
+  age = found else line_count - 1
+  number = @newest_first[age]
+  for at in reverse 0..age { @newest_first[at + 1] = @newest_first[at] }
+  @newest_first[0] = number
+
+  if found is none {
+    edit line = @lines[number]
+    line.write_back(edit @cost)
+    line.address = u32(address)
+    Bus.read(address, edit line.bytes)
+    @cost.add(Cost { reads: 1, bytes: line_bytes })
+  }
+
+  number
+}
+
+fn Line.write_back(edit self, edit cost: Cost) {
+  if @address is some(address) and @changed_from < @changed_to {
+    send(Int(address) + @changed_from, @bytes[@changed_from..@changed_to], edit cost)
+    @changed_from = line_bytes
+    @changed_to = 0
+  }
+}
+
+fn send(address: Address, bytes: [u8], edit cost: Cost) {
+  Bus.write(address, bytes)
+  cost.add(Cost { writes: 1, bytes: bytes.size })
+}
