@@ -17,12 +17,16 @@ type Search = found(Hole) | none_fits(Int)
 
 // Makes the whole zone one hole.
 pub fn format(edit cache: Cache, table: Table) {
+  hole = Hole { start: first_unit_slot, units: table.end - first_unit_slot }
+  own_list = list_for(hole.units)
   cache.erase(table)
   for head in 0..list_count {
-    cache.set(table, head, :links(Links { next: head, previous: u16(head) }))
+    first = if head == own_list { hole.start } else { head }
+    cache.set(table, head, :links(Links { next: first, previous: u16(first) }))
   }
 
-  add_hole(edit cache, table, Hole { start: first_unit_slot, units: table.end - first_unit_slot })
+  cache.set(table, hole.start, :links(Links { next: own_list, previous: u16(own_list) }))
+  write_span(edit cache, table, hole)
 }
 
 // Takes a block from the far end of a hole. What's left of the hole then keeps its header, and
