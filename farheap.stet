@@ -6,6 +6,7 @@ pub module
 import ./bus { Address, Cost }
 import ./cache { Cache }
 import ./layout { Layout, Place, ZoneNumber, max_zones }
+import ./pending { Pending }
 import ./zone { Damaged, carve, format, release }
 
 pub type LayoutError = layout.LayoutError
@@ -15,6 +16,9 @@ pub type ZoneCount = layout.ZoneCount
 // A FarHeap takes no more local memory than this, in bytes, and owns none elsewhere.
 pub const local_budget = 1024
 
+// Frees are applied later, so any call may report a `bad_free`, once. The heap is still sound after
+// one: an `allocate` or a `flush` can be called again, and a `free` has taken its own address
+// unless that's the one in the report. After `damaged`, every call fails.
 pub type HeapError = no_room | bad_free(Address) | damaged
 
 HeapError is Shown {
@@ -31,10 +35,11 @@ HeapError is Shown {
 pub unique type FarHeap {
   layout: Layout,
   bounds: [u16; max_zones],  // No hole in a zone is larger than its bound, in units.
-  current: ZoneNumber,  // The last block came from here, so its headers are probably in the cache.
+  pending: Pending,
   cache: Cache,
+  current: u8,  // The last block came from this zone, so its headers are probably in the cache.
   is_damaged: Bool,
-}
+} where current < max_zones
 
 // Makes an empty heap in the `size` bytes of the chip from `start`, and erases its header tables.
 // Blocks are aligned to `unit` bytes, and each unit costs four more bytes for headers. A block
@@ -53,7 +58,7 @@ pub fn FarHeap.new(
   }
 
   lines.flush()
-  FarHeap { layout: plan, bounds, current: 0, cache: lines, is_damaged: false }
+  FarHeap { layout: plan, bounds, pending: Pending(), current: 0, cache: lines, is_damaged: false }
 }
 
 // What the latest call of `new`, `allocate`, `free` or `flush` cost, even if it failed.
@@ -67,10 +72,12 @@ pub fn FarHeap.allocate(edit self, bytes: Size) -> Address fails HeapError uses 
   @begin_call()
   units = @layout.units_for(bytes)
   while @zone_to_try(units) is some(zone) {
+    @apply_frees(zone)
+    if @bounds[zone] < units { continue }
     carved = carve(edit @cache, @layout.table(zone), units) catch Damaged(_) { @give_up() }
     @bounds[zone] = u16(min(Int(@bounds[zone]), carved.bound))
     if carved.slot is some(slot) {
-      @current = zone
+      @current = u8(zone)
       return @layout.address_of(Place { zone, slot })
     }
   }
@@ -78,33 +85,42 @@ pub fn FarHeap.allocate(edit self, bytes: Size) -> Address fails HeapError uses 
   fail :no_room
 }
 
-// Gives a block back.
+// Gives a block back. This costs nothing until the queue fills, and then one zone's frees are
+// applied.
 pub fn FarHeap.free(edit self, address: Address) fails HeapError uses bus.Bus {
   @begin_call()
   place = @layout.place_of(address) else fail :bad_free(address)
-  @apply_free(place)
+  if not @pending.add(place) { fail :bad_free(address) }
+  if @pending.size == pending.capacity and @pending.fullest_zone() is some(zone) {
+    @apply_frees(zone)
+  }
 }
 
-// Sends the header changes that are waiting, so that later calls don't pay for them.
+// Applies the pending frees and sends the header changes that are waiting, so that later calls
+// don't pay for them.
 pub fn FarHeap.flush(edit self) fails HeapError uses bus.Bus {
   @begin_call()
+  while @pending.fullest_zone() is some(zone) { @apply_frees(zone) }
   @cache.flush()
 }
 
 // Picks a zone that the summary doesn't rule out. Low zones are filled first, which keeps the high
-// ones whole for large blocks.
+// ones whole for large blocks. A zone with frees pending is never ruled out, since they may join
+// into a larger hole, but it comes last.
 fn FarHeap.zone_to_try(self, units: Int) -> ZoneNumber? {
   if @bounds[@current] >= units { return @current }
-  try @bounds.find_where(bound => bound >= units)
+  if @bounds.find_where(bound => bound >= units) is some(zone) { return zone }
+  @pending.fullest_zone()
 }
 
-fn FarHeap.apply_free(edit self, place: Place) fails HeapError {
-  freed = release(edit @cache, @layout.table(place.zone), place.slot) catch Damaged(_) {
-    @give_up()
+// This has to come before any search of the zone. Otherwise a bad free could wait until its address
+// had been handed out, and then take that block away.
+fn FarHeap.apply_frees(edit self, zone: ZoneNumber) fails HeapError {
+  while @pending.take_from(zone) is some(slot) {
+    freed = release(edit @cache, @layout.table(zone), slot) catch Damaged(_) { @give_up() }
+    hole_units = freed else fail :bad_free(@layout.address_of(Place { zone, slot }))
+    @bounds[zone] = max(@bounds[zone], u16(hole_units))
   }
-
-  hole_units = freed else fail :bad_free(@layout.address_of(place))
-  @bounds[place.zone] = max(@bounds[place.zone], u16(hole_units))
 }
 
 fn FarHeap.begin_call(edit self) fails HeapError {
