@@ -1,7 +1,9 @@
 import bytes
+import random
 import sim
 import ./bus { Bus }
 import ./chip { Chip }
+import ./model { Block, Model, listed_holes }
 
 with Bus = Chip.new(1 << 16)
 
@@ -115,4 +117,126 @@ test "a bad free in a full queue doesn't lose the others" {
   expect heap.allocate(heap.largest_block()) succeeds
   heap.flush()
   expect heap.bounds[0] == 110
+}
+
+// A chip that lists its transfers, so that a test can see where they went.
+type Tapped { transfers: List<Transfer> = [] }
+data Transfer { is_read: Bool, address: Int, size: Int }
+
+Tapped is Bus {
+  fn read(edit self, address: Address, edit into: [u8]) {
+    @transfers.push(Transfer { is_read: true, address, size: into.size })
+    Bus.read(address, edit into)
+  }
+
+  fn write(edit self, address: Address, data: [u8]) {
+    @transfers.push(Transfer { is_read: false, address, size: data.size })
+    Bus.write(address, data)
+  }
+}
+
+// Checks that the last call kept to the header tables, and counted exactly these transfers.
+fn FarHeap.check_transfers(self, transfers: [Transfer]) {
+  for transfer in transfers {
+    expect @layout.tables_start <= transfer.address
+    expect transfer.address + transfer.size <= @layout.blocks_start
+  }
+
+  reads = transfers.count(transfer => transfer.is_read)
+  moved = transfers.sum(transfer => transfer.size)
+  expect @last_cost() == Cost { reads, writes: transfers.size - reads, bytes: moved }
+}
+
+fn FarHeap.has_pending(self, zone: ZoneNumber) -> Bool {
+  var queue = copy @pending
+  queue.take_from(zone) is not none
+}
+
+fn FarHeap.empty_model(self) -> Model {
+  Model {
+    first_address: @layout.blocks_start,
+    unit: @layout.unit,
+    zone_units: @layout.zone_units,
+    is_used: List.filled(@layout.zones * @layout.zone_units, false),
+  }
+}
+
+fn FarHeap.checked_allocate(edit self, edit model: Model, size: Size) {
+  units = max((size + model.unit - 1) / model.unit, 1)
+  is_ruled_out =
+    List.filled_by(@layout.zones, zone => @bounds[zone] < units and not @has_pending(zone))
+
+  var tap = Tapped {}
+  address = with Bus = edit tap {
+    some(@allocate(size)) catch :no_room { none }
+  }
+
+  @check_transfers(tap.transfers)
+  for transfer in tap.transfers.filter(transfer => transfer.is_read) {
+    expect not is_ruled_out[(transfer.address - @layout.tables_start) / @layout.table_bytes]
+  }
+
+  if address is some(given) {
+    expect model.add(Block { address: given, units })
+  } else {
+    expect @pending.size == 0
+    for zone in 0..@layout.zones { expect model.largest_hole(zone) <= @bounds[zone] < units }
+  }
+}
+
+fn FarHeap.checked_free(edit self, edit model: Model, pick: Size) {
+  if model.blocks.is_empty() { return }
+  var tap = Tapped {}
+  with Bus = edit tap { @free(model.remove(pick % model.blocks.size).address) }
+  @check_transfers(tap.transfers)
+}
+
+// After a flush, the chip alone has to say where every hole is.
+fn FarHeap.checked_flush(edit self, model: Model) {
+  var tap = Tapped {}
+  with Bus = edit tap { @flush() }
+  @check_transfers(tap.transfers)
+  for zone in 0..@layout.zones {
+    table = @layout.table(zone)
+    expect listed_holes(Bus.memory[table.start..table.start + table.end * 4]) == model.holes(zone)
+    expect @bounds[zone] >= model.largest_hole(zone)
+  }
+}
+
+type Step = allocate(u8) | free(u8) | flush
+
+test "it agrees with a plain model in a few tiny zones" (steps: List<Step>) {
+  var heap = FarHeap(5, 1400, unit: 12, zones: 3), model = heap.empty_model()
+  for step in steps {
+    match step {
+      :allocate(size) => heap.checked_allocate(edit model, size)
+      :free(pick) => heap.checked_free(edit model, pick)
+      :flush => heap.checked_flush(model)
+    }
+  }
+
+  heap.checked_flush(model)
+}
+
+// Generated lists of steps are too short to fill the queue or overflow the cache.
+test "it agrees with a plain model as the chip fills and empties" (seed: u32) {
+  set_time_limit(120s)
+  var rng = random.new(seed)
+  zones = [1, 2, 7, 64][rng.below(4)]
+  largest_request = [4, 40, 400, 20_000][rng.below(4)]
+  var heap = FarHeap(rng.below(100), 24_000, unit: 4, zones), model = heap.empty_model()
+  for free_chance in [0.1, 0.5, 0.9, 0.3] {
+    for _ in 0..250 {
+      if rng.chance(free_chance) {
+        heap.checked_free(edit model, rng.below(1 << 20))
+      } else {
+        heap.checked_allocate(edit model, rng.below(rng.below(largest_request) + 2))
+      }
+    }
+
+    if rng.chance(0.5) { heap.checked_flush(model) }
+  }
+
+  while not model.blocks.is_empty() { heap.checked_free(edit model, rng.below(1 << 20)) }
+  for _ in 0..zones { expect heap.allocate(heap.largest_block()) succeeds }
 }
