@@ -240,3 +240,55 @@ test "it agrees with a plain model as the chip fills and empties" (seed: u32) {
   while not model.blocks.is_empty() { heap.checked_free(edit model, rng.below(1 << 20)) }
   for _ in 0..zones { expect heap.allocate(heap.largest_block()) succeeds }
 }
+
+test "an overwritten table is reported, and the heap isn't used again" {
+  var heap = FarHeap(0, 1 << 16, zones: 16)
+  address = heap.allocate(heap.largest_block() - 32)  // Freeing this moves a hole to another list.
+  for _ in 0..15 { _ = heap.allocate(heap.largest_block()) }
+  heap.flush()
+  Bus.write(0, [u8(0xff); 64])  // The first zone's list heads, which have left the cache by now.
+
+  if each(true, false) {
+    expect heap.allocate(32) fails :damaged
+  } else {
+    heap.free(address)
+    expect heap.flush() fails :damaged
+  }
+
+  expect heap.allocate(32) fails :damaged
+  expect heap.free(address) fails :damaged
+  expect heap.flush() fails :damaged
+  expect heap.last_cost() == Cost {}
+}
+
+test "junk in the tables never causes a panic, a hang or a transfer outside them" (seed: u32) {
+  var rng = random.new(seed), heap = FarHeap(0, 4000, unit: 4, zones: 4), blocks = List<Address>()
+  for step in 0..400 {
+    if step >= 100 {
+      // Small numbers and tags pass for real headers, so they get further than random bytes do.
+      junk = if rng.chance(0.7) { rng.below(140) } else { 0xfffd + rng.below(3) }
+      Bus.write(2 * rng.below(heap.layout.blocks_start / 2), u16(junk).le_bytes())
+    }
+
+    var tap = Tapped {}
+    with Bus = edit tap {
+      {
+        if blocks.is_empty() or rng.chance(0.55) {
+          size = rng.below(48)
+          address = heap.allocate(size)
+          expect heap.layout.blocks_start <= address and address + size <= 4000
+          blocks.push(address)
+        } else {
+          heap.free(blocks.swap_remove(rng.below(blocks.size)))
+        }
+      } catch _ {}  // Any report will do, since there's no right answer any more.
+    }
+
+    heap.check_transfers(tap.transfers)
+  }
+}
+
+test "errors say what went wrong" {
+  expect "{HeapError.bad_free(4096)}" == "0x00001000 was freed, but wasn't a block in use"
+  expect "{LayoutError.zones_too_large}".starts_with("a zone has over 65517 units")
+}
