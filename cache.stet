@@ -4,7 +4,7 @@
 // changes go out in one burst, from the first changed byte to the last.
 
 import ./bus { Address, Bus, Cost }
-import ./header { Header, Slot, slot_bytes }
+import ./header { Header, Side, Slot, slot_bytes }
 import ./layout { Table, line_bytes }
 
 const line_count = 8
@@ -48,12 +48,22 @@ pub fn Cache.set(edit self, table: Table, slot: Slot, value: Header) {
 
   offset = slot * slot_bytes % line_bytes
   number = @fetch(table.start + slot * slot_bytes - offset)
-  edit line = @lines[number]
-  word = header.encode(value)
-  if line.bytes.load_le32(offset) == word { return }
-  line.bytes.store_le32(offset, word)
-  line.changed_from = min(line.changed_from, u8(offset))
-  line.changed_to = max(line.changed_to, u8(offset + slot_bytes))
+  @lines[number].change(offset, header.encode(value).le_bytes())
+}
+
+// Changes one of the two links in a slot. If its line isn't here, the link is sent by itself, which
+// takes one transfer where fetching the line and sending it back would take two.
+pub fn Cache.set_link(edit self, table: Table, slot: Slot, side: Side, target: Slot) {
+  require slot < table.end
+
+  offset = slot * slot_bytes % line_bytes
+  address = table.start + slot * slot_bytes - offset
+  link = u16(target).le_bytes()
+  if edit @lines.first_where(line => line.address == u32(address)) is some(line) {
+    line.change(offset + side.offset, link)
+  } else {
+    send(address + offset + side.offset, link, edit @cost)
+  }
 }
 
 // Sends every change that's waiting. The lines stay in the cache.
@@ -86,6 +96,14 @@ fn Cache.fetch(edit self, address: Address) -> LineNumber {
   }
 
   number
+}
+
+inline fn Line.change(edit self, offset: Int, bytes: [u8]) {
+  end = offset + bytes.size
+  if @bytes[offset..end] == bytes { return }
+  @bytes[offset..end].copy_from(bytes)
+  @changed_from = min(@changed_from, u8(offset))
+  @changed_to = max(@changed_to, u8(end))
 }
 
 fn Line.write_back(edit self, edit cost: Cost) {

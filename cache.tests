@@ -1,4 +1,5 @@
 import ./chip { Chip }
+import ./header { Links }
 
 with Bus = Chip.new(2048)
 
@@ -40,4 +41,17 @@ test "it behaves like a plain array of headers" (changes: List<(SampleSlot, Head
   }
 
   expect cache.cost == Bus.traffic
+}
+
+test "a link in a line that isn't here is sent without a read" {
+  var cache = Cache()
+  cache.set(sample_table, 40, :links(Links { next: 1, previous: 2 }))
+  cache.set_link(sample_table, 40, :next, 3)
+  expect cache.cost == Cost { reads: 1, bytes: 64 }
+  cache.flush()
+
+  var cold = Cache()
+  cold.set_link(sample_table, 40, :previous, 4)
+  expect cold.cost == Cost { writes: 1, bytes: 2 }
+  expect cold.get(sample_table, 40) == :links(Links { next: 3, previous: 4 })
 }

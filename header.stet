@@ -29,6 +29,12 @@ pub type Slot = Int where 0 <= it < max_slots
 pub type Header = blank | block(u16) | span(u16) | links(Links)
 pub data Links { next: Slot, previous: u16 }
 
+// Where each link is within its slot, in bytes.
+pub table Side | offset: Int {
+  next         | 0
+  previous     | 2
+}
+
 pub fn encode(header: Header) -> u32 {
   claim decode(result) == header
 

@@ -151,8 +151,8 @@ fn add_hole(edit cache: Cache, table: Table, hole: Hole) {
   first = links_at(edit cache, table, head).next
   cache.set(table, hole.start, :links(Links { next: first, previous: u16(head) }))
   write_span(edit cache, table, hole)
-  set_next(edit cache, table, head, hole.start)
-  set_previous(edit cache, table, first, hole.start)
+  cache.set_link(table, head, :next, hole.start)
+  cache.set_link(table, first, :previous, hole.start)
 }
 
 fn write_span(edit cache: Cache, table: Table, hole: Hole) {
@@ -163,18 +163,8 @@ fn write_span(edit cache: Cache, table: Table, hole: Hole) {
 
 fn unlink(edit cache: Cache, table: Table, slot: Slot) {
   links = links_at(edit cache, table, slot)
-  set_next(edit cache, table, links.previous, links.next)
-  set_previous(edit cache, table, links.next, links.previous)
-}
-
-fn set_next(edit cache: Cache, table: Table, slot: Slot, next: Slot) {
-  links = links_at(edit cache, table, slot)
-  cache.set(table, slot, :links(Links { ..links, next }))
-}
-
-fn set_previous(edit cache: Cache, table: Table, slot: Slot, previous: Slot) {
-  links = links_at(edit cache, table, slot)
-  cache.set(table, slot, :links(Links { ..links, previous: u16(previous) }))
+  cache.set_link(table, links.previous, :next, links.next)
+  cache.set_link(table, links.next, :previous, links.previous)
 }
 
 fn links_at(edit cache: Cache, table: Table, slot: Slot) -> Links {
