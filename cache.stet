@@ -79,23 +79,27 @@ pub fn Cache.erase(edit self, table: Table) {
   }
 }
 
-// Returns the line that holds this address. If there's none, it replaces the least recently used.
-fn Cache.fetch(edit self, address: Address) -> LineNumber {
-  found = @newest_first.find_where(number => @lines[number].address == u32(address))
-  age = found else line_count - 1
-  number = @newest_first[age]
-  for at in reverse 0..age { @newest_first[at + 1] = @newest_first[at] }
-  @newest_first[0] = number
+// Returns the line that holds this address. It's usually the one that was used last.
+inline fn Cache.fetch(edit self, address: Address) -> LineNumber {
+  if @lines[@newest_first[0]].address != u32(address) { @bring_to_front(address) }
+  @newest_first[0]
+}
 
-  if found is none {
-    edit line = @lines[number]
-    line.write_back(edit @cost)
-    line.address = u32(address)
-    Bus.read(address, edit line.bytes)
-    @cost.add(Cost { reads: 1, bytes: line_bytes })
+// If no line holds the address, this replaces the least recently used.
+fn Cache.bring_to_front(edit self, address: Address) {
+  var number = @newest_first[0]
+  for age in 1..line_count {
+    number = replace(edit @newest_first[age], number)
+    if @lines[number].address == u32(address) { break }
   }
 
-  number
+  @newest_first[0] = number
+  edit line = @lines[number]
+  if line.address == u32(address) { return }
+  line.write_back(edit @cost)
+  line.address = u32(address)
+  Bus.read(address, edit line.bytes)
+  @cost.add(Cost { reads: 1, bytes: line_bytes })
 }
 
 inline fn Line.change(edit self, offset: Int, bytes: [u8]) {
