@@ -2,8 +2,8 @@
 
 import farheap { FarHeap }
 import random
-import ../bus { Address, Bus, Cost }
-import ../chip { Chip }
+import farheap/bus { Address, Bus, Cost }
+import farheap/chip { Chip }
 
 const chip_bytes = 8 << 20
 const rounds = 1_000_000

@@ -1,0 +1,31 @@
+// Fills the largest heap that there can be, 4 GiB, with four million blocks, frees them in a random
+// order, and checks that every zone is whole again.
+
+import farheap { FarHeap }
+import random
+import farheap/bus { Address, Bus }
+import farheap/chip { Chip }
+
+const region = 1 << 32
+const unit = 1024
+
+fn main() {
+  // The heap only touches its tables, so the rest of the chip needn't exist.
+  with Bus = Chip.new(16 << 20) {
+    var heap = FarHeap(0, region, unit), blocks = List<Address>()
+    var is_taken = List.filled(region / unit, false)
+    loop {
+      address = heap.allocate(unit) catch :no_room { break }
+      if replace(edit is_taken[address / unit], true) { panic("a block was handed out twice") }
+      blocks.push(address)
+    }
+
+    if blocks.size * unit != 64 * heap.largest_block() { panic("refused while there was room") }
+
+    var rng = random.new(1)
+    rng.shuffle(edit blocks)
+    for address in blocks { heap.free(address) }
+    for _ in 0..64 { _ = heap.allocate(heap.largest_block()) }
+    Console.print("{blocks.size} blocks were allocated and freed")
+  }
+}
