@@ -16,9 +16,9 @@ pub type ZoneCount = layout.ZoneCount
 // A FarHeap takes no more local memory than this, in bytes, and owns none elsewhere.
 pub const local_budget = 1024
 
-// Frees are applied later, so any call may report a `bad_free`, once. The heap is still sound after
-// one: an `allocate` or a `flush` can be called again, and a `free` has taken its own address
-// unless that's the one in the report. After `damaged`, every call fails.
+// Frees are applied later, so any call may report an earlier `bad_free`, once. The heap is still
+// sound after that, but the call hasn't done its own job, so make it again. After `damaged`, every
+// call fails.
 pub type HeapError = no_room | bad_free(Address) | damaged
 
 HeapError is Shown {
@@ -90,10 +90,11 @@ pub fn FarHeap.allocate(edit self, bytes: Size) -> Address fails HeapError uses 
 pub fn FarHeap.free(edit self, address: Address) fails HeapError uses bus.Bus {
   @begin_call()
   place = @layout.place_of(address) else fail :bad_free(address)
-  if not @pending.add(place) { fail :bad_free(address) }
   if @pending.size == pending.capacity and @pending.fullest_zone() is some(zone) {
     @apply_frees(zone)
   }
+
+  if not @pending.add(place) { fail :bad_free(address) }
 }
 
 // Applies the pending frees and sends the header changes that are waiting, so that later calls

@@ -68,13 +68,13 @@ test "frees cost nothing until the queue fills, and then only the fullest zone i
   var heap = small_heap()
   blocks = List.filled_by(440, _ => heap.allocate(32))
   heap.flush()
-  for address in blocks[..30] + blocks[110..127] {
+  for address in blocks[..30] + blocks[110..128] {
     heap.free(address)
     expect heap.last_cost() == Cost {}
   }
 
-  heap.free(blocks[127])
-  expect heap.pending.size == 18 and heap.bounds[..4] == [30, 0, 0, 0]
+  heap.free(blocks[128])
+  expect heap.pending.size == 19 and heap.bounds[..4] == [30, 0, 0, 0]
   expect heap.last_cost().transfers() <= 4
 }
 
@@ -109,11 +109,12 @@ test "a double free is reported, and doesn't take the block from its next owner"
 
 test "a bad free in a full queue doesn't lose the others" {
   var heap = small_heap()
-  blocks = List.filled_by(47, _ => heap.allocate(64))
+  blocks = List.filled_by(48, _ => heap.allocate(64))
   inside = blocks[20] + 32
   heap.free(inside)
   for address in blocks[1..] { heap.free(address) }
   expect heap.free(blocks[0]) fails :bad_free(inside)
+  heap.free(blocks[0])
   expect heap.allocate(heap.largest_block()) succeeds
   heap.flush()
   expect heap.bounds[0] == 110
