@@ -12,16 +12,18 @@ pub port Bus {
 }
 
 // What crossed the wire.
-pub data Cost { reads: Int = 0, writes: Int = 0, bytes: Int = 0 }
+pub data Cost { reads: Size = 0, writes: Size = 0, bytes: Size = 0 }
 
 pub fn Cost.transfers(self) -> Int { @reads + @writes }
 
 // The time on a wire where starting a transfer takes as long as moving `setup` bytes, measured in
 // the time that one byte takes.
-pub fn Cost.byte_times(self, setup: Size) -> Int { @transfers() * setup + @bytes }
+pub fn Cost.byte_times(self, setup: Size) -> i128 { i128(@transfers()) * setup + @bytes }
 
 pub fn Cost.add(edit self, other: Cost) {
-  @reads += other.reads
-  @writes += other.writes
-  @bytes += other.bytes
+  @reads = total(@reads, other.reads)
+  @writes = total(@writes, other.writes)
+  @bytes = total(@bytes, other.bytes)
 }
+
+fn total(a: Size, b: Size) -> Size { Size.of(a + b) else panic("a cost is never over 2^56") }

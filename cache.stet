@@ -12,12 +12,13 @@ const line_count = 8
 // Every slot in this is blank. It's a constant, so it takes none of the local budget.
 const blank_slots = [u8(0xff); 1024]
 
+type LineAddress = u32 where it < (1 << 32) - line_bytes
 type Offset = u8 where it <= line_bytes
 type LineNumber = u8 where it < line_count
 
 // The bytes in `changed_from..changed_to` are newer than the chip's.
 type Line {
-  address: u32? = none,
+  address: LineAddress? = none,
   changed_from: Offset = line_bytes,
   changed_to: Offset = 0,
   bytes: [u8; line_bytes] = [0; line_bytes],
@@ -39,7 +40,7 @@ pub fn Cache.get(edit self, table: Table, slot: Slot) -> Header {
   require slot < table.end
 
   offset = slot * slot_bytes % line_bytes
-  number = @fetch(table.start + slot * slot_bytes - offset)
+  number = @fetch(line_address(table, slot))
   header.decode(@lines[number].bytes.load_le32(offset))
 }
 
@@ -47,7 +48,7 @@ pub fn Cache.set(edit self, table: Table, slot: Slot, value: Header) {
   require slot < table.end
 
   offset = slot * slot_bytes % line_bytes
-  number = @fetch(table.start + slot * slot_bytes - offset)
+  number = @fetch(line_address(table, slot))
   @lines[number].change(offset, header.encode(value).le_bytes())
 }
 
@@ -57,12 +58,12 @@ pub fn Cache.set_link(edit self, table: Table, slot: Slot, side: Side, target: S
   require slot < table.end
 
   offset = slot * slot_bytes % line_bytes
-  address = table.start + slot * slot_bytes - offset
+  address = line_address(table, slot)
   link = u16(target).le_bytes()
-  if edit @lines.first_where(line => line.address == u32(address)) is some(line) {
+  if edit @lines.first_where(line => line.address == address) is some(line) {
     line.change(offset + side.offset, link)
   } else {
-    send(address + offset + side.offset, link, edit @cost)
+    send(Int(address) + offset + side.offset, link, edit @cost)
   }
 }
 
@@ -79,30 +80,38 @@ pub fn Cache.erase(edit self, table: Table) {
   }
 }
 
+fn line_address(table: Table, slot: Slot) -> LineAddress {
+  require slot < table.end
+
+  u32(table.start + slot * slot_bytes / line_bytes * line_bytes)
+}
+
 // Returns the line that holds this address. It's usually the one that was used last.
-inline fn Cache.fetch(edit self, address: Address) -> LineNumber {
-  if @lines[@newest_first[0]].address != u32(address) { @bring_to_front(address) }
+inline fn Cache.fetch(edit self, address: LineAddress) -> LineNumber {
+  if @lines[@newest_first[0]].address != address { @bring_to_front(address) }
   @newest_first[0]
 }
 
 // If no line holds the address, this replaces the least recently used.
-fn Cache.bring_to_front(edit self, address: Address) {
+fn Cache.bring_to_front(edit self, address: LineAddress) {
   var number = @newest_first[0]
   for age in 1..line_count {
     number = replace(edit @newest_first[age], number)
-    if @lines[number].address == u32(address) { break }
+    if @lines[number].address == address { break }
   }
 
   @newest_first[0] = number
   edit line = @lines[number]
-  if line.address == u32(address) { return }
+  if line.address == address { return }
   line.write_back(edit @cost)
-  line.address = u32(address)
+  line.address = address
   Bus.read(address, edit line.bytes)
   @cost.add(Cost { reads: 1, bytes: line_bytes })
 }
 
 inline fn Line.change(edit self, offset: Int, bytes: [u8]) {
+  require 0 <= offset <= line_bytes - bytes.size
+
   end = offset + bytes.size
   if @bytes[offset..end] == bytes { return }
   @bytes[offset..end].copy_from(bytes)

@@ -3,6 +3,8 @@
 
 pub module
 
+must only panic explicitly
+
 import ./bus { Address, Cost }
 import ./cache { Cache }
 import ./layout { Layout, Place, ZoneNumber, max_zones }
@@ -17,8 +19,8 @@ pub type ZoneCount = layout.ZoneCount
 pub const local_budget = 1024
 
 // Frees are applied later, so any call may report an earlier `bad_free`, once. The heap is still
-// sound after that, but the call hasn't done its own job, so make it again. After `damaged`, every
-// call fails.
+// sound after that, but the call hasn't done its own job, so make it again, unless the report is of
+// its own address. After `damaged`, every call fails.
 pub type HeapError = no_room | bad_free(Address) | damaged
 
 HeapError is Shown {
@@ -39,7 +41,9 @@ pub unique type FarHeap {
   cache: Cache,
   current: u8,  // The last block came from this zone, so its headers are probably in the cache.
   is_damaged: Bool,
-} where current < max_zones
+} where current < layout.zones
+  claim @pending.is_within(@layout)
+  claim every zone in @layout.zones..max_zones { @bounds[zone] == 0 }
 
 // Makes an empty heap in the `size` bytes of the chip from `start`, and erases its header tables.
 // Blocks are aligned to `unit` bytes, and each unit costs four more bytes for headers. A block
@@ -69,9 +73,13 @@ pub fn FarHeap.largest_block(self) -> Int { @layout.zone_units * @layout.unit }
 
 // Returns the address of a block of at least this many bytes. What it holds is unspecified.
 pub fn FarHeap.allocate(edit self, bytes: Size) -> Address fails HeapError uses bus.Bus {
+  claim terminates
+
   @begin_call()
   units = @layout.units_for(bytes)
   while @zone_to_try(units) is some(zone) {
+    decreases (@pending.size, @bounds.count(bound => bound >= units))
+
     @apply_frees(zone)
     if @bounds[zone] < units { continue }
     carved = carve(edit @cache, @layout.table(zone), units) catch Damaged(_) { @give_up() }
@@ -88,6 +96,8 @@ pub fn FarHeap.allocate(edit self, bytes: Size) -> Address fails HeapError uses 
 // Gives a block back. This costs nothing until the queue fills, and then one zone's frees are
 // applied.
 pub fn FarHeap.free(edit self, address: Address) fails HeapError uses bus.Bus {
+  claim terminates
+
   @begin_call()
   place = @layout.place_of(address) else fail :bad_free(address)
   if @pending.size == pending.capacity and @pending.fullest_zone() is some(zone) {
@@ -100,8 +110,15 @@ pub fn FarHeap.free(edit self, address: Address) fails HeapError uses bus.Bus {
 // Applies the pending frees and sends the header changes that are waiting, so that later calls
 // don't pay for them.
 pub fn FarHeap.flush(edit self) fails HeapError uses bus.Bus {
+  claim terminates
+
   @begin_call()
-  while @pending.fullest_zone() is some(zone) { @apply_frees(zone) }
+  while @pending.fullest_zone() is some(zone) {
+    decreases @pending.size
+
+    @apply_frees(zone)
+  }
+
   @cache.flush()
 }
 
@@ -117,7 +134,18 @@ fn FarHeap.zone_to_try(self, units: Int) -> ZoneNumber? {
 // This has to come before any search of the zone. Otherwise a bad free could wait until its address
 // had been handed out, and then take that block away.
 fn FarHeap.apply_frees(edit self, zone: ZoneNumber) fails HeapError {
+  require zone < @layout.zones
+  claim if (old @pending).has_zone(zone) {
+    @pending.size < old @pending.size
+  } else {
+    @pending.size == old @pending.size and @bounds == old @bounds
+  }
+
   while @pending.take_from(zone) is some(slot) {
+    decreases @pending.size
+    invariant identical(self, old self)
+      or (@pending.size < old @pending.size and (old @pending).has_zone(zone))
+
     freed = release(edit @cache, @layout.table(zone), slot) catch Damaged(_) { @give_up() }
     hole_units = freed else fail :bad_free(@layout.address_of(Place { zone, slot }))
     @bounds[zone] = max(@bounds[zone], u16(hole_units))

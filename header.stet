@@ -24,6 +24,7 @@ pub const max_slots = span_tag
 pub const max_units = max_slots - first_unit_slot
 
 pub type Slot = Int where 0 <= it < max_slots
+pub type Units = Int where 0 <= it <= max_units
 
 // Each free list is a ring that runs through its head, which has `links` too.
 pub type Header = blank | block(u16) | span(u16) | links(Links)
@@ -68,7 +69,7 @@ pub fn list_for(units: Int) -> Int {
 }
 
 // No hole in the list is larger than this.
-pub fn list_ceiling(list: Int) -> Int {
+pub fn list_ceiling(list: Int) -> Units {
   require 0 <= list < list_count
 
   if list < 7 {

@@ -4,7 +4,7 @@
 //     | table 0 | table 1 | … | zone 0's units | zone 1's units | … |
 
 import ./bus { Address }
-import ./header { Slot, first_unit_slot, max_slots, max_units, slot_bytes }
+import ./header { Slot, Units, first_unit_slot, max_slots, max_units, slot_bytes }
 
 pub const max_zones = 64
 
@@ -30,14 +30,19 @@ LayoutError is Shown {
 pub type Layout {
   pub readonly zones: ZoneCount,
   pub readonly unit: UnitBytes,
-  pub readonly zone_units: Int,
+  pub readonly zone_units: Units,
   pub readonly tables_start: Address,
-  pub readonly table_bytes: Int,
+  pub readonly table_bytes: Address,
   pub readonly blocks_start: Address,
 }
+  where zone_units >= 1
+    and table_bytes == padded_bytes(first_unit_slot + zone_units)
+    and tables_start + zones * table_bytes <= blocks_start
+    and blocks_start + zones * zone_units * unit <= 1 << 32
 
 // A zone's header table. Its slots are numbered from 0 up to, but not including, `end`.
-pub data Table { start: Address, end: Int } where first_unit_slot < end <= max_slots
+pub data Table { start: Address, end: Int }
+  where first_unit_slot < end <= max_slots and start + padded_bytes(end) < 1 << 32
 
 // Where a block's header is.
 pub data Place { zone: ZoneNumber, slot: Slot }
@@ -51,24 +56,41 @@ pub fn Layout.new(start: Address, size: Size, unit: UnitBytes, zones: ZoneCount)
   if zone_units < 1 { fail LayoutError.zones_too_small }
   if zone_units > max_units { fail LayoutError.zones_too_large }
 
-  table_bytes = ((first_unit_slot + zone_units) * slot_bytes).round_up(line_bytes)
+  table_bytes = padded_bytes(first_unit_slot + zone_units)
   blocks_start = (start + zones * table_bytes).round_up(unit)
   Layout { zones, unit, zone_units, tables_start: start, table_bytes, blocks_start }
 }
 
+fn padded_bytes(slots: Int) -> Int {
+  require 0 <= slots <= max_slots
+
+  (slots * slot_bytes).round_up(line_bytes)
+}
+
 pub fn Layout.table(self, zone: ZoneNumber) -> Table {
+  require zone < @zones
+
   Table { start: @tables_start + zone * @table_bytes, end: first_unit_slot + @zone_units }
 }
 
 // An empty block takes a unit too, so that it has an address of its own.
 pub fn Layout.units_for(self, bytes: Size) -> Int { max(bytes.ceil_div(@unit), 1) }
 
+// Whether a block could start there.
+pub fn Layout.has(self, place: Place) -> Bool {
+  place.zone < @zones and first_unit_slot <= place.slot < first_unit_slot + @zone_units
+}
+
 pub fn Layout.address_of(self, place: Place) -> Address {
+  require @has(place)
+
   @blocks_start + (place.zone * @zone_units + place.slot - first_unit_slot) * @unit
 }
 
 // Returns none if no block could start at the address.
 pub fn Layout.place_of(self, address: Address) -> Place? {
+  claim if result is some(place) { @has(place) and @address_of(place) == address }
+
   offset = address - @blocks_start
   if offset < 0 or offset % @unit != 0 { return none }
   index = offset / @unit

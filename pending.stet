@@ -2,7 +2,7 @@
 // zone's frees can be applied together, in one sweep along its table.
 
 import ./header { Slot }
-import ./layout { Place, ZoneNumber }
+import ./layout { Layout, Place, ZoneNumber }
 
 pub const capacity = 48
 
@@ -13,7 +13,20 @@ Entry is Ordered
 
 pub type Pending { entries: [Entry; capacity], pub readonly size: Int } where 0 <= size <= capacity
 
+pub spec fn Pending.has_zone(self, zone: Int) -> Bool {
+  any at in 0..@size { @entries[at].zone == zone }
+}
+
+// Whether a block could start at each of the places.
+pub spec fn Pending.is_within(self, plan: Layout) -> Bool {
+  every at in 0..@size {
+    plan.has(Place { zone: @entries[at].zone, slot: @entries[at].slot })
+  }
+}
+
 pub fn Pending.new() -> Pending {
+  claim result.size == 0
+
   Pending { entries: [Entry { zone: 0, slot: 0 }; capacity], size: 0 }
 }
 
@@ -32,6 +45,9 @@ pub fn Pending.add(edit self, place: Place) -> Bool {
 
 // Removes the zone's first waiting slot, and returns it.
 pub fn Pending.take_from(edit self, zone: ZoneNumber) -> Slot? {
+  claim (result is not none) == (old self).has_zone(zone)
+  claim @size == old @size - Int(result is not none)
+
   at = try @entries[..@size].find_where(entry => entry.zone == zone)
   slot = @entries[at].slot
   @entries.copy_items(at + 1, at, @size - at - 1)
@@ -41,6 +57,8 @@ pub fn Pending.take_from(edit self, zone: ZoneNumber) -> Slot? {
 
 // The zone with the most frees waiting, which gets the most out of one visit.
 pub fn Pending.fullest_zone(self) -> ZoneNumber? {
+  claim if result is some(zone) { @has_zone(zone) } else { @size == 0 }
+
   var best: ZoneNumber? = none, best_run = 0, run = 0
   for at in 0..@size {
     zone = @entries[at].zone

@@ -3,17 +3,19 @@
 
 import ./bus { Address }
 import ./cache { Cache }
-import ./header { Links, Slot, first_unit_slot, list_count, list_for }
+import ./header { Links, Slot, Units, first_unit_slot, list_count, list_for }
 import ./layout { Table }
 
 // The chip doesn't hold what the heap wrote to this table.
 pub data Damaged { table: Address }
 
 // `slot` is the new block's, if a hole fitted. No hole that's left is larger than `bound` units.
-pub data Carved { slot: Slot?, bound: Int }
+pub data Carved { slot: Slot?, bound: Units }
 
-type Hole { start: Slot, units: Int }
-type Search = found(Hole) | none_fits(Int)
+type Hole { start: Slot, units: Units } where start >= first_unit_slot and units >= 1
+type Search = found(Hole) | none_fits(Units)
+
+fn Hole.end(self) -> Int { @start + @units }
 
 // Makes the whole zone one hole.
 pub fn format(edit cache: Cache, table: Table) {
@@ -33,6 +35,13 @@ pub fn format(edit cache: Cache, table: Table) {
 // usually its place in its list, so fewer lines change.
 pub fn carve(edit cache: Cache, table: Table, units: Int) -> Carved {
   require units >= 1
+  claim if succeeds {
+    if result.slot is some(slot) {
+      first_unit_slot <= slot <= table.end - units
+    } else {
+      result.bound < units
+    }
+  }
 
   hole = match search(edit cache, table, units) {
     :found(found) => found
@@ -55,7 +64,9 @@ pub fn carve(edit cache: Cache, table: Table, units: Int) -> Carved {
 
 // Frees a block, and returns the size of the hole that it's now part of. Returns none, and changes
 // nothing, if no block starts at the slot.
-pub fn release(edit cache: Cache, table: Table, slot: Slot) -> Int? {
+pub fn release(edit cache: Cache, table: Table, slot: Slot) -> Units? {
+  require first_unit_slot <= slot < table.end
+
   :block(block_units) = cache.get(table, slot) else return none
   var end = slot + block_units
   if not slot < end <= table.end { fail Damaged { table: table.start } }
@@ -78,6 +89,14 @@ pub fn release(edit cache: Cache, table: Table, slot: Slot) -> Int? {
 
 // Looks for a hole that fits. If there's none, it gives a smaller bound on the largest hole.
 fn search(edit cache: Cache, table: Table, units: Int) -> Search {
+  require units >= 1
+  claim if succeeds {
+    match result {
+      :found(hole) => hole.units >= units and hole.end() <= table.end
+      :none_fits(bound) => bound < units
+    }
+  }
+
   // Only the request's own list can hold holes that are too small. So try the first of each list,
   // and walk the rest of that one as a last resort, since each step can cost a transfer.
   own_list = list_for(units)
@@ -102,7 +121,12 @@ fn search(edit cache: Cache, table: Table, units: Int) -> Search {
 }
 
 // A bound on the holes in the lists before this one. It only reads the heads, which share a line.
-fn ceiling_below(edit cache: Cache, table: Table, limit: Int) -> Int {
+fn ceiling_below(edit cache: Cache, table: Table, limit: Int) -> Units {
+  require 0 <= limit <= list_count
+  claim if succeeds {
+    result == 0 or (limit > 0 and result <= header.list_ceiling(limit - 1))
+  }
+
   for list in reverse 0..limit {
     if links_at(edit cache, table, list).next != list { return header.list_ceiling(list) }
   }
@@ -112,6 +136,9 @@ fn ceiling_below(edit cache: Cache, table: Table, limit: Int) -> Int {
 
 // The slot after a one-unit hole is a block's header, so it can't be mistaken for a span.
 fn hole_at(edit cache: Cache, table: Table, start: Slot) -> Hole {
+  require start < table.end
+  claim if succeeds { result.start == start and result.end() <= table.end }
+
   if start < first_unit_slot { fail Damaged { table: table.start } }
   if start + 1 < table.end and cache.get(table, start + 1) is :span(units) {
     if not 2 <= units <= table.end - start { fail Damaged { table: table.start } }
@@ -123,6 +150,9 @@ fn hole_at(edit cache: Cache, table: Table, start: Slot) -> Hole {
 
 // The hole that ends just before this slot, if there is one.
 fn hole_before(edit cache: Cache, table: Table, slot: Slot) -> Hole? {
+  require first_unit_slot <= slot < table.end
+  claim if succeeds and result is some(hole) { hole.end() == slot }
+
   if slot == first_unit_slot { return none }
   match cache.get(table, slot - 1) {
     :blank | :block(_) => none
@@ -136,6 +166,8 @@ fn hole_before(edit cache: Cache, table: Table, slot: Slot) -> Hole? {
 
 // Gives a hole a new size. It's only moved if that belongs in another list.
 fn resize(edit cache: Cache, table: Table, hole: Hole, units: Int) {
+  require 1 <= units <= table.end - hole.start
+
   resized = Hole { start: hole.start, units }
   if list_for(units) == list_for(hole.units) {
     write_span(edit cache, table, resized)
@@ -147,6 +179,8 @@ fn resize(edit cache: Cache, table: Table, hole: Hole, units: Int) {
 
 // Puts a hole at the front of its list.
 fn add_hole(edit cache: Cache, table: Table, hole: Hole) {
+  require hole.end() <= table.end
+
   head = list_for(hole.units)
   first = links_at(edit cache, table, head).next
   cache.set(table, hole.start, :links(Links { next: first, previous: u16(head) }))
@@ -156,18 +190,25 @@ fn add_hole(edit cache: Cache, table: Table, hole: Hole) {
 }
 
 fn write_span(edit cache: Cache, table: Table, hole: Hole) {
+  require hole.end() <= table.end
+
   if hole.units == 1 { return }
   cache.set(table, hole.start + 1, :span(u16(hole.units)))
-  cache.set(table, hole.start + hole.units - 1, :span(u16(hole.units)))
+  cache.set(table, hole.end() - 1, :span(u16(hole.units)))
 }
 
 fn unlink(edit cache: Cache, table: Table, slot: Slot) {
+  require slot < table.end
+
   links = links_at(edit cache, table, slot)
   cache.set_link(table, links.previous, :next, links.next)
   cache.set_link(table, links.next, :previous, links.previous)
 }
 
 fn links_at(edit cache: Cache, table: Table, slot: Slot) -> Links {
+  require slot < table.end
+  claim if succeeds { result.next < table.end and result.previous < table.end }
+
   :links(links) = cache.get(table, slot) else fail Damaged { table: table.start }
   if links.next >= table.end or links.previous >= table.end { fail Damaged { table: table.start } }
   links

@@ -68,6 +68,6 @@ fn pick(edit blocks: Deque<Address>, edit rng: random.Rng, workload: Workload) -
   replace(edit blocks[at], oldest)
 }
 
-fn per_call(total: Int, places: Int, width: Int) -> Text {
+fn per_call(total: i128, places: Int, width: Int) -> Text {
   (F64(total) / F64(2 * rounds)).to_fixed(places).pad_start(width)
 }
