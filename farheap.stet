@@ -5,7 +5,7 @@ pub module
 
 must only panic explicitly
 
-import ./bus { Address, Cost }
+import ./bus { Address, Bus, Cost }
 import ./cache { Cache }
 import ./layout { Layout, Place, ZoneNumber, max_zones }
 import ./pending { Pending }
@@ -75,10 +75,25 @@ pub fn FarHeap.largest_block(self) -> Int { @layout.zone_units * @layout.unit }
 pub fn FarHeap.allocate(edit self, bytes: Size) -> Address fails HeapError uses bus.Bus {
   claim terminates
 
+  // A zone is never read for a request that its summary rules out.
+  claim before Bus.read(address, into) {
+    any zone in 0..(old @layout).zones {
+      (old @layout).table(zone).holds(address, into.size) and not (old self).rules_out(zone, bytes)
+    }
+  }
+
+  // A refusal comes only when no frees are pending, and every zone's bound is too small.
+  claim if fails :no_room {
+    every zone in 0..max_zones { @rules_out(zone, bytes) }
+  }
+
   @begin_call()
   units = @layout.units_for(bytes)
   while @zone_to_try(units) is some(zone) {
     decreases (@pending.size, @bounds.count(bound => bound >= units))
+    invariant every other: ZoneNumber {
+      @rules_out(other, bytes) or not (old self).rules_out(other, bytes)
+    }
 
     @apply_frees(zone)
     if @bounds[zone] < units { continue }
@@ -122,9 +137,14 @@ pub fn FarHeap.flush(edit self) fails HeapError uses bus.Bus {
   @cache.flush()
 }
 
+// The summary's verdict on a request. A zone with frees pending is never ruled out, since they may
+// join into a larger hole.
+spec fn FarHeap.rules_out(self, zone: ZoneNumber, bytes: Size) -> Bool {
+  Int(@bounds[zone]) * @layout.unit < max(bytes, 1) and not @pending.has_zone(zone)
+}
+
 // Picks a zone that the summary doesn't rule out. Low zones are filled first, which keeps the high
-// ones whole for large blocks. A zone with frees pending is never ruled out, since they may join
-// into a larger hole, but it comes last.
+// ones whole for large blocks. One that only its pending frees could help comes last.
 fn FarHeap.zone_to_try(self, units: Int) -> ZoneNumber? {
   if @bounds[@current] >= units { return @current }
   if @bounds.find_where(bound => bound >= units) is some(zone) { return zone }
@@ -135,6 +155,9 @@ fn FarHeap.zone_to_try(self, units: Int) -> ZoneNumber? {
 // had been handed out, and then take that block away.
 fn FarHeap.apply_frees(edit self, zone: ZoneNumber) fails HeapError {
   require zone < @layout.zones
+  claim before Bus.read(address, into) { (old @layout).table(zone).holds(address, into.size) }
+  claim never fails :no_room
+  claim @changed_only(zone, old self)
   claim if (old @pending).has_zone(zone) {
     @pending.size < old @pending.size
   } else {
@@ -145,10 +168,21 @@ fn FarHeap.apply_frees(edit self, zone: ZoneNumber) fails HeapError {
     decreases @pending.size
     invariant identical(self, old self)
       or (@pending.size < old @pending.size and (old @pending).has_zone(zone))
+    invariant @changed_only(zone, old self)
 
     freed = release(edit @cache, @layout.table(zone), slot) catch Damaged(_) { @give_up() }
     hole_units = freed else fail :bad_free(@layout.address_of(Place { zone, slot }))
     @bounds[zone] = max(@bounds[zone], u16(hole_units))
+  }
+}
+
+// Apart from this zone, none has a new bound or has gained pending frees.
+spec fn FarHeap.changed_only(self, zone: ZoneNumber, before: FarHeap) -> Bool {
+  every other in 0..max_zones {
+    if other != zone {
+      @bounds[other] == before.bounds[other]
+        and (before.pending.has_zone(other) or not @pending.has_zone(other))
+    }
   }
 }
 

@@ -44,6 +44,11 @@ pub type Layout {
 pub data Table { start: Address, end: Int }
   where first_unit_slot < end <= max_slots and start + padded_bytes(end) < 1 << 32
 
+// Whether all of these bytes are in the table or its padding.
+pub spec fn Table.holds(self, address: Int, size: Int) -> Bool {
+  @start <= address and address + size <= @start + padded_bytes(@end)
+}
+
 // Where a block's header is.
 pub data Place { zone: ZoneNumber, slot: Slot }
 

@@ -47,6 +47,7 @@ pub fn Pending.add(edit self, place: Place) -> Bool {
 pub fn Pending.take_from(edit self, zone: ZoneNumber) -> Slot? {
   claim (result is not none) == (old self).has_zone(zone)
   claim @size == old @size - Int(result is not none)
+  claim every other: Int { (old self).has_zone(other) or not @has_zone(other) }
 
   at = try @entries[..@size].find_where(entry => entry.zone == zone)
   slot = @entries[at].slot

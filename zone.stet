@@ -1,7 +1,7 @@
 // One zone's blocks, holes and free lists. All of it is on the chip, in the format that header.stet
 // describes. Two holes are never next to each other, since a free joins them.
 
-import ./bus { Address }
+import ./bus { Address, Bus }
 import ./cache { Cache }
 import ./header { Links, Slot, Units, first_unit_slot, list_count, list_for }
 import ./layout { Table }
@@ -35,6 +35,7 @@ pub fn format(edit cache: Cache, table: Table) {
 // usually its place in its list, so fewer lines change.
 pub fn carve(edit cache: Cache, table: Table, units: Int) -> Carved {
   require units >= 1
+  claim before Bus.read(address, into) { table.holds(address, into.size) }
   claim if succeeds {
     if result.slot is some(slot) {
       first_unit_slot <= slot <= table.end - units
@@ -66,6 +67,7 @@ pub fn carve(edit cache: Cache, table: Table, units: Int) -> Carved {
 // nothing, if no block starts at the slot.
 pub fn release(edit cache: Cache, table: Table, slot: Slot) -> Units? {
   require first_unit_slot <= slot < table.end
+  claim before Bus.read(address, into) { table.holds(address, into.size) }
 
   :block(block_units) = cache.get(table, slot) else return none
   var end = slot + block_units
