@@ -26,4 +26,10 @@ pub fn Cost.add(edit self, other: Cost) {
   @bytes = total(@bytes, other.bytes)
 }
 
+// Whether the counts grew by exactly the transfers of the function whose claim this is in.
+pub spec fn counted(before: Cost, after: Cost) -> Bool {
+  after.reads == before.reads + Bus.read.calls.size
+    and after.writes == before.writes + Bus.write.calls.size
+}
+
 fn total(a: Size, b: Size) -> Size { Size.of(a + b) else panic("a cost is never over 2^56") }

@@ -3,7 +3,7 @@
 // A change to a header waits in its line. When the line has to make room, or at a flush, all of its
 // changes go out in one burst, from the first changed byte to the last.
 
-import ./bus { Address, Bus, Cost }
+import ./bus { Address, Bus, Cost, counted }
 import ./header { Header, Side, Slot, slot_bytes }
 import ./layout { Table, line_bytes }
 
@@ -38,6 +38,7 @@ pub fn Cache.reset_cost(edit self) { @cost = Cost {} }
 
 pub fn Cache.get(edit self, table: Table, slot: Slot) -> Header {
   require slot < table.end
+  claim counted(old @cost, @cost)
 
   offset = slot * slot_bytes % line_bytes
   number = @fetch(line_address(table, slot))
@@ -46,6 +47,7 @@ pub fn Cache.get(edit self, table: Table, slot: Slot) -> Header {
 
 pub fn Cache.set(edit self, table: Table, slot: Slot, value: Header) {
   require slot < table.end
+  claim counted(old @cost, @cost)
 
   offset = slot * slot_bytes % line_bytes
   number = @fetch(line_address(table, slot))
@@ -56,6 +58,7 @@ pub fn Cache.set(edit self, table: Table, slot: Slot, value: Header) {
 // takes one transfer where fetching the line and sending it back would take two.
 pub fn Cache.set_link(edit self, table: Table, slot: Slot, side: Side, target: Slot) {
   require slot < table.end
+  claim counted(old @cost, @cost)
 
   offset = slot * slot_bytes % line_bytes
   address = line_address(table, slot)
@@ -69,11 +72,15 @@ pub fn Cache.set_link(edit self, table: Table, slot: Slot, side: Side, target: S
 
 // Sends every change that's waiting. The lines stay in the cache.
 pub fn Cache.flush(edit self) {
+  claim counted(old @cost, @cost)
+
   for edit line in @lines { line.write_back(edit @cost) }
 }
 
 // Blanks a table on the chip. This goes past the cache, so it's only for one that hasn't been used.
 pub fn Cache.erase(edit self, table: Table) {
+  claim counted(old @cost, @cost)
+
   size = table.end * slot_bytes
   for done in 0..size by blank_slots.size {
     send(table.start + done, blank_slots.first_items(size - done), edit @cost)

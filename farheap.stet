@@ -5,7 +5,7 @@ pub module
 
 must only panic explicitly
 
-import ./bus { Address, Bus, Cost }
+import ./bus { Address, Bus, Cost, counted }
 import ./cache { Cache }
 import ./layout { Layout, Place, ZoneNumber, max_zones }
 import ./pending { Pending }
@@ -54,6 +54,8 @@ pub fn FarHeap.new(
   unit: UnitBytes = 32,
   zones: ZoneCount = max_zones,
 ) -> FarHeap fails LayoutError uses bus.Bus {
+  claim if succeeds { counted(Cost {}, result.last_cost()) }
+
   plan = Layout(start, size, unit, zones)
   var lines = Cache(), bounds = [u16(0); max_zones]
   for zone in 0..zones {
@@ -74,6 +76,7 @@ pub fn FarHeap.largest_block(self) -> Int { @layout.zone_units * @layout.unit }
 // Returns the address of a block of at least this many bytes. What it holds is unspecified.
 pub fn FarHeap.allocate(edit self, bytes: Size) -> Address fails HeapError uses bus.Bus {
   claim terminates
+  claim counted(Cost {}, @last_cost())
 
   // A zone is never read for a request that its summary rules out.
   claim before Bus.read(address, into) {
@@ -112,6 +115,7 @@ pub fn FarHeap.allocate(edit self, bytes: Size) -> Address fails HeapError uses 
 // applied.
 pub fn FarHeap.free(edit self, address: Address) fails HeapError uses bus.Bus {
   claim terminates
+  claim counted(Cost {}, @last_cost())
 
   @begin_call()
   place = @layout.place_of(address) else fail :bad_free(address)
@@ -126,6 +130,7 @@ pub fn FarHeap.free(edit self, address: Address) fails HeapError uses bus.Bus {
 // don't pay for them.
 pub fn FarHeap.flush(edit self) fails HeapError uses bus.Bus {
   claim terminates
+  claim counted(Cost {}, @last_cost())
 
   @begin_call()
   while @pending.fullest_zone() is some(zone) {
@@ -157,6 +162,7 @@ fn FarHeap.apply_frees(edit self, zone: ZoneNumber) fails HeapError {
   require zone < @layout.zones
   claim before Bus.read(address, into) { (old @layout).table(zone).holds(address, into.size) }
   claim never fails :no_room
+  claim counted(old @cache.cost, @cache.cost)
   claim @changed_only(zone, old self)
   claim if (old @pending).has_zone(zone) {
     @pending.size < old @pending.size

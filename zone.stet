@@ -1,7 +1,7 @@
 // One zone's blocks, holes and free lists. All of it is on the chip, in the format that header.stet
 // describes. Two holes are never next to each other, since a free joins them.
 
-import ./bus { Address, Bus }
+import ./bus { Address, Bus, counted }
 import ./cache { Cache }
 import ./header { Links, Slot, Units, first_unit_slot, list_count, list_for }
 import ./layout { Table }
@@ -19,6 +19,8 @@ fn Hole.end(self) -> Int { @start + @units }
 
 // Makes the whole zone one hole.
 pub fn format(edit cache: Cache, table: Table) {
+  claim counted(old cache.cost, cache.cost)
+
   hole = Hole { start: first_unit_slot, units: table.end - first_unit_slot }
   own_list = list_for(hole.units)
   cache.erase(table)
@@ -36,6 +38,7 @@ pub fn format(edit cache: Cache, table: Table) {
 pub fn carve(edit cache: Cache, table: Table, units: Int) -> Carved {
   require units >= 1
   claim before Bus.read(address, into) { table.holds(address, into.size) }
+  claim counted(old cache.cost, cache.cost)
   claim if succeeds {
     if result.slot is some(slot) {
       first_unit_slot <= slot <= table.end - units
@@ -68,6 +71,7 @@ pub fn carve(edit cache: Cache, table: Table, units: Int) -> Carved {
 pub fn release(edit cache: Cache, table: Table, slot: Slot) -> Units? {
   require first_unit_slot <= slot < table.end
   claim before Bus.read(address, into) { table.holds(address, into.size) }
+  claim counted(old cache.cost, cache.cost)
 
   :block(block_units) = cache.get(table, slot) else return none
   var end = slot + block_units
@@ -92,6 +96,7 @@ pub fn release(edit cache: Cache, table: Table, slot: Slot) -> Units? {
 // Looks for a hole that fits. If there's none, it gives a smaller bound on the largest hole.
 fn search(edit cache: Cache, table: Table, units: Int) -> Search {
   require units >= 1
+  claim counted(old cache.cost, cache.cost)
   claim if succeeds {
     match result {
       :found(hole) => hole.units >= units and hole.end() <= table.end
@@ -125,6 +130,7 @@ fn search(edit cache: Cache, table: Table, units: Int) -> Search {
 // A bound on the holes in the lists before this one. It only reads the heads, which share a line.
 fn ceiling_below(edit cache: Cache, table: Table, limit: Int) -> Units {
   require 0 <= limit <= list_count
+  claim counted(old cache.cost, cache.cost)
   claim if succeeds {
     result == 0 or (limit > 0 and result <= header.list_ceiling(limit - 1))
   }
@@ -169,6 +175,7 @@ fn hole_before(edit cache: Cache, table: Table, slot: Slot) -> Hole? {
 // Gives a hole a new size. It's only moved if that belongs in another list.
 fn resize(edit cache: Cache, table: Table, hole: Hole, units: Int) {
   require 1 <= units <= table.end - hole.start
+  claim counted(old cache.cost, cache.cost)
 
   resized = Hole { start: hole.start, units }
   if list_for(units) == list_for(hole.units) {
@@ -182,6 +189,7 @@ fn resize(edit cache: Cache, table: Table, hole: Hole, units: Int) {
 // Puts a hole at the front of its list.
 fn add_hole(edit cache: Cache, table: Table, hole: Hole) {
   require hole.end() <= table.end
+  claim counted(old cache.cost, cache.cost)
 
   head = list_for(hole.units)
   first = links_at(edit cache, table, head).next
@@ -201,6 +209,7 @@ fn write_span(edit cache: Cache, table: Table, hole: Hole) {
 
 fn unlink(edit cache: Cache, table: Table, slot: Slot) {
   require slot < table.end
+  claim counted(old cache.cost, cache.cost)
 
   links = links_at(edit cache, table, slot)
   cache.set_link(table, links.previous, :next, links.next)
