@@ -54,6 +54,7 @@ pub fn FarHeap.new(
   unit: UnitBytes = 32,
   zones: ZoneCount = max_zones,
 ) -> FarHeap fails LayoutError uses bus.Bus {
+  claim never allocates
   claim if succeeds { counted(Cost {}, result.last_cost()) }
 
   plan = Layout(start, size, unit, zones)
@@ -76,7 +77,11 @@ pub fn FarHeap.largest_block(self) -> Int { @layout.zone_units * @layout.unit }
 // Returns the address of a block of at least this many bytes. What it holds is unspecified.
 pub fn FarHeap.allocate(edit self, bytes: Size) -> Address fails HeapError uses bus.Bus {
   claim terminates
+  claim never allocates
   claim counted(Cost {}, @last_cost())
+
+  // Whatever the chip holds, a block is never on top of a header or outside the heap.
+  claim if succeeds { @layout.is_block_memory(result, bytes) }
 
   // A zone is never read for a request that its summary rules out.
   claim before Bus.read(address, into) {
@@ -115,6 +120,7 @@ pub fn FarHeap.allocate(edit self, bytes: Size) -> Address fails HeapError uses 
 // applied.
 pub fn FarHeap.free(edit self, address: Address) fails HeapError uses bus.Bus {
   claim terminates
+  claim never allocates
   claim counted(Cost {}, @last_cost())
 
   @begin_call()
@@ -130,6 +136,7 @@ pub fn FarHeap.free(edit self, address: Address) fails HeapError uses bus.Bus {
 // don't pay for them.
 pub fn FarHeap.flush(edit self) fails HeapError uses bus.Bus {
   claim terminates
+  claim never allocates
   claim counted(Cost {}, @last_cost())
 
   @begin_call()

@@ -53,6 +53,10 @@ pub spec fn Table.holds(self, address: Int, size: Int) -> Bool {
 pub data Place { zone: ZoneNumber, slot: Slot }
 
 pub fn Layout.new(start: Address, size: Size, unit: UnitBytes, zones: ZoneCount) -> Layout {
+  claim if succeeds {
+    result.tables_start == start and result.blocks_end() <= start + size
+  }
+
   if size > (1 << 32) - start { fail LayoutError.past_last_address }
 
   // This leaves room to align the first block, and for each table's list heads and padding.
@@ -102,4 +106,11 @@ pub fn Layout.place_of(self, address: Address) -> Place? {
   zone = index / @zone_units
   if zone >= @zones { return none }
   Place { zone, slot: first_unit_slot + index % @zone_units }
+}
+
+spec fn Layout.blocks_end(self) -> Int { @blocks_start + @zones * @zone_units * @unit }
+
+// Whether all of these bytes come after the tables, and before the end of the last zone.
+pub spec fn Layout.is_block_memory(self, address: Int, size: Int) -> Bool {
+  @blocks_start <= address and address + size <= @blocks_end()
 }
