@@ -18,3 +18,14 @@
 4. My request isn't refused until all pending frees have been applied and no hole fits.
 5. The cost that a call reports is exactly what crossed the wire during it.
 6. Freeing an address that isn't a block in use is reported, and takes nobody's block away.
+
+## Other rules
+- A request for 0 bytes gets a block of one unit, so that its address is its own.
+- A new block holds whatever was there before.
+- A request larger than a zone is refused like any other, after the pending frees are applied.
+- A call pays for whatever crosses the wire during it, including earlier calls' frees and header
+  changes.
+- Once an address has been handed out again, a stale free of it looks like its new owner's, and
+  frees that block.
+- Damage is only noticed if a header that's read makes no sense. There's no checksum.
+- A heap can't be reopened from the chip. Making a new one forgets every block in its region.
