@@ -1,13 +1,13 @@
 // One zone's blocks, holes and free lists. All of it is on the chip, in the format that header.stet
 // describes. Two holes are never next to each other, since a free joins them.
 
-import ./bus { Address, Bus, counted }
+import ./bus { Bus, counted }
 import ./cache { Cache }
 import ./header { Links, Slot, Units, first_unit_slot, list_count, list_for }
 import ./layout { Table }
 
-// The chip doesn't hold what the heap wrote to this table.
-pub data Damaged { table: Address }
+// The chip doesn't hold what the heap wrote to it.
+pub data Damaged {}
 
 // `slot` is the new block's, if a hole fitted. No hole that's left is larger than `bound` units.
 pub data Carved { slot: Slot?, bound: Units }
@@ -75,7 +75,7 @@ pub fn release(edit cache: Cache, table: Table, slot: Slot) -> Units? {
 
   :block(block_units) = cache.get(table, slot) else return none
   var end = slot + block_units
-  if not slot < end <= table.end { fail Damaged { table: table.start } }
+  if not slot < end <= table.end { fail Damaged {} }
 
   if end < table.end and cache.get(table, end) is :links(_) {
     after = hole_at(edit cache, table, end)
@@ -112,7 +112,7 @@ fn search(edit cache: Cache, table: Table, units: Int) -> Search {
     if first == list { continue }
     hole = hole_at(edit cache, table, first)
     if hole.units >= units { return :found(hole) }
-    if list > own_list { fail Damaged { table: table.start } }
+    if list > own_list { fail Damaged {} }
   }
 
   var largest = ceiling_below(edit cache, table, own_list), slot: Slot = own_list
@@ -124,7 +124,7 @@ fn search(edit cache: Cache, table: Table, units: Int) -> Search {
     largest = max(largest, hole.units)
   }
 
-  fail Damaged { table: table.start }  // The ring never came back to its head.
+  fail Damaged {}  // The ring never came back to its head.
 }
 
 // A bound on the holes in the lists before this one. It only reads the heads, which share a line.
@@ -147,9 +147,9 @@ fn hole_at(edit cache: Cache, table: Table, start: Slot) -> Hole {
   require start < table.end
   claim if succeeds { result.start == start and result.end() <= table.end }
 
-  if start < first_unit_slot { fail Damaged { table: table.start } }
+  if start < first_unit_slot { fail Damaged {} }
   if start + 1 < table.end and cache.get(table, start + 1) is :span(units) {
-    if not 2 <= units <= table.end - start { fail Damaged { table: table.start } }
+    if not 2 <= units <= table.end - start { fail Damaged {} }
     return Hole { start, units }
   }
 
@@ -166,7 +166,7 @@ fn hole_before(edit cache: Cache, table: Table, slot: Slot) -> Hole? {
     :blank | :block(_) => none
     :links(_) => Hole { start: slot - 1, units: 1 }
     :span(units) => {
-      if not 2 <= units <= slot - first_unit_slot { fail Damaged { table: table.start } }
+      if not 2 <= units <= slot - first_unit_slot { fail Damaged {} }
       Hole { start: slot - units, units }
     }
   }
@@ -220,7 +220,7 @@ fn links_at(edit cache: Cache, table: Table, slot: Slot) -> Links {
   require slot < table.end
   claim if succeeds { result.next < table.end and result.previous < table.end }
 
-  :links(links) = cache.get(table, slot) else fail Damaged { table: table.start }
-  if links.next >= table.end or links.previous >= table.end { fail Damaged { table: table.start } }
+  :links(links) = cache.get(table, slot) else fail Damaged {}
+  if links.next >= table.end or links.previous >= table.end { fail Damaged {} }
   links
 }

@@ -53,5 +53,5 @@ test "a hole that fits is found behind smaller ones in its list" {
 test "a list that goes round in circles is reported" {
   var cache = formatted()
   cache.set(sample_table, 16, :links(Links { next: 16, previous: 16 }))
-  expect carve(edit cache, sample_table, 101) fails Damaged { table: 0 }
+  expect carve(edit cache, sample_table, 101) fails Damaged {}
 }
