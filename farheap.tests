@@ -206,16 +206,17 @@ fn FarHeap.checked_flush(edit self, model: Model) {
 
 type Step = allocate(u8) | free(u8) | flush
 
+fn FarHeap.checked_step(edit self, edit model: Model, step: Step) {
+  match step {
+    :allocate(size) => @checked_allocate(edit model, size)
+    :free(pick) => @checked_free(edit model, pick)
+    :flush => @checked_flush(model)
+  }
+}
+
 test "it agrees with a plain model in a few tiny zones" (steps: List<Step>) {
   var heap = FarHeap(5, 1400, unit: 12, zones: 3), model = heap.empty_model()
-  for step in steps {
-    match step {
-      :allocate(size) => heap.checked_allocate(edit model, size)
-      :free(pick) => heap.checked_free(edit model, pick)
-      :flush => heap.checked_flush(model)
-    }
-  }
-
+  for step in steps { heap.checked_step(edit model, step) }
   heap.checked_flush(model)
 }
 
@@ -292,4 +293,19 @@ test "junk in the tables never causes a panic, a hang or a transfer outside them
 test "errors say what went wrong" {
   expect "{HeapError.bad_free(4096)}" == "0x00001000 was freed, but wasn't a block in use"
   expect "{LayoutError.zones_too_large}".starts_with("a zone has over 65517 units")
+}
+
+test "after any history, only the start of a block in use can be freed" (steps: List<Step>) {
+  var heap = FarHeap(5, 1400, unit: 12, zones: 3), model = heap.empty_model()
+  for step in steps { heap.checked_step(edit model, step) }
+  heap.flush()
+
+  for index in 0..model.is_used.size {
+    address = model.first_address + index * model.unit
+    if model.blocks.any(block => block.address == address) { continue }
+    heap.free(address)
+    expect heap.flush() fails :bad_free(address)
+  }
+
+  heap.checked_flush(model)
 }
