@@ -57,9 +57,9 @@ These are the average costs of a call on a nearly full 8 MiB chip, from bench/ma
 | Blocks | Freed | Blocks in use | Transfers | Bytes |
 |-|-|-:|-:|-:|
 | Up to 64 bytes | Oldest first | 181,030 | 0.20 | 11 |
-| Up to 2,000 bytes | Oldest first | 12,920 | 1.73 | 69 |
+| Up to 2,000 bytes | Oldest first | 12,920 | 1.72 | 68 |
 | Up to 64 bytes | At random | 181,030 | 3.17 | 90 |
-| Up to 2,000 bytes | At random | 12,201 | 6.03 | 187 |
+| Up to 2,000 bytes | At random | 12,243 | 6.02 | 186 |
 
 ## What's proved
 These hold whatever the chip contains, as long as your `Bus` returns.
