@@ -1,0 +1,217 @@
+// A set of positions in a page, and the compact form that it has on the chip.
+//
+// That form is a two-byte head, whose top four bits choose one of three codes.
+//
+//     code     the other 12 bits     what follows
+//     grid     the last position     nothing, as it's every position up to there, or every other
+//     bitmap   the count of bytes    a bit for each position, up to the last
+//     gaps     the count of bytes    the gap before each position, in a Rice code
+//
+// A gap is written as `gap >> shift` zero bits, a one bit, and then its low `shift` bits. For
+// blocks of mixed sizes that comes to about seven bits each.
+
+pub const page_units = 4096
+pub const head_bytes = 2
+
+const bitmap_bytes = page_units / 8
+const word_count = page_units / 64
+
+// The compact form is never longer than this.
+pub const max_bytes = head_bytes + bitmap_bytes
+
+// Gaps are read and written a word at a time, so a buffer needs this much room after the last byte.
+pub const padding = 8
+
+// Codes 0 and 15 aren't used, so a chip that has been wiped is noticed. A code up to `max_shift`
+// is the shift of a list of gaps.
+const max_shift = 11
+const bitmap_code = 12
+const grid_code = 13  // This is for a step of 1, and the next is for a step of 2.
+
+// The chip doesn't hold what the heap wrote to it.
+pub data Damaged {}
+
+pub type Position = Int where 0 <= it < page_units
+pub type Edge = Int where 0 <= it <= page_units
+pub type Step = Int where 1 <= it <= 2
+
+type Shift = Int where 1 <= it <= max_shift
+
+pub type Marks { words: [u64; word_count] }
+
+pub fn Marks.new() -> Marks { Marks { words: [0; word_count] } }
+
+pub fn Marks.has(self, at: Position) -> Bool { (@words[at / 64] & bit(at)) != 0 }
+pub fn Marks.add(edit self, at: Position) { @words[at / 64] |= bit(at) }
+pub fn Marks.remove(edit self, at: Position) { @words[at / 64] &= ~bit(at) }
+
+pub fn Marks.remove_range(edit self, from: Edge, to: Edge) {
+  for index in from / 64..(to + 63) / 64 {
+    @words[index] &= ~bits_below(to - index * 64) | bits_below(from - index * 64)
+  }
+}
+
+// Makes the positions below `end` exactly the multiples of `step`.
+pub fn Marks.set_grid(edit self, step: Step, end: Edge) {
+  for index in 0..(end + 63) / 64 {
+    inside = bits_below(end - index * 64)
+    @words[index] = (@words[index] & ~inside) | (grid_word(step) & inside)
+  }
+}
+
+// The first position from `from` on, or `page_units` if there's none.
+pub fn Marks.next(self, from: Edge) -> Edge { first_bit(from, index => @words[index]) }
+
+// The same, but passing over the positions that are in `other`.
+pub fn Marks.next_except(self, other: Marks, from: Edge) -> Edge {
+  first_bit(from, index => @words[index] & ~other.words[index])
+}
+
+// The last position below `end` that isn't in `other`.
+pub fn Marks.previous_except(self, other: Marks, end: Edge) -> Position? {
+  for index in reverse 0..(end + 63) / 64 {
+    word = @words[index] & ~other.words[index] & bits_below(end - index * 64)
+    if word != 0 { return index * 64 + word.bit_width() - 1 }
+  }
+
+  none
+}
+
+pub fn Marks.has_all(self, other: Marks) -> Bool {
+  var missing: u64 = 0
+  for index in 0..word_count { missing |= other.words[index] & ~@words[index] }
+  missing == 0
+}
+
+// Writes the compact form at the start of `out`, and returns its size.
+pub simd fn Marks.encode(self, edit out: [u8; max_bytes + padding]) -> Int {
+  var count = 0
+  for word in @words { count += word.count_ones() }
+  end = @end()
+  for step in 1..=2 {
+    if count > 0 and count == (end + step - 1) / step and @is_on_grid(step) {
+      out.store_le16(0, u16(((grid_code + step - 1) << 12) + end - 1))
+      return head_bytes
+    }
+  }
+
+  // A change to a bitmap only alters one byte, which makes up for its being a little longer.
+  var code = bitmap_code, size = (end + 7) / 8
+  if count > 0 and count * 8 <= end {
+    code = u64((end - count) / count).bit_width() - 1
+    size = @write_gaps(code, edit out[head_bytes..])
+  } else {
+    for index in 0..(end + 63) / 64 { out.store_le64(head_bytes + index * 8, @words[index]) }
+  }
+
+  out.store_le16(0, u16((code << 12) + size))
+  head_bytes + size
+}
+
+// The size of the compact form that starts with this head, in a page of so many units.
+pub fn size_from_head(head: u16, units: Edge) -> Int {
+  claim if succeeds { head_bytes <= result <= head_bytes + (units + 7) / 8 }
+
+  (code, number) = (Int(head >> 12), Int(head & 0xfff))
+  if code == grid_code or code == grid_code + 1 { return head_bytes }
+  if not 1 <= code <= bitmap_code or number > (units + 7) / 8 { fail Damaged {} }
+  head_bytes + number
+}
+
+// Fills an empty set from the compact form at the start of `bytes`. Each position has to be below
+// `units`.
+pub simd fn Marks.decode(edit self, bytes: [u8], units: Edge) {
+  require bytes.size >= max_bytes + padding
+
+  head = bytes.load_le16(0)
+  size = size_from_head(head, units) - head_bytes
+  (code, body) = (Int(head >> 12), bytes[head_bytes..])
+  if code >= grid_code {
+    @set_grid(if code == grid_code { 1 } else { 2 }, Int(head & 0xfff) + 1)
+  } else if code == bitmap_code {
+    for index in 0..(size + 7) / 8 {
+      @words[index] = body.load_le64(index * 8) & bits_below(size * 8 - index * 64)
+    }
+  } else {
+    @read_gaps(code, body, size)
+  }
+
+  if @next(units) < page_units { fail Damaged {} }
+}
+
+// Returns the count of bytes.
+inline fn Marks.write_gaps(self, shift: Shift, edit out: [u8]) -> Int {
+  var size = 0, buffer: u64 = 0, buffered = 0, expected = 0
+  for index in 0..word_count {
+    var word = @words[index]
+    while word != 0 {
+      at = index * 64 + word.trailing_zeros()
+      word &= word - 1
+      gap = at - expected
+      expected = at + 1
+
+      buffered += gap >> shift
+      while buffered >= 32 {
+        out.store_le32(size, u32.wrap(buffer))
+        (size, buffer, buffered) = (size + 4, buffer >> 32, buffered - 32)
+      }
+
+      buffer |= (((u64(gap) & bits_below(shift)) << 1) | 1) << buffered
+      buffered += shift + 1
+    }
+  }
+
+  out.store_le64(size, buffer)
+  size + (buffered + 7) / 8
+}
+
+inline fn Marks.read_gaps(edit self, shift: Shift, body: [u8], size: Int) {
+  var done = 0, at = 0
+  while done < size * 8 {
+    window = body.load_le64(done / 8) >> (done % 8)
+    zeros = (window | (1 << 32)).trailing_zeros()
+    at += zeros << shift
+    done += zeros
+    if zeros == 32 { continue }
+    if done >= size * 8 { break }  // The zeros only filled up the last byte.
+
+    at += Int((window >> (zeros + 1)) & bits_below(shift))
+    done += shift + 1
+    if at >= page_units or done > size * 8 { fail Damaged {} }
+    @add(at)
+    at += 1
+  }
+}
+
+// One more than the last position, or 0 if there's none.
+inline fn Marks.end(self) -> Edge {
+  for index in reverse 0..word_count {
+    if @words[index] != 0 { return index * 64 + @words[index].bit_width() }
+  }
+
+  0
+}
+
+fn Marks.is_on_grid(self, step: Step) -> Bool { @words.all(word => (word & ~grid_word(step)) == 0) }
+
+inline fn first_bit(from: Edge, word_at: fn(Int) -> u64) -> Edge {
+  var wanted = ~bits_below(from % 64)
+  for index in from / 64..word_count {
+    word = word_at(index) & wanted
+    if word != 0 { return index * 64 + word.trailing_zeros() }
+    wanted = u64.max_value()
+  }
+
+  page_units
+}
+
+fn grid_word(step: Step) -> u64 {
+  if step == 1 { u64.max_value() } else { 0x5555_5555_5555_5555 }
+}
+
+fn bit(at: Position) -> u64 { u64(1) << (at % 64) }
+
+// The low `count` bits, which is none of them if it's negative and all if it's over 64.
+fn bits_below(count: Int) -> u64 {
+  if count <= 0 { 0 } else if count >= 64 { u64.max_value() } else { (u64(1) << count) - 1 }
+}
