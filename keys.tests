@@ -1,0 +1,49 @@
+import random
+
+fn Keys.list(self) -> List<Int> {
+  var all = List<Int>()
+  @each(0, key_limit, key => all.push(key))
+  all.reversed()
+}
+
+test "close keys take a byte each, and come out highest first" {
+  var keys = Keys<16>.new()
+  for key in [90, 40, 0, 17, 200] { expect keys.add(key) }
+  expect not keys.add(each(0, 40, 200)) and keys.size == 5
+  expect List.filled_by(6, _ => keys.pop()) == [200, 90, 40, 17, 0, none]
+}
+
+test "a drain stops at the first key that's refused" {
+  var keys = Keys<16>.new()
+  for key in [1, 2, 3, 4, 5, 6] { expect keys.add(key) }
+  expect keys.drain(2, 6, key => key != 4) == 4
+  expect keys.list() == [1, 2, 3, 6]
+}
+
+test "it behaves like a sorted list, even when it's full" (seed: u32) {
+  var rng = random.new(seed), keys = Keys<24>.new(), model = List<Int>()
+  limit = [30, 3000, 300_000, key_limit][rng.below(4)]
+  for _ in 0..100 {
+    (key, to) = ([rng.below(limit), limit - 1][rng.below(10) / 9], rng.below(limit + 1))
+    if keys.has_room() and rng.chance(0.8) {
+      expect keys.add(key) == not model.has(key)
+      model.push_unique(key)
+      model.sort()
+    } else if rng.chance(0.5) {
+      expect keys.pop() == model.pop()
+    } else {
+      var seen = List<Int>(), drained = List<Int>()
+      keys.each(key, to, other => seen.push(other))
+      expect keys.drain(key, to, other => {
+        drained.push(other)
+        true
+      }) is none
+
+      expect seen == drained and seen.reversed() == model.filter(other => key <= other < to)
+      model.retain(other => not key <= other < to)
+    }
+
+    expect keys.list() == model and keys.is_empty() == model.is_empty()
+    expect keys.last_below(to) == model.filter(other => other < to).max()
+  }
+}
