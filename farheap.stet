@@ -3,13 +3,14 @@
 
 pub module
 
-must only panic explicitly
-
 import ./bus { Address, Bus, Cost, counted }
-import ./cache { Cache }
+import ./lane { Lane, Survey }
 import ./layout { Layout, Place, ZoneNumber, max_zones }
+import ./marks { Damaged }
+import ./page { Page, Site, hinted_size, size_hint }
 import ./pending { Pending }
-import ./zone { Damaged, carve, format, release }
+import ./wire { Wire }
+import ./zones { ZoneSet }
 
 pub type LayoutError = layout.LayoutError
 pub type UnitBytes = layout.UnitBytes
@@ -36,18 +37,18 @@ HeapError is Shown {
 // It's unique because a copy would hand out the same blocks again.
 pub unique type FarHeap {
   layout: Layout,
+  wire: Wire,
   bounds: [u16; max_zones],  // No hole in a zone is larger than its bound, in units.
+  record_sizes: [u8; max_zones],  // How much to read of a zone's record, from `page.size_hint`.
+  blank: ZoneSet,  // These were one hole when they were last swept, so their tables aren't used.
   pending: Pending,
-  cache: Cache,
-  current: u8,  // The last block came from this zone, so its headers are probably in the cache.
+  lane: Lane,
   is_damaged: Bool,
-} where current < layout.zones
-  claim @pending.is_within(@layout)
-  claim every zone in @layout.zones..max_zones { @bounds[zone] == 0 }
+}
 
-// Makes an empty heap in the `size` bytes of the chip from `start`, and erases its header tables.
-// Blocks are aligned to `unit` bytes, and each unit costs four more bytes for headers. A block
-// can't span zones, so fewer `zones` allow larger blocks.
+// Makes an empty heap in the `size` bytes of the chip from `start`. Blocks are aligned to `unit`
+// bytes, and each unit costs four more bytes for headers. A block can't span zones, so fewer
+// `zones` allow larger blocks.
 pub fn FarHeap.new(
   start: Address,
   size: Size,
@@ -55,21 +56,25 @@ pub fn FarHeap.new(
   zones: ZoneCount = max_zones,
 ) -> FarHeap fails LayoutError uses bus.Bus {
   claim never allocates
-  claim if succeeds { counted(Cost {}, result.last_cost()) }
+  tested claim if succeeds { counted(Cost {}, result.last_cost()) }
 
   plan = Layout(start, size, unit, zones)
-  var lines = Cache(), bounds = [u16(0); max_zones]
-  for zone in 0..zones {
-    format(edit lines, plan.table(zone))
-    bounds[zone] = u16(plan.zone_units)
+  var bounds = [u16(0); max_zones]
+  bounds[..zones].fill(u16(plan.zone_units))
+  FarHeap {
+    layout: plan,
+    wire: Wire(),
+    bounds,
+    record_sizes: [0; max_zones],
+    blank: ZoneSet.first(zones),
+    pending: Pending(),
+    lane: Lane(0, Survey()),
+    is_damaged: false,
   }
-
-  lines.flush()
-  FarHeap { layout: plan, bounds, pending: Pending(), current: 0, cache: lines, is_damaged: false }
 }
 
 // What the latest call of `new`, `allocate`, `free` or `flush` cost, even if it failed.
-pub fn FarHeap.last_cost(self) -> Cost { @cache.cost }
+pub fn FarHeap.last_cost(self) -> Cost { @wire.cost }
 
 // The size of a zone in bytes. A larger request never fits.
 pub fn FarHeap.largest_block(self) -> Int { @layout.zone_units * @layout.unit }
@@ -78,42 +83,27 @@ pub fn FarHeap.largest_block(self) -> Int { @layout.zone_units * @layout.unit }
 pub fn FarHeap.allocate(edit self, bytes: Size) -> Address fails HeapError uses bus.Bus {
   claim terminates
   claim never allocates
-  claim counted(Cost {}, @last_cost())
+  tested claim counted(Cost {}, @last_cost())
 
   // Whatever the chip holds, a block is never on top of a header or outside the heap.
-  claim if succeeds { @layout.is_block_memory(result, bytes) }
+  tested claim if succeeds { @layout.is_block_memory(result, bytes) }
 
   // A zone is never read for a request that its summary rules out.
-  claim before Bus.read(address, into) {
+  tested claim before Bus.read(address, into) {
     any zone in 0..(old @layout).zones {
-      (old @layout).table(zone).holds(address, into.size) and not (old self).rules_out(zone, bytes)
+      (old @layout).is_in_table(zone, address, into.size) and not (old self).rules_out(zone, bytes)
     }
   }
 
   // A refusal comes only when no frees are pending, and every zone's bound is too small.
-  claim if fails :no_room {
+  tested claim if fails :no_room {
     every zone in 0..max_zones { @rules_out(zone, bytes) }
   }
 
   @begin_call()
   units = @layout.units_for(bytes)
-  while @zone_to_try(units) is some(zone) {
-    decreases (@pending.size, @bounds.count(bound => bound >= units))
-    invariant every other: ZoneNumber {
-      @rules_out(other, bytes) or not (old self).rules_out(other, bytes)
-    }
-
-    @apply_frees(zone)
-    if @bounds[zone] < units { continue }
-    carved = carve(edit @cache, @layout.table(zone), units) catch Damaged(_) { @give_up() }
-    @bounds[zone] = u16(min(Int(@bounds[zone]), carved.bound))
-    if carved.slot is some(slot) {
-      @current = u8(zone)
-      return @layout.address_of(Place { zone, slot })
-    }
-  }
-
-  fail :no_room
+  place = @lane.carve(units) else @search(units)
+  @layout.address_of(place)
 }
 
 // Gives a block back. This costs nothing until the queue fills, and then one zone's frees are
@@ -121,15 +111,16 @@ pub fn FarHeap.allocate(edit self, bytes: Size) -> Address fails HeapError uses 
 pub fn FarHeap.free(edit self, address: Address) fails HeapError uses bus.Bus {
   claim terminates
   claim never allocates
-  claim counted(Cost {}, @last_cost())
+  tested claim counted(Cost {}, @last_cost())
 
   @begin_call()
   place = @layout.place_of(address) else fail :bad_free(address)
-  if @pending.size == pending.capacity and @pending.fullest_zone() is some(zone) {
+  while not @pending.has_room() and @pending.fullest_zone(@layout) is some(zone) {
     @apply_frees(zone)
   }
 
-  if not @pending.add(place) { fail :bad_free(address) }
+  // A free of the lane's holes can't wait, or it could take away a block that's carved there.
+  if @lane.offers(place) or not @pending.add(@layout, place) { fail :bad_free(address) }
 }
 
 // Applies the pending frees and sends the header changes that are waiting, so that later calls
@@ -137,70 +128,122 @@ pub fn FarHeap.free(edit self, address: Address) fails HeapError uses bus.Bus {
 pub fn FarHeap.flush(edit self) fails HeapError uses bus.Bus {
   claim terminates
   claim never allocates
-  claim counted(Cost {}, @last_cost())
+  tested claim counted(Cost {}, @last_cost())
 
   @begin_call()
-  while @pending.fullest_zone() is some(zone) {
-    decreases @pending.size
-
-    @apply_frees(zone)
-  }
-
-  @cache.flush()
+  while @pending.zones.highest() is some(zone) { @apply_frees(zone) }
+  if @lane.has_unsent() { _ = @sweep(@lane.zone) }
 }
 
 // The summary's verdict on a request. A zone with frees pending is never ruled out, since they may
 // join into a larger hole.
 spec fn FarHeap.rules_out(self, zone: ZoneNumber, bytes: Size) -> Bool {
-  Int(@bounds[zone]) * @layout.unit < max(bytes, 1) and not @pending.has_zone(zone)
+  Int(@bounds[zone]) * @layout.unit < max(bytes, 1) and not @pending.zones.has(zone)
 }
 
-// Picks a zone that the summary doesn't rule out. Low zones are filled first, which keeps the high
-// ones whole for large blocks. One that only its pending frees could help comes last.
-fn FarHeap.zone_to_try(self, units: Int) -> ZoneNumber? {
-  if @bounds[@current] >= units { return @current }
-  if @bounds.find_where(bound => bound >= units) is some(zone) { return zone }
-  @pending.fullest_zone()
+fn FarHeap.may_fit(self, zone: ZoneNumber, units: Int) -> Bool {
+  @bounds[zone] >= units or @pending.zones.has(zone)
 }
 
-// This has to come before any search of the zone. Otherwise a bad free could wait until its address
-// had been handed out, and then take that block away.
-fn FarHeap.apply_frees(edit self, zone: ZoneNumber) fails HeapError {
-  require zone < @layout.zones
-  claim before Bus.read(address, into) { (old @layout).table(zone).holds(address, into.size) }
-  claim never fails :no_room
-  claim counted(old @cache.cost, @cache.cost)
-  claim @changed_only(zone, old self)
-  claim if (old @pending).has_zone(zone) {
-    @pending.size < old @pending.size
-  } else {
-    @pending.size == old @pending.size and @bounds == old @bounds
+// Serves a request that the lane can't, and moves the lane to the zone that had room.
+fn FarHeap.search(edit self, units: Int) -> Place fails HeapError {
+  if @lane.has_unsent() and @may_fit(@lane.zone, units) {
+    _ = @sweep(@lane.zone)
+    if @lane.carve(units) is some(place) { return place }
   }
 
-  while @pending.take_from(zone) is some(slot) {
-    decreases @pending.size
-    invariant identical(self, old self)
-      or (@pending.size < old @pending.size and (old @pending).has_zone(zone))
-    invariant @changed_only(zone, old self)
+  while @zone_to_try(units) is some(zone) {
+    var moved = Lane(zone, @sweep(zone))
+    place = moved.carve(units) else continue
+    swap(edit @lane, edit moved)
 
-    freed = release(edit @cache, @layout.table(zone), slot) catch Damaged(_) { @give_up() }
-    hole_units = freed else fail :bad_free(@layout.address_of(Place { zone, slot }))
-    @bounds[zone] = max(@bounds[zone], u16(hole_units))
-  }
-}
-
-// Apart from this zone, none has a new bound or has gained pending frees.
-spec fn FarHeap.changed_only(self, zone: ZoneNumber, before: FarHeap) -> Bool {
-  every other in 0..max_zones {
-    if other != zone {
-      @bounds[other] == before.bounds[other]
-        and (before.pending.has_zone(other) or not @pending.has_zone(other))
+    // Sending the old lane's headers would mean reading a zone that's ruled out. So that lane
+    // stays, and this block's header is sent instead.
+    if moved.has_unsent() {
+      _ = @sweep(zone)
+      @lane = moved
     }
+
+    return place
   }
+
+  fail :no_room
+}
+
+// Picks a zone that the summary doesn't rule out. One that only its pending frees could help comes
+// last.
+fn FarHeap.zone_to_try(self, units: Int) -> ZoneNumber? {
+  if @bounds.find_max_by(bound => bound) is some(zone) and @bounds[zone] >= units { return zone }
+  @pending.fullest_zone(@layout)
+}
+
+// Brings a zone's table up to date, and finds its largest holes and its exact bound.
+fn FarHeap.sweep(edit self, zone: ZoneNumber) -> Survey fails HeapError {
+  var survey = Survey(), open: Int? = none, bad: Place? = none, longest = 0
+  has_new_blocks = @lane.zone == zone and @lane.has_unsent()
+  for number in 0..@layout.pages() {
+    site = @layout.site(zone, number)
+    var page = if @blank.has(zone) { Page.empty(site) } else { @read_page(zone, site) }
+    if has_new_blocks { @lane.mark_blocks(edit page) }
+    if bad is none {
+      bad = @pending.drain(@layout, zone, site, at => page.free(at))
+    }
+
+    if has_new_blocks { page.join_holes() }
+    open = page.each_hole(open, (from, to) => survey.add(from, to))
+
+    stays_blank = if @blank.has(zone) {
+      not has_new_blocks
+    } else {
+      open == 0 and @layout.pages() == 1
+    }
+
+    if not stays_blank { longest = max(longest, page.write(edit @wire)) }
+  }
+
+  if open is some(from) { survey.add(from, @layout.zone_units) }
+  @bounds[zone] = u16(survey.largest())
+  @record_sizes[zone] = size_hint(longest)
+  @blank.set(zone, survey.largest() == @layout.zone_units)
+
+  // A hole isn't offered while a bad free may still be waiting in it.
+  if @lane.zone == zone {
+    @lane = Lane(zone, if bad is none { survey } else { Survey() })
+  }
+
+  if bad is some(place) { fail :bad_free(@layout.address_of(place)) }
+  survey
+}
+
+// This is a sweep that passes over the pages with no frees waiting, where it can.
+fn FarHeap.apply_frees(edit self, zone: ZoneNumber) fails HeapError {
+  if @layout.pages() == 1 or @blank.has(zone) or @lane.zone == zone {
+    _ = @sweep(zone)
+    return
+  }
+
+  zone_units = @layout.zone_units
+  while @pending.last_in(@layout, zone) is some(unit) {
+    site = @layout.site(zone, unit / marks.page_units)
+    var page = @read_page(zone, site), bound = Int(@bounds[zone])
+    bad = @pending.drain(@layout, zone, site, at => {
+      if not page.free(at) { return false }
+      bound = max(bound, page.hole_size(at) else zone_units)
+      true
+    })
+
+    @bounds[zone] = u16(bound)
+    @record_sizes[zone] = max(@record_sizes[zone], size_hint(page.write(edit @wire)))
+    if bad is some(place) { fail :bad_free(@layout.address_of(place)) }
+  }
+}
+
+fn FarHeap.read_page(edit self, zone: ZoneNumber, site: Site) -> Page fails HeapError {
+  Page.read(edit @wire, site, hinted_size(@record_sizes[zone])) catch Damaged(_) { @give_up() }
 }
 
 fn FarHeap.begin_call(edit self) fails HeapError {
-  @cache.reset_cost()
+  @wire.reset_cost()
   if @is_damaged { fail :damaged }
 }
 

@@ -3,7 +3,7 @@ import random
 import sim
 import ./bus { Bus }
 import ./chip { Chip }
-import ./model { Block, Model, listed_holes }
+import ./model { Block, Model }
 
 with Bus = Chip.new(1 << 16)
 
@@ -21,6 +21,7 @@ test "freed memory is used again" {
 test "a request that every summary rules out costs nothing" {
   var heap = small_heap()
   for _ in 0..4 { _ = heap.allocate(heap.largest_block() - 64) }
+  heap.flush()
   expect heap.allocate(each(65, 1 << 20, 1 << 56)) fails :no_room
   expect heap.last_cost() == Cost {}
 }
@@ -29,9 +30,9 @@ test "a search that finds nothing isn't repeated" {
   var heap = FarHeap(0, 1 << 16, zones: 16)
   for _ in 0..16 { _ = heap.allocate(heap.largest_block() - 9 * 32) }
 
-  // Each bound is now 15 units, since that's all that the list of a 9-unit hole says.
+  // The last zone's bound hasn't been lowered yet.
   expect heap.allocate(10 * 32) fails :no_room
-  expect heap.last_cost().reads > 0
+  expect heap.last_cost().transfers() > 0
   expect heap.allocate(10 * 32) fails :no_room
   expect heap.last_cost() == Cost {}
 }
@@ -43,8 +44,7 @@ test "a run of small blocks shares its transfers" {
     total.add(heap.last_cost())
   }
 
-  // Sixteen headers share a line, which is read once and written once.
-  expect total.reads <= 101 and total.writes <= 101
+  expect total.reads <= 16 and total.writes <= 16
 }
 
 test "empty blocks have different addresses" {
@@ -65,26 +65,28 @@ test "the heap stays within its local budget" {
 }
 
 test "frees cost nothing until the queue fills, and then only the fullest zone is visited" {
-  var heap = small_heap()
-  blocks = List.filled_by(440, _ => heap.allocate(32))
+  var heap = FarHeap(0, 1 << 16, unit: 4, zones: 4)
+  blocks = List.filled_by(4 * 677, _ => heap.allocate(12))
   heap.flush()
-  for address in blocks[..30] + blocks[110..128] {
+  for address in blocks.sorted()[677 - 200..] {
+    is_full = not heap.pending.has_room()
     heap.free(address)
+    if is_full { break }
     expect heap.last_cost() == Cost {}
   }
 
-  heap.free(blocks[128])
-  expect heap.pending.size == 19 and heap.bounds[..4] == [30, 0, 0, 0]
-  expect heap.last_cost().transfers() <= 4
+  expect heap.bounds[..4] == [601, 1, 1, 1]
+  expect not heap.pending.zones.has(0) and heap.pending.zones.has(1)
+  expect heap.last_cost().transfers() == 2
 }
 
 test "pending frees that only fit a request together are applied before it's refused" {
   var heap = small_heap()
-  blocks = List.filled_by(440, _ => heap.allocate(32))
+  blocks = List.filled_by(440, _ => heap.allocate(32)).sorted()
   for at in [0, 2, 4, 6, 200, 202, 201, 400] { heap.free(blocks[at]) }
-  expect heap.allocate(96) == blocks[202]
+  expect heap.allocate(96) == blocks[200]
   expect heap.allocate(each(64, 1 << 20)) fails :no_room
-  expect heap.pending.size == 0
+  expect heap.pending.zones.is_empty()
 }
 
 test "an address that can't start a block is reported at once" {
@@ -95,29 +97,36 @@ test "an address that can't start a block is reported at once" {
 
 test "a double free is reported, and doesn't take the block from its next owner" {
   var heap = small_heap()
-  address = heap.allocate(64)
+  blocks = List.filled_by(4, _ => heap.allocate(heap.largest_block()))
+  address = blocks[0]
   heap.free(address)
   expect heap.free(address) fails :bad_free(address)
 
   heap.flush()
   heap.free(address)
-  expect heap.allocate(64) fails :bad_free(address)
-  expect heap.allocate(64) == address
+  expect heap.allocate(96) fails :bad_free(address)
+  expect heap.allocate(96) == address
   heap.flush()
-  expect heap.allocate(64) == address - 64
+  expect heap.allocate(96) == address + 96
+}
+
+test "a free of memory that's about to be handed out is reported at once" {
+  var heap = small_heap()
+  size = each(32, 64, 96)
+  next = heap.allocate(size) + size
+  expect heap.free(next) fails :bad_free(next)
+  expect heap.allocate(size) == next
 }
 
 test "a bad free in a full queue doesn't lose the others" {
-  var heap = small_heap()
-  blocks = List.filled_by(48, _ => heap.allocate(64))
-  inside = blocks[20] + 32
+  var heap = FarHeap(0, 1 << 16, unit: 4, zones: 1)
+  var blocks = List.filled_by(400, _ => heap.allocate(12))
+  inside = blocks[300] + 4
   heap.free(inside)
-  for address in blocks[1..] { heap.free(address) }
-  expect heap.free(blocks[0]) fails :bad_free(inside)
-  heap.free(blocks[0])
+  while heap.pending.has_room() { heap.free(blocks.pop() else panic("the queue is shorter")) }
+  while not heap.pending.has_room() { expect heap.free(blocks[0]) fails :bad_free(inside) }
+  for address in blocks { heap.free(address) }
   expect heap.allocate(heap.largest_block()) succeeds
-  heap.flush()
-  expect heap.bounds[0] == 110
 }
 
 // A chip that lists its transfers, so that a test can see where they went.
@@ -149,8 +158,7 @@ fn FarHeap.check_transfers(self, transfers: [Transfer]) {
 }
 
 fn FarHeap.has_pending(self, zone: ZoneNumber) -> Bool {
-  var queue = copy @pending
-  queue.take_from(zone) is not none
+  @pending.last_in(@layout, zone) is not none
 }
 
 fn FarHeap.empty_model(self) -> Model {
@@ -180,7 +188,7 @@ fn FarHeap.checked_allocate(edit self, edit model: Model, size: Size) {
   if address is some(given) {
     expect model.add(Block { address: given, units })
   } else {
-    expect @pending.size == 0
+    expect @pending.zones.is_empty()
     for zone in 0..@layout.zones { expect model.largest_hole(zone) <= @bounds[zone] < units }
   }
 }
@@ -192,14 +200,20 @@ fn FarHeap.checked_free(edit self, edit model: Model, pick: Size) {
   @check_transfers(tap.transfers)
 }
 
-// After a flush, the chip alone has to say where every hole is.
+// After a flush, the chip has to say where every block and hole is, in each zone that has a block.
 fn FarHeap.checked_flush(edit self, model: Model) {
   var tap = Tapped {}
   with Bus = edit tap { @flush() }
   @check_transfers(tap.transfers)
   for zone in 0..@layout.zones {
-    table = @layout.table(zone)
-    expect listed_holes(Bus.memory[table.start..table.start + table.end * 4]) == model.holes(zone)
+    table = Bus.memory[@layout.tables_start + zone * @layout.table_bytes..]
+    listed = if @blank.has(zone) {
+      [(0, model.zone_units)].list()
+    } else {
+      model.listed_holes(zone, table)
+    }
+
+    expect listed == model.holes(zone)
     expect @bounds[zone] >= model.largest_hole(zone)
   }
 }
@@ -220,15 +234,24 @@ test "it agrees with a plain model in a few tiny zones" (steps: List<Step>) {
   heap.checked_flush(model)
 }
 
-// Generated lists of steps are too short to fill the queue or overflow the cache.
+// Generated lists of steps are too short to fill the queue or the lane.
 test "it agrees with a plain model as the chip fills and empties" (seed: u32) {
   set_time_limit(120s)
   var rng = random.new(seed)
-  zones = [1, 2, 7, 64][rng.below(4)]
+
+  // The last two have zones of three pages and of two.
+  (size, unit, zones) = [
+    (24_000, 4, 1),
+    (24_000, 4, 2),
+    (24_000, 4, 7),
+    (24_000, 4, 64),
+    (45_000, 1, 1),
+    (65_000, 1, 3),
+  ][rng.below(6)]
   largest_request = [4, 40, 400, 20_000][rng.below(4)]
-  var heap = FarHeap(rng.below(100), 24_000, unit: 4, zones), model = heap.empty_model()
+  var heap = FarHeap(rng.below(100), size, unit, zones), model = heap.empty_model()
   for free_chance in [0.1, 0.5, 0.9, 0.3] {
-    for _ in 0..250 {
+    for _ in 0..500 {
       if rng.chance(free_chance) {
         heap.checked_free(edit model, rng.below(1 << 20))
       } else {
@@ -245,10 +268,10 @@ test "it agrees with a plain model as the chip fills and empties" (seed: u32) {
 
 test "an overwritten table is reported, and the heap isn't used again" {
   var heap = FarHeap(0, 1 << 16, zones: 16)
-  address = heap.allocate(heap.largest_block() - 32)  // Freeing this moves a hole to another list.
+  address = heap.allocate(heap.largest_block() - 32)
   for _ in 0..15 { _ = heap.allocate(heap.largest_block()) }
   heap.flush()
-  Bus.write(0, [u8(0xff); 64])  // The first zone's list heads, which have left the cache by now.
+  Bus.write(0, [each(u8(0), 0xff); 64])  // The first zone's record.
 
   if each(true, false) {
     expect heap.allocate(32) fails :damaged
@@ -267,9 +290,10 @@ test "junk in the tables never causes a panic, a hang or a transfer outside them
   var rng = random.new(seed), heap = FarHeap(0, 4000, unit: 4, zones: 4), blocks = List<Address>()
   for step in 0..400 {
     if step >= 100 {
-      // Small numbers and tags pass for real headers, so they get further than random bytes do.
-      junk = if rng.chance(0.7) { rng.below(140) } else { 0xfffd + rng.below(3) }
-      Bus.write(2 * rng.below(heap.layout.blocks_start / 2), u16(junk).le_bytes())
+      // One changed bit often passes for a real record, so it gets further than random bytes do.
+      at = rng.below(4) * heap.layout.table_bytes + rng.below(36)
+      junk = if rng.chance(0.9) { 1 << rng.below(8) } else { rng.below(256) }
+      Bus.write(at, [Bus.memory[at] ^ u8(junk)])
     }
 
     var tap = Tapped {}
@@ -295,6 +319,11 @@ test "errors say what went wrong" {
   expect "{LayoutError.zones_too_large}".starts_with("a zone has over 65517 units")
 }
 
+fn FarHeap.free_now(edit self, address: Address) {
+  @free(address)
+  @flush()
+}
+
 test "after any history, only the start of a block in use can be freed" (steps: List<Step>) {
   var heap = FarHeap(5, 1400, unit: 12, zones: 3), model = heap.empty_model()
   for step in steps { heap.checked_step(edit model, step) }
@@ -303,9 +332,68 @@ test "after any history, only the start of a block in use can be freed" (steps: 
   for index in 0..model.is_used.size {
     address = model.first_address + index * model.unit
     if model.blocks.any(block => block.address == address) { continue }
-    heap.free(address)
-    expect heap.flush() fails :bad_free(address)
+    expect heap.free_now(address) fails :bad_free(address)
   }
 
   heap.checked_flush(model)
+}
+
+test "each bad free among good ones is reported once, and takes no block away" (seed: u32) {
+  set_time_limit(120s)
+  var rng = random.new(seed)
+  (size, zones) = [(4000, 1), (12_000, 9), (45_000, 1)][rng.below(3)]
+  largest_request = [3, 6, 200][rng.below(3)]
+  var heap = FarHeap(0, size, unit: 1, zones), model = heap.empty_model()
+  var unreported = List<Int>()
+  for step in 0..1200 {
+    {
+      if rng.chance(0.1) {
+        // This is often just past a block, and so next in line to be handed out.
+        near = rng.choice(model.blocks)?.address else model.first_address
+        address = near + rng.below(2 * largest_request)
+        if unreported.has(address) or model.blocks.any(block => block.address == address) {
+          continue
+        }
+
+        unreported.push(address)
+        heap.free_despite_reports(address, edit unreported)
+      } else if not model.blocks.is_empty() and rng.chance(if step < 600 { 0.2 } else { 0.7 }) {
+        address = model.remove(rng.below(model.blocks.size)).address
+        heap.free_despite_reports(address, edit unreported)
+      } else {
+        units = 1 + rng.below(largest_request)
+        address = heap.allocate(units)
+        expect model.add(Block { address, units })
+      }
+    } catch e {
+      if e != :no_room { cross_off(e, edit unreported) }
+    }
+  }
+
+  while not unreported.is_empty() {
+    heap.flush() catch e {
+      cross_off(e, edit unreported)
+      continue
+    }
+
+    expect unreported == []
+  }
+
+  heap.checked_flush(model)
+}
+
+fn FarHeap.free_despite_reports(edit self, address: Address, edit unreported: List<Int>) {
+  loop {
+    @free(address) catch e {
+      cross_off(e, edit unreported)
+      if e != :bad_free(address) { continue }
+    }
+
+    return
+  }
+}
+
+fn cross_off(report: HeapError, edit unreported: List<Int>) {
+  :bad_free(address) = report else panic("the chip is sound")
+  _ = unreported.swap_remove(unreported.find(address) else panic("a good free was reported"))
 }

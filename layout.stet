@@ -4,15 +4,21 @@
 //     | table 0 | table 1 | … | zone 0's units | zone 1's units | … |
 
 import ./bus { Address }
-import ./header { Slot, Units, first_unit_slot, max_slots, max_units, slot_bytes }
+import ./keys { Key }
+import ./marks { page_units }
+import ./page { Site, max_record }
 
 pub const max_zones = 64
+pub const max_units = 65_517
 
-// Tables are read a line at a time. Each is padded to whole lines, so no line is in two zones.
-pub const line_bytes = 64
+// A table is far larger than its records need. But these sizes decide `largest_block()` and which
+// regions are refused, and callers can see both.
+const table_bytes_per_unit = 4
+const table_alignment = 64
 
 pub type ZoneCount = Int where 1 <= it <= max_zones
 pub type ZoneNumber = Int where 0 <= it < max_zones
+pub type Units = Int where 0 <= it <= max_units
 pub type UnitBytes = Int where 1 <= it < 1 << 32
 
 pub type LayoutError = zones_too_small | zones_too_large | past_last_address
@@ -36,21 +42,12 @@ pub type Layout {
   pub readonly blocks_start: Address,
 }
   where zone_units >= 1
-    and table_bytes == padded_bytes(first_unit_slot + zone_units)
+    and table_bytes == table_size(zone_units)
     and tables_start + zones * table_bytes <= blocks_start
     and blocks_start + zones * zone_units * unit <= 1 << 32
 
-// A zone's header table. Its slots are numbered from 0 up to, but not including, `end`.
-pub data Table { start: Address, end: Int }
-  where first_unit_slot < end <= max_slots and start + padded_bytes(end) < 1 << 32
-
-// Whether all of these bytes are in the table or its padding.
-pub spec fn Table.holds(self, address: Int, size: Int) -> Bool {
-  @start <= address and address + size <= @start + padded_bytes(@end)
-}
-
-// Where a block's header is.
-pub data Place { zone: ZoneNumber, slot: Slot }
+// Where a block starts. `unit` is counted from the start of its zone.
+pub data Place { zone: ZoneNumber, unit: Units }
 
 pub fn Layout.new(start: Address, size: Size, unit: UnitBytes, zones: ZoneCount) -> Layout {
   claim if succeeds {
@@ -59,41 +56,53 @@ pub fn Layout.new(start: Address, size: Size, unit: UnitBytes, zones: ZoneCount)
 
   if size > (1 << 32) - start { fail LayoutError.past_last_address }
 
-  // This leaves room to align the first block, and for each table's list heads and padding.
-  share = (size - (unit - 1)) / zones - first_unit_slot * slot_bytes - (line_bytes - slot_bytes)
-  zone_units = share / (unit + slot_bytes)
+  // This leaves room to align the first block, and to pad each table.
+  share = (size - (unit - 1)) / zones - (2 * table_alignment - table_bytes_per_unit)
+  zone_units = share / (unit + table_bytes_per_unit)
   if zone_units < 1 { fail LayoutError.zones_too_small }
   if zone_units > max_units { fail LayoutError.zones_too_large }
 
-  table_bytes = padded_bytes(first_unit_slot + zone_units)
+  table_bytes = table_size(zone_units)
   blocks_start = (start + zones * table_bytes).round_up(unit)
   Layout { zones, unit, zone_units, tables_start: start, table_bytes, blocks_start }
 }
 
-fn padded_bytes(slots: Int) -> Int {
-  require 0 <= slots <= max_slots
-
-  (slots * slot_bytes).round_up(line_bytes)
+fn table_size(units: Units) -> Int {
+  table_alignment + (units * table_bytes_per_unit).round_up(table_alignment)
 }
 
-pub fn Layout.table(self, zone: ZoneNumber) -> Table {
-  require zone < @zones
+// Whether all of these bytes are in the zone's table.
+pub spec fn Layout.is_in_table(self, zone: Int, address: Int, size: Int) -> Bool {
+  @tables_start + zone * @table_bytes <= address
+    and address + size <= @tables_start + (zone + 1) * @table_bytes
+}
 
-  Table { start: @tables_start + zone * @table_bytes, end: first_unit_slot + @zone_units }
+// How many pages a zone has.
+pub fn Layout.pages(self) -> Int { @zone_units.ceil_div(page_units) }
+
+pub fn Layout.site(self, zone: ZoneNumber, number: Int) -> Site {
+  require zone < @zones and 0 <= number < @pages()
+
+  Site {
+    address: @tables_start + zone * @table_bytes + number * max_record,
+    first_unit: u16(number * page_units),
+    units: min(@zone_units - number * page_units, page_units),
+  }
 }
 
 // An empty block takes a unit too, so that it has an address of its own.
 pub fn Layout.units_for(self, bytes: Size) -> Int { max(bytes.ceil_div(@unit), 1) }
 
 // Whether a block could start there.
-pub fn Layout.has(self, place: Place) -> Bool {
-  place.zone < @zones and first_unit_slot <= place.slot < first_unit_slot + @zone_units
-}
+pub fn Layout.has(self, place: Place) -> Bool { place.zone < @zones and place.unit < @zone_units }
+
+// Numbers all the units of the heap, in order of address.
+pub fn Layout.index_of(self, place: Place) -> Key { place.zone * @zone_units + place.unit }
 
 pub fn Layout.address_of(self, place: Place) -> Address {
   require @has(place)
 
-  @blocks_start + (place.zone * @zone_units + place.slot - first_unit_slot) * @unit
+  @blocks_start + @index_of(place) * @unit
 }
 
 // Returns none if no block could start at the address.
@@ -105,7 +114,7 @@ pub fn Layout.place_of(self, address: Address) -> Place? {
   index = offset / @unit
   zone = index / @zone_units
   if zone >= @zones { return none }
-  Place { zone, slot: first_unit_slot + index % @zone_units }
+  Place { zone, unit: index % @zone_units }
 }
 
 spec fn Layout.blocks_end(self) -> Int { @blocks_start + @zones * @zone_units * @unit }

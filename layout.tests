@@ -4,13 +4,14 @@ test "tables and blocks fill the region without overlapping" (start: u16, extra:
   size = zones * (124 + unit + 4) + unit + extra
   layout = Layout(start, size, unit, zones)
 
-  last_table = layout.table(zones - 1)
-  expect layout.table(0).start == start
-  expect last_table.end * 4 <= layout.table_bytes and layout.table_bytes % 64 == 0
-  expect last_table.start + layout.table_bytes <= layout.blocks_start
+  last_page = layout.site(zones - 1, layout.pages() - 1)
+  expect layout.site(0, 0).address == start
+  expect last_page.first_unit + last_page.units == layout.zone_units
+  expect last_page.address + page.room_for(last_page.units) <= start + zones * layout.table_bytes
+  expect start + zones * layout.table_bytes <= layout.blocks_start
   expect layout.blocks_start % unit == 0
 
-  last = Place { zone: zones - 1, slot: last_table.end - 1 }
+  last = Place { zone: zones - 1, unit: layout.zone_units - 1 }
   end = layout.address_of(last) + unit
   expect 0 <= start + size - end < zones * (unit + 65) + unit
   expect layout.place_of(end - unit) == last and layout.place_of(end) is none
@@ -18,7 +19,7 @@ test "tables and blocks fill the region without overlapping" (start: u16, extra:
 
 test "only the start of a unit has a place" {
   layout = Layout(0, 4096, 32, 2)
-  expect layout.place_of(layout.blocks_start) == Place { zone: 0, slot: 16 }
+  expect layout.place_of(layout.blocks_start) == Place { zone: 0, unit: 0 }
   expect layout.place_of(layout.blocks_start + 1) is none
   expect layout.place_of(layout.blocks_start - 32) is none
 }

@@ -42,20 +42,59 @@ pub fn Model.holes(self, zone: Int) -> List<(Int, Int)> {
 
 pub fn Model.largest_hole(self, zone: Int) -> Int { @holes(zone).map(hole => hole.1).max() else 0 }
 
-// The same list as `holes`, found by following the free lists in the bytes of a zone's table.
-pub fn listed_holes(table: [u8]) -> List<(Int, Int)> {
-  var holes = List<(Int, Int)>()
-  for head in 0..16 {
-    var previous = head
-    loop {
-      slot = Int(table.load_le16(previous * 4))
-      expect table.load_le16(slot * 4 + 2) == previous
-      if slot == head { break }
-      has_span = table.le16(slot * 4 + 4) == 0xfffd
-      holes.push((slot - 16, if has_span { Int(table.load_le16(slot * 4 + 6)) } else { 1 }))
-      previous = slot
+// The same list as `holes`, found by reading the bytes of a zone's table a bit at a time. This also
+// checks that each block in use has its header there, and that nothing else has.
+pub fn Model.listed_holes(self, zone: Int, table: [u8]) -> List<(Int, Int)> {
+  var starts = List<Int>(), free = Set<Int>()
+  for first in 0..@zone_units by 4096 {
+    var at = first / 4096 * 1028
+    starts.extend(read_marks(table, edit at).map(unit => first + unit))
+    free.extend(read_marks(table, edit at).map(unit => first + unit))
+  }
+
+  var holes = List<(Int, Int)>(), blocks = List<Block>()
+  for n, start in starts {
+    units = (starts.get(n + 1) else @zone_units) - start
+    if not free.has(start) {
+      blocks.push(Block { address: @first_address + (zone * @zone_units + start) * @unit, units })
+    } else if n > 0 and free.has(starts[n - 1]) {
+      holes[holes.size - 1].1 += units
+    } else {
+      holes.push((start, units))
     }
   }
 
-  holes.sorted()
+  zone_bytes = @zone_units * @unit
+  in_use = @blocks.filter(block => (block.address - @first_address) / zone_bytes == zone)
+  expect blocks == in_use.sorted_by(block => block.address)
+  holes
+}
+
+fn read_marks(table: [u8], edit at: Int) -> List<Int> {
+  (code, number) = (Int(table.load_le16(at)) / 4096, Int(table.load_le16(at)) % 4096)
+  at += 2
+  if code > 12 {
+    return List.filled_by(number / (code - 12) + 1, n => n * (code - 12))
+  }
+
+  bits = List.filled_by(number * 8, n => Int(table[at + n / 8] >> (n % 8)) % 2)
+  at += number
+
+  // A bitmap is a list of gaps with no low bits.
+  shift = code % 12
+  var marks = List<Int>(), position = 0, n = 0
+  while n < bits.size {
+    if bits[n] == 0 {
+      position += 1 << shift
+    } else {
+      for low in 0..shift { position += bits[n + 1 + low] << low }
+      marks.push(position)
+      position += 1
+      n += shift
+    }
+
+    n += 1
+  }
+
+  marks
 }

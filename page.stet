@@ -30,6 +30,23 @@ pub data Site { address: Address, first_unit: u16, units: Edge }
 // The longest that a record for so many units can be.
 pub fn room_for(units: Edge) -> RecordSize { 2 * (head_bytes + (units + 7) / 8) }
 
+// A record's size in one byte. It's exact up to here, and then rounded up.
+const exact_hints = 192
+
+pub fn size_hint(size: RecordSize) -> u8 {
+  claim size <= hinted_size(result) < size + 16
+
+  u8(if size <= exact_hints { size } else { exact_hints + (size - exact_hints).ceil_div(16) })
+}
+
+pub fn hinted_size(hint: u8) -> RecordSize {
+  if hint <= exact_hints {
+    hint
+  } else {
+    min(exact_hints + (Int(hint) - exact_hints) * 16, max_record)
+  }
+}
+
 pub type Page {
   pub readonly site: Site,
   starts: Marks,
@@ -139,9 +156,38 @@ pub fn Page.start_hole(edit self, at: Position) {
   @headers_size = none
 }
 
+// Makes each hole one extent, which shortens the record.
+pub fn Page.join_holes(edit self) {
+  var at = @next_hole(0)
+  while at < page_units {
+    end = @next_block(at)
+    @join(at + 1, end)
+    at = @next_hole(end)
+  }
+}
+
+// Calls `visit` with the first unit and the end of each hole that ends in this page, counted from
+// the start of the zone. `open` is where a hole starts if it runs in from the page before, and the
+// result is the same for the next page.
+pub inline fn Page.each_hole(self, open: Int?, visit: fn(Int, Int)) -> Int? {
+  first = Int(@site.first_unit)
+  var from = open else (first + @next_hole(0))
+  while from < first + page_units {
+    end = @next_block(max(from - first, 0))
+    if end == page_units { return from }
+    visit(from, first + end)
+    from = first + @next_hole(end)
+  }
+
+  none
+}
+
+// Where one of the zone's units is in this page, or the nearer edge if it's outside.
+pub fn Page.edge(self, unit: Int) -> Edge { (unit - @site.first_unit).clamp(0, @site.units) }
+
 // These two return `page_units` if there's none from `from` on.
-pub fn Page.next_hole(self, from: Edge) -> Edge { @holes.next(from) }
-pub fn Page.next_block(self, from: Edge) -> Edge { @starts.next_except(@holes, from) }
+fn Page.next_hole(self, from: Edge) -> Edge { @holes.next(from) }
+fn Page.next_block(self, from: Edge) -> Edge { @starts.next_except(@holes, from) }
 
 // The size of the hole that this unit is in, or none if it may go beyond the page.
 pub fn Page.hole_size(self, at: Position) -> Int? {

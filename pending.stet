@@ -1,71 +1,58 @@
-// Frees that haven't been applied to the chip yet. They're kept in order of zone and slot, so a
-// zone's frees can be applied together, in one sweep along its table.
+// Frees that haven't been applied to the chip yet. They're kept in order of address, so a zone's
+// frees can be applied together.
 
-import ./header { Slot }
-import ./layout { Layout, Place, ZoneNumber }
+import ./keys { Keys, key_limit }
+import ./layout { Layout, Place, ZoneNumber, max_zones }
+import ./marks { Position }
+import ./page { Site }
+import ./zones { ZoneSet }
 
-pub const capacity = 48
+// The room for them, in bytes.
+const capacity = 320
 
-// A Place in four bytes.
-type Entry { zone: u8, slot: u16 } where zone < layout.max_zones and slot < header.max_slots
+// `zones` are those that have frees waiting.
+pub type Pending { indexes: Keys<capacity>, pub readonly zones: ZoneSet }
 
-Entry is Ordered
+pub fn Pending.new() -> Pending { Pending { indexes: Keys.new(), zones: ZoneSet() } }
 
-pub type Pending { entries: [Entry; capacity], pub readonly size: Int } where 0 <= size <= capacity
-
-pub spec fn Pending.has_zone(self, zone: Int) -> Bool {
-  any at in 0..@size { @entries[at].zone == zone }
-}
-
-// Whether a block could start at each of the places.
-pub spec fn Pending.is_within(self, plan: Layout) -> Bool {
-  every at in 0..@size {
-    plan.has(Place { zone: @entries[at].zone, slot: @entries[at].slot })
-  }
-}
-
-pub fn Pending.new() -> Pending {
-  claim result.size == 0
-
-  Pending { entries: [Entry { zone: 0, slot: 0 }; capacity], size: 0 }
-}
+pub fn Pending.has_room(self) -> Bool { @indexes.has_room() }
 
 // Returns false, and adds nothing, if the place is already waiting.
-pub fn Pending.add(edit self, place: Place) -> Bool {
-  require @size < capacity
+pub fn Pending.add(edit self, plan: Layout, place: Place) -> Bool {
+  require @has_room()
 
-  entry = Entry { zone: u8(place.zone), slot: u16(place.slot) }
-  at = @entries[..@size].partition_point(other => other < entry)
-  if at < @size and @entries[at] == entry { return false }
-  @entries.copy_items(at, at + 1, @size - at)
-  @entries[at] = entry
-  @size += 1
-  true
+  @zones.add(place.zone)
+  @indexes.add(plan.index_of(place))
 }
 
-// Removes the zone's first waiting slot, and returns it.
-pub fn Pending.take_from(edit self, zone: ZoneNumber) -> Slot? {
-  claim (result is not none) == (old self).has_zone(zone)
-  claim @size == old @size - Int(result is not none)
-  claim every other: Int { (old self).has_zone(other) or not @has_zone(other) }
+// The last of the zone's units that has a free waiting.
+pub fn Pending.last_in(self, plan: Layout, zone: ZoneNumber) -> Int? {
+  first = plan.index_of(Place { zone, unit: 0 })
+  index = try @indexes.last_below(first + plan.zone_units)
+  if index >= first { index - first } else { none }
+}
 
-  at = try @entries[..@size].find_where(entry => entry.zone == zone)
-  slot = @entries[at].slot
-  @entries.copy_items(at + 1, at, @size - at - 1)
-  @size -= 1
-  slot
+// Removes a page's frees, and passes each to `apply`. If that returns false, the rest are left
+// waiting, and this returns the place that was refused.
+pub inline fn Pending.drain(
+  edit self,
+  plan: Layout,
+  zone: ZoneNumber,
+  site: Site,
+  apply: fn(Position) -> Bool,
+) -> Place? {
+  if not @zones.has(zone) { return none }
+  first = plan.index_of(Place { zone, unit: site.first_unit })
+  refused = @indexes.drain(first, first + site.units, index => apply(index - first))
+  is_whole_zone = plan.pages() == 1 and refused is none
+  if is_whole_zone or @last_in(plan, zone) is none { @zones.remove(zone) }
+  Place { zone, unit: site.first_unit + (try refused) - first }
 }
 
 // The zone with the most frees waiting, which gets the most out of one visit.
-pub fn Pending.fullest_zone(self) -> ZoneNumber? {
-  claim if result is some(zone) { @has_zone(zone) } else { @size == 0 }
-
-  var best: ZoneNumber? = none, best_run = 0, run = 0
-  for at in 0..@size {
-    zone = @entries[at].zone
-    run = if at > 0 and @entries[at - 1].zone == zone { run + 1 } else { 1 }
-    if run > best_run { (best, best_run) = (zone, run) }
-  }
-
-  best
+pub fn Pending.fullest_zone(self, plan: Layout) -> ZoneNumber? {
+  if @zones.is_empty() { return none }
+  var counts = [u16(0); max_zones]
+  @indexes.each(0, key_limit, index => counts[index / plan.zone_units] += 1)
+  counts.find_max_by(count => count)
 }

@@ -6,6 +6,8 @@ pub type Wire { pub readonly cost: Cost }
 
 pub fn Wire.new() -> Wire { Wire { cost: Cost {} } }
 
+pub fn Wire.reset_cost(edit self) { @cost = Cost {} }
+
 pub fn Wire.read(edit self, address: Address, edit into: [u8]) {
   claim counted(old @cost, @cost)
 
