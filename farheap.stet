@@ -6,9 +6,10 @@ pub module
 import ./bus { Address, Bus, Cost, counted }
 import ./lane { Lane, Survey }
 import ./layout { Layout, Place, ZoneNumber, max_zones }
-import ./marks { Damaged }
+import ./marks { Damaged, Stride }
 import ./page { Page, Site, hinted_size, size_hint }
 import ./pending { Pending }
+import ./slabs { Slabs }
 import ./wire { Wire }
 import ./zones { ZoneSet }
 
@@ -43,6 +44,7 @@ pub unique type FarHeap {
   blank: ZoneSet,  // These were one hole when they were last swept, so their tables aren't used.
   pending: Pending,
   lane: Lane,
+  slabs: Slabs,
   is_damaged: Bool,
 }
 
@@ -69,6 +71,7 @@ pub fn FarHeap.new(
     blank: ZoneSet.first(zones),
     pending: Pending(),
     lane: Lane(0, Survey()),
+    slabs: Slabs(),
     is_damaged: false,
   }
 }
@@ -102,6 +105,10 @@ pub fn FarHeap.allocate(edit self, bytes: Size) -> Address fails HeapError uses 
 
   @begin_call()
   units = @layout.units_for(bytes)
+  if units <= slabs.largest_units and (@slabs.carve(units) else @refill(units)) is some(place) {
+    return @layout.address_of(place)
+  }
+
   place = @lane.carve(units) else @search(units)
   @layout.address_of(place)
 }
@@ -115,12 +122,36 @@ pub fn FarHeap.free(edit self, address: Address) fails HeapError uses bus.Bus {
 
   @begin_call()
   place = @layout.place_of(address) else fail :bad_free(address)
-  while not @pending.has_room() and @pending.fullest_zone(@layout) is some(zone) {
-    @apply_frees(zone)
+  if @slabs.free(place) is not :kept { @free_slowly(place) }
+}
+
+// A sweep can move a slab's mark, so this starts again after each one.
+fn FarHeap.free_slowly(edit self, place: Place) fails HeapError {
+  loop {
+    match @slabs.free(place) {
+      :kept => return
+      :bad => break
+      :no_room(stride) => @shed_spares(stride)
+      :above_mark if not @pending.has_room() => {
+        if @pending.fullest_of(@layout, @pending.zones) is some(zone) { @apply_frees(zone) }
+      }
+
+      // A free of the lane's holes can't wait, or it could take away a block that's carved there.
+      :above_mark => if not @lane.offers(place) and @pending.add(@layout, place) {
+        return
+      } else {
+        break
+      }
+    }
   }
 
-  // A free of the lane's holes can't wait, or it could take away a block that's carved there.
-  if @lane.offers(place) or not @pending.add(@layout, place) { fail :bad_free(address) }
+  fail :bad_free(@layout.address_of(place))
+}
+
+fn FarHeap.shed_spares(edit self, stride: Stride) fails HeapError {
+  zone = @slabs.last_with_spares(stride)
+  if @slabs.unsent.has(zone) { _ = @sweep(zone) }
+  @slabs.shed_spares(zone, stride)
 }
 
 // Applies the pending frees and sends the header changes that are waiting, so that later calls
@@ -131,18 +162,46 @@ pub fn FarHeap.flush(edit self) fails HeapError uses bus.Bus {
   tested claim counted(Cost {}, @last_cost())
 
   @begin_call()
-  while @pending.zones.highest() is some(zone) { @apply_frees(zone) }
+  while @pending.zones.union(@slabs.unsent).lowest() is some(zone) { @apply_frees(zone) }
   if @lane.has_unsent() { _ = @sweep(@lane.zone) }
 }
 
 // The summary's verdict on a request. A zone with frees pending is never ruled out, since they may
 // join into a larger hole.
 spec fn FarHeap.rules_out(self, zone: ZoneNumber, bytes: Size) -> Bool {
-  Int(@bounds[zone]) * @layout.unit < max(bytes, 1) and not @pending.zones.has(zone)
+  Int(@bounds[zone]) * @layout.unit < max(bytes, 1) and not @with_frees().has(zone)
 }
 
 fn FarHeap.may_fit(self, zone: ZoneNumber, units: Int) -> Bool {
-  @bounds[zone] >= units or @pending.zones.has(zone)
+  @bounds[zone] >= units or @with_frees().has(zone)
+}
+
+fn FarHeap.with_frees(self) -> ZoneSet { @pending.zones.union(@slabs.with_frees) }
+
+// Finds room in a slab when there are no spares, and starts a new slab if it has to.
+fn FarHeap.refill(edit self, stride: Stride) -> Place? fails HeapError {
+  while @slab_to_try(stride) is some(zone) {
+    _ = @sweep(zone)
+    if @slabs.carve(stride) is some(place) { return place }
+  }
+
+  if @layout.zone_units < stride { return none }
+  zone = try @unused_zones().lowest()
+  if @lane.zone == zone { @lane = Lane(zone, Survey()) }
+  @slabs.adopt(zone, stride, @layout.zone_units)
+  @slabs.carve(stride)
+}
+
+fn FarHeap.slab_to_try(self, stride: Stride) -> ZoneNumber? {
+  @slabs.zones_of(stride).first_where(
+    zone => @slabs.mark(zone) + stride <= @layout.zone_units and @may_fit(zone, stride)
+  )
+}
+
+fn FarHeap.unused_zones(self) -> ZoneSet {
+  var unused = @blank.without(@slabs.zones()).without(@pending.zones)
+  if @lane.has_unsent() { unused.remove(@lane.zone) }
+  unused
 }
 
 // Serves a request that the lane can't, and moves the lane to the zone that had room.
@@ -155,6 +214,7 @@ fn FarHeap.search(edit self, units: Int) -> Place fails HeapError {
   while @zone_to_try(units) is some(zone) {
     var moved = Lane(zone, @sweep(zone))
     place = moved.carve(units) else continue
+    @slabs.release(zone)
     swap(edit @lane, edit moved)
 
     // Sending the old lane's headers would mean reading a zone that's ruled out. So that lane
@@ -171,43 +231,59 @@ fn FarHeap.search(edit self, units: Int) -> Place fails HeapError {
 }
 
 // Picks a zone that the summary doesn't rule out. One that only its pending frees could help comes
-// last.
+// after the others, and slabs come last, since each stops being one if it's used.
 fn FarHeap.zone_to_try(self, units: Int) -> ZoneNumber? {
-  if @bounds.find_max_by(bound => bound) is some(zone) and @bounds[zone] >= units { return zone }
-  @pending.fullest_zone(@layout)
+  ordinary = ZoneSet.first(@layout.zones).without(@slabs.zones())
+  if ordinary.max_by(zone => @bounds[zone]) is some(zone) and @bounds[zone] >= units { return zone }
+  @pending.fullest_of(@layout, @pending.zones.without(@slabs.zones()))
+    else @slabs.zones().first_where(zone => @bounds[zone] >= units)
+    else @with_frees().lowest()
 }
 
 // Brings a zone's table up to date, and finds its largest holes and its exact bound.
 fn FarHeap.sweep(edit self, zone: ZoneNumber) -> Survey fails HeapError {
   var survey = Survey(), open: Int? = none, bad: Place? = none, longest = 0
-  has_new_blocks = @lane.zone == zone and @lane.has_unsent()
+  in_lane = @lane.zone == zone and @lane.has_unsent()
+  has_changed = in_lane or @slabs.unsent.has(zone)
+  slab = @slabs.stride(zone)
+  var rising = slab
   for number in 0..@layout.pages() {
     site = @layout.site(zone, number)
-    var page = if @blank.has(zone) { Page.empty(site) } else { @read_page(zone, site) }
-    if has_new_blocks { @lane.mark_blocks(edit page) }
+    is_known = @blank.has(zone) or @slabs.covers(zone, site)
+    var page = if is_known { Page.empty(site) } else { @read_page(zone, site) }
+    if in_lane { @lane.mark_blocks(edit page) }
+    if slab is some(stride) { @slabs.mark_blocks(zone, stride, edit page) }
     if bad is none {
       bad = @pending.drain(@layout, zone, site, at => page.free(at))
     }
 
-    if has_new_blocks { page.join_holes() }
-    open = page.each_hole(open, (from, to) => survey.add(from, to))
+    if bad is not none { rising = none }
+    if in_lane { page.join_holes() }
+    if slab is not none { page.join_last_hole() }
+    open = page.each_hole(open, (from, to) => {
+      survey.add(from, to)
+      if rising is some(stride) and not @slabs.raise_mark(zone, stride, from, to) { rising = none }
+    })
 
-    stays_blank = if @blank.has(zone) {
-      not has_new_blocks
-    } else {
-      open == 0 and @layout.pages() == 1
+    is_one_hole = open == 0 and @layout.pages() == 1
+    if (has_changed or not is_known) and not is_one_hole {
+      longest = max(longest, page.write(edit @wire))
     }
-
-    if not stays_blank { longest = max(longest, page.write(edit @wire)) }
   }
 
-  if open is some(from) { survey.add(from, @layout.zone_units) }
+  survey.add(open else @layout.zone_units, @layout.zone_units)
+  if rising is some(stride) {
+    _ = @slabs.raise_mark(zone, stride, open else @layout.zone_units, @layout.zone_units)
+  }
+
   @bounds[zone] = u16(survey.largest())
-  @record_sizes[zone] = size_hint(longest)
+  if longest > 0 { @record_sizes[zone] = size_hint(longest) }
   @blank.set(zone, survey.largest() == @layout.zone_units)
+  @slabs.set_swept(zone)
+  if @blank.has(zone) { @slabs.release(zone) }
 
   // A hole isn't offered while a bad free may still be waiting in it.
-  if @lane.zone == zone {
+  if @lane.zone == zone and slab is none {
     @lane = Lane(zone, if bad is none { survey } else { Survey() })
   }
 
@@ -217,7 +293,7 @@ fn FarHeap.sweep(edit self, zone: ZoneNumber) -> Survey fails HeapError {
 
 // This is a sweep that passes over the pages with no frees waiting, where it can.
 fn FarHeap.apply_frees(edit self, zone: ZoneNumber) fails HeapError {
-  if @layout.pages() == 1 or @blank.has(zone) or @lane.zone == zone {
+  if @layout.pages() == 1 or @blank.has(zone) or @lane.zone == zone or @slabs.unsent.has(zone) {
     _ = @sweep(zone)
     return
   }

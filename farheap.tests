@@ -37,14 +37,36 @@ test "a search that finds nothing isn't repeated" {
   expect heap.last_cost() == Cost {}
 }
 
-test "a run of small blocks shares its transfers" {
-  var heap = FarHeap(0, 1 << 16, zones: 1), total = Cost {}
-  for _ in 0..1600 {
-    _ = heap.allocate(32)
+test "a run of new blocks shares its transfers" {
+  var heap = FarHeap(0, 1 << 16, unit: 4, zones: 2), total = Cost {}
+  size = each(4, 8, 12)
+  for _ in 0..1300 {
+    _ = heap.allocate(size)
     total.add(heap.last_cost())
   }
 
-  expect total.reads <= 16 and total.writes <= 16
+  expect total.transfers() <= if size == 12 { 26 } else { 0 }
+}
+
+test "a small block that's freed is used again with no transfers" {
+  var heap = FarHeap(0, 1 << 16, zones: 4), rng = random.new(1)
+  sizes = List.filled_by(900, n => 32 + n % 2 * 32)
+  blocks = sizes.map(size => heap.allocate(size))
+  heap.flush()
+  for _ in 0..1000 {
+    n = rng.below(900)
+    heap.free(blocks[n])
+    expect heap.last_cost() == Cost {}
+    expect heap.allocate(sizes[n]) == blocks[n] and heap.last_cost() == Cost {}
+  }
+}
+
+test "a slab's holes serve other sizes before a request is refused" {
+  var heap = FarHeap(0, 1 << 12, zones: 1)
+  blocks = List.filled_by(heap.largest_block() / 64, _ => heap.allocate(64))
+  for address in blocks[10..13] { heap.free(address) }
+  expect heap.allocate(160) == blocks[10]
+  expect heap.allocate(64) fails :no_room
 }
 
 test "empty blocks have different addresses" {
@@ -68,14 +90,14 @@ test "frees cost nothing until the queue fills, and then only the fullest zone i
   var heap = FarHeap(0, 1 << 16, unit: 4, zones: 4)
   blocks = List.filled_by(4 * 677, _ => heap.allocate(12))
   heap.flush()
-  for address in blocks.sorted()[677 - 200..] {
+  for address in blocks.sorted()[677 - 150..] {
     is_full = not heap.pending.has_room()
     heap.free(address)
     if is_full { break }
     expect heap.last_cost() == Cost {}
   }
 
-  expect heap.bounds[..4] == [601, 1, 1, 1]
+  expect heap.bounds[..4] == [451, 1, 1, 1]
   expect not heap.pending.zones.has(0) and heap.pending.zones.has(1)
   expect heap.last_cost().transfers() == 2
 }
@@ -86,7 +108,7 @@ test "pending frees that only fit a request together are applied before it's ref
   for at in [0, 2, 4, 6, 200, 202, 201, 400] { heap.free(blocks[at]) }
   expect heap.allocate(96) == blocks[200]
   expect heap.allocate(each(64, 1 << 20)) fails :no_room
-  expect heap.pending.zones.is_empty()
+  expect heap.with_frees().is_empty()
 }
 
 test "an address that can't start a block is reported at once" {
@@ -158,7 +180,7 @@ fn FarHeap.check_transfers(self, transfers: [Transfer]) {
 }
 
 fn FarHeap.has_pending(self, zone: ZoneNumber) -> Bool {
-  @pending.last_in(@layout, zone) is not none
+  @pending.last_in(@layout, zone) is not none or @slabs.with_frees.has(zone)
 }
 
 fn FarHeap.empty_model(self) -> Model {
@@ -188,7 +210,7 @@ fn FarHeap.checked_allocate(edit self, edit model: Model, size: Size) {
   if address is some(given) {
     expect model.add(Block { address: given, units })
   } else {
-    expect @pending.zones.is_empty()
+    expect @with_frees().is_empty()
     for zone in 0..@layout.zones { expect model.largest_hole(zone) <= @bounds[zone] < units }
   }
 }
@@ -248,7 +270,7 @@ test "it agrees with a plain model as the chip fills and empties" (seed: u32) {
     (45_000, 1, 1),
     (65_000, 1, 3),
   ][rng.below(6)]
-  largest_request = [4, 40, 400, 20_000][rng.below(4)]
+  largest_request = [2 * unit, 4 * unit, 40, 400, 20_000][rng.below(5)]
   var heap = FarHeap(rng.below(100), size, unit, zones), model = heap.empty_model()
   for free_chance in [0.1, 0.5, 0.9, 0.3] {
     for _ in 0..500 {
@@ -264,6 +286,26 @@ test "it agrees with a plain model as the chip fills and empties" (seed: u32) {
 
   while not model.blocks.is_empty() { heap.checked_free(edit model, rng.below(1 << 20)) }
   for _ in 0..zones { expect heap.allocate(heap.largest_block()) succeeds }
+}
+
+test "it agrees with a plain model as small blocks come and go in bursts" (seed: u32) {
+  set_time_limit(120s)
+  var rng = random.new(seed)
+
+  // The second has zones of two pages.
+  (size, zones) = [(12_000, 9), (62_000, 3)][rng.below(2)]
+  var heap = FarHeap(0, size, unit: 1, zones), model = heap.empty_model()
+  for _ in 0..heap.largest_block() * zones / 2 {
+    heap.checked_allocate(edit model, 1 + rng.below(2))
+  }
+
+  for _ in 0..6 {
+    for _ in 0..rng.below(400) { heap.checked_free(edit model, rng.below(1 << 20)) }
+    if rng.chance(0.3) { heap.checked_flush(model) }
+    for _ in 0..rng.below(400) { heap.checked_allocate(edit model, 1 + rng.below(201) / 100) }
+  }
+
+  heap.checked_flush(model)
 }
 
 test "an overwritten table is reported, and the heap isn't used again" {

@@ -26,14 +26,14 @@ pub const padding = 8
 // is the shift of a list of gaps.
 const max_shift = 11
 const bitmap_code = 12
-const grid_code = 13  // This is for a step of 1, and the next is for a step of 2.
+const grid_code = 13  // This is for a stride of 1, and the next is for a stride of 2.
 
 // The chip doesn't hold what the heap wrote to it.
 pub data Damaged {}
 
 pub type Position = Int where 0 <= it < page_units
 pub type Edge = Int where 0 <= it <= page_units
-pub type Step = Int where 1 <= it <= 2
+pub type Stride = Int where 1 <= it <= 2
 
 type Shift = Int where 1 <= it <= max_shift
 
@@ -51,11 +51,11 @@ pub fn Marks.remove_range(edit self, from: Edge, to: Edge) {
   }
 }
 
-// Makes the positions below `end` exactly the multiples of `step`.
-pub fn Marks.set_grid(edit self, step: Step, end: Edge) {
+// Makes the positions below `end` exactly the multiples of `stride`.
+pub fn Marks.set_grid(edit self, stride: Stride, end: Edge) {
   for index in 0..(end + 63) / 64 {
     inside = bits_below(end - index * 64)
-    @words[index] = (@words[index] & ~inside) | (grid_word(step) & inside)
+    @words[index] = (@words[index] & ~inside) | (grid_word(stride) & inside)
   }
 }
 
@@ -88,9 +88,9 @@ pub simd fn Marks.encode(self, edit out: [u8; max_bytes + padding]) -> Int {
   var count = 0
   for word in @words { count += word.count_ones() }
   end = @end()
-  for step in 1..=2 {
-    if count > 0 and count == (end + step - 1) / step and @is_on_grid(step) {
-      out.store_le16(0, u16(((grid_code + step - 1) << 12) + end - 1))
+  for stride in 1..=2 {
+    if count > 0 and count == (end + stride - 1) / stride and @is_on_grid(stride) {
+      out.store_le16(0, u16(((grid_code + stride - 1) << 12) + end - 1))
       return head_bytes
     }
   }
@@ -192,7 +192,9 @@ inline fn Marks.end(self) -> Edge {
   0
 }
 
-fn Marks.is_on_grid(self, step: Step) -> Bool { @words.all(word => (word & ~grid_word(step)) == 0) }
+fn Marks.is_on_grid(self, stride: Stride) -> Bool {
+  @words.all(word => (word & ~grid_word(stride)) == 0)
+}
 
 inline fn first_bit(from: Edge, word_at: fn(Int) -> u64) -> Edge {
   var wanted = ~bits_below(from % 64)
@@ -205,8 +207,8 @@ inline fn first_bit(from: Edge, word_at: fn(Int) -> u64) -> Edge {
   page_units
 }
 
-fn grid_word(step: Step) -> u64 {
-  if step == 1 { u64.max_value() } else { 0x5555_5555_5555_5555 }
+fn grid_word(stride: Stride) -> u64 {
+  if stride == 1 { u64.max_value() } else { 0x5555_5555_5555_5555 }
 }
 
 fn bit(at: Position) -> u64 { u64(1) << (at % 64) }

@@ -13,7 +13,7 @@
 // page.
 
 import ./bus { Address, counted }
-import ./marks { Damaged, Edge, Marks, Position, Step, head_bytes, page_units, size_from_head }
+import ./marks { Damaged, Edge, Marks, Position, Stride, head_bytes, page_units, size_from_head }
 import ./wire { Wire }
 
 pub const max_record = 2 * marks.max_bytes
@@ -154,6 +154,19 @@ pub fn Page.start_hole(edit self, at: Position) {
   @starts.add(at)
   @holes.add(at)
   @headers_size = none
+}
+
+// Makes all the units below `end` into blocks of one size.
+pub fn Page.fill(edit self, stride: Stride, end: Edge) {
+  @starts.set_grid(stride, end)
+  @holes.remove_range(0, end)
+  @headers_size = none
+}
+
+// Makes the hole at the end of the page one extent, if there is one.
+pub fn Page.join_last_hole(edit self) {
+  start = @next_hole(@starts.previous_except(@holes, page_units) else 0)
+  if start < page_units { @join(start + 1, page_units) }
 }
 
 // Makes each hole one extent, which shortens the record.

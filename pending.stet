@@ -8,7 +8,7 @@ import ./page { Site }
 import ./zones { ZoneSet }
 
 // The room for them, in bytes.
-const capacity = 320
+const capacity = 240
 
 // `zones` are those that have frees waiting.
 pub type Pending { indexes: Keys<capacity>, pub readonly zones: ZoneSet }
@@ -49,10 +49,9 @@ pub inline fn Pending.drain(
   Place { zone, unit: site.first_unit + (try refused) - first }
 }
 
-// The zone with the most frees waiting, which gets the most out of one visit.
-pub fn Pending.fullest_zone(self, plan: Layout) -> ZoneNumber? {
-  if @zones.is_empty() { return none }
+// The one of these zones with the most frees waiting, which gets the most out of one visit.
+pub fn Pending.fullest_of(self, plan: Layout, choices: ZoneSet) -> ZoneNumber? {
   var counts = [u16(0); max_zones]
   @indexes.each(0, key_limit, index => counts[index / plan.zone_units] += 1)
-  counts.find_max_by(count => count)
+  choices.max_by(zone => counts[zone])
 }

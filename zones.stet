@@ -19,8 +19,34 @@ pub fn ZoneSet.set(edit self, zone: ZoneNumber, is_member: Bool) {
   if is_member { @add(zone) } else { @remove(zone) }
 }
 
-pub fn ZoneSet.highest(self) -> ZoneNumber? {
-  if @bits == 0 { none } else { @bits.bit_width() - 1 }
+pub fn ZoneSet.union(self, other: ZoneSet) -> ZoneSet { ZoneSet { bits: @bits | other.bits } }
+pub fn ZoneSet.without(self, other: ZoneSet) -> ZoneSet { ZoneSet { bits: @bits & ~other.bits } }
+pub fn ZoneSet.count(self) -> Int { @bits.count_ones() }
+
+// The lowest zone that passes the test.
+pub inline fn ZoneSet.first_where(self, test: fn(ZoneNumber) -> Bool) -> ZoneNumber? {
+  var rest = self
+  while rest.lowest() is some(zone) {
+    if test(zone) { return zone }
+    rest.remove(zone)
+  }
+
+  none
+}
+
+// The lowest of the zones that score the most.
+pub inline fn ZoneSet.max_by(self, score: fn(ZoneNumber) -> Int) -> ZoneNumber? {
+  var best = try @lowest(), rest = self
+  while rest.lowest() is some(zone) {
+    if score(zone) > score(best) { best = zone }
+    rest.remove(zone)
+  }
+
+  best
+}
+
+pub fn ZoneSet.lowest(self) -> ZoneNumber? {
+  if @bits == 0 { none } else { @bits.trailing_zeros() }
 }
 
 fn bit(zone: ZoneNumber) -> u64 { u64(1) << zone }

@@ -6,12 +6,12 @@ test "the sensor frees every reading that it stored, and can fill the chip again
   expect code == 0
   expect stdout.out.utf8_lossy() == """
     set up: 1 call, 0 transfers, 0 bytes
-    stored: 18,149 calls, 323 transfers, 12997 bytes
-    refused: 1 call, 2 transfers, 109 bytes
-    freed: 18,149 calls, 64 transfers, 3879 bytes
-    stored: 18,199 calls, 337 transfers, 13746 bytes
+    stored: 18,299 calls, 77 transfers, 991 bytes
     refused: 1 call, 0 transfers, 0 bytes
-    freed: 18,199 calls, 318 transfers, 22889 bytes
+    freed: 18,299 calls, 952 transfers, 5706 bytes
+    stored: 18,499 calls, 190 transfers, 4817 bytes
+    refused: 1 call, 31 transfers, 124 bytes
+    freed: 18,499 calls, 977 transfers, 17511 bytes
 
     """
 }

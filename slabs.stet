@@ -1,0 +1,205 @@
+// Zones that hold only blocks of one unit, or only blocks of two. These are called slabs.
+//
+// Such blocks are the most numerous, and in a slab they seldom cost a transfer. Each slab has a
+// mark, and all of its holes below that are listed here, as spares. So a free below the mark can be
+// checked at once, and the next request of that size takes it back before the chip hears of it.
+//
+//     | b b b . b b b b . b b | . . b . b . . . . . . . |
+//             spares          mark
+//
+// The lowest spare is always used first. That keeps the holes near the end of the last slab, and
+// so keeps the marks high.
+
+import ./keys { Keys, key_limit }
+import ./layout { Place, Units, ZoneNumber, max_zones }
+import ./marks { Stride }
+import ./page { Page }
+import ./zones { ZoneSet }
+
+pub const largest_units = 2
+
+// The room for each size's spares, in bytes. It's refilled to under half, which leaves room for
+// frees.
+const spare_bytes = 72
+const refill_bytes = 28
+
+// A hole of this many blocks is carved from its start, and isn't split into spares.
+const long_hole = 32
+
+// The slabs for one size of block.
+type Class {
+  zones: ZoneSet = ZoneSet(),
+  spares: Keys<spare_bytes> = Keys.new(),
+
+  // This slab is free from its mark up to `run_end`.
+  run_zone: u8 = 0,
+  run_end: u16 = 0,
+} where run_zone < max_zones
+
+pub type Slabs {
+  classes: [Class; largest_units],
+  marks: [u16; max_zones],
+
+  // These have changed below their marks since their last sweep, and these have had frees there.
+  pub readonly unsent: ZoneSet,
+  pub readonly with_frees: ZoneSet,
+}
+
+// What became of a free.
+pub type Verdict = kept | bad | no_room(Stride) | above_mark
+
+pub fn Slabs.new() -> Slabs {
+  Slabs {
+    classes: [Class {}; largest_units],
+    marks: [0; max_zones],
+    unsent: ZoneSet(),
+    with_frees: ZoneSet(),
+  }
+}
+
+pub fn Slabs.zones(self) -> ZoneSet { @classes[0].zones.union(@classes[1].zones) }
+pub fn Slabs.zones_of(self, units: Stride) -> ZoneSet { @classes[units - 1].zones }
+pub fn Slabs.mark(self, zone: ZoneNumber) -> Int { @marks[zone] }
+
+// The size of a slab's blocks, or none if the zone isn't a slab.
+pub fn Slabs.stride(self, zone: ZoneNumber) -> Stride? {
+  if not @zones().has(zone) { return none }
+  1 + Int(@classes[1].zones.has(zone))
+}
+
+// Makes a slab of a zone that's one hole.
+pub fn Slabs.adopt(edit self, zone: ZoneNumber, stride: Stride, zone_units: Units) {
+  edit class = @classes[stride - 1]
+  class.zones.add(zone)
+  (class.run_zone, class.run_end) = (u8(zone), u16(zone_units))
+}
+
+// Makes a slab an ordinary zone again. It has to have been swept since it last changed.
+pub fn Slabs.release(edit self, zone: ZoneNumber) {
+  stride = @stride(zone) else return
+  @lower_mark(zone, stride, 0)
+  @classes[stride - 1].zones.remove(zone)
+}
+
+pub inline fn Slabs.carve(edit self, stride: Stride) -> Place? {
+  edit class = @classes[stride - 1]
+  var place = Place { zone: class.run_zone, unit: @marks[class.run_zone] }
+  if class.spares.pop() is some(key) {
+    place = place_at(key)
+  } else if place.unit + stride <= class.run_end {
+    @marks[place.zone] += u16(stride)
+  } else {
+    return none
+  }
+
+  @unsent.add(place.zone)
+  place
+}
+
+pub inline fn Slabs.free(edit self, place: Place) -> Verdict {
+  stride = @stride(place.zone) else return :above_mark
+  edit class = @classes[stride - 1]
+  if (place.unit & (stride - 1)) != 0 { return :bad }
+  if place.unit >= @marks[place.zone] {
+    // A free of the run can't wait, or it could take away a block that's carved there.
+    return if place.zone == class.run_zone and place.unit < class.run_end {
+      :bad
+    } else {
+      :above_mark
+    }
+  }
+
+  if not class.spares.has_room() { return :no_room(stride) }
+  if not class.spares.add(key_of(place)) { return :bad }
+  @unsent.add(place.zone)
+  @with_frees.add(place.zone)
+  :kept
+}
+
+// The slab that has the highest spare of this size.
+pub fn Slabs.last_with_spares(self, stride: Stride) -> ZoneNumber {
+  var last = 0
+  @classes[stride - 1].spares.each(0, key_limit, key => last = place_at(key).zone)
+  last
+}
+
+// Makes room by forgetting a slab's spares that are in the higher half of them all. It has to have
+// been swept since it last changed.
+pub fn Slabs.shed_spares(edit self, zone: ZoneNumber, stride: Stride) {
+  var count = 0, seen = 0, mark = Int(@marks[zone])
+  spares = @classes[stride - 1].spares
+  spares.each(0, key_limit, _ => count += 1)
+  spares.each(0, key_limit, key => {
+    seen += 1
+    if seen > count / 2 and place_at(key).zone == zone { mark = min(mark, place_at(key).unit) }
+  })
+
+  @lower_mark(zone, stride, mark)
+}
+
+fn Slabs.lower_mark(edit self, zone: ZoneNumber, stride: Stride, mark: Units) {
+  edit class = @classes[stride - 1]
+  (from, to) = keys_between(zone, mark, @marks[zone])
+  _ = class.spares.drain(from, to, _ => true)
+  @marks[zone] = u16(mark)
+  if class.run_zone == zone { class.run_end = 0 }
+}
+
+// Tells a slab of its next hole, in a sweep. If the hole can be listed, the mark moves past it.
+// Otherwise this returns false, and mustn't be told of the holes after it.
+pub fn Slabs.raise_mark(
+  edit self,
+  zone: ZoneNumber,
+  stride: Stride,
+  from: Units,
+  to: Units,
+) -> Bool {
+  edit class = @classes[stride - 1]
+  edit mark = @marks[zone]
+  mark = max(mark, u16(from.round_down(stride)))
+  if class.run_zone == zone { class.run_end = 0 }
+  if to - mark >= long_hole * stride {
+    (class.run_zone, class.run_end) = (u8(zone), u16(to))
+    return false
+  }
+
+  while mark + stride <= to {
+    if class.spares.size >= refill_bytes { return false }
+    _ = class.spares.add(key_of(Place { zone, unit: mark }))
+    mark += u16(stride)
+  }
+
+  true
+}
+
+// Whether the page is wholly below its slab's mark, and so needn't be read.
+pub fn Slabs.covers(self, zone: ZoneNumber, site: page.Site) -> Bool {
+  stride = @stride(zone) else return false
+  @marks[zone] + stride > site.first_unit + site.units
+}
+
+// Replaces what the page says about the units below the mark.
+pub fn Slabs.mark_blocks(self, zone: ZoneNumber, stride: Stride, edit page: Page) {
+  (first, mark) = (Int(page.site.first_unit), Int(@marks[zone]))
+  page.fill(stride, page.edge(mark))
+  if 0 <= mark - first < page.site.units { page.start_hole(mark - first) }
+  (from, to) = keys_between(zone, first, first + page.site.units)
+  @classes[stride - 1].spares.each(from, to, key => _ = page.free(place_at(key).unit - first))
+}
+
+pub fn Slabs.set_swept(edit self, zone: ZoneNumber) {
+  @unsent.remove(zone)
+  @with_frees.remove(zone)
+}
+
+// Lower places have higher keys, since those are the quickest to reach.
+fn key_of(place: Place) -> keys.Key { key_limit - 1 - (place.zone << 16) - place.unit }
+
+fn place_at(key: keys.Key) -> Place {
+  Place { zone: (key_limit - 1 - key) >> 16, unit: (key_limit - 1 - key) & 0xffff }
+}
+
+// The range of keys for a zone's units in `from..to`.
+fn keys_between(zone: ZoneNumber, from: Units, to: Units) -> (Size, Size) {
+  (key_of(Place { zone, unit: to }) + 1, key_of(Place { zone, unit: from }) + 1)
+}
