@@ -1,13 +1,24 @@
 // A sorted set of numbers in a fixed count of bytes. Each is kept as the gap from the one below it,
 // so close ones take a byte each, and most others two.
 //
-// A gap is written seven bits at a time, and a byte's top bit says that there's more of it in the
-// byte before. So the set is read from the top down, and high keys are the quickest to reach.
+// A gap is up to three bytes that only skip ahead, and then one below 128 that ends at the key.
+// What a byte adds doesn't depend on its neighbors, so a search can pass over eight at a time. The
+// set is read from the top down, and high keys are the quickest to reach.
+
+import arrays
 
 pub const key_limit = 1 << 22
 
-// Adding a key never takes more than this.
-const max_gap_bytes = 4
+// Adding a key never takes more than this. At worst it splits a two-byte gap into two of four.
+const max_growth = 6
+
+// How far each byte moves. The skips come in steps of 2^7, 2^13 and 2^18.
+const distances: [u32; 256] = arrays.filled_by(byte => u32(match byte {
+  0..=127 => byte + 1
+  128..=191 => (byte - 127) << 7
+  192..=223 => (byte - 191) << 13
+  else => (byte - 223) << 18
+}))
 
 pub type Key = Int where 0 <= it < key_limit
 
@@ -21,7 +32,7 @@ type Rest { end: Int, top: Int }
 pub fn Keys.new() -> Keys<capacity> { Keys { bytes: [0; capacity], size: 0, top: 0 } }
 
 pub fn Keys.is_empty(self) -> Bool { @size == 0 }
-pub fn Keys.has_room(self) -> Bool { Int(@size) + max_gap_bytes <= capacity }
+pub fn Keys.has_room(self) -> Bool { Int(@size) + max_growth <= capacity }
 
 // Returns false, and changes nothing, if the key is there already.
 pub fn Keys.add(edit self, key: Key) -> Bool {
@@ -33,7 +44,7 @@ pub fn Keys.add(edit self, key: Key) -> Bool {
     return true
   }
 
-  var above = @whole(), below = @after(above)
+  var above = @near(key), below = @after(above)
   while below.top > key { (above, below) = (below, @after(below)) }
   if above.top == key + 1 { return false }
 
@@ -54,14 +65,14 @@ pub fn Keys.pop(edit self) -> Key? {
 
 // The highest key below `limit`.
 pub fn Keys.last_below(self, limit: Int) -> Key? {
-  var rest = @whole()
+  var rest = @near(limit)
   while rest.end > 0 and rest.top > limit { rest = @after(rest) }
   if rest.end > 0 { rest.top - 1 } else { none }
 }
 
 // Calls `visit` with each key in `from..to`, highest first.
 pub inline fn Keys.each(self, from: Size, to: Size, visit: fn(Key)) {
-  var rest = @whole()
+  var rest = @near(to)
   while rest.top > from {
     if rest.top <= to { visit(rest.top - 1) }
     rest = @after(rest)
@@ -71,7 +82,7 @@ pub inline fn Keys.each(self, from: Size, to: Size, visit: fn(Key)) {
 // Removes the keys in `from..to`, highest first, and passes each to `accept`. If it returns false,
 // that key is the last to be removed, and is returned.
 pub inline fn Keys.drain(edit self, from: Size, to: Size, accept: fn(Key) -> Bool) -> Key? {
-  var above = Rest { end: 0, top: 0 }, rest = @whole()
+  var above = Rest { end: 0, top: 0 }, rest = @near(to)
   while rest.top > to { (above, rest) = (rest, @after(rest)) }
 
   var refused: Key? = none
@@ -92,26 +103,46 @@ pub inline fn Keys.drain(edit self, from: Size, to: Size, accept: fn(Key) -> Boo
 
 fn Keys.whole(self) -> Rest { Rest { end: @size, top: @top } }
 
-// Leaves out the highest key.
-inline fn Keys.after(self, rest: Rest) -> Rest {
-  var end = rest.end - 1, gap = Int(@bytes[end] & 0x7f), shift = 7
-  while @bytes[end] >= 0x80 {
-    end -= 1
-    gap += Int(@bytes[end] & 0x7f) << shift
-    shift += 7
+// Leaves out most of the keys above `key`, but never the lowest of them.
+inline fn Keys.near(self, key: Int) -> Rest {
+  var end = Int(@size), top = Int(@top)
+  while end >= 8 {
+    var distance = 0
+    for n in 0..8 { distance += distances[@bytes[end - 8 + n]] }
+    if top - distance <= key { break }
+    (end, top) = (end - 8, top - distance)
   }
 
-  Rest { end, top: rest.top - gap }
+  while end < @size and @bytes[end - 1] >= 128 {
+    (end, top) = (end + 1, top + distances[@bytes[end]])
+  }
+
+  Rest { end, top }
 }
 
-// Returns where the gap ends.
-inline fn Keys.write_gap(edit self, start: Int, gap: Int) -> Int {
-  size = gap_size(gap)
-  for n in 0..size {
-    @bytes[start + n] = u8((gap >> (7 * (size - 1 - n))) & 0x7f) | if n > 0 { 0x80 } else { 0 }
+// Leaves out the highest key.
+inline fn Keys.after(self, rest: Rest) -> Rest {
+  var end = rest.end - 1, top = rest.top - distances[@bytes[end]]
+  while end > 0 and @bytes[end - 1] >= 128 {
+    (end, top) = (end - 1, top - distances[@bytes[end - 1]])
   }
 
-  start + size
+  Rest { end, top }
+}
+
+// Returns where the gap ends. A skip that isn't needed is written over by what follows it, which is
+// quicker than a branch that's hard to predict.
+inline fn Keys.write_gap(edit self, start: Int, gap: Int) -> Int {
+  (far, middle, close) = skips(gap)
+  var end = start
+  @bytes[end] = u8(223 + far)
+  end += Int(far > 0)
+  @bytes[end] = u8(191 + middle)
+  end += Int(middle > 0)
+  @bytes[end] = u8(127 + close)
+  end += Int(close > 0)
+  @bytes[end] = u8((gap - 1) & 127)
+  end + 1
 }
 
 // Moves the bytes from `from` on, so that they start at `to`.
@@ -120,4 +151,11 @@ fn Keys.move_tail(edit self, from: Int, to: Int) {
   @size = u16(@size + to - from)
 }
 
-fn gap_size(gap: Int) -> Int { (u64(gap).bit_width() + 6) / 7 }
+fn skips(gap: Int) -> (Int, Int, Int) {
+  ((gap - 1) >> 18, ((gap - 1) >> 13) & 31, ((gap - 1) >> 7) & 63)
+}
+
+fn gap_size(gap: Int) -> Int {
+  (far, middle, close) = skips(gap)
+  1 + Int(far > 0) + Int(middle > 0) + Int(close > 0)
+}

@@ -47,3 +47,10 @@ test "it behaves like a sorted list, even when it's full" (seed: u32) {
     expect keys.last_below(to) == model.filter(other => other < to).max()
   }
 }
+
+test "a set with room can take a key that splits a short gap into two long ones" {
+  var keys = Keys<8>.new()
+  expect keys.add(1 << 20) and keys.size == 2 and keys.has_room()
+  expect keys.add(300_000) and keys.size == 8
+  expect keys.list() == [300_000, 1 << 20]
+}
