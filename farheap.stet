@@ -47,6 +47,9 @@ pub unique type FarHeap {
   slabs: Slabs,
   is_damaged: Bool,
 }
+  tested claim every zone in @layout.zones..max_zones { @bounds[zone] == 0 }
+  tested claim @lane.is_within(@layout) and @slabs.is_within(@layout)
+  tested claim @pending.zones.is_within(@layout) and @blank.is_within(@layout)
 
 // Makes an empty heap in the `size` bytes of the chip from `start`. Blocks are aligned to `unit`
 // bytes, and each unit costs four more bytes for headers. A block can't span zones, so fewer
@@ -80,7 +83,7 @@ pub fn FarHeap.new(
 pub fn FarHeap.last_cost(self) -> Cost { @wire.cost }
 
 // The size of a zone in bytes. A larger request never fits.
-pub fn FarHeap.largest_block(self) -> Int { @layout.zone_units * @layout.unit }
+pub fn FarHeap.largest_block(self) -> Int { Int(@layout.zone_units) * @layout.unit }
 
 // Returns the address of a block of at least this many bytes. What it holds is unspecified.
 pub fn FarHeap.allocate(edit self, bytes: Size) -> Address fails HeapError uses bus.Bus {
@@ -149,9 +152,9 @@ fn FarHeap.free_slowly(edit self, place: Place) fails HeapError {
 }
 
 fn FarHeap.shed_spares(edit self, stride: Stride) fails HeapError {
-  zone = @slabs.last_with_spares(stride)
-  if @slabs.unsent.has(zone) { _ = @sweep(zone) }
-  @slabs.shed_spares(zone, stride)
+  cut = @slabs.cut(stride)
+  if @slabs.unsent.has(cut.zone) { _ = @sweep(cut.zone) }
+  @slabs.lower_mark(cut.zone, stride, cut.unit)
 }
 
 // Applies the pending frees and sends the header changes that are waiting, so that later calls

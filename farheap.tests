@@ -188,7 +188,7 @@ fn FarHeap.empty_model(self) -> Model {
     first_address: @layout.blocks_start,
     unit: @layout.unit,
     zone_units: @layout.zone_units,
-    is_used: List.filled(@layout.zones * @layout.zone_units, false),
+    is_used: List.filled(Int(@layout.zones) * @layout.zone_units, false),
   }
 }
 
@@ -204,7 +204,7 @@ fn FarHeap.checked_allocate(edit self, edit model: Model, size: Size) {
 
   @check_transfers(tap.transfers)
   for transfer in tap.transfers.filter(transfer => transfer.is_read) {
-    expect not is_ruled_out[(transfer.address - @layout.tables_start) / @layout.table_bytes]
+    expect not is_ruled_out[(transfer.address - @layout.tables_start) / @layout.table_bytes()]
   }
 
   if address is some(given) {
@@ -228,7 +228,7 @@ fn FarHeap.checked_flush(edit self, model: Model) {
   with Bus = edit tap { @flush() }
   @check_transfers(tap.transfers)
   for zone in 0..@layout.zones {
-    table = Bus.memory[@layout.tables_start + zone * @layout.table_bytes..]
+    table = Bus.memory[@layout.tables_start + zone * @layout.table_bytes()..]
     listed = if @blank.has(zone) {
       [(0, model.zone_units)].list()
     } else {
@@ -333,7 +333,7 @@ test "junk in the tables never causes a panic, a hang or a transfer outside them
   for step in 0..400 {
     if step >= 100 {
       // One changed bit often passes for a real record, so it gets further than random bytes do.
-      at = rng.below(4) * heap.layout.table_bytes + rng.below(36)
+      at = rng.below(4) * heap.layout.table_bytes() + rng.below(36)
       junk = if rng.chance(0.9) { 1 << rng.below(8) } else { rng.below(256) }
       Bus.write(at, [Bus.memory[at] ^ u8(junk)])
     }

@@ -23,7 +23,7 @@ const distances: [u32; 256] = arrays.filled_by(byte => u32(match byte {
 pub type Key = Int where 0 <= it < key_limit
 
 // `top` is one more than the highest key, or 0 if there's none.
-pub type Keys<capacity> { bytes: [u8; capacity], pub readonly size: u16, top: u32 }
+pub type Keys<capacity> { bytes: [u8; capacity], pub readonly size: u16, pub readonly top: u32 }
   where size <= capacity and top <= key_limit
 
 // The keys from some point down. They're in `bytes[..end]`, and `top` is as it is for a whole set.

@@ -2,7 +2,7 @@
 // the zone is next swept, and then go out together.
 
 import ./keys { Keys }
-import ./layout { Place, Units, ZoneNumber }
+import ./layout { Layout, Place, Units, ZoneNumber }
 import ./page { Page }
 
 const hole_count = 6
@@ -39,6 +39,10 @@ pub type Lane { pub readonly zone: u8, holes: [Hole; hole_count], blocks: Keys<h
 
 pub fn Lane.new(zone: ZoneNumber, survey: Survey) -> Lane {
   Lane { zone: u8(zone), holes: survey.holes, blocks: Keys.new() }
+}
+
+pub spec fn Lane.is_within(self, plan: Layout) -> Bool {
+  @zone < plan.zones and every hole in @holes { hole.end <= plan.zone_units }
 }
 
 pub fn Lane.has_unsent(self) -> Bool { not @blocks.is_empty() }

@@ -34,17 +34,17 @@ LayoutError is Shown {
 }
 
 pub type Layout {
-  pub readonly zones: ZoneCount,
-  pub readonly unit: UnitBytes,
-  pub readonly zone_units: Units,
-  pub readonly tables_start: Address,
-  pub readonly table_bytes: Address,
-  pub readonly blocks_start: Address,
+  pub readonly unit: u32,
+  pub readonly tables_start: u32,
+  pub readonly blocks_start: u32,
+  pub readonly zone_units: u16,
+  pub readonly zones: u8,
 }
-  where zone_units >= 1
-    and table_bytes == table_size(zone_units)
-    and tables_start + zones * table_bytes <= blocks_start
-    and blocks_start + zones * zone_units * unit <= 1 << 32
+  where unit >= 1
+    and 1 <= zones <= max_zones
+    and 1 <= zone_units <= max_units
+    and tables_start + zones * table_size(zone_units) <= blocks_start
+    and blocks_start + Int(zones) * zone_units * unit <= 1 << 32
 
 // Where a block starts. `unit` is counted from the start of its zone.
 pub data Place { zone: ZoneNumber, unit: Units }
@@ -62,10 +62,16 @@ pub fn Layout.new(start: Address, size: Size, unit: UnitBytes, zones: ZoneCount)
   if zone_units < 1 { fail LayoutError.zones_too_small }
   if zone_units > max_units { fail LayoutError.zones_too_large }
 
-  table_bytes = table_size(zone_units)
-  blocks_start = (start + zones * table_bytes).round_up(unit)
-  Layout { zones, unit, zone_units, tables_start: start, table_bytes, blocks_start }
+  Layout {
+    unit: u32(unit),
+    tables_start: u32(start),
+    blocks_start: u32((start + zones * table_size(zone_units)).round_up(unit)),
+    zone_units: u16(zone_units),
+    zones: u8(zones),
+  }
 }
+
+pub fn Layout.table_bytes(self) -> Int { table_size(@zone_units) }
 
 fn table_size(units: Units) -> Int {
   table_alignment + (units * table_bytes_per_unit).round_up(table_alignment)
@@ -73,18 +79,18 @@ fn table_size(units: Units) -> Int {
 
 // Whether all of these bytes are in the zone's table.
 pub spec fn Layout.is_in_table(self, zone: Int, address: Int, size: Int) -> Bool {
-  @tables_start + zone * @table_bytes <= address
-    and address + size <= @tables_start + (zone + 1) * @table_bytes
+  @tables_start + zone * @table_bytes() <= address
+    and address + size <= @tables_start + (zone + 1) * @table_bytes()
 }
 
 // How many pages a zone has.
-pub fn Layout.pages(self) -> Int { @zone_units.ceil_div(page_units) }
+pub fn Layout.pages(self) -> Int { Int(@zone_units).ceil_div(page_units) }
 
 pub fn Layout.site(self, zone: ZoneNumber, number: Int) -> Site {
   require zone < @zones and 0 <= number < @pages()
 
   Site {
-    address: @tables_start + zone * @table_bytes + number * max_record,
+    address: @tables_start + zone * @table_bytes() + number * max_record,
     first_unit: u16(number * page_units),
     units: min(@zone_units - number * page_units, page_units),
   }
@@ -110,14 +116,14 @@ pub fn Layout.place_of(self, address: Address) -> Place? {
   claim if result is some(place) { @has(place) and @address_of(place) == address }
 
   offset = address - @blocks_start
-  if offset < 0 or offset % @unit != 0 { return none }
-  index = offset / @unit
+  if offset < 0 or u32(offset) % @unit != 0 { return none }
+  index = u32(offset) / @unit
   zone = index / @zone_units
   if zone >= @zones { return none }
   Place { zone, unit: index % @zone_units }
 }
 
-spec fn Layout.blocks_end(self) -> Int { @blocks_start + @zones * @zone_units * @unit }
+spec fn Layout.blocks_end(self) -> Int { @blocks_start + Int(@zones) * @zone_units * @unit }
 
 // Whether all of these bytes come after the tables, and before the end of the last zone.
 pub spec fn Layout.is_block_memory(self, address: Int, size: Int) -> Bool {

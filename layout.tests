@@ -7,8 +7,8 @@ test "tables and blocks fill the region without overlapping" (start: u16, extra:
   last_page = layout.site(zones - 1, layout.pages() - 1)
   expect layout.site(0, 0).address == start
   expect last_page.first_unit + last_page.units == layout.zone_units
-  expect last_page.address + page.room_for(last_page.units) <= start + zones * layout.table_bytes
-  expect start + zones * layout.table_bytes <= layout.blocks_start
+  expect last_page.address + page.room_for(last_page.units) <= start + zones * layout.table_bytes()
+  expect start + zones * layout.table_bytes() <= layout.blocks_start
   expect layout.blocks_start % unit == 0
 
   last = Place { zone: zones - 1, unit: layout.zone_units - 1 }

@@ -10,18 +10,13 @@
 // The lowest spare is always used first. That keeps the holes near the end of the last slab, and
 // so keeps the marks high.
 
-import ./keys { Keys, key_limit }
-import ./layout { Place, Units, ZoneNumber, max_zones }
+import ./layout { Layout, Place, Units, ZoneNumber, max_zones }
 import ./marks { Stride }
 import ./page { Page }
+import ./spares { Spares }
 import ./zones { ZoneSet }
 
 pub const largest_units = 2
-
-// The room for each size's spares, in bytes. It's refilled to under half, which leaves room for
-// frees.
-const spare_bytes = 72
-const refill_bytes = 28
 
 // A hole of this many blocks is carved from its start, and isn't split into spares.
 const long_hole = 32
@@ -29,7 +24,7 @@ const long_hole = 32
 // The slabs for one size of block.
 type Class {
   zones: ZoneSet = ZoneSet(),
-  spares: Keys<spare_bytes> = Keys.new(),
+  spares: Spares = Spares(),
 
   // This slab is free from its mark up to `run_end`.
   run_zone: u8 = 0,
@@ -55,6 +50,14 @@ pub fn Slabs.new() -> Slabs {
     unsent: ZoneSet(),
     with_frees: ZoneSet(),
   }
+}
+
+pub spec fn Slabs.is_within(self, plan: Layout) -> Bool {
+  @zones().is_within(plan)
+    and @unsent.union(@with_frees).without(@zones()).is_empty()
+    and every class in @classes {
+      class.run_zone < plan.zones and class.run_end <= plan.zone_units
+    }
 }
 
 pub fn Slabs.zones(self) -> ZoneSet { @classes[0].zones.union(@classes[1].zones) }
@@ -84,8 +87,8 @@ pub fn Slabs.release(edit self, zone: ZoneNumber) {
 pub inline fn Slabs.carve(edit self, stride: Stride) -> Place? {
   edit class = @classes[stride - 1]
   var place = Place { zone: class.run_zone, unit: @marks[class.run_zone] }
-  if class.spares.pop() is some(key) {
-    place = place_at(key)
+  if class.spares.pop() is some(spare) {
+    place = spare
   } else if place.unit + stride <= class.run_end {
     @marks[place.zone] += u16(stride)
   } else {
@@ -109,39 +112,25 @@ pub inline fn Slabs.free(edit self, place: Place) -> Verdict {
     }
   }
 
-  if not class.spares.has_room() { return :no_room(stride) }
-  if not class.spares.add(key_of(place)) { return :bad }
+  match class.spares.add(place) {
+    :added => {}
+    :duplicate => return :bad
+    :no_room => return :no_room(stride)
+  }
+
   @unsent.add(place.zone)
   @with_frees.add(place.zone)
   :kept
 }
 
-// The slab that has the highest spare of this size.
-pub fn Slabs.last_with_spares(self, stride: Stride) -> ZoneNumber {
-  var last = 0
-  @classes[stride - 1].spares.each(0, key_limit, key => last = place_at(key).zone)
-  last
-}
+// Where a mark should be lowered to, when this size has no room for another spare.
+pub fn Slabs.cut(self, stride: Stride) -> Place { @classes[stride - 1].spares.cut() }
 
-// Makes room by forgetting a slab's spares that are in the higher half of them all. It has to have
-// been swept since it last changed.
-pub fn Slabs.shed_spares(edit self, zone: ZoneNumber, stride: Stride) {
-  var count = 0, seen = 0, mark = Int(@marks[zone])
-  spares = @classes[stride - 1].spares
-  spares.each(0, key_limit, _ => count += 1)
-  spares.each(0, key_limit, key => {
-    seen += 1
-    if seen > count / 2 and place_at(key).zone == zone { mark = min(mark, place_at(key).unit) }
-  })
-
-  @lower_mark(zone, stride, mark)
-}
-
-fn Slabs.lower_mark(edit self, zone: ZoneNumber, stride: Stride, mark: Units) {
+// Forgets the spares from this unit on. The slab has to have been swept since it last changed.
+pub fn Slabs.lower_mark(edit self, zone: ZoneNumber, stride: Stride, unit: Units) {
   edit class = @classes[stride - 1]
-  (from, to) = keys_between(zone, mark, @marks[zone])
-  _ = class.spares.drain(from, to, _ => true)
-  @marks[zone] = u16(mark)
+  class.spares.remove(zone, unit, layout.max_units)
+  @marks[zone] = min(@marks[zone], u16(unit))
   if class.run_zone == zone { class.run_end = 0 }
 }
 
@@ -164,8 +153,8 @@ pub fn Slabs.raise_mark(
   }
 
   while mark + stride <= to {
-    if class.spares.size >= refill_bytes { return false }
-    _ = class.spares.add(key_of(Place { zone, unit: mark }))
+    if not class.spares.is_low() { return false }
+    _ = class.spares.add(Place { zone, unit: mark })
     mark += u16(stride)
   }
 
@@ -183,23 +172,15 @@ pub fn Slabs.mark_blocks(self, zone: ZoneNumber, stride: Stride, edit page: Page
   (first, mark) = (Int(page.site.first_unit), Int(@marks[zone]))
   page.fill(stride, page.edge(mark))
   if 0 <= mark - first < page.site.units { page.start_hole(mark - first) }
-  (from, to) = keys_between(zone, first, first + page.site.units)
-  @classes[stride - 1].spares.each(from, to, key => _ = page.free(place_at(key).unit - first))
+  @classes[stride - 1].spares.each(
+    zone,
+    first,
+    first + page.site.units,
+    unit => _ = page.free(unit - first),
+  )
 }
 
 pub fn Slabs.set_swept(edit self, zone: ZoneNumber) {
   @unsent.remove(zone)
   @with_frees.remove(zone)
-}
-
-// Lower places have higher keys, since those are the quickest to reach.
-fn key_of(place: Place) -> keys.Key { key_limit - 1 - (place.zone << 16) - place.unit }
-
-fn place_at(key: keys.Key) -> Place {
-  Place { zone: (key_limit - 1 - key) >> 16, unit: (key_limit - 1 - key) & 0xffff }
-}
-
-// The range of keys for a zone's units in `from..to`.
-fn keys_between(zone: ZoneNumber, from: Units, to: Units) -> (Size, Size) {
-  (key_of(Place { zone, unit: to }) + 1, key_of(Place { zone, unit: from }) + 1)
 }

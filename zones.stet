@@ -1,6 +1,6 @@
 // A set of zones, with a bit for each.
 
-import ./layout { ZoneCount, ZoneNumber, max_zones }
+import ./layout { Layout, ZoneCount, ZoneNumber, max_zones }
 
 pub type ZoneSet { bits: u64 }
 
@@ -8,6 +8,10 @@ pub fn ZoneSet.new() -> ZoneSet { ZoneSet { bits: 0 } }
 
 pub fn ZoneSet.first(count: ZoneCount) -> ZoneSet {
   ZoneSet { bits: u64.max_value() >> (max_zones - count) }
+}
+
+pub spec fn ZoneSet.is_within(self, plan: Layout) -> Bool {
+  @without(ZoneSet.first(plan.zones)).is_empty()
 }
 
 pub fn ZoneSet.is_empty(self) -> Bool { @bits == 0 }
