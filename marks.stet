@@ -77,10 +77,47 @@ pub fn Marks.previous_except(self, other: Marks, end: Edge) -> Position? {
   none
 }
 
-pub fn Marks.has_all(self, other: Marks) -> Bool {
-  var missing: u64 = 0
-  for index in 0..word_count { missing |= other.words[index] & ~@words[index] }
-  missing == 0
+// Numbers the members of `all` from 0, and returns the numbers of those that are in this set too.
+pub fn Marks.ranks_in(self, all: Marks) -> Marks {
+  var ranks = Marks(), before = 0
+  for index in 0..word_count {
+    members = all.words[index]
+    var word = @words[index] & members
+    if members == u64.max_value() and before % 64 == 0 {
+      ranks.words[before / 64] = replace(edit word, 0)
+    }
+
+    while word != 0 {
+      ranks.add(before + (members & (word - 1) & ~word).count_ones())
+      word &= word - 1
+    }
+
+    before += members.count_ones()
+  }
+
+  ranks
+}
+
+// The reverse of `ranks_in`. It fills an empty set.
+pub fn Marks.add_ranks(edit self, ranks: Marks, all: Marks) {
+  var before = 0, rank = ranks.next(0)
+  for index in 0..word_count {
+    var members = all.words[index], first = before
+    before += members.count_ones()
+    if rank >= before { continue }
+    if members == u64.max_value() and first % 64 == 0 {
+      @words[index] = ranks.words[first / 64]
+      rank = ranks.next(before)
+    }
+
+    while rank < before {
+      for _ in first..rank { members &= members - 1 }
+      @words[index] |= members & ~(members - 1)
+      (first, rank) = (rank, ranks.next(rank + 1))
+    }
+  }
+
+  if rank < page_units { fail Damaged {} }
 }
 
 // Writes the compact form at the start of `out`, and returns its size.
@@ -97,7 +134,7 @@ pub simd fn Marks.encode(self, edit out: [u8; max_bytes + padding]) -> Int {
 
   // A change to a bitmap only alters one byte, which makes up for its being a little longer.
   var code = bitmap_code, size = (end + 7) / 8
-  if count > 0 and count * 8 <= end {
+  if count > 0 and count * 5 <= end {
     code = u64((end - count) / count).bit_width() - 1
     size = @write_gaps(code, edit out[head_bytes..])
   } else {

@@ -29,7 +29,7 @@ test "so do marks of any density, in a page of any size" (seed: u32) {
   var rng = random.new(seed), marks = Marks()
   units = 1 + rng.below([20, page_units][rng.below(2)])
   from = rng.below(units)
-  chance = [0.01, 0.1, 0.125, 0.5, 1.0][rng.below(5)]
+  chance = [0.01, 0.1, 0.2, 0.5, 1.0][rng.below(5)]
   for at in from..units by 1 + rng.below(3) {
     if rng.chance(chance) { marks.add(at) }
   }
@@ -50,7 +50,6 @@ test "ranges and searches agree with a list" (positions: List<Position>, from: E
   var marks = marks_at(positions.map(at => at))
   all = marks.positions()
   even = marks_at(all.filter(at => at % 2 == 0))
-  expect marks.has_all(even) and even.has_all(marks) == (even == marks)
   expect marks.next(from) == (all.first_where(at => at >= from) else page_units)
 
   odd = all.filter(at => at % 2 == 1)
@@ -61,6 +60,25 @@ test "ranges and searches agree with a list" (positions: List<Position>, from: E
   expect marks.positions() == all.filter(at => not from <= at < to)
   marks.set_grid(2, to)
   expect marks.positions() == List.filled_by((to + 1) / 2, n => n * 2) + all.filter(at => at >= to)
+}
+
+test "a subset comes back from its ranks" (seed: u32) {
+  var rng = random.new(seed), all = Marks(), part = Marks(), ranks = List<Int>(), back = Marks()
+  (density, share) = ([0.02, 0.5, 0.99, 1.0][rng.below(4)], [0.01, 0.3, 1.0][rng.below(3)])
+  members = List.filled_by(1 + rng.below(page_units), at => at).filter(_ => rng.chance(density))
+  for rank, at in members {
+    all.add(at)
+    if not rng.chance(share) { continue }
+    part.add(at)
+    ranks.push(rank)
+  }
+
+  expect part.ranks_in(all).positions() == ranks
+  back.add_ranks(marks_at(ranks), all)
+  expect back == part
+  if members.size < page_units {
+    expect back.add_ranks(marks_at([members.size]), all) fails Damaged {}
+  }
 }
 
 test "junk is either refused or read as marks inside the page" (junk: List<u8>, units: Edge) {

@@ -48,8 +48,9 @@ pub fn Model.listed_holes(self, zone: Int, table: [u8]) -> List<(Int, Int)> {
   var starts = List<Int>(), free = Set<Int>()
   for first in 0..@zone_units by 4096 {
     var at = first / 4096 * 1028
-    starts.extend(read_marks(table, edit at).map(unit => first + unit))
-    free.extend(read_marks(table, edit at).map(unit => first + unit))
+    headers = read_marks(table, edit at).map(unit => first + unit)
+    free.extend(read_marks(table, edit at).map(number => headers[number]))
+    starts.extend(headers)
   }
 
   var holes = List<(Int, Int)>(), blocks = List<Block>()

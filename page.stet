@@ -2,11 +2,11 @@
 //
 // A zone is cut into extents, each of which is a block or a hole. A page's record on the chip is
 // two sets of marks, one after the other. The headers mark where each extent starts, which also
-// gives its size, and the free list marks the ones that are holes.
+// gives its size, and the free list has the numbers of the ones that are holes.
 //
 //     units        b b b . . b . . . .
 //     headers      x     x   x x   x
-//     free list          x     x   x
+//     free list          1     3   4
 //
 // A free only adds to the free list, and leaves the headers alone. So a hole may be several
 // extents, like the last one above, and lasts until the next block. It may run on into the next
@@ -79,9 +79,10 @@ pub fn Page.read(edit wire: Wire, site: Site, expected: RecordSize) -> Page {
   page.fetch(edit wire, headers + size_from_head(page.record.load_le16(headers), site.units), 0)
 
   page.starts.decode(page.record, site.units)
-  page.holes.decode(page.record[headers..], site.units)
+  var free_list = Marks()
+  free_list.decode(page.record[headers..], site.units)
+  page.holes.add_ranks(free_list, page.starts)
   page.headers_size = headers
-  if not page.starts.has_all(page.holes) { fail Damaged {} }
   if site.first_unit == 0 and not page.starts.has(0) { fail Damaged {} }
   page
 }
@@ -101,7 +102,7 @@ pub fn Page.write(edit self, edit wire: Wire) -> RecordSize {
 
   var burst = Burst {}
   headers = @headers_size else @put(@starts, 0, edit burst)
-  size = @put(@holes, headers, edit burst)
+  size = @put(@holes.ranks_in(@starts), headers, edit burst)
   if burst.from < burst.to {
     wire.write(@site.address + burst.from, @record[burst.from..burst.to])
   }

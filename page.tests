@@ -5,29 +5,29 @@ with Bus = Chip.new(2048)
 
 const sample_site = Site { address: 100, first_unit: 0, units: 3000 }
 
-// A hundred blocks of 20 units, and then a hole. Its record is 82 bytes.
+// A hundred blocks of 20 units, and then a hole. Its record is 81 bytes.
 fn write_sample() {
   var page = Page.empty(sample_site), wire = Wire()
   for at in 0..2000 by 20 { page.start_block(at) }
   page.start_hole(2000)
-  expect page.write(edit wire) == 82
-  expect wire.cost == Cost { writes: 1, bytes: 82 }
+  expect page.write(edit wire) == 81
+  expect wire.cost == Cost { writes: 1, bytes: 81 }
 }
 
 test "nearby frees go out in one burst, which leaves out the headers" {
   write_sample()
-  var wire = Wire(), page = Page.read(edit wire, sample_site, 82)
+  var wire = Wire(), page = Page.read(edit wire, sample_site, 81)
   expect page.free(40) and page.free(60) and page.free(400)
   expect not page.free(each(40, 41, 2000, 2999))
   expect page.hole_size(60) == 40 and page.hole_size(2000) is none
 
-  expect page.write(edit wire) == 86
-  expect wire.cost == Cost { reads: 1, writes: 1, bytes: 82 + 8 }
+  expect page.write(edit wire) == 84
+  expect wire.cost == Cost { reads: 1, writes: 1, bytes: 81 + 6 }
 }
 
 test "a page that hasn't changed isn't written" {
   write_sample()
-  var wire = Wire(), page = Page.read(edit wire, sample_site, 82)
+  var wire = Wire(), page = Page.read(edit wire, sample_site, 81)
   _ = page.write(edit wire)
   expect wire.cost.writes == 0
 }
@@ -35,7 +35,7 @@ test "a page that hasn't changed isn't written" {
 test "a record that's longer than expected is still read whole" {
   write_sample()
   var wire = Wire()
-  page = Page.read(edit wire, sample_site, each(0..82))
+  page = Page.read(edit wire, sample_site, each(0..81))
   expect page.next_hole(0) == 2000 and page.next_block(1961) == 1980
   expect wire.cost.reads == 2
 }
@@ -64,7 +64,11 @@ test "each change is there when the page is read again" (changes: List<Change>) 
 
 test "a hole with no header is damage, and so is a zone whose first unit has none" {
   var wire = Wire(), page = Page.empty(sample_site)
-  if each(true, false) { page.holes.add(7) } else { page.join(0, 1) }
+  is_missing = each(true, false)
+  if is_missing { page.join(0, 1) }
   size = page.write(edit wire)
+
+  // The second extent, of one, is a hole.
+  if not is_missing { Bus.write(100 + 2, [1, 0xc0, 0b10]) }
   expect Page.read(edit wire, sample_site, size) fails Damaged {}
 }
