@@ -7,7 +7,7 @@ import ./bus { Address, Bus, Cost, counted }
 import ./lane { Lane, Survey }
 import ./layout { Layout, Place, ZoneNumber, max_zones }
 import ./marks { Damaged, Stride }
-import ./page { Page, Site, hinted_size, size_hint }
+import ./page { Page, Site }
 import ./pending { Pending }
 import ./slabs { Slabs }
 import ./wire { Wire }
@@ -40,7 +40,6 @@ pub unique type FarHeap {
   layout: Layout,
   wire: Wire,
   bounds: [u16; max_zones],  // No hole in a zone is larger than its bound, in units.
-  record_sizes: [u8; max_zones],  // How much to read of a zone's record, from `page.size_hint`.
   blank: ZoneSet,  // These were one hole when they were last swept, so their tables aren't used.
   pending: Pending,
   lane: Lane,
@@ -70,7 +69,6 @@ pub fn FarHeap.new(
     layout: plan,
     wire: Wire(),
     bounds,
-    record_sizes: [0; max_zones],
     blank: ZoneSet.first(zones),
     pending: Pending(),
     lane: Lane(0, Survey()),
@@ -80,7 +78,7 @@ pub fn FarHeap.new(
 }
 
 // What the latest call of `new`, `allocate`, `free` or `flush` cost, even if it failed.
-pub fn FarHeap.last_cost(self) -> Cost { @wire.cost }
+pub fn FarHeap.last_cost(self) -> Cost { @wire.cost() }
 
 // The size of a zone in bytes. A larger request never fits.
 pub fn FarHeap.largest_block(self) -> Int { Int(@layout.zone_units) * @layout.unit }
@@ -130,6 +128,8 @@ pub fn FarHeap.free(edit self, address: Address) fails HeapError uses bus.Bus {
 
 // A sweep can move a slab's mark, so this starts again after each one.
 fn FarHeap.free_slowly(edit self, place: Place) fails HeapError {
+  require @layout.has(place)
+
   loop {
     match @slabs.free(place) {
       :kept => return
@@ -245,6 +245,8 @@ fn FarHeap.zone_to_try(self, units: Int) -> ZoneNumber? {
 
 // Brings a zone's table up to date, and finds its largest holes and its exact bound.
 fn FarHeap.sweep(edit self, zone: ZoneNumber) -> Survey fails HeapError {
+  require zone < @layout.zones
+
   var survey = Survey(), open: Int? = none, bad: Place? = none, longest = 0
   in_lane = @lane.zone == zone and @lane.has_unsent()
   has_changed = in_lane or @slabs.unsent.has(zone)
@@ -269,9 +271,9 @@ fn FarHeap.sweep(edit self, zone: ZoneNumber) -> Survey fails HeapError {
     })
 
     is_one_hole = open == 0 and @layout.pages() == 1
-    if (has_changed or not is_known) and not is_one_hole {
-      longest = max(longest, page.write(edit @wire))
-    }
+    if is_one_hole or (is_known and not has_changed) { continue }
+    size = page.write(edit @wire)
+    if slab is none or not is_known { longest = max(longest, size) }
   }
 
   survey.add(open else @layout.zone_units, @layout.zone_units)
@@ -280,9 +282,9 @@ fn FarHeap.sweep(edit self, zone: ZoneNumber) -> Survey fails HeapError {
   }
 
   @bounds[zone] = u16(survey.largest())
-  if longest > 0 { @record_sizes[zone] = size_hint(longest) }
+  if longest > 0 { @slabs.set_record_size(zone, longest) }
   @blank.set(zone, survey.largest() == @layout.zone_units)
-  @slabs.set_swept(zone)
+  @slabs.set_swept(zone, survey.largest())
   if @blank.has(zone) { @slabs.release(zone) }
 
   // A hole isn't offered while a bad free may still be waiting in it.
@@ -296,6 +298,13 @@ fn FarHeap.sweep(edit self, zone: ZoneNumber) -> Survey fails HeapError {
 
 // This is a sweep that passes over the pages with no frees waiting, where it can.
 fn FarHeap.apply_frees(edit self, zone: ZoneNumber) fails HeapError {
+  require zone < @layout.zones
+
+  if not @pending.zones.has(zone) and @slabs.is_still_full(zone) {
+    @slabs.set_swept(zone, @bounds[zone])
+    return
+  }
+
   if @layout.pages() == 1 or @blank.has(zone) or @lane.zone == zone or @slabs.unsent.has(zone) {
     _ = @sweep(zone)
     return
@@ -312,17 +321,18 @@ fn FarHeap.apply_frees(edit self, zone: ZoneNumber) fails HeapError {
     })
 
     @bounds[zone] = u16(bound)
-    @record_sizes[zone] = max(@record_sizes[zone], size_hint(page.write(edit @wire)))
+    size = page.write(edit @wire)
+    if size > @slabs.record_size(zone) { @slabs.set_record_size(zone, size) }
     if bad is some(place) { fail :bad_free(@layout.address_of(place)) }
   }
 }
 
 fn FarHeap.read_page(edit self, zone: ZoneNumber, site: Site) -> Page fails HeapError {
-  Page.read(edit @wire, site, hinted_size(@record_sizes[zone])) catch Damaged(_) { @give_up() }
+  Page.read(edit @wire, site, @slabs.record_size(zone)) catch Damaged(_) { @give_up() }
 }
 
 fn FarHeap.begin_call(edit self) fails HeapError {
-  @wire.reset_cost()
+  @wire = Wire()
   if @is_damaged { fail :damaged }
 }
 

@@ -61,6 +61,20 @@ test "a small block that's freed is used again with no transfers" {
   }
 }
 
+test "a flush doesn't write a full slab whose frees have all been used again" {
+  var heap = FarHeap(0, 1 << 16, zones: 16)
+  blocks = List.filled_by(heap.largest_block() / 32, _ => heap.allocate(32))
+  heap.flush()
+  heap.free(blocks[7])
+  expect heap.allocate(32) == blocks[7]
+  heap.flush()
+  expect heap.last_cost() == Cost {}
+
+  heap.free(blocks[7])
+  heap.flush()
+  expect heap.last_cost().reads == 0 and heap.last_cost().writes == 1
+}
+
 test "a slab's holes serve other sizes before a request is refused" {
   var heap = FarHeap(0, 1 << 12, zones: 1)
   blocks = List.filled_by(heap.largest_block() / 64, _ => heap.allocate(64))

@@ -8,7 +8,7 @@ import ./page { Page }
 const hole_count = 6
 
 // The room for new headers, in bytes. Most take one.
-const header_bytes = 100
+const header_bytes = 102
 
 // Blocks have been carved from `start..next`, and `next..end` is still free.
 type Hole { start: u16, next: u16, end: u16 } where start <= next <= end

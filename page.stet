@@ -30,23 +30,6 @@ pub data Site { address: Address, first_unit: u16, units: Edge }
 // The longest that a record for so many units can be.
 pub fn room_for(units: Edge) -> RecordSize { 2 * (head_bytes + (units + 7) / 8) }
 
-// A record's size in one byte. It's exact up to here, and then rounded up.
-const exact_hints = 192
-
-pub fn size_hint(size: RecordSize) -> u8 {
-  claim size <= hinted_size(result) < size + 16
-
-  u8(if size <= exact_hints { size } else { exact_hints + (size - exact_hints).ceil_div(16) })
-}
-
-pub fn hinted_size(hint: u8) -> RecordSize {
-  if hint <= exact_hints {
-    hint
-  } else {
-    min(exact_hints + (Int(hint) - exact_hints) * 16, max_record)
-  }
-}
-
 pub type Page {
   pub readonly site: Site,
   starts: Marks,
@@ -70,7 +53,7 @@ fn Page.unread(site: Site) -> Page {
 
 // This takes one transfer if the record is no longer than `expected`.
 pub fn Page.read(edit wire: Wire, site: Site, expected: RecordSize) -> Page {
-  claim counted(old wire.cost, wire.cost)
+  claim counted((old wire).cost(), wire.cost())
 
   var page = Page.unread(site)
   page.fetch(edit wire, max(expected, head_bytes), 0)
@@ -98,7 +81,7 @@ fn Page.fetch(edit self, edit wire: Wire, needed: RecordSize, extra: u8) {
 // Sends all of the changes in one burst, from the first changed byte to the last. Returns the size
 // of the record.
 pub fn Page.write(edit self, edit wire: Wire) -> RecordSize {
-  claim counted(old wire.cost, wire.cost)
+  claim counted((old wire).cost(), wire.cost())
 
   var burst = Burst {}
   headers = @headers_size else @put(@starts, 0, edit burst)

@@ -11,7 +11,7 @@ fn write_sample() {
   for at in 0..2000 by 20 { page.start_block(at) }
   page.start_hole(2000)
   expect page.write(edit wire) == 81
-  expect wire.cost == Cost { writes: 1, bytes: 81 }
+  expect wire.cost() == Cost { writes: 1, bytes: 81 }
 }
 
 test "nearby frees go out in one burst, which leaves out the headers" {
@@ -22,14 +22,14 @@ test "nearby frees go out in one burst, which leaves out the headers" {
   expect page.hole_size(60) == 40 and page.hole_size(2000) is none
 
   expect page.write(edit wire) == 84
-  expect wire.cost == Cost { reads: 1, writes: 1, bytes: 81 + 6 }
+  expect wire.cost() == Cost { reads: 1, writes: 1, bytes: 81 + 6 }
 }
 
 test "a page that hasn't changed isn't written" {
   write_sample()
   var wire = Wire(), page = Page.read(edit wire, sample_site, 81)
   _ = page.write(edit wire)
-  expect wire.cost.writes == 0
+  expect wire.cost().writes == 0
 }
 
 test "a record that's longer than expected is still read whole" {
@@ -37,7 +37,7 @@ test "a record that's longer than expected is still read whole" {
   var wire = Wire()
   page = Page.read(edit wire, sample_site, each(0..81))
   expect page.next_hole(0) == 2000 and page.next_block(1961) == 1980
-  expect wire.cost.reads == 2
+  expect wire.cost().reads == 2
 }
 
 type SampleUnit = Int where 0 <= it < 3000
@@ -59,7 +59,7 @@ test "each change is there when the page is read again" (changes: List<Change>) 
     page = copy again
   }
 
-  expect wire.cost == Bus.traffic
+  expect wire.cost() == Bus.traffic
 }
 
 test "a hole with no header is damage, and so is a zone whose first unit has none" {

@@ -8,7 +8,7 @@ import ./page { Site }
 import ./zones { ZoneSet }
 
 // The room for them, in bytes.
-const capacity = 240
+const capacity = 242
 
 // `zones` are those that have frees waiting.
 pub type Pending { indexes: Keys<capacity>, pub readonly zones: ZoneSet }

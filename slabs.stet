@@ -29,15 +29,23 @@ type Class {
   // This slab is free from its mark up to `run_end`.
   run_zone: u8 = 0,
   run_end: u16 = 0,
+
+  // The size of the last record that was read, as a guess at the next.
+  record_size: u16 = 0,
 } where run_zone < max_zones
 
 pub type Slabs {
   classes: [Class; largest_units],
+
+  // A slab's mark. An ordinary zone has none, so its entry holds the size of its record instead.
   marks: [u16; max_zones],
 
   // These have changed below their marks since their last sweep, and these have had frees there.
   pub readonly unsent: ZoneSet,
   pub readonly with_frees: ZoneSet,
+
+  // These had no room for a block at their last sweep.
+  were_full: ZoneSet,
 }
 
 // What became of a free.
@@ -49,6 +57,7 @@ pub fn Slabs.new() -> Slabs {
     marks: [0; max_zones],
     unsent: ZoneSet(),
     with_frees: ZoneSet(),
+    were_full: ZoneSet(),
   }
 }
 
@@ -70,10 +79,24 @@ pub fn Slabs.stride(self, zone: ZoneNumber) -> Stride? {
   1 + Int(@classes[1].zones.has(zone))
 }
 
+// How much of a zone's record to ask for. If that's too little, it costs another transfer.
+pub fn Slabs.record_size(self, zone: ZoneNumber) -> Int {
+  if @stride(zone) is some(stride) { @classes[stride - 1].record_size } else { @marks[zone] }
+}
+
+pub fn Slabs.set_record_size(edit self, zone: ZoneNumber, size: page.RecordSize) {
+  if @stride(zone) is some(stride) {
+    @classes[stride - 1].record_size = u16(size)
+  } else {
+    @marks[zone] = u16(size)
+  }
+}
+
 // Makes a slab of a zone that's one hole.
 pub fn Slabs.adopt(edit self, zone: ZoneNumber, stride: Stride, zone_units: Units) {
   edit class = @classes[stride - 1]
   class.zones.add(zone)
+  @marks[zone] = 0
   (class.run_zone, class.run_end) = (u8(zone), u16(zone_units))
 }
 
@@ -81,7 +104,9 @@ pub fn Slabs.adopt(edit self, zone: ZoneNumber, stride: Stride, zone_units: Unit
 pub fn Slabs.release(edit self, zone: ZoneNumber) {
   stride = @stride(zone) else return
   @lower_mark(zone, stride, 0)
+  @marks[zone] = @classes[stride - 1].record_size
   @classes[stride - 1].zones.remove(zone)
+  @were_full.remove(zone)
 }
 
 pub inline fn Slabs.carve(edit self, stride: Stride) -> Place? {
@@ -180,7 +205,16 @@ pub fn Slabs.mark_blocks(self, zone: ZoneNumber, stride: Stride, edit page: Page
   )
 }
 
-pub fn Slabs.set_swept(edit self, zone: ZoneNumber) {
+// Whether each free since the slab's last sweep has been used again, so that it's still full.
+pub fn Slabs.is_still_full(self, zone: ZoneNumber) -> Bool {
+  stride = @stride(zone) else return false
+  var has_spares = false
+  @classes[stride - 1].spares.each(zone, 0, layout.max_units, _ => has_spares = true)
+  @were_full.has(zone) and not has_spares
+}
+
+pub fn Slabs.set_swept(edit self, zone: ZoneNumber, largest_hole: Int) {
   @unsent.remove(zone)
   @with_frees.remove(zone)
+  @were_full.set(zone, @stride(zone) is some(stride) and largest_hole < stride)
 }

@@ -7,7 +7,7 @@ import ./layout { Place, Units, ZoneNumber }
 const front_count = 8
 
 // The room for the others, in bytes.
-const capacity = 56
+const capacity = 78
 
 // The keys in `front[..count]` are in no order, but each is above all of `rest`.
 pub type Spares { front: [u32; front_count], count: u8, rest: Keys<capacity> }

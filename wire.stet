@@ -2,22 +2,28 @@
 
 import ./bus { Address, Bus, Cost, counted }
 
-pub type Wire { pub readonly cost: Cost }
+// The counts are for one call, and are narrower than a Cost's to save room.
+pub type Wire { reads: u32, writes: u32, bytes: u32 }
 
-pub fn Wire.new() -> Wire { Wire { cost: Cost {} } }
+pub fn Wire.new() -> Wire { Wire { reads: 0, writes: 0, bytes: 0 } }
 
-pub fn Wire.reset_cost(edit self) { @cost = Cost {} }
+pub fn Wire.cost(self) -> Cost { Cost { reads: @reads, writes: @writes, bytes: @bytes } }
 
 pub fn Wire.read(edit self, address: Address, edit into: [u8]) {
-  claim counted(old @cost, @cost)
+  claim counted((old self).cost(), @cost())
 
   Bus.read(address, edit into)
-  @cost.add(Cost { reads: 1, bytes: into.size })
+  (@reads, @bytes) = (total(@reads, 1), total(@bytes, into.size))
 }
 
 pub fn Wire.write(edit self, address: Address, bytes: [u8]) {
-  claim counted(old @cost, @cost)
+  claim counted((old self).cost(), @cost())
 
   Bus.write(address, bytes)
-  @cost.add(Cost { writes: 1, bytes: bytes.size })
+  (@writes, @bytes) = (total(@writes, 1), total(@bytes, bytes.size))
+}
+
+// All of the records in the largest heap come to about 1 MiB.
+fn total(count: u32, more: Size) -> u32 {
+  u32.of(count + more) else panic("one call never moves 4 GiB")
 }

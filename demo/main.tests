@@ -6,12 +6,12 @@ test "the sensor frees every reading that it stored, and can fill the chip again
   expect code == 0
   expect stdout.out.utf8_lossy() == """
     set up: 1 call, 0 transfers, 0 bytes
-    stored: 18,299 calls, 77 transfers, 962 bytes
+    stored: 18,299 calls, 78 transfers, 985 bytes
     refused: 1 call, 0 transfers, 0 bytes
-    freed: 18,299 calls, 1338 transfers, 7678 bytes
-    stored: 18,499 calls, 190 transfers, 4659 bytes
+    freed: 18,299 calls, 913 transfers, 5222 bytes
+    stored: 18,499 calls, 190 transfers, 4717 bytes
     refused: 1 call, 31 transfers, 124 bytes
-    freed: 18,499 calls, 1267 transfers, 16188 bytes
+    freed: 18,499 calls, 913 transfers, 13338 bytes
 
     """
 }
