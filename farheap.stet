@@ -35,12 +35,24 @@ HeapError is Shown {
   }
 }
 
+// A slab ties up a whole zone, and a caller who asks for fewer zones than this needs them for large
+// blocks.
+const min_zones_for_slabs = 16
+
+// The lane isn't moved for one large request while it still has a hole of this many units.
+const useful_hole = 64
+
+// When blocks are freed in order, one or two zones are half empty just because they're on their way
+// to being blank. If more are, they're used before any blank zone, to keep those for large blocks.
+const max_sparse_zones = 2
+
 // It's unique because a copy would hand out the same blocks again.
 pub unique type FarHeap {
   layout: Layout,
   wire: Wire,
   bounds: [u16; max_zones],  // No hole in a zone is larger than its bound, in units.
   blank: ZoneSet,  // These were one hole when they were last swept, so their tables aren't used.
+  sparse: ZoneSet,  // These were over half free, but not blank.
   pending: Pending,
   lane: Lane,
   slabs: Slabs,
@@ -70,6 +82,7 @@ pub fn FarHeap.new(
     wire: Wire(),
     bounds,
     blank: ZoneSet.first(zones),
+    sparse: ZoneSet(),
     pending: Pending(),
     lane: Lane(0, Survey()),
     slabs: Slabs(),
@@ -188,7 +201,7 @@ fn FarHeap.refill(edit self, stride: Stride) -> Place? fails HeapError {
     if @slabs.carve(stride) is some(place) { return place }
   }
 
-  if @layout.zone_units < stride { return none }
+  if @layout.zones < min_zones_for_slabs or @layout.zone_units < stride { return none }
   zone = try @unused_zones().lowest()
   if @lane.zone == zone { @lane = Lane(zone, Survey()) }
   @slabs.adopt(zone, stride, @layout.zone_units)
@@ -209,7 +222,9 @@ fn FarHeap.unused_zones(self) -> ZoneSet {
 
 // Serves a request that the lane can't, and moves the lane to the zone that had room.
 fn FarHeap.search(edit self, units: Int) -> Place fails HeapError {
-  if @lane.has_unsent() and @may_fit(@lane.zone, units) {
+  if @lane.has_unsent()
+      and @may_fit(@lane.zone, units)
+      and not useful_hole <= @lane.largest() < units {
     _ = @sweep(@lane.zone)
     if @lane.carve(units) is some(place) { return place }
   }
@@ -220,8 +235,8 @@ fn FarHeap.search(edit self, units: Int) -> Place fails HeapError {
     @slabs.release(zone)
     swap(edit @lane, edit moved)
 
-    // Sending the old lane's headers would mean reading a zone that's ruled out. So that lane
-    // stays, and this block's header is sent instead.
+    // If the old lane still has headers to send, it's either worth keeping or in a zone that
+    // mustn't be read for this request. So it stays, and this block's header is sent instead.
     if moved.has_unsent() {
       _ = @sweep(zone)
       @lane = moved
@@ -237,10 +252,18 @@ fn FarHeap.search(edit self, units: Int) -> Place fails HeapError {
 // after the others, and slabs come last, since each stops being one if it's used.
 fn FarHeap.zone_to_try(self, units: Int) -> ZoneNumber? {
   ordinary = ZoneSet.first(@layout.zones).without(@slabs.zones())
-  if ordinary.max_by(zone => @bounds[zone]) is some(zone) and @bounds[zone] >= units { return zone }
-  @pending.fullest_of(@layout, @pending.zones.without(@slabs.zones()))
+  sparse = @sparse.without(@slabs.zones())
+  if sparse.count() > max_sparse_zones and @roomiest(sparse, units) is some(zone) { return zone }
+  @roomiest(ordinary, units)
+    else @pending.fullest_of(@layout, @pending.zones.without(@slabs.zones()))
     else @slabs.zones().first_where(zone => @bounds[zone] >= units)
     else @with_frees().lowest()
+}
+
+// The one of these zones with the largest bound, if that's large enough.
+fn FarHeap.roomiest(self, choices: ZoneSet, units: Int) -> ZoneNumber? {
+  zone = try choices.max_by(zone => @bounds[zone])
+  if @bounds[zone] >= units { zone } else { none }
 }
 
 // Brings a zone's table up to date, and finds its largest holes and its exact bound.
@@ -284,6 +307,7 @@ fn FarHeap.sweep(edit self, zone: ZoneNumber) -> Survey fails HeapError {
   @bounds[zone] = u16(survey.largest())
   if longest > 0 { @slabs.set_record_size(zone, longest) }
   @blank.set(zone, survey.largest() == @layout.zone_units)
+  @sparse.set(zone, @layout.zone_units / 2 < survey.free_units < @layout.zone_units)
   @slabs.set_swept(zone, survey.largest())
   if @blank.has(zone) { @slabs.release(zone) }
 

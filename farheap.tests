@@ -38,18 +38,18 @@ test "a search that finds nothing isn't repeated" {
 }
 
 test "a run of new blocks shares its transfers" {
-  var heap = FarHeap(0, 1 << 16, unit: 4, zones: 2), total = Cost {}
+  var heap = FarHeap(0, 1 << 16, unit: 4, zones: 16), total = Cost {}
   size = each(4, 8, 12)
   for _ in 0..1300 {
     _ = heap.allocate(size)
     total.add(heap.last_cost())
   }
 
-  expect total.transfers() <= if size == 12 { 26 } else { 0 }
+  expect total.transfers() <= if size == 12 { 32 } else { 0 }
 }
 
 test "a small block that's freed is used again with no transfers" {
-  var heap = FarHeap(0, 1 << 16, zones: 4), rng = random.new(1)
+  var heap = FarHeap(0, 1 << 16, zones: 16), rng = random.new(1)
   sizes = List.filled_by(900, n => 32 + n % 2 * 32)
   blocks = sizes.map(size => heap.allocate(size))
   heap.flush()
@@ -76,11 +76,24 @@ test "a flush doesn't write a full slab whose frees have all been used again" {
 }
 
 test "a slab's holes serve other sizes before a request is refused" {
-  var heap = FarHeap(0, 1 << 12, zones: 1)
-  blocks = List.filled_by(heap.largest_block() / 64, _ => heap.allocate(64))
+  var heap = FarHeap(0, 1 << 16, zones: 16)
+  blocks = List.filled_by(heap.largest_block() / 64 * 16, _ => heap.allocate(64))
   for address in blocks[10..13] { heap.free(address) }
   expect heap.allocate(160) == blocks[10]
   expect heap.allocate(64) fails :no_room
+}
+
+test "a heap that's a quarter full keeps zones whole, however its blocks are freed"
+    with Bus = Chip.new(1 << 20) {
+  var heap = FarHeap(0, 1 << 20), rng = random.new(1)
+  var blocks = List.filled_by(1000, _ => heap.allocate(rng.below(440)))
+  for _ in 0..20_000 {
+    edit address = blocks[rng.below(1000)]
+    heap.free(address)
+    address = heap.allocate(rng.below(440))
+  }
+
+  for _ in 0..24 { expect heap.allocate(heap.largest_block()) succeeds }
 }
 
 test "empty blocks have different addresses" {
@@ -147,7 +160,7 @@ test "a double free is reported, and doesn't take the block from its next owner"
 }
 
 test "a free of memory that's about to be handed out is reported at once" {
-  var heap = small_heap()
+  var heap = FarHeap(0, 1 << 16, zones: each(4, 16))
   size = each(32, 64, 96)
   next = heap.allocate(size) + size
   expect heap.free(next) fails :bad_free(next)
@@ -280,10 +293,11 @@ test "it agrees with a plain model as the chip fills and empties" (seed: u32) {
     (24_000, 4, 1),
     (24_000, 4, 2),
     (24_000, 4, 7),
+    (24_000, 4, 16),
     (24_000, 4, 64),
     (45_000, 1, 1),
     (65_000, 1, 3),
-  ][rng.below(6)]
+  ][rng.below(7)]
   largest_request = [2 * unit, 4 * unit, 40, 400, 20_000][rng.below(5)]
   var heap = FarHeap(rng.below(100), size, unit, zones), model = heap.empty_model()
   for free_chance in [0.1, 0.5, 0.9, 0.3] {
@@ -302,17 +316,15 @@ test "it agrees with a plain model as the chip fills and empties" (seed: u32) {
   for _ in 0..zones { expect heap.allocate(heap.largest_block()) succeeds }
 }
 
-test "it agrees with a plain model as small blocks come and go in bursts" (seed: u32) {
+test "it agrees with a plain model as small blocks come and go in bursts" (seed: u32)
+    with Bus = Chip.new(340_000) {
   set_time_limit(120s)
   var rng = random.new(seed)
 
-  // The second has zones of two pages.
-  (size, zones) = [(12_000, 9), (62_000, 3)][rng.below(2)]
-  var heap = FarHeap(0, size, unit: 1, zones), model = heap.empty_model()
-  for _ in 0..heap.largest_block() * zones / 2 {
-    heap.checked_allocate(edit model, 1 + rng.below(2))
-  }
-
+  // The second has zones of two pages, and only the first few are used.
+  (size, blocks) = [(12_000, 1000), (340_000, 6000)][rng.below(2)]
+  var heap = FarHeap(0, size, unit: 1, zones: 16), model = heap.empty_model()
+  for _ in 0..blocks { heap.checked_allocate(edit model, 1 + Int(rng.chance(0.8))) }
   for _ in 0..6 {
     for _ in 0..rng.below(400) { heap.checked_free(edit model, rng.below(1 << 20)) }
     if rng.chance(0.3) { heap.checked_flush(model) }
@@ -343,7 +355,9 @@ test "an overwritten table is reported, and the heap isn't used again" {
 }
 
 test "junk in the tables never causes a panic, a hang or a transfer outside them" (seed: u32) {
-  var rng = random.new(seed), heap = FarHeap(0, 4000, unit: 4, zones: 4), blocks = List<Address>()
+  var rng = random.new(seed)
+  var heap = FarHeap(0, 8000, unit: 4, zones: [4, 16][rng.below(2)])
+  var blocks = List<Address>()
   for step in 0..400 {
     if step >= 100 {
       // One changed bit often passes for a real record, so it gets further than random bytes do.
@@ -358,7 +372,7 @@ test "junk in the tables never causes a panic, a hang or a transfer outside them
         if blocks.is_empty() or rng.chance(0.55) {
           size = rng.below(48)
           address = heap.allocate(size)
-          expect heap.layout.blocks_start <= address and address + size <= 4000
+          expect heap.layout.blocks_start <= address and address + size <= 8000
           blocks.push(address)
         } else {
           heap.free(blocks.swap_remove(rng.below(blocks.size)))
@@ -397,7 +411,7 @@ test "after any history, only the start of a block in use can be freed" (steps: 
 test "each bad free among good ones is reported once, and takes no block away" (seed: u32) {
   set_time_limit(120s)
   var rng = random.new(seed)
-  (size, zones) = [(4000, 1), (12_000, 9), (45_000, 1)][rng.below(3)]
+  (size, zones) = [(4000, 1), (20_000, 16), (45_000, 1)][rng.below(3)]
   largest_request = [3, 6, 200][rng.below(3)]
   var heap = FarHeap(0, size, unit: 1, zones), model = heap.empty_model()
   var unreported = List<Int>()

@@ -5,7 +5,7 @@ import ./keys { Keys }
 import ./layout { Layout, Place, Units, ZoneNumber }
 import ./page { Page }
 
-const hole_count = 6
+const hole_count = 8
 
 // The room for new headers, in bytes. Most take one.
 const header_bytes = 102
@@ -16,10 +16,10 @@ type Hole { start: u16, next: u16, end: u16 } where start <= next <= end
 fn Hole.room(self) -> Int { Int(@end) - @next }
 
 // The largest holes that a sweep has found, largest first.
-pub type Survey { holes: [Hole; hole_count] }
+pub type Survey { holes: [Hole; hole_count], pub readonly free_units: Int }
 
 pub fn Survey.new() -> Survey {
-  Survey { holes: [Hole { start: 0, next: 0, end: 0 }; hole_count] }
+  Survey { holes: [Hole { start: 0, next: 0, end: 0 }; hole_count], free_units: 0 }
 }
 
 pub fn Survey.largest(self) -> Int { @holes[0].room() }
@@ -27,6 +27,7 @@ pub fn Survey.largest(self) -> Int { @holes[0].room() }
 pub fn Survey.add(edit self, from: Units, to: Units) {
   require from <= to
 
+  @free_units += to - from
   var hole = Hole { start: u16(from), next: u16(from), end: u16(to) }
   if hole.room() <= @holes[hole_count - 1].room() { return }
   for edit kept in @holes {
@@ -46,6 +47,12 @@ pub spec fn Lane.is_within(self, plan: Layout) -> Bool {
 }
 
 pub fn Lane.has_unsent(self) -> Bool { not @blocks.is_empty() }
+
+pub fn Lane.largest(self) -> Int {
+  var largest = 0
+  for hole in @holes { largest = max(largest, hole.room()) }
+  largest
+}
 
 // Whether this is in one of the holes.
 pub fn Lane.offers(self, place: Place) -> Bool {
