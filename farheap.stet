@@ -3,6 +3,8 @@
 
 pub module
 
+part search, sweep
+
 import ./bus { Address, Bus, Cost, counted }
 import ./lane { Lane, Survey }
 import ./layout { Layout, Place, ZoneNumber, max_zones }
@@ -35,17 +37,6 @@ HeapError is Shown {
   }
 }
 
-// A slab ties up a whole zone, and a caller who asks for fewer zones than this needs them for large
-// blocks.
-const min_zones_for_slabs = 16
-
-// The lane isn't moved for one large request while it still has a hole of this many units.
-const useful_hole = 64
-
-// When blocks are freed in order, one or two zones are half empty just because they're on their way
-// to being blank. If more are, they're used before any blank zone, to keep those for large blocks.
-const max_sparse_zones = 2
-
 // It's unique because a copy would hand out the same blocks again.
 pub unique type FarHeap {
   layout: Layout,
@@ -56,6 +47,7 @@ pub unique type FarHeap {
   pending: Pending,
   lane: Lane,
   slabs: Slabs,
+  next_probe: u8,  // The page that's tried next, in a zone that has several.
   is_damaged: Bool,
 }
   tested claim every zone in @layout.zones..max_zones { @bounds[zone] == 0 }
@@ -84,8 +76,9 @@ pub fn FarHeap.new(
     blank: ZoneSet.first(zones),
     sparse: ZoneSet(),
     pending: Pending(),
-    lane: Lane(0, Survey()),
+    lane: Lane(0, Survey(false)),
     slabs: Slabs(),
+    next_probe: 0,
     is_damaged: false,
   }
 }
@@ -149,7 +142,7 @@ fn FarHeap.free_slowly(edit self, place: Place) fails HeapError {
       :bad => break
       :no_room(stride) => @shed_spares(stride)
       :above_mark if not @pending.has_room() => {
-        if @pending.fullest_of(@layout, @pending.zones) is some(zone) { @apply_frees(zone) }
+        if @pending.fullest_of(@layout, @pending.zones) is some(zone) { @update(zone) }
       }
 
       // A free of the lane's holes can't wait, or it could take away a block that's carved there.
@@ -166,7 +159,7 @@ fn FarHeap.free_slowly(edit self, place: Place) fails HeapError {
 
 fn FarHeap.shed_spares(edit self, stride: Stride) fails HeapError {
   cut = @slabs.cut(stride)
-  if @slabs.unsent.has(cut.zone) { _ = @sweep(cut.zone) }
+  if @slabs.unsent.has(cut.zone) { @update(cut.zone) }
   @slabs.lower_mark(cut.zone, stride, cut.unit)
 }
 
@@ -178,8 +171,8 @@ pub fn FarHeap.flush(edit self) fails HeapError uses bus.Bus {
   tested claim counted(Cost {}, @last_cost())
 
   @begin_call()
-  while @pending.zones.union(@slabs.unsent).lowest() is some(zone) { @apply_frees(zone) }
-  if @lane.has_unsent() { _ = @sweep(@lane.zone) }
+  while @pending.zones.union(@slabs.unsent).lowest() is some(zone) { @update(zone) }
+  if @lane.has_unsent() { @update(@lane.zone) }
 }
 
 // The summary's verdict on a request. A zone with frees pending is never ruled out, since they may
@@ -194,174 +187,7 @@ fn FarHeap.may_fit(self, zone: ZoneNumber, units: Int) -> Bool {
 
 fn FarHeap.with_frees(self) -> ZoneSet { @pending.zones.union(@slabs.with_frees) }
 
-// Finds room in a slab when there are no spares, and starts a new slab if it has to.
-fn FarHeap.refill(edit self, stride: Stride) -> Place? fails HeapError {
-  while @slab_to_try(stride) is some(zone) {
-    _ = @sweep(zone)
-    if @slabs.carve(stride) is some(place) { return place }
-  }
-
-  if @layout.zones < min_zones_for_slabs or @layout.zone_units < stride { return none }
-  zone = try @unused_zones().lowest()
-  if @lane.zone == zone { @lane = Lane(zone, Survey()) }
-  @slabs.adopt(zone, stride, @layout.zone_units)
-  @slabs.carve(stride)
-}
-
-fn FarHeap.slab_to_try(self, stride: Stride) -> ZoneNumber? {
-  @slabs.zones_of(stride).first_where(
-    zone => @slabs.mark(zone) + stride <= @layout.zone_units and @may_fit(zone, stride)
-  )
-}
-
-fn FarHeap.unused_zones(self) -> ZoneSet {
-  var unused = @blank.without(@slabs.zones()).without(@pending.zones)
-  if @lane.has_unsent() { unused.remove(@lane.zone) }
-  unused
-}
-
-// Serves a request that the lane can't, and moves the lane to the zone that had room.
-fn FarHeap.search(edit self, units: Int) -> Place fails HeapError {
-  if @lane.has_unsent()
-      and @may_fit(@lane.zone, units)
-      and not useful_hole <= @lane.largest() < units {
-    _ = @sweep(@lane.zone)
-    if @lane.carve(units) is some(place) { return place }
-  }
-
-  while @zone_to_try(units) is some(zone) {
-    var moved = Lane(zone, @sweep(zone))
-    place = moved.carve(units) else continue
-    @slabs.release(zone)
-    swap(edit @lane, edit moved)
-
-    // If the old lane still has headers to send, it's either worth keeping or in a zone that
-    // mustn't be read for this request. So it stays, and this block's header is sent instead.
-    if moved.has_unsent() {
-      _ = @sweep(zone)
-      @lane = moved
-    }
-
-    return place
-  }
-
-  fail :no_room
-}
-
-// Picks a zone that the summary doesn't rule out. One that only its pending frees could help comes
-// after the others, and slabs come last, since each stops being one if it's used.
-fn FarHeap.zone_to_try(self, units: Int) -> ZoneNumber? {
-  ordinary = ZoneSet.first(@layout.zones).without(@slabs.zones())
-  sparse = @sparse.without(@slabs.zones())
-  if sparse.count() > max_sparse_zones and @roomiest(sparse, units) is some(zone) { return zone }
-  @roomiest(ordinary, units)
-    else @pending.fullest_of(@layout, @pending.zones.without(@slabs.zones()))
-    else @slabs.zones().first_where(zone => @bounds[zone] >= units)
-    else @with_frees().lowest()
-}
-
-// The one of these zones with the largest bound, if that's large enough.
-fn FarHeap.roomiest(self, choices: ZoneSet, units: Int) -> ZoneNumber? {
-  zone = try choices.max_by(zone => @bounds[zone])
-  if @bounds[zone] >= units { zone } else { none }
-}
-
-// Brings a zone's table up to date, and finds its largest holes and its exact bound.
-fn FarHeap.sweep(edit self, zone: ZoneNumber) -> Survey fails HeapError {
-  require zone < @layout.zones
-
-  var survey = Survey(), open: Int? = none, bad: Place? = none, longest = 0
-  in_lane = @lane.zone == zone and @lane.has_unsent()
-  has_changed = in_lane or @slabs.unsent.has(zone)
-  slab = @slabs.stride(zone)
-  var rising = slab
-  for number in 0..@layout.pages() {
-    site = @layout.site(zone, number)
-    is_known = @blank.has(zone) or @slabs.covers(zone, site)
-    var page = if is_known { Page.empty(site) } else { @read_page(zone, site) }
-    if in_lane { @lane.mark_blocks(edit page) }
-    if slab is some(stride) { @slabs.mark_blocks(zone, stride, edit page) }
-    if bad is none {
-      bad = @pending.drain(@layout, zone, site, at => page.free(at))
-    }
-
-    if bad is not none { rising = none }
-    if in_lane { page.join_holes() }
-    if slab is not none { page.join_last_hole() }
-    open = page.each_hole(open, (from, to) => {
-      survey.add(from, to)
-      if rising is some(stride) and not @slabs.raise_mark(zone, stride, from, to) { rising = none }
-    })
-
-    is_one_hole = open == 0 and @layout.pages() == 1
-    if is_one_hole or (is_known and not has_changed) { continue }
-    size = page.write(edit @wire)
-    if slab is none or not is_known { longest = max(longest, size) }
-  }
-
-  survey.add(open else @layout.zone_units, @layout.zone_units)
-  if rising is some(stride) {
-    _ = @slabs.raise_mark(zone, stride, open else @layout.zone_units, @layout.zone_units)
-  }
-
-  @bounds[zone] = u16(survey.largest())
-  if longest > 0 { @slabs.set_record_size(zone, longest) }
-  @blank.set(zone, survey.largest() == @layout.zone_units)
-  @sparse.set(zone, @layout.zone_units / 2 < survey.free_units < @layout.zone_units)
-  @slabs.set_swept(zone, survey.largest())
-  if @blank.has(zone) { @slabs.release(zone) }
-
-  // A hole isn't offered while a bad free may still be waiting in it.
-  if @lane.zone == zone and slab is none {
-    @lane = Lane(zone, if bad is none { survey } else { Survey() })
-  }
-
-  if bad is some(place) { fail :bad_free(@layout.address_of(place)) }
-  survey
-}
-
-// This is a sweep that passes over the pages with no frees waiting, where it can.
-fn FarHeap.apply_frees(edit self, zone: ZoneNumber) fails HeapError {
-  require zone < @layout.zones
-
-  if not @pending.zones.has(zone) and @slabs.is_still_full(zone) {
-    @slabs.set_swept(zone, @bounds[zone])
-    return
-  }
-
-  if @layout.pages() == 1 or @blank.has(zone) or @lane.zone == zone or @slabs.unsent.has(zone) {
-    _ = @sweep(zone)
-    return
-  }
-
-  zone_units = @layout.zone_units
-  while @pending.last_in(@layout, zone) is some(unit) {
-    site = @layout.site(zone, unit / marks.page_units)
-    var page = @read_page(zone, site), bound = Int(@bounds[zone])
-    bad = @pending.drain(@layout, zone, site, at => {
-      if not page.free(at) { return false }
-      bound = max(bound, page.hole_size(at) else zone_units)
-      true
-    })
-
-    @bounds[zone] = u16(bound)
-    size = page.write(edit @wire)
-    if size > @slabs.record_size(zone) { @slabs.set_record_size(zone, size) }
-    if bad is some(place) { fail :bad_free(@layout.address_of(place)) }
-  }
-}
-
-fn FarHeap.read_page(edit self, zone: ZoneNumber, site: Site) -> Page fails HeapError {
-  Page.read(edit @wire, site, @slabs.record_size(zone)) catch Damaged(_) { @give_up() }
-}
-
 fn FarHeap.begin_call(edit self) fails HeapError {
   @wire = Wire()
   if @is_damaged { fail :damaged }
-}
-
-// A change may have been left half made, so the heap can't safely be used again.
-fn FarHeap.give_up(edit self) -> never fails HeapError {
-  @is_damaged = true
-  fail :damaged
 }

@@ -288,7 +288,7 @@ test "it agrees with a plain model as the chip fills and empties" (seed: u32) {
   set_time_limit(120s)
   var rng = random.new(seed)
 
-  // The last two have zones of three pages and of two.
+  // The last two have zones of several pages.
   (size, unit, zones) = [
     (24_000, 4, 1),
     (24_000, 4, 2),
@@ -321,7 +321,7 @@ test "it agrees with a plain model as small blocks come and go in bursts" (seed:
   set_time_limit(120s)
   var rng = random.new(seed)
 
-  // The second has zones of two pages, and only the first few are used.
+  // The second has zones of several pages, and only the first few are used.
   (size, blocks) = [(12_000, 1000), (340_000, 6000)][rng.below(2)]
   var heap = FarHeap(0, size, unit: 1, zones: 16), model = heap.empty_model()
   for _ in 0..blocks { heap.checked_allocate(edit model, 1 + Int(rng.chance(0.8))) }

@@ -3,7 +3,7 @@
 
 import ./keys { Keys }
 import ./layout { Layout, Place, Units, ZoneNumber }
-import ./page { Page }
+import ./page { Page, Site }
 
 const hole_count = 8
 
@@ -15,24 +15,31 @@ type Hole { start: u16, next: u16, end: u16 } where start <= next <= end
 
 fn Hole.room(self) -> Int { Int(@end) - @next }
 
-// The largest holes that a sweep has found, largest first.
-pub type Survey { holes: [Hole; hole_count], pub readonly free_units: Int }
-
-pub fn Survey.new() -> Survey {
-  Survey { holes: [Hole { start: 0, next: 0, end: 0 }; hole_count], free_units: 0 }
+// What a sweep has found. `holes` are the largest, in order of size, if they were asked for.
+pub type Survey {
+  holes: [Hole; hole_count],
+  wants_holes: Bool,
+  pub readonly largest: Units = 0,
+  pub readonly free_units: Int = 0,
 }
 
-pub fn Survey.largest(self) -> Int { @holes[0].room() }
+pub fn Survey.new(wants_holes: Bool) -> Survey {
+  Survey { holes: [Hole { start: 0, next: 0, end: 0 }; hole_count], wants_holes }
+}
 
 pub fn Survey.add(edit self, from: Units, to: Units) {
   require from <= to
 
+  @largest = max(@largest, to - from)
   @free_units += to - from
-  var hole = Hole { start: u16(from), next: u16(from), end: u16(to) }
-  if hole.room() <= @holes[hole_count - 1].room() { return }
-  for edit kept in @holes {
-    if hole.room() > kept.room() { swap(edit kept, edit hole) }
+  if not @wants_holes or to - from <= @holes[hole_count - 1].room() { return }
+  var at = hole_count - 1
+  while at > 0 and @holes[at - 1].room() < to - from {
+    @holes[at] = @holes[at - 1]
+    at -= 1
   }
+
+  @holes[at] = Hole { start: u16(from), next: u16(from), end: u16(to) }
 }
 
 pub type Lane { pub readonly zone: u8, holes: [Hole; hole_count], blocks: Keys<header_bytes> }
@@ -47,6 +54,22 @@ pub spec fn Lane.is_within(self, plan: Layout) -> Bool {
 }
 
 pub fn Lane.has_unsent(self) -> Bool { not @blocks.is_empty() }
+
+pub fn Lane.has_unsent_in(self, zone: ZoneNumber) -> Bool { @zone == zone and @has_unsent() }
+
+// Whether `mark_blocks` has anything to do in this page.
+pub fn Lane.has_changed(self, site: Site) -> Bool {
+  @holes.any(
+    hole => hole.start < hole.next
+      and hole.start < site.first_unit + site.units
+      and site.first_unit <= hole.next
+  )
+}
+
+pub fn Lane.set_sent(edit self) {
+  @blocks = Keys.new()
+  for edit hole in @holes { hole.start = hole.next }
+}
 
 pub fn Lane.largest(self) -> Int {
   var largest = 0

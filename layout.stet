@@ -5,11 +5,14 @@
 
 import ./bus { Address }
 import ./keys { Key }
-import ./marks { page_units }
+import ./marks
 import ./page { Site, max_record }
 
 pub const max_zones = 64
 pub const max_units = 65_517
+
+const small_page_units = 1024
+pub const max_pages = max_units / small_page_units + 1
 
 // A table is far larger than its records need. But these sizes decide `largest_block()` and which
 // regions are refused, and callers can see both.
@@ -83,16 +86,24 @@ pub spec fn Layout.is_in_table(self, zone: Int, address: Int, size: Int) -> Bool
     and address + size <= @tables_start + (zone + 1) * @table_bytes()
 }
 
+// A zone is one page if it can be. A larger one has smaller pages, since it takes many more frees
+// before two of them share a page.
+pub fn Layout.page_units(self) -> Int {
+  if @zone_units <= marks.page_units { marks.page_units } else { small_page_units }
+}
+
 // How many pages a zone has.
-pub fn Layout.pages(self) -> Int { Int(@zone_units).ceil_div(page_units) }
+pub fn Layout.pages(self) -> Int {
+  if @zone_units <= marks.page_units { 1 } else { Int(@zone_units).ceil_div(small_page_units) }
+}
 
 pub fn Layout.site(self, zone: ZoneNumber, number: Int) -> Site {
   require zone < @zones and 0 <= number < @pages()
 
   Site {
     address: @tables_start + zone * @table_bytes() + number * max_record,
-    first_unit: u16(number * page_units),
-    units: min(@zone_units - number * page_units, page_units),
+    first_unit: u16(number * @page_units()),
+    units: min(@zone_units - number * @page_units(), @page_units()),
   }
 }
 

@@ -46,8 +46,9 @@ pub fn Model.largest_hole(self, zone: Int) -> Int { @holes(zone).map(hole => hol
 // checks that each block in use has its header there, and that nothing else has.
 pub fn Model.listed_holes(self, zone: Int, table: [u8]) -> List<(Int, Int)> {
   var starts = List<Int>(), free = Set<Int>()
-  for first in 0..@zone_units by 4096 {
-    var at = first / 4096 * 1028
+  page_units = if @zone_units > 4096 { 1024 } else { 4096 }
+  for first in 0..@zone_units by page_units {
+    var at = first / page_units * 1028
     headers = read_marks(table, edit at).map(unit => first + unit)
     free.extend(read_marks(table, edit at).map(number => headers[number]))
     starts.extend(headers)

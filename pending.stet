@@ -2,7 +2,7 @@
 // frees can be applied together.
 
 import ./keys { Keys, key_limit }
-import ./layout { Layout, Place, ZoneNumber, max_zones }
+import ./layout { Layout, Place, ZoneNumber, max_pages, max_zones }
 import ./marks { Position }
 import ./page { Site }
 import ./zones { ZoneSet }
@@ -30,6 +30,18 @@ pub fn Pending.last_in(self, plan: Layout, zone: ZoneNumber) -> Int? {
   first = plan.index_of(Place { zone, unit: 0 })
   index = try @indexes.last_below(first + plan.zone_units)
   if index >= first { index - first } else { none }
+}
+
+// Which of the zone's pages have frees waiting.
+pub fn Pending.pages_in(self, plan: Layout, zone: ZoneNumber) -> [Bool; max_pages] {
+  var has_frees = [false; max_pages]
+  first = plan.index_of(Place { zone, unit: 0 })
+  @indexes.each(
+    first,
+    first + plan.zone_units,
+    index => has_frees[(index - first) / plan.page_units()] = true,
+  )
+  has_frees
 }
 
 // Removes a page's frees, and passes each to `apply`. If that returns false, the rest are left

@@ -1,0 +1,126 @@
+// How the changes that wait in local memory reach the chip.
+
+part of farheap
+
+// Applies a zone's frees and sends its new headers, with as few transfers as it can.
+fn FarHeap.update(edit self, zone: ZoneNumber) fails HeapError {
+  require zone < @layout.zones
+
+  if not @pending.zones.has(zone) and @slabs.is_still_full(zone) {
+    @slabs.set_swept(zone, @bounds[zone])
+  } else if @layout.pages() == 1 or @blank.has(zone) or @slabs.unsent.has(zone) {
+    _ = @sweep(zone, wants_holes: @lane.zone == zone)
+  } else {
+    _ = @update_pages(zone, none)
+  }
+}
+
+// Brings all of a zone's table up to date, and finds its exact bound.
+fn FarHeap.sweep(edit self, zone: ZoneNumber, wants_holes: Bool) -> Survey fails HeapError {
+  require zone < @layout.zones
+
+  zone_units = Int(@layout.zone_units)
+  slab = @slabs.stride(zone)
+  has_changed = @lane.has_unsent_in(zone) or @slabs.unsent.has(zone)
+  var survey = Survey(wants_holes), open: Int? = none, bad: Place? = none, longest = 0
+
+  // A slab's mark rises until it meets a hole that can't be listed, or a bad free may be waiting.
+  var rising = slab
+  for number in 0..@layout.pages() {
+    site = @layout.site(zone, number)
+    is_known = @blank.has(zone) or @slabs.covers(zone, site)
+    var page = if is_known { Page.empty(site) } else { @read_page(zone, site) }
+    @update_page(zone, edit page, edit bad)
+    if bad is not none { rising = none }
+    open = page.each_hole(open, (from, to) => {
+      survey.add(from, to)
+      if rising is some(stride) and not @slabs.raise_mark(zone, stride, from, to) { rising = none }
+    })
+
+    is_blank = open == 0 and @layout.pages() == 1
+    if is_blank or (is_known and not has_changed) { continue }
+    size = page.write(edit @wire)
+    if slab is none or not is_known { longest = max(longest, size) }
+  }
+
+  last_hole = open else zone_units
+  survey.add(last_hole, zone_units)
+  if rising is some(stride) { _ = @slabs.raise_mark(zone, stride, last_hole, zone_units) }
+
+  if longest > 0 { @slabs.set_record_size(zone, longest) }
+  @bounds[zone] = u16(survey.largest)
+  @blank.set(zone, survey.largest == zone_units)
+  @sparse.set(zone, zone_units / 2 < survey.free_units < zone_units)
+  @slabs.set_swept(zone, survey.largest)
+  if @blank.has(zone) { @slabs.release(zone) }
+
+  @finish_update(zone, bad)
+  if @lane.zone == zone and slab is none { @lane = Lane(zone, survey) }
+  survey
+}
+
+// Visits only the pages that have changes waiting, and `probed`, whose holes it returns. The zone's
+// bound can only rise, since the other pages may have larger holes.
+fn FarHeap.update_pages(edit self, zone: ZoneNumber, probed: Int?) -> Survey fails HeapError {
+  require zone < @layout.zones
+
+  var survey = Survey(true), bad: Place? = none
+  has_frees = @pending.pages_in(@layout, zone)
+  for number in 0..@layout.pages() {
+    site = @layout.site(zone, number)
+    has_headers = @lane.has_unsent_in(zone) and @lane.has_changed(site)
+    if not (has_frees[number] or has_headers or probed == number) { continue }
+
+    var page = @read_page(zone, site)
+    @update_page(zone, edit page, edit bad)
+    if probed == number and page.each_hole(none, (from, to) => survey.add(from, to)) is some(from) {
+      survey.add(from, site.first_unit + site.units)
+    }
+
+    size = page.write(edit @wire)
+    if size > @slabs.record_size(zone) { @slabs.set_record_size(zone, size) }
+  }
+
+  @finish_update(zone, bad)
+  survey
+}
+
+// Makes the changes that are waiting for a page. Only one bad free can be reported, so once there's
+// one in `bad`, the other frees are left waiting.
+fn FarHeap.update_page(edit self, zone: ZoneNumber, edit page: Page, edit bad: Place?) {
+  require zone < @layout.zones
+
+  if @lane.has_unsent_in(zone) { @lane.mark_blocks(edit page) }
+  if @slabs.stride(zone) is some(stride) { @slabs.mark_blocks(zone, stride, edit page) }
+  if bad is none {
+    (site, plan) = (page.site, @layout)
+    var bound = Int(@bounds[zone])
+    bad = @pending.drain(plan, zone, site, at => {
+      if not page.free(at) { return false }
+
+      // A zone of one page is always swept, which finds its bound.
+      if plan.pages() > 1 { bound = max(bound, page.hole_size(at) else plan.zone_units) }
+      true
+    })
+
+    @bounds[zone] = u16(bound)
+  }
+
+  if @lane.has_unsent_in(zone) { page.join_holes() }
+  if @slabs.zones().has(zone) { page.join_last_hole() }
+}
+
+fn FarHeap.finish_update(edit self, zone: ZoneNumber, bad: Place?) fails HeapError {
+  if @lane.zone == zone { @lane.set_sent() }
+  if bad is some(place) { fail :bad_free(@layout.address_of(place)) }
+}
+
+fn FarHeap.read_page(edit self, zone: ZoneNumber, site: Site) -> Page fails HeapError {
+  Page.read(edit @wire, site, @slabs.record_size(zone)) catch Damaged(_) { @give_up() }
+}
+
+// A change may have been left half made, so the heap can't safely be used again.
+fn FarHeap.give_up(edit self) -> never fails HeapError {
+  @is_damaged = true
+  fail :damaged
+}
