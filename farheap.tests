@@ -299,13 +299,14 @@ test "it agrees with a plain model as the chip fills and empties" (seed: u32) {
     (65_000, 1, 3),
   ][rng.below(7)]
   largest_request = [2 * unit, 4 * unit, 40, 400, 20_000][rng.below(5)]
+  one_size: Size? = if rng.chance(0.15) { rng.below(40) } else { none }
   var heap = FarHeap(rng.below(100), size, unit, zones), model = heap.empty_model()
   for free_chance in [0.1, 0.5, 0.9, 0.3] {
     for _ in 0..500 {
       if rng.chance(free_chance) {
         heap.checked_free(edit model, rng.below(1 << 20))
       } else {
-        heap.checked_allocate(edit model, rng.below(rng.below(largest_request) + 2))
+        heap.checked_allocate(edit model, one_size else rng.below(rng.below(largest_request) + 2))
       }
     }
 

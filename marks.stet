@@ -1,9 +1,10 @@
 // A set of positions in a page, and the compact form that it has on the chip.
 //
-// That form is a two-byte head, whose top four bits choose one of three codes.
+// That form is a two-byte head, whose top four bits choose one of four codes.
 //
 //     code     the other 12 bits     what follows
 //     grid     the last position     nothing, as it's every position up to there, or every other
+//     spaced   the last position     two bytes, for any other stride back from there
 //     bitmap   the count of bytes    a bit for each position, up to the last
 //     gaps     the count of bytes    the gap before each position, in a Rice code
 //
@@ -22,11 +23,15 @@ pub const max_bytes = head_bytes + bitmap_bytes
 // Gaps are read and written a word at a time, so a buffer needs this much room after the last byte.
 pub const padding = 8
 
-// Codes 0 and 15 aren't used, so a chip that has been wiped is noticed. A code up to `max_shift`
-// is the shift of a list of gaps.
+// A code from 1 to `max_shift` is the shift of a list of gaps. Neither zeros nor ones make sense as
+// a set, so a chip that has been wiped is noticed.
 const max_shift = 11
 const bitmap_code = 12
 const grid_code = 13  // This is for a stride of 1, and the next is for a stride of 2.
+const spaced_code = 15
+
+// Fewer positions than this are about as short in a list of gaps.
+const min_spaced = 8
 
 // The chip doesn't hold what the heap wrote to it.
 pub data Damaged {}
@@ -75,6 +80,25 @@ pub fn Marks.previous_except(self, other: Marks, end: Edge) -> Position? {
   }
 
   none
+}
+
+// The stride, if the positions are evenly spaced all the way from the start of the page.
+pub fn Marks.spacing(self) -> Int? {
+  first = @next(0)
+  if first == page_units { return none }
+  stride = @next(first + 1) - first
+  if first >= stride or first + stride == page_units { return none }
+
+  var expected = first
+  for index in 0..word_count {
+    var word = @words[index]
+    while word != 0 {
+      if index * 64 + word.trailing_zeros() != expected { return none }
+      (word, expected) = (word & (word - 1), expected + stride)
+    }
+  }
+
+  stride
 }
 
 // Numbers the members of `all` from 0, and returns the numbers of those that are in this set too.
@@ -132,6 +156,12 @@ pub simd fn Marks.encode(self, edit out: [u8; max_bytes + padding]) -> Int {
     }
   }
 
+  if count >= min_spaced and end > 2 * min_spaced and @spacing() is some(stride) {
+    out.store_le16(0, u16((spaced_code << 12) + end - 1))
+    out.store_le16(head_bytes, u16(stride))
+    return head_bytes + 2
+  }
+
   // A change to a bitmap only alters one byte, which makes up for its being a little longer.
   var code = bitmap_code, size = (end + 7) / 8
   if count > 0 and count * 5 <= end {
@@ -151,6 +181,7 @@ pub fn size_from_head(head: u16, units: Edge) -> Int {
 
   (code, number) = (Int(head >> 12), Int(head & 0xfff))
   if code == grid_code or code == grid_code + 1 { return head_bytes }
+  if code == spaced_code and units > 2 * min_spaced { return head_bytes + 2 }
   if not 1 <= code <= bitmap_code or number > (units + 7) / 8 { fail Damaged {} }
   head_bytes + number
 }
@@ -163,7 +194,11 @@ pub simd fn Marks.decode(edit self, bytes: [u8], units: Edge) {
   head = bytes.load_le16(0)
   size = size_from_head(head, units) - head_bytes
   (code, body) = (Int(head >> 12), bytes[head_bytes..])
-  if code >= grid_code {
+  if code == spaced_code {
+    (last, stride) = (Int(head & 0xfff), Int(body.load_le16(0)))
+    if not 1 <= stride <= last { fail Damaged {} }
+    for at in last % stride..=last by stride { @add(at) }
+  } else if code >= grid_code {
     @set_grid(if code == grid_code { 1 } else { 2 }, Int(head & 0xfff) + 1)
   } else if code == bitmap_code {
     for index in 0..(size + 7) / 8 {

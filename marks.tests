@@ -28,9 +28,9 @@ test "a few marks read back as they were written" (positions: List<Position>) {
 test "so do marks of any density, in a page of any size" (seed: u32) {
   var rng = random.new(seed), marks = Marks()
   units = 1 + rng.below([20, page_units][rng.below(2)])
-  from = rng.below(units)
+  from = rng.below([min(units, 3), units][rng.below(2)])
   chance = [0.01, 0.1, 0.2, 0.5, 1.0][rng.below(5)]
-  for at in from..units by 1 + rng.below(3) {
+  for at in from..units by 1 + rng.below(5) {
     if rng.chance(chance) { marks.add(at) }
   }
 
@@ -42,7 +42,8 @@ test "a grid takes only its head, and sparse marks about a byte each" {
   grid.set_grid(each(1, 2), each(1, 64, 3637, page_units))
   expect round_trip(grid) == 2
   expect round_trip(Marks()) == 2
-  expect round_trip(marks_at(List.filled_by(100, n => n * 30))) == 2 + 75
+  expect round_trip(marks_at(List.filled_by(100, n => n * 30))) == 2 + 2
+  expect round_trip(marks_at(List.filled_by(100, n => n * 30 + n % 2))) == 2 + 75
   expect round_trip(marks_at([page_units - 1])) == 2 + 2
 }
 

@@ -75,6 +75,12 @@ pub fn Model.listed_holes(self, zone: Int, table: [u8]) -> List<(Int, Int)> {
 fn read_marks(table: [u8], edit at: Int) -> List<Int> {
   (code, number) = (Int(table.load_le16(at)) / 4096, Int(table.load_le16(at)) % 4096)
   at += 2
+  if code == 15 {
+    stride = Int(table.load_le16(at))
+    at += 2
+    return List.filled_by(number / stride + 1, n => number % stride + n * stride)
+  }
+
   if code > 12 {
     return List.filled_by(number / (code - 12) + 1, n => n * (code - 12))
   }

@@ -153,8 +153,9 @@ pub fn Page.join_last_hole(edit self) {
   if start < page_units { @join(start + 1, page_units) }
 }
 
-// Makes each hole one extent, which shortens the record.
+// Makes each hole one extent, which shortens the record unless the extents are all one size.
 pub fn Page.join_holes(edit self) {
+  if @starts.spacing() is not none { return }
   var at = @next_hole(0)
   while at < page_units {
     end = @next_block(at)

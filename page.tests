@@ -5,10 +5,12 @@ with Bus = Chip.new(2048)
 
 const sample_site = Site { address: 100, first_unit: 0, units: 3000 }
 
-// A hundred blocks of 20 units, and then a hole. Its record is 81 bytes.
+// A hundred blocks of about 20 units, and then a hole. Its record is 81 bytes.
 fn write_sample() {
   var page = Page.empty(sample_site), wire = Wire()
   for at in 0..2000 by 20 { page.start_block(at) }
+  page.join(1960, 1961)
+  page.start_block(1959)
   page.start_hole(2000)
   expect page.write(edit wire) == 81
   expect wire.cost() == Cost { writes: 1, bytes: 81 }

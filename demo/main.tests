@@ -6,12 +6,12 @@ test "the sensor frees every reading that it stored, and can fill the chip again
   expect code == 0
   expect stdout.out.utf8_lossy() == """
     set up: 1 call, 0 transfers, 0 bytes
-    stored: 18,299 calls, 78 transfers, 985 bytes
+    stored: 18,299 calls, 78 transfers, 695 bytes
     refused: 1 call, 0 transfers, 0 bytes
-    freed: 18,299 calls, 913 transfers, 5222 bytes
-    stored: 18,499 calls, 190 transfers, 4717 bytes
+    freed: 18,299 calls, 913 transfers, 5132 bytes
+    stored: 18,499 calls, 190 transfers, 4097 bytes
     refused: 1 call, 31 transfers, 124 bytes
-    freed: 18,499 calls, 913 transfers, 13338 bytes
+    freed: 18,499 calls, 913 transfers, 13328 bytes
 
     """
 }
