@@ -108,7 +108,15 @@ pub fn Layout.site(self, zone: ZoneNumber, number: Int) -> Site {
 }
 
 // An empty block takes a unit too, so that it has an address of its own.
-pub fn Layout.units_for(self, bytes: Size) -> Int { max(bytes.ceil_div(@unit), 1) }
+pub fn Layout.units_for(self, bytes: Size) -> Int {
+  claim result == max(bytes.ceil_div(@unit), 1)
+
+  if u32.of(bytes - 1) is some(last_byte) {
+    @whole_units(last_byte) + 1
+  } else {
+    max(bytes.ceil_div(@unit), 1)
+  }
+}
 
 // Whether a block could start there.
 pub fn Layout.has(self, place: Place) -> Bool { place.zone < @zones and place.unit < @zone_units }
@@ -127,11 +135,18 @@ pub fn Layout.place_of(self, address: Address) -> Place? {
   claim if result is some(place) { @has(place) and @address_of(place) == address }
 
   offset = address - @blocks_start
-  if offset < 0 or u32(offset) % @unit != 0 { return none }
-  index = u32(offset) / @unit
-  zone = index / @zone_units
-  if zone >= @zones { return none }
-  Place { zone, unit: index % @zone_units }
+  if offset < 0 { return none }
+  index = @whole_units(u32(offset))
+  if index * @unit != offset or index >= Int(@zones) * @zone_units { return none }
+  zone = Int(u32(index) / @zone_units)
+  Place { zone, unit: index - zone * @zone_units }
+}
+
+// The unit is nearly always a power of two.
+fn Layout.whole_units(self, bytes: u32) -> Int {
+  claim result == bytes / @unit
+
+  if @unit.is_power_of_two() { bytes >> @unit.trailing_zeros() } else { bytes / @unit }
 }
 
 spec fn Layout.blocks_end(self) -> Int { @blocks_start + Int(@zones) * @zone_units * @unit }

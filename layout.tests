@@ -36,3 +36,11 @@ test "a request is rounded up to whole units" {
   layout = Layout(0, 4096, 32, 2)
   expect [0, 1, 32, 33].map(bytes => layout.units_for(bytes)) == [1, 1, 1, 2]
 }
+
+test "a request of any size is rounded as a division would round it" (small: u32, other: u8) {
+  unit = each(1, 32, 1024, Int(other) + 1)
+  layout = Layout(0, 4096, unit, 1)
+  for bytes in [0, unit, unit + 1, Int(small), 1 << 32, (1 << 32) + 1, 1 << 56] {
+    expect layout.units_for(bytes) == max((bytes + unit - 1) / unit, 1)
+  }
+}

@@ -102,7 +102,7 @@ pub fn Marks.spacing(self) -> Int? {
 }
 
 // Numbers the members of `all` from 0, and returns the numbers of those that are in this set too.
-pub fn Marks.ranks_in(self, all: Marks) -> Marks {
+pub simd fn Marks.ranks_in(self, all: Marks) -> Marks {
   var ranks = Marks(), before = 0
   for index in 0..word_count {
     members = all.words[index]
