@@ -50,9 +50,10 @@ pub unique type FarHeap {
   next_probe: u8,  // The page that's tried next, in a zone that has several.
   is_damaged: Bool,
 }
-  tested claim every zone in @layout.zones..max_zones { @bounds[zone] == 0 }
+  claim every zone in @layout.zones..max_zones { @bounds[zone] == 0 }
   tested claim @lane.is_within(@layout) and @slabs.is_within(@layout)
-  tested claim @pending.zones.is_within(@layout) and @blank.is_within(@layout)
+  claim @pending.zones.is_within(@layout)
+  tested claim @blank.is_within(@layout)
 
 // Makes an empty heap in the `size` bytes of the chip from `start`. Blocks are aligned to `unit`
 // bytes, and each unit costs four more bytes for headers. A block can't span zones, so fewer
@@ -64,7 +65,7 @@ pub fn FarHeap.new(
   zones: ZoneCount = max_zones,
 ) -> FarHeap fails LayoutError uses bus.Bus {
   claim never allocates
-  tested claim if succeeds { counted(Cost {}, result.last_cost()) }
+  claim if succeeds { counted(Cost {}, result.last_cost()) }
 
   plan = Layout(start, size, unit, zones)
   var bounds = [u16(0); max_zones]
@@ -91,9 +92,8 @@ pub fn FarHeap.largest_block(self) -> Int { Int(@layout.zone_units) * @layout.un
 
 // Returns the address of a block of at least this many bytes. What it holds is unspecified.
 pub fn FarHeap.allocate(edit self, bytes: Size) -> Address fails HeapError uses bus.Bus {
-  claim terminates
   claim never allocates
-  tested claim counted(Cost {}, @last_cost())
+  claim counted(Cost {}, @last_cost())
 
   // Whatever the chip holds, a block is never on top of a header or outside the heap.
   tested claim if succeeds { @layout.is_block_memory(result, bytes) }
@@ -106,7 +106,7 @@ pub fn FarHeap.allocate(edit self, bytes: Size) -> Address fails HeapError uses 
   }
 
   // A refusal comes only when no frees are pending, and every zone's bound is too small.
-  tested claim if fails :no_room {
+  claim if fails :no_room {
     every zone in 0..max_zones { @rules_out(zone, bytes) }
   }
 
@@ -123,9 +123,8 @@ pub fn FarHeap.allocate(edit self, bytes: Size) -> Address fails HeapError uses 
 // Gives a block back. This costs nothing until the queue fills, and then one zone's frees are
 // applied.
 pub fn FarHeap.free(edit self, address: Address) fails HeapError uses bus.Bus {
-  claim terminates
   claim never allocates
-  tested claim counted(Cost {}, @last_cost())
+  claim counted(Cost {}, @last_cost())
 
   @begin_call()
   place = @layout.place_of(address) else fail :bad_free(address)
@@ -135,8 +134,11 @@ pub fn FarHeap.free(edit self, address: Address) fails HeapError uses bus.Bus {
 // A sweep can move a slab's mark, so this starts again after each one.
 fn FarHeap.free_slowly(edit self, place: Place) fails HeapError {
   require @layout.has(place)
+  claim counted((old @wire).cost(), @wire.cost())
 
   loop {
+    invariant counted((old @wire).cost(), @wire.cost())
+
     match @slabs.free(place) {
       :kept => return
       :bad => break
@@ -158,6 +160,8 @@ fn FarHeap.free_slowly(edit self, place: Place) fails HeapError {
 }
 
 fn FarHeap.shed_spares(edit self, stride: Stride) fails HeapError {
+  claim counted((old @wire).cost(), @wire.cost())
+
   cut = @slabs.cut(stride)
   if @slabs.unsent.has(cut.zone) { @update(cut.zone) }
   @slabs.lower_mark(cut.zone, stride, cut.unit)
@@ -166,9 +170,8 @@ fn FarHeap.shed_spares(edit self, stride: Stride) fails HeapError {
 // Applies the pending frees and sends the header changes that are waiting, so that later calls
 // don't pay for them.
 pub fn FarHeap.flush(edit self) fails HeapError uses bus.Bus {
-  claim terminates
   claim never allocates
-  tested claim counted(Cost {}, @last_cost())
+  claim counted(Cost {}, @last_cost())
 
   @begin_call()
   while @pending.zones.union(@slabs.unsent).lowest() is some(zone) { @update(zone) }

@@ -237,7 +237,7 @@ fn FarHeap.checked_allocate(edit self, edit model: Model, size: Size) {
   if address is some(given) {
     expect model.add(Block { address: given, units })
   } else {
-    expect @with_frees().is_empty()
+    expect not List.filled_by(@layout.zones, zone => @has_pending(zone)).has(true)
     for zone in 0..@layout.zones { expect model.largest_hole(zone) <= @bounds[zone] < units }
   }
 }
@@ -254,6 +254,8 @@ fn FarHeap.checked_flush(edit self, model: Model) {
   var tap = Tapped {}
   with Bus = edit tap { @flush() }
   @check_transfers(tap.transfers)
+  @flush()
+  expect @last_cost() == Cost {}
   for zone in 0..@layout.zones {
     table = Bus.memory[@layout.tables_start + zone * @layout.table_bytes()..]
     listed = if @blank.has(zone) {
@@ -335,6 +337,36 @@ test "it agrees with a plain model as small blocks come and go in bursts" (seed:
   heap.checked_flush(model)
 }
 
+test "it agrees with a plain model on a sensor's records, and they're cheap"
+    with Bus = Chip.new(8 << 20) {
+  set_time_limit(120s)
+  var heap = FarHeap(0, 8 << 20), model = heap.empty_model(), rng = random.new(1)
+  var oldest = 0, total = Cost {}
+  for round in 0..30_000 + 45_000 {
+    kind = rng.below(200)
+    (low, high) = if kind < 180 {
+      (12, 64)
+    } else if kind == 180 {
+      (4000, 16_000)
+    } else {
+      (200, 2000)
+    }
+
+    heap.checked_allocate(edit model, low + rng.below(high - low + 1))
+    total.add(heap.last_cost())
+    if round < 30_000 { continue }
+
+    // The model moves its newest block into the gap, so `oldest` goes round it like a ring.
+    is_in_turn = rng.chance(0.8)
+    heap.checked_free(edit model, if is_in_turn { oldest % 30_000 } else { rng.below(30_000) })
+    total.add(heap.last_cost())
+    oldest += Int(is_in_turn)
+    if round % 15_000 == 14_999 { heap.checked_flush(model) }
+  }
+
+  expect model.blocks.size == 30_000 and total.transfers() < 2000
+}
+
 test "an overwritten table is reported, and the heap isn't used again" {
   var heap = FarHeap(0, 1 << 16, zones: 16)
   address = heap.allocate(heap.largest_block() - 32)
@@ -357,12 +389,13 @@ test "an overwritten table is reported, and the heap isn't used again" {
 
 test "junk in the tables never causes a panic, a hang or a transfer outside them" (seed: u32) {
   var rng = random.new(seed)
-  var heap = FarHeap(0, 8000, unit: 4, zones: [4, 16][rng.below(2)])
-  var blocks = List<Address>()
+  (region, zones, largest) = [(4000, 4, 48), (8000, 16, 12), (40_000, 1, 400)][rng.below(3)]
+  var heap = FarHeap(0, region, unit: 4, zones), blocks = List<Address>()
   for step in 0..400 {
-    if step >= 100 {
+    if step >= 100 and rng.chance(0.2) {
       // One changed bit often passes for a real record, so it gets further than random bytes do.
-      at = rng.below(4) * heap.layout.table_bytes() + rng.below(36)
+      site = heap.layout.site(rng.below(min(zones, 4)), rng.below(heap.layout.pages()))
+      at = site.address + rng.below(24)
       junk = if rng.chance(0.9) { 1 << rng.below(8) } else { rng.below(256) }
       Bus.write(at, [Bus.memory[at] ^ u8(junk)])
     }
@@ -370,10 +403,12 @@ test "junk in the tables never causes a panic, a hang or a transfer outside them
     var tap = Tapped {}
     with Bus = edit tap {
       {
-        if blocks.is_empty() or rng.chance(0.55) {
-          size = rng.below(48)
+        if rng.chance(0.2) {
+          heap.flush()
+        } else if blocks.is_empty() or rng.chance(0.6) {
+          size = rng.below(largest)
           address = heap.allocate(size)
-          expect heap.layout.blocks_start <= address and address + size <= 8000
+          expect heap.layout.blocks_start <= address and address + size <= region
           blocks.push(address)
         } else {
           heap.free(blocks.swap_remove(rng.below(blocks.size)))
@@ -441,13 +476,10 @@ test "each bad free among good ones is reported once, and takes no block away" (
     }
   }
 
-  while not unreported.is_empty() {
-    heap.flush() catch e {
-      cross_off(e, edit unreported)
-      continue
-    }
-
-    expect unreported == []
+  while unreported.size > 0 {
+    var report: HeapError? = none
+    heap.flush() catch e { report = e }
+    cross_off(report else panic("a bad free wasn't reported"), edit unreported)
   }
 
   heap.checked_flush(model)

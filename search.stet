@@ -18,6 +18,9 @@ const probes = 2
 
 // Finds room in a slab when there are no spares, and starts a new slab if it has to.
 fn FarHeap.refill(edit self, stride: Stride) -> Place? fails HeapError {
+  claim counted((old @wire).cost(), @wire.cost())
+  claim never fails :no_room
+
   while @slab_to_try(stride) is some(zone) {
     _ = @sweep(zone, wants_holes: false)
     if @slabs.carve(stride) is some(place) { return place }
@@ -30,10 +33,15 @@ fn FarHeap.refill(edit self, stride: Stride) -> Place? fails HeapError {
   @slabs.carve(stride)
 }
 
+// The lowest slab that may have a hole above its mark.
 fn FarHeap.slab_to_try(self, stride: Stride) -> ZoneNumber? {
-  @slabs.zones_of(stride).first_where(
-    zone => @slabs.mark(zone) + stride <= @layout.zone_units and @may_fit(zone, stride)
-  )
+  var rest = @slabs.zones_of(stride)
+  while rest.lowest() is some(zone) {
+    if @slabs.mark(zone) + stride <= @layout.zone_units and @may_fit(zone, stride) { return zone }
+    rest.remove(zone)
+  }
+
+  none
 }
 
 fn FarHeap.unused_zones(self) -> ZoneSet {
@@ -44,6 +52,12 @@ fn FarHeap.unused_zones(self) -> ZoneSet {
 
 // Serves a request that the lane can't, and moves the lane to the zone that had room.
 fn FarHeap.search(edit self, units: Int) -> Place fails HeapError {
+  require units >= 1
+  claim counted((old @wire).cost(), @wire.cost())
+  claim if fails :no_room {
+    every zone in 0..max_zones { not @may_fit(zone, units) }
+  }
+
   if @lane.has_unsent()
       and @may_fit(@lane.zone, units)
       and not useful_hole <= @lane.largest() < units {
@@ -73,6 +87,8 @@ fn FarHeap.search(edit self, units: Int) -> Place fails HeapError {
 // Finds some of a zone's holes. If none of them fits, the zone's bound says so afterward.
 fn FarHeap.survey(edit self, zone: ZoneNumber, units: Int) -> Survey fails HeapError {
   require zone < @layout.zones
+  claim counted((old @wire).cost(), @wire.cost())
+  claim never fails :no_room
 
   // Where all the holes are small, one page's are about as good as the best of the zone's.
   if @layout.pages() > 1
@@ -91,17 +107,26 @@ fn FarHeap.survey(edit self, zone: ZoneNumber, units: Int) -> Survey fails HeapE
 // Picks a zone that the summary doesn't rule out. One that only its pending frees could help comes
 // after the others, and slabs come last, since each stops being one if it's used.
 fn FarHeap.zone_to_try(self, units: Int) -> ZoneNumber? {
+  claim if result is none and units >= 1 {
+    every zone in 0..max_zones { not @may_fit(zone, units) }
+  }
+
   ordinary = ZoneSet.first(@layout.zones).without(@slabs.zones())
+  prove every zone in 0..@layout.zones { ordinary.has(zone) or @slabs.zones().has(zone) }
   sparse = @sparse.without(@slabs.zones())
   if sparse.count() > max_sparse_zones and @roomiest(sparse, units) is some(zone) { return zone }
   @roomiest(ordinary, units)
     else @pending.fullest_of(@layout, @pending.zones.without(@slabs.zones()))
-    else @slabs.zones().first_where(zone => @bounds[zone] >= units)
+    else @roomiest(@slabs.zones(), units)
     else @with_frees().lowest()
 }
 
 // The one of these zones with the largest bound, if that's large enough.
 fn FarHeap.roomiest(self, choices: ZoneSet, units: Int) -> ZoneNumber? {
+  claim if result is none {
+    every zone in 0..max_zones { not choices.has(zone) or @bounds[zone] < units }
+  }
+
   zone = try choices.max_by(zone => @bounds[zone])
   if @bounds[zone] >= units { zone } else { none }
 }

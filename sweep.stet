@@ -5,6 +5,8 @@ part of farheap
 // Applies a zone's frees and sends its new headers, with as few transfers as it can.
 fn FarHeap.update(edit self, zone: ZoneNumber) fails HeapError {
   require zone < @layout.zones
+  claim counted((old @wire).cost(), @wire.cost())
+  claim never fails :no_room
 
   if not @pending.zones.has(zone) and @slabs.is_still_full(zone) {
     @slabs.set_swept(zone, @bounds[zone])
@@ -18,6 +20,8 @@ fn FarHeap.update(edit self, zone: ZoneNumber) fails HeapError {
 // Brings all of a zone's table up to date, and finds its exact bound.
 fn FarHeap.sweep(edit self, zone: ZoneNumber, wants_holes: Bool) -> Survey fails HeapError {
   require zone < @layout.zones
+  claim counted((old @wire).cost(), @wire.cost())
+  claim never fails :no_room
 
   zone_units = Int(@layout.zone_units)
   slab = @slabs.stride(zone)
@@ -63,6 +67,8 @@ fn FarHeap.sweep(edit self, zone: ZoneNumber, wants_holes: Bool) -> Survey fails
 // bound can only rise, since the other pages may have larger holes.
 fn FarHeap.update_pages(edit self, zone: ZoneNumber, probed: Int?) -> Survey fails HeapError {
   require zone < @layout.zones
+  claim counted((old @wire).cost(), @wire.cost())
+  claim never fails :no_room
 
   var survey = Survey(true), bad: Place? = none
   has_frees = @pending.pages_in(@layout, zone)
@@ -116,6 +122,9 @@ fn FarHeap.finish_update(edit self, zone: ZoneNumber, bad: Place?) fails HeapErr
 }
 
 fn FarHeap.read_page(edit self, zone: ZoneNumber, site: Site) -> Page fails HeapError {
+  claim counted((old @wire).cost(), @wire.cost())
+  claim never fails :no_room
+
   Page.read(edit @wire, site, @slabs.record_size(zone)) catch Damaged(_) { @give_up() }
 }
 

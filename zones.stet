@@ -27,21 +27,14 @@ pub fn ZoneSet.union(self, other: ZoneSet) -> ZoneSet { ZoneSet { bits: @bits | 
 pub fn ZoneSet.without(self, other: ZoneSet) -> ZoneSet { ZoneSet { bits: @bits & ~other.bits } }
 pub fn ZoneSet.count(self) -> Int { @bits.count_ones() }
 
-// The lowest zone that passes the test.
-pub inline fn ZoneSet.first_where(self, test: fn(ZoneNumber) -> Bool) -> ZoneNumber? {
-  var rest = self
-  while rest.lowest() is some(zone) {
-    if test(zone) { return zone }
-    rest.remove(zone)
-  }
-
-  none
-}
-
 // The lowest of the zones that score the most.
-pub inline fn ZoneSet.max_by(self, score: fn(ZoneNumber) -> Int) -> ZoneNumber? {
+pub inline fn ZoneSet.max_by(self, score: pure fn(ZoneNumber) -> Int) -> ZoneNumber? {
   var best = try @lowest(), rest = self
   while rest.lowest() is some(zone) {
+    invariant every other in 0..max_zones {
+      rest.has(other) or not @has(other) or score(other) <= score(best)
+    }
+
     if score(zone) > score(best) { best = zone }
     rest.remove(zone)
   }

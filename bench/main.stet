@@ -11,11 +11,12 @@ const rounds = 1_000_000
 // Starting a transfer takes as long as moving this many bytes.
 const setup = 32
 
-table Workload | largest: Int | frees_oldest: Bool {
-  small_log    | 64           | true
-  mixed_log    | 2000         | true
-  small_random | 64           | false
-  mixed_random | 2000         | false
+table Workload | largest: Int | frees_oldest: Bool | zones: Int {
+  small_log    | 64           | true               | 64
+  mixed_log    | 2000         | true               | 64
+  small_random | 64           | false              | 64
+  mixed_random | 2000         | false              | 64
+  few_zones    | 64           | false              | 4
 }
 
 fn main() {
@@ -27,7 +28,9 @@ fn main() {
 
 // Fills the heap, frees a tenth of it, and then frees and allocates in turn.
 fn measure(workload: Workload) {
-  var heap = FarHeap(0, chip_bytes), rng = random.new(1), blocks = Deque<Address>()
+  var heap = FarHeap(0, chip_bytes, zones: workload.zones)
+  var rng = random.new(1)
+  var blocks = Deque<Address>()
   loop {
     blocks.push_back(heap.allocate(request(edit rng, workload)) catch :no_room { break })
   }
