@@ -164,7 +164,7 @@ fn FarHeap.shed_spares(edit self, stride: Stride) fails HeapError {
 
   cut = @slabs.cut(stride)
   if @slabs.unsent.has(cut.zone) { @update(cut.zone) }
-  @slabs.lower_mark(cut.zone, stride, cut.unit)
+  @slabs.lower_mark(cut.zone, cut.unit)
 }
 
 // Applies the pending frees and sends the header changes that are waiting, so that later calls

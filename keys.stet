@@ -31,6 +31,12 @@ type Rest { end: Int, top: Int }
 
 pub fn Keys.new() -> Keys<capacity> { Keys { bytes: [0; capacity], size: 0, top: 0 } }
 
+// Whether the bytes end at a key, and add up to `top`.
+pub spec fn Keys.is_sound(self) -> Bool {
+  @bytes[..@size].sum(byte => Int(distances[byte])) == @top
+    and (@size == 0 or @bytes[@size - 1] < 128)
+}
+
 pub fn Keys.is_empty(self) -> Bool { @size == 0 }
 pub fn Keys.has_room(self) -> Bool { Int(@size) + max_growth <= capacity }
 

@@ -112,7 +112,6 @@ fn FarHeap.zone_to_try(self, units: Int) -> ZoneNumber? {
   }
 
   ordinary = ZoneSet.first(@layout.zones).without(@slabs.zones())
-  prove every zone in 0..@layout.zones { ordinary.has(zone) or @slabs.zones().has(zone) }
   sparse = @sparse.without(@slabs.zones())
   if sparse.count() > max_sparse_zones and @roomiest(sparse, units) is some(zone) { return zone }
   @roomiest(ordinary, units)

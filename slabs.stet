@@ -64,8 +64,20 @@ pub fn Slabs.new() -> Slabs {
 pub spec fn Slabs.is_within(self, plan: Layout) -> Bool {
   @zones().is_within(plan)
     and @unsent.union(@with_frees).without(@zones()).is_empty()
-    and every class in @classes {
-      class.run_zone < plan.zones and class.run_end <= plan.zone_units
+    and @classes[0].zones.without(@classes[1].zones) == @classes[0].zones
+    and every stride in 1..=largest_units { @is_class_within(stride, plan) }
+}
+
+spec fn Slabs.is_class_within(self, stride: Stride, plan: Layout) -> Bool {
+  class = @classes[stride - 1]
+  class.run_end <= plan.zone_units
+    and (class.run_end == 0 or class.zones.has(class.run_zone))
+    and class.spares.is_sound()
+    and class.spares.are_within(class.zones, stride, @marks)
+    and every zone in 0..max_zones {
+      if class.zones.has(zone) {
+        @marks[zone] <= plan.zone_units and @marks[zone] % stride == 0
+      }
     }
 }
 
@@ -103,7 +115,7 @@ pub fn Slabs.adopt(edit self, zone: ZoneNumber, stride: Stride, zone_units: Unit
 // Makes a slab an ordinary zone again. It has to have been swept since it last changed.
 pub fn Slabs.release(edit self, zone: ZoneNumber) {
   stride = @stride(zone) else return
-  @lower_mark(zone, stride, 0)
+  @lower_mark(zone, 0)
   @marks[zone] = @classes[stride - 1].record_size
   @classes[stride - 1].zones.remove(zone)
   @were_full.remove(zone)
@@ -152,7 +164,8 @@ pub inline fn Slabs.free(edit self, place: Place) -> Verdict {
 pub fn Slabs.cut(self, stride: Stride) -> Place { @classes[stride - 1].spares.cut() }
 
 // Forgets the spares from this unit on. The slab has to have been swept since it last changed.
-pub fn Slabs.lower_mark(edit self, zone: ZoneNumber, stride: Stride, unit: Units) {
+pub fn Slabs.lower_mark(edit self, zone: ZoneNumber, unit: Units) {
+  stride = @stride(zone) else return
   edit class = @classes[stride - 1]
   class.spares.remove(zone, unit, layout.max_units)
   @marks[zone] = min(@marks[zone], u16(unit))

@@ -2,7 +2,8 @@
 // array, since nearly every free adds one there, and the next request takes it away again.
 
 import ./keys { Key, Keys, key_limit }
-import ./layout { Place, Units, ZoneNumber }
+import ./layout { Place, Units, ZoneNumber, max_zones }
+import ./zones { ZoneSet }
 
 const front_count = 8
 
@@ -17,6 +18,22 @@ pub type Added = added | duplicate | no_room
 
 pub fn Spares.new() -> Spares {
   Spares { front: [0; front_count], count: 0, rest: Keys.new() }
+}
+
+pub spec fn Spares.is_sound(self) -> Bool {
+  @rest.is_sound() and every key in @front[..@count] { @rest.top <= key < key_limit }
+}
+
+// Whether each is on the grid of one of these slabs, and below its mark.
+pub fn Spares.are_within(self, slabs: ZoneSet, stride: Int, marks: [u16; max_zones]) -> Bool {
+  var strays = @front[..@count].count(key => not is_within(key, slabs, stride, marks))
+  @rest.each(0, key_limit, key => strays += Int(not is_within(key, slabs, stride, marks)))
+  strays == 0
+}
+
+fn is_within(key: Key, slabs: ZoneSet, stride: Int, marks: [u16; max_zones]) -> Bool {
+  (zone, unit) = ((key_limit - 1 - key) >> 16, (key_limit - 1 - key) & 0xffff)
+  slabs.has(zone) and unit % stride == 0 and unit < marks[zone]
 }
 
 // Holes are only fetched from the chip while this is true, which leaves room for frees.
