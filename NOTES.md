@@ -7,7 +7,16 @@
 - **Does a summary rule out a zone that has frees pending?** Here it doesn't, since those frees may
   join into a larger hole. Otherwise rules 3 and 4 would contradict each other: applying a free
   means reading its zone.
-- **How large is the budget?** The spec gives no number. Here it's 1,024 bytes.
+- **How large is the budget?** The spec gives no number. Here it's 1,024 bytes. That's what's kept
+  between calls. A call that visits the chip unpacks one record on the stack, which takes about
+  4.5 KB more, however many blocks there are.
+- **Does it matter which hole a request gets?** The spec doesn't say, so here it's whichever saves
+  the most transfers. On a nearly full chip, that decides which requests find no hole.
+- **Do headers and free lists need a particular form?** The spec only says that they're on the chip.
+  Here they're packed lists, with no links. An empty zone has none, as the summary says it all.
+- **May the spare room in the tables go to blocks?** Each unit still sets aside four bytes, and the
+  records use at most about a quarter of one. Handing that over would add about 11% at the default
+  unit, but would change `largest_block()`, so it hasn't been done.
 - **Can a transfer fail?** The spec doesn't say so, and here it can't. A driver for a wire that
   loses transfers has to retry them itself.
 
@@ -21,11 +30,13 @@
 
 ## Other rules
 - A request for 0 bytes gets a block of one unit, so that its address is its own.
+- Which address a request gets isn't specified.
 - A new block holds whatever was there before.
 - A request larger than a zone is refused like any other, after the pending frees are applied.
 - A call pays for whatever crosses the wire during it, including earlier calls' frees and header
   changes.
 - Once an address has been handed out again, a stale free of it looks like its new owner's, and
   frees that block.
-- Damage is only noticed if a header that's read makes no sense. There's no checksum.
-- A heap can't be reopened from the chip. Making a new one forgets every block in its region.
+- Damage is only noticed if a record that's read makes no sense. There's no checksum.
+- A heap can't be reopened from the chip. Making a new one takes no transfers, and forgets every
+  block in its region.

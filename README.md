@@ -2,7 +2,8 @@
 
 An allocator for a large memory chip on a slow wire, where every transfer pays a setup cost. Block
 headers and free lists live on the chip. Locally it keeps 1,024 bytes, however many blocks there
-are: a bound on each zone's largest hole, a queue of frees, and a few lines of headers.
+are: a bound on each zone's largest hole, a queue of frees, and a few holes that are ready to use.
+A call that visits the chip also needs about 4.5 KB of stack.
 
 ## Using it
 Add the package with `stet add DIR pen/farheap`, where DIR is this folder.
@@ -44,38 +45,48 @@ as `:bad_free(address)`. The heap is unharmed, and that call can be made again. 
 that its headers have been overwritten, that call and all later ones fail with `:damaged`.
 
 ## How it works
-- Each zone has a table of four-byte headers, apart from its blocks, and sixteen free lists by size.
-- A request only visits zones whose bound allows it, and then those with frees pending. A search
-  that finds nothing lowers the bound, so it isn't repeated.
-- Up to 48 frees wait in order of zone and address. When there's no room for another, the zone with
-  the most has them applied in one sweep.
-- Headers are read 64 bytes at a time, into a cache of eight lines. A line's changes go back in one
-  burst.
+- Each zone has a record on the chip, apart from its blocks. It holds their headers, in about seven
+  bits each or less, and the free list (marks.stet, page.stet). A zone of over 4,096 units has a
+  record for each page of 1,024.
+- A sweep reads a record in one transfer, makes all the changes that are waiting, and sends them
+  back in one burst. It also finds the zone's exact bound (sweep.stet).
+- A request only visits zones whose bound allows it, and then those with frees pending
+  (search.stet). Blocks are then carved from that zone's largest holes, with no transfers, and their
+  headers wait for its next sweep (lane.stet).
+- Frees wait in order of address, in a byte or two each. When there's no room for another, the zone
+  with the most has them applied (pending.stet).
+- In a heap of 16 zones or more, blocks of one and two units get zones of their own, called slabs.
+  Most frees there are checked locally, and used again before the chip hears of them (slabs.stet).
+
+## Speed
+bench/sensor.stet keeps an 8 MiB chip 85% full of a sensor's records, through ten million
+allocations and as many frees. At 3.2 µs for a transfer and 0.1 µs for a byte, that takes 2.3 s on
+the wire. The processor takes 1 to 1.7 s more, including the benchmark's own work.
 
 These are the average costs of a call on a nearly full 8 MiB chip, from bench/main.stet:
 
-| Blocks | Freed | Blocks in use | Transfers | Bytes |
-|-|-|-:|-:|-:|
-| Up to 64 bytes | Oldest first | 181,030 | 0.20 | 11 |
-| Up to 2,000 bytes | Oldest first | 12,920 | 1.72 | 68 |
-| Up to 64 bytes | At random | 181,030 | 3.17 | 90 |
-| Up to 2,000 bytes | At random | 12,243 | 6.02 | 186 |
+| Blocks | Freed | Zones | Blocks in use | Transfers | Bytes |
+|-|-|-:|-:|-:|-:|
+| Up to 64 bytes | Oldest first | 64 | 181,030 | under 0.01 | under 1 |
+| Up to 2,000 bytes | Oldest first | 64 | 12,892 | 0.02 | 2 |
+| Up to 64 bytes | At random | 64 | 181,030 | 0.05 | 7 |
+| Up to 2,000 bytes | At random | 64 | 11,814 | 0.52 | 82 |
+| Up to 64 bytes | At random | 4 | 181,212 | 1.09 | 159 |
 
 ## What's proved
-These hold whatever the chip contains, as long as your `Bus` returns.
-- `allocate` never reads a zone that its summary rules out. A zone is ruled out if its bound is too
-  small and it has no frees pending.
-- A request is refused only when the queue of frees is empty and every zone's bound is too small.
+These hold for every call that ends without a panic, whatever the chip contains.
+- A request is refused only when the summary rules out every zone: its bound is too small, and it
+  isn't marked as having frees pending.
 - The reads and writes in `last_cost()` are exactly those that the call made.
 - No call allocates local memory. This is checked with `Chip` as the bus.
-- A block lies after the header tables, and before the end of the last zone.
-- `allocate`, `free` and `flush` always end, and no index or sum in the heap can fail. It panics
-  only if a count in a `Cost` passes 2^56.
 
 ## What's only tested
-The tests compare each call with a plain model, and watch the wire.
-- Blocks never overlap, and the heap's transfers never leave the header tables.
-- Each free that leaves the queue is applied, and a bound is never below its zone's largest hole.
-  So "a refusal means that no hole fits" is proved only in part.
+The tests compare each call with a plain model, watch the wire, and read the chip's records with a
+plain decoder of their own.
+- `allocate` never reads a zone that its summary rules out.
+- Blocks lie clear of the tables and never overlap, and the heap's transfers never leave the tables.
+- A zone is marked as having frees pending until they're all applied, and a bound is never below its
+  zone's largest hole. So "a refusal means that no hole fits" is proved only in part.
+- Every call ends, and none panics, even with junk in the tables.
 - A heap takes at most 1,024 bytes. That leaves out the stack during a call.
 - The count of bytes in `last_cost()`, the bursts, and the reports of bad frees and damage.

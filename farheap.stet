@@ -120,8 +120,8 @@ pub fn FarHeap.allocate(edit self, bytes: Size) -> Address fails HeapError uses 
   @layout.address_of(place)
 }
 
-// Gives a block back. This costs nothing until the queue fills, and then one zone's frees are
-// applied.
+// Gives a block back. This costs nothing until there's no room to remember it, and then one zone's
+// frees are applied.
 pub fn FarHeap.free(edit self, address: Address) fails HeapError uses bus.Bus {
   claim never allocates
   claim counted(Cost {}, @last_cost())
