@@ -5,20 +5,27 @@
 // What a byte adds doesn't depend on its neighbors, so a search can pass over eight at a time. The
 // set is read from the top down, and high keys are the quickest to reach.
 
-import arrays
-
 pub const key_limit = 1 << 22
 
 // Adding a key never takes more than this. At worst it splits a two-byte gap into two of four.
 const max_growth = 6
 
 // How far each byte moves. The skips come in steps of 2^7, 2^13 and 2^18.
-const distances: [u32; 256] = arrays.filled_by(byte => u32(match byte {
-  0..=127 => byte + 1
-  128..=191 => (byte - 127) << 7
-  192..=223 => (byte - 191) << 13
-  else => (byte - 223) << 18
-}))
+const distances = distance_table()
+
+fn distance_table() -> [u32; 256] {
+  var all = [u32(0); 256]
+  for byte in 0..256 {
+    all[byte] = u32(match byte {
+      0..=127 => byte + 1
+      128..=191 => (byte - 127) << 7
+      192..=223 => (byte - 191) << 13
+      else => (byte - 223) << 18
+    })
+  }
+
+  all
+}
 
 pub type Key = Int where 0 <= it < key_limit
 
