@@ -8,8 +8,8 @@
   join into a larger hole. Otherwise rules 3 and 4 would contradict each other: applying a free
   means reading its zone.
 - **How large is the budget?** The spec gives no number. Here it's 1,024 bytes. That's what's kept
-  between calls. A call that visits the chip unpacks one record on the stack, which takes about
-  4.5 KB more, however many blocks there are.
+  between calls. A call that visits the chip unpacks one record on the stack, which takes up to
+  5,120 bytes more, however many blocks there are.
 - **Does it matter which hole a request gets?** The spec doesn't say, so here it's whichever saves
   the most transfers. On a nearly full chip, that decides which requests find no hole.
 - **Do headers and free lists need a particular form?** The spec only says that they're on the chip.

@@ -3,7 +3,7 @@
 An allocator for a large memory chip on a slow wire, where every transfer pays a setup cost. Block
 headers and free lists live on the chip. Locally it keeps 1,024 bytes, however many blocks there
 are: a bound on each zone's largest hole, a queue of frees, and a few holes that are ready to use.
-A call that visits the chip also needs about 4.5 KB of stack.
+A call that visits the chip also needs up to 5,120 bytes of stack on x86-64, plus your bus driver's.
 
 ## Using it
 Add the package with `stet add DIR pen/farheap`, where DIR is this folder.
@@ -88,5 +88,5 @@ plain decoder of their own.
 - A zone is marked as having frees pending until they're all applied, and a bound is never below its
   zone's largest hole. So "a refusal means that no hole fits" is proved only in part.
 - Every call ends, and none panics, even with junk in the tables.
-- A heap takes at most 1,024 bytes. That leaves out the stack during a call.
+- A heap takes at most 1,024 bytes. test/stack.sh checks the stack, by the compiler's count.
 - The count of bytes in `last_cost()`, the bursts, and the reports of bad frees and damage.
