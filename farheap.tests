@@ -393,11 +393,8 @@ test "junk in the tables never causes a panic, a hang or a transfer outside them
   var heap = FarHeap(0, region, unit: 4, zones), blocks = List<Address>()
   for step in 0..400 {
     if step >= 100 and rng.chance(0.2) {
-      // One changed bit often passes for a real record, so it gets further than random bytes do.
       site = heap.layout.site(rng.below(min(zones, 4)), rng.below(heap.layout.pages()))
-      at = site.address + rng.below(24)
-      junk = if rng.chance(0.9) { 1 << rng.below(8) } else { rng.below(256) }
-      Bus.write(at, [Bus.memory[at] ^ u8(junk)])
+      flip_bits(edit rng, site)
     }
 
     var tap = Tapped {}
@@ -420,6 +417,13 @@ test "junk in the tables never causes a panic, a hang or a transfer outside them
   }
 }
 
+// One changed bit often passes for a real record, so it gets further than random bytes do.
+fn flip_bits(edit rng: random.Rng, site: Site) {
+  at = site.address + rng.below(24)
+  junk = if rng.chance(0.9) { 1 << rng.below(8) } else { rng.below(256) }
+  Bus.write(at, [Bus.memory[at] ^ u8(junk)])
+}
+
 test "errors say what went wrong" {
   expect "{HeapError.bad_free(4096)}" == "0x00001000 was freed, but wasn't a block in use"
   expect "{LayoutError.zones_too_large}".starts_with("a zone has over 65517 units")
@@ -437,7 +441,7 @@ test "after any history, only the start of a block in use can be freed" (steps: 
 
   for index in 0..model.is_used.size {
     address = model.first_address + index * model.unit
-    if model.blocks.any(block => block.address == address) { continue }
+    if model.has_block_at(address) { continue }
     expect heap.free_now(address) fails :bad_free(address)
   }
 
@@ -457,10 +461,7 @@ test "each bad free among good ones is reported once, and takes no block away" (
         // This is often just past a block, and so next in line to be handed out.
         near = rng.choice(model.blocks)?.address else model.first_address
         address = near + rng.below(2 * largest_request)
-        if unreported.has(address) or model.blocks.any(block => block.address == address) {
-          continue
-        }
-
+        if unreported.has(address) or model.has_block_at(address) { continue }
         unreported.push(address)
         heap.free_despite_reports(address, edit unreported)
       } else if not model.blocks.is_empty() and rng.chance(if step < 600 { 0.2 } else { 0.7 }) {
@@ -476,13 +477,16 @@ test "each bad free among good ones is reported once, and takes no block away" (
     }
   }
 
+  heap.flush_despite_reports(edit unreported)
+  heap.checked_flush(model)
+}
+
+fn FarHeap.flush_despite_reports(edit self, edit unreported: List<Int>) {
   while unreported.size > 0 {
     var report: HeapError? = none
-    heap.flush() catch e { report = e }
+    @flush() catch e { report = e }
     cross_off(report else panic("a bad free wasn't reported"), edit unreported)
   }
-
-  heap.checked_flush(model)
 }
 
 fn FarHeap.free_despite_reports(edit self, address: Address, edit unreported: List<Int>) {
@@ -499,4 +503,98 @@ fn FarHeap.free_despite_reports(edit self, address: Address, edit unreported: Li
 fn cross_off(report: HeapError, edit unreported: List<Int>) {
   :bad_free(address) = report else panic("the chip is sound")
   _ = unreported.swap_remove(unreported.find(address) else panic("a good free was reported"))
+}
+
+// Fills the first slab of a heap whose zones have five pages, and starts on the second.
+fn FarHeap.fill_large_slab(edit self, edit model: Model, stride: Int) {
+  for _ in 0..(model.zone_units + 1500) / stride {
+    expect model.add(Block { address: @allocate(stride), units: stride })
+  }
+
+  expect @layout.pages() == 5 and @slabs.stride(0) == stride
+}
+
+test "in a slab of several pages, each bad free is reported once, and takes no block away" (
+  seed: u32,
+) with Bus = Chip.new(341_000) {
+  set_time_limit(120s)
+  var rng = random.new(seed), unreported = List<Int>(), late_reports = 0
+
+  // A zone has an even number of units in one of these, and an odd number in the other.
+  var heap = FarHeap(0, 340_000 + 80 * rng.below(2), unit: 1, zones: 16), model = heap.empty_model()
+  stride = 1 + rng.below(2)
+  heap.fill_large_slab(edit model, stride)
+
+  // A burst of frees overflows the spares and lowers the mark, so that later ones have to wait.
+  for step in 0..3000 {
+    is_freeing = step % 1000 < 600
+    {
+      if rng.chance(0.3) {
+        address = model.first_address + rng.below(2 * model.zone_units)
+        if unreported.has(address) or model.has_block_at(address) { continue }
+        unreported.push(address)
+        heap.free_despite_reports(address, edit unreported)
+        late_reports += Int(unreported.has(address))
+      } else if rng.chance(if is_freeing { 0.95 } else { 0.05 }) {
+        address = model.remove(rng.below(model.blocks.size)).address
+        heap.free_despite_reports(address, edit unreported)
+      } else {
+        address = heap.allocate(stride)
+        expect model.add(Block { address, units: stride })
+      }
+    } catch e {
+      cross_off(e, edit unreported)
+    }
+  }
+
+  expect late_reports > 0
+  heap.flush_despite_reports(edit unreported)
+  heap.checked_flush(model)
+}
+
+test "junk in a slab of several pages never causes a panic, a hang or a stray transfer" (seed: u32)
+    with Bus = Chip.new(341_000) {
+  set_time_limit(120s)
+  var rng = random.new(seed)
+  region = 340_000 + 80 * rng.below(2)
+  var heap = FarHeap(0, region, unit: 1, zones: 16), model = heap.empty_model()
+  stride = 1 + rng.below(2)
+  heap.fill_large_slab(edit model, stride)
+
+  var blocks = model.blocks.map(block => Address(block.address))
+  for step in 0..4000 {
+    if step >= 300 and rng.chance(0.02) {
+      site = heap.layout.site(rng.below(2), rng.below(5))
+      if rng.chance(0.03) { flip_bits(edit rng, site) } else { forge_record(edit rng, site) }
+    }
+
+    var tap = Tapped {}
+    with Bus = edit tap {
+      {
+        if rng.chance(0.01) {
+          heap.flush()
+        } else if rng.chance(if step % 1000 < 450 { 0.95 } else { 0.05 }) {
+          heap.free(blocks.swap_remove(rng.below(blocks.size)))
+        } else {
+          address = heap.allocate(stride)
+          expect heap.layout.blocks_start <= address and address + stride <= region
+          blocks.push(address)
+        }
+      } catch _ {}  // Any report will do, since there's no right answer any more.
+    }
+
+    heap.check_transfers(tap.transfers)
+  }
+}
+
+// Writes a record that's well formed, so that it's believed, but whose extents are made up.
+fn forge_record(edit rng: random.Rng, site: Site) {
+  var page = Page.empty(site), wire = Wire()
+  chance = [0.01, 0.3, 1.0][rng.below(3)]
+  for at in 0..site.units {
+    if not rng.chance(chance) { continue }
+    if rng.chance(0.2) { page.start_hole(at) } else { page.start_block(at) }
+  }
+
+  _ = page.write(edit wire)
 }

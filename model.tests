@@ -29,6 +29,10 @@ pub fn Model.remove(edit self, index: Int) -> Block {
   block
 }
 
+pub fn Model.has_block_at(self, address: Int) -> Bool {
+  @blocks.any(block => block.address == address)
+}
+
 // The first unit and the size of each of a zone's holes, in order.
 pub fn Model.holes(self, zone: Int) -> List<(Int, Int)> {
   var holes = List<(Int, Int)>(), at = 0
