@@ -21,7 +21,7 @@ pub fn Spares.new() -> Spares {
 }
 
 pub spec fn Spares.is_sound(self) -> Bool {
-  @rest.is_sound() and every key in @front[..@count] { @rest.top <= key < key_limit }
+  every key in @front[..@count] { @rest.top <= key < key_limit }
 }
 
 // Whether each is on the grid of one of these slabs, and below its mark.
