@@ -52,7 +52,7 @@ pub unique type FarHeap {
 }
   claim every zone in @layout.zones..max_zones { @bounds[zone] == 0 }
   tested claim @lane.is_within(@layout) and @slabs.is_within(@layout)
-  claim @pending.zones.is_within(@layout)
+  claim @pending.is_sound(@layout)
   tested claim @blank.is_within(@layout)
 
 // Makes an empty heap in the `size` bytes of the chip from `start`. Blocks are aligned to `unit`

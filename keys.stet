@@ -159,7 +159,7 @@ pub fn Keys.last_below(self, limit: Size) -> Key? {
 }
 
 // Calls `visit` with each key in `from..to`, highest first.
-pub inline fn Keys.each(self, from: Size, to: Size, visit: fn(Key)) {
+pub inline fn Keys.each(self, from: Size, to: Size, visit: fn(Int)) {
   var rest = @below(to)
   while rest.top > from {
     invariant @is_rest(rest) and rest.top <= to
@@ -172,7 +172,7 @@ pub inline fn Keys.each(self, from: Size, to: Size, visit: fn(Key)) {
 
 // Removes the keys in `from..to`, highest first, and passes each to `accept`. If it returns false,
 // that key is the last to be removed, and is returned.
-pub inline fn Keys.drain(edit self, from: Size, to: Size, accept: fn(Key) -> Bool) -> Key? {
+pub inline fn Keys.drain(edit self, from: Size, to: Size, accept: fn(Int) -> Bool) -> Key? {
   claim if result is some(key) { from <= key < to and (old self).has(key) }
   claim every key: Int {
     @has(key) == ((old self).has(key) and not (result else from) <= key < to)

@@ -97,8 +97,35 @@ pub fn Layout.pages(self) -> Int {
   if @zone_units <= marks.page_units { 1 } else { Int(@zone_units).ceil_div(small_page_units) }
 }
 
+// Which page of its zone a unit is in.
+pub fn Layout.page_of(self, unit: Units) -> Int {
+  claim if unit < @zone_units {
+    0 <= result < @pages() and @page_start(result) <= unit < @page_start(result + 1)
+  }
+
+  if @zone_units <= marks.page_units { 0 } else { unit / small_page_units }
+}
+
+// A page's first unit. The page after the last starts where the zone ends.
+pub spec fn Layout.page_start(self, number: Int) -> Int {
+  min(
+    number * if @zone_units <= marks.page_units { marks.page_units } else { small_page_units },
+    @zone_units,
+  )
+}
+
+// Whether the page is part of the zone, and its longest record would be in the zone's table.
+pub spec fn Layout.is_site(self, zone: Int, site: Site) -> Bool {
+  0 <= zone < @zones
+    and site.first_unit + site.units <= @zone_units
+    and (@pages() == 1) == (site.units == @zone_units)
+    and @is_in_table(zone, site.address, page.room_for(site.units))
+}
+
 pub fn Layout.site(self, zone: ZoneNumber, number: Int) -> Site {
   require zone < @zones and 0 <= number < @pages()
+  claim @is_site(zone, result) and result.first_unit == @page_start(number)
+  claim result.first_unit + result.units == @page_start(number + 1)
 
   Site {
     address: @tables_start + zone * @table_bytes() + number * max_record,
@@ -123,6 +150,14 @@ pub fn Layout.has(self, place: Place) -> Bool { place.zone < @zones and place.un
 
 // Numbers all the units of the heap, in order of address.
 pub fn Layout.index_of(self, place: Place) -> Key { place.zone * @zone_units + place.unit }
+
+// The zone of the unit that has this index.
+pub fn Layout.zone_at(self, index: Key) -> ZoneNumber {
+  proved require index < Int(@zones) * @zone_units
+  claim result < @zones and result * @zone_units <= index < (result + 1) * @zone_units
+
+  Int(u32(index) / @zone_units)
+}
 
 pub fn Layout.address_of(self, place: Place) -> Address {
   require @has(place)

@@ -53,6 +53,7 @@ fn Page.unread(site: Site) -> Page {
 
 // This takes one transfer if the record is no longer than `expected`.
 pub fn Page.read(edit wire: Wire, site: Site, expected: RecordSize) -> Page {
+  claim if succeeds { result.site == site }
   claim counted((old wire).cost(), wire.cost())
 
   var page = Page.unread(site)

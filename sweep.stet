@@ -94,7 +94,7 @@ fn FarHeap.update_pages(edit self, zone: ZoneNumber, probed: Int?) -> Survey fai
 // Makes the changes that are waiting for a page. Only one bad free can be reported, so once there's
 // one in `bad`, the other frees are left waiting.
 fn FarHeap.update_page(edit self, zone: ZoneNumber, edit page: Page, edit bad: Place?) {
-  require zone < @layout.zones
+  proved require @layout.is_site(zone, page.site)
 
   if @lane.has_unsent_in(zone) { @lane.mark_blocks(edit page) }
   if @slabs.stride(zone) is some(stride) { @slabs.mark_blocks(zone, stride, edit page) }
@@ -122,6 +122,7 @@ fn FarHeap.finish_update(edit self, zone: ZoneNumber, bad: Place?) fails HeapErr
 }
 
 fn FarHeap.read_page(edit self, zone: ZoneNumber, site: Site) -> Page fails HeapError {
+  claim if succeeds { result.site == site }
   claim counted((old @wire).cost(), @wire.cost())
   claim never fails :no_room
 

@@ -29,8 +29,12 @@ pub fn ZoneSet.count(self) -> Int { @bits.count_ones() }
 
 // The lowest of the zones that score the most.
 pub inline fn ZoneSet.max_by(self, score: pure fn(ZoneNumber) -> Int) -> ZoneNumber? {
+  claim if result is some(zone) { @has(zone) } else { @is_empty() }
+
   var best = try @lowest(), rest = self
   while rest.lowest() is some(zone) {
+    decreases rest.bits
+    invariant @has(best) and rest.without(self).is_empty()
     invariant every other in 0..max_zones {
       rest.has(other) or not @has(other) or score(other) <= score(best)
     }
