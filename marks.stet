@@ -11,6 +11,8 @@
 // A gap is written as `gap >> shift` zero bits, a one bit, and then its low `shift` bits. For
 // blocks of mixed sizes that comes to about seven bits each.
 
+part proofs/marks
+
 pub const page_units = 4096
 pub const head_bytes = 2
 
@@ -44,42 +46,129 @@ type Shift = Int where 1 <= it <= max_shift
 
 pub type Marks { words: [u64; word_count] }
 
-pub fn Marks.new() -> Marks { Marks { words: [0; word_count] } }
+pub spec fn Marks.contains(self, at: Int) -> Bool {
+  opaque
 
-pub fn Marks.has(self, at: Position) -> Bool { (@words[at / 64] & bit(at)) != 0 }
-pub fn Marks.add(edit self, at: Position) { @words[at / 64] |= bit(at) }
-pub fn Marks.remove(edit self, at: Position) { @words[at / 64] &= ~bit(at) }
+  claim if result { 0 <= at < page_units }
+
+  0 <= at < page_units and has_bit(@words[at / 64], at % 64)
+}
+
+// Whether there's no position in `from..to`.
+pub spec fn Marks.is_clear(self, from: Int, to: Int) -> Bool {
+  every at: Int { not (from <= at < to and @contains(at)) }
+}
+
+pub fn Marks.new() -> Marks {
+  claim result.is_clear(0, page_units)
+
+  Marks { words: [0; word_count] }
+}
+
+pub fn Marks.has(self, at: Position) -> Bool {
+  claim result == @contains(at)
+
+  (@words[at / 64] & bit(at)) != 0
+}
+
+pub fn Marks.add(edit self, at: Position) {
+  claim every other: Int {
+    @contains(other) == ((old self).contains(other) or other == at)
+  }
+
+  @words[at / 64] |= bit(at)
+}
+
+pub fn Marks.remove(edit self, at: Position) {
+  claim every other: Int {
+    @contains(other) == ((old self).contains(other) and other != at)
+  }
+
+  @words[at / 64] &= ~bit(at)
+}
 
 pub fn Marks.remove_range(edit self, from: Edge, to: Edge) {
+  claim every at: Int {
+    @contains(at) == ((old self).contains(at) and not from <= at < to)
+  }
+
   for index in from / 64..(to + 63) / 64 {
+    invariant every at: Int {
+      @contains(at) == ((old self).contains(at) and not from <= at < min(to, index * 64))
+    }
+
+    spec before = self
     @words[index] &= ~bits_below(to - index * 64) | bits_below(from - index * 64)
+    proof one_word_changed(before, self, index)
   }
 }
 
 // Makes the positions below `end` exactly the multiples of `stride`.
 pub fn Marks.set_grid(edit self, stride: Stride, end: Edge) {
+  claim every at: Int {
+    @contains(at) == if 0 <= at < end { is_multiple(at, stride) } else { (old self).contains(at) }
+  }
+
   for index in 0..(end + 63) / 64 {
+    invariant every at: Int {
+      @contains(at)
+        == if 0 <= at < min(end, index * 64) {
+          is_multiple(at, stride)
+        } else {
+          (old self).contains(at)
+        }
+    }
+
+    spec before = self
     inside = bits_below(end - index * 64)
     @words[index] = (@words[index] & ~inside) | (grid_word(stride) & inside)
+    proof one_word_changed(before, self, index)
   }
 }
 
+pub spec fn is_multiple(at: Int, stride: Int) -> Bool { stride == 1 or at % 2 == 0 }
+
 // The first position from `from` on, or `page_units` if there's none.
-pub fn Marks.next(self, from: Edge) -> Edge { first_bit(from, index => @words[index]) }
+pub fn Marks.next(self, from: Edge) -> Edge {
+  claim result >= from and @is_clear(from, result) and (result == page_units or @contains(result))
+
+  first_bit(from, index => @words[index])
+}
 
 // The same, but passing over the positions that are in `other`.
 pub fn Marks.next_except(self, other: Marks, from: Edge) -> Edge {
+  claim result >= from and @is_covered(other, from, result)
+  claim result == page_units or (@contains(result) and not other.contains(result))
+
   first_bit(from, index => @words[index] & ~other.words[index])
 }
 
 // The last position below `end` that isn't in `other`.
 pub fn Marks.previous_except(self, other: Marks, end: Edge) -> Position? {
+  claim if result is some(at) { at < end and @contains(at) and not other.contains(at) }
+  claim @is_covered(other, (result else -1) + 1, end)
+
   for index in reverse 0..(end + 63) / 64 {
+    invariant @is_covered(other, index * 64, end)
+
     word = @words[index] & ~other.words[index] & bits_below(end - index * 64)
+    proof {
+      word_of(self, index)
+      word_of(other, index)
+      highest_bit(word)
+    }
+
     if word != 0 { return index * 64 + word.bit_width() - 1 }
   }
 
   none
+}
+
+// Whether each position in `from..to` is in `other` too.
+pub spec fn Marks.is_covered(self, other: Marks, from: Int, to: Int) -> Bool {
+  every at: Int {
+    not (from <= at < to and @contains(at)) or other.contains(at)
+  }
 }
 
 // The stride, if the positions are evenly spaced all the way from the start of the page.
@@ -257,7 +346,16 @@ inline fn Marks.read_gaps(edit self, shift: Shift, body: [u8], size: Int) {
 
 // One more than the last position, or 0 if there's none.
 inline fn Marks.end(self) -> Edge {
+  claim @is_clear(result, page_units) and (result == 0 or @contains(result - 1))
+
   for index in reverse 0..word_count {
+    invariant @is_clear(index * 64, page_units)
+
+    proof {
+      word_of(self, index)
+      highest_bit(@words[index])
+    }
+
     if @words[index] != 0 { return index * 64 + @words[index].bit_width() }
   }
 
@@ -268,10 +366,17 @@ fn Marks.is_on_grid(self, stride: Stride) -> Bool {
   @words.all(word => (word & ~grid_word(stride)) == 0)
 }
 
-inline fn first_bit(from: Edge, word_at: fn(Int) -> u64) -> Edge {
+inline fn first_bit(from: Edge, word_at: pure fn(Int) -> u64) -> Edge {
+  claim result >= from and (result == page_units or has_bit(word_at(result / 64), result % 64))
+  claim every at in from..result { not has_bit(word_at(at / 64), at % 64) }
+
   var wanted = ~bits_below(from % 64)
   for index in from / 64..word_count {
+    invariant every k in 0..64 { has_bit(wanted, k) == (index * 64 + k >= from) }
+    invariant every at in from..index * 64 { not has_bit(word_at(at / 64), at % 64) }
+
     word = word_at(index) & wanted
+    proof lowest_bit(word)
     if word != 0 { return index * 64 + word.trailing_zeros() }
     wanted = u64.max_value()
   }
@@ -280,6 +385,8 @@ inline fn first_bit(from: Edge, word_at: fn(Int) -> u64) -> Edge {
 }
 
 fn grid_word(stride: Stride) -> u64 {
+  claim every k in 0..64 { has_bit(result, k) == is_multiple(k, stride) }
+
   if stride == 1 { u64.max_value() } else { 0x5555_5555_5555_5555 }
 }
 
@@ -287,5 +394,7 @@ fn bit(at: Position) -> u64 { u64(1) << (at % 64) }
 
 // The low `count` bits, which is none of them if it's negative and all if it's over 64.
 fn bits_below(count: Int) -> u64 {
+  claim every k in 0..64 { has_bit(result, k) == (k < count) }
+
   if count <= 0 { 0 } else if count >= 64 { u64.max_value() } else { (u64(1) << count) - 1 }
 }
