@@ -130,7 +130,7 @@ pub spec fn is_multiple(at: Int, stride: Int) -> Bool { stride == 1 or at % 2 ==
 
 // The first position from `from` on, or `page_units` if there's none.
 pub fn Marks.next(self, from: Edge) -> Edge {
-  claim result >= from and @is_clear(from, result) and (result == page_units or @contains(result))
+  claim @is_next(from, result)
 
   first_bit(from, index => @words[index])
 }
@@ -190,47 +190,144 @@ pub fn Marks.spacing(self) -> Int? {
   stride
 }
 
+// How many positions are below this one.
+pub spec fn Marks.rank(self, at: Int) -> Int {
+  decreases at
+  claim 0 <= result <= max(at, 0)
+
+  if at <= 0 { 0 } else { @rank(at - 1) + Int(@contains(at - 1)) }
+}
+
 // Numbers the members of `all` from 0, and returns the numbers of those that are in this set too.
 pub simd fn Marks.ranks_in(self, all: Marks) -> Marks {
+  claim result.has_ranks(self, all, page_units)
+
   var ranks = Marks(), before = 0
   for index in 0..word_count {
+    invariant before == all.rank(index * 64) and ranks.has_ranks(self, all, index * 64)
+
     members = all.words[index]
     var word = @words[index] & members
+    spec var done = index * 64
+    proof {
+      word_of(self, index)
+      word_of(all, index)
+      ranks_in_word(all, index)
+      ranks_rise(all)
+    }
+
     if members == u64.max_value() and before % 64 == 0 {
+      spec earlier = ranks
       ranks.words[before / 64] = replace(edit word, 0)
+      spec done += 64
+      proof {
+        one_word_changed(earlier, ranks, before / 64)
+        ranks_in_full_word(all, index)
+      }
     }
 
     while word != 0 {
+      invariant index * 64 <= done <= index * 64 + 64 and ranks.has_ranks(self, all, done)
+      invariant every k in 0..64 {
+        has_bit(word, k) == (index * 64 + k >= done and has_bit(@words[index] & members, k))
+      }
+
+      decreases word
+
+      spec at = index * 64 + word.trailing_zeros()
+      proof lowest_bit(word)
+      prove (word - 1) & ~word == bits_below(word.trailing_zeros())
+      prove before + (members & (word - 1) & ~word).count_ones() == all.rank(at)
+      proof no_ranks_between(ranks, self, all, done, at)
       ranks.add(before + (members & (word - 1) & ~word).count_ones())
       word &= word - 1
+      spec done = at + 1
     }
 
+    proof no_ranks_between(ranks, self, all, done, index * 64 + 64)
     before += members.count_ones()
   }
 
   ranks
 }
 
+// Whether this is what `part.ranks_in(all)` is for the positions below `end`.
+pub spec fn Marks.has_ranks(self, part: Marks, all: Marks, end: Int) -> Bool {
+  @is_clear(all.rank(end), page_units) and every at: Int {
+    not (at < end and all.contains(at)) or @contains(all.rank(at)) == part.contains(at)
+  }
+}
+
 // The reverse of `ranks_in`. It fills an empty set.
 pub fn Marks.add_ranks(edit self, ranks: Marks, all: Marks) {
+  claim succeeds == ranks.is_clear(all.rank(page_units), page_units)
+  claim if (old self).is_clear(0, page_units) { @has_ranked(ranks, all, page_units) }
+
+  spec was_empty = @is_clear(0, page_units)
+  proof ranks_rise(all)
   var before = 0, rank = ranks.next(0)
   for index in 0..word_count {
+    invariant before == all.rank(index * 64) and ranks.is_next(before, rank)
+    invariant if was_empty { @has_ranked(ranks, all, rank) }
+
     var members = all.words[index], first = before
     before += members.count_ones()
+    proof {
+      word_of(all, index)
+      ranks_in_word(all, index)
+    }
+
     if rank >= before { continue }
     if members == u64.max_value() and first % 64 == 0 {
+      spec earlier = self
       @words[index] = ranks.words[first / 64]
       rank = ranks.next(before)
+      proof {
+        one_word_changed(earlier, self, index)
+        word_of(ranks, first / 64)
+        ranks_in_full_word(all, index)
+      }
     }
 
     while rank < before {
-      for _ in first..rank { members &= members - 1 }
+      invariant all.rank(index * 64) <= first <= rank and all.is_word_from(index, first, members)
+      invariant ranks.is_next(min(rank, before), rank)
+      invariant if was_empty { @has_ranked(ranks, all, rank) }
+      decreases page_units - rank
+
+      for skipped in first..rank {
+        invariant all.is_word_from(index, skipped, members)
+
+        proof lowest_has_rank(all, index, skipped, members)
+        members &= members - 1
+      }
+
+      spec earlier = self
+      proof lowest_has_rank(all, index, rank, members)
       @words[index] |= members & ~(members - 1)
+      prove every at: Int {
+        @contains(at) == (earlier.contains(at) or at == index * 64 + members.trailing_zeros())
+      } by {
+        one_word_changed(earlier, self, index)
+      }
+
       (first, rank) = (rank, ranks.next(rank + 1))
     }
   }
 
   if rank < page_units { fail Damaged {} }
+}
+
+// Whether these are the members of `all` whose ranks are in `ranks`, and below `limit`.
+pub spec fn Marks.has_ranked(self, ranks: Marks, all: Marks, limit: Int) -> Bool {
+  every at: Int {
+    @contains(at) == (all.contains(at) and ranks.contains(all.rank(at)) and all.rank(at) < limit)
+  }
+}
+
+// Whether `at` is the first position from `from` on, or `page_units` if there's none.
+pub spec fn Marks.is_next(self, from: Int, at: Int) -> Bool {
+  from <= at and @is_clear(from, at) and (at == page_units or @contains(at))
 }
 
 // Writes the compact form at the start of `out`, and returns its size.

@@ -43,3 +43,114 @@ proof fn highest_bit(word: u64) {
   claim (word != 0) == has_bit(word, word.bit_width() - 1)
     and (word == 0) == (word.bit_width() == 0)
 }
+
+proof fn ranks_rise(set: Marks) {
+  claim every low: Int {
+    every high: Int {
+      not low < high or set.rank(low) + Int(set.contains(low)) <= set.rank(high)
+    }
+  }
+
+  prove every low: Int {
+    every high: Int {
+      not low < high or set.rank(low) + Int(set.contains(low)) <= set.rank(high)
+    }
+  } by {
+    rank_rises(set, low, high)
+  }
+}
+
+proof fn rank_rises(set: Marks, low: Int, high: Int) {
+  claim if low < high { set.rank(low) + Int(set.contains(low)) <= set.rank(high) }
+  decreases high - low
+
+  if low < high { rank_rises(set, low, high - 1) }
+}
+
+proof fn ranks_in_word(set: Marks, index: Int) {
+  require 0 <= index < word_count
+
+  spec word = set.words[index]
+  claim every k in 0..=64 {
+    set.rank(index * 64 + k) == set.rank(index * 64) + (word & bits_below(k)).count_ones()
+  }
+
+  claim set.rank(index * 64 + 64) == set.rank(index * 64) + word.count_ones()
+
+  prove every k in 0..=64 {
+    set.rank(index * 64 + k) == set.rank(index * 64) + (word & bits_below(k)).count_ones()
+  } by {
+    rank_in_word(set, index, k)
+  }
+
+  rank_in_word(set, index, 64)
+}
+
+proof fn rank_in_word(set: Marks, index: Int, k: Int) {
+  require 0 <= index < word_count and 0 <= k <= 64
+  claim set.rank(index * 64 + k)
+    == set.rank(index * 64) + (set.words[index] & bits_below(k)).count_ones()
+  decreases k
+
+  if k > 0 {
+    rank_in_word(set, index, k - 1)
+    word_of(set, index)
+    one_more_bit(set.words[index], k - 1)
+  }
+}
+
+proof fn one_more_bit(word: u64, k: Int) {
+  require 0 <= k < 64
+  claim (word & bits_below(k + 1)).count_ones()
+      == (word & bits_below(k)).count_ones() + Int(has_bit(word, k)) by {
+    cases k
+  }
+}
+
+proof fn ranks_in_full_word(set: Marks, index: Int) {
+  require 0 <= index < word_count and set.words[index] == u64.max_value()
+  claim every at: Int {
+    if index * 64 <= at <= index * 64 + 64 {
+      set.rank(at) == set.rank(index * 64) + at - index * 64
+    }
+  }
+
+  word_of(set, index)
+  prove every at in index * 64..index * 64 + 65 {
+    set.rank(at) == set.rank(index * 64) + at - index * 64
+  }
+}
+
+proof fn no_ranks_between(ranks: Marks, part: Marks, all: Marks, from: Int, to: Int) {
+  require from <= to and ranks.has_ranks(part, all, from)
+  require every at: Int {
+    not (from <= at < to and part.contains(at) and all.contains(at))
+  }
+
+  claim ranks.has_ranks(part, all, to)
+
+  ranks_rise(all)
+}
+
+// Whether `word` has the bits of the set's word whose ranks are at least `first`.
+spec fn Marks.is_word_from(self, index: Int, first: Int, word: u64) -> Bool {
+  every k in 0..64 {
+    has_bit(word, k) == (@contains(index * 64 + k) and @rank(index * 64 + k) >= first)
+  }
+}
+
+proof fn lowest_has_rank(set: Marks, index: Int, first: Int, word: u64) {
+  require 0 <= index < word_count and set.is_word_from(index, first, word)
+  require set.rank(index * 64) <= first < set.rank(index * 64 + 64)
+
+  spec lowest = index * 64 + word.trailing_zeros()
+  claim word != 0 and set.contains(lowest) and set.rank(lowest) == first
+  claim set.is_word_from(index, first + 1, word & (word - 1))
+  claim every k in 0..64 {
+    has_bit(word & ~(word - 1), k) == (k == word.trailing_zeros())
+  }
+
+  lowest_bit(word)
+  ranks_rise(set)
+  prove every at in index * 64..lowest + 1 { set.rank(at) <= first }
+}
