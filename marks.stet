@@ -11,7 +11,9 @@
 // A gap is written as `gap >> shift` zero bits, a one bit, and then its low `shift` bits. For
 // blocks of mixed sizes that comes to about seven bits each.
 
-part proofs/marks
+must only panic explicitly
+
+part proofs/marks, proofs/compact
 
 pub const page_units = 4096
 pub const head_bytes = 2
@@ -182,6 +184,8 @@ pub fn Marks.spacing(self) -> Int? {
   for index in 0..word_count {
     var word = @words[index]
     while word != 0 {
+      decreases word
+
       if index * 64 + word.trailing_zeros() != expected { return none }
       (word, expected) = (word & (word - 1), expected + stride)
     }
@@ -332,8 +336,9 @@ pub spec fn Marks.is_next(self, from: Int, at: Int) -> Bool {
 
 // Writes the compact form at the start of `out`, and returns its size.
 pub simd fn Marks.encode(self, edit out: [u8; max_bytes + padding]) -> Int {
-  var count = 0
-  for word in @words { count += word.count_ones() }
+  claim head_bytes <= result <= head_bytes + (@end_below(page_units) + 7) / 8
+
+  count = @count()
   end = @end()
   for stride in 1..=2 {
     if count > 0 and count == (end + stride - 1) / stride and @is_on_grid(stride) {
@@ -352,6 +357,7 @@ pub simd fn Marks.encode(self, edit out: [u8; max_bytes + padding]) -> Int {
   var code = bitmap_code, size = (end + 7) / 8
   if count > 0 and count * 5 <= end {
     code = u64((end - count) / count).bit_width() - 1
+    proof gaps_are_short(self, code)
     size = @write_gaps(code, edit out[head_bytes..])
   } else {
     for index in 0..(end + 63) / 64 { out.store_le64(head_bytes + index * 8, @words[index]) }
@@ -376,6 +382,7 @@ pub fn size_from_head(head: u16, units: Edge) -> Int {
 // `units`.
 pub simd fn Marks.decode(edit self, bytes: [u8], units: Edge) {
   require bytes.size >= max_bytes + padding
+  claim if succeeds { @is_clear(units, page_units) }
 
   head = bytes.load_le16(0)
   size = size_from_head(head, units) - head_bytes
@@ -399,23 +406,50 @@ pub simd fn Marks.decode(edit self, bytes: [u8], units: Edge) {
 
 // Returns the count of bytes.
 inline fn Marks.write_gaps(self, shift: Shift, edit out: [u8]) -> Int {
+  proved require @codes(shift, page_units).size <= page_units and out.size >= bitmap_bytes + padding
+  claim result == (@codes(shift, page_units).size + 7) / 8
+
   var size = 0, buffer: u64 = 0, buffered = 0, expected = 0
   for index in 0..word_count {
+    invariant 0 <= size and 0 <= buffered < 44 and expected == @end_below(index * 64)
+    invariant size * 8 + buffered == @codes(shift, index * 64).size
+
     var word = @words[index]
+    spec var done = index * 64
+    proof word_of(self, index)
     while word != 0 {
+      invariant 0 <= size and 0 <= buffered < 44 and expected == @end_below(done)
+      invariant size * 8 + buffered == @codes(shift, done).size
+      invariant @is_rest_of_word(index, done, word)
+      decreases word
+
       at = index * 64 + word.trailing_zeros()
+      proof {
+        next_in_word(self, index, done, word)
+        next_code(self, shift, done, at)
+      }
+
       word &= word - 1
       gap = at - expected
       expected = at + 1
 
       buffered += gap >> shift
       while buffered >= 32 {
+        invariant 0 <= size and 0 <= buffered
+        invariant size * 8 + buffered == @codes(shift, done).size + (gap >> shift)
+
         out.store_le32(size, u32.wrap(buffer))
         (size, buffer, buffered) = (size + 4, buffer >> 32, buffered - 32)
       }
 
       buffer |= (((u64(gap) & bits_below(shift)) << 1) | 1) << buffered
       buffered += shift + 1
+      spec done = at + 1
+    }
+
+    proof {
+      next_in_word(self, index, done, word)
+      nothing_between(self, shift, done, index * 64 + 64)
     }
   }
 
@@ -424,8 +458,13 @@ inline fn Marks.write_gaps(self, shift: Shift, edit out: [u8]) -> Int {
 }
 
 inline fn Marks.read_gaps(edit self, shift: Shift, body: [u8], size: Int) {
+  proved require 0 <= size <= bitmap_bytes and body.size >= bitmap_bytes + padding
+
   var done = 0, at = 0
   while done < size * 8 {
+    invariant 0 <= done and 0 <= at <= page_units + (done << max_shift)
+    decreases size * 8 + 32 - done
+
     window = body.load_le64(done / 8) >> (done % 8)
     zeros = (window | (1 << 32)).trailing_zeros()
     at += zeros << shift
@@ -441,9 +480,31 @@ inline fn Marks.read_gaps(edit self, shift: Shift, body: [u8], size: Int) {
   }
 }
 
-// One more than the last position, or 0 if there's none.
+inline fn Marks.count(self) -> Int {
+  claim result == @rank(page_units)
+
+  var count = 0
+  for index, word in @words {
+    invariant count == @rank(index * 64)
+
+    proof ranks_in_word(self, index)
+    count += word.count_ones()
+  }
+
+  count
+}
+
+// One more than the last position below `limit`, or 0 if there's none.
+pub spec fn Marks.end_below(self, limit: Int) -> Int {
+  decreases limit
+  claim @rank(limit) <= result <= max(limit, 0) and @rank(result) == @rank(limit)
+  claim @is_clear(result, limit) and (result == 0 or @contains(result - 1))
+
+  if limit <= 0 { 0 } else if @contains(limit - 1) { limit } else { @end_below(limit - 1) }
+}
+
 inline fn Marks.end(self) -> Edge {
-  claim @is_clear(result, page_units) and (result == 0 or @contains(result - 1))
+  claim result == @end_below(page_units)
 
   for index in reverse 0..word_count {
     invariant @is_clear(index * 64, page_units)

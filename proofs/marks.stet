@@ -154,3 +154,27 @@ proof fn lowest_has_rank(set: Marks, index: Int, first: Int, word: u64) {
   ranks_rise(set)
   prove every at in index * 64..lowest + 1 { set.rank(at) <= first }
 }
+
+// Whether `word` has the positions of the set's word from `from` on.
+spec fn Marks.is_rest_of_word(self, index: Int, from: Int, word: u64) -> Bool {
+  index * 64 <= from <= index * 64 + 64 and every k in 0..64 {
+    has_bit(word, k) == (index * 64 + k >= from and @contains(index * 64 + k))
+  }
+}
+
+proof fn next_in_word(set: Marks, index: Int, from: Int, word: u64) {
+  require set.is_rest_of_word(index, from, word)
+
+  spec at = index * 64 + word.trailing_zeros()
+  claim from <= at and set.is_clear(from, at)
+  claim if word == 0 {
+    at == index * 64 + 64
+  } else {
+    set.contains(at) and set.is_rest_of_word(index, at + 1, word & (word - 1))
+  }
+
+  lowest_bit(word)
+  prove every other in from..at {
+    not has_bit(word, other - index * 64) and not set.contains(other)
+  }
+}
