@@ -175,23 +175,47 @@ pub spec fn Marks.is_covered(self, other: Marks, from: Int, to: Int) -> Bool {
 
 // The stride, if the positions are evenly spaced all the way from the start of the page.
 pub fn Marks.spacing(self) -> Int? {
+  claim if result is some(stride) { @is_spaced(stride, @end_below(page_units) - 1) }
+
   first = @next(0)
   if first == page_units { return none }
   stride = @next(first + 1) - first
   if first >= stride or first + stride == page_units { return none }
 
   var expected = first
+  spec var done = 0
   for index in 0..word_count {
+    invariant done <= index * 64 and @is_clear(done, index * 64)
+    invariant @is_spaced_so_far(first, stride, done, expected)
+
     var word = @words[index]
+    spec var from = index * 64
+    proof word_of(self, index)
     while word != 0 {
+      invariant @is_rest_of_word(index, from, word) and done <= from and @is_clear(done, from)
+      invariant @is_spaced_so_far(first, stride, done, expected)
       decreases word
 
+      proof next_in_word(self, index, from, word)
       if index * 64 + word.trailing_zeros() != expected { return none }
+      proof one_more_stride(self, first, stride, done, expected)
+      spec done = expected + 1
+      spec from = done
       (word, expected) = (word & (word - 1), expected + stride)
     }
+
+    proof next_in_word(self, index, from, word)
   }
 
+  prove done == @end_below(page_units) and done > first + stride
   stride
+}
+
+// Whether the positions are `last`, and every `stride` back from there.
+spec fn Marks.is_spaced(self, stride: Int, last: Int) -> Bool {
+  1 <= stride <= last and every at: Int {
+    @contains(at) == (0 <= at <= last and at % stride == last % stride)
+  }
 }
 
 // How many positions are below this one.
@@ -334,15 +358,63 @@ pub spec fn Marks.is_next(self, from: Int, at: Int) -> Bool {
   from <= at and @is_clear(from, at) and (at == page_units or @contains(at))
 }
 
+// Whether these bytes are a compact form of the set, as the top of this file describes it.
+pub spec fn Marks.is_spelled_by(self, bytes: [u8]) -> Bool {
+  opaque
+
+  claim if result {
+    head_bytes <= bytes.size <= head_bytes + (@end_below(page_units) + 7) / 8
+      and bytes.size == form_size(number_at(bytes, 0))
+  }
+
+  if not head_bytes <= bytes.size <= head_bytes + (@end_below(page_units) + 7) / 8 { return false }
+  (head, body) = (number_at(bytes, 0), bytes[head_bytes..])
+  (code, number) = (head / 4096, head % 4096)
+  bytes.size == form_size(head)
+    and if code == spaced_code {
+      number >= 2 * min_spaced and @is_spaced(number_at(body, 0), number)
+    } else if code >= grid_code {
+      @is_grid(code - grid_code + 1, number + 1)
+    } else if code == bitmap_code {
+      @is_bitmap(body)
+    } else {
+      code >= 1 and @is_gap_list(code, body)
+    }
+}
+
+// The size of the compact form that has this head.
+pub spec fn form_size(head: Int) -> Int {
+  head_bytes
+    + if head / 4096 == spaced_code {
+      2
+    } else if head / 4096 >= grid_code {
+      0
+    } else {
+      head % 4096
+    }
+}
+
+pub spec fn number_at(bytes: [u8], at: Int) -> Int {
+  claim 0 <= result < 1 << 16
+
+  if 0 <= at < bytes.size - 1 { bytes[at] + 256 * Int(bytes[at + 1]) } else { 0 }
+}
+
 // Writes the compact form at the start of `out`, and returns its size.
 pub simd fn Marks.encode(self, edit out: [u8; max_bytes + padding]) -> Int {
   claim head_bytes <= result <= head_bytes + (@end_below(page_units) + 7) / 8
+  claim @is_spelled_by(out[..result])
 
   count = @count()
   end = @end()
   for stride in 1..=2 {
     if count > 0 and count == (end + stride - 1) / stride and @is_on_grid(stride) {
       out.store_le16(0, u16(((grid_code + stride - 1) << 12) + end - 1))
+      proof {
+        full_grid(self, stride, end)
+        grid_is_spelled(self, stride, out[..head_bytes])
+      }
+
       return head_bytes
     }
   }
@@ -350,6 +422,7 @@ pub simd fn Marks.encode(self, edit out: [u8; max_bytes + padding]) -> Int {
   if count >= min_spaced and end > 2 * min_spaced and @spacing() is some(stride) {
     out.store_le16(0, u16((spaced_code << 12) + end - 1))
     out.store_le16(head_bytes, u16(stride))
+    proof spacing_is_spelled(self, stride, out[..head_bytes + 2])
     return head_bytes + 2
   }
 
@@ -360,16 +433,26 @@ pub simd fn Marks.encode(self, edit out: [u8; max_bytes + padding]) -> Int {
     proof gaps_are_short(self, code)
     size = @write_gaps(code, edit out[head_bytes..])
   } else {
-    for index in 0..(end + 63) / 64 { out.store_le64(head_bytes + index * 8, @words[index]) }
+    @write_bitmap(end, edit out[head_bytes..])
   }
 
+  spec body = out[head_bytes..head_bytes + size]
+  prove if code == bitmap_code { @is_bitmap(body) } else { @is_gap_list(code, body) }
   out.store_le16(0, u16((code << 12) + size))
+  prove out[..head_bytes + size][head_bytes..] == body
+  proof body_is_spelled(self, code, out[..head_bytes + size])
   head_bytes + size
 }
 
 // The size of the compact form that starts with this head, in a page of so many units.
 pub fn size_from_head(head: u16, units: Edge) -> Int {
   claim if succeeds { head_bytes <= result <= head_bytes + (units + 7) / 8 }
+  claim if succeeds { result == form_size(head) }
+  claim if head >= 4096
+      and form_size(head) <= head_bytes + (units + 7) / 8
+      and (head / 4096 != spaced_code or units > 2 * min_spaced) {
+    succeeds
+  }
 
   (code, number) = (Int(head >> 12), Int(head & 0xfff))
   if code == grid_code or code == grid_code + 1 { return head_bytes }
@@ -384,35 +467,121 @@ pub simd fn Marks.decode(edit self, bytes: [u8], units: Edge) {
   require bytes.size >= max_bytes + padding
   claim if succeeds { @is_clear(units, page_units) }
 
+  // A set reads back as it was written.
+  claim every set: Marks {
+    if (old self).is_clear(0, page_units) and set.starts(bytes, units) { succeeds and self == set }
+  }
+
   head = bytes.load_le16(0)
+  prove every set: Marks {
+    if set.starts(bytes, units) { set.fits_head(head, bytes[head_bytes..], units) }
+  } by {
+    head_of(set, bytes, units)
+  }
+
   size = size_from_head(head, units) - head_bytes
   (code, body) = (Int(head >> 12), bytes[head_bytes..])
   if code == spaced_code {
     (last, stride) = (Int(head & 0xfff), Int(body.load_le16(0)))
     if not 1 <= stride <= last { fail Damaged {} }
-    for at in last % stride..=last by stride { @add(at) }
+    @add_spaced(stride, last)
   } else if code >= grid_code {
     @set_grid(if code == grid_code { 1 } else { 2 }, Int(head & 0xfff) + 1)
   } else if code == bitmap_code {
-    for index in 0..(size + 7) / 8 {
-      @words[index] = body.load_le64(index * 8) & bits_below(size * 8 - index * 64)
-    }
+    @read_bitmap(body, size)
   } else {
     @read_gaps(code, body, size)
   }
 
+  prove every set: Marks {
+    if (old self).is_clear(0, page_units) and set.starts(bytes, units) { self == set }
+  } by {
+    same_positions(self, set)
+  }
+
   if @next(units) < page_units { fail Damaged {} }
+}
+
+// Whether the bytes start with this set's compact form, and the set fits a page of so many units.
+pub spec fn Marks.starts(self, bytes: [u8], units: Int) -> Bool {
+  size = form_size(number_at(bytes, 0))
+  size <= bytes.size
+    and @is_spelled_by(bytes[..size])
+    and 0 <= units
+    and @is_clear(units, page_units)
+}
+
+inline fn Marks.add_spaced(edit self, stride: Position, last: Position) {
+  proved require 1 <= stride <= last
+  claim if (old self).is_clear(0, page_units) { @is_spaced(stride, last) }
+
+  for at in last % stride..=last by stride {
+    invariant at % stride == last % stride
+    invariant every other: Int {
+      @contains(other)
+        == ((old self).contains(other) or (0 <= other < at and other % stride == last % stride))
+    }
+
+    proof next_stride(at, stride)
+    @add(at)
+  }
+}
+
+inline fn Marks.write_bitmap(self, end: Edge, edit out: [u8]) {
+  proved require @is_clear(end, page_units) and out.size >= bitmap_bytes
+  claim @is_bitmap(out[..(end + 7) / 8])
+
+  for index in 0..(end + 63) / 64 {
+    invariant every at in 0..index * 64 { bit_in(out, at) == @contains(at) }
+
+    spec before = out
+    out.store_le64(index * 8, @words[index])
+    proof {
+      word_of(self, index)
+      loaded_bits(out, index * 8)
+      same_bits(before, out, index * 8)
+    }
+  }
+
+  proof same_bits(out, out[..(end + 7) / 8], (end + 7) / 8)
+}
+
+inline fn Marks.read_bitmap(edit self, body: [u8], size: Int) {
+  proved require 0 <= size <= bitmap_bytes <= body.size
+  claim if (old self).is_clear(0, page_units) { @is_bitmap(body[..size]) }
+
+  for index in 0..(size + 7) / 8 {
+    invariant every at: Int {
+      @contains(at)
+        == if at < index * 64 {
+          at < size * 8 and bit_in(body, at)
+        } else {
+          (old self).contains(at)
+        }
+    }
+
+    spec before = self
+    @words[index] = body.load_le64(index * 8) & bits_below(size * 8 - index * 64)
+    proof {
+      one_word_changed(before, self, index)
+      loaded_bits(body, index * 8)
+    }
+  }
+
+  proof same_bits(body, body[..size], size)
 }
 
 // Returns the count of bytes.
 inline fn Marks.write_gaps(self, shift: Shift, edit out: [u8]) -> Int {
   proved require @codes(shift, page_units).size <= page_units and out.size >= bitmap_bytes + padding
   claim result == (@codes(shift, page_units).size + 7) / 8
+  claim @is_gap_list(shift, out[..result])
 
   var size = 0, buffer: u64 = 0, buffered = 0, expected = 0
   for index in 0..word_count {
     invariant 0 <= size and 0 <= buffered < 44 and expected == @end_below(index * 64)
     invariant size * 8 + buffered == @codes(shift, index * 64).size
+    invariant is_written(@codes(shift, index * 64), out, size, buffer)
 
     var word = @words[index]
     spec var done = index * 64
@@ -420,6 +589,7 @@ inline fn Marks.write_gaps(self, shift: Shift, edit out: [u8]) -> Int {
     while word != 0 {
       invariant 0 <= size and 0 <= buffered < 44 and expected == @end_below(done)
       invariant size * 8 + buffered == @codes(shift, done).size
+      invariant is_written(@codes(shift, done), out, size, buffer)
       invariant @is_rest_of_word(index, done, word)
       decreases word
 
@@ -437,11 +607,15 @@ inline fn Marks.write_gaps(self, shift: Shift, edit out: [u8]) -> Int {
       while buffered >= 32 {
         invariant 0 <= size and 0 <= buffered
         invariant size * 8 + buffered == @codes(shift, done).size + (gap >> shift)
+        invariant is_written(@codes(shift, done), out, size, buffer)
 
+        spec before = out
         out.store_le32(size, u32.wrap(buffer))
+        proof half_stored(@codes(shift, done), before, out, size, buffer)
         (size, buffer, buffered) = (size + 4, buffer >> 32, buffered - 32)
       }
 
+      proof code_written(@codes(shift, done), out, size, buffer, buffered, gap, shift)
       buffer |= (((u64(gap) & bits_below(shift)) << 1) | 1) << buffered
       buffered += shift + 1
       spec done = at + 1
@@ -453,30 +627,75 @@ inline fn Marks.write_gaps(self, shift: Shift, edit out: [u8]) -> Int {
     }
   }
 
+  spec before = out
   out.store_le64(size, buffer)
+  proof all_stored(@codes(shift, page_units), before, out, size, buffer)
   size + (buffered + 7) / 8
 }
 
 inline fn Marks.read_gaps(edit self, shift: Shift, body: [u8], size: Int) {
   proved require 0 <= size <= bitmap_bytes and body.size >= bitmap_bytes + padding
+  spec was_empty = (old self).is_clear(0, page_units)
+  claim every set: Marks {
+    if was_empty and set.is_gap_list(shift, body[..size]) {
+      succeeds and @is_same_below(set, page_units)
+    }
+  }
 
   var done = 0, at = 0
+
+  // The gap that's being read starts at this bit, and counts from this position.
+  spec var start = 0
+  spec var from = 0
   while done < size * 8 {
-    invariant 0 <= done and 0 <= at <= page_units + (done << max_shift)
+    invariant 0 <= start <= done
+      and 0 <= from <= page_units
+      and at == from + ((done - start) << shift)
+    invariant done <= size * 8 + 32 and is_zero(body, start, done)
+    invariant every set: Marks {
+      if (old self).is_clear(0, page_units) and set.is_gap_list(shift, body[..size]) {
+        @is_same_below(set, from) and set.has_gap_at(shift, from, start)
+      }
+    }
+
     decreases size * 8 + 32 - done
 
     window = body.load_le64(done / 8) >> (done % 8)
     zeros = (window | (1 << 32)).trailing_zeros()
+    proof window_read(body, done, shift)
     at += zeros << shift
     done += zeros
+    prove at == from + ((done - start) << shift) by { cases shift }
     if zeros == 32 { continue }
     if done >= size * 8 { break }  // The zeros only filled up the last byte.
 
-    at += Int((window >> (zeros + 1)) & bits_below(shift))
+    low = (window >> (zeros + 1)) & bits_below(shift)
+    at += Int(low)
+    prove every set: Marks {
+      if set.is_gap_list(shift, body[..size]) and set.has_gap_at(shift, from, start) {
+        set.is_next(from, at)
+          and set.contains(at)
+          and set.has_gap_at(shift, at + 1, done + shift + 1)
+          and done + shift + 1 <= size * 8
+      }
+    } by {
+      gap_read(set, shift, body, size, from, start, done, low)
+    }
+
     done += shift + 1
     if at >= page_units or done > size * 8 { fail Damaged {} }
     @add(at)
     at += 1
+    spec from = at
+    spec start = done
+  }
+
+  prove every set: Marks {
+    if set.is_gap_list(shift, body[..size]) and set.has_gap_at(shift, from, start) {
+      set.is_clear(from, page_units)
+    }
+  } by {
+    no_gap_left(set, shift, body, size, from, start)
   }
 }
 
@@ -521,6 +740,16 @@ inline fn Marks.end(self) -> Edge {
 }
 
 fn Marks.is_on_grid(self, stride: Stride) -> Bool {
+  claim if result {
+    every at: Int { not @contains(at) or is_multiple(at, stride) }
+  }
+
+  prove every at in 0..page_units {
+    if @contains(at) and (@words[at / 64] & ~grid_word(stride)) == 0 { is_multiple(at, stride) }
+  } by {
+    word_of(self, at / 64)
+  }
+
   @words.all(word => (word & ~grid_word(stride)) == 0)
 }
 

@@ -81,3 +81,330 @@ proof fn gaps_are_short(set: Marks, shift: Int) {
   prove count << shift <= end - count < (2 * count) << shift by { cases shift }
   prove ((end - count) >> shift) + count * (shift + 1) <= end by { cases shift }
 }
+
+spec fn Marks.is_grid(self, stride: Int, end: Int) -> Bool {
+  every at: Int { @contains(at) == (0 <= at < end and is_multiple(at, stride)) }
+}
+
+spec fn Marks.is_bitmap(self, body: [u8]) -> Bool {
+  every at: Int { @contains(at) == bit_in(body, at) }
+}
+
+spec fn Marks.is_gap_list(self, shift: Shift, body: [u8]) -> Bool {
+  packs(body, @codes(shift, page_units))
+}
+
+// Whether the bytes are these bits, with zeros to fill the last.
+spec fn packs(bytes: [u8], bits: [Bool]) -> Bool {
+  bytes.size == (bits.size + 7) / 8 and every at: Int { bit_in(bytes, at) == is_set(bits, at) }
+}
+
+spec fn bit_in(bytes: [u8], at: Int) -> Bool {
+  opaque
+
+  claim if result { 0 <= at < 8 * bytes.size }
+
+  0 <= at < 8 * bytes.size and has_bit(bytes[at / 8], at % 8)
+}
+
+spec fn is_set(bits: [Bool], at: Int) -> Bool { 0 <= at < bits.size and bits[at] }
+
+spec fn is_zero(bytes: [u8], from: Int, to: Int) -> Bool {
+  every at: Int { not (from <= at < to and bit_in(bytes, at)) }
+}
+
+proof fn loaded_bits(bytes: [u8], start: Int) {
+  require 0 <= start and start + 8 <= bytes.size
+  claim every at: Int {
+    if start * 8 <= at < start * 8 + 64 {
+      bit_in(bytes, at) == has_bit(bytes.load_le64(start), at - start * 8)
+    }
+  }
+
+  prove every k in 0..64 {
+    has_bit(bytes[start + k / 8], k % 8) == has_bit(bytes.load_le64(start), k)
+  } by {
+    cases k
+  }
+}
+
+proof fn same_bits(a: [u8], b: [u8], size: Int) {
+  require 0 <= size <= min(a.size, b.size) and a[..size] == b[..size]
+  claim every at: Int { at >= size * 8 or bit_in(a, at) == bit_in(b, at) }
+}
+
+// Heads.
+
+proof fn grid_is_spelled(set: Marks, stride: Stride, bytes: [u8]) {
+  spec end = set.end_below(page_units)
+
+  require end > 0 and set.is_grid(stride, end)
+  require bytes.size == head_bytes
+    and number_at(bytes, 0) == (grid_code + stride - 1) * 4096 + end - 1
+
+  claim set.is_spelled_by(bytes)
+}
+
+proof fn spacing_is_spelled(set: Marks, stride: Int, bytes: [u8]) {
+  spec end = set.end_below(page_units)
+
+  require end > 2 * min_spaced and set.is_spaced(stride, end - 1) and bytes.size == head_bytes + 2
+  require number_at(bytes, 0) == spaced_code * 4096 + end - 1
+    and number_at(bytes, head_bytes) == stride
+
+  claim set.is_spelled_by(bytes)
+}
+
+proof fn body_is_spelled(set: Marks, code: Int, bytes: [u8]) {
+  require head_bytes <= bytes.size <= head_bytes + (set.end_below(page_units) + 7) / 8
+  require 1 <= code <= bitmap_code and number_at(bytes, 0) == code * 4096 + bytes.size - head_bytes
+  require if code == bitmap_code {
+    set.is_bitmap(bytes[head_bytes..])
+  } else {
+    set.is_gap_list(code, bytes[head_bytes..])
+  }
+
+  claim set.is_spelled_by(bytes)
+}
+
+// What a reader that has got as far as the head knows of a set that was written there.
+spec fn Marks.fits_head(self, head: Int, body: [u8], units: Int) -> Bool {
+  (code, number) = (head / 4096, head % 4096)
+  code >= 1
+    and form_size(head) <= head_bytes + (units + 7) / 8
+    and if code == spaced_code {
+      units > 2 * min_spaced and @is_spaced(number_at(body, 0), number)
+    } else if code >= grid_code {
+      @is_grid(code - grid_code + 1, number + 1)
+    } else if code == bitmap_code {
+      number <= body.size and @is_bitmap(body[..number])
+    } else {
+      number <= body.size and @is_gap_list(code, body[..number])
+    }
+}
+
+proof fn head_of(set: Marks, bytes: [u8], units: Int) {
+  require set.starts(bytes, units)
+  claim set.fits_head(number_at(bytes, 0), bytes[head_bytes..], units)
+
+  size = form_size(number_at(bytes, 0))
+  unfold set.is_spelled_by(bytes[..size])
+  prove number_at(bytes[..size], 0) == number_at(bytes, 0)
+  prove bytes[..size][head_bytes..] == bytes[head_bytes..][..size - head_bytes]
+  prove set.end_below(page_units) <= units
+  prove number_at(bytes, 0) / 4096 != spaced_code or set.contains(number_at(bytes, 0) % 4096)
+}
+
+// Grids and strides.
+
+proof fn full_grid(set: Marks, stride: Stride, end: Int) {
+  require end >= 0 and every at: Int { not set.contains(at) or is_multiple(at, stride) }
+
+  spec most = if stride == 1 { end } else { (end + 1) / 2 }
+  claim set.rank(end) <= most
+  claim if set.rank(end) == most {
+    every at: Int {
+      not (0 <= at < end and is_multiple(at, stride)) or set.contains(at)
+    }
+  }
+
+  decreases end
+
+  if end > 0 { full_grid(set, stride, end - 1) }
+}
+
+proof fn next_stride(at: Int, stride: Int) {
+  require at >= 0 and stride >= 1
+  claim (at + stride) % stride == at % stride
+  claim every other: Int {
+    not at < other < at + stride or other % stride != at % stride
+  }
+}
+
+// Whether the positions below `done` are every `stride` from `first`, and `next` would follow them.
+spec fn Marks.is_spaced_so_far(self, first: Int, stride: Int, done: Int, next: Int) -> Bool {
+  0 <= first < stride
+    and first <= next
+    and next % stride == first
+    and (if done == 0 {
+      next == first
+    } else {
+      next == done - 1 + stride and @contains(done - 1) and (done - 1) % stride == first
+    })
+    and every at in 0..next { (at < done and @contains(at)) == (at % stride == first) }
+}
+
+proof fn one_more_stride(set: Marks, first: Int, stride: Int, done: Int, next: Int) {
+  require set.is_spaced_so_far(first, stride, done, next)
+  require done <= next and set.is_clear(done, next) and set.contains(next)
+  claim set.is_spaced_so_far(first, stride, next + 1, next + stride)
+
+  next_stride(next, stride)
+}
+
+// Writing gaps.
+
+// Whether the first `size` bytes, and then the buffer, are these bits and then zeros.
+spec fn is_written(bits: [Bool], out: [u8], size: Int, buffer: u64) -> Bool {
+  opaque
+
+  every at: Int {
+    is_set(bits, at) == if at < size * 8 { bit_in(out, at) } else { has_bit(buffer, at - size * 8) }
+  }
+}
+
+proof fn half_stored(bits: [Bool], before: [u8], out: [u8], size: Int, buffer: u64) {
+  require 0 <= size
+    and size + 4 <= out.size
+    and before.size == out.size
+    and before[..size] == out[..size]
+  require is_written(bits, before, size, buffer) and out.load_le32(size) == u32.wrap(buffer)
+  claim is_written(bits, out, size + 4, buffer >> 32)
+
+  same_bits(before, out, size)
+  prove every k in 0..32 { has_bit(out[size + k / 8], k % 8) == has_bit(buffer, k) } by { cases k }
+  prove every at in size * 8..size * 8 + 32 { bit_in(out, at) == has_bit(buffer, at - size * 8) }
+  prove every k in 0..64 { has_bit(buffer >> 32, k) == has_bit(buffer, k + 32) }
+}
+
+proof fn code_written(
+  bits: [Bool],
+  out: [u8],
+  size: Int,
+  buffer: u64,
+  buffered: Int,
+  gap: Position,
+  shift: Shift,
+) {
+  require 0 <= size and 0 <= buffered < 32 and size * 8 + buffered == bits.size + (gap >> shift)
+  require is_written(bits, out, size, buffer)
+
+  spec field = (((u64(gap) & bits_below(shift)) << 1) | 1) << buffered
+  claim is_written(bits + code(gap, shift), out, size, buffer | u64(field))
+
+  added = u64((((u64(gap) & bits_below(shift)) << 1) | 1) << buffered)
+  prove every k in 0..64 {
+    has_bit(added, k)
+      == (k == buffered or (k <= buffered + shift and has_bit(u64(gap), k - buffered - 1)))
+  }
+
+  prove every at: Int {
+    is_set(bits + code(gap, shift), at) == (is_set(bits, at) or has_bit(added, at - size * 8))
+  }
+}
+
+proof fn all_stored(bits: [Bool], before: [u8], out: [u8], size: Int, buffer: u64) {
+  require 0 <= size
+    and size + 8 <= out.size
+    and before.size == out.size
+    and before[..size] == out[..size]
+  require is_written(bits, before, size, buffer) and out.load_le64(size) == buffer
+  require size * 8 <= bits.size <= size * 8 + 64
+  claim packs(out[..(bits.size + 7) / 8], bits)
+
+  same_bits(before, out, size)
+  loaded_bits(out, size)
+  same_bits(out, out[..(bits.size + 7) / 8], (bits.size + 7) / 8)
+}
+
+// Reading gaps.
+
+// Whether the gap that counts from position `from` starts at bit `start`.
+spec fn Marks.has_gap_at(self, shift: Shift, from: Int, start: Int) -> Bool {
+  0 <= from <= page_units and @end_below(from) == from and @codes(shift, from).size == start
+}
+
+// Whether `low` is the `shift` bits that follow the one at `one`.
+spec fn follows(low: u64, body: [u8], one: Int, shift: Int) -> Bool {
+  every k in 0..64 { has_bit(low, k) == (k < shift and bit_in(body, one + 1 + k)) }
+}
+
+proof fn window_read(body: [u8], done: Int, shift: Shift) {
+  require 0 <= done and done / 8 + 8 <= body.size
+
+  spec window = body.load_le64(done / 8) >> (done % 8)
+  spec zeros = (window | (1 << 32)).trailing_zeros()
+  claim zeros <= 32 and is_zero(body, done, done + zeros)
+  claim if zeros < 32 {
+    bit_in(body, done + zeros)
+      and follows((window >> (zeros + 1)) & bits_below(shift), body, done + zeros, shift)
+  }
+
+  word = body.load_le64(done / 8)
+  bits = word >> (done % 8)
+  count = (bits | (1 << 32)).trailing_zeros()
+  loaded_bits(body, done / 8)
+  shifted_down(word, done % 8)
+  prove every at in done..done + 56 { bit_in(body, at) == has_bit(bits, at - done) }
+  lowest_bit(bits | (1 << 32))
+  prove count <= 32
+  shifted_down(bits, count + 1)
+}
+
+proof fn shifted_down(word: u64, by_bits: Int) {
+  require 0 <= by_bits < 64
+  claim every k in 0..64 { has_bit(word >> by_bits, k) == has_bit(word, k + by_bits) }
+}
+
+// The bits from `start` on are the code for the next position.
+proof fn code_at(set: Marks, shift: Shift, body: [u8], size: Int, from: Int, start: Int, at: Int) {
+  require 0 <= size <= body.size and set.is_gap_list(shift, body[..size])
+  require set.has_gap_at(shift, from, start) and set.is_next(from, at) and at < page_units
+
+  spec bits = code(at - from, shift)
+  claim start + bits.size <= size * 8 and set.has_gap_at(shift, at + 1, start + bits.size)
+  claim every i in start..start + bits.size { bit_in(body, i) == bits[i - start] }
+
+  next_code(set, shift, from, at)
+  same_bits(body, body[..size], size)
+}
+
+proof fn gap_read(
+  set: Marks,
+  shift: Shift,
+  body: [u8],
+  size: Int,
+  from: Int,
+  start: Int,
+  one: Int,
+  low: u64,
+) {
+  require 0 <= size <= body.size
+    and set.is_gap_list(shift, body[..size])
+    and set.has_gap_at(shift, from, start)
+  require start <= one < size * 8
+    and is_zero(body, start, one)
+    and bit_in(body, one)
+    and follows(low, body, one, shift)
+
+  spec at = from + ((one - start) << shift) + low
+  claim set.is_next(from, at)
+    and set.contains(at)
+    and set.has_gap_at(shift, at + 1, one + shift + 1)
+  claim one + shift + 1 <= size * 8
+
+  next = set.next(from)
+  same_bits(body, body[..size], size)
+  prove next < page_units by {
+    if next == page_units { nothing_between(set, shift, from, next) }
+  }
+
+  code_at(set, shift, body, size, from, start, next)
+  gap = next - from
+  prove bit_in(body, start + (gap >> shift))
+  prove one == start + (gap >> shift)
+  same_word(low, u64(gap) & bits_below(shift))
+  prove gap == ((gap >> shift) << shift) + low by { cases shift }
+}
+
+proof fn no_gap_left(set: Marks, shift: Shift, body: [u8], size: Int, from: Int, start: Int) {
+  require 0 <= size <= body.size and set.is_gap_list(shift, body[..size])
+  require set.has_gap_at(shift, from, start) and is_zero(body, start, size * 8)
+  claim set.is_clear(from, page_units)
+
+  next = set.next(from)
+  if next < page_units {
+    code_at(set, shift, body, size, from, start, next)
+    prove bit_in(body, start + ((next - from) >> shift))
+  }
+}

@@ -178,3 +178,26 @@ proof fn next_in_word(set: Marks, index: Int, from: Int, word: u64) {
     not has_bit(word, other - index * 64) and not set.contains(other)
   }
 }
+
+// Whether this has the other set's positions below `end`, and no more.
+spec fn Marks.is_same_below(self, other: Marks, end: Int) -> Bool {
+  every at: Int { @contains(at) == (other.contains(at) and at < end) }
+}
+
+proof fn same_positions(a: Marks, b: Marks) {
+  claim if a.is_same_below(b, page_units) { a == b }
+
+  if a.is_same_below(b, page_units) {
+    prove every index in 0..word_count { a.words[index] == b.words[index] } by {
+      word_of(a, index)
+      word_of(b, index)
+      prove every k in 0..64 { a.contains(index * 64 + k) == b.contains(index * 64 + k) }
+      same_word(a.words[index], b.words[index])
+    }
+  }
+}
+
+proof fn same_word(a: u64, b: u64) {
+  require every k in 0..64 { has_bit(a, k) == has_bit(b, k) }
+  claim a == b by bits
+}
