@@ -5,14 +5,14 @@ pub module
 
 part search, sweep
 
-import ./bus { Address, Bus, Cost, counted }
+import ./bus { Address, Bus, Cost }
 import ./lane { Lane, Survey }
 import ./layout { Layout, Place, ZoneNumber, max_zones }
 import ./marks { Damaged, Stride }
 import ./page { Page, Site }
 import ./pending { Pending }
 import ./slabs { Slabs }
-import ./wire { Wire }
+import ./wire { Wire, counted }
 import ./zones { ZoneSet }
 
 pub type LayoutError = layout.LayoutError

@@ -12,9 +12,9 @@
 // extents, like the last one above, and lasts until the next block. It may run on into the next
 // page.
 
-import ./bus { Address, counted }
+import ./bus { Address }
 import ./marks { Damaged, Edge, Marks, Position, Stride, head_bytes, page_units, size_from_head }
-import ./wire { Wire }
+import ./wire { Wire, counted }
 
 pub const max_record = 2 * marks.max_bytes
 

@@ -31,6 +31,8 @@ fn FarHeap.sweep(edit self, zone: ZoneNumber, wants_holes: Bool) -> Survey fails
   // A slab's mark rises until it meets a hole that can't be listed, or a bad free may be waiting.
   var rising = slab
   for number in 0..@layout.pages() {
+    invariant counted((old @wire).cost(), @wire.cost())
+
     site = @layout.site(zone, number)
     is_known = @blank.has(zone) or @slabs.covers(zone, site)
     var page = if is_known { Page.empty(site) } else { @read_page(zone, site) }
@@ -73,6 +75,8 @@ fn FarHeap.update_pages(edit self, zone: ZoneNumber, probed: Int?) -> Survey fai
   var survey = Survey(true), bad: Place? = none
   has_frees = @pending.pages_in(@layout, zone)
   for number in 0..@layout.pages() {
+    invariant counted((old @wire).cost(), @wire.cost())
+
     site = @layout.site(zone, number)
     has_headers = @lane.has_unsent_in(zone) and @lane.has_changed(site)
     if not (has_frees[number] or has_headers or probed == number) { continue }

@@ -1,6 +1,8 @@
 // The heap's end of the bus. All of its transfers start here, so that they're all counted.
 
-import ./bus { Address, Bus, Cost, counted }
+must only panic explicitly
+
+import ./bus { Address, Bus, Cost }
 
 // The counts are for one call, and are narrower than a Cost's to save room.
 pub type Wire { reads: u32, writes: u32, bytes: u32 }
@@ -9,11 +11,32 @@ pub fn Wire.new() -> Wire { Wire { reads: 0, writes: 0, bytes: 0 } }
 
 pub fn Wire.cost(self) -> Cost { Cost { reads: @reads, writes: @writes, bytes: @bytes } }
 
+// Whether the counts grew by exactly the transfers of the function whose claim this is in, and by
+// exactly their bytes.
+pub spec fn counted(before: Cost, after: Cost) -> Bool {
+  bus.counted(before, after)
+    and receive.calls.size == Bus.read.calls.size
+    and after.bytes
+      == before.bytes
+        + receive.calls.sum(call => call.result else 0)
+        + Bus.write.calls.sum(call => call.args.bytes.size)
+}
+
 pub fn Wire.read(edit self, address: Address, edit into: [u8]) {
   claim counted((old self).cost(), @cost())
 
+  size = receive(address, edit into)
+  (@reads, @bytes) = (total(@reads, 1), total(@bytes, size))
+}
+
+// Returns how many bytes it read. A claim can add these results up, but can't add up the sizes of
+// the buffers that the bus was lent.
+fn receive(address: Address, edit into: [u8]) -> Size {
+  claim Bus.read.calls.size == 1 and result == into.size
+  claim before Bus.read(_, lent) { lent.size == (old into).size }
+
   Bus.read(address, edit into)
-  (@reads, @bytes) = (total(@reads, 1), total(@bytes, into.size))
+  into.size
 }
 
 pub fn Wire.write(edit self, address: Address, bytes: [u8]) {
