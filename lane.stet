@@ -42,6 +42,16 @@ pub fn Survey.add(edit self, from: Units, to: Units) {
   @holes[at] = Hole { start: u16(from), next: u16(from), end: u16(to) }
 }
 
+// Adds a page's holes, as far as they're in the page.
+pub fn Survey.add_page(edit self, page: Page) {
+  var next = page.hole_from(0)
+  while next is some(from) {
+    to = page.block_from(from) else (page.site.first_unit + page.site.units)
+    @add(from, to)
+    next = page.hole_from(to)
+  }
+}
+
 pub type Lane { pub readonly zone: u8, holes: [Hole; hole_count], blocks: Keys<header_bytes> }
   where zone < layout.max_zones
 

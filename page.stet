@@ -12,7 +12,11 @@
 // extents, like the last one above, and lasts until the next block. It may run on into the next
 // page.
 
-import ./bus { Address }
+must only panic explicitly
+
+part proofs/page
+
+import ./bus { Address, Bus }
 import ./marks { Damaged, Edge, Marks, Position, Stride, head_bytes, page_units, size_from_head }
 import ./wire { Wire, counted }
 
@@ -30,6 +34,13 @@ pub data Site { address: Address, first_unit: u16, units: Edge }
 // The longest that a record for so many units can be.
 pub fn room_for(units: Edge) -> RecordSize { 2 * (head_bytes + (units + 7) / 8) }
 
+// Whether all of these bytes are in the room for the page's record.
+pub spec fn Site.holds(self, address: Int, size: Int) -> Bool {
+  @address <= address and address + size <= @address + room_for(@units)
+}
+
+pub spec fn Site.end(self) -> Int { @first_unit + @units }
+
 pub type Page {
   pub readonly site: Site,
   starts: Marks,
@@ -38,9 +49,42 @@ pub type Page {
   known: RecordSize,          // So many bytes of `record` are the same on the chip.
   headers_size: RecordSize?,  // This is none if the headers have to be encoded again.
 }
+  claim @starts.is_clear(@site.units, page_units) and @holes.is_covered(@starts, 0, page_units)
+  claim (@headers_size else 0) <= min(@known, room_for(@site.units) / 2)
+
+// Which kind of extent starts at a unit, if any does.
+pub spec type Header = absent | block | hole
+
+// This and the next count units from the start of the zone.
+pub spec fn Page.header(self, unit: Int) -> Header {
+  opaque
+
+  claim result is :absent or @site.first_unit <= unit < @site.end()
+
+  at = unit - @site.first_unit
+  if @holes.contains(at) { :hole } else if @starts.contains(at) { :block } else { :absent }
+}
+
+// The header of the extent that a unit is in, which is absent if that starts in an earlier page.
+pub spec fn Page.extent(self, unit: Int) -> Header {
+  decreases unit
+
+  if unit < @site.first_unit { return :absent }
+  if @header(unit) is :absent { @extent(unit - 1) } else { @header(unit) }
+}
+
+// Whether no header in `from..to` is of this kind.
+pub spec fn Page.lacks(self, kind: Header, from: Int, to: Int) -> Bool {
+  every unit: Int { not from <= unit < to or @header(unit) != kind }
+}
 
 // A page of a zone that's one hole. Nothing is assumed about what the chip holds for it.
 pub fn Page.empty(site: Site) -> Page {
+  claim result.site == site
+  claim every unit: Int {
+    result.header(unit) == if unit == 0 and site.first_unit == 0 { Header.hole } else { :absent }
+  }
+
   var page = Page.unread(site)
   if site.first_unit == 0 { page.start_hole(0) }
   page
@@ -54,6 +98,7 @@ fn Page.unread(site: Site) -> Page {
 // This takes one transfer if the record is no longer than `expected`.
 pub fn Page.read(edit wire: Wire, site: Site, expected: RecordSize) -> Page {
   claim if succeeds { result.site == site }
+  claim before Bus.read(address, into) { site.holds(address, into.size) }
   claim counted((old wire).cost(), wire.cost())
 
   var page = Page.unread(site)
@@ -72,6 +117,8 @@ pub fn Page.read(edit wire: Wire, site: Site, expected: RecordSize) -> Page {
 }
 
 fn Page.fetch(edit self, edit wire: Wire, needed: RecordSize, extra: u8) {
+  claim @known >= max(old @known, min(needed, room_for(@site.units)))
+
   end = min(needed + extra, room_for(@site.units))
   if @known < min(needed, end) {
     wire.read(@site.address + @known, edit @record[@known..end])
@@ -83,9 +130,11 @@ fn Page.fetch(edit self, edit wire: Wire, needed: RecordSize, extra: u8) {
 // of the record.
 pub fn Page.write(edit self, edit wire: Wire) -> RecordSize {
   claim counted((old wire).cost(), wire.cost())
+  claim before Bus.write(address, bytes) { (old @site).holds(address, bytes.size) }
 
   var burst = Burst {}
   headers = @headers_size else @put(@starts, 0, edit burst)
+  proof marks.few_ranks(@starts, @site.units)
   size = @put(@holes.ranks_in(@starts), headers, edit burst)
   if burst.from < burst.to {
     wire.write(@site.address + burst.from, @record[burst.from..burst.to])
@@ -98,6 +147,10 @@ type Burst { from: RecordSize = max_record, to: RecordSize = 0 }
 
 // Encodes a set into the record, widens the burst to cover what that changed, and returns its end.
 inline fn Page.put(edit self, set: Marks, start: RecordSize, edit burst: Burst) -> RecordSize {
+  proved require set.is_clear(@site.units, page_units)
+    and burst.to <= start <= room_for(@site.units) / 2
+  claim burst.to <= result <= start + room_for(@site.units) / 2
+
   var bytes = [u8(0); marks.max_bytes + marks.padding]
   size = set.encode(edit bytes)
   (before, after) = (@record[start..start + size], bytes[..size])
@@ -114,13 +167,32 @@ inline fn Page.put(edit self, set: Marks, start: RecordSize, edit burst: Burst) 
 
 // Returns false, and changes nothing, if no block starts there.
 pub fn Page.free(edit self, at: Position) -> Bool {
+  claim result == ((old self).header(@site.first_unit + at) is :block)
+  claim @has_set(
+    old self,
+    at,
+    if result { :hole } else { (old self).header(@site.first_unit + at) },
+  )
+
   if not @starts.has(at) or @holes.has(at) { return false }
   @holes.add(at)
   true
 }
 
+// Whether this is the page `before`, with that header at one position.
+pub spec fn Page.has_set(self, before: Page, at: Int, header: Header) -> Bool {
+  every unit: Int {
+    @header(unit) == if unit == @site.first_unit + at { header } else { before.header(unit) }
+  }
+}
+
 // Makes the units in `from..to` part of the extent before them.
 pub fn Page.join(edit self, from: Edge, to: Edge) {
+  claim every unit: Int {
+    @header(unit)
+      == if from <= unit - @site.first_unit < to { Header.absent } else { (old self).header(unit) }
+  }
+
   if @starts.next(from) >= to { return }
   @starts.remove_range(from, to)
   @holes.remove_range(from, to)
@@ -128,6 +200,9 @@ pub fn Page.join(edit self, from: Edge, to: Edge) {
 }
 
 pub fn Page.start_block(edit self, at: Position) {
+  require at < @site.units
+  claim @has_set(old self, at, :block)
+
   @starts.add(at)
   @holes.remove(at)
   @headers_size = none
@@ -135,14 +210,34 @@ pub fn Page.start_block(edit self, at: Position) {
 
 // Splits a hole, unless an extent starts there already.
 pub fn Page.start_hole(edit self, at: Position) {
+  require at < @site.units
+  claim @has_set(old self, at, (old self).header(@site.first_unit + at).or_hole())
+
   if @starts.has(at) { return }
   @starts.add(at)
   @holes.add(at)
   @headers_size = none
 }
 
+pub spec fn Header.or_hole(self) -> Header {
+  if self is :absent { :hole } else { self }
+}
+
 // Makes all the units below `end` into blocks of one size.
 pub fn Page.fill(edit self, stride: Stride, end: Edge) {
+  require end <= @site.units
+  claim every unit: Int {
+    at = unit - @site.first_unit
+    @header(unit)
+      == if not 0 <= at < end {
+        (old self).header(unit)
+      } else if marks.is_multiple(at, stride) {
+        Header.block
+      } else {
+        Header.absent
+      }
+  }
+
   @starts.set_grid(stride, end)
   @holes.remove_range(0, end)
   @headers_size = none
@@ -150,47 +245,112 @@ pub fn Page.fill(edit self, stride: Stride, end: Edge) {
 
 // Makes the hole at the end of the page one extent, if there is one.
 pub fn Page.join_last_hole(edit self) {
+  claim @has_joined_holes(old self)
+
   start = @next_hole(@starts.previous_except(@holes, page_units) else 0)
-  if start < page_units { @join(start + 1, page_units) }
+  if start < page_units {
+    proof extent_runs_on(self, @site.first_unit + start, @site.first_unit + page_units)
+    @join(start + 1, page_units)
+  }
 }
 
 // Makes each hole one extent, which shortens the record unless the extents are all one size.
 pub fn Page.join_holes(edit self) {
+  claim @has_joined_holes(old self)
+
   if @starts.spacing() is not none { return }
   var at = @next_hole(0)
   while at < page_units {
+    invariant @has_joined_holes(old self) and @site == old @site
+    invariant at == page_units or @header(@site.first_unit + at) is :hole
+    invariant every unit: Int {
+      unit < @site.first_unit + at or @header(unit) == (old self).header(unit)
+    }
+
+    decreases page_units - at
+
     end = @next_block(at)
+    proof extent_runs_on(old self, @site.first_unit + at, @site.first_unit + end)
     @join(at + 1, end)
     at = @next_hole(end)
   }
 }
 
-// Calls `visit` with the first unit and the end of each hole that ends in this page, counted from
-// the start of the zone. `open` is where a hole starts if it runs in from the page before, and the
-// result is the same for the next page.
-pub inline fn Page.each_hole(self, open: Int?, visit: fn(Int, Int)) -> Int? {
-  first = Int(@site.first_unit)
-  var from = open else (first + @next_hole(0))
-  while from < first + page_units {
-    end = @next_block(max(from - first, 0))
-    if end == page_units { return from }
-    visit(from, first + end)
-    from = first + @next_hole(end)
+// Whether the only headers to have changed were those of holes that follow holes, and have gone.
+pub spec fn Page.has_joined_holes(self, before: Page) -> Bool {
+  every unit: Int {
+    @header(unit) == before.header(unit)
+      or (@header(unit) is :absent
+        and before.header(unit) is :hole
+        and before.extent(unit - 1) is :hole)
   }
+}
 
-  none
+// The first of the zone's units, from this one on, where a hole starts in this page.
+pub inline fn Page.hole_from(self, unit: Size) -> Size? {
+  claim @is_first(:hole, unit, result)
+
+  @unit_at(@next_hole(@edge(unit)))
+}
+
+// The same for a block. So this is where a hole ends, unless it runs on into the next page.
+pub inline fn Page.block_from(self, unit: Size) -> Size? {
+  claim @is_first(:block, unit, result)
+
+  @unit_at(@next_block(@edge(unit)))
+}
+
+pub spec fn Page.is_first(self, kind: Header, from: Int, found: Int?) -> Bool {
+  @lacks(kind, from, found else @site.end())
+    and if found is some(unit) { from <= unit and @header(unit) == kind }
+}
+
+fn Page.unit_at(self, at: Edge) -> Size? {
+  if at < page_units { @site.first_unit + at } else { none }
 }
 
 // Where one of the zone's units is in this page, or the nearer edge if it's outside.
-pub fn Page.edge(self, unit: Int) -> Edge { (unit - @site.first_unit).clamp(0, @site.units) }
+pub fn Page.edge(self, unit: Size) -> Edge { (unit - @site.first_unit).clamp(0, @site.units) }
 
 // These two return `page_units` if there's none from `from` on.
-fn Page.next_hole(self, from: Edge) -> Edge { @holes.next(from) }
-fn Page.next_block(self, from: Edge) -> Edge { @starts.next_except(@holes, from) }
+fn Page.next_hole(self, from: Edge) -> Edge {
+  claim @is_next(:hole, from, result)
+
+  @holes.next(from)
+}
+
+fn Page.next_block(self, from: Edge) -> Edge {
+  claim @is_next(:block, from, result)
+
+  @starts.next_except(@holes, from)
+}
 
 // The size of the hole that this unit is in, or none if it may go beyond the page.
 pub fn Page.hole_size(self, at: Position) -> Int? {
+  spec unit = @site.first_unit + at
+  claim (result else 0) <= @site.units
+  claim if result is some(size) and @header(unit) is :hole { @is_walled_in(unit, size) }
+
   before = try @starts.previous_except(@holes, at)
   end = @next_block(at)
-  if end == page_units { none } else { end - @next_hole(before) }
+  if end == page_units { return none }
+  start = @next_hole(before)
+  prove @header(@site.first_unit + before) is :block
+  proof extent_runs_on(self, @site.first_unit + before, @site.first_unit + start)
+  prove if @header(@site.first_unit + at) is :hole {
+    start <= at
+      and @extent(@site.first_unit + start - 1) is :block
+      and @extent(@site.first_unit + end) is :block
+  }
+
+  end - start
+}
+
+// Whether this page has a block on each side of the unit, with at most `size` units between them.
+pub spec fn Page.is_walled_in(self, unit: Int, size: Int) -> Bool {
+  any left in @site.first_unit..unit {
+    @extent(left) is :block
+      and unit < left + size + 1 < @site.end()
+      and @extent(left + size + 1) is :block
+  }
 }

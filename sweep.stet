@@ -26,7 +26,7 @@ fn FarHeap.sweep(edit self, zone: ZoneNumber, wants_holes: Bool) -> Survey fails
   zone_units = Int(@layout.zone_units)
   slab = @slabs.stride(zone)
   has_changed = @lane.has_unsent_in(zone) or @slabs.unsent.has(zone)
-  var survey = Survey(wants_holes), open: Int? = none, bad: Place? = none, longest = 0
+  var survey = Survey(wants_holes), open: Size? = none, bad: Place? = none, longest = 0
 
   // A slab's mark rises until it meets a hole that can't be listed, or a bad free may be waiting.
   var rising = slab
@@ -38,10 +38,12 @@ fn FarHeap.sweep(edit self, zone: ZoneNumber, wants_holes: Bool) -> Survey fails
     var page = if is_known { Page.empty(site) } else { @read_page(zone, site) }
     @update_page(zone, edit page, edit bad)
     if bad is not none { rising = none }
-    open = page.each_hole(open, (from, to) => {
+    open = open else page.hole_from(0)
+    while open is some(from) and page.block_from(from) is some(to) {
       survey.add(from, to)
       if rising is some(stride) and not @slabs.raise_mark(zone, stride, from, to) { rising = none }
-    })
+      open = page.hole_from(to)
+    }
 
     is_blank = open == 0 and @layout.pages() == 1
     if is_blank or (is_known and not has_changed) { continue }
@@ -83,10 +85,7 @@ fn FarHeap.update_pages(edit self, zone: ZoneNumber, probed: Int?) -> Survey fai
 
     var page = @read_page(zone, site)
     @update_page(zone, edit page, edit bad)
-    if probed == number and page.each_hole(none, (from, to) => survey.add(from, to)) is some(from) {
-      survey.add(from, site.first_unit + site.units)
-    }
-
+    if probed == number { survey.add_page(page) }
     size = page.write(edit @wire)
     if size > @slabs.record_size(zone) { @slabs.set_record_size(zone, size) }
   }

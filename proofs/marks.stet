@@ -201,3 +201,11 @@ proof fn same_word(a: u64, b: u64) {
   require every k in 0..64 { has_bit(a, k) == has_bit(b, k) }
   claim a == b by bits
 }
+
+// A set that fits a page has no more members than the page has units.
+pub proof fn few_ranks(set: Marks, units: Edge) {
+  require set.is_clear(units, page_units)
+  claim set.rank(page_units) <= units
+
+  prove set.end_below(page_units) <= units
+}
