@@ -73,6 +73,9 @@ pub spec fn Page.extent(self, unit: Int) -> Header {
   if @header(unit) is :absent { @extent(unit - 1) } else { @header(unit) }
 }
 
+// Whether the unit is in a hole that starts in this page.
+pub spec fn Page.has_free(self, unit: Int) -> Bool { unit < @site.end() and @extent(unit) is :hole }
+
 // Whether no header in `from..to` is of this kind.
 pub spec fn Page.lacks(self, kind: Header, from: Int, to: Int) -> Bool {
   every unit: Int { not from <= unit < to or @header(unit) != kind }
@@ -221,6 +224,13 @@ pub fn Page.start_hole(edit self, at: Position) {
 
 pub spec fn Header.or_hole(self) -> Header {
   if self is :absent { :hole } else { self }
+}
+
+// What a unit has in place of this header, after a block is carved from a hole at `start`.
+pub spec fn Header.carved(self, unit: Int, start: Int, units: Int) -> Header {
+  if unit == start { return :block }
+  if start < unit < start + units { return :absent }
+  if unit == start + units { @or_hole() } else { self }
 }
 
 // Makes all the units below `end` into blocks of one size.

@@ -32,6 +32,8 @@ fn FarHeap.sweep(edit self, zone: ZoneNumber, wants_holes: Bool) -> Survey fails
   var rising = slab
   for number in 0..@layout.pages() {
     invariant counted((old @wire).cost(), @wire.cost())
+    invariant survey.is_before(open else @layout.page_start(number))
+    invariant (open else 0) <= @layout.page_start(number)
 
     site = @layout.site(zone, number)
     is_known = @blank.has(zone) or @slabs.covers(zone, site)
@@ -40,6 +42,9 @@ fn FarHeap.sweep(edit self, zone: ZoneNumber, wants_holes: Bool) -> Survey fails
     if bad is not none { rising = none }
     open = open else page.hole_from(0)
     while open is some(from) and page.block_from(from) is some(to) {
+      invariant survey.is_before(open else site.end()) and (open else 0) <= site.end()
+      decreases site.end() - (open else site.end())
+
       survey.add(from, to)
       if rising is some(stride) and not @slabs.raise_mark(zone, stride, from, to) { rising = none }
       open = page.hole_from(to)
@@ -78,6 +83,7 @@ fn FarHeap.update_pages(edit self, zone: ZoneNumber, probed: Int?) -> Survey fai
   has_frees = @pending.pages_in(@layout, zone)
   for number in 0..@layout.pages() {
     invariant counted((old @wire).cost(), @wire.cost())
+    invariant survey.is_before(if (probed else number) < number { @layout.zone_units } else { 0 })
 
     site = @layout.site(zone, number)
     has_headers = @lane.has_unsent_in(zone) and @lane.has_changed(site)

@@ -9,7 +9,7 @@ spec fn Page.is_next(self, kind: Header, from: Int, at: Int) -> Bool {
 }
 
 // A block or a hole lasts until a header of the other kind.
-proof fn extent_runs_on(page: Page, from: Int, to: Int) {
+pub proof fn extent_runs_on(page: Page, from: Int, to: Int) {
   spec kind = page.header(from)
 
   require kind is not :absent and page.lacks(if kind is :hole { :block } else { :hole }, from, to)
