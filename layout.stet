@@ -117,7 +117,8 @@ pub spec fn Layout.page_start(self, number: Int) -> Int {
 // Whether the page is part of the zone, and its longest record would be in the zone's table.
 pub spec fn Layout.is_site(self, zone: Int, site: Site) -> Bool {
   0 <= zone < @zones
-    and site.first_unit + site.units <= @zone_units
+    and site.first_unit % 2 == 0
+    and site.end() <= @zone_units
     and (@pages() == 1) == (site.units == @zone_units)
     and @is_in_table(zone, site.address, page.room_for(site.units))
 }

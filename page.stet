@@ -226,6 +226,10 @@ pub spec fn Header.or_hole(self) -> Header {
   if self is :absent { :hole } else { self }
 }
 
+pub spec fn Header.freed_if(self, is_freed: Bool) -> Header {
+  if is_freed and self is :block { :hole } else { self }
+}
+
 // What a unit has in place of this header, after a block is carved from a hole at `start`.
 pub spec fn Header.carved(self, unit: Int, start: Int, units: Int) -> Header {
   if unit == start { return :block }

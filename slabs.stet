@@ -10,9 +10,13 @@
 // The lowest spare is always used first. That keeps the holes near the end of the last slab, and
 // so keeps the marks high.
 
-import ./layout { Layout, Place, Units, ZoneNumber, max_zones }
-import ./marks { Stride }
-import ./page { Page }
+must only panic explicitly
+
+part proofs/slabs
+
+import ./layout { Layout, Place, Units, ZoneNumber, max_units, max_zones }
+import ./marks { Stride, is_multiple }
+import ./page { Header, Page, RecordSize, Site, max_record }
 import ./spares { Spares }
 import ./zones { ZoneSet }
 
@@ -32,7 +36,7 @@ type Class {
 
   // The size of the last record that was read, as a guess at the next.
   record_size: u16 = 0,
-} where run_zone < max_zones
+} where run_zone < max_zones and run_end <= max_units and record_size <= max_record
 
 pub type Slabs {
   classes: [Class; largest_units],
@@ -45,13 +49,16 @@ pub type Slabs {
   pub readonly with_frees: ZoneSet,
 
   // These had no room for a block at their last sweep.
-  were_full: ZoneSet,
+  pub readonly were_full: ZoneSet,
 }
+  claim every zone in 0..max_zones { @is_in_order(zone) }
 
 // What became of a free.
 pub type Verdict = kept | bad | no_room(Stride) | above_mark
 
 pub fn Slabs.new() -> Slabs {
+  claim every zone in 0..max_zones { result.size_in(zone) == 0 }
+
   Slabs {
     classes: [Class {}; largest_units],
     marks: [0; max_zones],
@@ -61,42 +68,36 @@ pub fn Slabs.new() -> Slabs {
   }
 }
 
-pub spec fn Slabs.is_within(self, plan: Layout) -> Bool {
-  @zones().is_within(plan)
-    and @unsent.union(@with_frees).without(@zones()).is_empty()
-    and @classes[0].zones.without(@classes[1].zones) == @classes[0].zones
-    and every stride in 1..=largest_units { @is_class_within(stride, plan) }
+pub fn Slabs.zones(self) -> ZoneSet {
+  claim every zone in 0..max_zones { result.has(zone) == (@size_in(zone) > 0) }
+
+  @classes[0].zones.union(@classes[1].zones)
 }
 
-spec fn Slabs.is_class_within(self, stride: Stride, plan: Layout) -> Bool {
-  class = @classes[stride - 1]
-  class.run_end <= plan.zone_units
-    and (class.run_end == 0 or class.zones.has(class.run_zone))
-    and class.spares.is_sound()
-    and class.spares.are_within(class.zones, stride, @marks)
-    and every zone in 0..max_zones {
-      if class.zones.has(zone) {
-        @marks[zone] <= plan.zone_units and @marks[zone] % stride == 0
-      }
-    }
+pub fn Slabs.zones_of(self, units: Stride) -> ZoneSet {
+  claim every zone in 0..max_zones { result.has(zone) == (@size_in(zone) == units) }
+
+  @classes[units - 1].zones
 }
 
-pub fn Slabs.zones(self) -> ZoneSet { @classes[0].zones.union(@classes[1].zones) }
-pub fn Slabs.zones_of(self, units: Stride) -> ZoneSet { @classes[units - 1].zones }
 pub fn Slabs.mark(self, zone: ZoneNumber) -> Int { @marks[zone] }
 
 // The size of a slab's blocks, or none if the zone isn't a slab.
 pub fn Slabs.stride(self, zone: ZoneNumber) -> Stride? {
+  claim (result else 0) == @size_in(zone)
+
   if not @zones().has(zone) { return none }
   1 + Int(@classes[1].zones.has(zone))
 }
 
 // How much of a zone's record to ask for. If that's too little, it costs another transfer.
-pub fn Slabs.record_size(self, zone: ZoneNumber) -> Int {
+pub fn Slabs.record_size(self, zone: ZoneNumber) -> RecordSize {
   if @stride(zone) is some(stride) { @classes[stride - 1].record_size } else { @marks[zone] }
 }
 
-pub fn Slabs.set_record_size(edit self, zone: ZoneNumber, size: page.RecordSize) {
+pub fn Slabs.set_record_size(edit self, zone: ZoneNumber, size: RecordSize) {
+  claim every other in 0..max_zones { @is_same_in(old self, other) }
+
   if @stride(zone) is some(stride) {
     @classes[stride - 1].record_size = u16(size)
   } else {
@@ -106,6 +107,10 @@ pub fn Slabs.set_record_size(edit self, zone: ZoneNumber, size: page.RecordSize)
 
 // Makes a slab of a zone that's one hole.
 pub fn Slabs.adopt(edit self, zone: ZoneNumber, stride: Stride, zone_units: Units) {
+  proved require @size_in(zone) == 0
+  claim @changed_only(old self, zone)
+  claim @size_in(zone) == stride and @mark_in(zone) == 0 and @run_end(zone) <= zone_units
+
   edit class = @classes[stride - 1]
   class.zones.add(zone)
   @marks[zone] = 0
@@ -114,6 +119,9 @@ pub fn Slabs.adopt(edit self, zone: ZoneNumber, stride: Stride, zone_units: Unit
 
 // Makes a slab an ordinary zone again. It has to have been swept since it last changed.
 pub fn Slabs.release(edit self, zone: ZoneNumber) {
+  proved require not @unsent.has(zone)
+  claim @changed_only(old self, zone) and @size_in(zone) == 0
+
   stride = @stride(zone) else return
   @lower_mark(zone, 0)
   @marks[zone] = @classes[stride - 1].record_size
@@ -122,6 +130,13 @@ pub fn Slabs.release(edit self, zone: ZoneNumber) {
 }
 
 pub inline fn Slabs.carve(edit self, stride: Stride) -> Place? {
+  claim if result is some(place) {
+    @changed_only(old self, place.zone)
+      and @is_carved_from(old self, place.zone, place.unit, stride)
+  } else {
+    every zone in 0..max_zones { @is_same_in(old self, zone) }
+  }
+
   edit class = @classes[stride - 1]
   var place = Place { zone: class.run_zone, unit: @marks[class.run_zone] }
   if class.spares.pop() is some(spare) {
@@ -137,6 +152,21 @@ pub inline fn Slabs.carve(edit self, stride: Stride) -> Place? {
 }
 
 pub inline fn Slabs.free(edit self, place: Place) -> Verdict {
+  spec zone = place.zone
+  spec unit = place.unit
+  claim @changed_only(old self, zone)
+  claim match result {
+    :kept => @has_kept(old self, zone, unit)
+    :bad => @size_in(zone) > 0
+      and (not is_multiple(unit, @size_in(zone))
+        or @has_spare(zone, unit)
+        or @mark_in(zone) <= unit < @run_end(zone))
+    :no_room(stride) => @is_full(stride)
+    :above_mark => unit >= max(@mark_in(zone), @run_end(zone))
+  }
+
+  claim result is :kept or @is_same_in(old self, zone)
+
   stride = @stride(place.zone) else return :above_mark
   edit class = @classes[stride - 1]
   if (place.unit & (stride - 1)) != 0 { return :bad }
@@ -161,13 +191,26 @@ pub inline fn Slabs.free(edit self, place: Place) -> Verdict {
 }
 
 // Where a mark should be lowered to, when this size has no room for another spare.
-pub fn Slabs.cut(self, stride: Stride) -> Place { @classes[stride - 1].spares.cut() }
+pub fn Slabs.cut(self, stride: Stride) -> Place {
+  proved require @is_full(stride)
+  claim @has_spare(result.zone, result.unit)
+
+  @classes[stride - 1].spares.cut()
+}
 
 // Forgets the spares from this unit on. The slab has to have been swept since it last changed.
 pub fn Slabs.lower_mark(edit self, zone: ZoneNumber, unit: Units) {
+  proved require not @unsent.has(zone)
+    and (@size_in(zone) == 0 or is_multiple(unit, @size_in(zone)))
+  claim @changed_only(old self, zone) and @size_in(zone) == (old self).size_in(zone)
+  claim @mark_in(zone) == min((old self).mark_in(zone), unit) and @run_end(zone) == 0
+  claim every at: Int {
+    @has_spare(zone, at) == ((old self).has_spare(zone, at) and at < unit)
+  }
+
   stride = @stride(zone) else return
   edit class = @classes[stride - 1]
-  class.spares.remove(zone, unit, layout.max_units)
+  class.spares.remove(zone, unit, max_units)
   @marks[zone] = min(@marks[zone], u16(unit))
   if class.run_zone == zone { class.run_end = 0 }
 }
@@ -181,6 +224,10 @@ pub fn Slabs.raise_mark(
   from: Units,
   to: Units,
 ) -> Bool {
+  proved require @size_in(zone) == stride and from <= to
+  claim @changed_only(old self, zone) and @has_risen(old self, zone, from, to)
+  claim if result { @mark_in(zone) + stride > to }
+
   edit class = @classes[stride - 1]
   edit mark = @marks[zone]
   mark = max(mark, u16(from.round_down(stride)))
@@ -190,9 +237,32 @@ pub fn Slabs.raise_mark(
     return false
   }
 
+  list_spares(edit class.spares, zone, stride, edit mark, to)
+}
+
+// Returns false if it runs short of room before the mark reaches `to`.
+inline fn list_spares(
+  edit spares: Spares,
+  zone: ZoneNumber,
+  stride: Stride,
+  edit mark: u16,
+  to: Units,
+) -> Bool {
+  spec start = old mark
+  proved require is_multiple(mark, stride) and spares.has_none(zone, mark, max_units + 1)
+  claim is_multiple(mark, stride)
+    and start <= mark <= max(start, to)
+    and result == (mark + stride > to)
+  claim spares.is_same_outside(old spares, zone, start, mark)
+  claim every unit in start..mark { spares.has(zone, unit) == is_multiple(unit, stride) }
+
   while mark + stride <= to {
-    if not class.spares.is_low() { return false }
-    _ = class.spares.add(Place { zone, unit: mark })
+    invariant is_multiple(mark, stride) and old mark <= mark <= max(old mark, to)
+    invariant spares.is_same_outside(old spares, zone, old mark, mark)
+    invariant every unit in old mark..mark { spares.has(zone, unit) == is_multiple(unit, stride) }
+
+    if not spares.is_low() { return false }
+    _ = spares.add(Place { zone, unit: mark })
     mark += u16(stride)
   }
 
@@ -200,33 +270,42 @@ pub fn Slabs.raise_mark(
 }
 
 // Whether the page is wholly below its slab's mark, and so needn't be read.
-pub fn Slabs.covers(self, zone: ZoneNumber, site: page.Site) -> Bool {
+pub fn Slabs.covers(self, zone: ZoneNumber, site: Site) -> Bool {
+  claim result == (@size_in(zone) > 0 and @mark_in(zone) + @size_in(zone) > site.end())
+
   stride = @stride(zone) else return false
   @marks[zone] + stride > site.first_unit + site.units
 }
 
 // Replaces what the page says about the units below the mark.
 pub fn Slabs.mark_blocks(self, zone: ZoneNumber, stride: Stride, edit page: Page) {
+  spec site = old page.site
+  proved require @size_in(zone) == stride and site.first_unit % 2 == 0 and site.end() <= max_units
+  claim every unit in site.first_unit..site.end() {
+    page.header(unit) == @overlay(zone, unit, (old page).header(unit))
+  }
+
   (first, mark) = (Int(page.site.first_unit), Int(@marks[zone]))
   page.fill(stride, page.edge(mark))
   if 0 <= mark - first < page.site.units { page.start_hole(mark - first) }
-  @classes[stride - 1].spares.each(
-    zone,
-    first,
-    first + page.site.units,
-    unit => _ = page.free(unit - first),
-  )
+  @classes[stride - 1].spares.free_in(zone, edit page)
 }
 
 // Whether each free since the slab's last sweep has been used again, so that it's still full.
 pub fn Slabs.is_still_full(self, zone: ZoneNumber) -> Bool {
+  claim if result {
+    @were_full.has(zone) and every unit: Int { not @has_spare(zone, unit) }
+  }
+
   stride = @stride(zone) else return false
-  var has_spares = false
-  @classes[stride - 1].spares.each(zone, 0, layout.max_units, _ => has_spares = true)
-  @were_full.has(zone) and not has_spares
+  @were_full.has(zone) and not @classes[stride - 1].spares.has_any_in(zone)
 }
 
 pub fn Slabs.set_swept(edit self, zone: ZoneNumber, largest_hole: Int) {
+  claim @changed_only(old self, zone) and @has_same_holes(old self, zone)
+  claim not @unsent.has(zone) and not @with_frees.has(zone)
+  claim @were_full.has(zone) == (@size_in(zone) > 0 and largest_hole < @size_in(zone))
+
   @unsent.remove(zone)
   @with_frees.remove(zone)
   @were_full.set(zone, @stride(zone) is some(stride) and largest_hole < stride)

@@ -1,9 +1,13 @@
 import random
+import ./page { Site }
 
 fn Spares.units_in(self, zone: ZoneNumber) -> List<Int> {
-  var units = List<Int>()
-  @each(zone, 0, 300, unit => units.push(unit))
-  units.sorted()
+  var page = Page.empty(Site { address: 0, first_unit: 0, units: 300 }), units = List<Int>()
+  page.fill(1, 300)
+  @free_in(zone, edit page)
+  while page.hole_from((units.last() else -1) + 1) is some(unit) { units.push(unit) }
+  expect @has_any_in(zone) == not units.is_empty()
+  units
 }
 
 test "it behaves like a set, and hands out one of the lowest" (seed: u32) {
