@@ -3,17 +3,19 @@
 
 pub module
 
-part search, sweep
+must only panic explicitly
+
+part search, sweep, proofs/summary
 
 import ./bus { Address, Bus, Cost }
 import ./lane { Lane, Survey }
 import ./layout { Layout, Place, ZoneNumber, max_zones }
 import ./marks { Damaged, Stride }
-import ./page { Page, Site }
-import ./pending { Pending }
+import ./page { Page, Site, max_record }
+import ./pending { Pending, some_zone_is_marked, marks_match_queue }
 import ./slabs { Slabs }
 import ./wire { Wire, counted }
-import ./zones { ZoneSet }
+import ./zones { ZoneSet, weighs_less }
 
 pub type LayoutError = layout.LayoutError
 pub type UnitBytes = layout.UnitBytes
@@ -51,9 +53,11 @@ pub unique type FarHeap {
   is_damaged: Bool,
 }
   claim every zone in @layout.zones..max_zones { @bounds[zone] == 0 }
-  tested claim @lane.is_within(@layout) and @slabs.is_within(@layout)
+  claim every zone in 0..max_zones { not @blank.has(zone) or @bounds[zone] >= @layout.zone_units }
+  claim @lane.is_within(@layout) and @slabs.is_within(@layout)
+
+  // Each waiting free is at a place within the layout, and its zone is marked as having one.
   claim @pending.is_sound(@layout)
-  tested claim @blank.is_within(@layout)
 
 // Makes an empty heap in the `size` bytes of the chip from `start`. Blocks are aligned to `unit`
 // bytes, and each unit costs four more bytes for headers. A block can't span zones, so fewer
@@ -92,14 +96,17 @@ pub fn FarHeap.largest_block(self) -> Int { Int(@layout.zone_units) * @layout.un
 
 // Returns the address of a block of at least this many bytes. What it holds is unspecified.
 pub fn FarHeap.allocate(edit self, bytes: Size) -> Address fails HeapError uses bus.Bus {
+  claim terminates
   claim never allocates
   claim counted(Cost {}, @last_cost())
+  claim before Bus.read(address, into) { (old @layout).is_table_memory(address, into.size) }
+  claim before Bus.write(address, data) { (old @layout).is_table_memory(address, data.size) }
 
   // Whatever the chip holds, a block is never on top of a header or outside the heap.
-  tested claim if succeeds { @layout.is_block_memory(result, bytes) }
+  claim if succeeds { @layout.is_block_memory(result, bytes) }
 
   // A zone is never read for a request that its summary rules out.
-  tested claim before Bus.read(address, into) {
+  claim before Bus.read(address, into) {
     any zone in 0..(old @layout).zones {
       (old @layout).is_in_table(zone, address, into.size) and not (old self).rules_out(zone, bytes)
     }
@@ -107,24 +114,46 @@ pub fn FarHeap.allocate(edit self, bytes: Size) -> Address fails HeapError uses 
 
   // A refusal comes only when no frees are pending, and every zone's bound is too small.
   claim if fails :no_room {
-    every zone in 0..max_zones { @rules_out(zone, bytes) }
+    @pending.is_empty() and every zone in 0..max_zones { @rules_out(zone, bytes) }
   }
 
   @begin_call()
   units = @layout.units_for(bytes)
-  if units <= slabs.largest_units and (@slabs.carve(units) else @refill(units)) is some(place) {
+  prove every zone in 0..max_zones { @may_fit(zone, units) == not @rules_out(zone, bytes) }
+  if units <= slabs.largest_units and (@carve_from_slab(units) else @refill(units)) is some(place) {
     return @layout.address_of(place)
   }
 
-  place = @lane.carve(units) else @search(units)
+  place = @carve_from_lane(units) else @search(units)
   @layout.address_of(place)
+}
+
+inline fn FarHeap.carve_from_slab(edit self, stride: Stride) -> Place? {
+  claim every zone in 0..max_zones {
+    @slabs.with_frees.has(zone) == (old @slabs).with_frees.has(zone)
+  }
+
+  claim if result is some(place) { @layout.has_room_at(place, stride) }
+
+  @slabs.carve(stride)
+}
+
+inline fn FarHeap.carve_from_lane(edit self, units: Int) -> Place? {
+  require units >= 1
+  claim (result is not none) == ((old @lane).has_room() and (old @lane).fits(units))
+  claim if result is some(place) { @layout.has_room_at(place, units) }
+
+  @lane.carve(units)
 }
 
 // Gives a block back. This costs nothing until there's no room to remember it, and then one zone's
 // frees are applied.
 pub fn FarHeap.free(edit self, address: Address) fails HeapError uses bus.Bus {
+  claim terminates
   claim never allocates
   claim counted(Cost {}, @last_cost())
+  claim before Bus.read(at, into) { (old @layout).is_table_memory(at, into.size) }
+  claim before Bus.write(at, data) { (old @layout).is_table_memory(at, data.size) }
 
   @begin_call()
   place = @layout.place_of(address) else fail :bad_free(address)
@@ -138,13 +167,26 @@ fn FarHeap.free_slowly(edit self, place: Place) fails HeapError {
 
   loop {
     invariant counted((old @wire).cost(), @wire.cost())
+    decreases (@pending.zones.weight(), @total_marks())
 
-    match @slabs.free(place) {
+    spec start = self
+    verdict = @slabs.free(place)
+    proof one_mark_moved(start, self, place.zone)
+    match verdict {
       :kept => return
       :bad => break
-      :no_room(stride) => @shed_spares(stride)
+      :no_room(stride) => {
+        spec before = @pending.zones
+        @shed_spares(stride)
+        proof weighs_less(@pending.zones, before, 0)
+      }
       :above_mark if not @pending.has_room() => {
-        if @pending.fullest_of(@layout, @pending.zones) is some(zone) { @update(zone) }
+        proof some_zone_is_marked(@pending, @layout)
+        if @pending.fullest_of(@layout, @pending.zones) is some(zone) {
+          spec before = @pending.zones
+          @update(zone)
+          proof weighs_less(@pending.zones, before, zone)
+        }
       }
 
       // A free of the lane's holes can't wait, or it could take away a block that's carved there.
@@ -160,21 +202,37 @@ fn FarHeap.free_slowly(edit self, place: Place) fails HeapError {
 }
 
 fn FarHeap.shed_spares(edit self, stride: Stride) fails HeapError {
+  proved require @slabs.is_full(stride)
   claim counted((old @wire).cost(), @wire.cost())
+  claim @pending.zones.is_subset_of((old self).pending.zones)
+  claim if succeeds { @total_marks() < (old self).total_marks() }
 
   cut = @slabs.cut(stride)
   if @slabs.unsent.has(cut.zone) { @update(cut.zone) }
   @slabs.lower_mark(cut.zone, cut.unit)
+  proof one_mark_moved(old self, self, cut.zone)
 }
 
 // Applies the pending frees and sends the header changes that are waiting, so that later calls
 // don't pay for them.
 pub fn FarHeap.flush(edit self) fails HeapError uses bus.Bus {
+  claim terminates
   claim never allocates
   claim counted(Cost {}, @last_cost())
+  claim before Bus.read(address, into) { (old @layout).is_table_memory(address, into.size) }
+  claim before Bus.write(address, data) { (old @layout).is_table_memory(address, data.size) }
 
   @begin_call()
-  while @pending.zones.union(@slabs.unsent).lowest() is some(zone) { @update(zone) }
+  while @pending.zones.union(@slabs.unsent).lowest() is some(zone) {
+    invariant counted(Cost {}, @last_cost())
+    decreases @pending.zones.union(@slabs.unsent).weight()
+
+    spec before = @pending.zones.union(@slabs.unsent)
+    prove @pending.zones.has(zone) or @slabs.size_in(zone) > 0
+    @update(zone)
+    proof weighs_less(@pending.zones.union(@slabs.unsent), before, zone)
+  }
+
   if @lane.has_unsent() { @update(@lane.zone) }
 }
 
@@ -185,6 +243,9 @@ spec fn FarHeap.rules_out(self, zone: ZoneNumber, bytes: Size) -> Bool {
 }
 
 fn FarHeap.may_fit(self, zone: ZoneNumber, units: Int) -> Bool {
+  claim result
+    == (@bounds[zone] >= units or @pending.zones.has(zone) or @slabs.with_frees.has(zone))
+
   @bounds[zone] >= units or @with_frees().has(zone)
 }
 

@@ -170,36 +170,82 @@ pub inline fn Keys.each(self, from: Size, to: Size, visit: fn(Int)) {
   }
 }
 
-// Removes the keys in `from..to`, highest first, and passes each to `accept`. If it returns false,
-// that key is the last to be removed, and is returned.
-pub inline fn Keys.drain(edit self, from: Size, to: Size, accept: fn(Int) -> Bool) -> Key? {
-  claim if result is some(key) { from <= key < to and (old self).has(key) }
-  claim every key: Int {
-    @has(key) == ((old self).has(key) and not (result else from) <= key < to)
+// Goes down the keys that are below `limit`, so that those it has passed can be removed together.
+pub type Cursor { pub readonly limit: Size, above: Rest, rest: Rest }
+  where 0 <= rest.top <= key_limit
+
+// The next key, or -1 if there are no more.
+pub fn Cursor.key(self) -> Int { @rest.top - 1 }
+
+pub spec fn Keys.has_cursor(self, cursor: Cursor) -> Bool {
+  opaque
+
+  claim if result {
+    cursor.key() < cursor.limit and (cursor.key() < 0 or @has(cursor.key()))
   }
 
-  var above = Rest { end: 0, top: 0 }, rest = @near(to)
-  while rest.top > to {
-    invariant @is_rest(rest) and @is_lowest_above(above, rest, to)
+  (limit, above, rest) = (cursor.limit, cursor.above, cursor.rest)
+  @is_rest(rest)
+    and rest.top <= limit
+    and if above.end == 0 {
+      @top <= limit
+    } else {
+      @is_rest(above)
+        and rest.end < above.end
+        and above.top > limit
+        and @has_none(limit, above.top - 1)
+    }
+}
+
+pub inline fn Keys.cursor(self, limit: Size) -> Cursor {
+  claim @has_cursor(result) and result.limit == limit and @has_none(result.key() + 1, limit)
+
+  var above = Rest { end: 0, top: 0 }, rest = @near(limit)
+  while rest.top > limit {
+    invariant @is_rest(rest) and @is_lowest_above(above, rest, limit)
     decreases rest.end
 
     (above, rest) = (rest, @after(rest))
   }
 
-  var refused: Key? = none
-  spec highest = rest
-  while rest.top > from and refused is none {
-    invariant @is_rest(rest) and rest.top <= highest.top and rest.end <= highest.end
-    invariant if refused is some(key) { from <= key < to and @has(key) and rest.top <= key }
-    invariant @has_none(rest.top, min(refused else from, to))
-    decreases rest.end
+  Cursor { limit, above, rest }
+}
 
-    if not accept(rest.top - 1) { refused = rest.top - 1 }
-    rest = @after(rest)
+pub inline fn Keys.advance(self, edit cursor: Cursor) {
+  proved require @has_cursor(cursor) and cursor.key() >= 0
+  claim @has_cursor(cursor) and cursor.key() < (old cursor).key()
+  claim @has_none(cursor.key() + 1, (old cursor).key())
+
+  cursor.rest = @after(cursor.rest)
+}
+
+pub inline fn Keys.remove_passed(edit self, cursor: Cursor) {
+  proved require @has_cursor(cursor)
+  claim every key: Int {
+    @has(key) == ((old self).has(key) and not cursor.key() < key < cursor.limit)
   }
 
-  if above.end == 0 { @keep(rest) } else { @remove_between(rest, above) }
-  refused
+  if cursor.above.end == 0 {
+    @keep(cursor.rest)
+  } else {
+    @remove_between(cursor.rest, cursor.above)
+  }
+}
+
+pub inline fn Keys.remove(edit self, from: Size, to: Size) {
+  claim every key: Int { @has(key) == ((old self).has(key) and not from <= key < to) }
+
+  var cursor = @cursor(to)
+  while cursor.key() >= from {
+    invariant @has_cursor(cursor)
+      and cursor.limit == to
+      and @has_none(cursor.key() + 1, min(from, to))
+    decreases cursor.key() + 1
+
+    @advance(edit cursor)
+  }
+
+  @remove_passed(cursor)
 }
 
 // Removes the keys above these.

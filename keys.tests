@@ -13,10 +13,16 @@ test "close keys take a byte each, and come out highest first" {
   expect List.filled_by(6, _ => keys.pop()) == [200, 90, 40, 17, 0, none]
 }
 
-test "a drain stops at the first key that's refused" {
+test "only the keys that a cursor has passed are removed" {
   var keys = Keys<16>.new()
   for key in [1, 2, 3, 4, 5, 6] { expect keys.add(key) }
-  expect keys.drain(2, 6, key => key != 4) == 4
+  var cursor = keys.cursor(6)
+  for key in [5, 4] {
+    expect cursor.key() == key
+    keys.advance(edit cursor)
+  }
+
+  keys.remove_passed(cursor)
   expect keys.list() == [1, 2, 3, 6]
 }
 
@@ -34,11 +40,13 @@ test "it behaves like a sorted list, even when it's full" (seed: u32) {
     } else {
       var seen = List<Int>(), drained = List<Int>()
       keys.each(key, to, other => seen.push(other))
-      expect keys.drain(key, to, other => {
-        drained.push(other)
-        true
-      }) is none
+      var cursor = keys.cursor(to)
+      while cursor.key() >= key {
+        drained.push(cursor.key())
+        keys.advance(edit cursor)
+      }
 
+      keys.remove(key, to)
       expect seen == drained and seen.reversed() == model.filter(other => key <= other < to)
       model.retain(other => not key <= other < to)
     }

@@ -86,6 +86,11 @@ pub spec fn Layout.is_in_table(self, zone: Int, address: Int, size: Int) -> Bool
     and address + size <= @tables_start + (zone + 1) * @table_bytes()
 }
 
+// Whether all of these bytes are in the tables.
+pub spec fn Layout.is_table_memory(self, address: Int, size: Int) -> Bool {
+  @tables_start <= address and address + size <= @blocks_start
+}
+
 // A zone is one page if it can be. A larger one has smaller pages, since it takes many more frees
 // before two of them share a page.
 pub fn Layout.page_units(self) -> Int {
@@ -148,6 +153,11 @@ pub fn Layout.units_for(self, bytes: Size) -> Int {
 
 // Whether a block could start there.
 pub fn Layout.has(self, place: Place) -> Bool { place.zone < @zones and place.unit < @zone_units }
+
+// Whether a block of so many units could be there.
+pub spec fn Layout.has_room_at(self, place: Place, units: Int) -> Bool {
+  place.zone < @zones and place.unit + units <= @zone_units
+}
 
 // Numbers all the units of the heap, in order of address.
 pub fn Layout.index_of(self, place: Place) -> Key { place.zone * @zone_units + place.unit }

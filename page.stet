@@ -171,6 +171,7 @@ inline fn Page.put(edit self, set: Marks, start: RecordSize, edit burst: Burst) 
 // Returns false, and changes nothing, if no block starts there.
 pub fn Page.free(edit self, at: Position) -> Bool {
   claim result == ((old self).header(@site.first_unit + at) is :block)
+  claim result or self == old self
   claim @has_set(
     old self,
     at,
@@ -343,28 +344,31 @@ fn Page.next_block(self, from: Edge) -> Edge {
 pub fn Page.hole_size(self, at: Position) -> Int? {
   spec unit = @site.first_unit + at
   claim (result else 0) <= @site.units
-  claim if result is some(size) and @header(unit) is :hole { @is_walled_in(unit, size) }
+  claim if result is some(size) and @header(unit) is :hole { size > 0 and @bounds_hole(unit, size) }
 
   before = try @starts.previous_except(@holes, at)
   end = @next_block(at)
   if end == page_units { return none }
-  start = @next_hole(before)
   prove @header(@site.first_unit + before) is :block
-  proof extent_runs_on(self, @site.first_unit + before, @site.first_unit + start)
-  prove if @header(@site.first_unit + at) is :hole {
-    start <= at
-      and @extent(@site.first_unit + start - 1) is :block
-      and @extent(@site.first_unit + end) is :block
-  }
-
-  end - start
+  end - @next_hole(before)
 }
 
-// Whether this page has a block on each side of the unit, with at most `size` units between them.
-pub spec fn Page.is_walled_in(self, unit: Int, size: Int) -> Bool {
-  any left in @site.first_unit..unit {
-    @extent(left) is :block
-      and unit < left + size + 1 < @site.end()
-      and @extent(left + size + 1) is :block
+// Whether the hole that this unit is in has a block on each side in this page, and is no larger.
+pub spec fn Page.bounds_hole(self, unit: Int, size: Int) -> Bool {
+  not @lacks(:block, @site.first_unit, unit)
+    and not @lacks(:block, unit, @site.end())
+    and every from in @site.first_unit..=unit {
+      every to in unit + 1..=@site.end() {
+        if @header(from) is :hole and @lacks(:block, from, to) { to - from <= size }
+      }
+    }
+}
+
+// The same for each block that has been freed since `before`.
+pub spec fn Page.bounds_new_holes(self, before: Page, size: Int) -> Bool {
+  opaque
+
+  every unit: Int {
+    if before.header(unit) is :block and @header(unit) is :hole { @bounds_hole(unit, size) }
   }
 }

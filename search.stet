@@ -20,31 +20,48 @@ const probes = 2
 fn FarHeap.refill(edit self, stride: Stride) -> Place? fails HeapError {
   claim counted((old @wire).cost(), @wire.cost())
   claim never fails :no_room
+  claim before Bus.read(address, into) { (old self).may_read(address, into.size, stride) }
+  claim before Bus.write(address, data) { (old @layout).is_table_memory(address, data.size) }
+  claim @rules_out_as_much(old self, stride)
+  claim if succeeds and result is some(place) { @layout.has_room_at(place, stride) }
 
-  while @slab_to_try(stride) is some(zone) {
+  // The lowest slabs are tried first, if they may have a hole above their marks.
+  var untried = @slabs.zones_of(stride)
+  while untried.lowest() is some(zone) {
+    invariant counted((old @wire).cost(), @wire.cost())
+    invariant @rules_out_as_much(old self, stride)
+    decreases untried.weight()
+
+    untried.remove(zone)
+    if @slabs.mark(zone) + stride > @layout.zone_units or not @may_fit(zone, stride) { continue }
     _ = @sweep(zone, wants_holes: false)
-    if @slabs.carve(stride) is some(place) { return place }
+    if @carve_from_slab(stride) is some(place) { return place }
   }
 
   if @layout.zones < min_zones_for_slabs or @layout.zone_units < stride { return none }
   zone = try @unused_zones().lowest()
-  if @lane.zone == zone { @lane = Lane(zone, Survey(false)) }
-  @slabs.adopt(zone, stride, @layout.zone_units)
-  @slabs.carve(stride)
+  @start_slab(zone, stride)
+  @carve_from_slab(stride)
 }
 
-// The lowest slab that may have a hole above its mark.
-fn FarHeap.slab_to_try(self, stride: Stride) -> ZoneNumber? {
-  var rest = @slabs.zones_of(stride)
-  while rest.lowest() is some(zone) {
-    if @slabs.mark(zone) + stride <= @layout.zone_units and @may_fit(zone, stride) { return zone }
-    rest.remove(zone)
-  }
+fn FarHeap.start_slab(edit self, zone: ZoneNumber, stride: Stride) {
+  proved require @is_unused(zone)
+  claim @changed_only(old self, zone) and not @slabs.with_frees.has(zone)
 
-  none
+  if @lane.zone == zone { @lane = Lane(zone, Survey(false)) }
+  @slabs.adopt(zone, stride, @layout.zone_units)
+}
+
+spec fn FarHeap.is_unused(self, zone: ZoneNumber) -> Bool {
+  @blank.has(zone)
+    and @slabs.size_in(zone) == 0
+    and not @pending.zones.has(zone)
+    and not @lane.has_unsent_in(zone)
 }
 
 fn FarHeap.unused_zones(self) -> ZoneSet {
+  claim every zone in 0..max_zones { not result.has(zone) or @is_unused(zone) }
+
   var unused = @blank.without(@slabs.zones()).without(@pending.zones)
   if @lane.has_unsent() { unused.remove(@lane.zone) }
   unused
@@ -54,47 +71,83 @@ fn FarHeap.unused_zones(self) -> ZoneSet {
 fn FarHeap.search(edit self, units: Int) -> Place fails HeapError {
   require units >= 1
   claim counted((old @wire).cost(), @wire.cost())
+  claim before Bus.read(address, into) { (old self).may_read(address, into.size, units) }
+  claim before Bus.write(address, data) { (old @layout).is_table_memory(address, data.size) }
+  claim if succeeds { @layout.has_room_at(result, units) }
   claim if fails :no_room {
-    every zone in 0..max_zones { not @may_fit(zone, units) }
+    @pending.is_empty() and every zone in 0..max_zones { not @may_fit(zone, units) }
   }
 
   if @lane.has_unsent()
       and @may_fit(@lane.zone, units)
       and not useful_hole <= @lane.largest() < units {
     @update(@lane.zone)
-    if @lane.carve(units) is some(place) { return place }
+    if @carve_from_lane(units) is some(place) { return place }
   }
 
   while @zone_to_try(units) is some(zone) {
-    var moved = Lane(zone, @survey(zone, units))
-    place = moved.carve(units) else continue
-    @slabs.release(zone)
-    swap(edit @lane, edit moved)
+    invariant counted((old @wire).cost(), @wire.cost())
+    invariant @rules_out_as_much(old self, units)
+    decreases @candidates(units)
 
-    // If the old lane still has headers to send, it's either worth keeping or in a zone that
-    // mustn't be read for this request. So it stays, and this block's header is sent instead.
-    if moved.has_unsent() {
-      @update(zone)
-      @lane = moved
-    }
-
-    return place
+    spec before = self
+    survey = @survey(zone, units)
+    if survey.largest >= units { return @move_lane(zone, survey, units) }
+    proof one_candidate_fewer(before, self, zone, units)
   }
 
+  proof some_zone_is_marked(@pending, @layout)
   fail :no_room
+}
+
+// Carves a block from the holes that were just found in a zone.
+fn FarHeap.move_lane(edit self, zone: ZoneNumber, survey: Survey, units: Int) -> Place
+    fails HeapError {
+  require zone < @layout.zones and 1 <= units <= survey.largest
+  proved require @is_settled(zone) and survey.wants_holes and survey.is_before(@layout.zone_units)
+  claim counted((old @wire).cost(), @wire.cost())
+  claim never fails :no_room
+  claim before Bus.read(address, into) { (old @layout).is_in_table(zone, address, into.size) }
+  claim before Bus.write(address, data) { (old @layout).is_in_table(zone, address, data.size) }
+  claim if succeeds { @layout.has_room_at(result, units) }
+
+  @slabs.release(zone)
+  left = replace(edit @lane, Lane(zone, survey))
+  place = @carve_from_lane(units) else never
+
+  // If the old lane still has headers to send, it's either worth keeping or in a zone that mustn't
+  // be read for this request. So it stays, and this block's header is sent instead.
+  if left.has_unsent() {
+    @update(zone)
+    @lane = left
+  }
+
+  place
 }
 
 // Finds some of a zone's holes. If none of them fits, the zone's bound says so afterward.
 fn FarHeap.survey(edit self, zone: ZoneNumber, units: Int) -> Survey fails HeapError {
-  require zone < @layout.zones
+  require zone < @layout.zones and units >= 1
   claim counted((old @wire).cost(), @wire.cost())
   claim never fails :no_room
+  claim before Bus.read(address, into) { (old @layout).is_in_table(zone, address, into.size) }
+  claim before Bus.write(address, data) { (old @layout).is_in_table(zone, address, data.size) }
+  claim @changed_only(old self, zone)
+  claim if succeeds {
+    @is_settled(zone)
+      and result.wants_holes
+      and result.is_before(@layout.zone_units)
+      and (result.largest >= units or @bounds[zone] < units)
+  }
 
   // Where all the holes are small, one page's are about as good as the best of the zone's.
   if @layout.pages() > 1
       and units <= @bounds[zone] < @layout.page_units()
       and not @slabs.zones().has(zone) {
     for _ in 0..probes {
+      invariant counted((old @wire).cost(), @wire.cost())
+      invariant @changed_only(old self, zone) and @slabs.size_in(zone) == 0 and not @blank.has(zone)
+
       @next_probe = u8((Int(@next_probe) + 1) % @layout.pages())
       found = @update_pages(zone, @next_probe)
       if found.largest >= units { return found }
@@ -107,6 +160,7 @@ fn FarHeap.survey(edit self, zone: ZoneNumber, units: Int) -> Survey fails HeapE
 // Picks a zone that the summary doesn't rule out. One that only its pending frees could help comes
 // after the others, and slabs come last, since each stops being one if it's used.
 fn FarHeap.zone_to_try(self, units: Int) -> ZoneNumber? {
+  claim if result is some(zone) { @may_fit(zone, units) }
   claim if result is none and units >= 1 {
     every zone in 0..max_zones { not @may_fit(zone, units) }
   }
@@ -122,6 +176,7 @@ fn FarHeap.zone_to_try(self, units: Int) -> ZoneNumber? {
 
 // The one of these zones with the largest bound, if that's large enough.
 fn FarHeap.roomiest(self, choices: ZoneSet, units: Int) -> ZoneNumber? {
+  claim if result is some(zone) { @bounds[zone] >= units }
   claim if result is none {
     every zone in 0..max_zones { not choices.has(zone) or @bounds[zone] < units }
   }

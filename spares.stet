@@ -208,7 +208,7 @@ pub fn Spares.remove(edit self, zone: ZoneNumber, from: Units, to: Units) {
     @front[n] = @front[@count]
   }
 
-  _ = @rest.drain(low, high, _ => true)
+  @rest.remove(low, high)
   prove every key: Int {
     @has_key(key) == ((old self).has_key(key) and not low <= key < high)
   }

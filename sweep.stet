@@ -7,6 +7,11 @@ fn FarHeap.update(edit self, zone: ZoneNumber) fails HeapError {
   require zone < @layout.zones
   claim counted((old @wire).cost(), @wire.cost())
   claim never fails :no_room
+  claim before Bus.read(address, into) { (old @layout).is_in_table(zone, address, into.size) }
+  claim before Bus.write(address, data) { (old @layout).is_in_table(zone, address, data.size) }
+  claim @changed_only(old self, zone)
+  claim if succeeds { @is_settled(zone) }
+  claim @slabs.size_in(zone) == (old @slabs).size_in(zone) or @slabs.size_in(zone) == 0
 
   if not @pending.zones.has(zone) and @slabs.is_still_full(zone) {
     @slabs.set_swept(zone, @bounds[zone])
@@ -22,6 +27,16 @@ fn FarHeap.sweep(edit self, zone: ZoneNumber, wants_holes: Bool) -> Survey fails
   require zone < @layout.zones
   claim counted((old @wire).cost(), @wire.cost())
   claim never fails :no_room
+  claim before Bus.read(address, into) { (old @layout).is_in_table(zone, address, into.size) }
+  claim before Bus.write(address, data) { (old @layout).is_in_table(zone, address, data.size) }
+  claim @changed_only(old self, zone)
+  claim @slabs.size_in(zone) == (old @slabs).size_in(zone) or @slabs.size_in(zone) == 0
+  claim if succeeds {
+    @is_settled(zone)
+      and @bounds[zone] == result.largest
+      and result.wants_holes == wants_holes
+      and result.is_before(@layout.zone_units)
+  }
 
   zone_units = Int(@layout.zone_units)
   slab = @slabs.stride(zone)
@@ -33,7 +48,10 @@ fn FarHeap.sweep(edit self, zone: ZoneNumber, wants_holes: Bool) -> Survey fails
   for number in 0..@layout.pages() {
     invariant counted((old @wire).cost(), @wire.cost())
     invariant survey.is_before(open else @layout.page_start(number))
-    invariant (open else 0) <= @layout.page_start(number)
+    invariant (open else 0) <= @layout.page_start(number) and survey.wants_holes == wants_holes
+    invariant @changed_only(old self, zone) and @slabs.size_in(zone) == (slab else 0)
+    invariant (rising is none or rising == slab) and 0 <= longest <= max_record
+    invariant @has_drained(zone, @layout.page_start(number), bad)
 
     site = @layout.site(zone, number)
     is_known = @blank.has(zone) or @slabs.covers(zone, site)
@@ -43,6 +61,8 @@ fn FarHeap.sweep(edit self, zone: ZoneNumber, wants_holes: Bool) -> Survey fails
     open = open else page.hole_from(0)
     while open is some(from) and page.block_from(from) is some(to) {
       invariant survey.is_before(open else site.end()) and (open else 0) <= site.end()
+      invariant @changed_only(old self, zone) and @slabs.size_in(zone) == (slab else 0)
+      invariant (rising is none or rising == slab) and survey.wants_holes == wants_holes
       decreases site.end() - (open else site.end())
 
       survey.add(from, to)
@@ -78,12 +98,24 @@ fn FarHeap.update_pages(edit self, zone: ZoneNumber, probed: Int?) -> Survey fai
   require zone < @layout.zones
   claim counted((old @wire).cost(), @wire.cost())
   claim never fails :no_room
+  claim before Bus.read(address, into) { (old @layout).is_in_table(zone, address, into.size) }
+  claim before Bus.write(address, data) { (old @layout).is_in_table(zone, address, data.size) }
+  claim @changed_only(old self, zone)
+  claim @slabs.is_same_in(old @slabs, zone) and @blank == old @blank
+  claim if succeeds {
+    not @pending.zones.has(zone) and result.wants_holes and result.is_before(@layout.zone_units)
+  }
 
   var survey = Survey(true), bad: Place? = none
   has_frees = @pending.pages_in(@layout, zone)
   for number in 0..@layout.pages() {
     invariant counted((old @wire).cost(), @wire.cost())
     invariant survey.is_before(if (probed else number) < number { @layout.zone_units } else { 0 })
+    invariant @changed_only(old self, zone)
+      and @slabs.is_same_in(old @slabs, zone)
+      and survey.wants_holes
+    invariant @has_drained(zone, @layout.page_start(number), bad)
+    invariant @pending.is_part_of(old @pending, @layout, zone)
 
     site = @layout.site(zone, number)
     has_headers = @lane.has_unsent_in(zone) and @lane.has_changed(site)
@@ -103,22 +135,14 @@ fn FarHeap.update_pages(edit self, zone: ZoneNumber, probed: Int?) -> Survey fai
 // Makes the changes that are waiting for a page. Only one bad free can be reported, so once there's
 // one in `bad`, the other frees are left waiting.
 fn FarHeap.update_page(edit self, zone: ZoneNumber, edit page: Page, edit bad: Place?) {
-  proved require @layout.is_site(zone, page.site)
+  proved require @layout.is_site(zone, page.site) and @has_drained(zone, page.site.first_unit, bad)
+  claim @changed_only(old self, zone) and @has_drained(zone, page.site.end(), bad)
+  claim @pending.is_part_of(old @pending, @layout, zone)
 
   if @lane.has_unsent_in(zone) { @lane.mark_blocks(edit page) }
   if @slabs.stride(zone) is some(stride) { @slabs.mark_blocks(zone, stride, edit page) }
   if bad is none {
-    (site, plan) = (page.site, @layout)
-    var bound = Int(@bounds[zone])
-    bad = @pending.drain(plan, zone, site, at => {
-      if not page.free(at) { return false }
-
-      // A zone of one page is always swept, which finds its bound.
-      if plan.pages() > 1 { bound = max(bound, page.hole_size(at) else plan.zone_units) }
-      true
-    })
-
-    @bounds[zone] = u16(bound)
+    bad = @pending.apply(@layout, zone, edit page, edit @bounds[zone])
   }
 
   if @lane.has_unsent_in(zone) { page.join_holes() }
@@ -126,12 +150,17 @@ fn FarHeap.update_page(edit self, zone: ZoneNumber, edit page: Page, edit bad: P
 }
 
 fn FarHeap.finish_update(edit self, zone: ZoneNumber, bad: Place?) fails HeapError {
+  proved require @has_drained(zone, @layout.zone_units, bad)
+  claim if succeeds { not @pending.zones.has(zone) } else { fails :bad_free(_) }
+
+  proof marks_match_queue(@pending, @layout, zone)
   if @lane.zone == zone { @lane.set_sent() }
   if bad is some(place) { fail :bad_free(@layout.address_of(place)) }
 }
 
 fn FarHeap.read_page(edit self, zone: ZoneNumber, site: Site) -> Page fails HeapError {
   claim if succeeds { result.site == site }
+  claim before Bus.read(address, into) { site.holds(address, into.size) }
   claim counted((old @wire).cost(), @wire.cost())
   claim never fails :no_room
 

@@ -1,6 +1,6 @@
 // A set of zones, with a bit for each.
 
-import ./layout { Layout, ZoneCount, ZoneNumber, max_zones }
+import ./layout { ZoneCount, ZoneNumber, max_zones }
 
 pub type ZoneSet { bits: u64 }
 
@@ -10,21 +10,55 @@ pub fn ZoneSet.first(count: ZoneCount) -> ZoneSet {
   ZoneSet { bits: u64.max_value() >> (max_zones - count) }
 }
 
-pub spec fn ZoneSet.is_within(self, plan: Layout) -> Bool {
-  @without(ZoneSet.first(plan.zones)).is_empty()
+pub spec fn ZoneSet.is_subset_of(self, other: ZoneSet) -> Bool {
+  every zone in 0..max_zones { other.has(zone) or not @has(zone) }
+}
+
+// A number that falls whenever a zone is removed, to show that a loop ends.
+pub spec fn ZoneSet.weight(self) -> Int { @bits }
+
+pub proof fn weighs_less(part: ZoneSet, whole: ZoneSet, missing: ZoneNumber) {
+  require part.is_subset_of(whole)
+  claim 0 <= part.weight() <= whole.weight()
+  claim if whole.has(missing) and not part.has(missing) { part.weight() < whole.weight() }
 }
 
 pub fn ZoneSet.is_empty(self) -> Bool { @bits == 0 }
 pub fn ZoneSet.has(self, zone: ZoneNumber) -> Bool { (@bits & bit(zone)) != 0 }
-pub fn ZoneSet.add(edit self, zone: ZoneNumber) { @bits |= bit(zone) }
-pub fn ZoneSet.remove(edit self, zone: ZoneNumber) { @bits &= ~bit(zone) }
+
+pub fn ZoneSet.add(edit self, zone: ZoneNumber) {
+  claim every other in 0..max_zones { @has(other) == ((old self).has(other) or other == zone) }
+
+  @bits |= bit(zone)
+}
+
+pub fn ZoneSet.remove(edit self, zone: ZoneNumber) {
+  claim every other in 0..max_zones { @has(other) == ((old self).has(other) and other != zone) }
+  claim if (old self).has(zone) { @weight() < (old self).weight() }
+
+  @bits &= ~bit(zone)
+}
 
 pub fn ZoneSet.set(edit self, zone: ZoneNumber, is_member: Bool) {
+  claim every other in 0..max_zones {
+    @has(other) == if other == zone { is_member } else { (old self).has(other) }
+  }
+
   if is_member { @add(zone) } else { @remove(zone) }
 }
 
-pub fn ZoneSet.union(self, other: ZoneSet) -> ZoneSet { ZoneSet { bits: @bits | other.bits } }
-pub fn ZoneSet.without(self, other: ZoneSet) -> ZoneSet { ZoneSet { bits: @bits & ~other.bits } }
+pub fn ZoneSet.union(self, other: ZoneSet) -> ZoneSet {
+  claim every zone in 0..max_zones { result.has(zone) == (@has(zone) or other.has(zone)) }
+
+  ZoneSet { bits: @bits | other.bits }
+}
+
+pub fn ZoneSet.without(self, other: ZoneSet) -> ZoneSet {
+  claim every zone in 0..max_zones { result.has(zone) == (@has(zone) and not other.has(zone)) }
+
+  ZoneSet { bits: @bits & ~other.bits }
+}
+
 pub fn ZoneSet.count(self) -> Int { @bits.count_ones() }
 
 // The lowest of the zones that score the most.
@@ -47,6 +81,8 @@ pub inline fn ZoneSet.max_by(self, score: pure fn(ZoneNumber) -> Int) -> ZoneNum
 }
 
 pub fn ZoneSet.lowest(self) -> ZoneNumber? {
+  claim if result is some(zone) { @has(zone) } else { @is_empty() }
+
   if @bits == 0 { none } else { @bits.trailing_zeros() }
 }
 

@@ -18,3 +18,38 @@ pub proof fn extent_runs_on(page: Page, from: Int, to: Int) {
 
   prove every unit in from..to { page.extent(unit) == page.header(from) }
 }
+
+// Blocks are freed last first, so a hole that grows is measured again.
+pub proof fn one_more_free(
+  first: Page,
+  before: Page,
+  after: Page,
+  unit: Int,
+  old_size: Int,
+  size: Int,
+) {
+  require first.site == after.site and before.site == after.site and old_size <= size
+  require before.header(unit) is :block
+    and after.has_set(before, unit - after.site.first_unit, :hole)
+  require every lower in first.site.first_unit..=unit {
+    before.header(lower) == first.header(lower)
+  }
+
+  claim if before.bounds_new_holes(first, old_size) and after.bounds_hole(unit, size) {
+    after.bounds_new_holes(first, size)
+  }
+
+  if before.bounds_new_holes(first, old_size) and after.bounds_hole(unit, size) {
+    prove every other: Int {
+      if first.header(other) is :block and after.header(other) is :hole {
+        after.bounds_hole(other, size)
+      }
+    } by {
+      if other != unit {
+        prove other > unit and before.bounds_hole(other, old_size)
+        prove not after.lacks(:block, after.site.first_unit, other)
+        prove not after.lacks(:block, other, after.site.end())
+      }
+    }
+  }
+}
