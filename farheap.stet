@@ -252,6 +252,6 @@ fn FarHeap.may_fit(self, zone: ZoneNumber, units: Int) -> Bool {
 fn FarHeap.with_frees(self) -> ZoneSet { @pending.zones.union(@slabs.with_frees) }
 
 fn FarHeap.begin_call(edit self) fails HeapError {
-  @wire = Wire()
+  @wire.reset_cost()
   if @is_damaged { fail :damaged }
 }

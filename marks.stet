@@ -444,15 +444,18 @@ pub simd fn Marks.encode(self, edit out: [u8; max_bytes + padding]) -> Int {
   head_bytes + size
 }
 
+// Whether a set in a page of so many units could have this head.
+pub spec fn is_head(head: Int, units: Int) -> Bool {
+  head >= 4096
+    and form_size(head) <= head_bytes + (units + 7) / 8
+    and (head / 4096 != spaced_code or units > 2 * min_spaced)
+}
+
 // The size of the compact form that starts with this head, in a page of so many units.
 pub fn size_from_head(head: u16, units: Edge) -> Int {
   claim if succeeds { head_bytes <= result <= head_bytes + (units + 7) / 8 }
   claim if succeeds { result == form_size(head) }
-  claim if head >= 4096
-      and form_size(head) <= head_bytes + (units + 7) / 8
-      and (head / 4096 != spaced_code or units > 2 * min_spaced) {
-    succeeds
-  }
+  claim if is_head(head, units) { succeeds }
 
   (code, number) = (Int(head >> 12), Int(head & 0xfff))
   if code == grid_code or code == grid_code + 1 { return head_bytes }

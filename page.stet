@@ -17,7 +17,11 @@ must only panic explicitly
 part proofs/page
 
 import ./bus { Address, Bus }
-import ./marks { Damaged, Edge, Marks, Position, Stride, head_bytes, page_units, size_from_head }
+import ./marks {
+  form_size, number_at, Damaged, Edge, Marks, Position, Stride, head_bytes, page_units,
+  size_from_head,
+}
+import ./proofs/memory { Memory }
 import ./wire { Wire, counted }
 
 pub const max_record = 2 * marks.max_bytes
@@ -48,9 +52,16 @@ pub type Page {
   record: [u8; max_record + marks.padding],
   known: RecordSize,          // So many bytes of `record` are the same on the chip.
   headers_size: RecordSize?,  // This is none if the headers have to be encoded again.
+
+  // The free list that was last written, and whether the headers that were read were well formed.
+  free_list: ProofOnly<Marks>,
+  was_well_formed: ProofOnly<Bool>,
 }
   claim @starts.is_clear(@site.units, page_units) and @holes.is_covered(@starts, 0, page_units)
   claim (@headers_size else 0) <= min(@known, room_for(@site.units) / 2)
+  claim if @was_well_formed and @headers_size is some(size) {
+    @starts.is_spelled_by(@record[..size])
+  }
 
 // Which kind of extent starts at a unit, if any does.
 pub spec type Header = absent | block | hole
@@ -81,9 +92,13 @@ pub spec fn Page.lacks(self, kind: Header, from: Int, to: Int) -> Bool {
   every unit: Int { not from <= unit < to or @header(unit) != kind }
 }
 
+pub spec fn Page.has_same_headers(self, other: Page) -> Bool {
+  every unit: Int { @header(unit) == other.header(unit) }
+}
+
 // A page of a zone that's one hole. Nothing is assumed about what the chip holds for it.
 pub fn Page.empty(site: Site) -> Page {
-  claim result.site == site
+  claim result.site == site and every memory: Memory { result.is_in_step_with(memory) }
   claim every unit: Int {
     result.header(unit) == if unit == 0 and site.first_unit == 0 { Header.hole } else { :absent }
   }
@@ -94,8 +109,16 @@ pub fn Page.empty(site: Site) -> Page {
 }
 
 fn Page.unread(site: Site) -> Page {
-  record = [u8(0); max_record + marks.padding]
-  Page { site, starts: Marks(), holes: Marks(), record, known: 0, headers_size: none }
+  Page {
+    site,
+    starts: Marks(),
+    holes: Marks(),
+    record: [0; max_record + marks.padding],
+    known: 0,
+    headers_size: none,
+    free_list: proof_only(Marks()),
+    was_well_formed: proof_only(true),
+  }
 }
 
 // This takes one transfer if the record is no longer than `expected`.
@@ -103,29 +126,83 @@ pub fn Page.read(edit wire: Wire, site: Site, expected: RecordSize) -> Page {
   claim if succeeds { result.site == site }
   claim before Bus.read(address, into) { site.holds(address, into.size) }
   claim counted((old wire).cost(), wire.cost())
+  claim site.is_all_that_changed(old wire, wire)
 
+  // A record reads back as it was written.
+  claim every written: Page {
+    if written.site == site and written.is_stored_in((old wire).memory) and wire.is_intact {
+      succeeds and result.has_same_headers(written) and result.is_in_step_with(wire.memory)
+    }
+  }
+
+  spec memory = wire.memory
   var page = Page.unread(site)
-  page.fetch(edit wire, max(expected, head_bytes), 0)
+  page.fetch(edit wire, max(expected, head_bytes), 0, proof_only(memory))
   headers = size_from_head(page.record.load_le16(0), site.units)
-  page.fetch(edit wire, headers + head_bytes, read_ahead)
-  page.fetch(edit wire, headers + size_from_head(page.record.load_le16(headers), site.units), 0)
+  page.fetch(edit wire, headers + head_bytes, read_ahead, proof_only(memory))
+  size = headers + size_from_head(page.record.load_le16(headers), site.units)
+  page.fetch(edit wire, size, 0, proof_only(memory))
+
+  prove every written: Page {
+    if written.site == site and written.is_stored_in(memory) and wire.is_intact {
+      written.is_spelled_by(page.record, headers)
+    }
+  }
 
   page.starts.decode(page.record, site.units)
   var free_list = Marks()
   free_list.decode(page.record[headers..], site.units)
   page.holes.add_ranks(free_list, page.starts)
   page.headers_size = headers
+  page.was_well_formed = proof_only(page.starts.is_spelled_by(page.record[..headers]))
   if site.first_unit == 0 and not page.starts.has(0) { fail Damaged {} }
+  prove every written: Page {
+    if written.site == site and written.is_spelled_by(page.record, headers) {
+      page.has_same_headers(written)
+    }
+  } by {
+    same_sets(page, written)
+  }
+
   page
 }
 
-fn Page.fetch(edit self, edit wire: Wire, needed: RecordSize, extra: u8) {
+fn Page.fetch(
+  edit self,
+  edit wire: Wire,
+  needed: RecordSize,
+  extra: u8,
+  memory: ProofOnly<Memory>,
+) {
+  proved require @headers_size is none
   claim @known >= max(old @known, min(needed, room_for(@site.units)))
+  claim @site.is_all_that_changed(old wire, wire)
+  claim if (old self).has_fetched(memory, (old wire).memory) and wire.is_intact {
+    @has_fetched(memory, wire.memory) and every written: Page {
+      if written.site == @site and written.is_stored_in(memory) {
+        written.is_begun_by(@record, @known)
+      }
+    }
+  }
 
   end = min(needed + extra, room_for(@site.units))
   if @known < min(needed, end) {
     wire.read(@site.address + @known, edit @record[@known..end])
     @known = end
+  }
+
+  prove if (old self).has_fetched(memory, (old wire).memory) and wire.is_intact {
+    @has_fetched(memory, wire.memory)
+  }
+
+  prove every written: Page {
+    if @has_fetched(memory, wire.memory)
+        and written.site == @site
+        and written.is_stored_in(memory) {
+      written.is_begun_by(@record, @known)
+    }
+  } by {
+    fetched_what_was_written(self, written, memory)
   }
 }
 
@@ -134,37 +211,67 @@ fn Page.fetch(edit self, edit wire: Wire, needed: RecordSize, extra: u8) {
 pub fn Page.write(edit self, edit wire: Wire) -> RecordSize {
   claim counted((old wire).cost(), wire.cost())
   claim before Bus.write(address, bytes) { (old @site).holds(address, bytes.size) }
+  claim @site.is_all_that_changed(old wire, wire) and @has_same_headers(old self)
+  claim if (old self).is_in_step_with((old wire).memory)
+      and (@site.first_unit > 0 or @header(0) is not :absent) {
+    @is_stored_in(wire.memory)
+  }
 
   var burst = Burst {}
-  headers = @headers_size else @put(@starts, 0, edit burst)
+  headers = @headers_size else put(edit @record, @known, @starts, 0, edit burst)
   proof marks.few_ranks(@starts, @site.units)
-  size = @put(@holes.ranks_in(@starts), headers, edit burst)
+  free_list = @holes.ranks_in(@starts)
+  spec encoded = @record[..headers]
+  size = put(edit @record, @known, free_list, headers, edit burst)
+  @free_list = proof_only(free_list)
+  prove @record[..headers] == encoded and size <= room_for(@site.units)
+  prove every at in 0..size {
+    burst.from <= at < burst.to or (at < @known and @record[at] == (old @record)[at])
+  }
+
   if burst.from < burst.to {
     wire.write(@site.address + burst.from, @record[burst.from..burst.to])
   }
 
+  prove if (old self).is_in_step_with((old wire).memory) {
+    wire.memory.holds(@site.address, @record[..size])
+  }
+
+  proof if @was_well_formed { spelled_in_turn(self, headers, size) }
   size
 }
 
 type Burst { from: RecordSize = max_record, to: RecordSize = 0 }
 
 // Encodes a set into the record, widens the burst to cover what that changed, and returns its end.
-inline fn Page.put(edit self, set: Marks, start: RecordSize, edit burst: Burst) -> RecordSize {
-  proved require set.is_clear(@site.units, page_units)
-    and burst.to <= start <= room_for(@site.units) / 2
-  claim burst.to <= result <= start + room_for(@site.units) / 2
+inline fn put(
+  edit record: [u8; max_record + marks.padding],
+  known: RecordSize,
+  set: Marks,
+  start: RecordSize,
+  edit burst: Burst,
+) -> RecordSize {
+  proved require burst.to <= start <= marks.max_bytes
+  claim start <= result and burst.to <= result and set.is_spelled_by(record[start..result])
+  claim every at in 0..record.size { start <= at < result or record[at] == (old record)[at] }
+  claim burst.from <= old burst.from and burst.to >= old burst.to
+  claim every at in start..result {
+    burst.from <= at < burst.to or (at < known and record[at] == (old record)[at])
+  }
 
   var bytes = [u8(0); marks.max_bytes + marks.padding]
   size = set.encode(edit bytes)
-  (before, after) = (@record[start..start + size], bytes[..size])
-  known = (@known - start).clamp(0, size)
-  from = before[..known].common_prefix(after).size
+  (before, after) = (record[start..start + size], bytes[..size])
+  comparable = (known - start).clamp(0, size)
+  from = before[..comparable].common_prefix(after).size
   if from < size {
-    to = if known < size { size } else { size - before.common_suffix(after).size }
+    to = if comparable < size { size } else { size - before.common_suffix(after).size }
+    prove every at in to..size { before[at] == after[at] }
     burst = Burst { from: min(burst.from, start + from), to: start + to }
-    @record[start..start + size].copy_from(after)
+    record[start..start + size].copy_from(after)
   }
 
+  prove record[start..start + size] == after
   start + size
 }
 

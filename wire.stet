@@ -3,11 +3,35 @@
 must only panic explicitly
 
 import ./bus { Address, Bus, Cost }
+import ./proofs/memory { Memory }
 
-// The counts are for one call, and are narrower than a Cost's to save room.
-pub type Wire { reads: u32, writes: u32, bytes: u32 }
+// The counts are for one call, and are narrower than a Cost's to save room. The other fields take
+// none. They let a claim say "as long as the chip keeps what's written to it".
+pub type Wire {
+  reads: u32,
+  writes: u32,
+  bytes: u32,
 
-pub fn Wire.new() -> Wire { Wire { reads: 0, writes: 0, bytes: 0 } }
+  // The last byte that crossed the wire for each address.
+  pub readonly memory: ProofOnly<Memory>,
+
+  // This is true until a read returns something else.
+  pub readonly is_intact: ProofOnly<Bool>,
+}
+
+pub fn Wire.new() -> Wire {
+  claim result.is_intact and result.cost() == Cost {}
+
+  Wire {
+    reads: 0,
+    writes: 0,
+    bytes: 0,
+    memory: proof_only(Memory.unknown()),
+    is_intact: proof_only(true),
+  }
+}
+
+pub fn Wire.reset_cost(edit self) { (@reads, @writes, @bytes) = (0, 0, 0) }
 
 pub fn Wire.cost(self) -> Cost { Cost { reads: @reads, writes: @writes, bytes: @bytes } }
 
@@ -24,8 +48,12 @@ pub spec fn counted(before: Cost, after: Cost) -> Bool {
 
 pub fn Wire.read(edit self, address: Address, edit into: [u8]) {
   claim counted((old self).cost(), @cost())
+  claim @is_intact == (old @is_intact and (old @memory).allows(address, into))
+  claim @memory == (old @memory).with_bytes(address, into)
 
   size = receive(address, edit into)
+  @is_intact = proof_only(@is_intact and @memory.allows(address, into))
+  @memory = proof_only(@memory.with_bytes(address, into))
   (@reads, @bytes) = (total(@reads, 1), total(@bytes, size))
 }
 
@@ -33,7 +61,8 @@ pub fn Wire.read(edit self, address: Address, edit into: [u8]) {
 // the buffers that the bus was lent.
 fn receive(address: Address, edit into: [u8]) -> Size {
   claim Bus.read.calls.size == 1 and result == into.size
-  claim before Bus.read(_, lent) { lent.size == (old into).size }
+  claim before Bus.read(at, lent) { at == address and lent.size == (old into).size }
+  claim every Bus.read(_, filled) returned _ { filled == into }
 
   Bus.read(address, edit into)
   into.size
@@ -41,8 +70,12 @@ fn receive(address: Address, edit into: [u8]) -> Size {
 
 pub fn Wire.write(edit self, address: Address, bytes: [u8]) {
   claim counted((old self).cost(), @cost())
+  claim @memory == (old @memory).with_bytes(address, bytes)
+  claim Bus.write.calls.size == 1
+  claim before Bus.write(at, sent) { at == address and sent == bytes }
 
   Bus.write(address, bytes)
+  @memory = proof_only(@memory.with_bytes(address, bytes))
   (@writes, @bytes) = (total(@writes, 1), total(@bytes, bytes.size))
 }
 

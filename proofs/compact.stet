@@ -168,7 +168,7 @@ proof fn body_is_spelled(set: Marks, code: Int, bytes: [u8]) {
 }
 
 // What a reader that has got as far as the head knows of a set that was written there.
-spec fn Marks.fits_head(self, head: Int, body: [u8], units: Int) -> Bool {
+pub spec fn Marks.fits_head(self, head: Int, body: [u8], units: Int) -> Bool {
   (code, number) = (head / 4096, head % 4096)
   code >= 1
     and form_size(head) <= head_bytes + (units + 7) / 8
@@ -183,9 +183,10 @@ spec fn Marks.fits_head(self, head: Int, body: [u8], units: Int) -> Bool {
     }
 }
 
-proof fn head_of(set: Marks, bytes: [u8], units: Int) {
+pub proof fn head_of(set: Marks, bytes: [u8], units: Int) {
   require set.starts(bytes, units)
   claim set.fits_head(number_at(bytes, 0), bytes[head_bytes..], units)
+  claim is_head(number_at(bytes, 0), units)
 
   size = form_size(number_at(bytes, 0))
   unfold set.is_spelled_by(bytes[..size])

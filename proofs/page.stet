@@ -53,3 +53,114 @@ pub proof fn one_more_free(
     }
   }
 }
+
+// Records on the chip.
+
+// Whether no transfer went outside the page's room, and the chip wasn't found sound again.
+pub spec fn Site.is_all_that_changed(self, before: Wire, after: Wire) -> Bool {
+  (before.is_intact or not after.is_intact)
+    and after.memory.is_same_outside(before.memory, @address, @address + room_for(@units))
+}
+
+// Whether the chip holds the page's record, as `write` left it.
+pub spec fn Page.is_stored_in(self, memory: Memory) -> Bool {
+  opaque
+
+  @is_encoded() and memory.holds(@site.address, @record[..@encoded_size()])
+}
+
+// Whether what the page believes of the chip is true, so that `write` can leave those bytes out.
+pub spec fn Page.is_in_step_with(self, memory: Memory) -> Bool {
+  @was_well_formed and memory.holds(@site.address, @record[..@known])
+}
+
+spec fn Page.encoded_headers(self) -> Int { form_size(number_at(@record, 0)) }
+
+spec fn Page.encoded_size(self) -> Int {
+  @encoded_headers() + form_size(number_at(@record, @encoded_headers()))
+}
+
+spec fn Page.is_encoded(self) -> Bool {
+  @encoded_size() <= room_for(@site.units) and @is_spelled_by(@record, @encoded_headers())
+}
+
+// Whether these bytes start with the page's headers, and then its free list.
+spec fn Page.is_spelled_by(self, bytes: [u8], headers: Int) -> Bool {
+  headers == form_size(number_at(bytes, 0))
+    and @starts.starts(bytes, @site.units)
+    and @free_list.starts(bytes[headers..], @site.units)
+    and @free_list.has_ranks(@holes, @starts, page_units)
+    and (@site.first_unit > 0 or @starts.contains(0))
+}
+
+proof fn spelled_in_turn(page: Page, headers: Int, size: Int) {
+  require 0 <= headers <= size <= room_for(page.site.units)
+  require page.starts.is_spelled_by(page.record[..headers])
+  require page.free_list.is_spelled_by(page.record[headers..size])
+  require page.free_list.has_ranks(page.holes, page.starts, page_units)
+  claim page.encoded_size() == size
+  claim page.is_encoded() or (page.site.first_unit == 0 and page.header(0) is :absent)
+
+  marks.few_ranks(page.starts, page.site.units)
+  prove number_at(page.record, 0) == number_at(page.record[..headers], 0)
+  prove number_at(page.record, headers) == number_at(page.record[headers..size], 0)
+  prove number_at(page.record, headers) == number_at(page.record[headers..], 0)
+  prove page.record[headers..][..size - headers] == page.record[headers..size]
+}
+
+// Whether the known bytes are those that `first` had, and `now` only adds to that.
+spec fn Page.has_fetched(self, first: Memory, now: Memory) -> Bool {
+  first.allows(@site.address, @record[..@known])
+    and now.holds(@site.address, @record[..@known])
+    and now.is_same_outside(first, @site.address, @site.address + @known)
+}
+
+// What a reader can rely on, once it has this many bytes of the page's record.
+spec fn Page.is_begun_by(self, bytes: [u8], known: Int) -> Bool {
+  headers = form_size(number_at(bytes, 0))
+  size = headers + form_size(number_at(bytes, headers))
+  known < head_bytes
+    or (marks.is_head(number_at(bytes, 0), @site.units)
+      and (known < headers + head_bytes
+        or (marks.is_head(number_at(bytes, headers), @site.units)
+          and (known < size or @is_spelled_by(bytes, headers)))))
+}
+
+proof fn fetched_what_was_written(page: Page, written: Page, memory: Memory) {
+  require written.site == page.site and written.is_stored_in(memory)
+  require memory.allows(page.site.address, page.record[..page.known])
+  claim written.is_begun_by(page.record, page.known)
+
+  (headers, size) = (written.encoded_headers(), written.encoded_size())
+  prove written.is_encoded()
+  prove every at in 0..min(page.known, size) { page.record[at] == written.record[at] } by {
+    prove memory.at(page.site.address + at) == written.record[at]
+  }
+
+  marks.head_of(written.starts, written.record, page.site.units)
+  marks.head_of(written.free_list, written.record[headers..], page.site.units)
+  prove number_at(written.record[headers..], 0) == number_at(written.record, headers)
+  prove page.known < head_bytes or number_at(page.record, 0) == number_at(written.record, 0)
+  prove page.known < headers + head_bytes
+    or number_at(page.record, headers) == number_at(written.record, headers)
+  if page.known >= size {
+    prove page.record[..headers] == written.record[..headers]
+    prove page.record[headers..][..size - headers] == written.record[headers..][..size - headers]
+    prove number_at(page.record[headers..], 0) == number_at(page.record, headers)
+  }
+}
+
+proof fn same_sets(page: Page, written: Page) {
+  require page.site == written.site and page.starts == written.starts
+  require page.holes.has_ranked(written.free_list, page.starts, page_units)
+  require written.free_list.has_ranks(written.holes, written.starts, page_units)
+  claim page.has_same_headers(written)
+
+  prove every at: Int { page.holes.contains(at) == written.holes.contains(at) }
+}
+
+pub proof fn stays_stored(page: Page, before: Memory, after: Memory, from: Int, to: Int) {
+  require page.is_stored_in(before) and after.is_same_outside(before, from, to)
+  require to <= page.site.address or page.site.address + room_for(page.site.units) <= from
+  claim page.is_stored_in(after)
+}
