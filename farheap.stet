@@ -5,15 +5,16 @@ pub module
 
 must only panic explicitly
 
-part search, sweep, proofs/summary
+part local, search, sweep, proofs/local, proofs/soundness, proofs/summary
 
 import ./bus { Address, Bus, Cost }
 import ./lane { Lane, Survey }
-import ./layout { Layout, Place, ZoneNumber, max_zones }
-import ./marks { Damaged, Stride }
-import ./page { Page, Site, max_record }
+import ./layout { Layout, Place, Units, ZoneNumber, max_pages, max_zones }
+import ./marks { Damaged, Stride, is_multiple }
+import ./page { Header, Page, Site, max_record }
 import ./pending { Pending, some_zone_is_marked, marks_match_queue }
-import ./slabs { Slabs }
+import ./proofs/ledger { Blocks, Headers, Ledger, block_added, fewer_holes, nobody, still_stored }
+import ./slabs { Slabs, Verdict }
 import ./wire { Wire, counted }
 import ./zones { ZoneSet, weighs_less }
 
@@ -51,6 +52,7 @@ pub unique type FarHeap {
   slabs: Slabs,
   next_probe: u8,  // The page that's tried next, in a zone that has several.
   is_damaged: Bool,
+  ledger: ProofOnly<Ledger>,
 }
   claim every zone in @layout.zones..max_zones { @bounds[zone] == 0 }
   claim every zone in 0..max_zones { not @blank.has(zone) or @bounds[zone] >= @layout.zone_units }
@@ -85,6 +87,7 @@ pub fn FarHeap.new(
     slabs: Slabs(),
     next_probe: 0,
     is_damaged: false,
+    ledger: proof_only(Ledger.empty()),
   }
 }
 
@@ -128,24 +131,6 @@ pub fn FarHeap.allocate(edit self, bytes: Size) -> Address fails HeapError uses 
   @layout.address_of(place)
 }
 
-inline fn FarHeap.carve_from_slab(edit self, stride: Stride) -> Place? {
-  claim every zone in 0..max_zones {
-    @slabs.with_frees.has(zone) == (old @slabs).with_frees.has(zone)
-  }
-
-  claim if result is some(place) { @layout.has_room_at(place, stride) }
-
-  @slabs.carve(stride)
-}
-
-inline fn FarHeap.carve_from_lane(edit self, units: Int) -> Place? {
-  require units >= 1
-  claim (result is not none) == ((old @lane).has_room() and (old @lane).fits(units))
-  claim if result is some(place) { @layout.has_room_at(place, units) }
-
-  @lane.carve(units)
-}
-
 // Gives a block back. This costs nothing until there's no room to remember it, and then one zone's
 // frees are applied.
 pub fn FarHeap.free(edit self, address: Address) fails HeapError uses bus.Bus {
@@ -157,7 +142,7 @@ pub fn FarHeap.free(edit self, address: Address) fails HeapError uses bus.Bus {
 
   @begin_call()
   place = @layout.place_of(address) else fail :bad_free(address)
-  if @slabs.free(place) is not :kept { @free_slowly(place) }
+  if @free_in_slab(place) is not :kept { @free_slowly(place) }
 }
 
 // A sweep can move a slab's mark, so this starts again after each one.
@@ -170,7 +155,7 @@ fn FarHeap.free_slowly(edit self, place: Place) fails HeapError {
     decreases (@pending.zones.weight(), @total_marks())
 
     spec start = self
-    verdict = @slabs.free(place)
+    verdict = @free_in_slab(place)
     proof one_mark_moved(start, self, place.zone)
     match verdict {
       :kept => return
@@ -189,12 +174,7 @@ fn FarHeap.free_slowly(edit self, place: Place) fails HeapError {
         }
       }
 
-      // A free of the lane's holes can't wait, or it could take away a block that's carved there.
-      :above_mark => if not @lane.offers(place) and @pending.add(@layout, place) {
-        return
-      } else {
-        break
-      }
+      :above_mark => if @queue_free(place) { return } else { break }
     }
   }
 
@@ -209,7 +189,7 @@ fn FarHeap.shed_spares(edit self, stride: Stride) fails HeapError {
 
   cut = @slabs.cut(stride)
   if @slabs.unsent.has(cut.zone) { @update(cut.zone) }
-  @slabs.lower_mark(cut.zone, cut.unit)
+  @lower_mark(cut.zone, cut.unit)
   proof one_mark_moved(old self, self, cut.zone)
 }
 
@@ -234,6 +214,58 @@ pub fn FarHeap.flush(edit self) fails HeapError uses bus.Bus {
   }
 
   if @lane.has_unsent() { @update(@lane.zone) }
+}
+
+// Where the block in use that has this unit starts, or `nobody`.
+spec fn FarHeap.block_at(self, zone: ZoneNumber, unit: Int) -> Int {
+  start = @blocks(zone).owner(unit)
+  if @is_waiting(zone, start) { nobody } else { start }
+}
+
+// Whether all that the heap keeps, locally and on the chip, agrees about where the blocks are.
+spec fn FarHeap.is_sound(self) -> Bool {
+  opaque
+
+  claim if result { not @is_damaged }
+
+  every zone in 0..@layout.zones { @is_sound_in(zone) }
+}
+
+// Whether the heap was sound, and the chip has kept all that was written to it.
+spec fn FarHeap.follows_soundly(self, before: FarHeap) -> Bool {
+  before.is_sound() and @wire.is_intact
+}
+
+spec fn FarHeap.has_same_blocks(self, before: FarHeap) -> Bool {
+  @has_same_blocks_outside(before, -1)
+}
+
+spec fn FarHeap.has_same_blocks_outside(self, before: FarHeap, changed: Int) -> Bool {
+  every zone in 0..max_zones { zone == changed or @has_same_blocks_in(before, zone) }
+}
+
+// Whether the only change is a new block there, none of whose units was in use.
+spec fn FarHeap.has_gained(self, before: FarHeap, place: Place, units: Int) -> Bool {
+  @has_same_blocks_outside(before, place.zone) and @has_gained_in(before, place, units)
+}
+
+spec fn FarHeap.has_gained_in(self, before: FarHeap, place: Place, units: Int) -> Bool {
+  every unit: Int {
+    (was, now) = (before.block_at(place.zone, unit), @block_at(place.zone, unit))
+    if place.unit <= unit < place.unit + units {
+      was == nobody and now == place.unit
+    } else {
+      now == was
+    }
+  }
+}
+
+// Whether the only change is that the block that started there has gone, if there was one.
+spec fn FarHeap.has_lost(self, before: FarHeap, place: Place) -> Bool {
+  @has_same_blocks_outside(before, place.zone) and every unit: Int {
+    was = before.block_at(place.zone, unit)
+    @block_at(place.zone, unit) == if was == place.unit { nobody } else { was }
+  }
 }
 
 // The summary's verdict on a request. A zone with frees pending is never ruled out, since they may

@@ -44,14 +44,6 @@ fn FarHeap.refill(edit self, stride: Stride) -> Place? fails HeapError {
   @carve_from_slab(stride)
 }
 
-fn FarHeap.start_slab(edit self, zone: ZoneNumber, stride: Stride) {
-  proved require @is_unused(zone)
-  claim @changed_only(old self, zone) and not @slabs.with_frees.has(zone)
-
-  if @lane.zone == zone { @lane = Lane(zone, Survey(false)) }
-  @slabs.adopt(zone, stride, @layout.zone_units)
-}
-
 spec fn FarHeap.is_unused(self, zone: ZoneNumber) -> Bool {
   @blank.has(zone)
     and @slabs.size_in(zone) == 0
@@ -111,7 +103,7 @@ fn FarHeap.move_lane(edit self, zone: ZoneNumber, survey: Survey, units: Int) ->
   claim before Bus.write(address, data) { (old @layout).is_in_table(zone, address, data.size) }
   claim if succeeds { @layout.has_room_at(result, units) }
 
-  @slabs.release(zone)
+  @release_slab(zone)
   left = replace(edit @lane, Lane(zone, survey))
   place = @carve_from_lane(units) else never
 
