@@ -5,15 +5,19 @@ pub module
 
 must only panic explicitly
 
-part local, search, sweep, proofs/local, proofs/soundness, proofs/summary
+part local, search, sweep, proofs/local, proofs/soundness, proofs/summary, proofs/sweep
 
 import ./bus { Address, Bus, Cost }
 import ./lane { Lane, Survey }
 import ./layout { Layout, Place, Units, ZoneNumber, max_pages, max_zones }
 import ./marks { Damaged, Stride, is_multiple }
-import ./page { Header, Page, Site, max_record }
+import ./page { Header, Page, RecordSize, Site, room_for }
 import ./pending { Pending, some_zone_is_marked, marks_match_queue }
-import ./proofs/ledger { Blocks, Headers, Ledger, block_added, fewer_holes, nobody, still_stored }
+import ./proofs/ledger {
+  Blocks, Headers, Ledger, block_added, block_runs_on, blocks_add_no_hole, fewer_holes,
+  hole_runs_on, joined_page_fits, new_hole_fits, nobody, one_more_hole, page_shows_holes,
+  still_stored, was_freed,
+}
 import ./slabs { Slabs, Verdict }
 import ./wire { Wire, counted }
 import ./zones { ZoneSet, weighs_less }

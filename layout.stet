@@ -124,6 +124,7 @@ pub spec fn Layout.is_site(self, zone: Int, site: Site) -> Bool {
   0 <= zone < @zones
     and site.first_unit % 2 == 0
     and site.end() <= @zone_units
+    and (site.end() % 2 == 0 or site.end() == @zone_units)
     and (@pages() == 1) == (site.units == @zone_units)
     and @is_in_table(zone, site.address, page.room_for(site.units))
 }

@@ -110,7 +110,7 @@ inline fn FarHeap.queue_free(edit self, place: Place) -> Bool {
 }
 
 fn FarHeap.start_slab(edit self, zone: ZoneNumber, stride: Stride) {
-  proved require @is_unused(zone)
+  proved require @is_unused(zone) and stride <= @layout.zone_units
   claim @changed_only(old self, zone) and not @slabs.with_frees.has(zone)
   claim @keeps_all(old self)
 

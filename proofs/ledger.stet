@@ -1,6 +1,7 @@
 // A plain account of where the blocks are, and of what the chip's records say. Only proofs use
 // this.
 
+import ../lane { Survey }
 import ../layout { max_units, max_zones }
 import ../marks { is_multiple }
 import ../page { Header, Page, Site, stays_stored }
@@ -92,6 +93,24 @@ pub spec fn Blocks.without(self, start: Int) -> Blocks {
   }
 }
 
+// Leaves out the blocks whose headers have been changed to holes.
+pub spec fn Blocks.without_freed(self, before: Page, after: Page) -> Blocks {
+  opaque
+
+  claim every unit: Int {
+    result.owner(unit) == if was_freed(before, after, @owner(unit)) { nobody } else { @owner(unit) }
+  }
+
+  Blocks {
+    owners: range_list(0, max_units)
+      .map(unit => if was_freed(before, after, @owner(unit)) { nobody } else { @owner(unit) }),
+  }
+}
+
+pub spec fn was_freed(before: Page, after: Page, unit: Int) -> Bool {
+  before.header(unit) is :block and after.header(unit) is :hole
+}
+
 // Each block is one run of units, inside the zone.
 pub spec fn Blocks.is_well_formed(self, zone_units: Int) -> Bool {
   opaque
@@ -148,6 +167,23 @@ pub spec fn Blocks.match_headers(self, headers: Headers, from: Int, to: Int) -> 
   every unit: Int { not from <= unit < to or @allows(unit, headers.at(unit)) }
 }
 
+pub spec fn Blocks.match_page(self, page: Page) -> Bool {
+  every unit: Int {
+    not page.site.first_unit <= unit < page.site.end() or @allows(unit, page.header(unit))
+  }
+}
+
+pub spec fn Blocks.has_holes_of(self, survey: Survey) -> Bool {
+  every unit: Int { not survey.offers(unit) or @owner(unit) == nobody }
+}
+
+// Whether the survey has only real holes below `end`, and has seen the largest there.
+pub spec fn Blocks.is_surveyed(self, survey: Survey, end: Int) -> Bool {
+  @holes_fit(0, end, survey.largest)
+    and @has_holes_of(survey)
+    and every unit: Int { unit < end or not survey.offers(unit) }
+}
+
 // What a zone's records said when they were last written.
 pub spec type Headers { list: List<Header> }
 
@@ -165,6 +201,23 @@ pub spec fn Headers.blank() -> Headers {
   }
 
   Headers { list: [:hole] }
+}
+
+pub spec fn Headers.with_page(self, page: Page) -> Headers {
+  opaque
+
+  claim every unit in 0..max_units {
+    result.at(unit)
+      == if page.site.first_unit <= unit < page.site.end() { page.header(unit) } else { @at(unit) }
+  }
+
+  Headers {
+    list: range_list(0, max_units).map(unit => if page.site.first_unit <= unit < page.site.end() {
+      page.header(unit)
+    } else {
+      @at(unit)
+    }),
+  }
 }
 
 // Whether the chip has a record of these headers for the page.
@@ -236,5 +289,124 @@ pub proof fn fewer_holes(
 
   prove every low in start..=to {
     every high in low..=to { not after.is_free(low, high) or before.is_free(low, high) }
+  }
+}
+
+// A hole lasts until the next block's header.
+pub proof fn hole_runs_on(blocks: Blocks, page: Page, from: Int, to: Int) {
+  require blocks.match_page(page) and page.lacks(:block, from, to) and to <= page.site.end()
+  require blocks.is_free(from, max(from + 1, page.site.first_unit))
+  claim blocks.is_free(from, to)
+
+  prove every unit in from..to { blocks.owner(unit) == nobody }
+}
+
+// And blocks last until the next hole's.
+pub proof fn block_runs_on(blocks: Blocks, page: Page, from: Int, to: Int) {
+  require blocks.match_page(page)
+    and page.lacks(:hole, from, to)
+    and page.site.first_unit <= from
+    and to <= page.site.end()
+  require from == 0 or blocks.owner(from - 1) != nobody or page.header(from) is :block
+  claim blocks.is_used(from, to)
+
+  prove every unit in from..to { blocks.owner(unit) != nobody }
+}
+
+pub proof fn page_shows_holes(blocks: Blocks, page: Page) {
+  require blocks.match_page(page)
+  claim every unit: Int { not page.has_free(unit) or blocks.owner(unit) == nobody }
+
+  prove every unit in page.site.first_unit..page.site.end() {
+    page.extent(unit) is not :hole or blocks.owner(unit) == nobody
+  }
+}
+
+pub proof fn joined_page_fits(blocks: Blocks, before: Page, after: Page) {
+  require blocks.match_page(before) and after.site == before.site and after.has_joined_holes(before)
+  claim blocks.match_page(after)
+
+  page_shows_holes(blocks, before)
+  prove every unit: Int {
+    before.header(unit) is :absent
+      or before.extent(unit - 1) is not :hole
+      or (unit > 0 and before.has_free(unit - 1))
+  }
+}
+
+pub proof fn blocks_add_no_hole(blocks: Blocks, from: Int, to: Int, bound: Int) {
+  require 0 <= from <= to
+    and bound >= 0
+    and blocks.holes_fit(0, from, bound)
+    and blocks.is_used(from, to)
+  claim blocks.holes_fit(0, to, bound)
+
+  prove every start in 0..=to {
+    every end in start..=to {
+      start == end or end <= from or blocks.owner(end - 1) != nobody
+    }
+  }
+}
+
+// Takes in the hole `from..to`, and whatever follows it up to `end`.
+pub proof fn one_more_hole(
+  blocks: Blocks,
+  from: Int,
+  to: Int,
+  end: Int,
+  old_bound: Int,
+  bound: Int,
+) {
+  require 0 <= from <= to <= end
+    and blocks.holes_fit(0, from, old_bound)
+    and bound >= max(old_bound, to - from)
+  require (from == 0 or blocks.owner(from - 1) != nobody) and blocks.is_used(to, end)
+  claim blocks.holes_fit(0, end, bound)
+
+  prove blocks.holes_fit(0, to, bound)
+
+  blocks_add_no_hole(blocks, to, end, bound)
+}
+
+// Where the run of free units that ends at this one starts.
+spec fn Blocks.hole_start(self, end: Int) -> Int {
+  decreases end
+  claim min(end, 0) <= result <= end
+    and @is_free(result, end)
+    and (result <= 0 or @owner(result - 1) != nobody)
+
+  if end > 0 and @owner(end - 1) == nobody { @hole_start(end - 1) } else { end }
+}
+
+// A run that wasn't free before has a block in it that was freed, whose hole was measured.
+pub proof fn new_hole_fits(
+  before: Blocks,
+  was: Page,
+  page: Page,
+  zone_units: Int,
+  bound: Int,
+  start: Int,
+  end: Int,
+) {
+  spec after = before.without_freed(was, page)
+
+  require before.is_well_formed(zone_units)
+    and after.match_page(page)
+    and page.bounds_new_holes(was, bound)
+  require 0 <= start <= end and after.is_free(start, end) and not before.is_free(start, end)
+
+  claim end - start <= bound
+
+  blocks = before.without_freed(was, page)
+  from = blocks.hole_start(start)
+  prove every unit in start..end { before.owner(unit) == nobody or end - start <= bound } by {
+    if before.owner(unit) != nobody {
+      freed = before.owner(unit)
+      prove was_freed(was, page, freed) and page.bounds_hole(freed, bound)
+      prove blocks.is_free(freed, unit + 1)
+      prove from <= freed and page.lacks(:block, from, end)
+      prove from > page.site.first_unit and end < page.site.end()
+      prove page.header(from) is :hole
+    }
   }
 }

@@ -51,7 +51,8 @@ spec fn FarHeap.lane_agrees(self, zone: ZoneNumber) -> Bool {
 spec fn FarHeap.slab_agrees(self, zone: ZoneNumber) -> Bool {
   (blocks, stride, mark) = (@blocks(zone), @slabs.size_in(zone), @slabs.mark_in(zone))
   stride == 0
-    or (blocks.is_slab(stride, @layout.zone_units)
+    or (stride <= @layout.zone_units
+      and blocks.is_slab(stride, @layout.zone_units)
       and blocks.is_free(mark, @slabs.run_end(zone))
       and (every unit in 0..mark {
         not is_multiple(unit, stride)
@@ -75,7 +76,7 @@ spec fn FarHeap.overlay(self, zone: ZoneNumber, unit: Int, header: Header) -> He
 
 // The chip has the zone's headers from this page on, unless the zone is blank.
 spec fn FarHeap.is_on_chip_from(self, zone: ZoneNumber, number: Int) -> Bool {
-  if not @blank.has(zone) { return @has_stored(zone, number, @layout.pages()) }
+  if not @blank.has(zone) { return @has_stored(zone, number, max_pages) }
   (@has_unsent(zone) or @is_all_free(zone))
     and every unit in @layout.page_start(number)..@layout.zone_units {
       @headers(zone).at(unit) == Headers.blank().at(unit)
