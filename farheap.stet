@@ -77,6 +77,13 @@ pub fn FarHeap.new(
   claim never allocates
   claim if succeeds { counted(Cost {}, result.last_cost()) }
 
+  // It starts out sound, with no blocks.
+  claim if succeeds {
+    result.is_sound() and result.wire.is_intact and result.has_no_blocks()
+  } by {
+    if succeeds { new_heap_is_sound(result) }
+  }
+
   plan = Layout(start, size, unit, zones)
   var bounds = [u16(0); max_zones]
   bounds[..zones].fill(u16(plan.zone_units))
@@ -124,6 +131,24 @@ pub fn FarHeap.allocate(edit self, bytes: Size) -> Address fails HeapError uses 
     @pending.is_empty() and every zone in 0..max_zones { @rules_out(zone, bytes) }
   }
 
+  // A new block overlaps none that's in use, and a request that fails changes none.
+  claim if @follows_soundly(old self) {
+    @is_sound()
+      and if succeeds {
+        @layout.place_of(result) is some(place)
+          and @has_gained(old self, place, @layout.units_for(bytes))
+      } else {
+        @has_same_blocks(old self)
+      }
+  }
+
+  // A refusal means that no hole fits.
+  claim if fails :no_room and @follows_soundly(old self) {
+    every zone in 0..@layout.zones { not @has_hole(zone, @layout.units_for(bytes)) }
+  }
+
+  claim if fails problem { @has_failed_fairly(old self, problem) }
+
   @begin_call()
   units = @layout.units_for(bytes)
   prove every zone in 0..max_zones { @may_fit(zone, units) == not @rules_out(zone, bytes) }
@@ -144,6 +169,18 @@ pub fn FarHeap.free(edit self, address: Address) fails HeapError uses bus.Bus {
   claim before Bus.read(at, into) { (old @layout).is_table_memory(at, into.size) }
   claim before Bus.write(at, data) { (old @layout).is_table_memory(at, data.size) }
 
+  // It takes away the block that starts there, if there is one, and never any other.
+  claim if @follows_soundly(old self) {
+    @is_sound()
+      and if succeeds {
+        @layout.place_of(address) is some(place) and @has_lost(old self, place)
+      } else {
+        @has_same_blocks(old self)
+      }
+  }
+
+  claim if fails problem { @has_failed_fairly(old self, problem) }
+
   @begin_call()
   place = @layout.place_of(address) else fail :bad_free(address)
   if @free_in_slab(place) is not :kept { @free_slowly(place) }
@@ -153,9 +190,17 @@ pub fn FarHeap.free(edit self, address: Address) fails HeapError uses bus.Bus {
 fn FarHeap.free_slowly(edit self, place: Place) fails HeapError {
   require @layout.has(place)
   claim counted((old @wire).cost(), @wire.cost())
+  claim if fails or not @follows_soundly(old self) {
+    @keeps_all(old self)
+  } else {
+    @is_sound() and @has_lost(old self, place)
+  }
+
+  claim if fails problem { @has_failed_fairly(old self, problem) }
 
   loop {
     invariant counted((old @wire).cost(), @wire.cost())
+    invariant @keeps_all(old self)
     decreases (@pending.zones.weight(), @total_marks())
 
     spec start = self
@@ -190,6 +235,8 @@ fn FarHeap.shed_spares(edit self, stride: Stride) fails HeapError {
   claim counted((old @wire).cost(), @wire.cost())
   claim @pending.zones.is_subset_of((old self).pending.zones)
   claim if succeeds { @total_marks() < (old self).total_marks() }
+  claim @keeps_all(old self)
+  claim if fails problem { @has_failed_fairly(old self, problem) }
 
   cut = @slabs.cut(stride)
   if @slabs.unsent.has(cut.zone) { @update(cut.zone) }
@@ -205,10 +252,12 @@ pub fn FarHeap.flush(edit self) fails HeapError uses bus.Bus {
   claim counted(Cost {}, @last_cost())
   claim before Bus.read(address, into) { (old @layout).is_table_memory(address, into.size) }
   claim before Bus.write(address, data) { (old @layout).is_table_memory(address, data.size) }
+  claim if @follows_soundly(old self) { @is_sound() and @has_same_blocks(old self) }
+  claim if fails problem { @has_failed_fairly(old self, problem) }
 
   @begin_call()
   while @pending.zones.union(@slabs.unsent).lowest() is some(zone) {
-    invariant counted(Cost {}, @last_cost())
+    invariant counted(Cost {}, @last_cost()) and @keeps_all(old self)
     decreases @pending.zones.union(@slabs.unsent).weight()
 
     spec before = @pending.zones.union(@slabs.unsent)
@@ -224,6 +273,39 @@ pub fn FarHeap.flush(edit self) fails HeapError uses bus.Bus {
 spec fn FarHeap.block_at(self, zone: ZoneNumber, unit: Int) -> Int {
   start = @blocks(zone).owner(unit)
   if @is_waiting(zone, start) { nobody } else { start }
+}
+
+// Whether a block that's in use starts at this address.
+spec fn FarHeap.is_in_use(self, address: Address) -> Bool {
+  @layout.place_of(address) is some(place) and @starts_block(place)
+}
+
+spec fn FarHeap.starts_block(self, place: Place) -> Bool {
+  @block_at(place.zone, place.unit) == place.unit
+}
+
+spec fn FarHeap.has_no_blocks(self) -> Bool {
+  every zone in 0..max_zones {
+    every unit: Int { @block_at(zone, unit) == nobody }
+  }
+}
+
+// Whether the zone has so many units in a row that aren't in use.
+spec fn FarHeap.has_hole(self, zone: ZoneNumber, units: Int) -> Bool {
+  opaque
+
+  any start in 0..=@layout.zone_units - units {
+    every unit in start..start + units { @block_at(zone, unit) == nobody }
+  }
+}
+
+// A sound chip is never called damaged, and a block that's in use is never called a bad free.
+spec fn FarHeap.has_failed_fairly(self, before: FarHeap, problem: HeapError) -> Bool {
+  not @follows_soundly(before) or match problem {
+    :no_room => true
+    :bad_free(address) => not before.is_in_use(address)
+    :damaged => false
+  }
 }
 
 // Whether all that the heap keeps, locally and on the chip, agrees about where the blocks are.
@@ -288,6 +370,10 @@ fn FarHeap.may_fit(self, zone: ZoneNumber, units: Int) -> Bool {
 fn FarHeap.with_frees(self) -> ZoneSet { @pending.zones.union(@slabs.with_frees) }
 
 fn FarHeap.begin_call(edit self) fails HeapError {
+  claim @keeps_all(old self) and @wire.is_intact == old @wire.is_intact and @wire.cost() == Cost {}
+  claim if fails { fails :damaged and @is_damaged }
+
   @wire.reset_cost()
+  proof nothing_changed(old self, self)
   if @is_damaged { fail :damaged }
 }

@@ -180,6 +180,11 @@ pub fn Layout.address_of(self, place: Place) -> Address {
 // Returns none if no block could start at the address.
 pub fn Layout.place_of(self, address: Address) -> Place? {
   claim if result is some(place) { @has(place) and @address_of(place) == address }
+  claim every place: Place {
+    not (@has(place) and @address_of(place) == address) or result == place
+  } by {
+    one_place_each(self, place, address)
+  }
 
   offset = address - @blocks_start
   if offset < 0 { return none }
@@ -187,6 +192,27 @@ pub fn Layout.place_of(self, address: Address) -> Place? {
   if index * @unit != offset or index >= Int(@zones) * @zone_units { return none }
   zone = Int(u32(index) / @zone_units)
   Place { zone, unit: index - zone * @zone_units }
+}
+
+proof fn one_place_each(plan: Layout, place: Place, address: Int) {
+  spec index = (address - plan.blocks_start) / plan.unit
+  claim if plan.has(place) and plan.address_of(place) == address {
+    index == plan.index_of(place)
+      and index < Int(plan.zones) * plan.zone_units
+      and index / plan.zone_units == place.zone
+  }
+}
+
+// Blocks that share no unit share no byte.
+pub proof fn blocks_are_apart(plan: Layout, a: Place, a_units: Size, b: Place, b_units: Size) {
+  require a_units >= 1
+    and b_units >= 1
+    and plan.has_room_at(a, a_units)
+    and plan.has_room_at(b, b_units)
+  require a.zone < b.zone or (a.zone == b.zone and a.unit + a_units <= b.unit)
+  claim plan.address_of(a) + a_units * plan.unit <= plan.address_of(b)
+
+  prove plan.index_of(a) + a_units <= plan.index_of(b)
 }
 
 // The unit is nearly always a power of two.

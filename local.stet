@@ -84,10 +84,6 @@ inline fn FarHeap.free_in_slab(edit self, place: Place) -> Verdict {
   verdict
 }
 
-spec fn FarHeap.starts_block(self, place: Place) -> Bool {
-  @block_at(place.zone, place.unit) == place.unit
-}
-
 // Returns false if it's plainly not a block. A free of the lane's holes can't wait, or it could
 // take away a block that's carved there.
 inline fn FarHeap.queue_free(edit self, place: Place) -> Bool {
@@ -95,7 +91,12 @@ inline fn FarHeap.queue_free(edit self, place: Place) -> Bool {
   proved require @layout.has(place)
     and place.unit >= max(@slabs.mark_in(place.zone), @slabs.run_end(place.zone))
   claim if (old self).is_sound() {
-    @is_sound() and @has_lost(old self, place) and (result or not (old self).starts_block(place))
+    @is_sound()
+      and if result {
+        @has_lost(old self, place)
+      } else {
+        @has_same_blocks(old self) and not @starts_block(place)
+      }
   }
 
   prove if @is_sound() { @is_sound_in(place.zone) and @lane_agrees(place.zone) }

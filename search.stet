@@ -23,13 +23,18 @@ fn FarHeap.refill(edit self, stride: Stride) -> Place? fails HeapError {
   claim before Bus.read(address, into) { (old self).may_read(address, into.size, stride) }
   claim before Bus.write(address, data) { (old @layout).is_table_memory(address, data.size) }
   claim @rules_out_as_much(old self, stride)
-  claim if succeeds and result is some(place) { @layout.has_room_at(place, stride) }
+  claim if fails problem { @has_failed_fairly(old self, problem) }
+  claim if succeeds and result is some(place) {
+    @has_served(old self, place, stride)
+  } else {
+    @keeps_all(old self)
+  }
 
   // The lowest slabs are tried first, if they may have a hole above their marks.
   var untried = @slabs.zones_of(stride)
   while untried.lowest() is some(zone) {
     invariant counted((old @wire).cost(), @wire.cost())
-    invariant @rules_out_as_much(old self, stride)
+    invariant @rules_out_as_much(old self, stride) and @keeps_all(old self)
     decreases untried.weight()
 
     untried.remove(zone)
@@ -65,9 +70,14 @@ fn FarHeap.search(edit self, units: Int) -> Place fails HeapError {
   claim counted((old @wire).cost(), @wire.cost())
   claim before Bus.read(address, into) { (old self).may_read(address, into.size, units) }
   claim before Bus.write(address, data) { (old @layout).is_table_memory(address, data.size) }
-  claim if succeeds { @layout.has_room_at(result, units) }
+  claim if succeeds { @has_served(old self, result, units) } else { @keeps_all(old self) }
+  claim if fails problem { @has_failed_fairly(old self, problem) }
   claim if fails :no_room {
     @pending.is_empty() and every zone in 0..max_zones { not @may_fit(zone, units) }
+  }
+
+  claim if fails :no_room and @is_sound() {
+    every zone in 0..@layout.zones { not @has_hole(zone, units) }
   }
 
   if @lane.has_unsent()
@@ -79,7 +89,7 @@ fn FarHeap.search(edit self, units: Int) -> Place fails HeapError {
 
   while @zone_to_try(units) is some(zone) {
     invariant counted((old @wire).cost(), @wire.cost())
-    invariant @rules_out_as_much(old self, units)
+    invariant @rules_out_as_much(old self, units) and @keeps_all(old self)
     decreases @candidates(units)
 
     spec before = self
@@ -89,6 +99,10 @@ fn FarHeap.search(edit self, units: Int) -> Place fails HeapError {
   }
 
   proof some_zone_is_marked(@pending, @layout)
+  prove every zone in 0..@layout.zones { not (@is_sound() and @has_hole(zone, units)) } by {
+    if @is_sound() { bound_is_true(self, zone, units) }
+  }
+
   fail :no_room
 }
 
@@ -96,24 +110,38 @@ fn FarHeap.search(edit self, units: Int) -> Place fails HeapError {
 fn FarHeap.move_lane(edit self, zone: ZoneNumber, survey: Survey, units: Int) -> Place
     fails HeapError {
   require zone < @layout.zones and 1 <= units <= survey.largest
-  proved require @is_settled(zone) and survey.wants_holes and survey.is_before(@layout.zone_units)
+  proved require @is_settled(zone) and not @lane.has_unsent_in(zone)
+  proved require survey.wants_holes and survey.is_before(@layout.zone_units)
   claim counted((old @wire).cost(), @wire.cost())
   claim never fails :no_room
   claim before Bus.read(address, into) { (old @layout).is_in_table(zone, address, into.size) }
   claim before Bus.write(address, data) { (old @layout).is_in_table(zone, address, data.size) }
+  claim (old @wire).is_intact or not @wire.is_intact
   claim if succeeds { @layout.has_room_at(result, units) }
+  claim if @follows_soundly(old self) and (old self).blocks(zone).has_holes_of(survey) {
+    succeeds and @has_served(old self, result, units)
+  }
 
   @release_slab(zone)
-  left = replace(edit @lane, Lane(zone, survey))
+  left = @lane
+  @renew_lane(zone, survey)
   place = @carve_from_lane(units) else never
+  spec is_trusted =
+    (old self).is_sound() and (old self).blocks(zone).has_holes_of(survey) and (old @wire).is_intact
+  prove if is_trusted {
+    @is_sound_in(zone) and @has_gained_in(old self, place, units)
+  }
 
   // If the old lane still has headers to send, it's either worth keeping or in a zone that mustn't
   // be read for this request. So it stays, and this block's header is sent instead.
   if left.has_unsent() {
     @update(zone)
+    spec sent = self
     @lane = left
+    proof if is_trusted and @wire.is_intact { lane_has_left(sent, self, zone) }
   }
 
+  proof one_zone_changed(old self, self, zone)
   place
 }
 
@@ -124,11 +152,14 @@ fn FarHeap.survey(edit self, zone: ZoneNumber, units: Int) -> Survey fails HeapE
   claim never fails :no_room
   claim before Bus.read(address, into) { (old @layout).is_in_table(zone, address, into.size) }
   claim before Bus.write(address, data) { (old @layout).is_in_table(zone, address, data.size) }
-  claim @changed_only(old self, zone)
+  claim @changed_only(old self, zone) and @keeps_all(old self)
+  claim if fails problem { @has_failed_fairly(old self, problem) }
   claim if succeeds {
     @is_settled(zone)
+      and not @lane.has_unsent_in(zone)
       and result.wants_holes
       and result.is_before(@layout.zone_units)
+      and (not @follows_soundly(old self) or @blocks(zone).has_holes_of(result))
       and (result.largest >= units or @bounds[zone] < units)
   }
 
@@ -139,8 +170,11 @@ fn FarHeap.survey(edit self, zone: ZoneNumber, units: Int) -> Survey fails HeapE
     for _ in 0..probes {
       invariant counted((old @wire).cost(), @wire.cost())
       invariant @changed_only(old self, zone) and @slabs.size_in(zone) == 0 and not @blank.has(zone)
+      invariant @keeps_all(old self)
 
+      spec before = self
       @next_probe = u8((Int(@next_probe) + 1) % @layout.pages())
+      proof nothing_changed(before, self)
       found = @update_pages(zone, @next_probe)
       if found.largest >= units { return found }
     }

@@ -445,7 +445,11 @@ inline fn FarHeap.apply_frees(edit self, zone: ZoneNumber, edit page: Page) -> P
 
 fn FarHeap.report(self, zone: ZoneNumber, bad: Place?) fails HeapError {
   proved require @has_drained(zone, @layout.zone_units, bad)
-  claim if bad is not none { fails :bad_free(_) } else { succeeds and not @pending.zones.has(zone) }
+  claim if bad is some(place) {
+    fails :bad_free(address) and @layout.place_of(address) == place
+  } else {
+    succeeds and not @pending.zones.has(zone)
+  }
 
   proof marks_match_queue(@pending, @layout, zone)
   if bad is some(place) { fail :bad_free(@layout.address_of(place)) }

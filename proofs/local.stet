@@ -174,3 +174,12 @@ proof fn free_was_queued(before: FarHeap, after: FarHeap, place: Place) {
 
   claim after.is_sound_in(zone)
 }
+
+proof fn lane_has_left(before: FarHeap, after: FarHeap, zone: ZoneNumber) {
+  require before.is_sound_in(zone)
+    and after.has_same_chip(before, zone)
+    and after.ledger == before.ledger
+  require after.slabs == before.slabs and after.pending == before.pending
+  require after.lane.zone != zone and not before.lane.has_unsent_in(zone)
+  claim after.is_sound_in(zone)
+}

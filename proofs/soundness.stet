@@ -164,6 +164,44 @@ spec fn FarHeap.keeps_all(self, before: FarHeap) -> Bool {
     and (not @follows_soundly(before) or (@is_sound() and @has_same_blocks(before)))
 }
 
+spec fn FarHeap.has_served(self, before: FarHeap, place: Place, units: Int) -> Bool {
+  @layout.has_room_at(place, units)
+    and (before.wire.is_intact or not @wire.is_intact)
+    and (not @follows_soundly(before) or (@is_sound() and @has_gained(before, place, units)))
+}
+
+// With no frees waiting in a zone, its bound is the last word on what fits there.
+proof fn bound_is_true(heap: FarHeap, zone: ZoneNumber, units: Int) {
+  require heap.is_sound() and zone < heap.layout.zones and not heap.may_fit(zone, units)
+  claim not heap.has_hole(zone, units)
+
+  marks_match_queue(heap.pending, heap.layout, zone)
+  prove heap.is_sound_in(zone) and heap.has_true_bound(zone)
+  prove every unit: Int { heap.block_at(zone, unit) == heap.blocks(zone).owner(unit) }
+  prove every start in 0..=heap.layout.zone_units - units {
+    not heap.blocks(zone).is_free(start, start + units)
+  }
+}
+
+proof fn new_heap_is_sound(heap: FarHeap) {
+  require not heap.is_damaged and heap.pending.zones.is_empty() and not heap.lane.has_unsent()
+  require every unit: Int { not heap.lane.has_free(unit) }
+  require every zone in 0..heap.layout.zones {
+    heap.blank.has(zone) and heap.slabs.size_in(zone) == 0
+  }
+
+  require every zone in 0..max_zones {
+    heap.blocks(zone) == Blocks.empty() and heap.headers(zone) == Headers.blank()
+  }
+
+  claim heap.is_sound()
+
+  prove every zone in 0..heap.layout.zones { heap.is_sound_in(zone) } by {
+    prove heap.blocks(zone).is_well_formed(heap.layout.zone_units)
+    prove heap.agrees_from(zone, 0) and heap.has_true_bound(zone)
+  }
+}
+
 proof fn zone_is_untouched(before: FarHeap, after: FarHeap, zone: ZoneNumber, from: Int, to: Int) {
   require before.is_sound_in(zone) and not after.is_damaged and after.layout == before.layout
   require after.has_same_entries(before, zone) and after.slabs.is_same_in(before.slabs, zone)

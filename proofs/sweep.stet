@@ -20,14 +20,16 @@ spec fn FarHeap.is_open_at(self, zone: ZoneNumber, sweep: Sweep, end: Int) -> Bo
 // Whether the queue has only lost frees, and the bad one is among those.
 spec fn FarHeap.has_only_drained(self, before: FarHeap, zone: ZoneNumber, bad: Place?) -> Bool {
   @pending.is_part_of(before.pending, @layout, zone)
-    and (bad is none or before.pending.zones.has(zone))
+    and if bad is some(place) {
+      before.pending.zones.has(zone) and before.is_waiting(zone, place.unit)
+    }
 }
 
-// A sweep only reports a bad free if some free was waiting, and damage if the heap has given up.
+// A sweep only reports a free that was waiting, and damage if the heap has given up.
 spec fn FarHeap.may_report(self, before: FarHeap, zone: ZoneNumber, problem: HeapError) -> Bool {
   match problem {
     :no_room => false
-    :bad_free(_) => before.pending.zones.has(zone)
+    :bad_free(address) => before.pending.zones.has(zone) and not before.is_in_use(address)
     :damaged => @is_damaged
   }
 }
