@@ -5,14 +5,15 @@ pub module
 
 must only panic explicitly
 
-part local, search, sweep, proofs/local, proofs/soundness, proofs/summary, proofs/sweep
+part local, search, sweep, visit
+part proofs/local, proofs/soundness, proofs/summary, proofs/sweep
 
 import ./bus { Address, Bus, Cost }
 import ./lane { Lane, Survey }
 import ./layout { Layout, Place, Units, ZoneNumber, max_pages, max_zones }
 import ./marks { Damaged, Stride, is_multiple }
 import ./page { Header, Page, RecordSize, Site, room_for }
-import ./pending { Pending, some_zone_is_marked, marks_match_queue }
+import ./pending { Pending, marks_match_queue, some_zone_is_marked }
 import ./proofs/ledger {
   Blocks, Headers, Ledger, block_added, block_runs_on, blocks_add_no_hole, fewer_holes,
   hole_runs_on, joined_page_fits, new_hole_fits, nobody, one_more_hole, page_shows_holes,
@@ -56,7 +57,7 @@ pub unique type FarHeap {
   slabs: Slabs,
   next_probe: u8,  // The page that's tried next, in a zone that has several.
   is_damaged: Bool,
-  ledger: ProofOnly<Ledger>,
+  ledger: ProofOnly<Ledger>,  // Where each block is. Only proofs can read it, and it takes no room.
 }
   claim every zone in @layout.zones..max_zones { @bounds[zone] == 0 }
   claim every zone in 0..max_zones { not @blank.has(zone) or @bounds[zone] >= @layout.zone_units }
@@ -151,7 +152,6 @@ pub fn FarHeap.allocate(edit self, bytes: Size) -> Address fails HeapError uses 
 
   @begin_call()
   units = @layout.units_for(bytes)
-  prove every zone in 0..max_zones { @may_fit(zone, units) == not @rules_out(zone, bytes) }
   if units <= slabs.largest_units and (@carve_from_slab(units) else @refill(units)) is some(place) {
     return @layout.address_of(place)
   }
@@ -200,7 +200,6 @@ fn FarHeap.free_slowly(edit self, place: Place) fails HeapError {
 
   loop {
     invariant counted((old @wire).cost(), @wire.cost())
-    invariant @keeps_all(old self)
     decreases (@pending.zones.weight(), @total_marks())
 
     spec start = self
@@ -268,6 +267,8 @@ pub fn FarHeap.flush(edit self) fails HeapError uses bus.Bus {
 
   if @lane.has_unsent() { @update(@lane.zone) }
 }
+
+// What the claims above mean.
 
 // Where the block in use that has this unit starts, or `nobody`.
 spec fn FarHeap.block_at(self, zone: ZoneNumber, unit: Int) -> Int {

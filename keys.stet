@@ -80,6 +80,7 @@ pub fn Keys.add(edit self, key: Key) -> Bool {
 
   var above = @near(key), below = @after(above)
   while below.top > key {
+    // These are neighbors, and the key's place isn't above them.
     invariant @is_rest(above) and @is_rest(below) and @is_next(above, below) and above.top > key
     decreases below.end
 
@@ -102,7 +103,6 @@ inline fn Keys.append(edit self, key: Key) {
   proof joined(before, gap_bytes(gap))
   @size = u16(write_gap(edit @bytes, @size, gap))
   @top = u32(key + 1)
-  prove @bytes[..@size] == before + gap_bytes(gap)
 }
 
 // Splits the gap at the top of `above` in two.
@@ -122,11 +122,7 @@ inline fn Keys.insert_between(edit self, below: Rest, above: Rest, key: Key) {
     spliced(before, below.end, above.end, gaps)
   }
 
-  prove if above.end == below.end + 1 { lower + upper <= 128 } by {
-    one_byte(before[below.end])
-    split_at(before[..above.end], below.end)
-    prove before[..above.end][below.end..] == [before[below.end]]
-  }
+  prove if above.end == below.end + 1 { lower + upper <= 128 } by { one_byte(before[below.end]) }
 
   end = below.end + gap_size(lower) + gap_size(upper)
   @bytes.copy_items(above.end, end, @size - above.end)
@@ -202,7 +198,6 @@ pub inline fn Keys.cursor(self, limit: Size) -> Cursor {
 
   var above = Rest { end: 0, top: 0 }, rest = @near(limit)
   while rest.top > limit {
-    invariant @is_rest(rest) and @is_lowest_above(above, rest, limit)
     decreases rest.end
 
     (above, rest) = (rest, @after(rest))
@@ -237,9 +232,6 @@ pub inline fn Keys.remove(edit self, from: Size, to: Size) {
 
   var cursor = @cursor(to)
   while cursor.key() >= from {
-    invariant @has_cursor(cursor)
-      and cursor.limit == to
-      and @has_none(cursor.key() + 1, min(from, to))
     decreases cursor.key() + 1
 
     @advance(edit cursor)
@@ -289,7 +281,6 @@ inline fn Keys.below(self, limit: Size) -> Rest {
 
   var rest = @near(limit)
   while rest.top > limit {
-    invariant @is_rest(rest) and @has_none(rest.top, limit)
     decreases rest.end
 
     rest = @after(rest)
@@ -340,11 +331,7 @@ inline fn Keys.after(self, rest: Rest) -> Rest {
     (end, top) = (end - 1, top - distances[@bytes[end - 1]])
   }
 
-  proof {
-    skips_list_nothing(@bytes[..@size], end, rest.end - 1)
-    split_at(@bytes[..@size], end)
-    split_at(@bytes[..@size], rest.end - 1)
-  }
+  proof split_at(@bytes[..@size], end)
 
   Rest { end, top }
 }

@@ -88,9 +88,7 @@ pub fn Survey.add_page(edit self, page: Page) {
 
   var next = page.hole_from(0)
   while next is some(from) {
-    invariant @is_before(next else page.site.end())
     invariant if next is some(unit) { page.header(unit) is :hole }
-    invariant every unit: Int { not @offers(unit) or page.has_free(unit) }
     decreases page.site.end() - (next else page.site.end())
 
     to = page.block_from(from) else (page.site.first_unit + page.site.units)
@@ -263,7 +261,6 @@ pub fn Lane.mark_blocks(self, edit page: Page) {
 
   spec joined = page
   @blocks.each(first, first + page.site.units, next => {
-    invariant page.site == joined.site
     invariant every unit in first..page.site.end() {
       page.header(unit)
         == if unit > next and @blocks.has(unit) { Header.block } else { joined.header(unit) }

@@ -182,8 +182,6 @@ pub fn Layout.place_of(self, address: Address) -> Place? {
   claim if result is some(place) { @has(place) and @address_of(place) == address }
   claim every place: Place {
     not (@has(place) and @address_of(place) == address) or result == place
-  } by {
-    one_place_each(self, place, address)
   }
 
   offset = address - @blocks_start
@@ -194,15 +192,6 @@ pub fn Layout.place_of(self, address: Address) -> Place? {
   Place { zone, unit: index - zone * @zone_units }
 }
 
-proof fn one_place_each(plan: Layout, place: Place, address: Int) {
-  spec index = (address - plan.blocks_start) / plan.unit
-  claim if plan.has(place) and plan.address_of(place) == address {
-    index == plan.index_of(place)
-      and index < Int(plan.zones) * plan.zone_units
-      and index / plan.zone_units == place.zone
-  }
-}
-
 // Blocks that share no unit share no byte.
 pub proof fn blocks_are_apart(plan: Layout, a: Place, a_units: Size, b: Place, b_units: Size) {
   require a_units >= 1
@@ -211,8 +200,6 @@ pub proof fn blocks_are_apart(plan: Layout, a: Place, a_units: Size, b: Place, b
     and plan.has_room_at(b, b_units)
   require a.zone < b.zone or (a.zone == b.zone and a.unit + a_units <= b.unit)
   claim plan.address_of(a) + a_units * plan.unit <= plan.address_of(b)
-
-  prove plan.index_of(a) + a_units <= plan.index_of(b)
 }
 
 // The unit is nearly always a power of two.

@@ -134,10 +134,6 @@ inline fn FarHeap.release_slab(edit self, zone: ZoneNumber) {
   claim @keeps_others(old self, zone) and @keeps_zone(old self, zone)
 
   @slabs.release(zone)
-  proof if (old self).is_sound_in(zone) {
-    prove @lane_agrees(zone) and @will_match(zone, 0)
-    prove @is_sound_in(zone)
-  }
 }
 
 inline fn FarHeap.lower_mark(edit self, zone: ZoneNumber, unit: Units) {

@@ -99,9 +99,7 @@ pub fn Marks.remove_range(edit self, from: Edge, to: Edge) {
       @contains(at) == ((old self).contains(at) and not from <= at < min(to, index * 64))
     }
 
-    spec before = self
     @words[index] &= ~bits_below(to - index * 64) | bits_below(from - index * 64)
-    proof one_word_changed(before, self, index)
   }
 }
 
@@ -112,19 +110,8 @@ pub fn Marks.set_grid(edit self, stride: Stride, end: Edge) {
   }
 
   for index in 0..(end + 63) / 64 {
-    invariant every at: Int {
-      @contains(at)
-        == if 0 <= at < min(end, index * 64) {
-          is_multiple(at, stride)
-        } else {
-          (old self).contains(at)
-        }
-    }
-
-    spec before = self
     inside = bits_below(end - index * 64)
     @words[index] = (@words[index] & ~inside) | (grid_word(stride) & inside)
-    proof one_word_changed(before, self, index)
   }
 }
 
@@ -185,15 +172,13 @@ pub fn Marks.spacing(self) -> Int? {
   var expected = first
   spec var done = 0
   for index in 0..word_count {
-    invariant done <= index * 64 and @is_clear(done, index * 64)
+    // The last position that was seen is just below `done`, and the next has to be `expected`.
     invariant @is_spaced_so_far(first, stride, done, expected)
 
     var word = @words[index]
     spec var from = index * 64
-    proof word_of(self, index)
     while word != 0 {
       invariant @is_rest_of_word(index, from, word) and done <= from and @is_clear(done, from)
-      invariant @is_spaced_so_far(first, stride, done, expected)
       decreases word
 
       proof next_in_word(self, index, from, word)
@@ -203,11 +188,8 @@ pub fn Marks.spacing(self) -> Int? {
       spec from = done
       (word, expected) = (word & (word - 1), expected + stride)
     }
-
-    proof next_in_word(self, index, from, word)
   }
 
-  prove done == @end_below(page_units) and done > first + stride
   stride
 }
 
@@ -324,8 +306,6 @@ pub fn Marks.add_ranks(edit self, ranks: Marks, all: Marks) {
       decreases page_units - rank
 
       for skipped in first..rank {
-        invariant all.is_word_from(index, skipped, members)
-
         proof lowest_has_rank(all, index, skipped, members)
         members &= members - 1
       }
@@ -422,7 +402,6 @@ pub simd fn Marks.encode(self, edit out: [u8; max_bytes + padding]) -> Int {
   if count >= min_spaced and end > 2 * min_spaced and @spacing() is some(stride) {
     out.store_le16(0, u16((spaced_code << 12) + end - 1))
     out.store_le16(head_bytes, u16(stride))
-    proof spacing_is_spelled(self, stride, out[..head_bytes + 2])
     return head_bytes + 2
   }
 
@@ -436,11 +415,7 @@ pub simd fn Marks.encode(self, edit out: [u8; max_bytes + padding]) -> Int {
     @write_bitmap(end, edit out[head_bytes..])
   }
 
-  spec body = out[head_bytes..head_bytes + size]
-  prove if code == bitmap_code { @is_bitmap(body) } else { @is_gap_list(code, body) }
   out.store_le16(0, u16((code << 12) + size))
-  prove out[..head_bytes + size][head_bytes..] == body
-  proof body_is_spelled(self, code, out[..head_bytes + size])
   head_bytes + size
 }
 
@@ -525,7 +500,6 @@ inline fn Marks.add_spaced(edit self, stride: Position, last: Position) {
         == ((old self).contains(other) or (0 <= other < at and other % stride == last % stride))
     }
 
-    proof next_stride(at, stride)
     @add(at)
   }
 }
@@ -537,16 +511,9 @@ inline fn Marks.write_bitmap(self, end: Edge, edit out: [u8]) {
   for index in 0..(end + 63) / 64 {
     invariant every at in 0..index * 64 { bit_in(out, at) == @contains(at) }
 
-    spec before = out
     out.store_le64(index * 8, @words[index])
-    proof {
-      word_of(self, index)
-      loaded_bits(out, index * 8)
-      same_bits(before, out, index * 8)
-    }
+    proof loaded_bits(out, index * 8)
   }
-
-  proof same_bits(out, out[..(end + 7) / 8], (end + 7) / 8)
 }
 
 inline fn Marks.read_bitmap(edit self, body: [u8], size: Int) {
@@ -563,15 +530,9 @@ inline fn Marks.read_bitmap(edit self, body: [u8], size: Int) {
         }
     }
 
-    spec before = self
     @words[index] = body.load_le64(index * 8) & bits_below(size * 8 - index * 64)
-    proof {
-      one_word_changed(before, self, index)
-      loaded_bits(body, index * 8)
-    }
+    proof loaded_bits(body, index * 8)
   }
-
-  proof same_bits(body, body[..size], size)
 }
 
 // Returns the count of bytes.
@@ -584,6 +545,8 @@ inline fn Marks.write_gaps(self, shift: Shift, edit out: [u8]) -> Int {
   for index in 0..word_count {
     invariant 0 <= size and 0 <= buffered < 44 and expected == @end_below(index * 64)
     invariant size * 8 + buffered == @codes(shift, index * 64).size
+
+    // The bytes so far, and then the buffer, are the codes for the words so far.
     invariant is_written(@codes(shift, index * 64), out, size, buffer)
 
     var word = @words[index]
@@ -592,8 +555,6 @@ inline fn Marks.write_gaps(self, shift: Shift, edit out: [u8]) -> Int {
     while word != 0 {
       invariant 0 <= size and 0 <= buffered < 44 and expected == @end_below(done)
       invariant size * 8 + buffered == @codes(shift, done).size
-      invariant is_written(@codes(shift, done), out, size, buffer)
-      invariant @is_rest_of_word(index, done, word)
       decreases word
 
       at = index * 64 + word.trailing_zeros()
@@ -608,10 +569,6 @@ inline fn Marks.write_gaps(self, shift: Shift, edit out: [u8]) -> Int {
 
       buffered += gap >> shift
       while buffered >= 32 {
-        invariant 0 <= size and 0 <= buffered
-        invariant size * 8 + buffered == @codes(shift, done).size + (gap >> shift)
-        invariant is_written(@codes(shift, done), out, size, buffer)
-
         spec before = out
         out.store_le32(size, u32.wrap(buffer))
         proof half_stored(@codes(shift, done), before, out, size, buffer)
@@ -624,10 +581,7 @@ inline fn Marks.write_gaps(self, shift: Shift, edit out: [u8]) -> Int {
       spec done = at + 1
     }
 
-    proof {
-      next_in_word(self, index, done, word)
-      nothing_between(self, shift, done, index * 64 + 64)
-    }
+    proof nothing_between(self, shift, done, index * 64 + 64)
   }
 
   spec before = out
@@ -668,7 +622,6 @@ inline fn Marks.read_gaps(edit self, shift: Shift, body: [u8], size: Int) {
     proof window_read(body, done, shift)
     at += zeros << shift
     done += zeros
-    prove at == from + ((done - start) << shift) by { cases shift }
     if zeros == 32 { continue }
     if done >= size * 8 { break }  // The zeros only filled up the last byte.
 
@@ -707,8 +660,6 @@ inline fn Marks.count(self) -> Int {
 
   var count = 0
   for index, word in @words {
-    invariant count == @rank(index * 64)
-
     proof ranks_in_word(self, index)
     count += word.count_ones()
   }
@@ -747,12 +698,6 @@ fn Marks.is_on_grid(self, stride: Stride) -> Bool {
     every at: Int { not @contains(at) or is_multiple(at, stride) }
   }
 
-  prove every at in 0..page_units {
-    if @contains(at) and (@words[at / 64] & ~grid_word(stride)) == 0 { is_multiple(at, stride) }
-  } by {
-    word_of(self, at / 64)
-  }
-
   @words.all(word => (word & ~grid_word(stride)) == 0)
 }
 
@@ -762,11 +707,7 @@ inline fn first_bit(from: Edge, word_at: pure fn(Int) -> u64) -> Edge {
 
   var wanted = ~bits_below(from % 64)
   for index in from / 64..word_count {
-    invariant every k in 0..64 { has_bit(wanted, k) == (index * 64 + k >= from) }
-    invariant every at in from..index * 64 { not has_bit(word_at(at / 64), at % 64) }
-
     word = word_at(index) & wanted
-    proof lowest_bit(word)
     if word != 0 { return index * 64 + word.trailing_zeros() }
     wanted = u64.max_value()
   }

@@ -53,7 +53,8 @@ pub type Page {
   known: RecordSize,          // So many bytes of `record` are the same on the chip.
   headers_size: RecordSize?,  // This is none if the headers have to be encoded again.
 
-  // The free list that was last written, and whether the headers that were read were well formed.
+  // For proofs: the free list that was last written, and whether the headers that were read were
+  // well formed.
   free_list: ProofOnly<Marks>,
   was_well_formed: ProofOnly<Bool>,
 }
@@ -167,6 +168,8 @@ pub fn Page.read(edit wire: Wire, site: Site, expected: RecordSize) -> Page {
   page
 }
 
+// Reads more of the record, if fewer bytes are known than are needed. `memory` is what the chip
+// should have held before the page's first read.
 fn Page.fetch(
   edit self,
   edit wire: Wire,
@@ -233,11 +236,6 @@ pub fn Page.write(edit self, edit wire: Wire) -> RecordSize {
     wire.write(@site.address + burst.from, @record[burst.from..burst.to])
   }
 
-  prove if (old self).is_in_step_with((old wire).memory) {
-    wire.memory.holds(@site.address, @record[..size])
-  }
-
-  proof if @was_well_formed { spelled_in_turn(self, headers, size) }
   size
 }
 
@@ -266,12 +264,10 @@ inline fn put(
   from = before[..comparable].common_prefix(after).size
   if from < size {
     to = if comparable < size { size } else { size - before.common_suffix(after).size }
-    prove every at in to..size { before[at] == after[at] }
     burst = Burst { from: min(burst.from, start + from), to: start + to }
     record[start..start + size].copy_from(after)
   }
 
-  prove record[start..start + size] == after
   start + size
 }
 
@@ -384,10 +380,6 @@ pub fn Page.join_holes(edit self) {
   var at = @next_hole(0)
   while at < page_units {
     invariant @has_joined_holes(old self) and @site == old @site
-    invariant at == page_units or @header(@site.first_unit + at) is :hole
-    invariant every unit: Int {
-      unit < @site.first_unit + at or @header(unit) == (old self).header(unit)
-    }
 
     decreases page_units - at
 

@@ -5,7 +5,7 @@ must only panic explicitly
 
 import ./keys { Key, Keys, key_limit }
 import ./layout { Layout, Place, ZoneNumber, max_pages, max_zones }
-import ./page { Page, one_more_free }
+import ./page { Page }
 import ./zones { ZoneSet }
 
 // The room for them, in bytes.
@@ -51,12 +51,6 @@ spec fn Pending.has_any(self, plan: Layout, zone: Int) -> Bool {
 pub proof fn marks_match_queue(queue: Pending, plan: Layout, zone: ZoneNumber) {
   require queue.is_sound(plan)
   claim queue.zones.has(zone) == any unit in 0..plan.zone_units { queue.has(plan, zone, unit) }
-
-  prove every index: Int {
-    if zone * plan.zone_units <= index < (zone + 1) * plan.zone_units and queue.indexes.has(index) {
-      queue.has(plan, zone, index - zone * plan.zone_units)
-    }
-  }
 }
 
 pub fn Pending.new() -> Pending {
@@ -158,17 +152,16 @@ pub fn Pending.apply(
   claim bound >= old bound
   claim plan.pages() == 1 or bound >= plan.zone_units or page.bounds_new_holes(old page, bound)
 
-  proof marks_match_queue(self, plan, zone)
   if not @zones.has(zone) { return none }
   zone_start = plan.index_of(Place { zone, unit: 0 })
   refused = drain_into(edit @indexes, plan, zone_start, edit page, edit bound)
   is_whole_zone = plan.pages() == 1 and refused is none
   if is_whole_zone or @last_in(plan, zone) is none { @zones.remove(zone) }
-  prove @zones.has(zone) == @has_any(plan, zone)
   proof one_zone_drained(old self, self, plan, zone)
   Place { zone, unit: (try refused) - zone_start }
 }
 
+// Returns the index that wasn't a block, if there was one.
 inline fn drain_into(
   edit indexes: Keys<capacity>,
   plan: Layout,
@@ -195,11 +188,6 @@ inline fn drain_into(
   first = zone_start + page.site.first_unit
   var cursor = indexes.cursor(first + page.site.units), refused: Key? = none
   while cursor.key() >= first and refused is none {
-    invariant indexes.has_cursor(cursor)
-      and cursor.limit == first + page.site.units
-      and page.site == old page.site
-      and bound >= old bound
-    invariant indexes.has_none(cursor.key() + 1, refused else first)
     invariant if refused is some(index) {
       max(first, cursor.key() + 1) <= index < first + page.site.units
         and indexes.has(index)
@@ -207,21 +195,20 @@ inline fn drain_into(
     }
 
     invariant has_freed(page, old page, indexes, zone_start, refused else cursor.key())
+
+    // Blocks are freed last first, so a hole that grows is measured again.
     invariant plan.pages() == 1
       or bound >= plan.zone_units
       or page.bounds_new_holes(old page, bound)
     decreases cursor.key() + 1
 
     at = cursor.key() - first
-    spec before = page
-    spec bound_before = bound
     if not page.free(at) {
       refused = cursor.key()
     } else if plan.pages() > 1 {
       // A zone of one page is always swept, which finds its bound.
       size = page.hole_size(at)
       bound = max(bound, u16(size else plan.zone_units))
-      proof one_more_free(old page, before, page, cursor.key() - zone_start, bound_before, bound)
     }
 
     indexes.advance(edit cursor)
@@ -254,11 +241,7 @@ pub fn Pending.fullest_of(self, plan: Layout, choices: ZoneSet) -> ZoneNumber? {
   claim if result is some(zone) { choices.has(zone) } else { choices.is_empty() }
 
   var counts = [u32(0); max_zones]
-  @indexes.each(0, key_limit, index => {
-    invariant every count in counts { count + index < key_limit }
-
-    counts[plan.zone_at(index)] += 1
-  })
+  @indexes.each(0, key_limit, index => counts[plan.zone_at(index)] += 1)
 
   choices.max_by(zone => counts[zone])
 }
@@ -271,7 +254,6 @@ pub proof fn some_zone_is_marked(queue: Pending, plan: Layout) {
   if not queue.is_empty() {
     highest = queue.indexes.top - 1
     prove queue.indexes.has(highest)
-    prove queue.has_any(plan, plan.zone_at(highest))
   }
 }
 
@@ -290,10 +272,4 @@ proof fn one_zone_drained(before: Pending, after: Pending, plan: Layout, zone: Z
   claim after.is_sound(plan)
 
   prove after.indexes.top == 0 or before.indexes.has(after.indexes.top - 1)
-  prove every other in 0..max_zones {
-    other == zone or after.has_any(plan, other) == before.has_any(plan, other)
-  } by {
-    prove other >= zone or (other + 1) * plan.zone_units <= zone * plan.zone_units
-    prove other <= zone or (zone + 1) * plan.zone_units <= other * plan.zone_units
-  }
 }

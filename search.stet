@@ -33,7 +33,6 @@ fn FarHeap.refill(edit self, stride: Stride) -> Place? fails HeapError {
   // The lowest slabs are tried first, if they may have a hole above their marks.
   var untried = @slabs.zones_of(stride)
   while untried.lowest() is some(zone) {
-    invariant counted((old @wire).cost(), @wire.cost())
     invariant @rules_out_as_much(old self, stride) and @keeps_all(old self)
     decreases untried.weight()
 

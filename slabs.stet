@@ -257,10 +257,6 @@ inline fn list_spares(
   claim every unit in start..mark { spares.has(zone, unit) == is_multiple(unit, stride) }
 
   while mark + stride <= to {
-    invariant is_multiple(mark, stride) and old mark <= mark <= max(old mark, to)
-    invariant spares.is_same_outside(old spares, zone, old mark, mark)
-    invariant every unit in old mark..mark { spares.has(zone, unit) == is_multiple(unit, stride) }
-
     if not spares.is_low() { return false }
     _ = spares.add(Place { zone, unit: mark })
     mark += u16(stride)

@@ -67,7 +67,6 @@ pub inline fn Spares.pop(edit self) -> Place? {
   }
 
   key = try @pop_key()
-  proof one_key_differs(old self, self, key)
   place_at(key)
 }
 
@@ -92,7 +91,6 @@ pub inline fn Spares.add(edit self, place: Place) -> Added {
   claim @is_same_outside(old self, place.zone, place.unit, place.unit + 1)
 
   added = @add_key(key_of(place))
-  proof one_key_differs(old self, self, key_of(place))
   added
 }
 
@@ -107,12 +105,10 @@ inline fn Spares.add_key(edit self, key: Key) -> Added {
     matches |= if @front[n] == u32(key) { u32(1) << n } else { 0 }
   }
 
-  prove (matches.trailing_zeros() < @count) == is_among(@front, @count, key)
   if matches.trailing_zeros() < @count { return :duplicate }
   if @count == front_count or key < @rest.top { return @add_to_rest(key) }
   @front[@count] = u32(key)
   @count += 1
-  prove @front[@count - 1] == key
   :added
 }
 
@@ -139,11 +135,6 @@ inline fn swap_for_lowest(edit front: [u32; front_count], key: u32) -> u32 {
   var moved = key
   for n in 0..front_count {
     invariant are_distinct(front, front_count) and not is_among(front, front_count, moved)
-    invariant every k in 0..n { moved < front[k] }
-    invariant every other: Int {
-      (other == moved or is_among(front, front_count, other))
-        == (other == key or is_among(old front, front_count, other))
-    }
 
     (front[n], moved) = (max(front[n], moved), min(front[n], moved))
   }
@@ -168,7 +159,6 @@ pub inline fn Spares.free_in(self, zone: ZoneNumber, edit page: Page) {
   first = Int(page.site.first_unit)
   (low, high) = keys_between(zone, first, first + page.site.units)
   for n, key in @front[..@count] {
-    invariant page.site == old page.site
     invariant every unit: Int {
       page.header(unit) == (old page).header(unit).freed_if(is_among(@front, n, key_at(zone, unit)))
     }
@@ -178,7 +168,6 @@ pub inline fn Spares.free_in(self, zone: ZoneNumber, edit page: Page) {
 
   spec before = page
   @rest.each(low, high, key => {
-    invariant page.site == before.site
     invariant every unit: Int {
       page.header(unit)
         == before.header(unit).freed_if(key_at(zone, unit) > key and @rest.has(key_at(zone, unit)))
@@ -195,13 +184,6 @@ pub fn Spares.remove(edit self, zone: ZoneNumber, from: Units, to: Units) {
   for n in reverse 0..Int(@count) {
     invariant n <= @count <= front_count and are_distinct(@front, @count)
     invariant every k in n..@count { not low <= @front[k] < high }
-    invariant every key: Int {
-      if low <= key < high {
-        is_among(old @front, old @count, key) or not is_among(@front, @count, key)
-      } else {
-        is_among(old @front, old @count, key) == is_among(@front, @count, key)
-      }
-    }
 
     if not low <= @front[n] < high { continue }
     @count -= 1
@@ -209,9 +191,6 @@ pub fn Spares.remove(edit self, zone: ZoneNumber, from: Units, to: Units) {
   }
 
   @rest.remove(low, high)
-  prove every key: Int {
-    @has_key(key) == ((old self).has_key(key) and not low <= key < high)
-  }
 }
 
 // Where to cut off the spares when there's no more room. It's in the last zone that has any, and
@@ -220,12 +199,9 @@ pub fn Spares.cut(self) -> Place {
   proved require @is_full()
   claim @has(result.zone, result.unit)
 
-  prove not @rest.is_empty()
   var total = 0, seen = 0, cut = Int(@rest.top) - 1
   @rest.each(0, key_limit, _ => total += 1)
   @rest.each(0, key_limit, key => {
-    invariant @rest.has(cut)
-
     if seen <= total / 2 or key >> 16 != cut >> 16 { cut = key }
     seen += 1
   })

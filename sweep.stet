@@ -1,4 +1,5 @@
-// How the changes that wait in local memory reach the chip.
+// How the changes that wait in local memory reach the chip. In the claims, `was_right` says that
+// the zone was sound up to that step. The rest hold whatever the chip contains.
 
 part of farheap
 
@@ -59,11 +60,11 @@ fn FarHeap.sweep(edit self, zone: ZoneNumber, wants_holes: Bool) -> Survey fails
   slab = @slabs.stride(zone)
   var sweep = Sweep { survey: Survey(wants_holes), rising: slab }
   for number in 0..@layout.pages() {
-    invariant counted((old @wire).cost(), @wire.cost())
     invariant @changed_only(old self, zone) and @keeps_others(old self, zone)
     invariant @slabs.size_in(zone) == (slab else 0) and sweep.survey.wants_holes == wants_holes
-    invariant @is_partway(zone, sweep, @layout.page_start(number))
     invariant @has_only_drained(old self, zone, sweep.bad)
+
+    // The pages before this one are up to date on the chip, and their holes have been seen.
     invariant if @trusts(old self, zone) {
       @is_swept_to(zone, number, sweep) and @has_same_blocks_in(old self, zone)
     }
@@ -115,7 +116,6 @@ inline fn FarHeap.sweep_page(edit self, zone: ZoneNumber, number: Int, edit swee
   }
 
   @update_page(zone, edit page, edit sweep.bad)
-  spec updated = self
   prove if is_right { @is_scanned_to(zone, old sweep, site.first_unit) } by {
     scan_is_unchanged(loaded, self, zone, old sweep, site.first_unit)
   }
@@ -144,7 +144,7 @@ inline fn FarHeap.sweep_page(edit self, zone: ZoneNumber, number: Int, edit swee
 
 // Adds the holes that end in this page.
 inline fn FarHeap.scan_page(edit self, zone: ZoneNumber, page: Page, edit sweep: Sweep) {
-  spec (first) = page.site.first_unit
+  spec first = page.site.first_unit
   spec end = page.site.end()
   spec was_right = (old self).agrees_from(zone, end)
     and (old self).fits(zone, page)
@@ -161,21 +161,8 @@ inline fn FarHeap.scan_page(edit self, zone: ZoneNumber, page: Page, edit sweep:
     block_runs_on(@blocks(zone), page, first, sweep.open else end)
   }
 
-  proof if was_right {
-    blocks_add_no_hole(
-      @blocks(zone),
-      (old sweep).open else first,
-      sweep.open else end,
-      sweep.survey.largest,
-    )
-  }
-
   while sweep.open is some(from) and page.block_from(from) is some(to) {
-    invariant @is_open_at(zone, sweep, end)
-      and sweep.survey.wants_holes == old sweep.survey.wants_holes
     invariant sweep.rising is none or sweep.rising == old sweep.rising
-    invariant @slabs.changed_only(old @slabs, zone)
-      and @slabs.size_in(zone) == (old @slabs).size_in(zone)
     invariant if was_right {
       @agrees_from(zone, end)
         and @is_scanned_to(zone, sweep, max((sweep.open else end - 1) + 1, first))
@@ -233,7 +220,6 @@ inline fn FarHeap.add_hole(edit self, zone: ZoneNumber, from: Units, to: Units, 
 
   if sweep.rising is some(stride) {
     if not @slabs.raise_mark(zone, stride, from, to) { sweep.rising = none }
-    proof if was_right { mark_rose(old self, self, zone, from, to) }
   }
 }
 
@@ -271,7 +257,6 @@ inline fn FarHeap.finish_sweep(edit self, zone: ZoneNumber, edit sweep: Sweep) {
   proof if was_right {
     prove @lane_agrees(zone) and @slab_agrees(zone)
     prove @blocks(zone).match_headers(@headers(zone), 0, zone_units)
-    prove @is_on_chip_from(zone, 0)
     headers_will_match(self, zone)
     if @slabs.were_full.has(zone) { full_slab_has_no_room(self, zone) }
   }
@@ -396,53 +381,6 @@ inline fn FarHeap.visit_page(
   if size > @slabs.record_size(zone) { @slabs.set_record_size(zone, size) }
 }
 
-// Makes the changes that are waiting for a page. Only one bad free can be reported, so once there's
-// one in `bad`, the other frees are left waiting.
-fn FarHeap.update_page(edit self, zone: ZoneNumber, edit page: Page, edit bad: Place?) {
-  spec first = old page.site.first_unit
-  spec end = (old page).site.end()
-  spec was_right = (old self).agrees_from(zone, first) and (old self).will_fit(zone, old page)
-  proved require @layout.is_site(zone, page.site) and @has_drained(zone, page.site.first_unit, bad)
-  claim @changed_only(old self, zone)
-    and @keeps_others(old self, zone)
-    and @headers(zone) == (old self).headers(zone)
-  claim @has_drained(zone, end, bad) and @pending.is_part_of(old @pending, @layout, zone)
-  claim bad == old bad or @has_only_drained(old self, zone, bad)
-  claim if was_right { @has_updated(old self, zone, page) }
-
-  if @lane.has_unsent_in(zone) { @lane.mark_blocks(edit page) }
-  if @slabs.stride(zone) is some(stride) { @slabs.mark_blocks(zone, stride, edit page) }
-  prove if was_right { @fits(zone, page) }
-  if bad is none { bad = @apply_frees(zone, edit page) }
-  prove if was_right { @has_updated(old self, zone, page) }
-
-  spec freed = page
-  if @lane.has_unsent_in(zone) { page.join_holes() }
-  proof if was_right { joined_page_fits(@blocks(zone), freed, page) }
-  spec joined = page
-  if @slabs.zones().has(zone) { page.join_last_hole() }
-  proof if was_right { joined_page_fits(@blocks(zone), joined, page) }
-}
-
-inline fn FarHeap.apply_frees(edit self, zone: ZoneNumber, edit page: Page) -> Place? {
-  spec was_right =
-    (old self).agrees_from(zone, old page.site.first_unit) and (old self).fits(zone, old page)
-  proved require @layout.is_site(zone, page.site) and @has_drained(zone, page.site.first_unit, none)
-  claim @changed_only(old self, zone)
-    and @keeps_others(old self, zone)
-    and @headers(zone) == (old self).headers(zone)
-  claim @has_drained(zone, page.site.end(), result) and @has_only_drained(old self, zone, result)
-  claim if was_right { @has_updated(old self, zone, page) }
-
-  bad = @pending.apply(@layout, zone, edit page, edit @bounds[zone])
-  @ledger = proof_only(@ledger.with_blocks(zone, @blocks(zone).without_freed(old page, page)))
-  proof if was_right {
-    frees_were_applied(old self, self, zone, old page, page, bad?.unit else -1)
-  }
-
-  bad
-}
-
 fn FarHeap.report(self, zone: ZoneNumber, bad: Place?) fails HeapError {
   proved require @has_drained(zone, @layout.zone_units, bad)
   claim if bad is some(place) {
@@ -453,61 +391,4 @@ fn FarHeap.report(self, zone: ZoneNumber, bad: Place?) fails HeapError {
 
   proof marks_match_queue(@pending, @layout, zone)
   if bad is some(place) { fail :bad_free(@layout.address_of(place)) }
-}
-
-fn FarHeap.read_page(edit self, zone: ZoneNumber, number: Int) -> Page fails HeapError {
-  spec site = (old @layout).site(zone, number)
-  require zone < @layout.zones and 0 <= number < @layout.pages()
-  claim counted((old @wire).cost(), @wire.cost())
-  claim before Bus.read(address, into) { (old @layout).is_in_table(zone, address, into.size) }
-  claim @keeps_others(old self, zone) and @keeps_other_pages(old self, zone, number)
-  claim if succeeds {
-    result.site == site and @is_damaged == old @is_damaged
-  } else {
-    fails :damaged and @is_damaged
-  }
-
-  claim if (old self).has_stored(zone, number, number + 1) and @wire.is_intact {
-    succeeds and @headers(zone).are_on(result) and result.is_in_step_with(@wire.memory)
-  }
-
-  page = Page.read(
-    edit @wire,
-    @layout.site(zone, number),
-    @slabs.record_size(zone),
-  ) catch Damaged(_) {
-    // A change may have been left half made, so the heap can't safely be used again.
-    @is_damaged = true
-    proof other_pages_stay(old self, self, zone, number)
-    fail :damaged
-  }
-
-  proof other_pages_stay(old self, self, zone, number)
-  page
-}
-
-// Returns the size of the record.
-inline fn FarHeap.write_page(
-  edit self,
-  zone: ZoneNumber,
-  number: Int,
-  edit page: Page,
-) -> RecordSize {
-  proved require zone < @layout.zones
-    and 0 <= number < @layout.pages()
-    and page.site == @layout.site(zone, number)
-  claim counted((old @wire).cost(), @wire.cost())
-  claim before Bus.write(address, data) { (old @layout).is_in_table(zone, address, data.size) }
-  claim @keeps_others(old self, zone) and @keeps_other_pages(old self, zone, number)
-  claim @blocks(zone) == (old self).blocks(zone) and @wire.is_intact == old @wire.is_intact
-  claim if (old self).fits(zone, old page) and (old page).is_in_step_with(old @wire.memory) {
-    @has_stored(zone, number, number + 1)
-      and @blocks(zone).match_headers(@headers(zone), page.site.first_unit, page.site.end())
-  }
-
-  size = page.write(edit @wire)
-  @ledger = proof_only(@ledger.with_headers(zone, @headers(zone).with_page(page)))
-  proof other_pages_stay(old self, self, zone, number)
-  prove @headers(zone).are_on(page)
-  size
 }

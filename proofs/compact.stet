@@ -57,9 +57,7 @@ proof fn next_code(set: Marks, shift: Shift, from: Int, at: Int) {
 proof fn size_of_codes(set: Marks, shift: Shift, limit: Int) {
   spec count = set.rank(limit)
   claim set.codes(shift, limit).size
-      <= ((set.end_below(limit) - count) >> shift) + count * (shift + 1) by {
-    cases shift
-  }
+    <= ((set.end_below(limit) - count) >> shift) + count * (shift + 1)
 
   decreases limit
 
@@ -76,10 +74,7 @@ proof fn gaps_are_short(set: Marks, shift: Int) {
 
   mean = (end - count) / count
   prove 4 <= mean < page_units and mean * count <= end - count < (mean + 1) * count
-  prove 2 <= shift <= max_shift and 1 << shift <= mean < 2 << shift
   size_of_codes(set, shift, page_units)
-  prove count << shift <= end - count < (2 * count) << shift by { cases shift }
-  prove ((end - count) >> shift) + count * (shift + 1) <= end by { cases shift }
 }
 
 spec fn Marks.is_grid(self, stride: Int, end: Int) -> Bool {
@@ -123,8 +118,6 @@ proof fn loaded_bits(bytes: [u8], start: Int) {
 
   prove every k in 0..64 {
     has_bit(bytes[start + k / 8], k % 8) == has_bit(bytes.load_le64(start), k)
-  } by {
-    cases k
   }
 }
 
@@ -141,28 +134,6 @@ proof fn grid_is_spelled(set: Marks, stride: Stride, bytes: [u8]) {
   require end > 0 and set.is_grid(stride, end)
   require bytes.size == head_bytes
     and number_at(bytes, 0) == (grid_code + stride - 1) * 4096 + end - 1
-
-  claim set.is_spelled_by(bytes)
-}
-
-proof fn spacing_is_spelled(set: Marks, stride: Int, bytes: [u8]) {
-  spec end = set.end_below(page_units)
-
-  require end > 2 * min_spaced and set.is_spaced(stride, end - 1) and bytes.size == head_bytes + 2
-  require number_at(bytes, 0) == spaced_code * 4096 + end - 1
-    and number_at(bytes, head_bytes) == stride
-
-  claim set.is_spelled_by(bytes)
-}
-
-proof fn body_is_spelled(set: Marks, code: Int, bytes: [u8]) {
-  require head_bytes <= bytes.size <= head_bytes + (set.end_below(page_units) + 7) / 8
-  require 1 <= code <= bitmap_code and number_at(bytes, 0) == code * 4096 + bytes.size - head_bytes
-  require if code == bitmap_code {
-    set.is_bitmap(bytes[head_bytes..])
-  } else {
-    set.is_gap_list(code, bytes[head_bytes..])
-  }
 
   claim set.is_spelled_by(bytes)
 }
@@ -188,11 +159,6 @@ pub proof fn head_of(set: Marks, bytes: [u8], units: Int) {
   claim set.fits_head(number_at(bytes, 0), bytes[head_bytes..], units)
   claim is_head(number_at(bytes, 0), units)
 
-  size = form_size(number_at(bytes, 0))
-  unfold set.is_spelled_by(bytes[..size])
-  prove number_at(bytes[..size], 0) == number_at(bytes, 0)
-  prove bytes[..size][head_bytes..] == bytes[head_bytes..][..size - head_bytes]
-  prove set.end_below(page_units) <= units
   prove number_at(bytes, 0) / 4096 != spaced_code or set.contains(number_at(bytes, 0) % 4096)
 }
 
@@ -214,14 +180,6 @@ proof fn full_grid(set: Marks, stride: Stride, end: Int) {
   if end > 0 { full_grid(set, stride, end - 1) }
 }
 
-proof fn next_stride(at: Int, stride: Int) {
-  require at >= 0 and stride >= 1
-  claim (at + stride) % stride == at % stride
-  claim every other: Int {
-    not at < other < at + stride or other % stride != at % stride
-  }
-}
-
 // Whether the positions below `done` are every `stride` from `first`, and `next` would follow them.
 spec fn Marks.is_spaced_so_far(self, first: Int, stride: Int, done: Int, next: Int) -> Bool {
   0 <= first < stride
@@ -239,8 +197,6 @@ proof fn one_more_stride(set: Marks, first: Int, stride: Int, done: Int, next: I
   require set.is_spaced_so_far(first, stride, done, next)
   require done <= next and set.is_clear(done, next) and set.contains(next)
   claim set.is_spaced_so_far(first, stride, next + 1, next + stride)
-
-  next_stride(next, stride)
 }
 
 // Writing gaps.
@@ -262,10 +218,7 @@ proof fn half_stored(bits: [Bool], before: [u8], out: [u8], size: Int, buffer: u
   require is_written(bits, before, size, buffer) and out.load_le32(size) == u32.wrap(buffer)
   claim is_written(bits, out, size + 4, buffer >> 32)
 
-  same_bits(before, out, size)
-  prove every k in 0..32 { has_bit(out[size + k / 8], k % 8) == has_bit(buffer, k) } by { cases k }
-  prove every at in size * 8..size * 8 + 32 { bit_in(out, at) == has_bit(buffer, at - size * 8) }
-  prove every k in 0..64 { has_bit(buffer >> 32, k) == has_bit(buffer, k + 32) }
+  prove every k in 0..32 { has_bit(out[size + k / 8], k % 8) == has_bit(buffer, k) }
 }
 
 proof fn code_written(
@@ -282,16 +235,6 @@ proof fn code_written(
 
   spec field = (((u64(gap) & bits_below(shift)) << 1) | 1) << buffered
   claim is_written(bits + code(gap, shift), out, size, buffer | u64(field))
-
-  added = u64((((u64(gap) & bits_below(shift)) << 1) | 1) << buffered)
-  prove every k in 0..64 {
-    has_bit(added, k)
-      == (k == buffered or (k <= buffered + shift and has_bit(u64(gap), k - buffered - 1)))
-  }
-
-  prove every at: Int {
-    is_set(bits + code(gap, shift), at) == (is_set(bits, at) or has_bit(added, at - size * 8))
-  }
 }
 
 proof fn all_stored(bits: [Bool], before: [u8], out: [u8], size: Int, buffer: u64) {
@@ -305,7 +248,6 @@ proof fn all_stored(bits: [Bool], before: [u8], out: [u8], size: Int, buffer: u6
 
   same_bits(before, out, size)
   loaded_bits(out, size)
-  same_bits(out, out[..(bits.size + 7) / 8], (bits.size + 7) / 8)
 }
 
 // Reading gaps.
@@ -392,10 +334,9 @@ proof fn gap_read(
 
   code_at(set, shift, body, size, from, start, next)
   gap = next - from
-  prove bit_in(body, start + (gap >> shift))
   prove one == start + (gap >> shift)
   same_word(low, u64(gap) & bits_below(shift))
-  prove gap == ((gap >> shift) << shift) + low by { cases shift }
+  prove gap == ((gap >> shift) << shift) + low
 }
 
 proof fn no_gap_left(set: Marks, shift: Shift, body: [u8], size: Int, from: Int, start: Int) {

@@ -43,15 +43,6 @@ spec fn Keys.is_next(self, above: Rest, below: Rest) -> Bool {
   below.end < above.end and below.top < above.top and @has_none(below.top, above.top - 1)
 }
 
-// Whether `above` ends at the key after `rest`, which isn't below `limit`, or else there's none.
-spec fn Keys.is_lowest_above(self, above: Rest, rest: Rest, limit: Int) -> Bool {
-  if above.end == 0 {
-    rest.top > limit or rest.top == @top
-  } else {
-    @is_rest(above) and @is_next(above, rest) and above.top > limit
-  }
-}
-
 proof fn joined(low: [u8], high: [u8]) {
   claim span(low + high) == span(low) + span(high)
   claim every key: Int {
@@ -74,7 +65,6 @@ proof fn gap_has_one_key(gap: Gap) {
   one_byte(last)
   joined(first, second)
   joined(first + second, third)
-  joined(first + second + third, [last])
 }
 
 spec fn is_silent(bytes: [u8]) -> Bool {
@@ -106,18 +96,6 @@ proof fn split_at(bytes: [u8], end: Int) {
       lists(bytes, key) == lists(bytes[end..], key - span(bytes[..end]))
     }
   }
-
-  joined(bytes[..end], bytes[end..])
-  prove bytes[..end] + bytes[end..] == bytes
-}
-
-proof fn skips_list_nothing(bytes: [u8], from: Int, to: Int) {
-  require 0 <= from <= to <= bytes.size
-  require every at in from..to { bytes[at] >= 128 }
-  claim every key: Int { lists(bytes[..to], key) == lists(bytes[..from], key) }
-  decreases to
-
-  if from < to { skips_list_nothing(bytes, from, to - 1) }
 }
 
 // Replaces `bytes[from..to]` with others that move just as far.
@@ -149,8 +127,6 @@ proof fn one_gap_is_shortest(bytes: [u8]) {
   claim gap_size(span(bytes)) <= bytes.size
   decreases bytes.size
 
-  split_at(bytes, 1)
-  prove span(bytes[..1]) == distances[bytes[0]]
   if bytes.size > 1 {
     one_gap_is_shortest(bytes[1..])
     one_more_byte(span(bytes[1..]), bytes[0])

@@ -4,7 +4,7 @@
 import ../lane { Survey }
 import ../layout { max_units, max_zones }
 import ../marks { is_multiple }
-import ../page { Header, Page, Site, stays_stored }
+import ../page { Header, Page, Site }
 import ./memory { Memory }
 
 pub spec type Ledger { zones: List<Zone> }
@@ -247,15 +247,6 @@ pub proof fn still_stored(
   require to <= site.address or site.address + page.room_for(site.units) <= from
   require every unit in site.first_unit..site.end() { before.at(unit) == after.at(unit) }
   claim after.is_stored(site, now)
-
-  prove every stored: Page {
-    if stored.site == site and stored.is_stored_in(was) and before.are_on(stored) {
-      after.is_stored(site, now)
-    }
-  } by {
-    stays_stored(stored, was, now, from, to)
-    prove after.are_on(stored)
-  }
 }
 
 pub proof fn block_added(before: Blocks, zone_units: Int, start: Int, units: Int) {
@@ -268,10 +259,6 @@ pub proof fn block_added(before: Blocks, zone_units: Int, start: Int, units: Int
     every header: Header {
       not before.allows(unit, header) or after.allows(unit, header.carved(unit, start, units))
     }
-  }
-
-  prove before.owner(start + units) == nobody or before.owner(start + units) == start + units by {
-    prove before.owner(start + units - 1) == nobody
   }
 }
 
@@ -286,10 +273,6 @@ pub proof fn fewer_holes(
   require before.holes_fit(from, to, bound) and from <= start
   require every unit in start..to { after.owner(unit) != nobody or before.owner(unit) == nobody }
   claim after.holes_fit(start, to, bound)
-
-  prove every low in start..=to {
-    every high in low..=to { not after.is_free(low, high) or before.is_free(low, high) }
-  }
 }
 
 // A hole lasts until the next block's header.
@@ -327,11 +310,6 @@ pub proof fn joined_page_fits(blocks: Blocks, before: Page, after: Page) {
   claim blocks.match_page(after)
 
   page_shows_holes(blocks, before)
-  prove every unit: Int {
-    before.header(unit) is :absent
-      or before.extent(unit - 1) is not :hole
-      or (unit > 0 and before.has_free(unit - 1))
-  }
 }
 
 pub proof fn blocks_add_no_hole(blocks: Blocks, from: Int, to: Int, bound: Int) {
@@ -362,8 +340,6 @@ pub proof fn one_more_hole(
     and bound >= max(old_bound, to - from)
   require (from == 0 or blocks.owner(from - 1) != nobody) and blocks.is_used(to, end)
   claim blocks.holes_fit(0, end, bound)
-
-  prove blocks.holes_fit(0, to, bound)
 
   blocks_add_no_hole(blocks, to, end, bound)
 }
@@ -403,7 +379,6 @@ pub proof fn new_hole_fits(
     if before.owner(unit) != nobody {
       freed = before.owner(unit)
       prove was_freed(was, page, freed) and page.bounds_hole(freed, bound)
-      prove blocks.is_free(freed, unit + 1)
       prove from <= freed and page.lacks(:block, from, end)
       prove from > page.site.first_unit and end < page.site.end()
       prove page.header(from) is :hole

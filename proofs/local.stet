@@ -8,12 +8,6 @@ proof fn headers_will_match(heap: FarHeap, zone: ZoneNumber) {
   require heap.blocks(zone).is_well_formed(heap.layout.zone_units)
   require heap.slab_agrees(zone) and not heap.lane.has_unsent_in(zone)
   claim heap.will_match(zone, 0)
-
-  prove every unit in 0..heap.layout.zone_units {
-    heap.blocks(zone).allows(unit, heap.overlay(zone, unit, heap.headers(zone).at(unit)))
-  } by {
-    slab_overlay_is_right(heap, zone, unit, heap.headers(zone).at(unit))
-  }
 }
 
 proof fn slab_overlay_is_right(heap: FarHeap, zone: ZoneNumber, unit: Int, header: Header) {
@@ -68,8 +62,6 @@ proof fn slab_was_carved(before: FarHeap, after: FarHeap, place: Place, stride: 
 
   (number, zone_units) = (place.zone, after.layout.zone_units)
   prove before.slab_agrees(number) and before.lane_agrees(number) and before.knows_if_full(number)
-  prove place.unit + stride <= zone_units
-    and before.blocks(number).is_free(place.unit, place.unit + stride)
   block_added(before.blocks(number), zone_units, place.unit, stride)
   (was, now) = if after.slabs.with_frees.has(number) {
     (before.slabs.mark_in(number), after.slabs.mark_in(number))

@@ -50,21 +50,6 @@ proof fn ranks_rise(set: Marks) {
       not low < high or set.rank(low) + Int(set.contains(low)) <= set.rank(high)
     }
   }
-
-  prove every low: Int {
-    every high: Int {
-      not low < high or set.rank(low) + Int(set.contains(low)) <= set.rank(high)
-    }
-  } by {
-    rank_rises(set, low, high)
-  }
-}
-
-proof fn rank_rises(set: Marks, low: Int, high: Int) {
-  claim if low < high { set.rank(low) + Int(set.contains(low)) <= set.rank(high) }
-  decreases high - low
-
-  if low < high { rank_rises(set, low, high - 1) }
 }
 
 proof fn ranks_in_word(set: Marks, index: Int) {
@@ -82,8 +67,6 @@ proof fn ranks_in_word(set: Marks, index: Int) {
   } by {
     rank_in_word(set, index, k)
   }
-
-  rank_in_word(set, index, 64)
 }
 
 proof fn rank_in_word(set: Marks, index: Int, k: Int) {
@@ -94,7 +77,6 @@ proof fn rank_in_word(set: Marks, index: Int, k: Int) {
 
   if k > 0 {
     rank_in_word(set, index, k - 1)
-    word_of(set, index)
     one_more_bit(set.words[index], k - 1)
   }
 }
@@ -102,9 +84,7 @@ proof fn rank_in_word(set: Marks, index: Int, k: Int) {
 proof fn one_more_bit(word: u64, k: Int) {
   require 0 <= k < 64
   claim (word & bits_below(k + 1)).count_ones()
-      == (word & bits_below(k)).count_ones() + Int(has_bit(word, k)) by {
-    cases k
-  }
+    == (word & bits_below(k)).count_ones() + Int(has_bit(word, k))
 }
 
 proof fn ranks_in_full_word(set: Marks, index: Int) {
@@ -116,9 +96,6 @@ proof fn ranks_in_full_word(set: Marks, index: Int) {
   }
 
   word_of(set, index)
-  prove every at in index * 64..index * 64 + 65 {
-    set.rank(at) == set.rank(index * 64) + at - index * 64
-  }
 }
 
 proof fn no_ranks_between(ranks: Marks, part: Marks, all: Marks, from: Int, to: Int) {
@@ -174,9 +151,6 @@ proof fn next_in_word(set: Marks, index: Int, from: Int, word: u64) {
   }
 
   lowest_bit(word)
-  prove every other in from..at {
-    not has_bit(word, other - index * 64) and not set.contains(other)
-  }
 }
 
 // Whether this has the other set's positions below `end`, and no more.
@@ -189,9 +163,6 @@ proof fn same_positions(a: Marks, b: Marks) {
 
   if a.is_same_below(b, page_units) {
     prove every index in 0..word_count { a.words[index] == b.words[index] } by {
-      word_of(a, index)
-      word_of(b, index)
-      prove every k in 0..64 { a.contains(index * 64 + k) == b.contains(index * 64 + k) }
       same_word(a.words[index], b.words[index])
     }
   }

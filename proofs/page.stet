@@ -15,43 +15,6 @@ pub proof fn extent_runs_on(page: Page, from: Int, to: Int) {
   require kind is not :absent and page.lacks(if kind is :hole { :block } else { :hole }, from, to)
 
   claim every unit: Int { not from <= unit < to or page.extent(unit) == kind }
-
-  prove every unit in from..to { page.extent(unit) == page.header(from) }
-}
-
-// Blocks are freed last first, so a hole that grows is measured again.
-pub proof fn one_more_free(
-  first: Page,
-  before: Page,
-  after: Page,
-  unit: Int,
-  old_size: Int,
-  size: Int,
-) {
-  require first.site == after.site and before.site == after.site and old_size <= size
-  require before.header(unit) is :block
-    and after.has_set(before, unit - after.site.first_unit, :hole)
-  require every lower in first.site.first_unit..=unit {
-    before.header(lower) == first.header(lower)
-  }
-
-  claim if before.bounds_new_holes(first, old_size) and after.bounds_hole(unit, size) {
-    after.bounds_new_holes(first, size)
-  }
-
-  if before.bounds_new_holes(first, old_size) and after.bounds_hole(unit, size) {
-    prove every other: Int {
-      if first.header(other) is :block and after.header(other) is :hole {
-        after.bounds_hole(other, size)
-      }
-    } by {
-      if other != unit {
-        prove other > unit and before.bounds_hole(other, old_size)
-        prove not after.lacks(:block, after.site.first_unit, other)
-        prove not after.lacks(:block, other, after.site.end())
-      }
-    }
-  }
 }
 
 // Records on the chip.
@@ -93,21 +56,6 @@ spec fn Page.is_spelled_by(self, bytes: [u8], headers: Int) -> Bool {
     and (@site.first_unit > 0 or @starts.contains(0))
 }
 
-proof fn spelled_in_turn(page: Page, headers: Int, size: Int) {
-  require 0 <= headers <= size <= room_for(page.site.units)
-  require page.starts.is_spelled_by(page.record[..headers])
-  require page.free_list.is_spelled_by(page.record[headers..size])
-  require page.free_list.has_ranks(page.holes, page.starts, page_units)
-  claim page.encoded_size() == size
-  claim page.is_encoded() or (page.site.first_unit == 0 and page.header(0) is :absent)
-
-  marks.few_ranks(page.starts, page.site.units)
-  prove number_at(page.record, 0) == number_at(page.record[..headers], 0)
-  prove number_at(page.record, headers) == number_at(page.record[headers..size], 0)
-  prove number_at(page.record, headers) == number_at(page.record[headers..], 0)
-  prove page.record[headers..][..size - headers] == page.record[headers..size]
-}
-
 // Whether the known bytes are those that `first` had, and `now` only adds to that.
 spec fn Page.has_fetched(self, first: Memory, now: Memory) -> Bool {
   first.allows(@site.address, @record[..@known])
@@ -132,22 +80,10 @@ proof fn fetched_what_was_written(page: Page, written: Page, memory: Memory) {
   claim written.is_begun_by(page.record, page.known)
 
   (headers, size) = (written.encoded_headers(), written.encoded_size())
-  prove written.is_encoded()
-  prove every at in 0..min(page.known, size) { page.record[at] == written.record[at] } by {
-    prove memory.at(page.site.address + at) == written.record[at]
-  }
+  prove every at in 0..min(page.known, size) { page.record[at] == written.record[at] }
 
   marks.head_of(written.starts, written.record, page.site.units)
   marks.head_of(written.free_list, written.record[headers..], page.site.units)
-  prove number_at(written.record[headers..], 0) == number_at(written.record, headers)
-  prove page.known < head_bytes or number_at(page.record, 0) == number_at(written.record, 0)
-  prove page.known < headers + head_bytes
-    or number_at(page.record, headers) == number_at(written.record, headers)
-  if page.known >= size {
-    prove page.record[..headers] == written.record[..headers]
-    prove page.record[headers..][..size - headers] == written.record[headers..][..size - headers]
-    prove number_at(page.record[headers..], 0) == number_at(page.record, headers)
-  }
 }
 
 proof fn same_sets(page: Page, written: Page) {
@@ -155,12 +91,4 @@ proof fn same_sets(page: Page, written: Page) {
   require page.holes.has_ranked(written.free_list, page.starts, page_units)
   require written.free_list.has_ranks(written.holes, written.starts, page_units)
   claim page.has_same_headers(written)
-
-  prove every at: Int { page.holes.contains(at) == written.holes.contains(at) }
-}
-
-pub proof fn stays_stored(page: Page, before: Memory, after: Memory, from: Int, to: Int) {
-  require page.is_stored_in(before) and after.is_same_outside(before, from, to)
-  require to <= page.site.address or page.site.address + room_for(page.site.units) <= from
-  claim page.is_stored_in(after)
 }

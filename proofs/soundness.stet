@@ -197,7 +197,6 @@ proof fn new_heap_is_sound(heap: FarHeap) {
   claim heap.is_sound()
 
   prove every zone in 0..heap.layout.zones { heap.is_sound_in(zone) } by {
-    prove heap.blocks(zone).is_well_formed(heap.layout.zone_units)
     prove heap.agrees_from(zone, 0) and heap.has_true_bound(zone)
   }
 }
@@ -231,7 +230,6 @@ proof fn zone_is_untouched(before: FarHeap, after: FarHeap, zone: ZoneNumber, fr
 
   prove after.agrees_from(zone, 0)
   prove after.is_on_chip_from(zone, 0)
-  prove after.has_true_bound(zone) and after.knows_if_full(zone)
 }
 
 // A change to one zone leaves the rest sound.
@@ -244,10 +242,7 @@ proof fn one_zone_changed(before: FarHeap, after: FarHeap, zone: ZoneNumber) {
     size = after.layout.table_bytes()
     table = after.layout.tables_start + zone * size
     prove every other in 0..after.layout.zones { other == zone or after.is_sound_in(other) } by {
-      if other != zone {
-        prove (other + 1) * size <= zone * size or (zone + 1) * size <= other * size
-        zone_is_untouched(before, after, other, table, table + size)
-      }
+      if other != zone { zone_is_untouched(before, after, other, table, table + size) }
     }
   }
 }

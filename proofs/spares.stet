@@ -34,15 +34,3 @@ spec fn Spares.has_added(self, before: Spares, key: Int, added: Added) -> Bool {
       @has_key(other) == (before.has_key(other) or (other == key and added is :added))
     }
 }
-
-proof fn one_key_differs(before: Spares, after: Spares, key: Int) {
-  require is_place(key)
-  require every other: Int {
-    other == key or before.has_key(other) == after.has_key(other)
-  }
-
-  spec (zone, unit) = ((key_limit - 1 - key) / 65_536, (key_limit - 1 - key) % 65_536)
-  claim after.is_same_outside(before, zone, unit, unit + 1)
-  claim before.has(zone, unit) == before.has_key(key)
-    and after.has(zone, unit) == after.has_key(key)
-}

@@ -246,9 +246,6 @@ proof fn known_page_fits(heap: FarHeap, zone: ZoneNumber, number: Int, page: Pag
   if not heap.blank.has(zone) {
     prove every unit in page.site.first_unit..page.site.end() {
       heap.blocks(zone).allows(unit, heap.overlay(zone, unit, page.header(unit)))
-    } by {
-      slab_overlay_is_right(heap, zone, unit, page.header(unit))
-      covered_page_is_unchanged(heap, zone, page.site)
     }
   }
 }
@@ -295,29 +292,6 @@ proof fn scan_is_unchanged(
   )
 }
 
-proof fn mark_rose(before: FarHeap, after: FarHeap, zone: ZoneNumber, from: Int, to: Int) {
-  spec blocks = before.blocks(zone)
-  spec stride = before.slabs.size_in(zone)
-
-  require after.layout == before.layout
-    and after.pending == before.pending
-    and after.blocks(zone) == blocks
-  require stride > 0
-    and before.slab_agrees(zone)
-    and after.slabs.has_risen(before.slabs, zone, from, to)
-  require 0 <= from <= to <= after.layout.zone_units and before.has_drained(zone, to, none)
-  require blocks.is_used(before.slabs.mark_in(zone), from) and blocks.is_free(from, to)
-  require (from == 0 or blocks.owner(from - 1) != nobody)
-    and (to == after.layout.zone_units or (from < to and blocks.owner(to) != nobody))
-
-  claim after.slab_agrees(zone)
-  claim to == after.layout.zone_units or is_multiple(to, stride)
-
-  prove from == to or before.blocks(zone).owner(from) == nobody
-  prove from == to or before.blocks(zone).owner(to - 1) == nobody
-  prove is_multiple(from, before.slabs.size_in(zone))
-}
-
 // A mark that rose in one page makes no difference to the pages after it.
 proof fn mark_stayed_below(before: FarHeap, after: FarHeap, zone: ZoneNumber, end: Int) {
   require before.agrees_from(zone, end)
@@ -350,7 +324,6 @@ proof fn full_slab_has_no_room(heap: FarHeap, zone: ZoneNumber) {
   claim every unit: Int { not heap.slabs.has_spare(zone, unit) }
 
   (blocks, size, mark) = (heap.blocks(zone), heap.slabs.size_in(zone), heap.slabs.mark_in(zone))
-  prove mark + size > heap.layout.zone_units or not blocks.is_free(mark, mark + size)
   prove every unit in 0..=mark - size { not heap.slabs.has_spare(zone, unit) } by {
     prove not blocks.is_free(unit, unit + size)
   }

@@ -1,0 +1,103 @@
+// A visit to one page, which reads its record, makes the changes that are waiting, and writes it.
+
+part of farheap
+
+fn FarHeap.read_page(edit self, zone: ZoneNumber, number: Int) -> Page fails HeapError {
+  spec site = (old @layout).site(zone, number)
+  require zone < @layout.zones and 0 <= number < @layout.pages()
+  claim counted((old @wire).cost(), @wire.cost())
+  claim before Bus.read(address, into) { (old @layout).is_in_table(zone, address, into.size) }
+  claim @keeps_others(old self, zone) and @keeps_other_pages(old self, zone, number)
+  claim if succeeds {
+    result.site == site and @is_damaged == old @is_damaged
+  } else {
+    fails :damaged and @is_damaged
+  }
+
+  claim if (old self).has_stored(zone, number, number + 1) and @wire.is_intact {
+    succeeds and @headers(zone).are_on(result) and result.is_in_step_with(@wire.memory)
+  }
+
+  page = Page.read(
+    edit @wire,
+    @layout.site(zone, number),
+    @slabs.record_size(zone),
+  ) catch Damaged(_) {
+    // A change may have been left half made, so the heap can't safely be used again.
+    @is_damaged = true
+    proof other_pages_stay(old self, self, zone, number)
+    fail :damaged
+  }
+
+  page
+}
+
+// Makes the changes that are waiting for a page. Only one bad free can be reported, so once there's
+// one in `bad`, the other frees are left waiting.
+fn FarHeap.update_page(edit self, zone: ZoneNumber, edit page: Page, edit bad: Place?) {
+  spec first = old page.site.first_unit
+  spec end = (old page).site.end()
+  spec was_right = (old self).agrees_from(zone, first) and (old self).will_fit(zone, old page)
+  proved require @layout.is_site(zone, page.site) and @has_drained(zone, page.site.first_unit, bad)
+  claim @changed_only(old self, zone)
+    and @keeps_others(old self, zone)
+    and @headers(zone) == (old self).headers(zone)
+  claim @has_drained(zone, end, bad) and @pending.is_part_of(old @pending, @layout, zone)
+  claim bad == old bad or @has_only_drained(old self, zone, bad)
+  claim if was_right { @has_updated(old self, zone, page) }
+
+  if @lane.has_unsent_in(zone) { @lane.mark_blocks(edit page) }
+  if @slabs.stride(zone) is some(stride) { @slabs.mark_blocks(zone, stride, edit page) }
+  prove if was_right { @fits(zone, page) }
+  if bad is none { bad = @apply_frees(zone, edit page) }
+
+  spec freed = page
+  if @lane.has_unsent_in(zone) { page.join_holes() }
+  proof if was_right { joined_page_fits(@blocks(zone), freed, page) }
+  if @slabs.zones().has(zone) { page.join_last_hole() }
+}
+
+inline fn FarHeap.apply_frees(edit self, zone: ZoneNumber, edit page: Page) -> Place? {
+  spec was_right =
+    (old self).agrees_from(zone, old page.site.first_unit) and (old self).fits(zone, old page)
+  proved require @layout.is_site(zone, page.site) and @has_drained(zone, page.site.first_unit, none)
+  claim @changed_only(old self, zone)
+    and @keeps_others(old self, zone)
+    and @headers(zone) == (old self).headers(zone)
+  claim @has_drained(zone, page.site.end(), result) and @has_only_drained(old self, zone, result)
+  claim if was_right { @has_updated(old self, zone, page) }
+
+  bad = @pending.apply(@layout, zone, edit page, edit @bounds[zone])
+  @ledger = proof_only(@ledger.with_blocks(zone, @blocks(zone).without_freed(old page, page)))
+  proof if was_right {
+    frees_were_applied(old self, self, zone, old page, page, bad?.unit else -1)
+  }
+
+  bad
+}
+
+// Returns the size of the record.
+inline fn FarHeap.write_page(
+  edit self,
+  zone: ZoneNumber,
+  number: Int,
+  edit page: Page,
+) -> RecordSize {
+  proved require zone < @layout.zones
+    and 0 <= number < @layout.pages()
+    and page.site == @layout.site(zone, number)
+  claim counted((old @wire).cost(), @wire.cost())
+  claim before Bus.write(address, data) { (old @layout).is_in_table(zone, address, data.size) }
+  claim @keeps_others(old self, zone) and @keeps_other_pages(old self, zone, number)
+  claim @blocks(zone) == (old self).blocks(zone) and @wire.is_intact == old @wire.is_intact
+  claim if (old self).fits(zone, old page) and (old page).is_in_step_with(old @wire.memory) {
+    @has_stored(zone, number, number + 1)
+      and @blocks(zone).match_headers(@headers(zone), page.site.first_unit, page.site.end())
+  }
+
+  size = page.write(edit @wire)
+  @ledger = proof_only(@ledger.with_headers(zone, @headers(zone).with_page(page)))
+  proof other_pages_stay(old self, self, zone, number)
+  prove @headers(zone).are_on(page)
+  size
+}
