@@ -78,6 +78,14 @@ pub fn FarHeap.new(
   claim never allocates
   claim if succeeds { counted(Cost {}, result.last_cost()) }
 
+  // Its tables and its blocks are inside the region, and its units have the size that was asked
+  // for.
+  claim if succeeds {
+    result.layout.tables_start == start
+      and result.layout.blocks_end() <= start + size
+      and result.layout.unit == unit
+  }
+
   // It starts out sound, with no blocks.
   claim if succeeds {
     result.is_sound() and result.wire.is_intact and result.has_no_blocks()

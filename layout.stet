@@ -54,7 +54,10 @@ pub data Place { zone: ZoneNumber, unit: Units }
 
 pub fn Layout.new(start: Address, size: Size, unit: UnitBytes, zones: ZoneCount) -> Layout {
   claim if succeeds {
-    result.tables_start == start and result.blocks_end() <= start + size
+    result.tables_start == start
+      and result.blocks_end() <= start + size
+      and result.unit == unit
+      and result.zones == zones
   }
 
   if size > (1 << 32) - start { fail LayoutError.past_last_address }
@@ -209,7 +212,7 @@ fn Layout.whole_units(self, bytes: u32) -> Int {
   if @unit.is_power_of_two() { bytes >> @unit.trailing_zeros() } else { bytes / @unit }
 }
 
-spec fn Layout.blocks_end(self) -> Int { @blocks_start + Int(@zones) * @zone_units * @unit }
+pub spec fn Layout.blocks_end(self) -> Int { @blocks_start + Int(@zones) * @zone_units * @unit }
 
 // Whether all of these bytes come after the tables, and before the end of the last zone.
 pub spec fn Layout.is_block_memory(self, address: Int, size: Int) -> Bool {
