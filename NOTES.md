@@ -9,7 +9,8 @@
   means reading its zone.
 - **How large is the budget?** The spec gives no number. Here it's 1,024 bytes. That's what's kept
   between calls. A call that visits the chip unpacks one record on the stack, which takes up to
-  5,120 bytes more, however many blocks there are.
+  4,608 bytes more, however many blocks there are. If the budget was meant to cover the stack, the
+  heap is well over it.
 - **Does it matter which hole a request gets?** The spec doesn't say, so here it's whichever saves
   the most transfers. On a nearly full chip, that decides which requests find no hole.
 - **Do headers and free lists need a particular form?** The spec only says that they're on the chip.
@@ -27,6 +28,7 @@
 4. My request isn't refused until all pending frees have been applied and no hole fits.
 5. The cost that a call reports is exactly what crossed the wire during it.
 6. Freeing an address that isn't a block in use is reported, and takes nobody's block away.
+7. Whatever the chip holds, every call ends, and the heap stays inside its region.
 
 ## Other rules
 - A request for 0 bytes gets a block of one unit, so that its address is its own.

@@ -3,7 +3,7 @@
 An allocator for a large memory chip on a slow wire, where every transfer pays a setup cost. Block
 headers and free lists live on the chip. Locally it keeps 1,024 bytes, however many blocks there
 are: a bound on each zone's largest hole, a queue of frees, and a few holes that are ready to use.
-A call that visits the chip also needs up to 5,120 bytes of stack on x86-64, plus your bus driver's.
+A call that visits the chip also needs up to 4,608 bytes of stack on x86-64, plus your bus driver's.
 
 ## Using it
 Add the package with `stet add DIR pen/farheap`, where DIR is this folder.
@@ -49,7 +49,7 @@ that its headers have been overwritten, that call and all later ones fail with `
   bits each or less, and the free list (marks.stet, page.stet). A zone of over 4,096 units has a
   record for each page of 1,024.
 - A sweep reads a record in one transfer, makes all the changes that are waiting, and sends them
-  back in one burst. It also finds the zone's exact bound (sweep.stet).
+  back in one burst. It also finds the zone's exact bound (sweep.stet, visit.stet).
 - A request only visits zones whose bound allows it, and then those with frees pending
   (search.stet). Blocks are then carved from that zone's largest holes, with no transfers, and their
   headers wait for its next sweep (lane.stet).
@@ -74,19 +74,43 @@ These are the average costs of a call on a nearly full 8 MiB chip, from bench/ma
 | Up to 64 bytes | At random | 4 | 181,212 | 1.09 | 159 |
 
 ## What's proved
-These hold for every call that ends without a panic, whatever the chip contains.
-- A request is refused only when the summary rules out every zone: its bound is too small, and it
-  isn't marked as having frees pending.
-- The reads and writes in `last_cost()` are exactly those that the call made.
+**Whatever the chip contains, even junk:**
+- `allocate`, `free` and `flush` end, if the bus's own calls do. The heap's code can only panic in
+  the one place where it says so, if a single call moves 4 GiB. That leaves out running out of stack,
+  and your bus driver.
+- A request never reads a zone that its summary rules out. It's refused only when the queue of frees
+  is empty and the summary rules out every zone.
+- A block is inside the region and clear of the tables. Every read and write is inside the tables.
+- Each waiting free is at a place within the layout, and a zone is marked as having frees in the
+  queue exactly when it has some.
+- The reads, writes and bytes in `last_cost()` are exactly those that the call made.
 - No call allocates local memory. This is checked with `Chip` as the bus.
+
+**As long as the chip keeps what's written to the tables,** after any series of calls, including
+bad frees:
+- A new block overlaps no block that's in use.
+- A free takes away the block that starts at its address, if there is one. Nothing else takes a block
+  away, no free that has succeeded is lost, and a call that fails changes no block.
+- A refusal means that no zone has a hole that fits. A zone's bound is never below its largest hole,
+  unless it's marked as having frees pending.
+- A record reads back as it was written.
+- A block that's in use is never reported as a bad free, and no call fails with `:damaged`.
+
+That condition is `is_intact` in wire.stet: no read has returned anything but what last crossed the
+wire for that address. Once one has, only the first list holds. A heap has no checksum, so it may not
+notice.
+
+The claims are on the four calls in farheap.stet. `new` makes a heap that `is_sound`, and each other
+call keeps it so. proofs/soundness.stet says what that means. To read a file without its proofs, run
+`stet doc FILE --code`.
 
 ## What's only tested
 The tests compare each call with a plain model, watch the wire, and read the chip's records with a
 plain decoder of their own.
-- `allocate` never reads a zone that its summary rules out.
-- Blocks lie clear of the tables and never overlap, and the heap's transfers never leave the tables.
-- A zone is marked as having frees pending until they're all applied, and a bound is never below its
-  zone's largest hole. So "a refusal means that no hole fits" is proved only in part.
-- Every call ends, and none panics, even with junk in the tables.
-- A heap takes at most 1,024 bytes. test/stack.sh checks the stack, by the compiler's count.
-- The count of bytes in `last_cost()`, the bursts, and the reports of bad frees and damage.
+- Each bad free is reported, once, and nothing else is. So it's the tests that show that a call which
+  reports one will succeed when it's made again.
+- Blocks are aligned to `unit`.
+- A heap takes at most 1,024 bytes. test/stack.sh checks the limit on the stack against the
+  compiler's count of the deepest call, with `Chip` as the bus.
+- How few transfers a call takes, the bursts, and that `flush` leaves nothing waiting.
+- A wiped record is reported as `:damaged`.
