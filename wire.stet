@@ -50,6 +50,8 @@ pub fn Wire.read(edit self, address: Address, edit into: [u8]) {
   claim counted((old self).cost(), @cost())
   claim @is_intact == (old @is_intact and (old @memory).allows(address, into))
   claim @memory == (old @memory).with_bytes(address, into)
+  claim Bus.read.calls.size == 1
+  claim every Bus.read(at, filled) returned _ { at == address and filled == into }
 
   size = receive(address, edit into)
   @is_intact = proof_only(@is_intact and @memory.allows(address, into))
@@ -62,7 +64,7 @@ pub fn Wire.read(edit self, address: Address, edit into: [u8]) {
 fn receive(address: Address, edit into: [u8]) -> Size {
   claim Bus.read.calls.size == 1 and result == into.size
   claim before Bus.read(at, lent) { at == address and lent.size == (old into).size }
-  claim every Bus.read(_, filled) returned _ { filled == into }
+  claim every Bus.read(at, filled) returned _ { at == address and filled == into }
 
   Bus.read(address, edit into)
   into.size
