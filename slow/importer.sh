@@ -13,3 +13,36 @@ stet add "$package" pen/farheap
 sed -n '/^```stet$/,/^```$/{/^```/!p;}' "$package/README.md" > src/main.stet
 stet release
 out/main | grep '^got [0-9]* for 0 transfers$'
+
+# A release only proves what the program reaches. So this one makes every call, through a driver of
+# its own that allocates and prints.
+cat > src/main.stet <<'END'
+import pen/farheap { FarHeap }
+import pen/farheap/bus { Address, Bus }
+
+type Driver { memory: List<u8>, addresses: List<Address> = [] }
+
+Driver is Bus {
+  fn read(edit self, address: Address, edit into: [u8]) {
+    @addresses.push(address)
+    into.copy_from(@memory[address..address + into.size])
+  }
+
+  fn write(edit self, address: Address, bytes: [u8]) {
+    Console.print("writing to {address}")
+    @memory[address..address + bytes.size].copy_from(bytes)
+  }
+}
+
+fn main() {
+  with Bus = Driver { memory: List.filled(1 << 16, u8(0)) } {
+    var heap = FarHeap(start: 0, size: 1 << 16, zones: 1)
+    address = heap.allocate(heap.largest_block())
+    heap.flush()
+    heap.free(address)
+    if heap.allocate(1) == address { Console.print("used again for {heap.last_cost().reads} read") }
+  }
+}
+END
+stet release
+out/main | grep '^used again for 1 read$'
