@@ -64,7 +64,7 @@ fn FarHeap.unused_zones(self) -> ZoneSet {
 }
 
 // Serves a request that the lane can't, and moves the lane to the zone that had room.
-fn FarHeap.search(edit self, units: Int) -> Place fails HeapError {
+fn FarHeap.search(edit self, units: Size) -> Place fails HeapError {
   require units >= 1
   claim counted((old @wire).cost(), @wire.cost())
   claim before Bus.read(address, into) { (old self).may_read(address, into.size, units) }

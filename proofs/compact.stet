@@ -262,8 +262,8 @@ spec fn follows(low: u64, body: [u8], one: Int, shift: Int) -> Bool {
   every k in 0..64 { has_bit(low, k) == (k < shift and bit_in(body, one + 1 + k)) }
 }
 
-proof fn window_read(body: [u8], done: Int, shift: Shift) {
-  require 0 <= done and done / 8 + 8 <= body.size
+proof fn window_read(body: [u8], done: Size, shift: Shift) {
+  require done / 8 + 8 <= body.size
 
   spec window = body.load_le64(done / 8) >> (done % 8)
   spec zeros = (window | (1 << 32)).trailing_zeros()
@@ -291,7 +291,7 @@ proof fn shifted_down(word: u64, by_bits: Int) {
 
 // The bits from `start` on are the code for the next position.
 proof fn code_at(set: Marks, shift: Shift, body: [u8], size: Int, from: Int, start: Int, at: Int) {
-  require 0 <= size <= body.size and set.is_gap_list(shift, body[..size])
+  require 0 <= size <= min(body.size, bitmap_bytes) and set.is_gap_list(shift, body[..size])
   require set.has_gap_at(shift, from, start) and set.is_next(from, at) and at < page_units
 
   spec bits = code(at - from, shift)
@@ -312,7 +312,7 @@ proof fn gap_read(
   one: Int,
   low: u64,
 ) {
-  require 0 <= size <= body.size
+  require 0 <= size <= min(body.size, bitmap_bytes)
     and set.is_gap_list(shift, body[..size])
     and set.has_gap_at(shift, from, start)
   require start <= one < size * 8
@@ -340,7 +340,7 @@ proof fn gap_read(
 }
 
 proof fn no_gap_left(set: Marks, shift: Shift, body: [u8], size: Int, from: Int, start: Int) {
-  require 0 <= size <= body.size and set.is_gap_list(shift, body[..size])
+  require 0 <= size <= min(body.size, bitmap_bytes) and set.is_gap_list(shift, body[..size])
   require set.has_gap_at(shift, from, start) and is_zero(body, start, size * 8)
   claim set.is_clear(from, page_units)
 

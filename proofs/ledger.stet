@@ -313,7 +313,7 @@ pub proof fn joined_page_fits(blocks: Blocks, before: Page, after: Page) {
 }
 
 pub proof fn blocks_add_no_hole(blocks: Blocks, from: Int, to: Int, bound: Int) {
-  require 0 <= from <= to
+  require 0 <= from <= to <= max_units
     and bound >= 0
     and blocks.holes_fit(0, from, bound)
     and blocks.is_used(from, to)
@@ -335,7 +335,7 @@ pub proof fn one_more_hole(
   old_bound: Int,
   bound: Int,
 ) {
-  require 0 <= from <= to <= end
+  require 0 <= from <= to <= end <= max_units
     and blocks.holes_fit(0, from, old_bound)
     and bound >= max(old_bound, to - from)
   require (from == 0 or blocks.owner(from - 1) != nobody) and blocks.is_used(to, end)

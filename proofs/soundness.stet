@@ -171,7 +171,7 @@ spec fn FarHeap.has_served(self, before: FarHeap, place: Place, units: Int) -> B
 }
 
 // With no frees waiting in a zone, its bound is the last word on what fits there.
-proof fn bound_is_true(heap: FarHeap, zone: ZoneNumber, units: Int) {
+proof fn bound_is_true(heap: FarHeap, zone: ZoneNumber, units: Size) {
   require heap.is_sound() and zone < heap.layout.zones and not heap.may_fit(zone, units)
   claim not heap.has_hole(zone, units)
 

@@ -32,7 +32,7 @@ spec fn FarHeap.may_read(self, address: Int, size: Int, units: Int) -> Bool {
 }
 
 // How many zones a search may still have to try.
-spec fn FarHeap.candidates(self, units: Int) -> Int {
+spec fn FarHeap.candidates(self, units: Size) -> Int {
   opaque
 
   claim result >= 0
@@ -40,7 +40,7 @@ spec fn FarHeap.candidates(self, units: Int) -> Int {
   range_list(0, max_zones).count(zone => @may_fit(zone, units))
 }
 
-proof fn one_candidate_fewer(before: FarHeap, after: FarHeap, zone: ZoneNumber, units: Int) {
+proof fn one_candidate_fewer(before: FarHeap, after: FarHeap, zone: ZoneNumber, units: Size) {
   require after.changed_only(before, zone)
     and before.may_fit(zone, units)
     and not after.may_fit(zone, units)
