@@ -1,0 +1,39 @@
+// Firmware with a bus driver of its own, for test/firmware.sh.
+
+#include <assert.h>
+#include <string.h>
+#include "heap.h"
+
+static uint8_t chip[1 << 16];
+static int reads, writes;
+
+void heap_Bus_read(int64_t address, heap_MutableBytes into) {
+  memcpy(into.data, chip + address, into.size);
+  reads += 1;
+}
+
+void heap_Bus_write(int64_t address, heap_Bytes bytes) {
+  memcpy(chip + address, bytes.data, bytes.size);
+  writes += 1;
+}
+
+int main(void) {
+  heap_FarHeapOrLayoutError made = heap_new(sizeof chip, 32, 1);
+  assert(made.kind == heap_FarHeapOrLayoutError_ok);
+  heap_FarHeap *heap = &made.ok;
+
+  // Only one block of this size fits.
+  heap_IntOrHeapError first = heap_allocate(heap, 40000);
+  assert(first.kind == heap_IntOrHeapError_ok);
+  assert(heap_flush(heap).kind == heap_NothingOrHeapError_ok);
+  assert(reads == 0 && writes == 1);
+
+  heap_IntOrHeapError refused = heap_allocate(heap, 40000);
+  assert(refused.kind == heap_IntOrHeapError_failed);
+  assert(refused.failed.kind == heap_HeapError_no_room);
+
+  assert(heap_free(heap, first.ok).kind == heap_NothingOrHeapError_ok);
+  heap_IntOrHeapError second = heap_allocate(heap, 40000);
+  assert(second.kind == heap_IntOrHeapError_ok && second.ok == first.ok);
+  assert(reads == 1);
+}
