@@ -1,23 +1,17 @@
-// The heap's calls as a C library, whose header says how much stack they need. test/stack.sh reads
-// that. The bus is a Chip, since one that C provided couldn't be checked for allocating.
+// The heap's calls as a C library, whose host provides the bus. test/firmware.sh runs it, and
+// test/stack.sh reads how much stack it needs from its header.
 
 import farheap { FarHeap, HeapError, LayoutError, UnitBytes, ZoneCount }
-import farheap/bus { Address, Bus }
-import farheap/chip { Chip }
+import farheap/bus { Address }
 
-export fn new(edit chip: Chip, size: Size, unit: UnitBytes, zones: ZoneCount) -> FarHeap
-    fails LayoutError {
-  with Bus = edit chip { FarHeap(0, size, unit, zones) }
+export fn new(size: Size, unit: UnitBytes, zones: ZoneCount) -> FarHeap fails LayoutError {
+  FarHeap(0, size, unit, zones)
 }
 
-export fn allocate(edit chip: Chip, edit heap: FarHeap, bytes: Size) -> Address fails HeapError {
-  with Bus = edit chip { heap.allocate(bytes) }
+export fn allocate(edit heap: FarHeap, bytes: Size) -> Address fails HeapError {
+  heap.allocate(bytes)
 }
 
-export fn free(edit chip: Chip, edit heap: FarHeap, address: Address) fails HeapError {
-  with Bus = edit chip { heap.free(address) }
-}
+export fn free(edit heap: FarHeap, address: Address) fails HeapError { heap.free(address) }
 
-export fn flush(edit chip: Chip, edit heap: FarHeap) fails HeapError {
-  with Bus = edit chip { heap.flush() }
-}
+export fn flush(edit heap: FarHeap) fails HeapError { heap.flush() }
