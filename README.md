@@ -25,7 +25,8 @@ fn main() {
 ```
 
 `Chip` is a simulation. For a real chip, provide the port `Bus`, which has just `read` and `write`.
-demo/main.stet is a longer example.
+demo/main.stet is a longer example, and test/firmware.c provides the bus from C. Your first
+`stet release` takes a few minutes, since it checks the package's proofs again.
 
 | Call | What it does |
 |-|-|
@@ -84,7 +85,7 @@ These are the average costs of a call on a nearly full 8 MiB chip, from bench/ma
 - Each waiting free is at a place within the layout, and a zone is marked as having frees in the
   queue exactly when it has some.
 - The reads, writes and bytes in `last_cost()` are exactly those that the call made.
-- No call allocates local memory. This is checked with `Chip` as the bus.
+- No call allocates local memory, unless your bus driver does.
 
 **As long as the chip keeps what's written to the tables,** after any series of calls, including
 bad frees:
@@ -111,6 +112,6 @@ plain decoder of their own.
   reports one will succeed when it's made again.
 - Blocks are aligned to `unit`.
 - A heap takes at most 1,024 bytes. test/stack.sh checks the limit on the stack against the
-  compiler's count of the deepest call, with `Chip` as the bus.
+  compiler's count of the deepest call.
 - How few transfers a call takes, the bursts, and that `flush` leaves nothing waiting.
 - A wiped record is reported as `:damaged`.
