@@ -81,7 +81,9 @@ These are the average costs of a call on a nearly full 8 MiB chip, from bench/ma
   and your bus driver.
 - A request never reads a zone that its summary rules out. It's refused only when the queue of frees
   is empty and the summary rules out every zone.
-- A block is inside the region and clear of the tables. Every read and write is inside the tables.
+- A block is aligned to `unit`, inside the region and clear of the tables. Every read and write is
+  inside the tables.
+- Only `allocate` can fail with `:no_room`.
 - Each waiting free is at a place within the layout, and a zone is marked as having frees in the
   queue exactly when it has some.
 - The reads, writes and bytes in `last_cost()` are exactly those that the call made.
@@ -94,7 +96,7 @@ bad frees:
   away, no free that has succeeded is lost, and a call that fails changes no block.
 - A refusal means that no zone has a hole that fits. A zone's bound is never below its largest hole,
   unless it's marked as having frees pending.
-- A record reads back as it was written.
+- A record reads back as it was written, and a `flush` that succeeds leaves nothing waiting.
 - A block that's in use is never reported as a bad free, and no call fails with `:damaged`.
 
 That condition is `is_intact` in wire.stet: no read has returned anything but what last crossed the
@@ -110,8 +112,7 @@ The tests compare each call with a plain model, watch the wire, and read the chi
 plain decoder of their own.
 - Each bad free is reported, once, and nothing else is. So it's the tests that show that a call which
   reports one will succeed when it's made again.
-- Blocks are aligned to `unit`.
 - A heap takes at most 1,024 bytes. test/stack.sh checks the limit on the stack against the
   compiler's count of the deepest call.
-- How few transfers a call takes, the bursts, and that `flush` leaves nothing waiting.
+- How few transfers a call takes, and the bursts.
 - A wiped record is reported as `:damaged`.

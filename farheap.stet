@@ -11,7 +11,7 @@ part proofs/local, proofs/soundness, proofs/summary, proofs/sweep
 import cost
 import ./bus { Address, Bus, Cost }
 import ./lane { Lane, Survey }
-import ./layout { Layout, Place, Units, ZoneNumber, max_pages, max_zones }
+import ./layout { Layout, Place, Units, ZoneNumber, block_is_inside, max_pages, max_zones }
 import ./marks { Damaged, Stride, is_multiple }
 import ./page { Header, Page, RecordSize, Site, room_for }
 import ./pending { Pending, marks_match_queue, some_zone_is_marked }
@@ -79,12 +79,13 @@ pub fn FarHeap.new(
   claim never allocates
   claim if succeeds { counted(Cost {}, result.last_cost()) }
 
-  // Its tables and its blocks are inside the region, and its units have the size that was asked
-  // for.
+  // Its tables and its blocks are inside the region, and it has the unit and the zones that were
+  // asked for.
   claim if succeeds {
     result.layout.tables_start == start
       and result.layout.blocks_end() <= start + size
       and result.layout.unit == unit
+      and result.layout.zones == zones
   }
 
   // It starts out sound, with no blocks.
@@ -128,6 +129,7 @@ pub fn FarHeap.allocate(edit self, bytes: Size) -> Address fails HeapError uses 
 
   // Whatever the chip holds, a block is never on top of a header or outside the heap.
   claim if succeeds { @layout.is_block_memory(result, bytes) }
+  claim if succeeds { result % @layout.unit == 0 }
 
   // A zone is never read for a request that its summary rules out.
   claim before Bus.read(address, into) {
@@ -162,10 +164,12 @@ pub fn FarHeap.allocate(edit self, bytes: Size) -> Address fails HeapError uses 
   @begin_call()
   units = @layout.units_for(bytes)
   if units <= slabs.largest_units and (@carve_from_slab(units) else @refill(units)) is some(place) {
+    proof block_is_inside(@layout, place, bytes)
     return @layout.address_of(place)
   }
 
   place = @carve_from_lane(units) else @search(units)
+  proof block_is_inside(@layout, place, bytes)
   @layout.address_of(place)
 }
 
@@ -174,6 +178,7 @@ pub fn FarHeap.allocate(edit self, bytes: Size) -> Address fails HeapError uses 
 pub fn FarHeap.free(edit self, address: Address) fails HeapError uses bus.Bus {
   claim terminates
   claim cost.memory() == 0
+  claim never fails :no_room
   claim counted(Cost {}, @last_cost())
   claim before Bus.read(at, into) { (old @layout).is_table_memory(at, into.size) }
   claim before Bus.write(at, data) { (old @layout).is_table_memory(at, data.size) }
@@ -198,6 +203,7 @@ pub fn FarHeap.free(edit self, address: Address) fails HeapError uses bus.Bus {
 // A sweep can move a slab's mark, so this starts again after each one.
 fn FarHeap.free_slowly(edit self, place: Place) fails HeapError {
   require @layout.has(place)
+  claim never fails :no_room
   claim counted((old @wire).cost(), @wire.cost())
   claim if fails or not @follows_soundly(old self) {
     @keeps_all(old self)
@@ -240,6 +246,7 @@ fn FarHeap.free_slowly(edit self, place: Place) fails HeapError {
 
 fn FarHeap.shed_spares(edit self, stride: Stride) fails HeapError {
   proved require @slabs.is_full(stride)
+  claim never fails :no_room
   claim counted((old @wire).cost(), @wire.cost())
   claim @pending.zones.is_subset_of((old self).pending.zones)
   claim if succeeds { @total_marks() < (old self).total_marks() }
@@ -257,10 +264,15 @@ fn FarHeap.shed_spares(edit self, stride: Stride) fails HeapError {
 pub fn FarHeap.flush(edit self) fails HeapError uses bus.Bus {
   claim terminates
   claim cost.memory() == 0
+  claim never fails :no_room
   claim counted(Cost {}, @last_cost())
   claim before Bus.read(address, into) { (old @layout).is_table_memory(address, into.size) }
   claim before Bus.write(address, data) { (old @layout).is_table_memory(address, data.size) }
   claim if @follows_soundly(old self) { @is_sound() and @has_same_blocks(old self) }
+  claim if succeeds and @follows_soundly(old self) {
+    every zone in 0..max_zones { not @pending.zones.has(zone) and not @has_unsent(zone) }
+  }
+
   claim if fails problem { @has_failed_fairly(old self, problem) }
 
   @begin_call()
@@ -274,7 +286,10 @@ pub fn FarHeap.flush(edit self) fails HeapError uses bus.Bus {
     proof weighs_less(@pending.zones.union(@slabs.unsent), before, zone)
   }
 
-  if @lane.has_unsent() { @update(@lane.zone) }
+  if @lane.has_unsent() {
+    prove if @is_sound() { @is_sound_in(@lane.zone) and @lane_agrees(@lane.zone) }
+    @update(@lane.zone)
+  }
 }
 
 // What the claims above mean.

@@ -48,6 +48,7 @@ pub type Layout {
     and 1 <= zone_units <= max_units
     and tables_start + zones * table_size(zone_units) <= blocks_start
     and blocks_start + Int(zones) * zone_units * unit <= 1 << 32
+  claim @blocks_start % @unit == 0
 
 // Where a block starts. `unit` is counted from the start of its zone.
 pub data Place { zone: ZoneNumber, unit: Units }
@@ -176,6 +177,7 @@ pub fn Layout.zone_at(self, index: Key) -> ZoneNumber {
 
 pub fn Layout.address_of(self, place: Place) -> Address {
   require @has(place)
+  claim result % @unit == 0
 
   @blocks_start + @index_of(place) * @unit
 }
@@ -193,6 +195,15 @@ pub fn Layout.place_of(self, address: Address) -> Place? {
   if index * @unit != offset or index >= Int(@zones) * @zone_units { return none }
   zone = Int(u32(index) / @zone_units)
   Place { zone, unit: index - zone * @zone_units }
+}
+
+pub proof fn block_is_inside(plan: Layout, place: Place, bytes: Size) {
+  require plan.has_room_at(place, plan.units_for(bytes))
+  claim plan.is_block_memory(plan.address_of(place), bytes)
+
+  units = plan.units_for(bytes)
+  prove bytes <= units * plan.unit
+  prove plan.index_of(place) + units <= Int(plan.zones) * plan.zone_units
 }
 
 // Blocks that share no unit share no byte.
