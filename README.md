@@ -98,6 +98,8 @@ bad frees:
   unless it's marked as having frees pending.
 - A record reads back as it was written, and a `flush` that succeeds leaves nothing waiting.
 - A block that's in use is never reported as a bad free, and no call fails with `:damaged`.
+- A call only reports a bad free that's its own, or one that it takes out of the queue. So making
+  the call again can't bring the same report of an earlier free.
 
 That condition is `is_intact` in wire.stet: no read has returned anything but what last crossed the
 wire for that address. Once one has, only the first list holds. A heap has no checksum, so it may not
@@ -110,8 +112,8 @@ call keeps it so. proofs/soundness.stet says what that means. To read a file wit
 ## What's only tested
 The tests compare each call with a plain model, watch the wire, and read the chip's records with a
 plain decoder of their own.
-- Each bad free is reported, once, and nothing else is. So it's the tests that show that a call which
-  reports one will succeed when it's made again.
+- No bad free goes unreported, and the queue holds only frees that you made.
+- Which regions `FarHeap` accepts, and that its zones use nearly all of the region.
 - A heap takes at most 1,024 bytes. test/stack.sh checks the limit on the stack against the
   compiler's count of the deepest call.
 - How few transfers a call takes, and the bursts.

@@ -193,7 +193,7 @@ pub fn FarHeap.free(edit self, address: Address) fails HeapError uses bus.Bus {
       }
   }
 
-  claim if fails problem { @has_failed_fairly(old self, problem) }
+  claim if fails problem { @has_failed_to_free(old self, address, problem) }
 
   @begin_call()
   place = @layout.place_of(address) else fail :bad_free(address)
@@ -211,7 +211,9 @@ fn FarHeap.free_slowly(edit self, place: Place) fails HeapError {
     @is_sound() and @has_lost(old self, place)
   }
 
-  claim if fails problem { @has_failed_fairly(old self, problem) }
+  claim if fails problem {
+    @has_failed_to_free(old self, @layout.address_of(place), problem)
+  }
 
   loop {
     invariant counted((old @wire).cost(), @wire.cost())
@@ -324,13 +326,34 @@ spec fn FarHeap.has_hole(self, zone: ZoneNumber, units: Int) -> Bool {
   }
 }
 
-// A sound chip is never called damaged, and a block that's in use is never called a bad free.
+// Whether a free of this address is waiting in the queue.
+spec fn FarHeap.is_queued(self, address: Address) -> Bool {
+  @layout.place_of(address) is some(place) and @is_waiting(place.zone, place.unit)
+}
+
+// Whether a free of this address has left the queue, and wasn't of a block in use.
+spec fn FarHeap.has_dropped(self, before: FarHeap, address: Address) -> Bool {
+  before.is_queued(address) and not @is_queued(address) and not before.is_in_use(address)
+}
+
+// A sound chip is never called damaged. An earlier free is only reported as it leaves the queue.
 spec fn FarHeap.has_failed_fairly(self, before: FarHeap, problem: HeapError) -> Bool {
   not @follows_soundly(before) or match problem {
     :no_room => true
-    :bad_free(address) => not before.is_in_use(address)
+    :bad_free(address) => @has_dropped(before, address)
     :damaged => false
   }
+}
+
+// A free may also report its own address, if that isn't a block in use.
+spec fn FarHeap.has_failed_to_free(
+  self,
+  before: FarHeap,
+  address: Address,
+  problem: HeapError,
+) -> Bool {
+  @has_failed_fairly(before, problem)
+    or (problem == :bad_free(address) and not before.is_in_use(address))
 }
 
 // Whether all that the heap keeps, locally and on the chip, agrees about where the blocks are.

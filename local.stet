@@ -95,7 +95,7 @@ inline fn FarHeap.queue_free(edit self, place: Place) -> Bool {
       and if result {
         @has_lost(old self, place)
       } else {
-        @has_same_blocks(old self) and not @starts_block(place)
+        @keeps_all(old self) and not @starts_block(place)
       }
   }
 

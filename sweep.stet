@@ -11,7 +11,7 @@ fn FarHeap.update(edit self, zone: ZoneNumber) fails HeapError {
   claim before Bus.write(address, data) { (old @layout).is_in_table(zone, address, data.size) }
   claim @changed_only(old self, zone) and @keeps_others(old self, zone)
   claim if fails problem { @may_report(old self, zone, problem) }
-  claim @keeps_zone(old self, zone)
+  claim @keeps_zone(old self, zone) and @pending.is_part_of(old @pending, @layout, zone)
   claim @keeps_all(old self) by { one_zone_changed(old self, self, zone) }
   claim if succeeds {
     @is_settled(zone) and ((old @slabs).size_in(zone) > 0 or not @lane.has_unsent_in(zone))
@@ -48,7 +48,7 @@ fn FarHeap.sweep(edit self, zone: ZoneNumber, wants_holes: Bool) -> Survey fails
   claim before Bus.write(address, data) { (old @layout).is_in_table(zone, address, data.size) }
   claim @changed_only(old self, zone) and @keeps_others(old self, zone)
   claim if fails problem { @may_report(old self, zone, problem) }
-  claim @keeps_zone(old self, zone)
+  claim @keeps_zone(old self, zone) and @pending.is_part_of(old @pending, @layout, zone)
   claim @keeps_all(old self) by { one_zone_changed(old self, self, zone) }
   claim @slabs.size_in(zone) == (old @slabs).size_in(zone) or @slabs.size_in(zone) == 0
   claim if succeeds {
@@ -90,6 +90,7 @@ inline fn FarHeap.sweep_page(edit self, zone: ZoneNumber, number: Int, edit swee
   claim @changed_only(old self, zone) and @keeps_others(old self, zone)
   claim @slabs.size_in(zone) == (old @slabs).size_in(zone)
     and sweep.survey.wants_holes == old sweep.survey.wants_holes
+  claim @pending.is_part_of(old @pending, @layout, zone)
   claim if fails {
     fails :damaged and @is_damaged and not (was_right and @wire.is_intact)
   }
@@ -97,7 +98,6 @@ inline fn FarHeap.sweep_page(edit self, zone: ZoneNumber, number: Int, edit swee
   claim if succeeds {
     @is_partway(zone, sweep, @layout.page_start(number + 1))
       and (sweep.bad == old sweep.bad or @has_only_drained(old self, zone, sweep.bad))
-      and @pending.is_part_of(old @pending, @layout, zone)
   }
 
   claim if was_right and @wire.is_intact {
@@ -286,7 +286,7 @@ fn FarHeap.update_pages(edit self, zone: ZoneNumber, probed: Int?) -> Survey fai
   claim before Bus.write(address, data) { (old @layout).is_in_table(zone, address, data.size) }
   claim @changed_only(old self, zone) and @keeps_others(old self, zone)
   claim if fails problem { @may_report(old self, zone, problem) }
-  claim @keeps_zone(old self, zone)
+  claim @keeps_zone(old self, zone) and @pending.is_part_of(old @pending, @layout, zone)
   claim @keeps_all(old self) by { one_zone_changed(old self, self, zone) }
   claim @slabs.is_same_in(old @slabs, zone) and @blank == old @blank
   claim if succeeds { @has_surveyed(old self, zone, result) and result.wants_holes }
@@ -347,6 +347,7 @@ inline fn FarHeap.visit_page(
   claim before Bus.write(address, data) { (old @layout).is_in_table(zone, address, data.size) }
   claim @changed_only(old self, zone) and @keeps_others(old self, zone)
   claim @slabs.is_same_in(old @slabs, zone) and survey.wants_holes == old survey.wants_holes
+  claim @pending.is_part_of(old @pending, @layout, zone)
   claim if fails {
     fails :damaged and @is_damaged and not (was_right and @wire.is_intact)
   }
@@ -354,7 +355,6 @@ inline fn FarHeap.visit_page(
   claim if succeeds {
     @has_drained(zone, @layout.page_start(number + 1), bad)
       and (bad == old bad or @has_only_drained(old self, zone, bad))
-      and @pending.is_part_of(old @pending, @layout, zone)
       and if is_probed { survey.is_before(@layout.zone_units) } else { survey == old survey }
   }
 

@@ -161,7 +161,14 @@ spec fn FarHeap.keeps_zone(self, before: FarHeap, zone: ZoneNumber) -> Bool {
 // The same for the whole heap.
 spec fn FarHeap.keeps_all(self, before: FarHeap) -> Bool {
   (before.wire.is_intact or not @wire.is_intact)
-    and (not @follows_soundly(before) or (@is_sound() and @has_same_blocks(before)))
+    and (not @follows_soundly(before)
+      or (@is_sound() and @has_same_blocks(before) and @has_no_new_frees(before)))
+}
+
+spec fn FarHeap.has_no_new_frees(self, before: FarHeap) -> Bool {
+  every zone in 0..max_zones {
+    every unit: Int { before.is_waiting(zone, unit) or not @is_waiting(zone, unit) }
+  }
 }
 
 spec fn FarHeap.has_served(self, before: FarHeap, place: Place, units: Int) -> Bool {

@@ -21,7 +21,9 @@ spec fn FarHeap.is_open_at(self, zone: ZoneNumber, sweep: Sweep, end: Int) -> Bo
 spec fn FarHeap.has_only_drained(self, before: FarHeap, zone: ZoneNumber, bad: Place?) -> Bool {
   @pending.is_part_of(before.pending, @layout, zone)
     and if bad is some(place) {
-      before.pending.zones.has(zone) and before.is_waiting(zone, place.unit)
+      before.pending.zones.has(zone)
+        and before.is_waiting(zone, place.unit)
+        and not @is_waiting(zone, place.unit)
     }
 }
 
@@ -29,7 +31,7 @@ spec fn FarHeap.has_only_drained(self, before: FarHeap, zone: ZoneNumber, bad: P
 spec fn FarHeap.may_report(self, before: FarHeap, zone: ZoneNumber, problem: HeapError) -> Bool {
   match problem {
     :no_room => false
-    :bad_free(address) => before.pending.zones.has(zone) and not before.is_in_use(address)
+    :bad_free(address) => before.pending.zones.has(zone) and @has_dropped(before, address)
     :damaged => @is_damaged
   }
 }
