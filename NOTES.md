@@ -1,9 +1,14 @@
 # Notes
 
 ## Open questions about the spec
+- **Can the chip or the wire flip a bit?** The spec doesn't say so, and here records have no checksum.
+  With one bit of a record flipped, the heap went on to hand out memory that was in use, with no
+  report, in 1,340 of 2,000 trials. A checksum would catch that, at the cost of a few more bytes in
+  each transfer, and longer bursts.
 - **May a block span zones?** The spec speaks of "each zone's largest hole", so here a hole, and
   therefore a block, lies in one zone. A request larger than a zone is refused even on an empty
-  chip. A caller that needs larger blocks asks for fewer zones.
+  chip. By default that's anything over 14,432 bytes on a 1 MiB chip. A caller that needs larger
+  blocks asks for fewer zones, which makes a full chip much slower (README.md, Speed).
 - **Does a summary rule out a zone that has frees pending?** Here it doesn't, since those frees may
   join into a larger hole. Otherwise rules 3 and 4 would contradict each other: applying a free
   means reading its zone.
@@ -29,6 +34,7 @@
 5. The cost that a call reports is exactly what crossed the wire during it.
 6. Freeing an address that isn't a block in use is reported, and takes nobody's block away.
 7. Whatever the chip holds, every call ends, and the heap stays inside its region.
+8. I can release a program that imports the package, with a bus driver of my own.
 
 ## Other rules
 - A request for 0 bytes gets a block of one unit, so that its address is its own.
@@ -37,8 +43,6 @@
 - A request larger than a zone is refused like any other, after the pending frees are applied.
 - A call pays for whatever crosses the wire during it, including earlier calls' frees and header
   changes.
-- Once an address has been handed out again, a stale free of it looks like its new owner's, and
-  frees that block.
-- Damage is only noticed if a record that's read makes no sense. There's no checksum.
+- Damage is only noticed if a record that's read makes no sense.
 - A heap can't be reopened from the chip. Making a new one takes no transfers, and forgets every
   block in its region.

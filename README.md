@@ -42,8 +42,13 @@ There are at most 64 zones, of at most 65,517 units each, so a chip over about 1
 larger unit. Addresses have 32 bits.
 
 Frees are applied later, so a free of something that isn't a block may be reported by a later call,
-as `:bad_free(address)`. The heap is unharmed, and that call can be made again. If the heap notices
-that its headers have been overwritten, that call and all later ones fail with `:damaged`.
+as `:bad_free(address)`. The heap is unharmed, but that call hasn't done its own job, so make it
+again, unless it was the free of that very address. A second free of an address that has since been
+handed out again can't be noticed, and frees the new block.
+
+If the heap notices that its headers have been overwritten, that call and all later ones fail with
+`:damaged`. But they have no checksum, so a flipped bit usually goes unnoticed, and the heap may then
+hand out memory that's in use.
 
 ## How it works
 - Each zone has a record on the chip, apart from its blocks. It holds their headers, in about seven
@@ -74,6 +79,10 @@ These are the average costs of a call on a nearly full 8 MiB chip, from bench/ma
 | Up to 2,000 bytes | At random | 64 | 11,814 | 0.52 | 82 |
 | Up to 64 bytes | At random | 4 | 181,212 | 1.09 | 159 |
 
+Those chips are about 90% full. On one that's quite full, where each request needs the block that
+was just freed, a request may read every record of that block's zone. With 100-byte blocks, a free
+and a request together then take about 4 transfers with 64 zones, 34 with 16, and 104 with 4.
+
 ## What's proved
 **Whatever the chip contains, even junk:**
 - `allocate`, `free` and `flush` end, if the bus's own calls do. The heap's code can only panic in
@@ -102,8 +111,7 @@ bad frees:
   the call again can't bring the same report of an earlier free.
 
 That condition is `is_intact` in wire.stet: no read has returned anything but what last crossed the
-wire for that address. Once one has, only the first list holds. A heap has no checksum, so it may not
-notice.
+wire for that address. Once one has, only the first list holds.
 
 The claims are on the four calls in farheap.stet. `new` makes a heap that `is_sound`, and each other
 call keeps it so. proofs/soundness.stet says what that means. To read a file without its proofs, run
@@ -118,3 +126,5 @@ plain decoder of their own.
   compiler's count of the deepest call.
 - How few transfers a call takes, and the bursts.
 - A wiped record is reported as `:damaged`.
+- The package can be released with a driver of your own, in C (test/firmware.sh) or in Stet
+  (slow/importer.sh). The second takes minutes, so run it by hand after changing a proof.
