@@ -169,7 +169,7 @@ pub fn FarHeap.allocate(edit self, bytes: Size) -> Address fails HeapError uses 
   }
 
   place = @carve_from_lane(units) else @search(units)
-  proof block_is_inside(@layout, place, bytes)
+  proof block_is_inside(@layout, place, bytes)  // Without this, the search is long and unsteady.
   @layout.address_of(place)
 }
 
@@ -216,7 +216,6 @@ fn FarHeap.free_slowly(edit self, place: Place) fails HeapError {
   }
 
   loop {
-    invariant counted((old @wire).cost(), @wire.cost())
     decreases (@pending.zones.weight(), @total_marks())
 
     spec start = self

@@ -203,7 +203,6 @@ pub proof fn block_is_inside(plan: Layout, place: Place, bytes: Size) {
 
   units = plan.units_for(bytes)
   prove bytes <= units * plan.unit
-  prove plan.index_of(place) + units <= Int(plan.zones) * plan.zone_units
 }
 
 // Blocks that share no unit share no byte.

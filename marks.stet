@@ -551,7 +551,6 @@ inline fn Marks.write_gaps(self, shift: Shift, edit out: [u8]) -> Int {
 
     var word = @words[index]
     spec var done = index * 64
-    proof word_of(self, index)
     while word != 0 {
       invariant 0 <= size and 0 <= buffered < 44 and expected == @end_below(done)
       invariant size * 8 + buffered == @codes(shift, done).size

@@ -275,18 +275,8 @@ proof fn window_read(body: [u8], done: Size, shift: Shift) {
 
   word = body.load_le64(done / 8)
   bits = word >> (done % 8)
-  count = (bits | (1 << 32)).trailing_zeros()
   loaded_bits(body, done / 8)
-  shifted_down(word, done % 8)
-  prove every at in done..done + 56 { bit_in(body, at) == has_bit(bits, at - done) }
   lowest_bit(bits | (1 << 32))
-  prove count <= 32
-  shifted_down(bits, count + 1)
-}
-
-proof fn shifted_down(word: u64, by_bits: Int) {
-  require 0 <= by_bits < 64
-  claim every k in 0..64 { has_bit(word >> by_bits, k) == has_bit(word, k + by_bits) }
 }
 
 // The bits from `start` on are the code for the next position.

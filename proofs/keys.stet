@@ -59,8 +59,8 @@ proof fn gap_has_one_key(gap: Gap) {
   (first, second, third) = (skip(223, far), skip(191, middle), skip(127, close))
   last = u8((gap - 1) & 127)
   prove gap - 1 == (far << 18) + (middle << 13) + (close << 7) + last
-  prove span(first) == far << 18 and is_silent(first) by { one_byte(u8(223 + far)) }
-  prove span(second) == middle << 13 and is_silent(second) by { one_byte(u8(191 + middle)) }
+  prove span(first) == far << 18 and is_silent(first)
+  prove span(second) == middle << 13 and is_silent(second)
   prove span(third) == close << 7 and is_silent(third) by { one_byte(u8(127 + close)) }
   one_byte(last)
   joined(first, second)

@@ -381,7 +381,6 @@ pub proof fn new_hole_fits(
       prove was_freed(was, page, freed) and page.bounds_hole(freed, bound)
       prove from <= freed and page.lacks(:block, from, end)
       prove from > page.site.first_unit and end < page.site.end()
-      prove page.header(from) is :hole
     }
   }
 }

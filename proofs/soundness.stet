@@ -236,7 +236,6 @@ proof fn zone_is_untouched(before: FarHeap, after: FarHeap, zone: ZoneNumber, fr
   }
 
   prove after.agrees_from(zone, 0)
-  prove after.is_on_chip_from(zone, 0)
 }
 
 // A change to one zone leaves the rest sound.
