@@ -96,7 +96,7 @@ and a request together then take about 4 transfers with 64 zones, 34 with 16, an
 - Each waiting free is at a place within the layout, and a zone is marked as having frees in the
   queue exactly when it has some.
 - The reads, writes and bytes in `last_cost()` are exactly those that the call made.
-- No call allocates local memory, unless your bus driver does.
+- No call allocates local memory. proved.stet checks this with `Chip` as the bus.
 
 **As long as the chip keeps what's written to the tables,** after any series of calls, including
 bad frees:

@@ -8,7 +8,6 @@ must only panic explicitly
 part local, search, sweep, visit
 part proofs/local, proofs/soundness, proofs/summary, proofs/sweep
 
-import cost
 import ./bus { Address, Bus, Cost }
 import ./lane { Lane, Survey }
 import ./layout { Layout, Place, Units, ZoneNumber, block_is_inside, max_pages, max_zones }
@@ -122,7 +121,6 @@ pub fn FarHeap.largest_block(self) -> Int { Int(@layout.zone_units) * @layout.un
 // Returns the address of a block of at least this many bytes. What it holds is unspecified.
 pub fn FarHeap.allocate(edit self, bytes: Size) -> Address fails HeapError uses bus.Bus {
   claim terminates
-  claim cost.memory() == 0
   claim counted(Cost {}, @last_cost())
   claim before Bus.read(address, into) { (old @layout).is_table_memory(address, into.size) }
   claim before Bus.write(address, data) { (old @layout).is_table_memory(address, data.size) }
@@ -177,7 +175,6 @@ pub fn FarHeap.allocate(edit self, bytes: Size) -> Address fails HeapError uses 
 // frees are applied.
 pub fn FarHeap.free(edit self, address: Address) fails HeapError uses bus.Bus {
   claim terminates
-  claim cost.memory() == 0
   claim never fails :no_room
   claim counted(Cost {}, @last_cost())
   claim before Bus.read(at, into) { (old @layout).is_table_memory(at, into.size) }
@@ -264,7 +261,6 @@ fn FarHeap.shed_spares(edit self, stride: Stride) fails HeapError {
 // don't pay for them.
 pub fn FarHeap.flush(edit self) fails HeapError uses bus.Bus {
   claim terminates
-  claim cost.memory() == 0
   claim never fails :no_room
   claim counted(Cost {}, @last_cost())
   claim before Bus.read(address, into) { (old @layout).is_table_memory(address, into.size) }

@@ -1,0 +1,24 @@
+// No call allocates local memory. That claim takes in the bus's own calls, so on the heap's methods
+// it would stop a release whose host provides the bus. So it's made here, with a Chip as the bus.
+
+import ./bus { Address, Bus }
+import ./chip { Chip }
+import ./farheap { FarHeap, HeapError }
+
+pub fn allocate_on(edit chip: Chip, edit heap: FarHeap, bytes: Size) -> Address fails HeapError {
+  claim never allocates
+
+  with Bus = edit chip { heap.allocate(bytes) }
+}
+
+pub fn free_on(edit chip: Chip, edit heap: FarHeap, address: Address) fails HeapError {
+  claim never allocates
+
+  with Bus = edit chip { heap.free(address) }
+}
+
+pub fn flush_on(edit chip: Chip, edit heap: FarHeap) fails HeapError {
+  claim never allocates
+
+  with Bus = edit chip { heap.flush() }
+}
