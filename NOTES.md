@@ -1,10 +1,10 @@
 # Notes
 
 ## Open questions about the spec
-- **Can the chip or the wire flip a bit?** The spec doesn't say so, and here records have no checksum.
-  With one bit of a record flipped, the heap went on to hand out memory that was in use, with no
-  report, in 1,340 of 2,000 trials. A checksum would catch that, at the cost of a few more bytes in
-  each transfer, and longer bursts.
+- **Can the chip or the wire flip a bit?** The spec doesn't say so, and here records have no
+  checksum. With one bit of a record flipped, the heap went on to hand out memory that was in use,
+  with no report, in 1,340 of 2,000 trials. A checksum would catch that, at the cost of a few more
+  bytes in each transfer, and longer bursts.
 - **May a block span zones?** The spec speaks of "each zone's largest hole", so here a hole, and
   therefore a block, lies in one zone. A request larger than a zone is refused even on an empty
   chip. By default that's anything over 14,432 bytes on a 1 MiB chip. A caller that needs larger

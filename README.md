@@ -47,8 +47,8 @@ again, unless it was the free of that very address. A second free of an address 
 handed out again can't be noticed, and frees the new block.
 
 If the heap notices that its headers have been overwritten, that call and all later ones fail with
-`:damaged`. But they have no checksum, so a flipped bit usually goes unnoticed, and the heap may then
-hand out memory that's in use.
+`:damaged`. But they have no checksum, so a flipped bit usually goes unnoticed, and the heap may
+then hand out memory that's in use.
 
 ## How it works
 - Each zone has a record on the chip, apart from its blocks. It holds their headers, in about seven
@@ -79,7 +79,7 @@ These are the average costs of a call on a nearly full 8 MiB chip, from bench/ma
 | Up to 2,000 bytes | At random | 64 | 11,814 | 0.52 | 82 |
 | Up to 64 bytes | At random | 4 | 181,212 | 1.09 | 159 |
 
-Those chips are about 90% full. On one that's quite full, where each request needs the block that
+Those chips are about 90% full. On a completely full one, where each request needs the block that
 was just freed, a request may read every record of that block's zone. With 100-byte blocks, a free
 and a request together then take about 4 transfers with 64 zones, 34 with 16, and 104 with 4.
 
@@ -120,7 +120,7 @@ call keeps it so. proofs/soundness.stet says what that means. To read a file wit
 ## What's only tested
 The tests compare each call with a plain model, watch the wire, and read the chip's records with a
 plain decoder of their own.
-- No bad free goes unreported, and the queue holds only frees that you made.
+- Each bad free is reported once, at the latest by a `flush`, and only frees that you made are.
 - Which regions `FarHeap` accepts, and that its zones use nearly all of the region.
 - A heap takes at most 1,024 bytes. test/stack.sh checks the limit on the stack against the
   compiler's count of the deepest call.
