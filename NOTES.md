@@ -1,48 +1,55 @@
 # Notes
 
 ## Open questions about the spec
-- **Can the chip or the wire flip a bit?** The spec doesn't say so, and here records have no
-  checksum. With one bit of a record flipped, the heap went on to hand out memory that was in use,
-  with no report, in 1,340 of 2,000 trials. A checksum would catch that, at the cost of a few more
-  bytes in each transfer, and longer bursts.
-- **May a block span zones?** The spec speaks of "each zone's largest hole", so here a hole, and
-  therefore a block, lies in one zone. A request larger than a zone is refused even on an empty
-  chip. By default that's anything over 14,432 bytes on a 1 MiB chip. A caller that needs larger
-  blocks asks for fewer zones, which makes a full chip much slower (README.md, Speed).
-- **Does a summary rule out a zone that has frees pending?** Here it doesn't, since those frees may
-  join into a larger hole. Otherwise rules 3 and 4 would contradict each other: applying a free
-  means reading its zone.
-- **How large is the budget?** The spec gives no number. Here it's 1,024 bytes. That's what's kept
-  between calls. A call that visits the chip unpacks one record on the stack, which takes up to
-  4,608 bytes more, however many blocks there are. If the budget was meant to cover the stack, the
-  heap is well over it.
-- **Does it matter which hole a request gets?** The spec doesn't say, so here it's whichever saves
-  the most transfers. On a nearly full chip, that decides which requests find no hole.
-- **Do headers and free lists need a particular form?** The spec only says that they're on the chip.
-  Here they're packed lists, with no links. An empty zone has none, as the summary says it all.
-- **May the spare room in the tables go to blocks?** Each unit still sets aside four bytes, and the
-  records use at most about a quarter of one. Handing that over would add about 11% at the default
-  unit, but would change `largest_block()`, so it hasn't been done.
-- **Can a transfer fail?** The spec doesn't say so, and here it can't. A driver for a wire that
-  loses transfers has to retry them itself.
+- **What if a save is there, but makes no sense?** That takes a stray write to the tables, which the
+  owner has ruled out. Here reopening then fails with `:damaged` and not with "no saved heap", so
+  that firmware doesn't take it for a first start and make a new heap over the records.
+- **What if a heap with another start is made over a saved one?** Only a heap with the same start
+  cancels a save. Here any other counts as overwriting the tables, and may go unnoticed.
 
 ## Rules that must always hold
-1. No two blocks in use share a byte, and the heap never reads or writes what I keep in one.
-2. Local bookkeeping stays within its fixed budget, however many blocks I have.
+Each holds for a reopened heap too.
+1. No two blocks in use share a byte, and the heap never reads or writes what I keep in one, even
+   to save or reopen.
+2. Local bookkeeping takes at most 1,024 bytes between calls, and at most 5,120 bytes of stack
+   during any call, however many blocks I have.
 3. A zone is never read for a request that its summary rules out.
 4. My request isn't refused until all pending frees have been applied and no hole fits.
 5. The cost that a call reports is exactly what crossed the wire during it.
 6. Freeing an address that isn't a block in use is reported, and takes nobody's block away.
 7. Whatever the chip holds, every call ends, and the heap stays inside its region.
 8. I can release a program that imports the package, with a bus driver of my own.
+9. Wherever the power fails, reopening gives exactly the blocks and bookmark of the latest finished
+   save, or of the one under way, and never a mixture. It gives the same each time.
 
 ## Other rules
+Blocks and zones:
+- A hole, and therefore a block, lies in one zone. A request larger than a zone is refused like any
+  other, after the pending frees are applied.
+- A summary doesn't rule out a zone that has frees pending, since they may join into a larger hole.
 - A request for 0 bytes gets a block of one unit, so that its address is its own.
-- Which address a request gets isn't specified.
+- Which address a request gets isn't specified. It's whichever saves the most transfers.
 - A new block holds whatever was there before.
-- A request larger than a zone is refused like any other, after the pending frees are applied.
+- The tables' spare room doesn't go to blocks. Saves use it, so every heap can be saved.
+
+The chip and the wire:
+- They keep what's written, and a transfer can't fail. The exception is a write that the power cuts,
+  which may leave anything in the bytes that it covers.
+- Headers and free lists need no particular form, and have no checksum. Damage is only noticed if
+  something that's read makes no sense.
 - A call pays for whatever crosses the wire during it, including earlier calls' frees and header
-  changes.
-- Damage is only noticed if a record that's read makes no sense.
-- A heap can't be reopened from the chip. Making a new one takes no transfers, and forgets every
-  block in its region.
+  changes, and the copies that protect the latest save.
+
+Saving and reopening:
+- A save that reports a bad free or damage saves nothing, and the previous save stands.
+- Reopening undoes the allocations and frees since the save, but not what I wrote in blocks.
+- With no save, or one whose start, size, unit or zones differ, reopening writes nothing and fails
+  with "no saved heap". Random junk passes for a save less than once in four billion tries.
+- Making a new heap takes at most 4 transfers, and cancels any save with the same start. If that's
+  cut, the save stands whole or there is none. If its settings are refused, it changes nothing.
+- With default settings on an 8 MiB chip that's up to 85% full, reopening takes at most 4 transfers
+  if nothing was done after the save. Reopening, allocating 40 bytes and saving together average at
+  most 20 transfers and 5,000 bytes.
+- Sleeping between allocations doesn't scatter blocks over zones that would otherwise stay empty.
+- A heap that's never saved costs at most 5% more, on the wire and in the processor, than it did
+  before there were saves.
