@@ -231,7 +231,7 @@ fn FarHeap.checked_allocate(edit self, edit model: Model, size: Size) {
 
   @check_transfers(tap.transfers)
   for transfer in tap.transfers.filter(transfer => transfer.is_read) {
-    expect not is_ruled_out[(transfer.address - @layout.tables_start) / @layout.table_bytes()]
+    expect not is_ruled_out[(transfer.address - @layout.table_start(0)) / @layout.table_bytes()]
   }
 
   if address is some(given) {
@@ -257,7 +257,7 @@ fn FarHeap.checked_flush(edit self, model: Model) {
   @flush()
   expect @last_cost() == Cost {}
   for zone in 0..@layout.zones {
-    table = Bus.memory[@layout.tables_start + zone * @layout.table_bytes()..]
+    table = Bus.memory[@layout.table_start(zone)..]
     listed = if @blank.has(zone) {
       [(0, model.zone_units)].list()
     } else {
@@ -372,7 +372,7 @@ test "an overwritten table is reported, and the heap isn't used again" {
   address = heap.allocate(heap.largest_block() - 32)
   for _ in 0..15 { _ = heap.allocate(heap.largest_block()) }
   heap.flush()
-  Bus.write(0, [each(u8(0), 0xff); 64])  // The first zone's record.
+  Bus.write(heap.layout.table_start(0), [each(u8(0), 0xff); 64])
 
   if each(true, false) {
     expect heap.allocate(32) fails :damaged

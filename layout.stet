@@ -1,7 +1,10 @@
-// Divides a region of the chip into equal zones. All the header tables come first, and then the
-// memory for blocks, so a caller who runs off the end of a block doesn't hit a header.
+// Divides a region of the chip into equal zones. All the tables come first, and then the memory for
+// blocks, so a caller who runs off the end of a block doesn't hit a header.
 //
-//     | table 0 | table 1 | … | zone 0's units | zone 1's units | … |
+//     | directory | table 0 | table 1 | … | zone 0's units | zone 1's units | … |
+//
+// The directory is for saves. The first half of a zone's table has its records, and the second half
+// is for their backups.
 
 import ./bus { Address }
 import ./keys { Key }
@@ -18,6 +21,9 @@ pub const max_pages = max_units / small_page_units + 1
 // regions are refused, and callers can see both.
 const table_bytes_per_unit = 4
 const table_alignment = 64
+
+// Each zone gives this much of its table to the directory. The smallest table has 20 bytes left.
+pub const directory_bytes_per_zone = 108
 
 pub type ZoneCount = Int where 1 <= it <= max_zones
 pub type ZoneNumber = Int where 0 <= it < max_zones
@@ -78,7 +84,12 @@ pub fn Layout.new(start: Address, size: Size, unit: UnitBytes, zones: ZoneCount)
   }
 }
 
-pub fn Layout.table_bytes(self) -> Int { table_size(@zone_units) }
+pub fn Layout.table_bytes(self) -> Int { table_size(@zone_units) - directory_bytes_per_zone }
+
+// Where a zone's table starts. The first comes right after the directory.
+pub fn Layout.table_start(self, zone: ZoneNumber) -> Int {
+  @tables_start + Int(@zones) * directory_bytes_per_zone + zone * @table_bytes()
+}
 
 fn table_size(units: Units) -> Int {
   table_alignment + (units * table_bytes_per_unit).round_up(table_alignment)
@@ -86,11 +97,12 @@ fn table_size(units: Units) -> Int {
 
 // Whether all of these bytes are in the zone's table.
 pub spec fn Layout.is_in_table(self, zone: Int, address: Int, size: Int) -> Bool {
-  @tables_start + zone * @table_bytes() <= address
-    and address + size <= @tables_start + (zone + 1) * @table_bytes()
+  0 <= zone < @zones
+    and @table_start(zone) <= address
+    and address + size <= @table_start(zone) + @table_bytes()
 }
 
-// Whether all of these bytes are in the tables.
+// Whether all of these bytes are in the tables, counting the directory.
 pub spec fn Layout.is_table_memory(self, address: Int, size: Int) -> Bool {
   @tables_start <= address and address + size <= @blocks_start
 }
@@ -139,10 +151,24 @@ pub fn Layout.site(self, zone: ZoneNumber, number: Int) -> Site {
   claim result.first_unit + result.units == @page_start(number + 1)
 
   Site {
-    address: @tables_start + zone * @table_bytes() + number * max_record,
+    address: @table_start(zone) + number * max_record,
     first_unit: u16(number * @page_units()),
     units: min(@zone_units - number * @page_units(), @page_units()),
   }
+}
+
+// Where there's room for a copy of a page's record.
+pub fn Layout.backup_site(self, zone: ZoneNumber, number: Int) -> Site {
+  require zone < @zones and 0 <= number < @pages()
+  claim @is_site(zone, result) and result.units == @site(zone, number).units
+
+  // It's clear of all of the zone's records.
+  claim every other in 0..@pages() {
+    @site(zone, other).address + page.room_for(@site(zone, other).units) <= result.address
+  }
+
+  site = @site(zone, number)
+  Site { ..site, address: site.address + @table_bytes() / 2 }
 }
 
 // An empty block takes a unit too, so that it has an address of its own.

@@ -129,7 +129,7 @@ spec fn FarHeap.keeps_others(self, before: FarHeap, zone: ZoneNumber) -> Bool {
 }
 
 spec fn FarHeap.keeps_others_but_lane(self, before: FarHeap, zone: ZoneNumber) -> Bool {
-  table = @layout.tables_start + zone * @layout.table_bytes()
+  table = @layout.table_start(zone)
   @layout == before.layout
     and (before.wire.is_intact or not @wire.is_intact)
     and @wire.memory.is_same_outside(before.wire.memory, table, table + @layout.table_bytes())
@@ -214,7 +214,7 @@ proof fn zone_is_untouched(before: FarHeap, after: FarHeap, zone: ZoneNumber, fr
   require after.lane == before.lane
     or (after.lane.zone != zone and not before.lane.has_unsent_in(zone))
 
-  spec table = after.layout.tables_start + zone * after.layout.table_bytes()
+  spec table = after.layout.table_start(zone)
 
   require after.wire.memory.is_same_outside(before.wire.memory, from, to)
   require to <= from or to <= table or table + after.layout.table_bytes() <= from
@@ -246,7 +246,7 @@ proof fn one_zone_changed(before: FarHeap, after: FarHeap, zone: ZoneNumber) {
 
   if before.is_sound() and after.keeps_others(before, zone) and after.is_sound_in(zone) {
     size = after.layout.table_bytes()
-    table = after.layout.tables_start + zone * size
+    table = after.layout.table_start(zone)
     prove every other in 0..after.layout.zones { other == zone or after.is_sound_in(other) } by {
       if other != zone { zone_is_untouched(before, after, other, table, table + size) }
     }
