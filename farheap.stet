@@ -9,6 +9,7 @@ part local, search, sweep, visit
 part proofs/local, proofs/soundness, proofs/summary, proofs/sweep
 
 import ./bus { Address, Bus, Cost }
+import ./directory
 import ./lane { Lane, Survey }
 import ./layout { Layout, Place, Units, ZoneNumber, block_is_inside, max_pages, max_zones }
 import ./marks { Damaged, Stride, is_multiple }
@@ -68,15 +69,17 @@ pub unique type FarHeap {
 
 // Makes an empty heap in the `size` bytes of the chip from `start`. Blocks are aligned to `unit`
 // bytes, and each unit costs four more bytes for headers. A block can't span zones, so fewer
-// `zones` allow larger blocks.
+// `zones` allow larger blocks. This cancels any save with the same start.
 pub fn FarHeap.new(
   start: Address,
   size: Size,
   unit: UnitBytes = 32,
   zones: ZoneCount = max_zones,
 ) -> FarHeap fails LayoutError uses bus.Bus {
-  claim never allocates
-  claim if succeeds { counted(Cost {}, result.last_cost()) }
+  claim terminates
+  claim if succeeds {
+    counted(Cost {}, result.last_cost()) and result.last_cost().transfers() <= 3
+  }
 
   // Its tables and its blocks are inside the region, and it has the unit and the zones that were
   // asked for.
@@ -95,11 +98,13 @@ pub fn FarHeap.new(
   }
 
   plan = Layout(start, size, unit, zones)
+  var wire = Wire()
+  directory.reset(edit wire, plan, size)
   var bounds = [u16(0); max_zones]
   bounds[..zones].fill(u16(plan.zone_units))
   FarHeap {
     layout: plan,
-    wire: Wire(),
+    wire,
     bounds,
     blank: ZoneSet.first(zones),
     sparse: ZoneSet(),

@@ -3,7 +3,19 @@
 
 import ./bus { Address, Bus }
 import ./chip { Chip }
-import ./farheap { FarHeap, HeapError }
+import ./farheap { FarHeap, HeapError, LayoutError, UnitBytes, ZoneCount }
+
+pub fn new_on(
+  edit chip: Chip,
+  start: Address,
+  size: Size,
+  unit: UnitBytes,
+  zones: ZoneCount,
+) -> FarHeap fails LayoutError {
+  claim never allocates
+
+  with Bus = edit chip { FarHeap(start, size, unit, zones) }
+}
 
 pub fn allocate_on(edit chip: Chip, edit heap: FarHeap, bytes: Size) -> Address fails HeapError {
   claim never allocates

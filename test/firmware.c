@@ -21,6 +21,8 @@ int main(void) {
   heap_FarHeapOrLayoutError made = heap_new(sizeof chip, 32, 1);
   assert(made.kind == heap_FarHeapOrLayoutError_ok);
   heap_FarHeap *heap = &made.ok;
+  assert(reads == 1 && writes == 1);
+  reads = writes = 0;
 
   // Only one block of this size fits.
   heap_IntOrHeapError first = heap_allocate(heap, 40000);
