@@ -5,11 +5,11 @@ pub module
 
 must only panic explicitly
 
-part local, search, sweep, visit
+part local, saves, search, sweep, visit
 part proofs/local, proofs/soundness, proofs/summary, proofs/sweep
 
 import ./bus { Address, Bus, Cost }
-import ./directory
+import ./directory { Slot }
 import ./lane { Lane, Survey }
 import ./layout { Layout, Place, Units, ZoneNumber, block_is_inside, max_pages, max_zones }
 import ./marks { Damaged, Stride, is_multiple }
@@ -21,6 +21,7 @@ import ./proofs/ledger {
   still_stored, was_freed,
 }
 import ./slabs { Slabs, Verdict }
+import ./snapshot { Entry, Kind, Snapshot }
 import ./wire { Wire, counted }
 import ./zones { ZoneSet, weighs_less }
 
@@ -46,6 +47,18 @@ HeapError is Shown {
   }
 }
 
+// After `damaged`, there is a save with these settings, but something has been written over it.
+pub type ReopenError = no_saved_heap | damaged
+
+ReopenError is Shown {
+  fn text(self) -> Text {
+    match self {
+      :no_saved_heap => "no saved heap"
+      :damaged => "the saved heap on the chip has been overwritten"
+    }
+  }
+}
+
 // It's unique because a copy would hand out the same blocks again.
 pub unique type FarHeap {
   layout: Layout,
@@ -58,6 +71,7 @@ pub unique type FarHeap {
   slabs: Slabs,
   next_probe: u8,  // The page that's tried next, in a zone that has several.
   is_damaged: Bool,
+  latest_save: Slot?,
   ledger: ProofOnly<Ledger>,  // Where each block is. Only proofs can read it, and it takes no room.
 }
   claim every zone in @layout.zones..max_zones { @bounds[zone] == 0 }
@@ -98,26 +112,48 @@ pub fn FarHeap.new(
   }
 
   plan = Layout(start, size, unit, zones)
-  var wire = Wire()
-  directory.reset(edit wire, plan, size)
+  var heap = FarHeap.empty(plan)
+  directory.reset(edit heap.wire, plan, size)
+  heap
+}
+
+// Returns the heap as it was at its latest save, and that save's bookmark. The settings have to be
+// the ones that the heap was made with.
+pub fn FarHeap.reopen(
+  start: Address,
+  size: Size,
+  unit: UnitBytes = 32,
+  zones: ZoneCount = max_zones,
+) -> (FarHeap, u64) fails LayoutError | ReopenError uses bus.Bus {
+  plan = Layout(start, size, unit, zones)
+  var heap = FarHeap.empty(plan)
+  slot = directory.find(edit heap.wire, plan, size) else fail ReopenError.no_saved_heap
+  heap.latest_save = slot
+  snapshot = Snapshot.read(edit heap.wire, plan, slot)
+  heap.load(snapshot) catch Damaged(_) { fail ReopenError.damaged }
+  (heap, snapshot.bookmark())
+}
+
+fn FarHeap.empty(plan: Layout) -> FarHeap {
   var bounds = [u16(0); max_zones]
-  bounds[..zones].fill(u16(plan.zone_units))
+  bounds[..plan.zones].fill(u16(plan.zone_units))
   FarHeap {
     layout: plan,
-    wire,
+    wire: Wire(),
     bounds,
-    blank: ZoneSet.first(zones),
+    blank: ZoneSet.first(plan.zones),
     sparse: ZoneSet(),
     pending: Pending(),
     lane: Lane(0, Survey(false)),
     slabs: Slabs(),
     next_probe: 0,
     is_damaged: false,
+    latest_save: none,
     ledger: proof_only(Ledger.empty()),
   }
 }
 
-// What the latest call of `new`, `allocate`, `free` or `flush` cost, even if it failed.
+// What the latest call cost, even if it failed. At first, that's the call of `new` or `reopen`.
 pub fn FarHeap.last_cost(self) -> Cost { @wire.cost() }
 
 // The size of a zone in bytes. A larger request never fits.
@@ -292,6 +328,13 @@ pub fn FarHeap.flush(edit self) fails HeapError uses bus.Bus {
     prove if @is_sound() { @is_sound_in(@lane.zone) and @lane_agrees(@lane.zone) }
     @update(@lane.zone)
   }
+}
+
+// Flushes, and then records the bookmark and which blocks are in use, for `reopen`. If this fails,
+// the previous save stands.
+pub fn FarHeap.save(edit self, bookmark: u64) fails HeapError uses bus.Bus {
+  @flush()
+  @write_save(bookmark)
 }
 
 // What the claims above mean.

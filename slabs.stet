@@ -105,16 +105,16 @@ pub fn Slabs.set_record_size(edit self, zone: ZoneNumber, size: RecordSize) {
   }
 }
 
-// Makes a slab of a zone that's one hole.
-pub fn Slabs.adopt(edit self, zone: ZoneNumber, stride: Stride, zone_units: Units) {
+// Makes a slab of a zone that's free from its start up to `run_end`.
+pub fn Slabs.adopt(edit self, zone: ZoneNumber, stride: Stride, run_end: Units) {
   proved require @size_in(zone) == 0
   claim @changed_only(old self, zone)
-  claim @size_in(zone) == stride and @mark_in(zone) == 0 and @run_end(zone) <= zone_units
+  claim @size_in(zone) == stride and @mark_in(zone) == 0 and @run_end(zone) <= run_end
 
   edit class = @classes[stride - 1]
   class.zones.add(zone)
   @marks[zone] = 0
-  (class.run_zone, class.run_end) = (u8(zone), u16(zone_units))
+  (class.run_zone, class.run_end) = (u8(zone), u16(run_end))
 }
 
 // Makes a slab an ordinary zone again. It has to have been swept since it last changed.

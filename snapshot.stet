@@ -1,0 +1,56 @@
+// What a save keeps of local memory, in the form that it has in a slot of the directory. The rest
+// of a save is the zones' records.
+//
+//     | bookmark | zone 0's bound, its kind | zone 1's … |
+
+must only panic explicitly
+
+import ./directory { Slot }
+import ./layout { Layout, ZoneNumber, max_zones }
+import ./marks { Damaged }
+import ./wire { Wire, counted }
+
+const entries_at = 8
+const entry_bytes = 3
+
+pub type Snapshot { bytes: [u8; entries_at + max_zones * entry_bytes] }
+
+// A zone's part of the summary.
+pub data Entry { bound: u16, kind: Kind }
+
+pub type Kind = dense | sparse | blank | slab_of_ones | slab_of_twos
+
+pub fn Snapshot.new(bookmark: u64) -> Snapshot {
+  var bytes = [u8(0); entries_at + max_zones * entry_bytes]
+  bytes.store_le64(0, bookmark)
+  Snapshot { bytes }
+}
+
+pub fn Snapshot.read(edit wire: Wire, plan: Layout, slot: Slot) -> Snapshot {
+  var snapshot = Snapshot(0)
+  wire.read(slot.address(plan), edit snapshot.bytes[..size_for(plan)])
+  snapshot
+}
+
+pub fn Snapshot.write(self, edit wire: Wire, plan: Layout, slot: Slot) {
+  wire.write(slot.address(plan), @bytes[..size_for(plan)])
+}
+
+pub fn Snapshot.bookmark(self) -> u64 { @bytes.load_le64(0) }
+
+pub fn Snapshot.set_entry(edit self, zone: ZoneNumber, entry: Entry) {
+  at = entries_at + zone * entry_bytes
+  @bytes.store_le16(at, entry.bound)
+  @bytes[at + 2] = u8(Int(entry.kind))
+}
+
+// This fails if no zone of the layout could have that entry.
+pub fn Snapshot.entry(self, plan: Layout, zone: ZoneNumber) -> Entry fails Damaged {
+  at = entries_at + zone * entry_bytes
+  bound = @bytes.load_le16(at)
+  kind = Kind.all.get(@bytes[at + 2]) else fail Damaged {}
+  if bound > plan.zone_units or (kind is :blank and bound < plan.zone_units) { fail Damaged {} }
+  Entry { bound, kind }
+}
+
+fn size_for(plan: Layout) -> Int { entries_at + Int(plan.zones) * entry_bytes }
