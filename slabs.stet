@@ -47,9 +47,6 @@ pub type Slabs {
   // These have changed below their marks since their last sweep, and these have had frees there.
   pub readonly unsent: ZoneSet,
   pub readonly with_frees: ZoneSet,
-
-  // These had no room for a block at their last sweep.
-  pub readonly were_full: ZoneSet,
 }
   claim every zone in 0..max_zones { @is_in_order(zone) }
 
@@ -64,7 +61,6 @@ pub fn Slabs.new() -> Slabs {
     marks: [0; max_zones],
     unsent: ZoneSet(),
     with_frees: ZoneSet(),
-    were_full: ZoneSet(),
   }
 }
 
@@ -126,7 +122,6 @@ pub fn Slabs.release(edit self, zone: ZoneNumber) {
   @lower_mark(zone, 0)
   @marks[zone] = @classes[stride - 1].record_size
   @classes[stride - 1].zones.remove(zone)
-  @were_full.remove(zone)
 }
 
 pub inline fn Slabs.carve(edit self, stride: Stride) -> Place? {
@@ -287,22 +282,21 @@ pub fn Slabs.mark_blocks(self, zone: ZoneNumber, stride: Stride, edit page: Page
   @classes[stride - 1].spares.free_in(zone, edit page)
 }
 
-// Whether each free since the slab's last sweep has been used again, so that it's still full.
-pub fn Slabs.is_still_full(self, zone: ZoneNumber) -> Bool {
+// Whether the slab's bound says that it was full at its last sweep, and each free since then has
+// been used again.
+pub fn Slabs.is_still_full(self, zone: ZoneNumber, bound: u16) -> Bool {
   claim if result {
-    @were_full.has(zone) and every unit: Int { not @has_spare(zone, unit) }
+    bound < @size_in(zone) and every unit: Int { not @has_spare(zone, unit) }
   }
 
   stride = @stride(zone) else return false
-  @were_full.has(zone) and not @classes[stride - 1].spares.has_any_in(zone)
+  bound < stride and not @classes[stride - 1].spares.has_any_in(zone)
 }
 
-pub fn Slabs.set_swept(edit self, zone: ZoneNumber, largest_hole: Int) {
+pub fn Slabs.set_swept(edit self, zone: ZoneNumber) {
   claim @changed_only(old self, zone) and @has_same_holes(old self, zone)
   claim not @unsent.has(zone) and not @with_frees.has(zone)
-  claim @were_full.has(zone) == (@size_in(zone) > 0 and largest_hole < @size_in(zone))
 
   @unsent.remove(zone)
   @with_frees.remove(zone)
-  @were_full.set(zone, @stride(zone) is some(stride) and largest_hole < stride)
 }

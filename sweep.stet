@@ -19,8 +19,8 @@ fn FarHeap.update(edit self, zone: ZoneNumber) fails HeapError {
 
   claim @slabs.size_in(zone) == (old @slabs).size_in(zone) or @slabs.size_in(zone) == 0
 
-  if not @pending.zones.has(zone) and @slabs.is_still_full(zone) {
-    @slabs.set_swept(zone, @bounds[zone])
+  if not @pending.zones.has(zone) and @slabs.is_still_full(zone, @bounds[zone]) {
+    @slabs.set_swept(zone)
     proof if (old self).is_sound_in(zone) { was_still_full(old self, self, zone) }
   } else if @layout.pages() == 1 or @blank.has(zone) or @slabs.unsent.has(zone) {
     _ = @sweep(zone, wants_holes: @lane.zone == zone)
@@ -249,7 +249,7 @@ inline fn FarHeap.finish_sweep(edit self, zone: ZoneNumber, edit sweep: Sweep) {
   @bounds[zone] = u16(largest)
   @blank.set(zone, largest == zone_units)
   @sparse.set(zone, zone_units / 2 < free_units < zone_units)
-  @slabs.set_swept(zone, largest)
+  @slabs.set_swept(zone)
   if @lane.zone == zone { @lane.set_sent() }
   @ledger = proof_only(
     @ledger.with_headers(zone, if @blank.has(zone) { Headers.blank() } else { @headers(zone) })
@@ -258,7 +258,7 @@ inline fn FarHeap.finish_sweep(edit self, zone: ZoneNumber, edit sweep: Sweep) {
     prove @lane_agrees(zone) and @slab_agrees(zone)
     prove @blocks(zone).match_headers(@headers(zone), 0, zone_units)
     headers_will_match(self, zone)
-    if @slabs.were_full.has(zone) { full_slab_has_no_room(self, zone) }
+    if @was_full(zone) { full_slab_has_no_room(self, zone) }
   }
 }
 

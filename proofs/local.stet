@@ -132,7 +132,7 @@ proof fn spare_was_kept(before: FarHeap, after: FarHeap, place: Place) {
     slab_overlay_is_right(after, number, unit, after.headers(number).at(unit))
   }
 
-  if before.slabs.were_full.has(number) and not before.slabs.unsent.has(number) {
+  if before.was_full(number) and not before.slabs.unsent.has(number) {
     record_is_full(before, number)
   }
 

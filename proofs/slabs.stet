@@ -11,7 +11,7 @@ spec fn Slabs.is_in_order(self, zone: ZoneNumber) -> Bool {
     and (@unsent.has(zone) or not @with_frees.has(zone))
     and (ones.zones.has(zone)
       or twos.zones.has(zone)
-      or (@marks[zone] <= max_record and not @unsent.has(zone) and not @were_full.has(zone)))
+      or (@marks[zone] <= max_record and not @unsent.has(zone)))
 }
 
 spec fn Class.is_in_order(self, zone: ZoneNumber, stride: Int, mark: Int) -> Bool {
@@ -31,7 +31,7 @@ pub spec fn Slabs.size_in(self, zone: ZoneNumber) -> Int {
   opaque
 
   claim 0 <= result <= largest_units
-  claim result > 0 or not (@unsent.has(zone) or @were_full.has(zone))
+  claim result > 0 or not @unsent.has(zone)
   claim @unsent.has(zone) or not @with_frees.has(zone)
 
   if @classes[1].zones.has(zone) { 2 } else if @classes[0].zones.has(zone) { 1 } else { 0 }
@@ -97,7 +97,6 @@ pub spec fn Slabs.is_same_in(self, before: Slabs, zone: ZoneNumber) -> Bool {
   @has_same_holes(before, zone)
     and @unsent.has(zone) == before.unsent.has(zone)
     and @with_frees.has(zone) == before.with_frees.has(zone)
-    and @were_full.has(zone) == before.were_full.has(zone)
 }
 
 pub spec fn Slabs.has_same_holes(self, before: Slabs, zone: ZoneNumber) -> Bool {
@@ -124,7 +123,6 @@ pub spec fn Slabs.is_carved_from(
     and @run_end(zone) == before.run_end(zone)
     and @unsent.has(zone)
     and @with_frees.has(zone) == before.with_frees.has(zone)
-    and @were_full.has(zone) == before.were_full.has(zone)
     and (every at: Int {
       @has_spare(zone, at) == (before.has_spare(zone, at) and at != unit)
     })
@@ -143,7 +141,6 @@ pub spec fn Slabs.has_kept(self, before: Slabs, zone: ZoneNumber, unit: Int) -> 
     and @mark_in(zone) == before.mark_in(zone)
     and @run_end(zone) == before.run_end(zone)
     and @with_frees.has(zone)
-    and @were_full.has(zone) == before.were_full.has(zone)
     and @has_spare(zone, unit)
     and not before.has_spare(zone, unit)
     and every at: Int {

@@ -99,9 +99,12 @@ spec fn FarHeap.has_true_bound(self, zone: ZoneNumber) -> Bool {
   @blocks(zone).holes_fit(from, @layout.zone_units, @bounds[zone])
 }
 
+// Whether the zone is a slab that had no room for a block at its last sweep.
+spec fn FarHeap.was_full(self, zone: ZoneNumber) -> Bool { @bounds[zone] < @slabs.size_in(zone) }
+
 // A slab that was full has a record that says so, up to its mark.
 spec fn FarHeap.knows_if_full(self, zone: ZoneNumber) -> Bool {
-  if not @slabs.were_full.has(zone) { return true }
+  if not @was_full(zone) { return true }
   @slabs.run_end(zone) < @slabs.mark_in(zone) + @slabs.size_in(zone)
     and not @blank.has(zone)
     and if @slabs.unsent.has(zone) {
