@@ -8,6 +8,7 @@ must only panic explicitly
 part local, saves, search, sweep, visit
 part proofs/local, proofs/soundness, proofs/summary, proofs/sweep
 
+import ./backup
 import ./bus { Address, Bus, Cost }
 import ./directory { Slot }
 import ./lane { Lane, Survey }
@@ -69,10 +70,11 @@ pub unique type FarHeap {
   pending: Pending,
   lane: Lane,
   slabs: Slabs,
-  next_probe: u8,  // The page that's tried next, in a zone that has several.
+  needs_backup: ZoneSet,  // The latest save has no other copy of these zones' records.
+  next_probe: u8,         // The page that's tried next, in a zone that has several.
   is_damaged: Bool,
   latest_save: Slot?,
-  ledger: ProofOnly<Ledger>,  // Where each block is. Only proofs can read it, and it takes no room.
+  ledger: ProofOnly<Ledger>,  // Where each block is. Only proofs can read it, and it takes a byte.
 }
   claim every zone in @layout.zones..max_zones { @bounds[zone] == 0 }
   claim every zone in 0..max_zones { not @blank.has(zone) or @bounds[zone] >= @layout.zone_units }
@@ -128,9 +130,13 @@ pub fn FarHeap.reopen(
   plan = Layout(start, size, unit, zones)
   var heap = FarHeap.empty(plan)
   slot = directory.find(edit heap.wire, plan, size) else fail ReopenError.no_saved_heap
-  heap.latest_save = slot
   snapshot = Snapshot.read(edit heap.wire, plan, slot)
   heap.load(snapshot) catch Damaged(_) { fail ReopenError.damaged }
+  for zone in 0..zones {
+    if snapshot.is_backed_up(zone) { backup.restore(edit heap.wire, plan, slot, zone) }
+  }
+
+  heap.protect_save(slot)
   (heap, snapshot.bookmark())
 }
 
@@ -146,6 +152,7 @@ fn FarHeap.empty(plan: Layout) -> FarHeap {
     pending: Pending(),
     lane: Lane(0, Survey(false)),
     slabs: Slabs(),
+    needs_backup: ZoneSet(),
     next_probe: 0,
     is_damaged: false,
     latest_save: none,

@@ -209,6 +209,10 @@ fn Page.fetch(
   }
 }
 
+// What `read` fetched, which has the whole record. It's empty if the page wasn't read, and is out
+// of date after `write`.
+pub fn Page.bytes_read(self) -> [u8] { @record[..@known] }
+
 // Sends all of the changes in one burst, from the first changed byte to the last. Returns the size
 // of the record.
 pub fn Page.write(edit self, edit wire: Wire) -> RecordSize {

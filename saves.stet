@@ -1,4 +1,4 @@
-// How the summary gets into a save, and out of it again.
+// How the summary gets into a save and out of it again, and how the save's records are kept.
 
 part of farheap
 
@@ -12,7 +12,23 @@ fn FarHeap.write_save(edit self, bookmark: u64) {
   slot = directory.spare_slot(@latest_save)
   snapshot.write(edit @wire, @layout, slot)
   directory.commit(edit @wire, @layout, @latest_save)
+  @protect_save(slot)
+}
+
+// Notes that the records are now exactly those of the save in this slot. A blank zone has none.
+fn FarHeap.protect_save(edit self, slot: Slot) {
   @latest_save = slot
+  @needs_backup = ZoneSet.first(@layout.zones).without(@blank)
+}
+
+// This has to come before any write to a page's record.
+fn FarHeap.back_up(edit self, zone: ZoneNumber, page: Page) {
+  require zone < @layout.zones
+
+  if @needs_backup.has(zone) and @latest_save is some(slot) {
+    backup.make(edit @wire, @layout, slot, zone, page)
+    @needs_backup.remove(zone)
+  }
 }
 
 fn FarHeap.kind_of(self, zone: ZoneNumber) -> Kind {

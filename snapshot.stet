@@ -1,17 +1,20 @@
 // What a save keeps of local memory, in the form that it has in a slot of the directory. The rest
 // of a save is the zones' records.
 //
-//     | bookmark | zone 0's bound, its kind | zone 1's … |
+//     | bookmark | zone 0's bound, kind and backup mark | zone 1's … |
 
 must only panic explicitly
 
+import ./bus { Address }
 import ./directory { Slot }
 import ./layout { Layout, ZoneNumber, max_zones }
 import ./marks { Damaged }
 import ./wire { Wire, counted }
 
 const entries_at = 8
-const entry_bytes = 3
+const entry_bytes = 4
+const kind_at = 2
+const mark_at = 3
 
 pub type Snapshot { bytes: [u8; entries_at + max_zones * entry_bytes] }
 
@@ -41,16 +44,28 @@ pub fn Snapshot.bookmark(self) -> u64 { @bytes.load_le64(0) }
 pub fn Snapshot.set_entry(edit self, zone: ZoneNumber, entry: Entry) {
   at = entries_at + zone * entry_bytes
   @bytes.store_le16(at, entry.bound)
-  @bytes[at + 2] = u8(Int(entry.kind))
+  @bytes[at + kind_at] = u8(Int(entry.kind))
 }
 
 // This fails if no zone of the layout could have that entry.
 pub fn Snapshot.entry(self, plan: Layout, zone: ZoneNumber) -> Entry fails Damaged {
   at = entries_at + zone * entry_bytes
   bound = @bytes.load_le16(at)
-  kind = Kind.all.get(@bytes[at + 2]) else fail Damaged {}
+  kind = Kind.all.get(@bytes[at + kind_at]) else fail Damaged {}
   if bound > plan.zone_units or (kind is :blank and bound < plan.zone_units) { fail Damaged {} }
   Entry { bound, kind }
+}
+
+// Whether the zone's saved records are in its backups. No zone's are when a snapshot is written.
+pub fn Snapshot.is_backed_up(self, zone: ZoneNumber) -> Bool {
+  @bytes[entries_at + zone * entry_bytes + mark_at] != 0
+}
+
+// Where that byte is on the chip.
+pub fn backup_mark(plan: Layout, slot: Slot, zone: ZoneNumber) -> Address {
+  require zone < plan.zones
+
+  slot.address(plan) + entries_at + zone * entry_bytes + mark_at
 }
 
 fn size_for(plan: Layout) -> Int { entries_at + Int(plan.zones) * entry_bytes }

@@ -95,6 +95,7 @@ inline fn FarHeap.write_page(
       and @blocks(zone).match_headers(@headers(zone), page.site.first_unit, page.site.end())
   }
 
+  @back_up(zone, page)
   size = page.write(edit @wire)
   @ledger = proof_only(@ledger.with_headers(zone, @headers(zone).with_page(page)))
   proof other_pages_stay(old self, self, zone, number)

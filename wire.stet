@@ -6,7 +6,7 @@ import ./bus { Address, Bus, Cost }
 import ./proofs/memory { Memory }
 
 // The counts are for one call, and are narrower than a Cost's to save room. The other fields take
-// none. They let a claim say "as long as the chip keeps what's written to it".
+// a byte each. They let a claim say "as long as the chip keeps what's written to it".
 pub type Wire {
   reads: u32,
   writes: u32,

@@ -19,6 +19,15 @@ fn fill(edit heap: FarHeap, bytes: Size) -> List<Address> {
   }
 }
 
+fn overlap(a: Address, a_bytes: Size, b: Address, b_bytes: Size) -> Bool {
+  a < b + b_bytes and b < a + a_bytes
+}
+
+fn free_now(edit heap: FarHeap, address: Address) {
+  heap.free(address)
+  heap.flush()
+}
+
 fn reopened(size: Size = small_chip, zones: farheap.ZoneCount = 64, bookmark: u64 = 0) -> FarHeap {
   (heap, found) = FarHeap.reopen(0, size, zones: zones)
   expect found == bookmark
@@ -29,6 +38,38 @@ fn expect_no_save(start: Address = 0, size: Size = small_chip, unit: Int = 32, z
   writes = Bus.traffic.writes
   expect FarHeap.reopen(start, size, unit, zones) fails ReopenError.no_saved_heap
   expect Bus.traffic.writes == writes
+}
+
+test "case 1: exactly the blocks that were in use are, and they keep their bytes" {
+  var first = FarHeap(0, small_chip)
+  (a, b, c) = (first.allocate(100), first.allocate(100), first.allocate(100))
+  for n, address in [a, b, c] { Bus.write(address, [u8(n + 1); 100]) }
+  first.free(b)
+  first.save(u64.max_value())
+
+  var heap = reopened(bookmark: u64.max_value())
+  rest = fill(edit heap, 32)
+  expect rest.size == 28_856
+  expect not rest.any(other => overlap(other, 32, a, 100) or overlap(other, 32, c, 100))
+
+  heap = reopened(bookmark: u64.max_value())
+  expect Bus.memory[a..a + 100] == [u8(1); 100] and Bus.memory[c..c + 100] == [u8(3); 100]
+  expect free_now(edit heap, a) succeeds
+  expect free_now(edit heap, b) fails :bad_free(b)
+}
+
+test "case 2: a free and an allocation after the save are undone" {
+  var first = FarHeap(0, small_chip)
+  blocks = List.filled_by(64, _ => first.allocate(14_432))
+  first.save(1)
+  first.free(blocks[0])
+  _ = first.allocate(32)
+  first.flush()
+
+  var heap = reopened(bookmark: 1)
+  expect heap.allocate(1) fails :no_room
+  heap.free(blocks[0])
+  expect heap.allocate(14_432) == blocks[0]
 }
 
 test "case 4: a chip that has never had a heap has no save" {
@@ -75,6 +116,36 @@ test "settings that a new heap refuses are refused in the same way, and cancel n
   expect Bus.traffic == traffic
 }
 
+test "case 5: a save that reports a bad free saves nothing" {
+  var first = FarHeap(0, small_chip)
+  a = first.allocate(1000)
+  first.save(1)
+  b = first.allocate(1000)
+  first.free(a + 32)
+  expect first.save(2) fails :bad_free(a + 32)
+
+  chip = copy Bus.memory
+  with Bus = Chip.new(small_chip) {
+    Bus.write(0, chip)
+    var copied = reopened(bookmark: 1)
+    expect_only(edit copied, [a], 1000)
+  }
+
+  first.save(2)
+  var heap = reopened(bookmark: 2)
+  expect_only(edit heap, [a, b], 1000)
+}
+
+// Checks that these are the only blocks in use, in a heap of 28,864 units.
+fn expect_only(edit heap: FarHeap, blocks: [Address], bytes: Size) {
+  rest = fill(edit heap, 32)
+  expect rest.size == 28_864 - blocks.size * bytes.ceil_div(32)
+  for address in blocks {
+    expect not rest.any(other => overlap(other, 32, address, bytes))
+    expect free_now(edit heap, address) succeeds
+  }
+}
+
 test "case 6: a sensor that sleeps after each block wakes cheaply, and keeps its zones"
     with Bus = Chip.new(large_chip) {
   set_time_limit(120s)
@@ -106,4 +177,32 @@ test "case 7: the smallest region at the default unit can be saved" with Bus = C
   expect heap.allocate(1) fails :no_room
   heap.free(address)
   expect heap.allocate(1) == address
+}
+
+test "case 8: changes to zones of many pages are undone" with Bus = Chip.new(large_chip) {
+  set_time_limit(120s)
+  var first = FarHeap(0, large_chip, zones: 4)
+  blocks = List.filled_by(4, _ => first.allocate(1_000_000))
+  first.save(0)
+  for address in blocks { first.free(address) }
+  for _ in 0..5000 { _ = first.allocate(100) }
+  first.flush()
+
+  var heap = reopened(large_chip, zones: 4)
+  rest = fill(edit heap, 32)
+  expect rest.size == 108_000
+  for address in blocks {
+    expect not rest.any(other => overlap(other, 32, address, 1_000_000))
+  }
+}
+
+test "what a reopening has undone doesn't have to be undone again" {
+  var first = FarHeap(0, small_chip)
+  blocks = fill(edit first, 5000)
+  first.save(0)
+  for address in blocks[..blocks.size / 2] { first.free(address) }
+  _ = fill(edit first, 100)
+
+  expect reopened().last_cost().writes > 0
+  expect reopened().last_cost().transfers() == 2
 }
