@@ -4,6 +4,7 @@ import sim
 import ./bus { Bus }
 import ./chip { Chip }
 import ./model { Block, Model }
+import ./power { Junk, Recorder, after_cut, chip_with }
 
 with Bus = Chip.new(1 << 16)
 
@@ -597,4 +598,119 @@ fn forge_record(edit rng: random.Rng, site: Site) {
   }
 
   _ = page.write(edit wire)
+}
+
+// A sensor that saves, and loses power. `saved` is what its latest finished save should hold.
+type Sensor { settings: Settings, heap: FarHeap, model: Model, saved: Model, bookmark: u64 = 0 }
+data Settings { start: Address, size: Size, unit: UnitBytes, zones: ZoneCount }
+
+fn Sensor.new(settings: Settings) -> Sensor {
+  var heap = FarHeap(settings.start, settings.size, settings.unit, settings.zones)
+  model = heap.empty_model()
+  heap.checked_save(0)
+  Sensor { settings, heap, model, saved: model }
+}
+
+fn FarHeap.checked_save(edit self, bookmark: u64) {
+  var tap = Tapped {}
+  with Bus = edit tap { @save(bookmark) }
+  @check_transfers(tap.transfers)
+}
+
+fn Sensor.save(edit self) {
+  @bookmark += 1
+  @heap.checked_save(@bookmark)
+  @saved = @model
+}
+
+// Returns the bookmark.
+fn Sensor.reopen(edit self) -> u64 {
+  var tap = Tapped {}
+  Settings { start, size, unit, zones } = @settings
+  (heap, bookmark) = with Bus = edit tap { FarHeap.reopen(start, size, unit, zones) }
+  heap.check_transfers(tap.transfers)
+  @heap = heap
+  bookmark
+}
+
+fn Sensor.sleep(edit self) {
+  expect @reopen() == @bookmark
+  @model = @saved
+  @heap.checked_flush(@model)
+}
+
+type SleepyStep = awake(Step) | save | sleep
+
+test "it agrees with a plain model through saves and sleeps" (steps: List<SleepyStep>) {
+  var sensor = Sensor(Settings { start: 5, size: 1400, unit: 12, zones: 3 })
+  for step in steps {
+    match step {
+      :awake(call) => sensor.heap.checked_step(edit sensor.model, call)
+      :save => sensor.save()
+      :sleep => sensor.sleep()
+    }
+  }
+
+  sensor.sleep()
+}
+
+fn Sensor.work(edit self, edit rng: random.Rng, calls: Int, largest_request: Int) {
+  free_chance = [0.1, 0.3, 0.5, 0.9][rng.below(4)]
+  for _ in 0..calls {
+    if rng.chance(free_chance) {
+      @heap.checked_free(edit @model, rng.below(1 << 20))
+    } else {
+      @heap.checked_allocate(edit @model, rng.below(rng.below(largest_request) + 2))
+    }
+  }
+}
+
+// Takes the chip back to how it was, and makes the writes again until the power fails. That's in
+// one of the last two as often as not, since a save ends with those.
+fn cut_at_random(edit rng: random.Rng, before: Chip, recorder: Recorder) {
+  count = recorder.writes.size
+  most_lost = if rng.chance(0.5) { min(count, 2) } else { count }
+  at = count - rng.below(most_lost + 1)
+  Bus.write(0, after_cut(before, recorder.writes, at, Junk.all[rng.below(Junk.all.size)]).memory)
+}
+
+test "it agrees with a plain model through power cuts in any call" (seed: u32)
+    with Bus = Chip.new(280_000) {
+  set_time_limit(120s)
+  var rng = random.new(seed)
+
+  // These have the smallest tables, then slabs, and then zones of several pages.
+  (size, unit, zones) = [
+    (300, 7, 1),
+    (14_000, 4, 64),
+    (24_000, 4, 2),
+    (24_000, 4, 16),
+    (45_000, 1, 1),
+    (340_000, 1, 16),
+  ][rng.below(6)]
+  largest_request = [2 * unit, 4 * unit, 40, 400, 5000][rng.below(5)]
+  var sensor = Sensor(Settings { start: rng.below(100), size, unit, zones })
+  for _ in 0..8 {
+    if rng.chance(0.5) {
+      sensor.work(edit rng, rng.below(400), largest_request)
+      sensor.save()
+    }
+
+    var before = chip_with(Bus.memory), recorder = Recorder {}
+    with Bus = edit recorder {
+      sensor.work(edit rng, rng.below(400), largest_request)
+      sensor.heap.save(sensor.bookmark + 1)
+    }
+
+    cut_at_random(edit rng, before, recorder)
+    (before, recorder) = (chip_with(Bus.memory), Recorder {})
+    found = with Bus = edit recorder { sensor.reopen() }
+    if found != sensor.bookmark {
+      (sensor.bookmark, sensor.saved) = (sensor.bookmark + 1, sensor.model)
+    }
+
+    expect found == sensor.bookmark
+    cut_at_random(edit rng, before, recorder)
+    sensor.sleep()
+  }
 }

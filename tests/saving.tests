@@ -5,6 +5,7 @@ import farheap { FarHeap, LayoutError, ReopenError }
 import random
 import farheap/bus { Address, Bus, Cost }
 import farheap/chip { Chip }
+import ../power { chip_with }
 
 const small_chip = 1 << 20
 const large_chip = 8 << 20
@@ -124,9 +125,7 @@ test "case 5: a save that reports a bad free saves nothing" {
   first.free(a + 32)
   expect first.save(2) fails :bad_free(a + 32)
 
-  chip = copy Bus.memory
-  with Bus = Chip.new(small_chip) {
-    Bus.write(0, chip)
+  with Bus = chip_with(Bus.memory) {
     var copied = reopened(bookmark: 1)
     expect_only(edit copied, [a], 1000)
   }
