@@ -5,12 +5,16 @@ must only panic explicitly
 
 import ./keys { Keys }
 import ./layout { Layout, Place, Units, ZoneNumber, max_units }
+import ./marks { Damaged }
 import ./page { Header, Page, Site, extent_runs_on }
 
 const hole_count = 8
 
 // The room for new headers, in bytes. Most take one.
 const header_bytes = 102
+
+// A save keeps the lane's zone, and where each hole starts and ends.
+pub const stored_bytes = 1 + 4 * hole_count
 
 // Blocks have been carved from `start..next`, and `next..end` is still free.
 type Hole { start: u16, next: u16, end: u16 } where start <= next <= end <= max_units
@@ -145,6 +149,35 @@ pub fn Lane.new(zone: ZoneNumber, survey: Survey) -> Lane {
   }
 
   Lane { zone: u8(zone), holes: survey.holes, blocks: Keys.new() }
+}
+
+// The new headers are left out, so they have to have been sent.
+pub fn Lane.stored(self) -> [u8; stored_bytes] {
+  var bytes = [u8(0); stored_bytes]
+  bytes[0] = @zone
+  for n, hole in @holes {
+    bytes.store_le16(1 + 4 * n, hole.next)
+    bytes.store_le16(3 + 4 * n, hole.end)
+  }
+
+  bytes
+}
+
+// This fails if no lane in the layout would be stored like that.
+pub fn Lane.load(bytes: [u8], plan: Layout) -> Lane fails Damaged {
+  require bytes.size == stored_bytes
+  claim if succeeds { result.is_within(plan) and not result.has_unsent() }
+
+  if bytes[0] >= plan.zones { fail Damaged {} }
+  var holes = [Hole { start: 0, next: 0, end: 0 }; hole_count]
+  for n in 0..hole_count {
+    (next, end) = (bytes.load_le16(1 + 4 * n), bytes.load_le16(3 + 4 * n))
+    if not next <= end <= plan.zone_units { fail Damaged {} }
+    if holes[..n].any(other => next < other.end and other.start < end) { fail Damaged {} }
+    holes[n] = Hole { start: next, next, end }
+  }
+
+  Lane { zone: bytes[0], holes, blocks: Keys.new() }
 }
 
 pub spec fn Lane.is_within(self, plan: Layout) -> Bool {

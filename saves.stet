@@ -5,6 +5,7 @@ part of farheap
 // Nothing may be waiting to reach the chip.
 fn FarHeap.write_save(edit self, bookmark: u64) {
   var snapshot = Snapshot(bookmark)
+  snapshot.set_lane(@lane)
   for zone in 0..@layout.zones {
     snapshot.set_entry(zone, Entry { bound: @bounds[zone], kind: @kind_of(zone) })
   }
@@ -43,6 +44,7 @@ fn FarHeap.kind_of(self, zone: ZoneNumber) -> Kind {
 // Gives an empty heap the summary of a save. A slab's mark starts at 0, and rises at its next
 // sweep.
 fn FarHeap.load(edit self, snapshot: Snapshot) fails Damaged {
+  @lane = snapshot.lane(@layout)
   for zone in 0..@layout.zones {
     entry = snapshot.entry(@layout, zone)
     @blank.set(zone, entry.kind is :blank)

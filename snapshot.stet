@@ -1,17 +1,19 @@
 // What a save keeps of local memory, in the form that it has in a slot of the directory. The rest
 // of a save is the zones' records.
 //
-//     | bookmark | zone 0's bound, kind and backup mark | zone 1's … |
+//     | bookmark | lane | zone 0's bound, kind and backup mark | zone 1's … |
 
 must only panic explicitly
 
 import ./bus { Address }
 import ./directory { Slot }
+import ./lane { Lane }
 import ./layout { Layout, ZoneNumber, max_zones }
 import ./marks { Damaged }
 import ./wire { Wire, counted }
 
-const entries_at = 8
+const lane_at = 8
+const entries_at = lane_at + lane.stored_bytes
 const entry_bytes = 4
 const kind_at = 2
 const mark_at = 3
@@ -40,6 +42,14 @@ pub fn Snapshot.write(self, edit wire: Wire, plan: Layout, slot: Slot) {
 }
 
 pub fn Snapshot.bookmark(self) -> u64 { @bytes.load_le64(0) }
+
+pub fn Snapshot.set_lane(edit self, current: Lane) {
+  @bytes[lane_at..entries_at].copy_from(current.stored())
+}
+
+pub fn Snapshot.lane(self, plan: Layout) -> Lane fails Damaged {
+  Lane.load(@bytes[lane_at..entries_at], plan)
+}
 
 pub fn Snapshot.set_entry(edit self, zone: ZoneNumber, entry: Entry) {
   at = entries_at + zone * entry_bytes

@@ -205,3 +205,29 @@ test "what a reopening has undone doesn't have to be undone again" {
   expect reopened().last_cost().writes > 0
   expect reopened().last_cost().transfers() == 2
 }
+
+// Makes the requests over and over, until its blocks would fill 12 zones. Returns how many zones
+// are then empty.
+fn zones_left(requests: [Request], sleeps: Bool) -> Int {
+  var heap = FarHeap(0, large_chip), stored = 0
+  while stored < 12 * heap.largest_block() {
+    for request in requests {
+      address = heap.allocate(request.bytes)
+      if request.is_kept { stored += request.bytes.round_up(32) } else { heap.free(address) }
+      if sleeps {
+        heap.save(0)
+        heap = reopened(large_chip)
+      }
+    }
+  }
+
+  fill(edit heap, heap.largest_block()).size
+}
+
+data Request { bytes: Size, is_kept: Bool = true }
+
+test "sleeping doesn't scatter blocks of one size" with Bus = Chip.new(large_chip) {
+  set_time_limit(120s)
+  requests = [Request { bytes: each(32, 100, 1000, 10_000, 35_000) }]
+  expect zones_left(requests, sleeps: true) >= zones_left(requests, sleeps: false)
+}
