@@ -2,6 +2,8 @@
 
 part of farheap
 
+fn FarHeap.is_saved(self) -> Bool { @latest_save is not none }
+
 // Nothing may be waiting to reach the chip.
 fn FarHeap.write_save(edit self, bookmark: u64) {
   var snapshot = Snapshot(bookmark)

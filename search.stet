@@ -132,8 +132,10 @@ fn FarHeap.move_lane(edit self, zone: ZoneNumber, survey: Survey, units: Int) ->
   }
 
   // If the old lane still has headers to send, it's either worth keeping or in a zone that mustn't
-  // be read for this request. So it stays, and this block's header is sent instead.
-  if left.has_unsent() {
+  // be read for this request. So it stays, and this block's header is sent instead. A save sends
+  // them all, but the lane may still be worth keeping.
+  if left.has_unsent()
+      or (@is_saved() and left.zone != zone and useful_hole <= left.largest() < units) {
     @update(zone)
     spec sent = self
     @lane = left
@@ -191,6 +193,12 @@ fn FarHeap.zone_to_try(self, units: Int) -> ZoneNumber? {
   }
 
   ordinary = ZoneSet.first(@layout.zones).without(@slabs.zones())
+
+  // Saves change when the lane moves, so they could leave zones part used. Those are filled first.
+  if @is_saved() and @roomiest(ordinary.without(@blank), max(units, useful_hole)) is some(zone) {
+    return zone
+  }
+
   sparse = @sparse.without(@slabs.zones())
   if sparse.count() > max_sparse_zones and @roomiest(sparse, units) is some(zone) { return zone }
   @roomiest(ordinary, units)

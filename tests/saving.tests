@@ -206,13 +206,13 @@ test "what a reopening has undone doesn't have to be undone again" {
   expect reopened().last_cost().transfers() == 2
 }
 
-// Makes the requests over and over, until its blocks would fill 12 zones. Returns how many zones
+// Makes the requests over and over, until its blocks would fill 8 zones. Returns how many zones
 // are then empty.
 fn zones_left(requests: [Request], sleeps: Bool) -> Int {
   var heap = FarHeap(0, large_chip), stored = 0
-  while stored < 12 * heap.largest_block() {
+  while stored < 8 * heap.largest_block() {
     for request in requests {
-      address = heap.allocate(request.bytes)
+      address = heap.allocate(request.bytes) catch :no_room { return 0 }
       if request.is_kept { stored += request.bytes.round_up(32) } else { heap.free(address) }
       if sleeps {
         heap.save(0)
@@ -230,4 +230,14 @@ test "sleeping doesn't scatter blocks of one size" with Bus = Chip.new(large_chi
   set_time_limit(120s)
   requests = [Request { bytes: each(32, 100, 1000, 10_000, 35_000) }]
   expect zones_left(requests, sleeps: true) >= zones_left(requests, sleeps: false)
+}
+
+test "sleeping doesn't scatter small blocks that come between large ones"
+    with Bus = Chip.new(large_chip) {
+  set_time_limit(120s)
+  var requests = List.filled(each(1, 9, 49), Request { bytes: 3000 })
+  requests.push(Request { bytes: each(20_000, 70_000, 116_384), is_kept: each(true, false) })
+
+  // Some of these scatter blocks with no sleeping, and even over all of the zones.
+  expect zones_left(requests, sleeps: true) >= max(zones_left(requests, sleeps: false), 48)
 }
