@@ -8,7 +8,7 @@ must only panic explicitly
 
 import ./directory { Slot }
 import ./layout { Layout, ZoneNumber }
-import ./page { Page, Site, max_record, room_for }
+import ./page { Page }
 import ./snapshot
 import ./wire { Wire }
 
@@ -21,7 +21,7 @@ pub fn make(edit wire: Wire, plan: Layout, slot: Slot, zone: ZoneNumber, visited
     if site == visited.site and not visited.bytes_read().is_empty() {
       wire.write(backup.address, visited.bytes_read())
     } else {
-      copy_record(edit wire, site, backup)
+      page.copy_record(edit wire, site, backup)
     }
   }
 
@@ -32,17 +32,8 @@ pub fn restore(edit wire: Wire, plan: Layout, slot: Slot, zone: ZoneNumber) {
   require zone < plan.zones
 
   for number in 0..plan.pages() {
-    copy_record(edit wire, plan.backup_site(zone, number), plan.site(zone, number))
+    page.copy_record(edit wire, plan.backup_site(zone, number), plan.site(zone, number))
   }
 
   wire.write(snapshot.backup_mark(plan, slot, zone), [0])
-}
-
-// This copies all of the record's room, since finding its size would take more transfers.
-fn copy_record(edit wire: Wire, from: Site, to: Site) {
-  proved require from.units == to.units
-
-  var record = [u8(0); max_record]
-  wire.read(from.address, edit record[..room_for(from.units)])
-  wire.write(to.address, record[..room_for(from.units)])
 }

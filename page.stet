@@ -209,6 +209,39 @@ fn Page.fetch(
   }
 }
 
+// Copies a record without unpacking it, which would take a second page's worth of stack.
+pub fn copy_record(edit wire: Wire, from: Site, to: Site) {
+  proved require from.units == to.units
+
+  var record = [u8(0); max_record], known: RecordSize = 0
+  loop {
+    decreases max_record - known
+
+    size = least_size(record[..known], from.units)
+    if size <= known {
+      wire.write(to.address, record[..size])
+      return
+    }
+
+    end = min(size + read_ahead, room_for(from.units))
+    wire.read(from.address + known, edit record[known..end])
+    known = end
+  }
+}
+
+// How long a record has to be, going by its first bytes. Junk is taken to fill its room, so that a
+// copy of a damaged record is just as damaged.
+fn least_size(first: [u8], units: Edge) -> RecordSize {
+  claim result <= room_for(units)
+
+  {
+    headers = size_from_head(first.le16(0) else return head_bytes, units)
+    headers + size_from_head(first.le16(headers) else return headers + head_bytes, units)
+  } catch Damaged(_) {
+    room_for(units)
+  }
+}
+
 // What `read` fetched, which has the whole record. It's empty if the page wasn't read, and is out
 // of date after `write`.
 pub fn Page.bytes_read(self) -> [u8] { @record[..@known] }

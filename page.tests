@@ -74,3 +74,20 @@ test "a hole with no header is damage, and so is a zone whose first unit has non
   if not is_missing { Bus.write(100 + 2, [1, 0xc0, 0b10]) }
   expect Page.read(edit wire, sample_site, size) fails Damaged {}
 }
+
+const copy_site = Site { ..sample_site, address: 1000 }
+
+test "a copy moves little more than its record" {
+  write_sample()
+  var wire = Wire()
+  copy_record(edit wire, sample_site, copy_site)
+  expect Bus.memory[1000..1081] == Bus.memory[100..181]
+  expect wire.cost() == Cost { reads: 2, writes: 1, bytes: 104 + 81 }
+}
+
+test "a copy of a wiped record is wiped too" {
+  var wire = Wire()
+  Bus.write(100, [u8(0); 4])
+  copy_record(edit wire, sample_site, copy_site)
+  expect Page.read(edit wire, copy_site, 0) fails Damaged {}
+}
