@@ -386,6 +386,8 @@ test "an overwritten table is reported, and the heap isn't used again" {
   expect heap.free(address) fails :damaged
   expect heap.flush() fails :damaged
   expect heap.last_cost() == Cost {}
+  expect heap.save(1) fails :damaged
+  expect heap.last_cost() == Cost {}
 }
 
 test "junk in the tables never causes a panic, a hang or a transfer outside them" (seed: u32) {
@@ -713,4 +715,54 @@ test "it agrees with a plain model through power cuts in any call" (seed: u32)
     cut_at_random(edit rng, before, recorder)
     sensor.sleep()
   }
+}
+
+test "junk in a save never causes a panic, a hang or a stray transfer" (seed: u32) {
+  var rng = random.new(seed)
+  (size, zones, largest) =
+    [(300, 1, 12), (8000, 16, 12), (8000, 16, 48), (40_000, 1, 400)][rng.below(4)]
+  var sensor = Sensor(Settings { start: 0, size, unit: 4, zones })
+  sensor.work(edit rng, 300, largest)
+  sensor.save()
+  for _ in 0..1 + rng.below(3) {
+    at = (sensor.heap.latest_save else panic("it was saved")).address(sensor.heap.layout)
+    Bus.write(at + rng.below(41 + 4 * zones), [
+      u8(rng.below(if rng.chance(0.8) { 5 } else { 256 })),
+    ])
+  }
+
+  writes = Bus.traffic.writes
+  _ = sensor.reopen() catch ReopenError.damaged {
+    expect Bus.traffic.writes == writes
+    return
+  }
+
+  edit heap = sensor.heap
+  var blocks = sensor.model.blocks.map(block => Address(block.address))
+  for _ in 0..200 {
+    var tap = Tapped {}
+    with Bus = edit tap {
+      {
+        if rng.chance(0.1) {
+          heap.save(0)
+        } else if blocks.is_empty() or rng.chance(0.6) {
+          bytes_wanted = rng.below(largest)
+          address = heap.allocate(bytes_wanted)
+          expect heap.layout.blocks_start <= address and address + bytes_wanted <= size
+          blocks.push(address)
+        } else {
+          heap.free(blocks.swap_remove(rng.below(blocks.size)))
+        }
+      } catch _ {}  // Any report will do, since there's no right answer any more.
+    }
+
+    heap.check_transfers(tap.transfers)
+  }
+}
+
+test "a save whose summary has been wiped is reported as damaged, and not as missing" {
+  var heap = small_heap()
+  heap.save(1)
+  Bus.write(Slot.first.address(heap.layout) + each(8, 9, 41), [u8(0xff); 4])
+  expect FarHeap.reopen(0, 1 << 14, zones: 4) fails ReopenError.damaged
 }

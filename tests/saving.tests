@@ -241,3 +241,56 @@ test "sleeping doesn't scatter small blocks that come between large ones"
   // Some of these scatter blocks with no sleeping, and even over all of the zones.
   expect zones_left(requests, sleeps: true) >= max(zones_left(requests, sleeps: false), 48)
 }
+
+// Ways to leave a chip at most 85% full.
+type Clutter = readings | sensor_records | longest_records
+
+fn clutter(edit heap: FarHeap, kind: Clutter) {
+  var rng = random.new(1), blocks = List<Address>()
+  match kind {
+    :readings => blocks = fill(edit heap, each(32, 40, 96))
+    :sensor_records => loop {
+      bytes = if rng.chance(0.9) { 12 + rng.below(53) } else { 200 + rng.below(1801) }
+      blocks.push(heap.allocate(bytes) catch :no_room { break })
+    }
+    :longest_records => return lengthen_records(edit heap)
+  }
+
+  for address in blocks {
+    if rng.chance(0.17) { heap.free(address) }
+  }
+}
+
+// Gives each zone thousands of headers that aren't evenly spaced, and thousands of holes. Just one
+// of those fits 40 bytes, and using it changes the record from end to end.
+fn lengthen_records(edit heap: FarHeap) {
+  // A block of three units stops a zone from being a slab.
+  blocks = fill(edit heap, 32).sorted()
+  for zone in blocks.chunks(blocks.size / 64) {
+    for address in zone[..3] { heap.free(address) }
+    _ = heap.allocate(96)
+  }
+
+  for zone in blocks.chunks(blocks.size / 64) {
+    heap.free(zone[3])
+    for n in 4..zone.size by 2 { heap.free(zone[n]) }
+  }
+}
+
+test "waking is cheap on a chip that's up to 85% full" with Bus = Chip.new(large_chip) {
+  set_time_limit(120s)
+  var heap = FarHeap(0, large_chip), total = Cost {}
+  clutter(edit heap, each(Clutter.all))
+  heap.save(0)
+  for _ in 0..64 {
+    heap = reopened(large_chip)
+    expect heap.last_cost().transfers() <= 4
+    total.add(heap.last_cost())
+    _ = heap.allocate(40)
+    total.add(heap.last_cost())
+    heap.save(0)
+    total.add(heap.last_cost())
+  }
+
+  expect total.transfers() <= 20 * 64 and total.bytes <= 5000 * 64
+}
