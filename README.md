@@ -3,7 +3,7 @@
 An allocator for a large memory chip on a slow wire, where every transfer pays a setup cost. Block
 headers and free lists live on the chip. Locally it keeps 1,024 bytes, however many blocks there
 are: a bound on each zone's largest hole, a queue of frees, and a few holes that are ready to use.
-A call that visits the chip also needs up to 4,608 bytes of stack on x86-64, plus your bus driver's.
+A call that visits the chip also needs up to 5,120 bytes of stack on x86-64, plus your bus driver's.
 
 ## Using it
 Add the package with `stet add DIR pen/farheap`, where DIR is this folder.

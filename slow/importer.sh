@@ -41,8 +41,12 @@ fn main() {
     heap.flush()
     heap.free(address)
     if heap.allocate(1) == address { Console.print("used again for {heap.last_cost().reads} read") }
+    heap.save(7)
+    (_, bookmark) = FarHeap.reopen(start: 0, size: 1 << 16, zones: 1)
+    Console.print("reopened at {bookmark}")
   }
 }
 END
 stet release
 out/main | grep '^used again for 1 read$'
+out/main | grep '^reopened at 7$'

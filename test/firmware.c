@@ -4,6 +4,8 @@
 #include <string.h>
 #include "heap.h"
 
+_Static_assert(sizeof(heap_FarHeap) <= 1024, "the heap is over its budget");
+
 static uint8_t chip[1 << 16];
 static int reads, writes;
 
@@ -38,4 +40,20 @@ int main(void) {
   heap_IntOrHeapError second = heap_allocate(heap, 40000);
   assert(second.kind == heap_IntOrHeapError_ok && second.ok == first.ok);
   assert(reads == 1);
+
+  // The sensor sleeps, which loses its local memory and undoes the free.
+  assert(heap_save(heap, UINT64_MAX).kind == heap_NothingOrHeapError_ok);
+  assert(heap_free(heap, second.ok).kind == heap_NothingOrHeapError_ok);
+  assert(heap_allocate(heap, 30000).kind == heap_IntOrHeapError_ok);
+  assert(heap_flush(heap).kind == heap_NothingOrHeapError_ok);
+  memset(&made, 0, sizeof made);
+
+  uint64_t bookmark = 0;
+  heap_FarHeapOrLayoutErrorOrReopenError woken = heap_reopen(sizeof chip, 32, 2, &bookmark);
+  assert(woken.kind == heap_FarHeapOrLayoutErrorOrReopenError_failed);
+  assert(woken.failed.ReopenError == heap_ReopenError_no_saved_heap);
+
+  woken = heap_reopen(sizeof chip, 32, 1, &bookmark);
+  assert(woken.kind == heap_FarHeapOrLayoutErrorOrReopenError_ok && bookmark == UINT64_MAX);
+  assert(heap_allocate(&woken.ok, 20000).failed.kind == heap_HeapError_no_room);
 }

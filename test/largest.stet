@@ -1,5 +1,6 @@
-// Fills the largest heap that there can be, 4 GiB, with four million blocks, frees them in a random
-// order, and checks that every zone is whole again.
+// Fills the largest heap that there can be, 4 GiB, with four million blocks, and saves it. It frees
+// some and reopens it, which undoes that. Then it frees them all in a random order, and checks that
+// every zone is whole again.
 
 import farheap { FarHeap }
 import random
@@ -24,6 +25,12 @@ fn main() {
 
     var rng = random.new(1)
     rng.shuffle(edit blocks)
+    heap.save(7)
+    for address in blocks[..100_000] { heap.free(address) }
+    (reopened, bookmark) = FarHeap.reopen(0, region, unit)
+    heap = reopened
+    Console.print("reopening at {bookmark} took {heap.last_cost().transfers()} transfers")
+
     for address in blocks { heap.free(address) }
     for _ in 0..64 { _ = heap.allocate(heap.largest_block()) }
     Console.print("{blocks.size} blocks were allocated and freed")
