@@ -27,6 +27,12 @@ pub type Slot = first | second
 
 // Cancels any save with the same start, and records the settings for the saves to come.
 pub fn reset(edit wire: Wire, plan: Layout, size: Size) {
+  require 1 <= size <= 1 << 32
+  claim counted((old wire).cost(), wire.cost())
+  claim Bus.read.calls.size == 1 and Bus.write.calls.size <= 2
+  claim before Bus.read(address, into) { plan.is_in_directory(address, into.size) }
+  claim before Bus.write(address, data) { plan.is_in_directory(address, data.size) }
+
   // A seal that's already broken is left alone, since a cut write could make it whole.
   var found = [u8(0); settings_at]
   wire.read(plan.tables_start, edit found)
@@ -36,6 +42,10 @@ pub fn reset(edit wire: Wire, plan: Layout, size: Size) {
 
 // The slot of the latest save, if there is one with these settings.
 pub fn find(edit wire: Wire, plan: Layout, size: Size) -> Slot? {
+  require 1 <= size <= 1 << 32
+  claim counted((old wire).cost(), wire.cost()) and Bus.write never called
+  claim before Bus.read(address, into) { plan.is_in_directory(address, into.size) }
+
   var found = [u8(0); slots_at]
   wire.read(plan.tables_start, edit found)
   if found[..settings_at] != seal or found[settings_at..choice_at] != settings(plan, size) {
@@ -52,6 +62,10 @@ pub fn spare_slot(latest: Slot?) -> Slot {
 
 // Makes the spare slot the latest save.
 pub fn commit(edit wire: Wire, plan: Layout, latest: Slot?) {
+  claim counted((old wire).cost(), wire.cost())
+  claim before Bus.write(address, data) { plan.is_in_directory(address, data.size) }
+  claim wire.memory.is_same_outside((old wire).memory, plan.tables_start, Slot.first.address(plan))
+
   wire.write(plan.tables_start + choice_at, [u8(Int(spare_slot(latest)))])
   if latest is none { wire.write(plan.tables_start, seal) }
 }

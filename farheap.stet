@@ -99,11 +99,13 @@ pub fn FarHeap.new(
 
   // Its tables and its blocks are inside the region, and it has the unit and the zones that were
   // asked for.
-  claim if succeeds {
-    result.layout.tables_start == start
-      and result.layout.blocks_end() <= start + size
-      and result.layout.unit == unit
-      and result.layout.zones == zones
+  claim if succeeds { result.layout.is_made_from(start, size, unit, zones) }
+  claim before Bus.read(address, into) {
+    is_in_tables_of(start, size, unit, zones, address, into.size)
+  }
+
+  claim before Bus.write(address, data) {
+    is_in_tables_of(start, size, unit, zones, address, data.size)
   }
 
   // It starts out sound, with no blocks.
@@ -127,12 +129,27 @@ pub fn FarHeap.reopen(
   unit: UnitBytes = 32,
   zones: ZoneCount = max_zones,
 ) -> (FarHeap, u64) fails LayoutError | ReopenError uses bus.Bus {
+  claim terminates
+  claim if succeeds { counted(Cost {}, result.0.last_cost()) }
+  claim if succeeds { result.0.layout.is_made_from(start, size, unit, zones) }
+  claim before Bus.read(address, into) {
+    is_in_tables_of(start, size, unit, zones, address, into.size)
+  }
+
+  claim before Bus.write(address, data) {
+    is_in_tables_of(start, size, unit, zones, address, data.size)
+  }
+
+  claim if fails { Bus.write never called }
+
   plan = Layout(start, size, unit, zones)
   var heap = FarHeap.empty(plan)
   slot = directory.find(edit heap.wire, plan, size) else fail ReopenError.no_saved_heap
   snapshot = Snapshot.read(edit heap.wire, plan, slot)
   heap.load(snapshot) catch Damaged(_) { fail ReopenError.damaged }
   for zone in 0..zones {
+    invariant counted(Cost {}, heap.last_cost()) and heap.layout == plan
+
     if snapshot.is_backed_up(zone) { backup.restore(edit heap.wire, plan, slot, zone) }
   }
 
@@ -340,11 +357,32 @@ pub fn FarHeap.flush(edit self) fails HeapError uses bus.Bus {
 // Flushes, and then records the bookmark and which blocks are in use, for `reopen`. If this fails,
 // the previous save stands.
 pub fn FarHeap.save(edit self, bookmark: u64) fails HeapError uses bus.Bus {
+  claim terminates
+  claim never fails :no_room
+  claim counted(Cost {}, @last_cost())
+  claim before Bus.read(address, into) { (old @layout).is_table_memory(address, into.size) }
+  claim before Bus.write(address, data) { (old @layout).is_table_memory(address, data.size) }
+  claim if @follows_soundly(old self) { @is_sound() and @has_same_blocks(old self) }
+  claim if fails problem { @has_failed_fairly(old self, problem) }
+  claim if fails { FarHeap.write_save never called }
+
   @flush()
   @write_save(bookmark)
 }
 
 // What the claims above mean.
+
+// Whether these bytes are in the tables of a heap with those settings.
+spec fn is_in_tables_of(
+  start: Address,
+  size: Size,
+  unit: UnitBytes,
+  zones: ZoneCount,
+  address: Int,
+  count: Int,
+) -> Bool {
+  Layout(start, size, unit, zones) returns plan and plan.is_table_memory(address, count)
+}
 
 // Where the block in use that has this unit starts, or `nobody`.
 spec fn FarHeap.block_at(self, zone: ZoneNumber, unit: Int) -> Int {

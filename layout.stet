@@ -61,10 +61,7 @@ pub data Place { zone: ZoneNumber, unit: Units }
 
 pub fn Layout.new(start: Address, size: Size, unit: UnitBytes, zones: ZoneCount) -> Layout {
   claim if succeeds {
-    result.tables_start == start
-      and result.blocks_end() <= start + size
-      and result.unit == unit
-      and result.zones == zones
+    result.is_made_from(start, size, unit, zones) and 1 <= size <= 1 << 32
   }
 
   if size > (1 << 32) - start { fail LayoutError.past_last_address }
@@ -84,6 +81,11 @@ pub fn Layout.new(start: Address, size: Size, unit: UnitBytes, zones: ZoneCount)
   }
 }
 
+// Whether its tables and its blocks are inside the region, and it has that unit and those zones.
+pub spec fn Layout.is_made_from(self, start: Int, size: Int, unit: Int, zones: Int) -> Bool {
+  @tables_start == start and @blocks_end() <= start + size and @unit == unit and @zones == zones
+}
+
 pub fn Layout.table_bytes(self) -> Int { table_size(@zone_units) - directory_bytes_per_zone }
 
 // Where a zone's table starts. The first comes right after the directory.
@@ -100,6 +102,15 @@ pub spec fn Layout.is_in_table(self, zone: Int, address: Int, size: Int) -> Bool
   0 <= zone < @zones
     and @table_start(zone) <= address
     and address + size <= @table_start(zone) + @table_bytes()
+}
+
+pub spec fn Layout.is_in_directory(self, address: Int, size: Int) -> Bool {
+  @tables_start <= address and address + size <= @table_start(0)
+}
+
+// Whether a visit to the zone may write these bytes. The mark for its backup is in the directory.
+pub spec fn Layout.may_write(self, zone: Int, address: Int, size: Int) -> Bool {
+  @is_in_table(zone, address, size) or (size == 1 and @is_in_directory(address, size))
 }
 
 // Whether all of these bytes are in the tables, counting the directory.
@@ -149,6 +160,7 @@ pub fn Layout.site(self, zone: ZoneNumber, number: Int) -> Site {
   require zone < @zones and 0 <= number < @pages()
   claim @is_site(zone, result) and result.first_unit == @page_start(number)
   claim result.first_unit + result.units == @page_start(number + 1)
+  claim result.address + page.room_for(result.units) <= @backups_start(zone)
 
   Site {
     address: @table_start(zone) + number * max_record,
@@ -157,15 +169,16 @@ pub fn Layout.site(self, zone: ZoneNumber, number: Int) -> Site {
   }
 }
 
+// Where a zone's records end.
+pub fn Layout.backups_start(self, zone: ZoneNumber) -> Int {
+  @table_start(zone) + @table_bytes() / 2
+}
+
 // Where there's room for a copy of a page's record.
 pub fn Layout.backup_site(self, zone: ZoneNumber, number: Int) -> Site {
   require zone < @zones and 0 <= number < @pages()
   claim @is_site(zone, result) and result.units == @site(zone, number).units
-
-  // It's clear of all of the zone's records.
-  claim every other in 0..@pages() {
-    @site(zone, other).address + page.room_for(@site(zone, other).units) <= result.address
-  }
+  claim result.address >= @backups_start(zone)
 
   site = @site(zone, number)
   Site { ..site, address: site.address + @table_bytes() / 2 }

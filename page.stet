@@ -59,6 +59,7 @@ pub type Page {
   was_well_formed: ProofOnly<Bool>,
 }
   claim @starts.is_clear(@site.units, page_units) and @holes.is_covered(@starts, 0, page_units)
+  claim @known <= room_for(@site.units)
   claim (@headers_size else 0) <= min(@known, room_for(@site.units) / 2)
   claim if @was_well_formed and @headers_size is some(size) {
     @starts.is_spelled_by(@record[..size])
@@ -212,9 +213,16 @@ fn Page.fetch(
 // Copies a record without unpacking it, which would take a second page's worth of stack.
 pub fn copy_record(edit wire: Wire, from: Site, to: Site) {
   proved require from.units == to.units
+  claim counted((old wire).cost(), wire.cost())
+  claim before Bus.read(address, into) { from.holds(address, into.size) }
+  claim before Bus.write(address, bytes) { to.holds(address, bytes.size) }
+  claim from.is_only_read(to, old wire, wire)
 
   var record = [u8(0); max_record], known: RecordSize = 0
   loop {
+    invariant counted((old wire).cost(), wire.cost()) and known <= room_for(from.units)
+    invariant from.is_all_that_changed(old wire, wire)
+    invariant not wire.is_intact or wire.memory.keeps((old wire).memory, 0, 1 << 32)
     decreases max_record - known
 
     size = least_size(record[..known], from.units)

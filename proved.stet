@@ -3,7 +3,7 @@
 
 import ./bus { Address, Bus }
 import ./chip { Chip }
-import ./farheap { FarHeap, HeapError, LayoutError, UnitBytes, ZoneCount }
+import ./farheap { FarHeap, HeapError, LayoutError, ReopenError, UnitBytes, ZoneCount }
 
 pub fn new_on(
   edit chip: Chip,
@@ -33,4 +33,22 @@ pub fn flush_on(edit chip: Chip, edit heap: FarHeap) fails HeapError {
   claim never allocates
 
   with Bus = edit chip { heap.flush() }
+}
+
+pub fn save_on(edit chip: Chip, edit heap: FarHeap, bookmark: u64) fails HeapError {
+  claim never allocates
+
+  with Bus = edit chip { heap.save(bookmark) }
+}
+
+pub fn reopen_on(
+  edit chip: Chip,
+  start: Address,
+  size: Size,
+  unit: UnitBytes,
+  zones: ZoneCount,
+) -> (FarHeap, u64) fails LayoutError | ReopenError {
+  claim never allocates
+
+  with Bus = edit chip { FarHeap.reopen(start, size, unit, zones) }
 }

@@ -6,6 +6,10 @@ fn FarHeap.is_saved(self) -> Bool { @latest_save is not none }
 
 // Nothing may be waiting to reach the chip.
 fn FarHeap.write_save(edit self, bookmark: u64) {
+  claim counted((old @wire).cost(), @wire.cost())
+  claim before Bus.write(address, data) { (old @layout).is_in_directory(address, data.size) }
+  claim @keeps_all(old self) by { nothing_changed(old self, self) }
+
   var snapshot = Snapshot(bookmark)
   snapshot.set_lane(@lane)
   for zone in 0..@layout.zones {
@@ -27,6 +31,22 @@ fn FarHeap.protect_save(edit self, slot: Slot) {
 // This has to come before any write to a page's record.
 fn FarHeap.back_up(edit self, zone: ZoneNumber, page: Page) {
   require zone < @layout.zones
+  claim counted((old @wire).cost(), @wire.cost())
+  claim before Bus.read(address, into) { (old @layout).is_in_table(zone, address, into.size) }
+  claim before Bus.write(address, data) { (old @layout).may_write(zone, address, data.size) }
+  claim backup.keeps_records(@layout, zone, old @wire, @wire)
+  claim every number in 0..@layout.pages() {
+    site = @layout.site(zone, number)
+    if @wire.is_intact and @headers(zone).is_stored(site, old @wire.memory) {
+      @headers(zone).is_stored(site, @wire.memory)
+    }
+  } by {
+    headers = @headers(zone)
+    site = @layout.site(zone, number)
+    if @wire.is_intact and headers.is_stored(site, old @wire.memory) {
+      still_stored(headers, headers, site, old @wire.memory, @wire.memory)
+    }
+  }
 
   if @needs_backup.has(zone) and @latest_save is some(slot) {
     backup.make(edit @wire, @layout, slot, zone, page)
@@ -46,8 +66,12 @@ fn FarHeap.kind_of(self, zone: ZoneNumber) -> Kind {
 // Gives an empty heap the summary of a save. A slab's mark starts at 0, and rises at its next
 // sweep.
 fn FarHeap.load(edit self, snapshot: Snapshot) fails Damaged {
+  proved require every zone in 0..max_zones { @slabs.size_in(zone) == 0 }
+
   @lane = snapshot.lane(@layout)
   for zone in 0..@layout.zones {
+    invariant every other in zone..max_zones { @slabs.size_in(other) == 0 }
+
     entry = snapshot.entry(@layout, zone)
     @blank.set(zone, entry.kind is :blank)
     @bounds[zone] = entry.bound

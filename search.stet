@@ -114,7 +114,7 @@ fn FarHeap.move_lane(edit self, zone: ZoneNumber, survey: Survey, units: Int) ->
   claim counted((old @wire).cost(), @wire.cost())
   claim never fails :no_room
   claim before Bus.read(address, into) { (old @layout).is_in_table(zone, address, into.size) }
-  claim before Bus.write(address, data) { (old @layout).is_in_table(zone, address, data.size) }
+  claim before Bus.write(address, data) { (old @layout).may_write(zone, address, data.size) }
   claim (old @wire).is_intact or not @wire.is_intact
   claim if succeeds { @layout.has_room_at(result, units) }
   claim if @follows_soundly(old self) and (old self).blocks(zone).has_holes_of(survey) {
@@ -152,7 +152,7 @@ fn FarHeap.survey(edit self, zone: ZoneNumber, units: Int) -> Survey fails HeapE
   claim counted((old @wire).cost(), @wire.cost())
   claim never fails :no_room
   claim before Bus.read(address, into) { (old @layout).is_in_table(zone, address, into.size) }
-  claim before Bus.write(address, data) { (old @layout).is_in_table(zone, address, data.size) }
+  claim before Bus.write(address, data) { (old @layout).may_write(zone, address, data.size) }
   claim @changed_only(old self, zone) and @keeps_all(old self)
   claim if fails problem { @has_failed_fairly(old self, problem) }
   claim if succeeds {

@@ -5,7 +5,7 @@
 
 must only panic explicitly
 
-import ./bus { Address }
+import ./bus { Address, Bus }
 import ./directory { Slot }
 import ./lane { Lane }
 import ./layout { Layout, ZoneNumber, max_zones }
@@ -32,12 +32,19 @@ pub fn Snapshot.new(bookmark: u64) -> Snapshot {
 }
 
 pub fn Snapshot.read(edit wire: Wire, plan: Layout, slot: Slot) -> Snapshot {
+  claim counted((old wire).cost(), wire.cost())
+  claim before Bus.read(address, into) { plan.is_in_directory(address, into.size) }
+
   var snapshot = Snapshot(0)
   wire.read(slot.address(plan), edit snapshot.bytes[..size_for(plan)])
   snapshot
 }
 
 pub fn Snapshot.write(self, edit wire: Wire, plan: Layout, slot: Slot) {
+  claim counted((old wire).cost(), wire.cost())
+  claim before Bus.write(address, data) { plan.is_in_directory(address, data.size) }
+  claim wire.memory.is_same_outside((old wire).memory, slot.address(plan), plan.table_start(0))
+
   wire.write(slot.address(plan), @bytes[..size_for(plan)])
 }
 
@@ -74,6 +81,7 @@ pub fn Snapshot.is_backed_up(self, zone: ZoneNumber) -> Bool {
 // Where that byte is on the chip.
 pub fn backup_mark(plan: Layout, slot: Slot, zone: ZoneNumber) -> Address {
   require zone < plan.zones
+  claim plan.is_in_directory(result, 1)
 
   slot.address(plan) + entries_at + zone * entry_bytes + mark_at
 }

@@ -8,7 +8,7 @@ fn FarHeap.update(edit self, zone: ZoneNumber) fails HeapError {
   require zone < @layout.zones
   claim counted((old @wire).cost(), @wire.cost())
   claim before Bus.read(address, into) { (old @layout).is_in_table(zone, address, into.size) }
-  claim before Bus.write(address, data) { (old @layout).is_in_table(zone, address, data.size) }
+  claim before Bus.write(address, data) { (old @layout).may_write(zone, address, data.size) }
   claim @changed_only(old self, zone) and @keeps_others(old self, zone)
   claim if fails problem { @may_report(old self, zone, problem) }
   claim @keeps_zone(old self, zone) and @pending.is_part_of(old @pending, @layout, zone)
@@ -45,7 +45,7 @@ fn FarHeap.sweep(edit self, zone: ZoneNumber, wants_holes: Bool) -> Survey fails
   require zone < @layout.zones
   claim counted((old @wire).cost(), @wire.cost())
   claim before Bus.read(address, into) { (old @layout).is_in_table(zone, address, into.size) }
-  claim before Bus.write(address, data) { (old @layout).is_in_table(zone, address, data.size) }
+  claim before Bus.write(address, data) { (old @layout).may_write(zone, address, data.size) }
   claim @changed_only(old self, zone) and @keeps_others(old self, zone)
   claim if fails problem { @may_report(old self, zone, problem) }
   claim @keeps_zone(old self, zone) and @pending.is_part_of(old @pending, @layout, zone)
@@ -86,7 +86,7 @@ inline fn FarHeap.sweep_page(edit self, zone: ZoneNumber, number: Int, edit swee
   proved require @is_partway(zone, sweep, @layout.page_start(number))
   claim counted((old @wire).cost(), @wire.cost())
   claim before Bus.read(address, into) { (old @layout).is_in_table(zone, address, into.size) }
-  claim before Bus.write(address, data) { (old @layout).is_in_table(zone, address, data.size) }
+  claim before Bus.write(address, data) { (old @layout).may_write(zone, address, data.size) }
   claim @changed_only(old self, zone) and @keeps_others(old self, zone)
   claim @slabs.size_in(zone) == (old @slabs).size_in(zone)
     and sweep.survey.wants_holes == old sweep.survey.wants_holes
@@ -283,7 +283,7 @@ fn FarHeap.update_pages(edit self, zone: ZoneNumber, probed: Int?) -> Survey fai
   proved require @layout.pages() > 1 and not @blank.has(zone) and not @slabs.unsent.has(zone)
   claim counted((old @wire).cost(), @wire.cost())
   claim before Bus.read(address, into) { (old @layout).is_in_table(zone, address, into.size) }
-  claim before Bus.write(address, data) { (old @layout).is_in_table(zone, address, data.size) }
+  claim before Bus.write(address, data) { (old @layout).may_write(zone, address, data.size) }
   claim @changed_only(old self, zone) and @keeps_others(old self, zone)
   claim if fails problem { @may_report(old self, zone, problem) }
   claim @keeps_zone(old self, zone) and @pending.is_part_of(old @pending, @layout, zone)
@@ -298,6 +298,7 @@ fn FarHeap.update_pages(edit self, zone: ZoneNumber, probed: Int?) -> Survey fai
     invariant @changed_only(old self, zone)
       and @keeps_others(old self, zone)
       and @slabs.is_same_in(old @slabs, zone)
+      and @bounds[zone] >= (old @bounds)[zone]
     invariant survey.wants_holes
       and survey.is_before(if (probed else number) < number { @layout.zone_units } else { 0 })
     invariant @has_drained(zone, @layout.page_start(number), bad)
@@ -321,7 +322,8 @@ fn FarHeap.update_pages(edit self, zone: ZoneNumber, probed: Int?) -> Survey fai
   proof if @trusts(old self, zone) {
     prove @lane_agrees(zone) and @slab_agrees(zone)
     headers_will_match(self, zone)
-    prove (old self).knows_if_full(zone) and @knows_if_full(zone)
+    prove (old self).knows_if_full(zone) and @bounds[zone] >= (old @bounds)[zone]
+    prove @knows_if_full(zone)
     prove @is_sound_in(zone)
   }
 
@@ -344,10 +346,10 @@ inline fn FarHeap.visit_page(
   proved require not is_probed or survey.is_before(0)
   claim counted((old @wire).cost(), @wire.cost())
   claim before Bus.read(address, into) { (old @layout).is_in_table(zone, address, into.size) }
-  claim before Bus.write(address, data) { (old @layout).is_in_table(zone, address, data.size) }
+  claim before Bus.write(address, data) { (old @layout).may_write(zone, address, data.size) }
   claim @changed_only(old self, zone) and @keeps_others(old self, zone)
   claim @slabs.is_same_in(old @slabs, zone) and survey.wants_holes == old survey.wants_holes
-  claim @pending.is_part_of(old @pending, @layout, zone)
+  claim @pending.is_part_of(old @pending, @layout, zone) and @bounds[zone] >= (old @bounds)[zone]
   claim if fails {
     fails :damaged and @is_damaged and not (was_right and @wire.is_intact)
   }
@@ -374,7 +376,7 @@ inline fn FarHeap.visit_page(
   if is_probed { survey.add_page(page) }
   proof if is_right { page_shows_holes(@blocks(zone), page) }
   size = @write_page(zone, number, edit page)
-  prove if is_right {
+  prove if is_right and @wire.is_intact {
     @is_updated_to(zone, number + 1) and @blocks(zone).has_holes_of(survey)
   }
 

@@ -44,6 +44,7 @@ fn FarHeap.update_page(edit self, zone: ZoneNumber, edit page: Page, edit bad: P
     and @headers(zone) == (old self).headers(zone)
   claim @has_drained(zone, end, bad) and @pending.is_part_of(old @pending, @layout, zone)
   claim bad == old bad or @has_only_drained(old self, zone, bad)
+  claim @bounds[zone] >= (old @bounds)[zone]
   claim if was_right { @has_updated(old self, zone, page) }
 
   if @lane.has_unsent_in(zone) { @lane.mark_blocks(edit page) }
@@ -87,18 +88,22 @@ inline fn FarHeap.write_page(
     and 0 <= number < @layout.pages()
     and page.site == @layout.site(zone, number)
   claim counted((old @wire).cost(), @wire.cost())
-  claim before Bus.write(address, data) { (old @layout).is_in_table(zone, address, data.size) }
-  claim @keeps_others(old self, zone) and @keeps_other_pages(old self, zone, number)
-  claim @blocks(zone) == (old self).blocks(zone) and @wire.is_intact == old @wire.is_intact
-  claim if (old self).fits(zone, old page) and (old page).is_in_step_with(old @wire.memory) {
+  claim before Bus.write(address, data) { (old @layout).may_write(zone, address, data.size) }
+  claim before Bus.read(address, into) { (old @layout).is_in_table(zone, address, into.size) }
+  claim @keeps_others(old self, zone) and @blocks(zone) == (old self).blocks(zone)
+  claim if @wire.is_intact { @keeps_other_pages(old self, zone, number) }
+  claim if (old self).fits(zone, old page)
+      and (old page).is_in_step_with(old @wire.memory)
+      and @wire.is_intact {
     @has_stored(zone, number, number + 1)
       and @blocks(zone).match_headers(@headers(zone), page.site.first_unit, page.site.end())
   }
 
   @back_up(zone, page)
+  spec backed_up = self
   size = page.write(edit @wire)
   @ledger = proof_only(@ledger.with_headers(zone, @headers(zone).with_page(page)))
-  proof other_pages_stay(old self, self, zone, number)
+  proof other_pages_stay(backed_up, self, zone, number)
   prove @headers(zone).are_on(page)
   size
 }

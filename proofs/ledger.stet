@@ -234,17 +234,9 @@ pub spec fn Headers.are_on(self, page: Page) -> Bool {
 }
 
 // A record stays as it is while other bytes and other headers change.
-pub proof fn still_stored(
-  before: Headers,
-  after: Headers,
-  site: Site,
-  was: Memory,
-  now: Memory,
-  from: Int,
-  to: Int,
-) {
-  require before.is_stored(site, was) and now.is_same_outside(was, from, to)
-  require to <= site.address or site.address + page.room_for(site.units) <= from
+pub proof fn still_stored(before: Headers, after: Headers, site: Site, was: Memory, now: Memory) {
+  require before.is_stored(site, was)
+  require now.keeps(was, site.address, site.address + page.room_for(site.units))
   require every unit in site.first_unit..site.end() { before.at(unit) == after.at(unit) }
   claim after.is_stored(site, now)
 }

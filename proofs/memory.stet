@@ -38,6 +38,20 @@ pub spec fn Memory.allows(self, start: Int, bytes: [u8]) -> Bool {
   }
 }
 
+// Whether each byte in `from..to` that was known is still the same.
+pub spec fn Memory.keeps(self, before: Memory, from: Int, to: Int) -> Bool {
+  every address: Int {
+    not from <= address < to or before.at(address) is none or @at(address) == before.at(address)
+  }
+}
+
+// The same as `is_same_outside`, but only for the addresses from `first` on.
+pub spec fn Memory.is_same_from(self, first: Int, before: Memory, from: Int, to: Int) -> Bool {
+  every address: Int {
+    address < first or from <= address < to or @at(address) == before.at(address)
+  }
+}
+
 pub spec fn Memory.is_same_outside(self, before: Memory, from: Int, to: Int) -> Bool {
   every address: Int { from <= address < to or @at(address) == before.at(address) }
 }

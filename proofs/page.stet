@@ -25,6 +25,16 @@ pub spec fn Site.is_all_that_changed(self, before: Wire, after: Wire) -> Bool {
     and after.memory.is_same_outside(before.memory, @address, @address + room_for(@units))
 }
 
+// Whether this page's room was only read, and nothing else was touched but the room of `written`.
+pub spec fn Site.is_only_read(self, written: Site, before: Wire, after: Wire) -> Bool {
+  (before.is_intact or not after.is_intact) and every address: Int {
+    (was, now) = (before.memory.at(address), after.memory.at(address))
+    now == was
+      or written.holds(address, 1)
+      or (@holds(address, 1) and (was is none or not after.is_intact))
+  }
+}
+
 // Whether the chip holds the page's record, as `write` left it.
 pub spec fn Page.is_stored_in(self, memory: Memory) -> Bool {
   opaque

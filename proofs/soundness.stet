@@ -135,7 +135,12 @@ spec fn FarHeap.keeps_others_but_lane(self, before: FarHeap, zone: ZoneNumber) -
   table = @layout.table_start(zone)
   @layout == before.layout
     and (before.wire.is_intact or not @wire.is_intact)
-    and @wire.memory.is_same_outside(before.wire.memory, table, table + @layout.table_bytes())
+    and @wire.memory.is_same_from(
+      @layout.table_start(0),
+      before.wire.memory,
+      table,
+      table + @layout.table_bytes(),
+    )
     and @slabs.changed_only(before.slabs, zone)
     and every other in 0..max_zones { other == zone or @has_same_entries(before, other) }
 }
@@ -219,7 +224,7 @@ proof fn zone_is_untouched(before: FarHeap, after: FarHeap, zone: ZoneNumber, fr
 
   spec table = after.layout.table_start(zone)
 
-  require after.wire.memory.is_same_outside(before.wire.memory, from, to)
+  require after.wire.memory.is_same_from(after.layout.table_start(0), before.wire.memory, from, to)
   require to <= from or to <= table or table + after.layout.table_bytes() <= from
 
   claim after.is_sound_in(zone) and after.has_same_blocks_in(before, zone)
@@ -232,8 +237,7 @@ proof fn zone_is_untouched(before: FarHeap, after: FarHeap, zone: ZoneNumber, fr
     } by {
       if not before.blank.has(zone) {
         site = after.layout.site(zone, number)
-        (low, high) = if to <= from { (0, 0) } else { (from, to) }
-        still_stored(headers, headers, site, before.wire.memory, after.wire.memory, low, high)
+        still_stored(headers, headers, site, before.wire.memory, after.wire.memory)
       }
     }
   }
@@ -260,7 +264,8 @@ proof fn nothing_changed(before: FarHeap, after: FarHeap) {
   require after.layout == before.layout
     and after.lane == before.lane
     and after.is_damaged == before.is_damaged
-  require after.wire.memory == before.wire.memory and after.wire.is_intact == before.wire.is_intact
+  require after.wire.memory.is_same_from(after.layout.table_start(0), before.wire.memory, 0, 0)
+  require after.wire.is_intact == before.wire.is_intact
   require every zone in 0..max_zones {
     after.has_same_entries(before, zone) and after.slabs.is_same_in(before.slabs, zone)
   }

@@ -69,23 +69,13 @@ proof fn other_pages_stay(before: FarHeap, after: FarHeap, zone: ZoneNumber, num
 
   claim after.keeps_other_pages(before, zone, number)
 
-  changed = after.layout.site(zone, number)
   (was, now) = (before.headers(zone), after.headers(zone))
   prove every other in 0..after.layout.pages() {
     if other != number and was.is_stored(after.layout.site(zone, other), before.wire.memory) {
       now.is_stored(after.layout.site(zone, other), after.wire.memory)
     }
   } by {
-    end = changed.address + room_for(changed.units)
-    still_stored(
-      was,
-      now,
-      after.layout.site(zone, other),
-      before.wire.memory,
-      after.wire.memory,
-      changed.address,
-      end,
-    )
+    still_stored(was, now, after.layout.site(zone, other), before.wire.memory, after.wire.memory)
   }
 }
 
