@@ -8,46 +8,37 @@ must only panic explicitly
 
 import ./bus { Bus }
 import ./directory { Slot }
-import ./layout { Layout, ZoneNumber }
-import ./page { Page }
+import ./layout { Half, Layout, ZoneNumber }
+import ./page { Site }
 import ./snapshot
 import ./wire { Wire, counted }
 
-// `visited` is the page that's about to be written. If its record was read, it isn't read again.
-pub fn make(edit wire: Wire, plan: Layout, slot: Slot, zone: ZoneNumber, visited: Page) {
-  require zone < plan.zones
+// Copies a zone's records into one half of its table, and marks that half as the save's. `known` is
+// what has just been read from the site `visited`, which isn't read again.
+pub fn move_to(
+  edit wire: Wire,
+  plan: Layout,
+  slot: Slot,
+  zone: ZoneNumber,
+  half: Half,
+  visited: Site? = none,
+  known: [u8] = [],
+) {
+  require zone < plan.zones and known.size <= page.max_record
   claim counted((old wire).cost(), wire.cost())
   claim before Bus.read(address, into) { plan.is_in_table(zone, address, into.size) }
   claim before Bus.write(address, data) { plan.may_write(zone, address, data.size) }
-  claim keeps_records(plan, zone, old wire, wire)
-
-  for number in 0..plan.pages() {
-    invariant counted((old wire).cost(), wire.cost()) and keeps_records(plan, zone, old wire, wire)
-
-    (site, backup) = (plan.site(zone, number), plan.backup_site(zone, number))
-    if site == visited.site and not visited.bytes_read().is_empty() {
-      wire.write(backup.address, visited.bytes_read())
-    } else {
-      page.copy_record(edit wire, site, backup)
-    }
-  }
-
-  wire.write(snapshot.backup_mark(plan, slot, zone), [1])
-}
-
-pub fn restore(edit wire: Wire, plan: Layout, slot: Slot, zone: ZoneNumber) {
-  require zone < plan.zones
-  claim counted((old wire).cost(), wire.cost())
-  claim before Bus.read(address, into) { plan.is_in_table(zone, address, into.size) }
-  claim before Bus.write(address, data) { plan.may_write(zone, address, data.size) }
+  claim half is :records or keeps_records(plan, zone, old wire, wire)
 
   for number in 0..plan.pages() {
     invariant counted((old wire).cost(), wire.cost())
+    invariant half is :records or keeps_records(plan, zone, old wire, wire)
 
-    page.copy_record(edit wire, plan.backup_site(zone, number), plan.site(zone, number))
+    (from, to) = (plan.site_in(half.other(), zone, number), plan.site_in(half, zone, number))
+    page.copy_record(edit wire, from, to, if from == visited { known } else { known[..0] })
   }
 
-  wire.write(snapshot.backup_mark(plan, slot, zone), [0])
+  wire.write(snapshot.backup_mark(plan, slot, zone), [u8(Int(half))])
 }
 
 // Whether no other zone's table was touched, and this one's records are as they were, as long as
@@ -61,5 +52,6 @@ pub spec fn keeps_records(plan: Layout, zone: ZoneNumber, before: Wire, after: W
       table,
       table + plan.table_bytes(),
     )
-    and (not after.is_intact or after.memory.keeps(before.memory, table, plan.backups_start(zone)))
+    and (not after.is_intact
+      or after.memory.keeps(before.memory, table, plan.half_end(zone, :records)))
 }

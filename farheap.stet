@@ -150,7 +150,9 @@ pub fn FarHeap.reopen(
   for zone in 0..zones {
     invariant counted(Cost {}, heap.last_cost()) and heap.layout == plan
 
-    if snapshot.is_backed_up(zone) { backup.restore(edit heap.wire, plan, slot, zone) }
+    if snapshot.is_backed_up(plan, zone) {
+      backup.move_to(edit heap.wire, plan, slot, zone, :records)
+    }
   }
 
   heap.protect_save(slot)

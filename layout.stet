@@ -56,6 +56,12 @@ pub type Layout {
     and blocks_start + Int(zones) * zone_units * unit <= 1 << 32
   claim @blocks_start % @unit == 0
 
+pub type Half = records | backups
+
+pub fn Half.other(self) -> Half {
+  if self is :records { :backups } else { :records }
+}
+
 // Where a block starts. `unit` is counted from the start of its zone.
 pub data Place { zone: ZoneNumber, unit: Units }
 
@@ -160,7 +166,7 @@ pub fn Layout.site(self, zone: ZoneNumber, number: Int) -> Site {
   require zone < @zones and 0 <= number < @pages()
   claim @is_site(zone, result) and result.first_unit == @page_start(number)
   claim result.first_unit + result.units == @page_start(number + 1)
-  claim result.address + page.room_for(result.units) <= @backups_start(zone)
+  claim result.address + page.room_for(result.units) <= @half_end(zone, :records)
 
   Site {
     address: @table_start(zone) + number * max_record,
@@ -169,19 +175,26 @@ pub fn Layout.site(self, zone: ZoneNumber, number: Int) -> Site {
   }
 }
 
-// Where a zone's records end.
-pub fn Layout.backups_start(self, zone: ZoneNumber) -> Int {
-  @table_start(zone) + @table_bytes() / 2
+// Where one half of a zone's table starts and ends.
+pub spec fn Layout.half_start(self, zone: ZoneNumber, half: Half) -> Int {
+  @table_start(zone) + if half is :backups { @table_bytes() / 2 } else { 0 }
 }
 
-// Where there's room for a copy of a page's record.
-pub fn Layout.backup_site(self, zone: ZoneNumber, number: Int) -> Site {
+pub spec fn Layout.half_end(self, zone: ZoneNumber, half: Half) -> Int {
+  @half_start(zone, half) + @table_bytes() / 2
+}
+
+// Where a page's record is, or its backup.
+pub fn Layout.site_in(self, half: Half, zone: ZoneNumber, number: Int) -> Site {
   require zone < @zones and 0 <= number < @pages()
-  claim @is_site(zone, result) and result.units == @site(zone, number).units
-  claim result.address >= @backups_start(zone)
+  claim @is_site(zone, result) and result.address == @half_start(zone, half) + number * max_record
+  claim result.address + page.room_for(result.units) <= @half_end(zone, half)
+  claim result.first_unit == @site(zone, number).first_unit
+    and result.units == @site(zone, number).units
+  claim half is :backups or result == @site(zone, number)
 
   site = @site(zone, number)
-  Site { ..site, address: site.address + @table_bytes() / 2 }
+  if half is :records { site } else { Site { ..site, address: site.address + @table_bytes() / 2 } }
 }
 
 // An empty block takes a unit too, so that it has an address of its own.

@@ -5,11 +5,11 @@ test "tables and blocks fill the region without overlapping" (start: u16, extra:
   layout = Layout(start, size, unit, zones)
 
   last_page = layout.site(zones - 1, layout.pages() - 1)
-  last_backup = layout.backup_site(zones - 1, layout.pages() - 1)
+  last_backup = layout.site_in(:backups, zones - 1, layout.pages() - 1)
   room = page.room_for(last_page.units)
   expect layout.site(0, 0).address == start + zones * directory_bytes_per_zone
   expect last_page.first_unit + last_page.units == layout.zone_units
-  expect last_page.address + room <= layout.backup_site(zones - 1, 0).address
+  expect last_page.address + room <= layout.site_in(:backups, zones - 1, 0).address
   expect last_backup.address + room <= layout.table_start(zones - 1) + layout.table_bytes()
   expect layout.table_start(zones - 1) + layout.table_bytes() <= layout.blocks_start
   expect layout.blocks_start % unit == 0

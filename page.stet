@@ -210,17 +210,20 @@ fn Page.fetch(
   }
 }
 
-// Copies a record without unpacking it, which would take a second page's worth of stack.
-pub fn copy_record(edit wire: Wire, from: Site, to: Site) {
+// Copies a record without unpacking it, which would take a second page's worth of stack. If its
+// `first` bytes are at hand, they aren't read.
+pub fn copy_record(edit wire: Wire, from: Site, to: Site, first: [u8]) {
+  require first.size <= max_record
   proved require from.units == to.units
   claim counted((old wire).cost(), wire.cost())
   claim before Bus.read(address, into) { from.holds(address, into.size) }
   claim before Bus.write(address, bytes) { to.holds(address, bytes.size) }
   claim from.is_only_read(to, old wire, wire)
 
-  var record = [u8(0); max_record], known: RecordSize = 0
+  var record = [u8(0); max_record], known: RecordSize = first.size
+  record[..known].copy_from(first)
   loop {
-    invariant counted((old wire).cost(), wire.cost()) and known <= room_for(from.units)
+    invariant counted((old wire).cost(), wire.cost())
     invariant from.is_all_that_changed(old wire, wire)
     invariant not wire.is_intact or wire.memory.keeps((old wire).memory, 0, 1 << 32)
     decreases max_record - known
@@ -250,7 +253,7 @@ fn least_size(first: [u8], units: Edge) -> RecordSize {
   }
 }
 
-// What `read` fetched, which has the whole record. It's empty if the page wasn't read, and is out
+// What `read` fetched. It's empty if the page wasn't read, and is out
 // of date after `write`.
 pub fn Page.bytes_read(self) -> [u8] { @record[..@known] }
 

@@ -80,14 +80,18 @@ const copy_site = Site { ..sample_site, address: 1000 }
 test "a copy moves little more than its record" {
   write_sample()
   var wire = Wire()
-  copy_record(edit wire, sample_site, copy_site)
+  copy_record(edit wire, sample_site, copy_site, [])
   expect Bus.memory[1000..1081] == Bus.memory[100..181]
   expect wire.cost() == Cost { reads: 2, writes: 1, bytes: 104 + 81 }
+
+  wire.reset_cost()
+  copy_record(edit wire, sample_site, copy_site, copy Bus.memory[100..190])
+  expect wire.cost() == Cost { writes: 1, bytes: 81 }
 }
 
 test "a copy of a wiped record is wiped too" {
   var wire = Wire()
   Bus.write(100, [u8(0); 4])
-  copy_record(edit wire, sample_site, copy_site)
+  copy_record(edit wire, sample_site, copy_site, [])
   expect Page.read(edit wire, copy_site, 0) fails Damaged {}
 }

@@ -49,7 +49,7 @@ fn FarHeap.back_up(edit self, zone: ZoneNumber, page: Page) {
   }
 
   if @needs_backup.has(zone) and @latest_save is some(slot) {
-    backup.make(edit @wire, @layout, slot, zone, page)
+    backup.move_to(edit @wire, @layout, slot, zone, :backups, page.site, page.bytes_read())
     @needs_backup.remove(zone)
   }
 }

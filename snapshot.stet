@@ -1,7 +1,7 @@
 // What a save keeps of local memory, in the form that it has in a slot of the directory. The rest
 // of a save is the zones' records.
 //
-//     | bookmark | lane | zone 0's bound, kind and backup mark | zone 1's … |
+//     | bookmark | lane | each zone's bound and kind | each zone's backup mark |
 
 must only panic explicitly
 
@@ -14,11 +14,11 @@ import ./wire { Wire, counted }
 
 const lane_at = 8
 const entries_at = lane_at + lane.stored_bytes
-const entry_bytes = 4
+const entry_bytes = 3
 const kind_at = 2
-const mark_at = 3
+const max_bytes = entries_at + max_zones * (entry_bytes + 1)
 
-pub type Snapshot { bytes: [u8; entries_at + max_zones * entry_bytes] }
+pub type Snapshot { bytes: [u8; max_bytes] }
 
 // A zone's part of the summary.
 pub data Entry { bound: u16, kind: Kind }
@@ -26,7 +26,7 @@ pub data Entry { bound: u16, kind: Kind }
 pub type Kind = dense | sparse | blank | slab_of_ones | slab_of_twos
 
 pub fn Snapshot.new(bookmark: u64) -> Snapshot {
-  var bytes = [u8(0); entries_at + max_zones * entry_bytes]
+  var bytes = [u8(0); max_bytes]
   bytes.store_le64(0, bookmark)
   Snapshot { bytes }
 }
@@ -74,8 +74,8 @@ pub fn Snapshot.entry(self, plan: Layout, zone: ZoneNumber) -> Entry fails Damag
 }
 
 // Whether the zone's saved records are in its backups. No zone's are when a snapshot is written.
-pub fn Snapshot.is_backed_up(self, zone: ZoneNumber) -> Bool {
-  @bytes[entries_at + zone * entry_bytes + mark_at] != 0
+pub fn Snapshot.is_backed_up(self, plan: Layout, zone: ZoneNumber) -> Bool {
+  @bytes[marks_at(plan) + zone] != 0
 }
 
 // Where that byte is on the chip.
@@ -83,7 +83,8 @@ pub fn backup_mark(plan: Layout, slot: Slot, zone: ZoneNumber) -> Address {
   require zone < plan.zones
   claim plan.is_in_directory(result, 1)
 
-  slot.address(plan) + entries_at + zone * entry_bytes + mark_at
+  slot.address(plan) + marks_at(plan) + zone
 }
 
-fn size_for(plan: Layout) -> Int { entries_at + Int(plan.zones) * entry_bytes }
+fn marks_at(plan: Layout) -> Int { entries_at + Int(plan.zones) * entry_bytes }
+fn size_for(plan: Layout) -> Int { marks_at(plan) + plan.zones }
