@@ -71,10 +71,16 @@ pub fn commit(edit wire: Wire, plan: Layout, latest: Slot?) {
 }
 
 pub fn Slot.address(self, plan: Layout) -> Address {
-  plan.tables_start + slots_at + Int(self) * slot_bytes(plan)
+  plan.tables_start + slots_at + if self is :second { slot_bytes(plan) } else { 0 }
 }
 
-pub fn slot_bytes(plan: Layout) -> Int {
+pub spec fn Slot.end(self, plan: Layout) -> Int {
+  claim result <= plan.table_start(0)
+
+  @address(plan) + slot_bytes(plan)
+}
+
+fn slot_bytes(plan: Layout) -> Int {
   (Int(plan.zones) * layout.directory_bytes_per_zone - slots_at) / 2
 }
 

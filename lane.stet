@@ -5,7 +5,7 @@ must only panic explicitly
 
 import ./keys { Keys }
 import ./layout { Layout, Place, Units, ZoneNumber, max_units }
-import ./marks { Damaged }
+import ./marks { Damaged, number_at }
 import ./page { Header, Page, Site, extent_runs_on }
 
 const hole_count = 8
@@ -153,6 +153,8 @@ pub fn Lane.new(zone: ZoneNumber, survey: Survey) -> Lane {
 
 // The new headers are left out, so they have to have been sent.
 pub fn Lane.stored(self) -> [u8; stored_bytes] {
+  claim @is_stored_as(result)
+
   var bytes = [u8(0); stored_bytes]
   bytes[0] = @zone
   for n, hole in @holes {
@@ -163,14 +165,30 @@ pub fn Lane.stored(self) -> [u8; stored_bytes] {
   bytes
 }
 
+pub spec fn Lane.is_stored_as(self, bytes: [u8]) -> Bool {
+  bytes.size == stored_bytes and bytes[0] == @zone and every n in 0..hole_count {
+    number_at(bytes, 1 + 4 * n) == @holes[n].next and number_at(bytes, 3 + 4 * n) == @holes[n].end
+  }
+}
+
 // This fails if no lane in the layout would be stored like that.
 pub fn Lane.load(bytes: [u8], plan: Layout) -> Lane fails Damaged {
   require bytes.size == stored_bytes
   claim if succeeds { result.is_within(plan) and not result.has_unsent() }
+  claim every saved: Lane {
+    if succeeds and saved.is_stored_as(bytes) {
+      result.zone == saved.zone
+        and every unit: Int { result.has_free(unit) == saved.has_free(unit) }
+    }
+  }
 
   if bytes[0] >= plan.zones { fail Damaged {} }
   var holes = [Hole { start: 0, next: 0, end: 0 }; hole_count]
   for n in 0..hole_count {
+    invariant every i in 0..n {
+      holes[i].next == number_at(bytes, 1 + 4 * i) and holes[i].end == number_at(bytes, 3 + 4 * i)
+    }
+
     (next, end) = (bytes.load_le16(1 + 4 * n), bytes.load_le16(3 + 4 * n))
     if not next <= end <= plan.zone_units { fail Damaged {} }
     if holes[..n].any(other => next < other.end and other.start < end) { fail Damaged {} }

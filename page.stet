@@ -206,7 +206,7 @@ fn Page.fetch(
       written.is_begun_by(@record, @known)
     }
   } by {
-    fetched_what_was_written(self, written, memory)
+    fetched_what_was_written(@record, @known, written, memory)
   }
 }
 
@@ -214,22 +214,46 @@ fn Page.fetch(
 // `first` bytes are at hand, they aren't read.
 pub fn copy_record(edit wire: Wire, from: Site, to: Site, first: [u8]) {
   require first.size <= max_record
-  proved require from.units == to.units
+  proved require from.units == to.units and from.first_unit == to.first_unit
   claim counted((old wire).cost(), wire.cost())
   claim before Bus.read(address, into) { from.holds(address, into.size) }
   claim before Bus.write(address, bytes) { to.holds(address, bytes.size) }
   claim from.is_only_read(to, old wire, wire)
+  claim wire.wrote_only(old wire, to.address, to.address + room_for(to.units))
+  claim every written: Page {
+    if written.site == from
+        and written.is_stored_in((old wire).memory)
+        and (old wire).memory.holds(from.address, first)
+        and wire.is_intact {
+      written.moved_to(to).is_stored_in(wire.memory)
+    }
+  }
 
   var record = [u8(0); max_record], known: RecordSize = first.size
   record[..known].copy_from(first)
   loop {
     invariant counted((old wire).cost(), wire.cost())
     invariant from.is_all_that_changed(old wire, wire)
-    invariant not wire.is_intact or wire.memory.keeps((old wire).memory, 0, 1 << 32)
+    invariant wire.wrote_only(old wire, 0, 0)
+    invariant if (old wire).memory.holds(from.address, first) {
+      wire.memory.holds(from.address, record[..known])
+    }
+
     decreases max_record - known
 
     size = least_size(record[..known], from.units)
     if size <= known {
+      prove every written: Page {
+        if written.site == from
+            and written.is_stored_in((old wire).memory)
+            and (old wire).memory.holds(from.address, first)
+            and wire.is_intact {
+          written.is_begun_by(record, known) and written.is_recorded_as(record[..size])
+        }
+      } by {
+        fetched_what_was_written(record, known, written, (old wire).memory)
+      }
+
       wire.write(to.address, record[..size])
       return
     }
@@ -244,6 +268,14 @@ pub fn copy_record(edit wire: Wire, from: Site, to: Site, first: [u8]) {
 // copy of a damaged record is just as damaged.
 fn least_size(first: [u8], units: Edge) -> RecordSize {
   claim result <= room_for(units)
+  claim if result <= first.size {
+    headers = form_size(number_at(first, 0))
+    head_bytes <= first.size
+      and (not marks.is_head(number_at(first, 0), units)
+        or (headers + head_bytes <= first.size
+          and (not marks.is_head(number_at(first, headers), units)
+            or result == headers + form_size(number_at(first, headers)))))
+  }
 
   {
     headers = size_from_head(first.le16(0) else return head_bytes, units)

@@ -10,14 +10,8 @@ fn FarHeap.write_save(edit self, bookmark: u64) {
   claim before Bus.write(address, data) { (old @layout).is_in_directory(address, data.size) }
   claim @keeps_all(old self) by { nothing_changed(old self, self) }
 
-  var snapshot = Snapshot(bookmark)
-  snapshot.set_lane(@lane)
-  for zone in 0..@layout.zones {
-    snapshot.set_entry(zone, Entry { bound: @bounds[zone], kind: @kind_of(zone) })
-  }
-
   slot = directory.spare_slot(@latest_save)
-  snapshot.write(edit @wire, @layout, slot)
+  @snapshot(bookmark).write(edit @wire, @layout, slot)
   directory.commit(edit @wire, @layout, @latest_save)
   @protect_save(slot)
 }
@@ -52,6 +46,33 @@ fn FarHeap.back_up(edit self, zone: ZoneNumber, page: Page) {
     backup.move_to(edit @wire, @layout, slot, zone, :backups, page.site, page.bytes_read())
     @needs_backup.remove(zone)
   }
+}
+
+fn FarHeap.snapshot(self, bookmark: u64) -> Snapshot {
+  claim @is_described_by(result)
+    and result.bookmark() == bookmark
+    and result.ends_after(@layout.zones)
+
+  var snapshot = Snapshot(bookmark, @lane)
+  for zone in 0..@layout.zones {
+    invariant snapshot.has_lane(@lane)
+      and snapshot.bookmark() == bookmark
+      and snapshot.ends_after(zone)
+    invariant every done in 0..zone { snapshot.has_entry(done, @entry(done)) }
+
+    snapshot.set_entry(zone, @entry(zone))
+  }
+
+  snapshot
+}
+
+spec fn FarHeap.is_described_by(self, snapshot: Snapshot) -> Bool {
+  snapshot.has_lane(@lane)
+    and every zone in 0..@layout.zones { snapshot.has_entry(zone, @entry(zone)) }
+}
+
+fn FarHeap.entry(self, zone: ZoneNumber) -> Entry {
+  Entry { bound: @bounds[zone], kind: @kind_of(zone) }
 }
 
 fn FarHeap.kind_of(self, zone: ZoneNumber) -> Kind {

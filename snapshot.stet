@@ -9,7 +9,8 @@ import ./bus { Address, Bus }
 import ./directory { Slot }
 import ./lane { Lane }
 import ./layout { Layout, ZoneNumber, max_zones }
-import ./marks { Damaged }
+import ./marks { Damaged, number_at }
+import ./proofs/memory { Memory }
 import ./wire { Wire, counted }
 
 const lane_at = 8
@@ -25,17 +26,68 @@ pub data Entry { bound: u16, kind: Kind }
 
 pub type Kind = dense | sparse | blank | slab_of_ones | slab_of_twos
 
-pub fn Snapshot.new(bookmark: u64) -> Snapshot {
+pub spec fn Snapshot.has_lane(self, saved: Lane) -> Bool {
+  saved.is_stored_as(@bytes[lane_at..entries_at])
+}
+
+pub spec fn Snapshot.has_entry(self, zone: ZoneNumber, entry: Entry) -> Bool {
+  at = entries_at + zone * entry_bytes
+  number_at(@bytes, at) == entry.bound and @bytes[at + kind_at] == Int(entry.kind)
+}
+
+pub spec fn Snapshot.is_blank(self, zone: ZoneNumber) -> Bool {
+  @bytes[entries_at + zone * entry_bytes + kind_at] == Int(Kind.blank)
+}
+
+// Whether there's nothing after so many entries, not even a mark.
+pub spec fn Snapshot.ends_after(self, zones: Int) -> Bool {
+  every at in 0..max_bytes { at < entries_at + zones * entry_bytes or @bytes[at] == 0 }
+}
+
+// These two leave out the marks, which change after a save.
+pub spec fn Snapshot.is_stored_in(self, memory: Memory, plan: Layout, slot: Slot) -> Bool {
+  memory.holds(slot.address(plan), @bytes[..marks_at(plan)])
+}
+
+pub spec fn Snapshot.is_like(self, other: Snapshot, plan: Layout) -> Bool {
+  opaque
+
+  claim if result { @bookmark() == other.bookmark() }
+  claim every saved: Lane { not result or @has_lane(saved) == other.has_lane(saved) }
+  claim every zone in 0..plan.zones {
+    not result
+      or (@is_blank(zone) == other.is_blank(zone)
+        and every entry: Entry { @has_entry(zone, entry) == other.has_entry(zone, entry) })
+  }
+
+  every at in 0..marks_at(plan) { @bytes[at] == other.bytes[at] }
+}
+
+pub fn Snapshot.new(bookmark: u64, current: Lane) -> Snapshot {
+  claim result.bookmark() == bookmark and result.has_lane(current) and result.ends_after(0)
+
   var bytes = [u8(0); max_bytes]
   bytes.store_le64(0, bookmark)
+  bytes[lane_at..entries_at].copy_from(current.stored())
   Snapshot { bytes }
 }
 
 pub fn Snapshot.read(edit wire: Wire, plan: Layout, slot: Slot) -> Snapshot {
   claim counted((old wire).cost(), wire.cost())
   claim before Bus.read(address, into) { plan.is_in_directory(address, into.size) }
+  claim wire.wrote_only(old wire, 0, 0)
+  claim every written: Snapshot {
+    if written.is_stored_in((old wire).memory, plan, slot) and wire.is_intact {
+      result.is_like(written, plan)
+    }
+  }
 
-  var snapshot = Snapshot(0)
+  claim every zone in 0..plan.zones {
+    wire.memory.at(backup_mark(plan, slot, zone)) is some(mark)
+      and result.is_backed_up(plan, zone) == (mark != 0)
+  }
+
+  var snapshot = Snapshot { bytes: [0; max_bytes] }
   wire.read(slot.address(plan), edit snapshot.bytes[..size_for(plan)])
   snapshot
 }
@@ -43,22 +95,29 @@ pub fn Snapshot.read(edit wire: Wire, plan: Layout, slot: Slot) -> Snapshot {
 pub fn Snapshot.write(self, edit wire: Wire, plan: Layout, slot: Slot) {
   claim counted((old wire).cost(), wire.cost())
   claim before Bus.write(address, data) { plan.is_in_directory(address, data.size) }
-  claim wire.memory.is_same_outside((old wire).memory, slot.address(plan), plan.table_start(0))
+  claim wire.memory.is_same_outside((old wire).memory, slot.address(plan), slot.end(plan))
+  claim @is_stored_in(wire.memory, plan, slot)
+  claim every zone in 0..plan.zones {
+    not @ends_after(plan.zones) or wire.memory.at(backup_mark(plan, slot, zone)) == 0
+  }
 
   wire.write(slot.address(plan), @bytes[..size_for(plan)])
 }
 
 pub fn Snapshot.bookmark(self) -> u64 { @bytes.load_le64(0) }
 
-pub fn Snapshot.set_lane(edit self, current: Lane) {
-  @bytes[lane_at..entries_at].copy_from(current.stored())
-}
-
 pub fn Snapshot.lane(self, plan: Layout) -> Lane fails Damaged {
   Lane.load(@bytes[lane_at..entries_at], plan)
 }
 
 pub fn Snapshot.set_entry(edit self, zone: ZoneNumber, entry: Entry) {
+  claim @has_entry(zone, entry) and @bookmark() == (old self).bookmark()
+  claim if (old self).ends_after(zone) { @ends_after(zone + 1) }
+  claim every saved: Lane { @has_lane(saved) == (old self).has_lane(saved) }
+  claim every other in 0..zone {
+    every kept: Entry { @has_entry(other, kept) == (old self).has_entry(other, kept) }
+  }
+
   at = entries_at + zone * entry_bytes
   @bytes.store_le16(at, entry.bound)
   @bytes[at + kind_at] = u8(Int(entry.kind))
@@ -66,6 +125,11 @@ pub fn Snapshot.set_entry(edit self, zone: ZoneNumber, entry: Entry) {
 
 // This fails if no zone of the layout could have that entry.
 pub fn Snapshot.entry(self, plan: Layout, zone: ZoneNumber) -> Entry fails Damaged {
+  claim if succeeds { @is_blank(zone) == (result.kind is :blank) }
+  claim every entry: Entry {
+    if succeeds and @has_entry(zone, entry) { result == entry }
+  }
+
   at = entries_at + zone * entry_bytes
   bound = @bytes.load_le16(at)
   kind = Kind.all.get(@bytes[at + kind_at]) else fail Damaged {}
@@ -81,7 +145,7 @@ pub fn Snapshot.is_backed_up(self, plan: Layout, zone: ZoneNumber) -> Bool {
 // Where that byte is on the chip.
 pub fn backup_mark(plan: Layout, slot: Slot, zone: ZoneNumber) -> Address {
   require zone < plan.zones
-  claim plan.is_in_directory(result, 1)
+  claim slot.address(plan) + marks_at(plan) <= result < slot.end(plan)
 
   slot.address(plan) + marks_at(plan) + zone
 }

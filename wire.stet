@@ -46,6 +46,11 @@ pub spec fn counted(before: Cost, after: Cost) -> Bool {
         + Bus.write.calls.sum(call => call.args.bytes.size)
 }
 
+// Whether nothing was written outside `from..to`. Reads only add to what's known.
+pub spec fn Wire.wrote_only(self, before: Wire, from: Int, to: Int) -> Bool {
+  not @is_intact or (before.is_intact and @memory.keeps_outside(before.memory, from, to))
+}
+
 pub fn Wire.read(edit self, address: Address, edit into: [u8]) {
   claim counted((old self).cost(), @cost())
   claim @is_intact == (old @is_intact and (old @memory).allows(address, into))

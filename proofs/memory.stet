@@ -45,6 +45,12 @@ pub spec fn Memory.keeps(self, before: Memory, from: Int, to: Int) -> Bool {
   }
 }
 
+pub spec fn Memory.keeps_outside(self, before: Memory, from: Int, to: Int) -> Bool {
+  every address: Int {
+    from <= address < to or before.at(address) is none or @at(address) == before.at(address)
+  }
+}
+
 // The same as `is_same_outside`, but only for the addresses from `first` on.
 pub spec fn Memory.is_same_from(self, first: Int, before: Memory, from: Int, to: Int) -> Bool {
   every address: Int {

@@ -42,6 +42,22 @@ pub spec fn Page.is_stored_in(self, memory: Memory) -> Bool {
   @is_encoded() and memory.holds(@site.address, @record[..@encoded_size()])
 }
 
+spec fn Page.is_recorded_as(self, bytes: [u8]) -> Bool {
+  @is_encoded() and bytes == @record[..@encoded_size()]
+}
+
+// The same page, with its record at another address.
+pub spec fn Page.moved_to(self, site: Site) -> Page {
+  claim result.has_same_headers(self)
+  claim if site.first_unit == @site.first_unit and site.units == @site.units { result.site == site }
+
+  if site.first_unit == @site.first_unit and site.units == @site.units {
+    Page { ..self, site }
+  } else {
+    self
+  }
+}
+
 // Whether what the page believes of the chip is true, so that `write` can leave those bytes out.
 pub spec fn Page.is_in_step_with(self, memory: Memory) -> Bool {
   @was_well_formed and memory.holds(@site.address, @record[..@known])
@@ -84,16 +100,16 @@ spec fn Page.is_begun_by(self, bytes: [u8], known: Int) -> Bool {
           and (known < size or @is_spelled_by(bytes, headers)))))
 }
 
-proof fn fetched_what_was_written(page: Page, written: Page, memory: Memory) {
-  require written.site == page.site and written.is_stored_in(memory)
-  require memory.allows(page.site.address, page.record[..page.known])
-  claim written.is_begun_by(page.record, page.known)
+proof fn fetched_what_was_written(record: [u8], known: RecordSize, written: Page, memory: Memory) {
+  require written.is_stored_in(memory) and record.size >= max_record
+  require memory.allows(written.site.address, record[..known])
+  claim written.is_begun_by(record, known)
 
   (headers, size) = (written.encoded_headers(), written.encoded_size())
-  prove every at in 0..min(page.known, size) { page.record[at] == written.record[at] }
+  prove every at in 0..min(known, size) { record[at] == written.record[at] }
 
-  marks.head_of(written.starts, written.record, page.site.units)
-  marks.head_of(written.free_list, written.record[headers..], page.site.units)
+  marks.head_of(written.starts, written.record, written.site.units)
+  marks.head_of(written.free_list, written.record[headers..], written.site.units)
 }
 
 proof fn same_sets(page: Page, written: Page) {
