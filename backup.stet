@@ -10,6 +10,9 @@ import ./bus { Bus }
 import ./directory { Slot }
 import ./layout { Half, Layout, ZoneNumber }
 import ./page { Site }
+import ./proofs/ledger { stored_again }
+import ./proofs/memory { Memory }
+import ./proofs/cuts { Save, half_changed, half_is_spare, half_stays, mark_changed, pages_stay }
 import ./snapshot
 import ./wire { Wire, counted }
 
@@ -25,20 +28,79 @@ pub fn move_to(
   known: [u8] = [],
 ) {
   require zone < plan.zones and known.size <= page.max_record
+  proved require if visited is some(site) {
+    known.size <= page.room_for(site.units) and wire.memory.holds(site.address, known)
+  }
+
+  proved require if wire.is_intact and wire.save is some(save) {
+    save.plan == plan
+      and save.slot == slot
+      and save.is_on(wire.memory)
+      and not save.snapshot.is_blank(zone)
+      and save.marked_half(wire.memory, zone) == half.other()
+  }
+
   claim counted((old wire).cost(), wire.cost())
   claim before Bus.read(address, into) { plan.is_in_table(zone, address, into.size) }
   claim before Bus.write(address, data) { plan.may_write(zone, address, data.size) }
   claim half is :records or keeps_records(plan, zone, old wire, wire)
+  claim (old wire).is_intact or not wire.is_intact
+  claim if wire.is_intact and wire.save is some(save) {
+    save.is_on(wire.memory) and every other in 0..plan.zones {
+      save.marked_half(wire.memory, other)
+        == if other == zone { some(half) } else { save.marked_half((old wire).memory, other) }
+    }
+  }
 
   for number in 0..plan.pages() {
     invariant counted((old wire).cost(), wire.cost())
     invariant half is :records or keeps_records(plan, zone, old wire, wire)
+    invariant wire.wrote_only(old wire, plan.half_start(zone, half), plan.half_end(zone, half))
+    invariant if wire.is_intact and wire.save is some(save) {
+      save.has_pages(half, wire.memory, zone, number)
+    }
 
     (from, to) = (plan.site_in(half.other(), zone, number), plan.site_in(half, zone, number))
+    spec before = wire.memory
+    proof if wire.is_intact and wire.save is some(save) {
+      is_partway(save, (old wire).memory, before, zone, half)
+    }
+
     page.copy_record(edit wire, from, to, if from == visited { known } else { known[..0] })
+    proof if wire.is_intact and wire.save is some(save) {
+      pages_stay(save, half, before, wire.memory, zone, number)
+      stored_again(save.ledger.zone(zone).headers, from, to, before, wire.memory)
+    }
   }
 
-  wire.write(snapshot.backup_mark(plan, slot, zone), [u8(Int(half))])
+  mark = snapshot.backup_mark(plan, slot, zone)
+  spec copied = wire.memory
+  proof if wire.is_intact and wire.save is some(save) {
+    is_partway(save, (old wire).memory, copied, zone, half)
+    prove every cut: Memory {
+      if cut.is_rewritten(copied, mark, 1) { save.is_on(cut) }
+    } by {
+      mark_changed(save, copied, cut, zone)
+    }
+  }
+
+  wire.write(mark, [u8(Int(half))])
+  prove wire.memory.is_rewritten(copied, mark, 1)
+}
+
+// While one half is being written, the save is safe in the other.
+proof fn is_partway(save: Save, before: Memory, now: Memory, zone: ZoneNumber, half: Half) {
+  spec from = save.plan.half_start(zone, half)
+  spec to = save.plan.half_end(zone, half)
+
+  require save.is_on(before) and save.marked_half(before, zone) == half.other()
+  require now.keeps_outside(before, from, to)
+
+  claim save.is_on(now) and save.has_same_marks(before, now) and save.can_spare(now, from, to)
+  claim save.is_in(half.other(), now, zone)
+
+  half_changed(save, before, now, zone, half)
+  half_is_spare(save, now, zone, half)
 }
 
 // Whether no other zone's table was touched, and this one's records are as they were, as long as

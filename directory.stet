@@ -14,20 +14,27 @@ must only panic explicitly
 
 import ./bus { Address, Bus }
 import ./layout { Layout }
+import ./proofs/memory { Memory }
+import ./proofs/cuts { Save, any_choice_will_do, directory_changed, no_save }
 import ./wire { Wire, counted }
 
 // A new format needs a new seal.
 const seal: [u8; 4] = ['F', 'a', 'r', '1']
 
 const settings_at = 4
-const choice_at = 17
+pub const choice_at = 17
 const slots_at = 18
 
 pub type Slot = first | second
 
+pub spec fn Slot.is_chosen_in(self, memory: Memory, plan: Layout) -> Bool {
+  memory.at(plan.tables_start + choice_at) is some(choice) and choice % 2 == Int(self)
+}
+
 // Cancels any save with the same start, and records the settings for the saves to come.
 pub fn reset(edit wire: Wire, plan: Layout, size: Size) {
   require 1 <= size <= 1 << 32
+  proved require wire.save is none
   claim counted((old wire).cost(), wire.cost())
   claim Bus.read.calls.size == 1 and Bus.write.calls.size <= 2
   claim before Bus.read(address, into) { plan.is_in_directory(address, into.size) }
@@ -45,6 +52,8 @@ pub fn find(edit wire: Wire, plan: Layout, size: Size) -> Slot? {
   require 1 <= size <= 1 << 32
   claim counted((old wire).cost(), wire.cost()) and Bus.write never called
   claim before Bus.read(address, into) { plan.is_in_directory(address, into.size) }
+  claim wire.wrote_only(old wire, 0, 0)
+  claim if result is some(slot) { slot.is_chosen_in(wire.memory, plan) }
 
   var found = [u8(0); slots_at]
   wire.read(plan.tables_start, edit found)
@@ -60,14 +69,35 @@ pub fn spare_slot(latest: Slot?) -> Slot {
   if latest == :first { :second } else { :first }
 }
 
-// Makes the spare slot the latest save.
-pub fn commit(edit wire: Wire, plan: Layout, latest: Slot?) {
+// Makes the spare slot the latest save. `next` is the save that it holds.
+pub fn commit(edit wire: Wire, plan: Layout, latest: Slot?, next: ProofOnly<Save?> = no_save()) {
+  spec is_ready = next is some(save)
+    and save.plan == plan
+    and save.slot == spare_slot(latest)
+    and save.is_ready_in((old wire).memory)
+  proved require not wire.is_intact
+    or if wire.save is some(save) {
+      save.plan == plan and latest == save.slot and save.is_on(wire.memory) and is_ready
+    }
+
+  claim if is_ready and next is some(save) {
+    save.is_on(wire.memory) and save.has_same_marks((old wire).memory, wire.memory)
+  }
+
   claim counted((old wire).cost(), wire.cost())
   claim before Bus.write(address, data) { plan.is_in_directory(address, data.size) }
   claim wire.memory.is_same_outside((old wire).memory, plan.tables_start, Slot.first.address(plan))
 
-  wire.write(plan.tables_start + choice_at, [u8(Int(spare_slot(latest)))])
+  address = plan.tables_start + choice_at
+  proof if wire.is_intact and wire.save is some(save) and next is some(coming) {
+    any_choice_will_do(save, coming, wire.memory)
+  }
+
+  wire.write(address, [u8(Int(spare_slot(latest)))], next)
   if latest is none { wire.write(plan.tables_start, seal) }
+  proof if is_ready and next is some(save) {
+    directory_changed(save, (old wire).memory, wire.memory, plan.tables_start, address + 1)
+  }
 }
 
 pub fn Slot.address(self, plan: Layout) -> Address {

@@ -6,7 +6,7 @@ pub module
 must only panic explicitly
 
 part local, saves, search, sweep, visit
-part proofs/local, proofs/soundness, proofs/summary, proofs/sweep
+part proofs/local, proofs/saves, proofs/soundness, proofs/summary, proofs/sweep
 
 import ./backup
 import ./bus { Address, Bus, Cost }
@@ -20,6 +20,10 @@ import ./proofs/ledger {
   Blocks, Headers, Ledger, block_added, block_runs_on, blocks_add_no_hole, fewer_holes,
   hole_runs_on, joined_page_fits, new_hole_fits, nobody, one_more_hole, page_shows_holes,
   still_stored, was_freed,
+}
+import ./proofs/memory { Memory }
+import ./proofs/cuts {
+  Save, half_is_spare, half_stays, no_save, other_slot_is_spare, still_guarded,
 }
 import ./slabs { Slabs, Verdict }
 import ./snapshot { Entry, Kind, Snapshot }
@@ -82,6 +86,13 @@ pub unique type FarHeap {
 
   // Each waiting free is at a place within the layout, and its zone is marked as having one.
   claim @pending.is_sound(@layout)
+
+  // The latest save is on the chip, as long as that keeps what's written to it.
+  claim if @wire.is_intact and @wire.save is some(save) {
+    save.plan == @layout
+      and @latest_save == save.slot
+      and save.is_guarded(@wire.memory, @needs_backup)
+  }
 
 // Makes an empty heap in the `size` bytes of the chip from `start`. Blocks are aligned to `unit`
 // bytes, and each unit costs four more bytes for headers. A block can't span zones, so fewer
@@ -148,14 +159,14 @@ pub fn FarHeap.reopen(
   snapshot = Snapshot.read(edit heap.wire, plan, slot)
   heap.load(snapshot) catch Damaged(_) { fail ReopenError.damaged }
   for zone in 0..zones {
-    invariant counted(Cost {}, heap.last_cost()) and heap.layout == plan
+    invariant counted(Cost {}, heap.last_cost()) and heap.layout == plan and heap.wire.save is none
 
     if snapshot.is_backed_up(plan, zone) {
       backup.move_to(edit heap.wire, plan, slot, zone, :records)
     }
   }
 
-  heap.protect_save(slot)
+  (heap.latest_save, heap.needs_backup) = (slot, heap.zones_with_records())
   (heap, snapshot.bookmark())
 }
 
@@ -225,6 +236,7 @@ pub fn FarHeap.allocate(edit self, bytes: Size) -> Address fails HeapError uses 
   }
 
   claim if fails problem { @has_failed_fairly(old self, problem) }
+  claim @wire.save == old @wire.save
 
   @begin_call()
   units = @layout.units_for(bytes)
@@ -258,6 +270,7 @@ pub fn FarHeap.free(edit self, address: Address) fails HeapError uses bus.Bus {
   }
 
   claim if fails problem { @has_failed_to_free(old self, address, problem) }
+  claim @wire.save == old @wire.save
 
   @begin_call()
   place = @layout.place_of(address) else fail :bad_free(address)
@@ -333,11 +346,9 @@ pub fn FarHeap.flush(edit self) fails HeapError uses bus.Bus {
   claim before Bus.read(address, into) { (old @layout).is_table_memory(address, into.size) }
   claim before Bus.write(address, data) { (old @layout).is_table_memory(address, data.size) }
   claim if @follows_soundly(old self) { @is_sound() and @has_same_blocks(old self) }
-  claim if succeeds and @follows_soundly(old self) {
-    every zone in 0..max_zones { not @pending.zones.has(zone) and not @has_unsent(zone) }
-  }
-
+  claim if succeeds and @follows_soundly(old self) { @is_flushed() }
   claim if fails problem { @has_failed_fairly(old self, problem) }
+  claim @wire.save == old @wire.save
 
   @begin_call()
   while @pending.zones.union(@slabs.unsent).lowest() is some(zone) {
@@ -366,7 +377,8 @@ pub fn FarHeap.save(edit self, bookmark: u64) fails HeapError uses bus.Bus {
   claim before Bus.write(address, data) { (old @layout).is_table_memory(address, data.size) }
   claim if @follows_soundly(old self) { @is_sound() and @has_same_blocks(old self) }
   claim if fails problem { @has_failed_fairly(old self, problem) }
-  claim if fails { FarHeap.write_save never called }
+  claim if succeeds and @follows_soundly(old self) { @is_saved_with(bookmark) }
+  claim if fails { @wire.save == old @wire.save }
 
   @flush()
   @write_save(bookmark)

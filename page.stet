@@ -101,6 +101,7 @@ pub spec fn Page.has_same_headers(self, other: Page) -> Bool {
 // A page of a zone that's one hole. Nothing is assumed about what the chip holds for it.
 pub fn Page.empty(site: Site) -> Page {
   claim result.site == site and every memory: Memory { result.is_in_step_with(memory) }
+  claim result.bytes_read().is_empty()
   claim every unit: Int {
     result.header(unit) == if unit == 0 and site.first_unit == 0 { Header.hole } else { :absent }
   }
@@ -128,7 +129,8 @@ pub fn Page.read(edit wire: Wire, site: Site, expected: RecordSize) -> Page {
   claim if succeeds { result.site == site }
   claim before Bus.read(address, into) { site.holds(address, into.size) }
   claim counted((old wire).cost(), wire.cost())
-  claim site.is_all_that_changed(old wire, wire)
+  claim site.is_all_that_changed(old wire, wire) and wire.wrote_only(old wire, 0, 0)
+  claim if succeeds { wire.memory.holds(site.address, result.bytes_read()) }
 
   // A record reads back as it was written.
   claim every written: Page {
@@ -180,7 +182,11 @@ fn Page.fetch(
 ) {
   proved require @headers_size is none
   claim @known >= max(old @known, min(needed, room_for(@site.units)))
-  claim @site.is_all_that_changed(old wire, wire)
+  claim @site.is_all_that_changed(old wire, wire) and wire.wrote_only(old wire, 0, 0)
+  claim if (old wire).memory.holds(@site.address, (old self).bytes_read()) {
+    wire.memory.holds(@site.address, @bytes_read())
+  }
+
   claim if (old self).has_fetched(memory, (old wire).memory) and wire.is_intact {
     @has_fetched(memory, wire.memory) and every written: Page {
       if written.site == @site and written.is_stored_in(memory) {
@@ -215,6 +221,7 @@ fn Page.fetch(
 pub fn copy_record(edit wire: Wire, from: Site, to: Site, first: [u8]) {
   require first.size <= max_record
   proved require from.units == to.units and from.first_unit == to.first_unit
+  proved require wire.can_spare(to.address, to.address + room_for(to.units))
   claim counted((old wire).cost(), wire.cost())
   claim before Bus.read(address, into) { from.holds(address, into.size) }
   claim before Bus.write(address, bytes) { to.holds(address, bytes.size) }
@@ -287,14 +294,20 @@ fn least_size(first: [u8], units: Edge) -> RecordSize {
 
 // What `read` fetched. It's empty if the page wasn't read, and is out
 // of date after `write`.
-pub fn Page.bytes_read(self) -> [u8] { @record[..@known] }
+pub fn Page.bytes_read(self) -> [u8] {
+  claim result.size <= room_for(@site.units)
+
+  @record[..@known]
+}
 
 // Sends all of the changes in one burst, from the first changed byte to the last. Returns the size
 // of the record.
 pub fn Page.write(edit self, edit wire: Wire) -> RecordSize {
+  proved require wire.can_spare(@site.address, @site.address + room_for(@site.units))
   claim counted((old wire).cost(), wire.cost())
   claim before Bus.write(address, bytes) { (old @site).holds(address, bytes.size) }
   claim @site.is_all_that_changed(old wire, wire) and @has_same_headers(old self)
+  claim wire.is_intact == (old wire).is_intact
   claim if (old self).is_in_step_with((old wire).memory)
       and (@site.first_unit > 0 or @header(0) is not :absent) {
     @is_stored_in(wire.memory)

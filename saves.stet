@@ -4,30 +4,49 @@ part of farheap
 
 fn FarHeap.is_saved(self) -> Bool { @latest_save is not none }
 
+// A blank zone has no records to keep.
+fn FarHeap.zones_with_records(self) -> ZoneSet {
+  claim every zone in 0..@layout.zones { result.has(zone) == not @blank.has(zone) }
+
+  ZoneSet.first(@layout.zones).without(@blank)
+}
+
 // Nothing may be waiting to reach the chip.
 fn FarHeap.write_save(edit self, bookmark: u64) {
   claim counted((old @wire).cost(), @wire.cost())
   claim before Bus.write(address, data) { (old @layout).is_in_directory(address, data.size) }
-  claim @keeps_all(old self) by { nothing_changed(old self, self) }
+  claim @keeps_all(old self)
+  claim if @follows_soundly(old self) and (old self).is_flushed() { @is_saved_with(bookmark) }
 
-  slot = directory.spare_slot(@latest_save)
-  @snapshot(bookmark).write(edit @wire, @layout, slot)
-  directory.commit(edit @wire, @layout, @latest_save)
-  @protect_save(slot)
-}
+  (slot, snapshot, zones) =
+    (directory.spare_slot(@latest_save), @snapshot(bookmark), @zones_with_records())
 
-// Notes that the records are now exactly those of the save in this slot. A blank zone has none.
-fn FarHeap.protect_save(edit self, slot: Slot) {
-  @latest_save = slot
-  @needs_backup = ZoneSet.first(@layout.zones).without(@blank)
+  // Nothing is promised of an unsound heap's saves.
+  spec is_right = @is_sound() and @is_flushed()
+  spec save = Save { plan: @layout, slot, snapshot, ledger: @ledger }
+  if_right: ProofOnly<Save?> = proof_only(if is_right { some(save) } else { none })
+  @wire.set_save(proof_only(if is_right { @wire.save } else { none }))
+
+  proof if @wire.is_intact and @wire.save is some(latest) {
+    other_slot_is_spare(latest, @wire.memory, slot)
+  }
+
+  snapshot.write(edit @wire, @layout, slot)
+  proof if is_right { save_is_ready(old self, save, @wire.memory) }
+  directory.commit(edit @wire, @layout, @latest_save, if_right)
+  @wire.set_save(if_right)
+  (@latest_save, @needs_backup) = (slot, zones)
+  proof nothing_changed(old self, self)
 }
 
 // This has to come before any write to a page's record.
 fn FarHeap.back_up(edit self, zone: ZoneNumber, page: Page) {
   require zone < @layout.zones
+  proved require @wire.memory.holds(page.site.address, page.bytes_read())
   claim counted((old @wire).cost(), @wire.cost())
   claim before Bus.read(address, into) { (old @layout).is_in_table(zone, address, into.size) }
   claim before Bus.write(address, data) { (old @layout).may_write(zone, address, data.size) }
+  claim not @needs_backup.has(zone) or @latest_save is none
   claim backup.keeps_records(@layout, zone, old @wire, @wire)
   claim every number in 0..@layout.pages() {
     site = @layout.site(zone, number)
@@ -64,11 +83,6 @@ fn FarHeap.snapshot(self, bookmark: u64) -> Snapshot {
   }
 
   snapshot
-}
-
-spec fn FarHeap.is_described_by(self, snapshot: Snapshot) -> Bool {
-  snapshot.has_lane(@lane)
-    and every zone in 0..@layout.zones { snapshot.has_entry(zone, @entry(zone)) }
 }
 
 fn FarHeap.entry(self, zone: ZoneNumber) -> Entry {

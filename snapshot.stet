@@ -93,6 +93,7 @@ pub fn Snapshot.read(edit wire: Wire, plan: Layout, slot: Slot) -> Snapshot {
 }
 
 pub fn Snapshot.write(self, edit wire: Wire, plan: Layout, slot: Slot) {
+  proved require wire.can_spare(slot.address(plan), slot.end(plan))
   claim counted((old wire).cost(), wire.cost())
   claim before Bus.write(address, data) { plan.is_in_directory(address, data.size) }
   claim wire.memory.is_same_outside((old wire).memory, slot.address(plan), slot.end(plan))

@@ -18,6 +18,8 @@ fn FarHeap.read_page(edit self, zone: ZoneNumber, number: Int) -> Page fails Hea
     succeeds and @headers(zone).are_on(result) and result.is_in_step_with(@wire.memory)
   }
 
+  claim if succeeds { @wire.memory.holds(site.address, result.bytes_read()) }
+
   page = Page.read(
     edit @wire,
     @layout.site(zone, number),
@@ -25,10 +27,12 @@ fn FarHeap.read_page(edit self, zone: ZoneNumber, number: Int) -> Page fails Hea
   ) catch Damaged(_) {
     // A change may have been left half made, so the heap can't safely be used again.
     @is_damaged = true
+    proof save_stays_guarded(old self, @wire, zone)
     proof other_pages_stay(old self, self, zone, number)
     fail :damaged
   }
 
+  proof save_stays_guarded(old self, @wire, zone)
   page
 }
 
@@ -87,6 +91,7 @@ inline fn FarHeap.write_page(
   proved require zone < @layout.zones
     and 0 <= number < @layout.pages()
     and page.site == @layout.site(zone, number)
+  proved require @wire.memory.holds(page.site.address, page.bytes_read())
   claim counted((old @wire).cost(), @wire.cost())
   claim before Bus.write(address, data) { (old @layout).may_write(zone, address, data.size) }
   claim before Bus.read(address, into) { (old @layout).is_in_table(zone, address, into.size) }
@@ -101,7 +106,12 @@ inline fn FarHeap.write_page(
 
   @back_up(zone, page)
   spec backed_up = self
+  proof if @wire.is_intact and @wire.save is some(save) {
+    half_is_spare(save, @wire.memory, zone, :records)
+  }
+
   size = page.write(edit @wire)
+  proof save_stays_guarded(backed_up, @wire, zone)
   @ledger = proof_only(@ledger.with_headers(zone, @headers(zone).with_page(page)))
   proof other_pages_stay(backed_up, self, zone, number)
   prove @headers(zone).are_on(page)

@@ -3,7 +3,9 @@
 must only panic explicitly
 
 import ./bus { Address, Bus, Cost }
+import ./directory
 import ./proofs/memory { Memory }
+import ./proofs/cuts { Save, no_save }
 
 // The counts are for one call, and are narrower than a Cost's to save room. The other fields take
 // a byte each. They let a claim say "as long as the chip keeps what's written to it".
@@ -17,10 +19,13 @@ pub type Wire {
 
   // This is true until a read returns something else.
   pub readonly is_intact: ProofOnly<Bool>,
+
+  // The latest save, which no write may harm.
+  pub readonly save: ProofOnly<Save?>,
 }
 
 pub fn Wire.new() -> Wire {
-  claim result.is_intact and result.cost() == Cost {}
+  claim result.is_intact and result.cost() == Cost {} and result.save is none
 
   Wire {
     reads: 0,
@@ -28,8 +33,11 @@ pub fn Wire.new() -> Wire {
     bytes: 0,
     memory: proof_only(Memory.unknown()),
     is_intact: proof_only(true),
+    save: proof_only(none),
   }
 }
+
+pub fn Wire.set_save(edit self, save: ProofOnly<Save?>) { @save = save }
 
 pub fn Wire.reset_cost(edit self) { (@reads, @writes, @bytes) = (0, 0, 0) }
 
@@ -75,7 +83,31 @@ fn receive(address: Address, edit into: [u8]) -> Size {
   into.size
 }
 
-pub fn Wire.write(edit self, address: Address, bytes: [u8]) {
+// Whether the chip would still hold the latest save, or else `next`, whatever a cut left in these
+// bytes. They can't be the seal or the settings either.
+pub spec fn Wire.survives_cut(self, address: Int, size: Int, next: Save?) -> Bool {
+  not @is_intact
+    or if @save is some(save) {
+      address >= save.plan.tables_start + directory.choice_at and every cut: Memory {
+        not cut.is_rewritten(@memory, address, size)
+          or save.is_on(cut)
+          or (next is some(coming) and coming.is_on(cut))
+      }
+    }
+}
+
+// Whether the latest save has no need of the bytes in `from..to`.
+pub spec fn Wire.can_spare(self, from: Int, to: Int) -> Bool {
+  not @is_intact
+    or if @save is some(save) {
+      from >= save.plan.tables_start + directory.choice_at and save.can_spare(@memory, from, to)
+    }
+}
+
+// The power may fail in any write, so each has to prove that it could. `next` is the save that this
+// one commits, if any.
+pub fn Wire.write(edit self, address: Address, bytes: [u8], next: ProofOnly<Save?> = no_save()) {
+  proved require @survives_cut(address, bytes.size, next)
   claim counted((old self).cost(), @cost())
   claim @memory == (old @memory).with_bytes(address, bytes)
   claim Bus.write.calls.size == 1

@@ -241,6 +241,18 @@ pub proof fn still_stored(before: Headers, after: Headers, site: Site, was: Memo
   claim after.is_stored(site, now)
 }
 
+// And a copy of it has the same headers.
+pub proof fn stored_again(headers: Headers, from: Site, to: Site, was: Memory, now: Memory) {
+  require headers.is_stored(from, was)
+    and from.first_unit == to.first_unit
+    and from.units == to.units
+  require every page: Page {
+    not (page.site == from and page.is_stored_in(was)) or page.moved_to(to).is_stored_in(now)
+  }
+
+  claim headers.is_stored(to, now)
+}
+
 pub proof fn block_added(before: Blocks, zone_units: Int, start: Int, units: Int) {
   require before.is_well_formed(zone_units) and before.is_free(start, start + units)
   require 0 <= start and units >= 1 and start + units <= zone_units <= max_units

@@ -51,6 +51,12 @@ pub spec fn Memory.keeps_outside(self, before: Memory, from: Int, to: Int) -> Bo
   }
 }
 
+// Whether this is what a write to those bytes could leave, even if it's cut.
+pub spec fn Memory.is_rewritten(self, before: Memory, start: Int, size: Int) -> Bool {
+  @is_same_outside(before, start, start + size)
+    and every address in start..start + size { @at(address) is not none }
+}
+
 // The same as `is_same_outside`, but only for the addresses from `first` on.
 pub spec fn Memory.is_same_from(self, first: Int, before: Memory, from: Int, to: Int) -> Bool {
   every address: Int {
