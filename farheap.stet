@@ -23,7 +23,7 @@ import ./proofs/ledger {
 }
 import ./proofs/memory { Memory }
 import ./proofs/cuts {
-  Save, half_is_spare, half_stays, no_save, other_slot_is_spare, still_guarded,
+  Save, directory_changed, half_is_spare, half_stays, no_save, other_slot_is_spare, still_guarded,
 }
 import ./slabs { Slabs, Verdict }
 import ./snapshot { Entry, Kind, Snapshot }
@@ -153,21 +153,7 @@ pub fn FarHeap.reopen(
 
   claim if fails { Bus.write never called }
 
-  plan = Layout(start, size, unit, zones)
-  var heap = FarHeap.empty(plan)
-  slot = directory.find(edit heap.wire, plan, size) else fail ReopenError.no_saved_heap
-  snapshot = Snapshot.read(edit heap.wire, plan, slot)
-  heap.load(snapshot) catch Damaged(_) { fail ReopenError.damaged }
-  for zone in 0..zones {
-    invariant counted(Cost {}, heap.last_cost()) and heap.layout == plan and heap.wire.save is none
-
-    if snapshot.is_backed_up(plan, zone) {
-      backup.move_to(edit heap.wire, plan, slot, zone, :records)
-    }
-  }
-
-  (heap.latest_save, heap.needs_backup) = (slot, heap.zones_with_records())
-  (heap, snapshot.bookmark())
+  FarHeap.wake(Layout(start, size, unit, zones), size, Wire())
 }
 
 fn FarHeap.empty(plan: Layout) -> FarHeap {

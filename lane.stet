@@ -171,15 +171,16 @@ pub spec fn Lane.is_stored_as(self, bytes: [u8]) -> Bool {
   }
 }
 
+pub spec fn Lane.is_like(self, other: Lane) -> Bool {
+  @zone == other.zone and every unit: Int { @has_free(unit) == other.has_free(unit) }
+}
+
 // This fails if no lane in the layout would be stored like that.
 pub fn Lane.load(bytes: [u8], plan: Layout) -> Lane fails Damaged {
   require bytes.size == stored_bytes
   claim if succeeds { result.is_within(plan) and not result.has_unsent() }
   claim every saved: Lane {
-    if succeeds and saved.is_stored_as(bytes) {
-      result.zone == saved.zone
-        and every unit: Int { result.has_free(unit) == saved.has_free(unit) }
-    }
+    if succeeds and saved.is_stored_as(bytes) { result.is_like(saved) }
   }
 
   if bytes[0] >= plan.zones { fail Damaged {} }

@@ -98,23 +98,98 @@ fn FarHeap.kind_of(self, zone: ZoneNumber) -> Kind {
   if @sparse.has(zone) { :sparse } else { :dense }
 }
 
-// Gives an empty heap the summary of a save. A slab's mark starts at 0, and rises at its next
-// sweep.
-fn FarHeap.load(edit self, snapshot: Snapshot) fails Damaged {
-  proved require every zone in 0..max_zones { @slabs.size_in(zone) == 0 }
+// All of `reopen`. For the proofs, `wire` may already know which save is on the chip. Code can't
+// read that, so it makes no difference to what happens.
+fn FarHeap.wake(plan: Layout, size: Size, take wire: Wire) -> (FarHeap, u64) fails ReopenError {
+  require 1 <= size <= 1 << 32
+  proved require if wire.is_intact and wire.save is some(save) {
+    save.plan == plan and save.is_on(wire.memory)
+  }
 
-  @lane = snapshot.lane(@layout)
-  for zone in 0..@layout.zones {
-    invariant every other in zone..max_zones { @slabs.size_in(other) == 0 }
+  claim if succeeds {
+    counted((old wire).cost(), result.0.last_cost()) and result.0.layout == plan
+  }
 
-    entry = snapshot.entry(@layout, zone)
-    @blank.set(zone, entry.kind is :blank)
-    @bounds[zone] = entry.bound
+  claim before Bus.read(address, into) { plan.is_table_memory(address, into.size) }
+  claim before Bus.write(address, data) { plan.is_table_memory(address, data.size) }
+  claim if fails { Bus.write never called }
+
+  // The heap is sound, and has exactly the blocks of the one that was saved.
+  claim if succeeds and result.0.wire.is_intact and (old wire).save is some(save) {
+    result.0.is_woken_from(save) and result.1 == save.snapshot.bookmark()
+  }
+
+  // And it goes on protecting that save.
+  claim if succeeds { result.0.wire.save == (old wire).save }
+
+  slot = directory.find(edit wire, plan, size) else fail :no_saved_heap
+  proof if wire.is_intact and wire.save is some(save) {
+    directory_changed(save, (old wire).memory, wire.memory, 0, 0)
+  }
+
+  snapshot = Snapshot.read(edit wire, plan, slot)
+  proof if wire.is_intact and wire.save is some(save) {
+    directory_changed(save, (old wire).memory, wire.memory, 0, 0)
+  }
+
+  var heap = FarHeap.load(plan, snapshot) catch Damaged(_) { fail :damaged }
+  restore(edit wire, plan, slot, snapshot)
+
+  zones = heap.zones_with_records()
+  heap.ledger = proof_only(wire.save?.ledger else Ledger.empty())
+  (heap.wire, heap.latest_save, heap.needs_backup) = (wire, slot, zones)
+  proof if heap.wire.is_intact and heap.wire.save is some(save) { has_woken(heap, save) }
+  (heap, snapshot.bookmark())
+}
+
+// Undoes the changes to the records since the save.
+fn restore(edit wire: Wire, plan: Layout, slot: Slot, snapshot: Snapshot) {
+  proved require if wire.is_intact and wire.save is some(save) {
+    save.plan == plan and save.slot == slot and save.is_restored_to(0, wire.memory, snapshot)
+  }
+
+  claim counted((old wire).cost(), wire.cost()) and ((old wire).is_intact or not wire.is_intact)
+  claim before Bus.read(address, into) { plan.is_table_memory(address, into.size) }
+  claim before Bus.write(address, data) { plan.is_table_memory(address, data.size) }
+  claim if wire.is_intact and wire.save is some(save) {
+    save.is_restored_to(plan.zones, wire.memory, snapshot)
+  }
+
+  for zone in 0..plan.zones {
+    invariant counted((old wire).cost(), wire.cost())
+      and ((old wire).is_intact or not wire.is_intact)
+    invariant if wire.is_intact and wire.save is some(save) {
+      save.is_restored_to(zone, wire.memory, snapshot)
+    }
+
+    if snapshot.is_backed_up(plan, zone) { backup.move_to(edit wire, plan, slot, zone, :records) }
+  }
+}
+
+// A heap with the summary of a save. A slab's mark starts at 0, and rises at its next sweep.
+fn FarHeap.load(plan: Layout, snapshot: Snapshot) -> FarHeap fails Damaged {
+  claim if succeeds {
+    result.layout == plan
+      and result.wire.save is none
+      and result.is_loaded_from(snapshot, plan.zones)
+  }
+
+  var heap = FarHeap.empty(plan)
+  heap.lane = snapshot.lane(plan)
+  for zone in 0..plan.zones {
+    invariant heap.layout == plan and heap.wire.save is none and heap.is_loaded_from(snapshot, zone)
+    invariant every other in zone..max_zones { heap.slabs.size_in(other) == 0 }
+
+    entry = snapshot.entry(plan, zone)
+    heap.blank.set(zone, entry.kind is :blank)
+    heap.bounds[zone] = entry.bound
     match entry.kind {
       :dense | :blank => {}
-      :sparse => @sparse.add(zone)
-      :slab_of_ones => @slabs.adopt(zone, 1, run_end: 0)
-      :slab_of_twos => @slabs.adopt(zone, 2, run_end: 0)
+      :sparse => heap.sparse.add(zone)
+      :slab_of_ones => heap.slabs.adopt(zone, 1, run_end: 0)
+      :slab_of_twos => heap.slabs.adopt(zone, 2, run_end: 0)
     }
   }
+
+  heap
 }

@@ -66,6 +66,15 @@ pub spec fn Save.can_spare(self, memory: Memory, from: Int, to: Int) -> Bool {
   every later: Memory { not later.keeps_outside(memory, from, to) or @is_on(later) }
 }
 
+// Whether the save is on the chip, and its marks are clear below this zone, and from there on are
+// as `found` has them.
+pub spec fn Save.is_restored_to(self, end: Int, memory: Memory, found: Snapshot) -> Bool {
+  @is_on(memory) and every zone in 0..@plan.zones {
+    @marked_half(memory, zone)
+      == if zone >= end and found.is_backed_up(@plan, zone) { Half.backups } else { :records }
+  }
+}
+
 pub spec fn Save.has_same_marks(self, before: Memory, after: Memory) -> Bool {
   every zone in 0..@plan.zones { @marked_half(after, zone) == @marked_half(before, zone) }
 }
