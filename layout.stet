@@ -162,7 +162,8 @@ pub spec fn Layout.is_site(self, zone: Int, site: Site) -> Bool {
     and @is_in_table(zone, site.address, page.room_for(site.units))
 }
 
-pub fn Layout.site(self, zone: ZoneNumber, number: Int) -> Site {
+// This is inline because a visit to a large zone calls it for every page.
+pub inline fn Layout.site(self, zone: ZoneNumber, number: Int) -> Site {
   require zone < @zones and 0 <= number < @pages()
   claim @is_site(zone, result) and result.first_unit == @page_start(number)
   claim result.first_unit + result.units == @page_start(number + 1)
