@@ -28,7 +28,7 @@ Blocks and zones:
   other, after the pending frees are applied.
 - A summary doesn't rule out a zone that has frees pending, since they may join into a larger hole.
 - A request for 0 bytes gets a block of one unit, so that its address is its own.
-- Which address a request gets isn't specified. It's whichever saves the most transfers.
+- Which address a request gets isn't specified. It's mostly whichever saves the most transfers.
 - A new block holds whatever was there before.
 - The tables' spare room doesn't go to blocks. Saves use it, so every heap can be saved.
 
@@ -51,5 +51,6 @@ Saving and reopening:
   if nothing was done after the save. Reopening, allocating 40 bytes and saving together average at
   most 20 transfers and 5,000 bytes.
 - Sleeping between allocations doesn't scatter blocks over zones that would otherwise stay empty.
+  So once a heap has been saved, a request may get another address than it would have.
 - A heap that's never saved costs at most 5% more, on the wire and in the processor, than it did
   before there were saves.

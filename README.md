@@ -4,22 +4,35 @@ An allocator for a large memory chip on a slow wire, where every transfer pays a
 headers and free lists live on the chip. Locally it keeps 1,024 bytes, however many blocks there
 are: a bound on each zone's largest hole, a queue of frees, and a few holes that are ready to use.
 A call that visits the chip also needs up to 5,120 bytes of stack on x86-64, plus your bus driver's.
+A heap that has been saved can be reopened after sleep, a reset or a power cut.
 
 ## Using it
 Add the package with `stet add DIR pen/farheap`, where DIR is this folder.
 
 ```stet
-import pen/farheap { FarHeap }
+import pen/farheap { FarHeap, ReopenError }
 import pen/farheap/bus { Bus }
 import pen/farheap/chip { Chip }
 
+const chip_bytes = 1 << 20
+
+// Each reading begins with the address of the one before it, and the bookmark is the newest.
+fn wake_and_store(reading: Str) {
+  (woken, newest) = FarHeap.reopen(start: 0, size: chip_bytes) catch ReopenError.no_saved_heap {
+    (FarHeap(start: 0, size: chip_bytes), u64(0))
+  }
+
+  var heap = woken
+  address = heap.allocate(8 + reading.size)
+  Bus.write(address, concat([newest.le_bytes(), reading]))
+  heap.save(bookmark: u64(address))
+  Console.print("stored {address} after {newest}")
+}
+
 fn main() {
-  with Bus = Chip.new(1 << 20) {
-    var heap = FarHeap(start: 0, size: 1 << 20)
-    address = heap.allocate(5)
-    Console.print("got {address} for {heap.last_cost().transfers()} transfers")
-    Bus.write(address, "8.5 C")
-    heap.free(address)
+  with Bus = Chip.new(chip_bytes) {
+    wake_and_store("8.5 C")
+    wake_and_store("8.6 C")
   }
 }
 ```
@@ -30,10 +43,12 @@ demo/main.stet is a longer example, and test/firmware.c provides the bus from C.
 
 | Call | What it does |
 |-|-|
-| `FarHeap(start, size, unit: 32, zones: 64)` | Makes an empty heap in a region of the chip. |
+| `FarHeap(start, size, unit: 32, zones: 64)` | Makes an empty heap in a region of the chip, and cancels any save with that start. |
 | `allocate(bytes)` | Returns a block's address, or fails with `:no_room`. |
 | `free(address)` | Queues a block to be freed. |
 | `flush()` | Does the waiting work now, say while the sensor is idle. It's never required. |
+| `save(bookmark)` | Flushes, and records which blocks are in use, with any 64-bit number. |
+| `FarHeap.reopen(start, size, unit: 32, zones: 64)` | Returns the heap and the bookmark of the latest save, or fails with `:no_saved_heap`. |
 | `last_cost()` | The reads, writes and bytes of the latest call, even if it failed. |
 | `largest_block()` | The size of a zone, which no block can exceed. |
 
@@ -50,6 +65,20 @@ If the heap notices that its headers have been overwritten, that call and all la
 `:damaged`. But they have no checksum, so a flipped bit usually goes unnoticed, and the heap may
 then hand out memory that's in use.
 
+### Sleep and power cuts
+Reopening gives exactly the blocks that were in use at the latest save, and undoes the allocations
+and frees since. If the power fails in a save, it gives either that save or the one before. A save
+that reports a bad free or damage has saved nothing. Reopen with the settings that made the heap,
+and don't go on using an earlier `FarHeap` for the same region.
+
+**Reopening doesn't undo what you wrote in blocks.** A block that you've freed since the save may be
+handed out again. If you write to it and the power then fails, the old block comes back with the new
+bytes in it. So if its old contents would matter, save after the free and before you write to any
+new block. In the same way, write a record before you save the bookmark that leads to it.
+
+`reopen` fails with `:damaged` if there is a save, but its summary has been overwritten with
+something that makes no sense. A reopening that fails has written nothing.
+
 ## How it works
 - Each zone has a record on the chip, apart from its blocks. It holds their headers, in about seven
   bits each or less, and the free list (marks.stet, page.stet). A zone of over 4,096 units has a
@@ -63,6 +92,11 @@ then hand out memory that's in use.
   with the most has them applied (pending.stet).
 - In a heap of 16 zones or more, blocks of one and two units get zones of their own, called slabs.
   Most frees there are checked locally, and used again before the chip hears of them (slabs.stet).
+- A save writes the summary to the spare one of two slots, and then one byte to choose that slot
+  (directory.stet, snapshot.stet). The records stay where they are. Before a zone's are next changed,
+  they're copied to the spare half of its table, and reopening copies them back (backup.stet).
+- A heap that has been saved fills the zones that are part used before it starts on an empty one, so
+  that sleeping doesn't scatter its blocks (search.stet).
 
 ## Speed
 bench/sensor.stet keeps an 8 MiB chip 85% full of a sensor's records, through ten million
@@ -83,9 +117,25 @@ Those chips are about 90% full. On a completely full one, where each request nee
 was just freed, a request may read every record of that block's zone. With 100-byte blocks, a free
 and a request together then take about 4 transfers with 64 zones, 34 with 16, and 104 with 4.
 
+Making a heap takes 2 or 3 transfers. One that's never saved takes no others that it didn't before
+there were saves. Reopening takes 2 if no record has changed since the save, and otherwise also
+copies back the records of each zone that has. These are the averages for reopening, allocating 40
+bytes and saving:
+
+| Chip | Zones | What it holds | Transfers | Bytes |
+|-|-:|-|-:|-:|
+| 8 MiB | 64 | Nothing, at first | 10 | 659 |
+| 8 MiB | 64 | A sensor's records, 83% full | 11 | 1,188 |
+| 8 MiB | 64 | Blocks that make the records as long as they get | 10 | 4,232 |
+| 8 MiB | 4 | Nothing, at first | 121 | 1,853 |
+| 128 MiB | 64 | Nothing, at first | 290 | 4,212 |
+
+The last two have large zones, whose records are all backed up together. Backups also slow a busy
+heap: with a save every 10,000 calls, bench/sensor.stet's load takes 4.8 s on the wire.
+
 ## What's proved
-**Whatever the chip contains, even junk:**
-- `allocate`, `free` and `flush` end, if the bus's own calls do. The heap's code can only panic in
+**Whatever the chip contains, even junk,** for a new heap and a reopened one alike:
+- Every call ends, if the bus's own calls do. The heap's code can only panic in
   the one place where it says so, if a single call moves 4 GiB. That leaves out running out of stack,
   and your bus driver.
 - A request never reads a zone that its summary rules out. It's refused only when the queue of frees
@@ -96,6 +146,7 @@ and a request together then take about 4 transfers with 64 zones, 34 with 16, an
 - Each waiting free is at a place within the layout, and a zone is marked as having frees in the
   queue exactly when it has some.
 - The reads, writes and bytes in `last_cost()` are exactly those that the call made.
+- A reopening that fails writes nothing, and making a heap takes at most 3 transfers.
 - No call allocates local memory. proved.stet checks this with `Chip` as the bus.
 
 **As long as the chip keeps what's written to the tables,** after any series of calls, including
@@ -109,13 +160,23 @@ bad frees:
 - A block that's in use is never reported as a bad free, and no call fails with `:damaged`.
 - A call only reports a bad free that's its own, or one that it takes out of the queue. So making
   the call again can't bring the same report of an earlier free.
+- A save changes no block. If it succeeds, the chip holds that save, and otherwise the one before.
+- Once there's a save, no write by `allocate`, `free`, `flush`, `save` or `reopen` harms it, whatever
+  a cut leaves in the bytes that it covers. The chip then holds that save, or the one under way.
+- If reopening that chip succeeds, it gives exactly the blocks and the bookmark of the save that it
+  holds. All of this list then holds for the reopened heap too. That it succeeds is only tested.
 
 That condition is `is_intact` in wire.stet: no read has returned anything but what last crossed the
 wire for that address. Once one has, only the first list holds.
 
-The claims are on the four calls in farheap.stet. `new` makes a heap that `is_sound`, and each other
-call keeps it so. proofs/soundness.stet says what that means. To read a file without its proofs, run
-`stet doc FILE --code`.
+The claims are on the six calls in farheap.stet. `new` makes a heap that `is_sound`, and each other
+call keeps it so. proofs/soundness.stet says what that means. The rule on cuts is a condition of
+`Wire.write`, and proofs/cuts.stet says what it means to hold a save. To read a file without its
+proofs, run `stet doc FILE --code`.
+
+A claim on `reopen` can't refer to a heap that's gone. So those about the save are on `wake` in
+saves.stet, which `reopen` does nothing but call. They suppose that it's told which save the chip
+holds. `reopen` doesn't tell it, but only proofs can read that, so the code runs just the same.
 
 ## What's only tested
 The tests compare each call with a plain model, watch the wire, and read the chip's records with a
@@ -126,5 +187,10 @@ plain decoder of their own.
   compiler's count of the deepest call.
 - How few transfers a call takes, and the bursts.
 - A wiped record is reported as `:damaged`.
+- Reopening finds a save if its settings are the same, and otherwise fails with `:no_saved_heap`.
+  Junk would have to match 17 bytes to pass for one.
+- A new heap cancels a save. If that's cut, or the first save is, there's a whole save or none. The
+  tests cut every write of those, with six kinds of junk, and cut the other calls too.
+- The cost of waking, and that sleeping doesn't scatter blocks.
 - The package can be released with a driver of your own, in C (test/firmware.sh) or in Stet
   (slow/importer.sh). The second takes minutes, so run it by hand after changing a proof.

@@ -12,7 +12,7 @@ stet add "$package" pen/farheap
 
 sed -n '/^```stet$/,/^```$/{/^```/!p;}' "$package/README.md" > src/main.stet
 stet release
-out/main | grep '^got [0-9]* for 0 transfers$'
+out/main | grep '^stored [0-9]* after [1-9][0-9]*$'
 
 # A release only proves what the program reaches. So this one makes every call, through a driver of
 # its own that allocates and prints.
