@@ -54,7 +54,6 @@ pub fn move_to(
 
   for number in 0..plan.pages() {
     invariant counted((old wire).cost(), wire.cost())
-    invariant half is :records or keeps_records(plan, zone, old wire, wire)
     invariant wire.wrote_only(old wire, plan.half_start(zone, half), plan.half_end(zone, half))
     invariant if wire.is_intact and wire.save is some(save) {
       save.has_pages(half, wire.memory, zone, number)
@@ -100,7 +99,6 @@ proof fn is_partway(save: Save, before: Memory, now: Memory, zone: ZoneNumber, h
   claim save.is_in(half.other(), now, zone)
 
   half_changed(save, before, now, zone, half)
-  half_is_spare(save, now, zone, half)
 }
 
 // Whether no other zone's table was touched, and this one's records are as they were, as long as

@@ -21,10 +21,10 @@ import ./proofs/ledger {
   hole_runs_on, joined_page_fits, new_hole_fits, nobody, one_more_hole, page_shows_holes,
   still_stored, was_freed,
 }
-import ./proofs/memory { Memory }
 import ./proofs/cuts {
   Save, directory_changed, half_is_spare, half_stays, no_save, other_slot_is_spare, still_guarded,
 }
+import ./proofs/memory { Memory }
 import ./slabs { Slabs, Verdict }
 import ./snapshot { Entry, Kind, Snapshot }
 import ./wire { Wire, counted }

@@ -186,10 +186,6 @@ pub fn Lane.load(bytes: [u8], plan: Layout) -> Lane fails Damaged {
   if bytes[0] >= plan.zones { fail Damaged {} }
   var holes = [Hole { start: 0, next: 0, end: 0 }; hole_count]
   for n in 0..hole_count {
-    invariant every i in 0..n {
-      holes[i].next == number_at(bytes, 1 + 4 * i) and holes[i].end == number_at(bytes, 3 + 4 * i)
-    }
-
     (next, end) = (bytes.load_le16(1 + 4 * n), bytes.load_le16(3 + 4 * n))
     if not next <= end <= plan.zone_units { fail Damaged {} }
     if holes[..n].any(other => next < other.end and other.start < end) { fail Damaged {} }

@@ -77,7 +77,6 @@ fn FarHeap.snapshot(self, bookmark: u64) -> Snapshot {
     invariant snapshot.has_lane(@lane)
       and snapshot.bookmark() == bookmark
       and snapshot.ends_after(zone)
-    invariant every done in 0..zone { snapshot.has_entry(done, @entry(done)) }
 
     snapshot.set_entry(zone, @entry(zone))
   }
@@ -128,10 +127,6 @@ fn FarHeap.wake(plan: Layout, size: Size, take wire: Wire) -> (FarHeap, u64) fai
   }
 
   snapshot = Snapshot.read(edit wire, plan, slot)
-  proof if wire.is_intact and wire.save is some(save) {
-    directory_changed(save, (old wire).memory, wire.memory, 0, 0)
-  }
-
   var heap = FarHeap.load(plan, snapshot) catch Damaged(_) { fail :damaged }
   restore(edit wire, plan, slot, snapshot)
 

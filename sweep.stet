@@ -256,7 +256,6 @@ inline fn FarHeap.finish_sweep(edit self, zone: ZoneNumber, edit sweep: Sweep) {
   )
   proof if was_right {
     prove @lane_agrees(zone) and @slab_agrees(zone)
-    prove @blocks(zone).match_headers(@headers(zone), 0, zone_units)
     headers_will_match(self, zone)
     if @was_full(zone) { full_slab_has_no_room(self, zone) }
   }
@@ -322,8 +321,6 @@ fn FarHeap.update_pages(edit self, zone: ZoneNumber, probed: Int?) -> Survey fai
   proof if @trusts(old self, zone) {
     prove @lane_agrees(zone) and @slab_agrees(zone)
     headers_will_match(self, zone)
-    prove (old self).knows_if_full(zone) and @bounds[zone] >= (old @bounds)[zone]
-    prove @knows_if_full(zone)
     prove @is_sound_in(zone)
   }
 

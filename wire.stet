@@ -4,8 +4,8 @@ must only panic explicitly
 
 import ./bus { Address, Bus, Cost }
 import ./directory
-import ./proofs/memory { Memory }
 import ./proofs/cuts { Save, no_save }
+import ./proofs/memory { Memory }
 
 // The counts are for one call, and are narrower than a Cost's to save room. The other fields take
 // a byte each. They let a claim say "as long as the chip keeps what's written to it".

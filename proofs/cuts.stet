@@ -95,13 +95,6 @@ pub proof fn pages_stay(
     min(save.plan.half_start(zone, half) + count * page.max_record, save.plan.half_end(zone, half)),
   )
   claim save.has_pages(half, after, zone, count)
-
-  headers = save.ledger.zone(zone).headers
-  prove every number in 0..min(count, save.plan.pages()) {
-    headers.is_stored(save.plan.site_in(half, zone, number), after)
-  } by {
-    still_stored(headers, headers, save.plan.site_in(half, zone, number), before, after)
-  }
 }
 
 pub proof fn half_stays(save: Save, half: Half, before: Memory, after: Memory, zone: ZoneNumber) {
@@ -109,10 +102,6 @@ pub proof fn half_stays(save: Save, half: Half, before: Memory, after: Memory, z
   require save.snapshot.is_blank(zone)
     or after.keeps(before, save.plan.half_start(zone, half), save.plan.half_end(zone, half))
   claim save.is_in(half, after, zone)
-
-  if not save.snapshot.is_blank(zone) {
-    pages_stay(save, half, before, after, zone, save.plan.pages())
-  }
 }
 
 // A save only needs its own slot of the directory.
@@ -122,7 +111,6 @@ pub proof fn directory_changed(save: Save, before: Memory, after: Memory, from: 
     or (save.slot.end(save.plan) <= from and to <= save.plan.table_start(0))
   claim save.is_ready_in(after) and save.has_same_marks(before, after)
 
-  prove save.has_same_marks(before, after)
   prove every zone in 0..save.plan.zones {
     save.marked_half(after, zone) is some(half) and save.is_in(half, after, zone)
   } by {
@@ -231,6 +219,7 @@ pub proof fn any_choice_will_do(save: Save, next: Save, memory: Memory) {
   claim every cut: Memory {
     if cut.is_rewritten(memory, address, 1) { save.is_on(cut) or next.is_on(cut) }
   } by {
+    // Both saves stay ready, and the byte is either even or odd.
     directory_changed(save, memory, cut, address, address + 1)
     directory_changed(next, memory, cut, address, address + 1)
   }

@@ -334,7 +334,6 @@ proof fn was_still_full(before: FarHeap, after: FarHeap, zone: ZoneNumber) {
   (blocks, mark, zone_units) =
     (after.blocks(zone), after.slabs.mark_in(zone), after.layout.zone_units)
   prove before.knows_if_full(zone) and before.lane_agrees(zone) and after.slab_agrees(zone)
-  prove blocks.match_headers(after.headers(zone), 0, zone_units)
   prove blocks.is_used(0, mark)
   prove blocks.holes_fit(0, zone_units, after.bounds[zone]) by {
     prove every start in 0..mark {
