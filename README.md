@@ -93,8 +93,9 @@ something that makes no sense. A reopening that fails has written nothing.
 - In a heap of 16 zones or more, blocks of one and two units get zones of their own, called slabs.
   Most frees there are checked locally, and used again before the chip hears of them (slabs.stet).
 - A save writes the summary to the spare one of two slots, and then one byte to choose that slot
-  (directory.stet, snapshot.stet). The records stay where they are. Before a zone's are next changed,
-  they're copied to the spare half of its table, and reopening copies them back (backup.stet).
+  (directory.stet, snapshot.stet). The records stay where they are. Before a zone's are next
+  changed, they're copied to the spare half of its table, and reopening copies them back
+  (backup.stet).
 - A heap that has been saved fills the zones that are part used before it starts on an empty one, so
   that sleeping doesn't scatter its blocks (search.stet).
 
@@ -125,8 +126,8 @@ bytes and saving:
 | Chip | Zones | What it holds | Transfers | Bytes |
 |-|-:|-|-:|-:|
 | 8 MiB | 64 | Nothing, at first | 10 | 659 |
-| 8 MiB | 64 | A sensor's records, 83% full | 11 | 1,188 |
-| 8 MiB | 64 | Blocks that make the records as long as they get | 10 | 4,232 |
+| 8 MiB | 64 | A full load of a sensor's records, with 17% then freed | 11 | 1,188 |
+| 8 MiB | 64 | Blocks arranged to make the zones' records long | 10 | 4,232 |
 | 8 MiB | 4 | Nothing, at first | 121 | 1,853 |
 | 128 MiB | 64 | Nothing, at first | 290 | 4,212 |
 
@@ -135,9 +136,9 @@ heap: with a save every 10,000 calls, bench/sensor.stet's load takes 4.8 s on th
 
 ## What's proved
 **Whatever the chip contains, even junk,** for a new heap and a reopened one alike:
-- Every call ends, if the bus's own calls do. The heap's code can only panic in
-  the one place where it says so, if a single call moves 4 GiB. That leaves out running out of stack,
-  and your bus driver.
+- Every call ends, if the bus's own calls do. The heap's code can only panic in the one place where
+  it says so, if a single call moves 4 GiB. That leaves out running out of stack, and your bus
+  driver.
 - A request never reads a zone that its summary rules out. It's refused only when the queue of frees
   is empty and the summary rules out every zone.
 - A block is aligned to `unit`, inside the region and clear of the tables. Every read and write is
@@ -157,12 +158,14 @@ bad frees:
 - A refusal means that no zone has a hole that fits. A zone's bound is never below its largest hole,
   unless it's marked as having frees pending.
 - A record reads back as it was written, and a `flush` that succeeds leaves nothing waiting.
-- A block that's in use is never reported as a bad free, and no call fails with `:damaged`.
+- A block that's in use is never reported as a bad free, and no call on a heap fails with
+  `:damaged`.
 - A call only reports a bad free that's its own, or one that it takes out of the queue. So making
   the call again can't bring the same report of an earlier free.
 - A save changes no block. If it succeeds, the chip holds that save, and otherwise the one before.
-- Once there's a save, no write by `allocate`, `free`, `flush`, `save` or `reopen` harms it, whatever
-  a cut leaves in the bytes that it covers. The chip then holds that save, or the one under way.
+- Once there's a save, no write by `allocate`, `free`, `flush`, `save` or `reopen` harms it,
+  whatever a cut leaves in the bytes that it covers. The chip then holds that save, or the one under
+  way.
 - If reopening that chip succeeds, it gives exactly the blocks and the bookmark of the save that it
   holds. All of this list then holds for the reopened heap too. That it succeeds is only tested.
 
