@@ -1,11 +1,7 @@
 # Notes
 
 ## Open questions about the spec
-- **What if a save is there, but makes no sense?** That takes a stray write to the tables, which the
-  owner has ruled out. Here reopening then fails with `:damaged` and not with "no saved heap", so
-  that firmware doesn't take it for a first start and make a new heap over the records.
-- **What if a heap with another start is made over a saved one?** Only a heap with the same start
-  cancels a save. Here any other counts as overwriting the tables, and may go unnoticed.
+None.
 
 ## Rules that must always hold
 Each holds for a reopened heap too.
@@ -21,6 +17,8 @@ Each holds for a reopened heap too.
 8. I can release a program that imports the package, with a bus driver of my own.
 9. Wherever the power fails, reopening gives exactly the blocks and bookmark of the latest finished
    save, or of the one under way, and never a mixture. It gives the same each time.
+10. A shrink that succeeds leaves my block at its address, with exactly the new size, and with its
+    bytes up to there unchanged. One that fails changes no block.
 
 ## Other rules
 Blocks and zones:
@@ -32,6 +30,13 @@ Blocks and zones:
 - A new block holds whatever was there before.
 - The tables' spare room doesn't go to blocks. Saves use it, so every heap can be saved.
 
+Shrinking:
+- The units past a block's new end join any hole after them, so a run of captures packs tightly.
+- A block whose free is still waiting is "not a block". That error comes before "too large".
+- With default settings on a chip of up to 8 MiB, shrinks average at most 10 transfers.
+- A program that never shrinks takes the same transfers as before there were shrinks, and builds
+  unchanged. So shrink's own errors aren't cases of `HeapError`.
+
 The chip and the wire:
 - They keep what's written, and a transfer can't fail. The exception is a write that the power cuts,
   which may leave anything in the bytes that it covers.
@@ -42,11 +47,16 @@ The chip and the wire:
 
 Saving and reopening:
 - A save that reports a bad free or damage saves nothing, and the previous save stands.
-- Reopening undoes the allocations and frees since the save, but not what I wrote in blocks.
+- Reopening undoes the allocations, shrinks and frees since the save, but not what I wrote in
+  blocks.
+- A save that's there but makes no sense is reported as damage, and not as "no saved heap", so that
+  firmware doesn't take it for a first start and make a new heap over the records.
 - With no save, or one whose start, size, unit or zones differ, reopening writes nothing and fails
   with "no saved heap". Random junk passes for a save less than once in four billion tries.
 - Making a new heap takes at most 4 transfers, and cancels any save with the same start. If that's
   cut, the save stands whole or there is none. If its settings are refused, it changes nothing.
+- A heap that's made over a saved one, with another start, counts as overwriting it. That may go
+  unnoticed.
 - With default settings on an 8 MiB chip that's up to 85% full, reopening takes at most 4 transfers
   if nothing was done after the save. Reopening, allocating 40 bytes and saving together average at
   most 20 transfers and 5,000 bytes.
