@@ -5,7 +5,7 @@ pub module
 
 must only panic explicitly
 
-part local, saves, search, sweep, visit
+part local, saves, search, shrink, sweep, visit
 part proofs/local, proofs/saves, proofs/soundness, proofs/summary, proofs/sweep
 
 import ./backup
@@ -48,6 +48,18 @@ HeapError is Shown {
       :no_room => "no hole is large enough"
       :bad_free(address) => "0x{address.hex(8)} was freed, but wasn't a block in use"
       :damaged => "the heap's headers on the chip have been overwritten"
+    }
+  }
+}
+
+// Only `shrink` fails with these, and they're always about that call's own address and size.
+pub type ShrinkError = not_a_block | too_large
+
+ShrinkError is Shown {
+  fn text(self) -> Text {
+    match self {
+      :not_a_block => "not a block"
+      :too_large => "too large"
     }
   }
 }
@@ -321,6 +333,18 @@ fn FarHeap.shed_spares(edit self, stride: Stride) fails HeapError {
   if @slabs.unsent.has(cut.zone) { @update(cut.zone) }
   @lower_mark(cut.zone, cut.unit)
   proof one_mark_moved(old self, self, cut.zone)
+}
+
+// Frees the end of a block, and keeps its first `bytes`, which are rounded up as a request's are.
+pub fn FarHeap.shrink(edit self, address: Address, bytes: Size) fails HeapError | ShrinkError
+    uses bus.Bus {
+  @begin_call()
+  place = @layout.place_of(address) else fail ShrinkError.not_a_block
+  @catch_up(place.zone)
+  if @cut_block(place, @layout.units_for(bytes)) {
+    // This finds the zone's new bound, and lets the lane's next block follow straight on.
+    _ = @sweep(place.zone, wants_holes: @lane.zone == place.zone)
+  }
 }
 
 // Applies the pending frees and sends the header changes that are waiting, so that later calls

@@ -507,6 +507,12 @@ pub inline fn Page.block_from(self, unit: Size) -> Size? {
   @unit_at(@next_block(@edge(unit)))
 }
 
+// The same for an extent of either kind, or else where the page ends. So this is where a block
+// ends, unless it runs on into the next page.
+pub fn Page.extent_from(self, unit: Size) -> Size {
+  @site.first_unit + min(@starts.next(@edge(unit)), @site.units)
+}
+
 pub spec fn Page.is_first(self, kind: Header, from: Int, found: Int?) -> Bool {
   @lacks(kind, from, found else @site.end())
     and if found is some(unit) { from <= unit and @header(unit) == kind }

@@ -5,24 +5,13 @@ import farheap { FarHeap, LayoutError, ReopenError }
 import random
 import farheap/bus { Address, Bus, Cost }
 import farheap/chip { Chip }
+import ./blocks { fill, overlap }
 import ../power { chip_with }
 
 const small_chip = 1 << 20
 const large_chip = 8 << 20
 
 with Bus = Chip.new(small_chip)
-
-// Takes blocks of one size until the heap refuses.
-fn fill(edit heap: FarHeap, bytes: Size) -> List<Address> {
-  var blocks = List<Address>()
-  loop {
-    blocks.push(heap.allocate(bytes) catch :no_room { return blocks })
-  }
-}
-
-fn overlap(a: Address, a_bytes: Size, b: Address, b_bytes: Size) -> Bool {
-  a < b + b_bytes and b < a + a_bytes
-}
 
 fn free_now(edit heap: FarHeap, address: Address) {
   heap.free(address)
