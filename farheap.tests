@@ -250,6 +250,36 @@ fn FarHeap.checked_free(edit self, edit model: Model, pick: Size) {
   @check_transfers(tap.transfers)
 }
 
+// Tries any address, with any size.
+fn FarHeap.checked_shrink(edit self, edit model: Model, address: Address, size: Size) {
+  units = max((size + model.unit - 1) / model.unit, 1)
+  var tap = Tapped {}, refusal: ShrinkError? = none
+  with Bus = edit tap {
+    @shrink(address, size) catch ShrinkError(e) { refusal = e }
+  }
+
+  @check_transfers(tap.transfers)
+  index = model.blocks.find_where(block => block.address == address) else {
+    expect refusal == :not_a_block
+    return
+  }
+
+  if units > model.blocks[index].units {
+    expect refusal == :too_large
+  } else {
+    expect refusal is none
+    model.shrink(index, units)
+  }
+}
+
+// This is mostly the start of a block, and a size that's at most a unit too large for it.
+fn Model.random_shrink(self, edit rng: random.Rng) -> (Address, Size) {
+  block = rng.choice(@blocks) else Block { address: @first_address, units: 1 }
+  offset = if rng.chance(0.85) { 0 } else { rng.below(block.units + 2) }
+  units = if rng.chance(0.3) { block.units + rng.below(3) - 1 } else { rng.below(block.units) }
+  (block.address + offset * @unit, max(units * @unit - rng.below(@unit), 0))
+}
+
 // After a flush, the chip has to say where every block and hole is, in each zone that has a block.
 fn FarHeap.checked_flush(edit self, model: Model) {
   var tap = Tapped {}
@@ -270,12 +300,18 @@ fn FarHeap.checked_flush(edit self, model: Model) {
   }
 }
 
-type Step = allocate(u8) | free(u8) | flush
+type Step = allocate(u8) | free(u8) | shrink(u32) | flush
 
 fn FarHeap.checked_step(edit self, edit model: Model, step: Step) {
   match step {
     :allocate(size) => @checked_allocate(edit model, size)
     :free(pick) => @checked_free(edit model, pick)
+    :shrink(seed) => {
+      var rng = random.new(seed)
+      (address, size) = model.random_shrink(edit rng)
+      @checked_shrink(edit model, address, size)
+    }
+
     :flush => @checked_flush(model)
   }
 }
@@ -338,6 +374,55 @@ test "it agrees with a plain model as small blocks come and go in bursts" (seed:
   heap.checked_flush(model)
 }
 
+test "it agrees with a plain model as blocks are shrunk" (seed: u32) with Bus = Chip.new(341_000) {
+  set_time_limit(120s)
+  var rng = random.new(seed)
+
+  // Those with 16 zones or more have slabs, and the last three have zones of several pages.
+  (size, unit, zones) = [
+    (24_000, 4, 1),
+    (24_000, 4, 16),
+    (24_000, 4, 64),
+    (45_000, 1, 1),
+    (65_000, 1, 3),
+    (340_000, 1, 16),
+  ][rng.below(6)]
+  largest_request = [2 * unit, 4 * unit, 40, 400, 6000][rng.below(5)]
+  shrink_chance = [0.01, 0.1, 0.5][rng.below(3)]
+  var heap = FarHeap(rng.below(100), size, unit, zones), model = heap.empty_model()
+  for free_chance in [0.1, 0.5, 0.9, 0.3] {
+    for _ in 0..300 {
+      if rng.chance(shrink_chance) {
+        (address, kept) = model.random_shrink(edit rng)
+        heap.checked_shrink(edit model, address, kept)
+      } else if rng.chance(free_chance) {
+        heap.checked_free(edit model, rng.below(1 << 20))
+      } else {
+        heap.checked_allocate(edit model, rng.below(largest_request + 1))
+      }
+    }
+
+    if rng.chance(0.5) { heap.checked_flush(model) }
+  }
+
+  while not model.blocks.is_empty() { heap.checked_free(edit model, rng.below(1 << 20)) }
+  for _ in 0..zones { expect heap.allocate(heap.largest_block()) succeeds }
+}
+
+test "a block can start, end and be cut at the edge of a page or of its zone" {
+  var heap = FarHeap(0, 25_724, unit: 1, zones: 1), model = heap.empty_model()
+  expect model.zone_units == 5 * 1024
+  start = each(1, 1023, 1024)
+  end = each(2047, 2048, 2049, 5119, 5120)
+  heap.checked_allocate(edit model, start)
+  heap.checked_allocate(edit model, end - start)
+  if each(false, true) { heap.checked_allocate(edit model, 1) }
+
+  cut = each(1025, 2047, 2048, 2049, 5119, 5120, 5121)
+  heap.checked_shrink(edit model, model.first_address + start, cut - start)
+  heap.checked_flush(model)
+}
+
 test "it agrees with a plain model on a sensor's records, and they're cheap"
     with Bus = Chip.new(8 << 20) {
   set_time_limit(120s)
@@ -375,14 +460,17 @@ test "an overwritten table is reported, and the heap isn't used again" {
   heap.flush()
   Bus.write(heap.layout.table_start(0), [each(u8(0), 0xff); 64])
 
-  if each(true, false) {
-    expect heap.allocate(32) fails :damaged
-  } else {
-    heap.free(address)
-    expect heap.flush() fails :damaged
+  match each(0, 1, 2) {
+    0 => expect heap.allocate(32) fails :damaged
+    1 => expect heap.shrink(address, 32) fails :damaged
+    else => {
+      heap.free(address)
+      expect heap.flush() fails :damaged
+    }
   }
 
   expect heap.allocate(32) fails :damaged
+  expect heap.shrink(address, 32) fails :damaged
   expect heap.free(address) fails :damaged
   expect heap.flush() fails :damaged
   expect heap.last_cost() == Cost {}
@@ -394,6 +482,7 @@ test "junk in the tables never causes a panic, a hang or a transfer outside them
   var rng = random.new(seed)
   (region, zones, largest) = [(4000, 4, 48), (8000, 16, 12), (40_000, 1, 400)][rng.below(3)]
   var heap = FarHeap(0, region, unit: 4, zones), blocks = List<Address>()
+  shrinks = each(false, true)
   for step in 0..400 {
     if step >= 100 and rng.chance(0.2) {
       site = heap.layout.site(rng.below(min(zones, 4)), rng.below(heap.layout.pages()))
@@ -405,6 +494,8 @@ test "junk in the tables never causes a panic, a hang or a transfer outside them
       {
         if rng.chance(0.2) {
           heap.flush()
+        } else if shrinks and rng.chance(0.2) and rng.choice(blocks) is some(address) {
+          heap.shrink(address, rng.below(largest))
         } else if blocks.is_empty() or rng.chance(0.6) {
           size = rng.below(largest)
           address = heap.allocate(size)
@@ -603,7 +694,15 @@ fn forge_record(edit rng: random.Rng, site: Site) {
 }
 
 // A sensor that saves, and loses power. `saved` is what its latest finished save should hold.
-type Sensor { settings: Settings, heap: FarHeap, model: Model, saved: Model, bookmark: u64 = 0 }
+type Sensor {
+  settings: Settings,
+  heap: FarHeap,
+  model: Model,
+  saved: Model,
+  bookmark: u64 = 0,
+  shrinks: Bool = false,
+}
+
 data Settings { start: Address, size: Size, unit: UnitBytes, zones: ZoneCount }
 
 fn Sensor.new(settings: Settings) -> Sensor {
@@ -659,7 +758,10 @@ test "it agrees with a plain model through saves and sleeps" (steps: List<Sleepy
 fn Sensor.work(edit self, edit rng: random.Rng, calls: Int, largest_request: Int) {
   free_chance = [0.1, 0.3, 0.5, 0.9][rng.below(4)]
   for _ in 0..calls {
-    if rng.chance(free_chance) {
+    if @shrinks and rng.chance(0.1) {
+      (address, size) = @model.random_shrink(edit rng)
+      @heap.checked_shrink(edit @model, address, size)
+    } else if rng.chance(free_chance) {
       @heap.checked_free(edit @model, rng.below(1 << 20))
     } else {
       @heap.checked_allocate(edit @model, rng.below(rng.below(largest_request) + 2))
@@ -692,6 +794,7 @@ test "it agrees with a plain model through power cuts in any call" (seed: u32)
   ][rng.below(6)]
   largest_request = [2 * unit, 4 * unit, 40, 400, 5000][rng.below(5)]
   var sensor = Sensor(Settings { start: rng.below(100), size, unit, zones })
+  sensor.shrinks = each(false, true)
   for _ in 0..8 {
     if rng.chance(0.5) {
       sensor.work(edit rng, rng.below(400), largest_request)

@@ -29,6 +29,14 @@ pub fn Model.remove(edit self, index: Int) -> Block {
   block
 }
 
+// Keeps only the first units of a block.
+pub fn Model.shrink(edit self, index: Int, units: Int) {
+  edit block = @blocks[index]
+  from = (block.address - @first_address) / @unit
+  @is_used[from + units..from + block.units].fill(false)
+  block.units = units
+}
+
 pub fn Model.has_block_at(self, address: Int) -> Bool {
   @blocks.any(block => block.address == address)
 }

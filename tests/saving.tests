@@ -5,7 +5,7 @@ import farheap { FarHeap, LayoutError, ReopenError }
 import random
 import farheap/bus { Address, Bus, Cost }
 import farheap/chip { Chip }
-import ./blocks { fill, overlap }
+import ./blocks { Clutter, clutter, fill, overlap }
 import ../power { chip_with }
 
 const small_chip = 1 << 20
@@ -229,41 +229,6 @@ test "sleeping doesn't scatter small blocks that come between large ones"
 
   // Some of these scatter blocks with no sleeping, and even over all of the zones.
   expect zones_left(requests, sleeps: true) >= max(zones_left(requests, sleeps: false), 48)
-}
-
-// Ways to leave a chip at most 85% full.
-type Clutter = readings | sensor_records | longest_records
-
-fn clutter(edit heap: FarHeap, kind: Clutter) {
-  var rng = random.new(1), blocks = List<Address>()
-  match kind {
-    :readings => blocks = fill(edit heap, each(32, 40, 96))
-    :sensor_records => loop {
-      bytes = if rng.chance(0.9) { 12 + rng.below(53) } else { 200 + rng.below(1801) }
-      blocks.push(heap.allocate(bytes) catch :no_room { break })
-    }
-    :longest_records => return lengthen_records(edit heap)
-  }
-
-  for address in blocks {
-    if rng.chance(0.17) { heap.free(address) }
-  }
-}
-
-// Gives each zone thousands of headers that aren't evenly spaced, and thousands of holes. Just one
-// of those fits 40 bytes, and using it changes the record from end to end.
-fn lengthen_records(edit heap: FarHeap) {
-  // A block of three units stops a zone from being a slab.
-  blocks = fill(edit heap, 32).sorted()
-  for zone in blocks.chunks(blocks.size / 64) {
-    for address in zone[..3] { heap.free(address) }
-    _ = heap.allocate(96)
-  }
-
-  for zone in blocks.chunks(blocks.size / 64) {
-    heap.free(zone[3])
-    for n in 4..zone.size by 2 { heap.free(zone[n]) }
-  }
 }
 
 test "waking is cheap on a chip that's up to 85% full" with Bus = Chip.new(large_chip) {

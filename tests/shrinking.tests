@@ -2,9 +2,10 @@
 // back the unused end of a block".
 
 import farheap { FarHeap, HeapError, ShrinkError }
+import random
 import farheap/bus { Address, Bus, Cost }
 import farheap/chip { Chip }
-import ./blocks { fill, overlap }
+import ./blocks { Clutter, clutter, fill, overlap }
 
 const small_chip = 1 << 20
 const large_chip = 8 << 20
@@ -119,4 +120,46 @@ test "an earlier bad free is reported first, and can't take a block from the fre
   heap.shrink(a, 100)
   expect heap.allocate(100) == a + 128
   expect fill(edit heap, 32).size == 28_856
+}
+
+test "reopening undoes a shrink since the save" {
+  var first = FarHeap(0, small_chip)
+  a = first.allocate(1000)
+  first.save(0)
+  first.shrink(a, 100)
+  _ = fill(edit first, 100)
+
+  var heap = FarHeap.reopen(0, small_chip).0
+  expect heap.shrink(a, 1000) succeeds
+  expect fill(edit heap, 32).size == 28_832
+}
+
+// Each shrink here has waiting changes to send, a backup to make, and a record of unknown size.
+test "shrinks are cheap on a cluttered chip, even straight after waking"
+    with Bus = Chip.new(large_chip) {
+  set_time_limit(120s)
+  var heap = FarHeap(0, large_chip)
+  clutter(edit heap, each(Clutter.all))
+  for _ in 0..64 {
+    heap.save(0)
+    heap = FarHeap.reopen(0, large_chip).0
+    address = heap.allocate(40)
+    heap.shrink(address, 20)
+    expect heap.last_cost().transfers() <= 10
+  }
+}
+
+test "shrinks are cheap among frees and saves, in any order" with Bus = Chip.new(large_chip) {
+  set_time_limit(120s)
+  var heap = FarHeap(0, large_chip), rng = random.new(1)
+  size = each(64, 96, 1000)
+  var blocks = fill(edit heap, size)
+  rng.shuffle(edit blocks)
+  for n in 0..500 {
+    if n % 10 == 0 { heap.save(0) }
+    if n % 20 == 0 { heap = FarHeap.reopen(0, large_chip).0 }
+    for address in blocks[n * 10 + 1..n * 10 + 10] { heap.free(address) }
+    heap.shrink(blocks[n * 10], rng.below(size))
+    expect heap.last_cost().transfers() <= 10
+  }
 }
