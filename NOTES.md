@@ -32,6 +32,8 @@ Blocks and zones:
 
 Shrinking:
 - The units past a block's new end join any hole after them, so a run of captures packs tightly.
+- Shrinking blocks of two units doesn't scatter them over zones that would otherwise stay empty,
+  even with sleeps in between.
 - A block whose free is still waiting is "not a block". That error comes before "too large".
 - With default settings on a chip of up to 8 MiB, shrinks average at most 10 transfers.
 - A program that never shrinks takes the same transfers as before there were shrinks, and builds

@@ -94,6 +94,7 @@ fn FarHeap.kind_of(self, zone: ZoneNumber) -> Kind {
     return if stride == 1 { :slab_of_ones } else { :slab_of_twos }
   }
 
+  if @split_slab == u8(zone) { return :split_slab }
   if @sparse.has(zone) { :sparse } else { :dense }
 }
 
@@ -183,6 +184,10 @@ fn FarHeap.load(plan: Layout, snapshot: Snapshot) -> FarHeap fails Damaged {
       :sparse => heap.sparse.add(zone)
       :slab_of_ones => heap.slabs.adopt(zone, 1, run_end: 0)
       :slab_of_twos => heap.slabs.adopt(zone, 2, run_end: 0)
+      :split_slab => {
+        heap.sparse.add(zone)
+        heap.split_slab = u8(zone)
+      }
     }
   }
 

@@ -43,6 +43,9 @@ fn FarHeap.refill(edit self, stride: Stride) -> Place? fails HeapError {
   }
 
   if @layout.zones < min_zones_for_slabs or @layout.zone_units < stride { return none }
+
+  // If blocks of two units are being shrunk, each would otherwise start a slab, and then end it.
+  if stride == 2 and @split_slab is not none { return none }
   zone = try @unused_zones().lowest()
   @start_slab(zone, stride)
   @carve_from_slab(stride)

@@ -7,6 +7,8 @@
 
 part of farheap
 
+import hint
+
 // Makes the changes that are waiting for a zone, if there are any, so that its records can be
 // believed. A bad free can't be left waiting either, or it could take away a block that's later
 // carved from the freed units.
@@ -22,6 +24,7 @@ fn FarHeap.catch_up(edit self, zone: ZoneNumber) fails HeapError {
 fn FarHeap.cut_block(edit self, place: Place, units: Int) -> Bool fails HeapError | ShrinkError {
   require @layout.has(place) and units >= 1
 
+  hint.no_inline()  // Or this page would still be on the stack during the caller's sweeps.
   (zone, end, first) = (place.zone, place.unit + units, @layout.page_of(place.unit))
   if @blank.has(zone) { fail ShrinkError.not_a_block }
   for number in first..@layout.pages() {
@@ -54,6 +57,7 @@ inline fn FarHeap.free_from(
   unit: Units,
   edit page: Page,
 ) {
+  if @slabs.zones().has(zone) and @split_slab is none { @split_slab = u8(zone) }
   @release_slab(zone)
   page.start_hole(unit - page.site.first_unit)
   @bounds[zone] = @layout.zone_units

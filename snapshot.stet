@@ -24,7 +24,7 @@ pub type Snapshot { bytes: [u8; max_bytes] }
 // A zone's part of the summary.
 pub data Entry { bound: u16, kind: Kind }
 
-pub type Kind = dense | sparse | blank | slab_of_ones | slab_of_twos
+pub type Kind = dense | sparse | blank | slab_of_ones | slab_of_twos | split_slab
 
 pub spec fn Snapshot.has_lane(self, saved: Lane) -> Bool {
   saved.is_stored_as(@bytes[lane_at..entries_at])

@@ -249,6 +249,7 @@ inline fn FarHeap.finish_sweep(edit self, zone: ZoneNumber, edit sweep: Sweep) {
   @bounds[zone] = u16(largest)
   @blank.set(zone, largest == zone_units)
   @sparse.set(zone, zone_units / 2 < free_units < zone_units)
+  if @split_slab == u8(zone) and not @sparse.has(zone) { @split_slab = none }
   @slabs.set_swept(zone)
   if @lane.zone == zone { @lane.set_sent() }
   @ledger = proof_only(

@@ -1,7 +1,7 @@
 // The heap's calls as a C library, whose host provides the bus. test/firmware.sh runs it, and
 // test/stack.sh reads how much stack it needs from its header.
 
-import farheap { FarHeap, HeapError, LayoutError, ReopenError, UnitBytes, ZoneCount }
+import farheap { FarHeap, HeapError, LayoutError, ReopenError, ShrinkError, UnitBytes, ZoneCount }
 import farheap/bus { Address }
 
 export fn new(size: Size, unit: UnitBytes, zones: ZoneCount) -> FarHeap fails LayoutError {
@@ -13,6 +13,10 @@ export fn allocate(edit heap: FarHeap, bytes: Size) -> Address fails HeapError {
 }
 
 export fn free(edit heap: FarHeap, address: Address) fails HeapError { heap.free(address) }
+
+export fn shrink(edit heap: FarHeap, address: Address, bytes: Size) fails HeapError | ShrinkError {
+  heap.shrink(address, bytes)
+}
 
 export fn flush(edit heap: FarHeap) fails HeapError { heap.flush() }
 

@@ -88,7 +88,7 @@ spec fn FarHeap.has_entry(self, zone: ZoneNumber, entry: Entry) -> Bool {
     and @slabs.size_in(zone) == match entry.kind {
       :slab_of_ones => 1
       :slab_of_twos => 2
-      :dense | :sparse | :blank => 0
+      :dense | :sparse | :blank | :split_slab => 0
     }
 }
 

@@ -163,3 +163,26 @@ test "shrinks are cheap among frees and saves, in any order" with Bus = Chip.new
     expect heap.last_cost().transfers() <= 10
   }
 }
+
+// Keeps the start of each capture, with a reading after it, until they would fill 4 zones. Returns
+// how many zones are then empty.
+fn zones_left(most: Size, kept: Size, reading: Size?, sleeps: Bool) -> Int {
+  var heap = FarHeap(0, small_chip)
+  for _ in 0..4 * heap.largest_block() / (kept + (reading else 0)) {
+    heap.shrink(heap.allocate(most), kept)
+    if reading is some(bytes) { _ = heap.allocate(bytes) }
+    if sleeps {
+      heap.save(0)
+      heap = FarHeap.reopen(0, small_chip).0
+    }
+  }
+
+  fill(edit heap, heap.largest_block()).size
+}
+
+test "a run of captures isn't scattered over the zones, even if they start out in slabs" {
+  set_time_limit(120s)
+  (most, kept) = each((64, 32), (96, 32), (96, 64), (4000, 1024))
+  reading = each(none, some(32), some(64), some(96))
+  expect zones_left(most, kept, reading, sleeps: each(false, true)) >= 56
+}
