@@ -41,6 +41,9 @@ fn main() {
     heap.flush()
     heap.free(address)
     if heap.allocate(1) == address { Console.print("used again for {heap.last_cost().reads} read") }
+    capture = heap.allocate(4000)
+    heap.shrink(capture, 1000)
+    Console.print("the next block is {heap.allocate(4000) - capture} bytes on")
     heap.save(7)
     (_, bookmark) = FarHeap.reopen(start: 0, size: 1 << 16, zones: 1)
     Console.print("reopened at {bookmark}")
@@ -49,4 +52,5 @@ fn main() {
 END
 stet release
 out/main | grep '^used again for 1 read$'
+out/main | grep '^the next block is 1024 bytes on$'
 out/main | grep '^reopened at 7$'

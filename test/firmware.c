@@ -56,4 +56,10 @@ int main(void) {
   woken = heap_reopen(sizeof chip, 32, 1, &bookmark);
   assert(woken.kind == heap_FarHeapOrLayoutErrorOrReopenError_ok && bookmark == UINT64_MAX);
   assert(heap_allocate(&woken.ok, 20000).failed.kind == heap_HeapError_no_room);
+
+  // Giving back the end of the block makes room.
+  heap = &woken.ok;
+  assert(heap_shrink(heap, second.ok, 40001).failed.ShrinkError == heap_ShrinkError_too_large);
+  assert(heap_shrink(heap, second.ok, 3200).kind == heap_NothingOrHeapErrorOrShrinkError_ok);
+  assert(heap_allocate(heap, 20000).ok == second.ok + 3200);
 }

@@ -1,6 +1,6 @@
 // Fills the largest heap that there can be, 4 GiB, with four million blocks, and saves it. It frees
 // some and reopens it, which undoes that. Then it frees them all in a random order, and checks that
-// every zone is whole again.
+// every zone is whole again. Last, it shrinks a block of a whole zone in each, and fills the rest.
 
 import farheap { FarHeap }
 import random
@@ -32,7 +32,14 @@ fn main() {
     Console.print("reopening at {bookmark} took {heap.last_cost().transfers()} transfers")
 
     for address in blocks { heap.free(address) }
-    for _ in 0..64 { _ = heap.allocate(heap.largest_block()) }
+    wholes = List.filled_by(64, _ => heap.allocate(heap.largest_block()))
     Console.print("{blocks.size} blocks were allocated and freed")
+
+    kept = heap.largest_block() - 100 * unit
+    for address in wholes { heap.shrink(address, kept) }
+    Console.print("the last shrink took {heap.last_cost().transfers()} transfers")
+    for _ in wholes {
+      if not wholes.has(heap.allocate(100 * unit) - kept) { panic("a block isn't at a freed end") }
+    }
   }
 }
