@@ -6,7 +6,7 @@ pub module
 must only panic explicitly
 
 part local, saves, search, shrink, sweep, visit
-part proofs/local, proofs/saves, proofs/soundness, proofs/summary, proofs/sweep
+part proofs/local, proofs/saves, proofs/shrink, proofs/soundness, proofs/summary, proofs/sweep
 
 import ./backup
 import ./bus { Address, Bus, Cost }
@@ -17,9 +17,9 @@ import ./marks { Damaged, Stride, is_multiple }
 import ./page { Header, Page, RecordSize, Site, room_for }
 import ./pending { Pending, marks_match_queue, some_zone_is_marked }
 import ./proofs/ledger {
-  Blocks, Headers, Ledger, block_added, block_runs_on, blocks_add_no_hole, fewer_holes,
-  hole_runs_on, joined_page_fits, new_hole_fits, nobody, one_more_hole, page_shows_holes,
-  still_stored, was_freed,
+  Blocks, Headers, Ledger, block_added, block_runs_on, block_was_cut, blocks_add_no_hole,
+  fewer_holes, extent_is_one_block, hole_runs_on, joined_page_fits, new_hole_fits, nobody,
+  one_more_hole, page_shows_holes, still_stored, was_freed,
 }
 import ./proofs/cuts {
   Save, directory_changed, half_is_spare, half_stays, no_save, other_slot_is_spare, still_guarded,
@@ -340,6 +340,32 @@ fn FarHeap.shed_spares(edit self, stride: Stride) fails HeapError {
 // Frees the end of a block, and keeps its first `bytes`, which are rounded up as a request's are.
 pub fn FarHeap.shrink(edit self, address: Address, bytes: Size) fails HeapError | ShrinkError
     uses bus.Bus {
+  claim terminates
+  claim never fails :no_room
+  claim counted(Cost {}, @last_cost())
+  claim before Bus.read(at, into) { (old @layout).is_table_memory(at, into.size) }
+  claim before Bus.write(at, data) { (old @layout).is_table_memory(at, data.size) }
+
+  // The block stays, with exactly the new size. No other changes, and none does if this fails.
+  claim if @follows_soundly(old self) {
+    @is_sound()
+      and if succeeds {
+        @layout.place_of(address) is some(place)
+          and @has_shrunk(old self, place, @layout.units_for(bytes))
+      } else {
+        @has_same_blocks(old self)
+      }
+  }
+
+  claim if fails :not_a_block and @follows_soundly(old self) { not (old self).is_in_use(address) }
+  claim if fails :too_large and @follows_soundly(old self) {
+    @layout.place_of(address) is some(place)
+      and (old self).is_shorter(place, @layout.units_for(bytes))
+  }
+
+  claim if fails HeapError(problem) { @has_failed_fairly(old self, problem) }
+  claim @wire.save == old @wire.save
+
   @begin_call()
   place = @layout.place_of(address) else fail ShrinkError.not_a_block
   @catch_up(place.zone)
@@ -514,6 +540,23 @@ spec fn FarHeap.has_lost(self, before: FarHeap, place: Place) -> Bool {
     was = before.block_at(place.zone, unit)
     @block_at(place.zone, unit) == if was == place.unit { nobody } else { was }
   }
+}
+
+// Whether the only change is that the block that starts there has lost all but so many units.
+spec fn FarHeap.has_shrunk(self, before: FarHeap, place: Place, units: Int) -> Bool {
+  @has_same_blocks_outside(before, place.zone) and every unit: Int {
+    (was, now) = (before.block_at(place.zone, unit), @block_at(place.zone, unit))
+    if place.unit <= unit < place.unit + units {
+      was == place.unit and now == place.unit
+    } else {
+      now == if was == place.unit { nobody } else { was }
+    }
+  }
+}
+
+// Whether a block that's in use starts there, and has fewer units than this.
+spec fn FarHeap.is_shorter(self, place: Place, units: Int) -> Bool {
+  @starts_block(place) and @block_at(place.zone, place.unit + units - 1) != place.unit
 }
 
 // The summary's verdict on a request. A zone with frees pending is never ruled out, since they may

@@ -510,6 +510,10 @@ pub inline fn Page.block_from(self, unit: Size) -> Size? {
 // The same for an extent of either kind, or else where the page ends. So this is where a block
 // ends, unless it runs on into the next page.
 pub fn Page.extent_from(self, unit: Size) -> Size {
+  claim min(max(unit, @site.first_unit), @site.end()) <= result <= @site.end()
+  claim @lacks(:block, unit, result) and @lacks(:hole, unit, result)
+  claim result == @site.end() or @header(result) is not :absent
+
   @site.first_unit + min(@starts.next(@edge(unit)), @site.units)
 }
 

@@ -3,7 +3,7 @@
 
 import ./bus { Address, Bus }
 import ./chip { Chip }
-import ./farheap { FarHeap, HeapError, LayoutError, ReopenError, UnitBytes, ZoneCount }
+import ./farheap { FarHeap, HeapError, LayoutError, ReopenError, ShrinkError, UnitBytes, ZoneCount }
 
 pub fn new_on(
   edit chip: Chip,
@@ -27,6 +27,13 @@ pub fn free_on(edit chip: Chip, edit heap: FarHeap, address: Address) fails Heap
   claim never allocates
 
   with Bus = edit chip { heap.free(address) }
+}
+
+pub fn shrink_on(edit chip: Chip, edit heap: FarHeap, address: Address, bytes: Size)
+    fails HeapError | ShrinkError {
+  claim never allocates
+
+  with Bus = edit chip { heap.shrink(address, bytes) }
 }
 
 pub fn flush_on(edit chip: Chip, edit heap: FarHeap) fails HeapError {

@@ -14,6 +14,15 @@ import hint
 // carved from the freed units.
 fn FarHeap.catch_up(edit self, zone: ZoneNumber) fails HeapError {
   require zone < @layout.zones
+  claim never fails :no_room
+  claim counted((old @wire).cost(), @wire.cost())
+  claim before Bus.read(address, into) { (old @layout).is_in_table(zone, address, into.size) }
+  claim before Bus.write(address, data) { (old @layout).may_write(zone, address, data.size) }
+  claim @keeps_all(old self)
+  claim if fails problem { @has_failed_fairly(old self, problem) }
+  claim if succeeds {
+    @is_settled(zone) and not (@follows_soundly(old self) and @has_unsent(zone))
+  }
 
   if @pending.zones.has(zone) or @slabs.unsent.has(zone) or @lane.has_unsent_in(zone) {
     @update(zone)
@@ -21,21 +30,66 @@ fn FarHeap.catch_up(edit self, zone: ZoneNumber) fails HeapError {
 }
 
 // Returns false, and changes nothing, if the block has just so many units already.
-fn FarHeap.cut_block(edit self, place: Place, units: Int) -> Bool fails HeapError | ShrinkError {
+fn FarHeap.cut_block(edit self, place: Place, units: Size) -> Bool fails HeapError | ShrinkError {
+  spec was_right = (old self).is_sound() and not (old self).has_unsent(place.zone)
   require @layout.has(place) and units >= 1
+  proved require @is_settled(place.zone)
+  claim counted((old @wire).cost(), @wire.cost())
+  claim before Bus.read(address, into) { (old @layout).is_in_table(place.zone, address, into.size) }
+  claim before Bus.write(address, data) { (old @layout).may_write(place.zone, address, data.size) }
+  claim @is_settled(place.zone) and ((old @wire).is_intact or not @wire.is_intact)
+  claim if fails HeapError(problem) { problem is :damaged and @is_damaged }
+  claim if was_right and @wire.is_intact {
+    @is_sound()
+      and if succeeds { @has_shrunk(old self, place, units) } else { @has_same_blocks(old self) }
+  }
+
+  claim if fails :not_a_block and was_right and @wire.is_intact {
+    not (old self).starts_block(place)
+  }
+
+  claim if fails :too_large and was_right and @wire.is_intact {
+    (old self).is_shorter(place, units)
+  }
 
   hint.no_inline()  // Or this page would still be on the stack during the caller's sweeps.
   (zone, end, first) = (place.zone, place.unit + units, @layout.page_of(place.unit))
+  spec blocks = @blocks(zone)
+  proof if was_right { records_are_true(self, zone) }
   if @blank.has(zone) { fail ShrinkError.not_a_block }
   for number in first..@layout.pages() {
+    invariant counted((old @wire).cost(), @wire.cost()) and @keeps_others(old self, zone)
+    invariant @is_settled(zone) and @ledger == old @ledger and not @blank.has(zone)
+    invariant @keeps_all(old self) and @has_unsent(zone) == (old self).has_unsent(zone)
+    invariant number == first or @layout.page_start(number) <= end
+
+    // The block has run on through the pages so far.
+    invariant if was_right and @wire.is_intact and number > first {
+      blocks.owner(@layout.page_start(number) - 1) == place.unit
+    }
+
+    spec before = self
+    prove if was_right and @wire.is_intact { @has_stored(zone, number, number + 1) } by {
+      records_are_true(self, zone)
+    }
+
     var page = @read_page(zone, number)
+    spec is_right = was_right and @wire.is_intact
+    proof if is_right { page_was_read(before, self, zone) }
+    prove if is_right { @headers(zone).are_on(page) and @has_read(zone, page) }
     if number == first and page.block_from(place.unit) != place.unit {
       fail ShrinkError.not_a_block
     }
 
     next = page.extent_from(place.unit + 1)
+    proof if is_right {
+      block_reaches(blocks, @layout.zone_units, page, place.unit, next)
+    }
+
     if end < next {
+      spec whole = self
       @free_from(zone, number, end, edit page)
+      proof one_zone_changed(whole, self, zone)
       return true
     }
 
@@ -57,10 +111,41 @@ inline fn FarHeap.free_from(
   unit: Units,
   edit page: Page,
 ) {
+  spec was_right = (old self).is_sound_in(zone)
+    and not (old self).has_unsent(zone)
+    and (old self).has_read(zone, old page)
+    and 0 <= (old self).blocks(zone).owner(unit) < unit
+  proved require zone < @layout.zones
+    and 0 <= number < @layout.pages()
+    and page.site == @layout.site(zone, number)
+  proved require page.site.first_unit <= unit < page.site.end()
+  proved require @is_settled(zone) and not @blank.has(zone)
+  proved require @wire.memory.holds(page.site.address, page.bytes_read())
+  claim counted((old @wire).cost(), @wire.cost())
+  claim before Bus.read(address, into) { (old @layout).is_in_table(zone, address, into.size) }
+  claim before Bus.write(address, data) { (old @layout).may_write(zone, address, data.size) }
+  claim @keeps_others(old self, zone) and @is_settled(zone)
+  claim @blocks(zone) == (old self).blocks(zone).cut_at(unit)
+  claim if was_right and @wire.is_intact { @is_sound_in(zone) }
+
+  prove if was_right { @agrees_from(zone, 0) and @has_stored(zone, 0, max_pages) }
   if @slabs.zones().has(zone) and @split_slab is none { @split_slab = u8(zone) }
   @release_slab(zone)
   page.start_hole(unit - page.site.first_unit)
   @bounds[zone] = @layout.zone_units
+  @ledger = proof_only(@ledger.with_blocks(zone, @blocks(zone).cut_at(unit)))
+  proof if was_right {
+    block_was_cut((old self).blocks(zone), @layout.zone_units, unit)
+  }
+
+  prove if was_right { @fits(zone, page) }
   size = @write_page(zone, number, edit page)
   if size > @slabs.record_size(zone) { @slabs.set_record_size(zone, size) }
+  proof if was_right and @wire.is_intact {
+    prove @has_stored(zone, 0, max_pages)
+    prove @blocks(zone).match_headers(@headers(zone), 0, @layout.zone_units)
+    prove @lane_agrees(zone) and @slab_agrees(zone)
+    headers_will_match(self, zone)
+    prove @has_true_bound(zone)
+  }
 }

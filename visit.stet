@@ -19,6 +19,7 @@ fn FarHeap.read_page(edit self, zone: ZoneNumber, number: Int) -> Page fails Hea
   }
 
   claim if succeeds { @wire.memory.holds(site.address, result.bytes_read()) }
+  claim @wire.wrote_only(old @wire, 0, 0)
 
   page = Page.read(
     edit @wire,

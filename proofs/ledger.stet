@@ -93,6 +93,21 @@ pub spec fn Blocks.without(self, start: Int) -> Blocks {
   }
 }
 
+// Leaves out this unit, and the rest of its block.
+pub spec fn Blocks.cut_at(self, end: Int) -> Blocks {
+  opaque
+
+  claim every unit: Int {
+    result.owner(unit)
+      == if unit >= end and @owner(unit) == @owner(end) { nobody } else { @owner(unit) }
+  }
+
+  Blocks {
+    owners: range_list(0, max_units)
+      .map(unit => if unit >= end and @owner(unit) == @owner(end) { nobody } else { @owner(unit) }),
+  }
+}
+
 // Leaves out the blocks whose headers have been changed to holes.
 pub spec fn Blocks.without_freed(self, before: Page, after: Page) -> Blocks {
   opaque
@@ -264,6 +279,30 @@ pub proof fn block_added(before: Blocks, zone_units: Int, start: Int, units: Int
       not before.allows(unit, header) or after.allows(unit, header.carved(unit, start, units))
     }
   }
+}
+
+// A cut only changes one header.
+pub proof fn block_was_cut(before: Blocks, zone_units: Int, end: Int) {
+  require before.is_well_formed(zone_units) and 0 <= before.owner(end) < end
+
+  spec after = before.cut_at(end)
+  claim after.is_well_formed(zone_units) and after.allows(end, :hole)
+  claim every unit: Int {
+    every header: Header {
+      unit == end or not before.allows(unit, header) or after.allows(unit, header)
+    }
+  }
+}
+
+// A block lasts until the next header of either kind.
+pub proof fn extent_is_one_block(blocks: Blocks, page: Page, from: Int, to: Int) {
+  require blocks.match_page(page) and page.site.first_unit <= from <= to <= page.site.end()
+  require page.lacks(:block, from, to) and page.lacks(:hole, from, to)
+  claim every unit: Int {
+    not from <= unit < to or blocks.owner(unit) == blocks.owner(from - 1)
+  }
+
+  prove every unit in from..to { blocks.owner(unit) == blocks.owner(from - 1) }
 }
 
 pub proof fn fewer_holes(

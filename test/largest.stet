@@ -39,7 +39,8 @@ fn main() {
     for address in wholes { heap.shrink(address, kept) }
     Console.print("the last shrink took {heap.last_cost().transfers()} transfers")
     for _ in wholes {
-      if not wholes.has(heap.allocate(100 * unit) - kept) { panic("a block isn't at a freed end") }
+      address = heap.allocate(100 * unit)
+      if not wholes.any(whole => whole + kept == address) { panic("a block isn't at a freed end") }
     }
   }
 }
