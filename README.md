@@ -46,6 +46,7 @@ demo/main.stet is a longer example, and test/firmware.c provides the bus from C.
 | `FarHeap(start, size, unit: 32, zones: 64)` | Makes an empty heap in a region of the chip, and cancels any save with that start. |
 | `allocate(bytes)` | Returns a block's address, or fails with `:no_room`. |
 | `free(address)` | Queues a block to be freed. |
+| `shrink(address, bytes)` | Keeps a block's first `bytes` where they are, and frees the rest. It fails with `:too_large` or `:not_a_block`. |
 | `flush()` | Does the waiting work now, say while the sensor is idle. It's never required. |
 | `save(bookmark)` | Flushes, and records which blocks are in use, with any 64-bit number. |
 | `FarHeap.reopen(start, size, unit: 32, zones: 64)` | Returns the heap and the bookmark of the latest save, or fails with `:no_saved_heap`. |
@@ -61,20 +62,31 @@ as `:bad_free(address)`. The heap is unharmed, but that call hasn't done its own
 again, unless it was the free of that very address. A second free of an address that has since been
 handed out again can't be noticed, and frees the new block.
 
+If you don't know how much you'll need, allocate the most, and `shrink` the block afterward. The new
+size is rounded up as a request is, so 0 keeps one unit. The block's present size changes nothing,
+and a larger one fails with `ShrinkError.too_large`. An address that isn't the start of a block in
+use fails with `ShrinkError.not_a_block`, in that same call. Like any call, a shrink may report an
+earlier bad free or damage instead, as a `HeapError`.
+
 If the heap notices that its headers have been overwritten, that call and all later ones fail with
 `:damaged`. But they have no checksum, so a flipped bit usually goes unnoticed, and the heap may
 then hand out memory that's in use.
 
 ### Sleep and power cuts
-Reopening gives exactly the blocks that were in use at the latest save, and undoes the allocations
-and frees since. If the power fails in a save, it gives either that save or the one before. A save
-that reports a bad free or damage has saved nothing. Reopen with the settings that made the heap,
-and don't go on using an earlier `FarHeap` for the same region.
+Reopening gives exactly the blocks that were in use at the latest save, and undoes the allocations,
+shrinks and frees since. If the power fails in a save, it gives either that save or the one before.
+A save that reports a bad free or damage has saved nothing. Reopen with the settings that made the
+heap, and don't go on using an earlier `FarHeap` for the same region.
 
 **Reopening doesn't undo what you wrote in blocks.** A block that you've freed since the save may be
 handed out again. If you write to it and the power then fails, the old block comes back with the new
 bytes in it. So if its old contents would matter, save after the free and before you write to any
-new block. In the same way, write a record before you save the bookmark that leads to it.
+new block. That goes for the end of a block that you've shrunk, too. In the same way, write a record
+before you save the bookmark that leads to it.
+
+**A heap that's made over a saved one, with another start, overwrites it.** It doesn't cancel that
+save, and the harm may go unnoticed: reopening with the old settings may succeed, and then hand out
+memory that's in use. So before you move a heap, cancel its save by making a heap at the old start.
 
 `reopen` fails with `:damaged` if there is a save, but its summary has been overwritten with
 something that makes no sense. A reopening that fails has written nothing.
@@ -92,6 +104,9 @@ something that makes no sense. A reopening that fails has written nothing.
   with the most has them applied (pending.stet).
 - In a heap of 16 zones or more, blocks of one and two units get zones of their own, called slabs.
   Most frees there are checked locally, and used again before the chip hears of them (slabs.stet).
+- A shrink sends its zone's waiting changes, starts a hole at the block's new end, and sweeps the
+  zone (shrink.stet). If that's a slab, it becomes an ordinary zone, and no slab for blocks of two
+  units is started while it's over half free.
 - A save writes the summary to the spare one of two slots, and then one byte to choose that slot
   (directory.stet, snapshot.stet). The records stay where they are. Before a zone's are next
   changed, they're copied to the spare half of its table, and reopening copies them back
@@ -117,6 +132,10 @@ These are the average costs of a call on a nearly full 8 MiB chip, from bench/ma
 Those chips are about 90% full. On a completely full one, where each request needs the block that
 was just freed, a request may read every record of that block's zone. With 100-byte blocks, a free
 and a request together then take about 4 transfers with 64 zones, 34 with 16, and 104 with 4.
+
+With default settings on a chip of up to 8 MiB, a shrink takes about 5 transfers, and a few more if
+it's the zone's first change since a save or a reopening. It reads all of its zone's records, so in
+large zones it takes more: about 61 with 4 zones on 8 MiB, or with 64 on 128 MiB.
 
 Making a heap takes 2 or 3 transfers. One that's never saved takes no others that it didn't before
 there were saves. Reopening takes 2 if no record has changed since the save, and otherwise also
@@ -155,6 +174,12 @@ bad frees:
 - A new block overlaps no block that's in use.
 - A free takes away the block that starts at its address, if there is one. Nothing else takes a block
   away, no free that has succeeded is lost, and a call that fails changes no block.
+- A shrink that succeeds leaves the block at its address, with exactly the new size. The rest of its
+  units are free, and no other block changes. Its bytes are as they were, since only the tables are
+  written.
+- A shrink only fails with `:not_a_block` if no block in use starts at the address, and with
+  `:too_large` if one does and has fewer units than the new size. Otherwise it succeeds, or reports
+  an earlier bad free.
 - A refusal means that no zone has a hole that fits. A zone's bound is never below its largest hole,
   unless it's marked as having frees pending.
 - A record reads back as it was written, and a `flush` that succeeds leaves nothing waiting.
@@ -163,16 +188,16 @@ bad frees:
 - A call only reports a bad free that's its own, or one that it takes out of the queue. So making
   the call again can't bring the same report of an earlier free.
 - A save changes no block. If it succeeds, the chip holds that save, and otherwise the one before.
-- Once there's a save, no write by `allocate`, `free`, `flush`, `save` or `reopen` harms it,
-  whatever a cut leaves in the bytes that it covers. The chip then holds that save, or the one under
-  way.
+- Once there's a save, no write by `allocate`, `free`, `shrink`, `flush`, `save` or `reopen` harms
+  it, whatever a cut leaves in the bytes that it covers. The chip then holds that save, or the one
+  under way.
 - If reopening that chip succeeds, it gives exactly the blocks and the bookmark of the save that it
   holds. All of this list then holds for the reopened heap too. That it succeeds is only tested.
 
 That condition is `is_intact` in wire.stet: no read has returned anything but what last crossed the
 wire for that address. Once one has, only the first list holds.
 
-The claims are on the six calls in farheap.stet. `new` makes a heap that `is_sound`, and each other
+The claims are on the seven calls in farheap.stet. `new` makes a heap that `is_sound`, and each other
 call keeps it so. proofs/soundness.stet says what that means. The rule on cuts is a condition of
 `Wire.write`, and proofs/cuts.stet says what it means to hold a save. To read a file without its
 proofs, run `stet doc FILE --code`.
@@ -189,6 +214,7 @@ plain decoder of their own.
 - A heap takes at most 1,024 bytes. test/stack.sh checks the limit on the stack against the
   compiler's count of the deepest call.
 - How few transfers a call takes, and the bursts.
+- A run of shrunk blocks packs tightly, and isn't scattered over the zones.
 - A wiped record is reported as `:damaged`.
 - Reopening finds a save if its settings are the same, and otherwise fails with `:no_saved_heap`.
   Junk would have to match 17 bytes to pass for one.
