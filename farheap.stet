@@ -241,7 +241,7 @@ pub fn FarHeap.allocate(edit self, bytes: Size) -> Address fails HeapError uses 
   @begin_call()
   units = @layout.units_for(bytes)
   if units <= slabs.largest_units and (@carve_from_slab(units) else @refill(units)) is some(place) {
-    proof block_is_inside(@layout, place, bytes)
+    proof block_is_inside(@layout, place, bytes)  // The place has room for all of the bytes.
     return @layout.address_of(place)
   }
 

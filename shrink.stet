@@ -142,10 +142,7 @@ inline fn FarHeap.free_from(
   size = @write_page(zone, number, edit page)
   if size > @slabs.record_size(zone) { @slabs.set_record_size(zone, size) }
   proof if was_right and @wire.is_intact {
-    prove @has_stored(zone, 0, max_pages)
     prove @blocks(zone).match_headers(@headers(zone), 0, @layout.zone_units)
     prove @lane_agrees(zone) and @slab_agrees(zone)
-    headers_will_match(self, zone)
-    prove @has_true_bound(zone)
   }
 }

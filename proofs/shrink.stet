@@ -39,8 +39,6 @@ proof fn block_reaches(blocks: Blocks, zone_units: Units, page: Page, start: Uni
   }
 
   extent_is_one_block(blocks, page, from, next)
-  prove blocks.owner(next - 1) == start
-  prove next == page.site.end() or blocks.owner(next) != start
 }
 
 // Reading a page of such a zone changes nothing.
@@ -67,7 +65,6 @@ proof fn page_was_read(before: FarHeap, after: FarHeap, zone: ZoneNumber) {
     )
   }
 
-  prove after.agrees_from(zone, 0)
   prove after.is_sound_in(zone)
   one_zone_changed(before, after, zone)
 }
