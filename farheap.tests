@@ -841,7 +841,7 @@ test "junk in a save never causes a panic, a hang or a stray transfer" (seed: u3
   for _ in 0..1 + rng.below(3) {
     at = (sensor.heap.latest_save else panic("it was saved")).address(sensor.heap.layout)
     Bus.write(at + rng.below(41 + 4 * zones), [
-      u8(rng.below(if rng.chance(0.8) { 5 } else { 256 })),
+      u8(rng.below(if rng.chance(0.8) { Kind.all.size } else { 256 })),
     ])
   }
 
