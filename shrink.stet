@@ -7,8 +7,6 @@
 
 part of farheap
 
-import hint
-
 // Makes the changes that are waiting for a zone, if there are any, so that its records can be
 // believed. A bad free can't be left waiting either, or it could take away a block that's later
 // carved from the freed units.
@@ -29,8 +27,10 @@ fn FarHeap.catch_up(edit self, zone: ZoneNumber) fails HeapError {
   }
 }
 
-// Returns false, and changes nothing, if the block has just so many units already.
-fn FarHeap.cut_block(edit self, place: Place, units: Size) -> Bool fails HeapError | ShrinkError {
+// Returns false, and changes nothing, if the block has just so many units already. It's `simd`
+// because that isn't inlined, or its page would still be on the stack during the shrink's sweeps.
+simd fn FarHeap.cut_block(edit self, place: Place, units: Size) -> Bool
+    fails HeapError | ShrinkError {
   spec was_right = (old self).is_sound() and not (old self).has_unsent(place.zone)
   require @layout.has(place) and units >= 1
   proved require @is_settled(place.zone)
@@ -52,7 +52,6 @@ fn FarHeap.cut_block(edit self, place: Place, units: Size) -> Bool fails HeapErr
     (old self).is_shorter(place, units)
   }
 
-  hint.no_inline()  // Or this page would still be on the stack during the caller's sweeps.
   (zone, end, first) = (place.zone, place.unit + units, @layout.page_of(place.unit))
   spec blocks = @blocks(zone)
   proof if was_right { records_are_true(self, zone) }
