@@ -154,72 +154,71 @@ The last two have large zones, whose records are all backed up together. Backups
 heap: with a save every 10,000 calls, bench/sensor.stet's load takes 4.8 s on the wire.
 
 ## What's proved
+Here "the tables" are the part of the region that the heap keeps for its headers and saves.
+
 **Whatever the chip contains, even junk,** for a new heap and a reopened one alike:
-- Every call ends, if the bus's own calls do. The heap's code can only panic in the one place where
-  it says so, if a single call moves 4 GiB. That leaves out running out of stack, and your bus
-  driver.
-- A request never reads a zone that its summary rules out. It's refused only when the queue of frees
-  is empty and the summary rules out every zone.
-- A block is aligned to `unit`, inside the region and clear of the tables. Every read and write is
-  inside the tables.
+- Every call ends, if your bus driver's calls do. The heap's code only panics if a single call moves
+  4 GiB. That leaves out running out of stack, and a panic in your driver.
+- A request never reads a zone that its summary rules out. It's refused only when no frees are
+  waiting and the summary rules out every zone.
+- A block is aligned to `unit`, inside the region and clear of the tables. The heap only reads and
+  writes the tables, so it never touches what you keep in a block.
 - Only `allocate` can fail with `:no_room`.
-- Each waiting free is at a place within the layout, and a zone is marked as having frees in the
-  queue exactly when it has some.
+- The queue of frees only holds places in the heap, and the summary knows which zones they're in.
 - The reads, writes and bytes in `last_cost()` are exactly those that the call made.
 - A reopening that fails writes nothing, and making a heap takes at most 3 transfers.
-- No call allocates local memory. proved.stet checks this with `Chip` as the bus.
+- No call allocates local memory. That's proved with `Chip` as the bus, and not with your driver.
 
-**As long as the chip keeps what's written to the tables,** after any series of calls, including
-bad frees:
+**As long as the chip keeps what the heap writes to the tables,** after any series of calls,
+including bad frees:
 - A new block overlaps no block that's in use.
-- A free takes away the block that starts at its address, if there is one. Nothing else takes a block
-  away, no free that has succeeded is lost, and a call that fails changes no block.
+- A free that succeeds takes away the block that starts at its address, if there is one. Nothing
+  else takes a block away, and a call that fails changes no block.
 - A shrink that succeeds leaves the block at its address, with exactly the new size. The rest of its
-  units are free, and no other block changes. Its bytes are as they were, since only the tables are
-  written.
-- A shrink only fails with `:not_a_block` if no block in use starts at the address, and with
-  `:too_large` if one does and has fewer units than the new size. Otherwise it succeeds, or reports
-  an earlier bad free.
-- A refusal means that no zone has a hole that fits. A zone's bound is never below its largest hole,
-  unless it's marked as having frees pending.
-- A record reads back as it was written, and a `flush` that succeeds leaves nothing waiting.
-- A block that's in use is never reported as a bad free, and no call on a heap fails with
-  `:damaged`.
-- A call only reports a bad free that's its own, or one that it takes out of the queue. So making
-  the call again can't bring the same report of an earlier free.
+  units are free, and no other block changes.
+- A shrink fails with `:not_a_block` only if no block in use starts at the address, and with
+  `:too_large` only if the block is smaller than the new size. Its only other failure is a
+  `:bad_free` for an earlier free.
+- A request is refused only if no zone has a hole that fits. That doesn't mean that the chip is
+  nearly full, since nothing is proved about how well blocks are packed.
+- A zone's bound is never below its largest hole, unless it has frees waiting.
+- The heap's headers read back as they were written, and only `reopen` might fail with `:damaged`.
+- A `flush` that succeeds leaves nothing waiting.
+- A `:bad_free` never names a block that you still have. It's either about that call's own free, or
+  about an earlier one, which then isn't reported again. That the earlier free really was bad is
+  only tested.
 - A save changes no block. If it succeeds, the chip holds that save, and otherwise the one before.
-- Once there's a save, no write by `allocate`, `free`, `shrink`, `flush`, `save` or `reopen` harms
-  it, whatever a cut leaves in the bytes that it covers. The chip then holds that save, or the one
-  under way.
-- If reopening that chip succeeds, it gives exactly the blocks and the bookmark of the save that it
-  holds. All of this list then holds for the reopened heap too. That it succeeds is only tested.
+- Once there's a save, a power cut in `allocate`, `free`, `shrink`, `flush`, `save` or `reopen`
+  leaves the chip holding that save or the one under way, whatever junk the cut write leaves.
+- If reopening succeeds, it gives exactly the bookmark of the save that the chip holds, and its
+  blocks' addresses and sizes. This whole list then holds for the reopened heap too. That reopening
+  finds the save and succeeds is only tested.
 
-That condition is `is_intact` in wire.stet: no read has returned anything but what last crossed the
-wire for that address. Once one has, only the first list holds.
+Once a read of the tables returns anything but what the heap last wrote or read there, only the first
+list holds. The proofs call that condition `is_intact`, in wire.stet.
 
-The claims are on the seven calls in farheap.stet. `new` makes a heap that `is_sound`, and each other
-call keeps it so. proofs/soundness.stet says what that means. The rule on cuts is a condition of
-`Wire.write`, and proofs/cuts.stet says what it means to hold a save. To read a file without its
-proofs, run `stet doc FILE --code`.
-
-A claim on `reopen` can't refer to a heap that's gone. So those about the save are on `wake` in
-saves.stet, which `reopen` does nothing but call. They suppose that it's told which save the chip
-holds. `reopen` doesn't tell it, but only proofs can read that, so the code runs just the same.
+Most of the claims are on the seven calls in farheap.stet. The rule on cuts is a condition of
+`Wire.write`. The claims on what reopening gives are on `wake` in saves.stet, which does all of
+`reopen`'s work, and they suppose that the chip holds a save as proofs/cuts.stet defines it.
+proofs/soundness.stet says what each call keeps true. To read a file without its proofs, run
+`stet doc FILE --code`.
 
 ## What's only tested
 The tests compare each call with a plain model, watch the wire, and read the chip's records with a
 plain decoder of their own.
-- Each bad free is reported once, at the latest by a `flush`, and only frees that you made are.
+- Each bad free is reported once, at the latest by a `flush`, and no good free is reported.
 - Which regions `FarHeap` accepts, and that its zones use nearly all of the region.
 - A heap takes at most 1,024 bytes. test/stack.sh checks the limit on the stack against the
   compiler's count of the deepest call.
 - How few transfers a call takes, and the bursts.
-- A run of shrunk blocks packs tightly, and isn't scattered over the zones.
+- A run of shrunk blocks packs tightly, and isn't scattered over the zones. REVIEWS.md has runs
+  where that fails.
 - A wiped record is reported as `:damaged`.
 - Reopening finds a save if its settings are the same, and otherwise fails with `:no_saved_heap`.
   Junk would have to match 17 bytes to pass for one.
 - A new heap cancels a save. If that's cut, or the first save is, there's a whole save or none. The
   tests cut every write of those, with six kinds of junk, and cut the other calls too.
-- The cost of waking, and that sleeping doesn't scatter blocks.
+- The cost of waking, and that sleeping doesn't scatter blocks. It can scatter shrunk ones, as
+  REVIEWS.md shows.
 - The package can be released with a driver of your own, in C (test/firmware.sh) or in Stet
   (slow/importer.sh). The second takes minutes, so run it by hand after changing a proof.
