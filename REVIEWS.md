@@ -80,7 +80,8 @@ The program as committed made no such report.
   saves, with 59,000 power cuts, and more cuts in the reopenings. Every reported cost was exact.
 - On 200 cluttered chips, no shrink took over 9 transfers. Waking averaged at most 11 transfers and
   2,889 bytes.
-- Ten million random calls with no shrinks gave the same addresses and transfers as before the ticket.
+- Ten million random calls with no shrinks gave the same addresses and transfers as before there
+  were shrinks.
 - Thousands of short repeating loads, against plain first fit and against not sleeping, found the
   bugs above. In those with no shrinks, sleeping never cost more than 3 zones.
 - slow/importer.sh passes. The stack is within its limit on x86-64 and on 64-bit ARM.
