@@ -85,3 +85,85 @@ The program as committed made no such report.
 - Thousands of short repeating loads, against plain first fit and against not sleeping, found the
   bugs above. In those with no shrinks, sleeping never cost more than 3 zones.
 - slow/importer.sh passes. The stack is within its limit on x86-64 and on 64-bit ARM.
+
+## 2027-01-09, at d0316a7
+This looks where the review above didn't. The code hasn't changed since, so that review's bugs
+stand. There are two more, and neither has a shrink in it. I found none that overlaps blocks or
+loses a save.
+
+### Bugs, worst first
+They're set up and counted as above, and each was seen from both Stet and C. Both break the rule in
+NOTES.md that "sleeping between allocations doesn't scatter blocks over zones that would otherwise
+stay empty". README.md only admits that for shrunk blocks.
+
+**1. A sensor that sleeps, and keeps just its latest batches, is refused on a chip that's 6% full.**
+On 8 MiB, where `recent` is a `Deque<Address>` that starts empty:
+
+    heap.free(heap.allocate(8000))
+    // Sleep here.
+    recent.push_back(heap.allocate(4000))
+    if recent.size > 50 { heap.free(recent.pop_front() else never) }
+    // Sleep here.
+    _ = heap.allocate(100)
+    // Sleep here.
+
+- Right: about 46 empty zones after 1,500 rounds, and about 47,000 rounds in all. That's what the
+  same calls give without the sleeps.
+- Seen: 10 empty zones after 1,500 rounds. In round 1,792 the request for 8,000 bytes fails with
+  `:no_room`, with 429,248 bytes in use of 7,448,576. It's the same with saves and no reopenings.
+
+One sleep in each round can be enough:
+
+    _ = heap.allocate(100)
+    recent.push_back(heap.allocate(2000))
+    if recent.size > 50 { heap.free(recent.pop_front() else never) }
+    heap.free(heap.allocate(64_000))
+    // Sleep here.
+
+- Right: about 44 empty zones after 5,000 rounds, and about 20,000 rounds in all, as without sleeps.
+- Seen: 3 empty zones after 5,000. Round 5,191 fails with `:no_room`, with the chip 10% full.
+
+Nor does it need a block that's freed at once. If each round allocates 2,000 bytes, keeps the latest
+500 of those, allocates 200 bytes and sleeps, 5,000 rounds leave 25 empty zones, and not 40.
+
+**2. On a small chip, sleeping scatters blocks even if none is freed.** On 64 KiB:
+
+    _ = heap.allocate(736)
+    _ = heap.allocate(192)
+    // Sleep here.
+
+- Right: 30 empty zones after 26 rounds, and 50 rounds in all, as there are without the sleeps.
+- Seen: 24 empty zones, and 42 rounds. Other such loads lost 5 to 7 zones on 64, 128 and 256 KiB.
+
+The ticket for saves asked for this rule on 8 MiB, but NOTES.md and README.md give it for any chip.
+So it may be the words that should change here.
+
+### For the owner to decide
+README.md warns of the first two in general. Each begins on 1 MiB, by allocating 1,000 bytes and
+saving.
+- **Should an earlier `FarHeap` be stopped, once its region has another?** Allocate B, of 1,000
+  bytes, flush, and call `reopen` just to read the bookmark. The earlier heap then hands B out
+  again, with no report. And once a new heap has been made there, the earlier one's `save` succeeds,
+  but reopening gives "no saved heap".
+- **Should the rest of a save be protected too?** Allocate B, of 1,000 bytes, save again, and flip
+  the low bit of byte 3,698. Reopening gives the second bookmark with the first save's blocks, and B
+  is handed out again, with no report. If byte 0 is hit while the heap is in use, the next save
+  succeeds, but reopening gives "no saved heap".
+- **Should one damaged zone stop all saving?** Zero bytes 6,912 to 6,975, which hold one zone's
+  record. At each waking, `reopen` and `allocate(1000)` then succeed, and `save` fails, though 63
+  zones are empty. README.md doesn't say how to recover.
+
+### What I tried, and found right
+- Four heaps on one chip, two side by side and two nested in a block of another, at unaligned starts
+  and near the top address. In 24 million calls, with shrinks and sleeps, no block lost a byte, and
+  every zone came back.
+- A 4 GiB chip, filled with 4,177,920 blocks and emptied at random, with sleeps. It took 7 seconds.
+- A heap that's never saved, against the commit before saves. Each load of bench/sensor.stet takes
+  2 more transfers in all, and the four that I counted take under 2% more instructions.
+- The stack, measured as a released C library ran, reached 4,696 bytes. The compiler's count is
+  within the limit for musl, macOS and Windows too, though Windows has just 32 bytes to spare.
+- README.md's table from bench/main.stet, and its costs for a completely full chip, are right.
+- A load like bench/sensor.stet's, from 10% to 85% full, loses no empty zones by sleeping after
+  every allocation. Waking, storing, freeing and saving average 12 transfers and under 1,000 bytes.
+- Thousands of repeating loads whose blocks have different lifetimes, on 64 KiB to 8 MiB, found the
+  bugs above. With no frees, sleeping never cost more than 2 zones on 1 MiB or 8 MiB.
