@@ -1,0 +1,76 @@
+// Where blocks go. The numbered cases are those of the ticket "Stop refusing captures on a nearly
+// empty chip".
+
+import farheap/bus { Bus }
+import farheap/chip { Chip }
+import ./loads { Load, Step }
+
+const small_chip = 1 << 20
+const large_chip = 8 << 20
+
+with Bus = Chip.new(large_chip)
+
+fn with_and_without_sleeps(chip_bytes: Size, round: [Step]) -> Load {
+  load = Load { chip_bytes, round }
+  if each(false, true) { load } else { load.without_sleeps() }
+}
+
+test "case 1: a reading is stored during each capture" {
+  set_time_limit(120s)
+  (chip_bytes, most, rounds) = each((large_chip, 64_000, 3000), (small_chip, 8000, 400))
+  load =
+    with_and_without_sleeps(chip_bytes, [:open(:a, most), :keep(96), :shrink(:a, 1000), :sleep])
+  expect load.run(rounds) succeeds
+}
+
+test "case 2: two captures are open at once" {
+  set_time_limit(120s)
+  load = with_and_without_sleeps(large_chip, [
+    :open(:a, 4000),
+    :open(:b, 64_000),
+    :shrink(:b, 32),
+    :shrink(:a, 100),
+    :sleep,
+  ])
+  expect load.empty_zones(1000) >= 56
+  expect load.run(15_000) succeeds
+}
+
+test "case 3: large and small captures take turns" {
+  load = with_and_without_sleeps(small_chip, [
+    :open(:a, 8000),
+    :shrink(:a, 100),
+    :open(:b, 64),
+    :shrink(:b, 32),
+    :sleep,
+  ])
+  expect load.empty_zones(100) >= 57
+}
+
+test "case 4: a whole zone is used briefly between small blocks" {
+  var round: List<Step> = [:open(:a, 64), :shrink(:a, 32)]
+  if each(false, true) { round = [:keep(96)] }
+  load = with_and_without_sleeps(small_chip, round + [:brief(14_432), :sleep])
+  expect load.empty_zones(100) >= 60
+}
+
+test "case 6: the latest batches and all readings are kept, with a sleep after each step" {
+  set_time_limit(120s)
+  load = with_and_without_sleeps(large_chip, [
+    :brief(8000),
+    :sleep,
+    :batch(4000),
+    :sleep,
+    :keep(100),
+    :sleep,
+  ])
+  expect load.empty_zones(1500) >= 40
+  expect load.run(40_000) succeeds
+}
+
+test "case 7: over half a zone is used briefly between batches" {
+  set_time_limit(120s)
+  load = with_and_without_sleeps(large_chip, [:keep(100), :batch(2000), :brief(64_000), :sleep])
+  expect load.empty_zones(5000) >= 38
+  expect load.run(18_000) succeeds
+}
