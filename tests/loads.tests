@@ -1,13 +1,15 @@
 // Loads that repeat one round of steps, for the tests of where blocks go.
 
 import farheap { FarHeap }
+import random
 import farheap/bus { Address }
 import ./blocks { fill }
 
 pub type Capture = a | b
 
 // A brief block is freed at once, and a batch once there are 50 newer ones.
-pub type Step = keep(Size)
+pub type Step =
+  | keep(Size)
   | brief(Size)
   | batch(Size)
   | open(Capture, Size)
@@ -49,4 +51,31 @@ pub fn Load.run(self, rounds: Int) -> FarHeap {
 pub fn Load.empty_zones(self, rounds: Int) -> Int {
   var heap = @run(rounds)
   fill(edit heap, heap.largest_block()).size
+}
+
+// Runs it until what it keeps would fill 8 zones, each with room left for its largest request.
+pub fn Load.empty_zones_at_an_eighth(self) -> Int {
+  var kept = 0, largest = 0
+  for step in @round {
+    if step is :keep(bytes) | :shrink(_, bytes) { kept += bytes.round_up(32) }
+    if step is :keep(bytes) | :brief(bytes) | :batch(bytes) | :open(_, bytes) {
+      largest = max(largest, bytes)
+    }
+  }
+
+  @empty_zones(8 * (FarHeap(0, @chip_bytes).largest_block() - largest) / kept)
+}
+
+// Adds no sleeps, or one at the end of the round, or one after each step.
+pub fn Load.with_any_sleeps(self, edit rng: random.Rng) -> Load {
+  match rng.below(3) {
+    0 => self
+    1 => Load { ..self, round: @round + [Step.sleep] }
+    else => Load { ..self, round: @round.flat_map(step => [step, Step.sleep]) }
+  }
+}
+
+// Each doubling of the size is as likely as the next.
+pub fn any_size(edit rng: random.Rng, low: Size, high: Size) -> Size {
+  (F64(low) * (F64(high) / F64(low)).pow(rng.float())).to_int_clamped(low, high)
 }

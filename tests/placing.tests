@@ -1,9 +1,10 @@
 // Where blocks go. The numbered cases are those of the ticket "Stop refusing captures on a nearly
 // empty chip".
 
+import random
 import farheap/bus { Bus }
 import farheap/chip { Chip }
-import ./loads { Load, Step }
+import ./loads { Load, Step, any_size }
 
 const small_chip = 1 << 20
 const large_chip = 8 << 20
@@ -73,4 +74,32 @@ test "case 7: over half a zone is used briefly between batches" {
   load = with_and_without_sleeps(large_chip, [:keep(100), :batch(2000), :brief(64_000), :sleep])
   expect load.empty_zones(5000) >= 38
   expect load.run(18_000) succeeds
+}
+
+// A chip, and the size of its zones.
+fn any_chip(edit rng: random.Rng) -> (Size, Size) {
+  if rng.chance(0.8) { (small_chip, 14_432) } else { (large_chip, 116_384) }
+}
+
+test "captures pack tightly, whatever their size and whenever a reading is stored" (seed: u32) {
+  set_time_limit(120s)
+  var rng = random.new(seed)
+  (chip_bytes, zone) = any_chip(edit rng)
+  most = any_size(edit rng, 64, zone * 3 / 4)
+  var round: List<Step> = [:open(:a, most), :shrink(:a, any_size(edit rng, 20, most / 2))]
+  round.insert(rng.below(3), :keep(any_size(edit rng, 20, zone / 8)))
+  expect Load { chip_bytes, round }.with_any_sleeps(edit rng).empty_zones_at_an_eighth() >= 46
+}
+
+test "large blocks that come and go don't scatter the ones that are kept" (seed: u32) {
+  set_time_limit(120s)
+  var rng = random.new(seed)
+  (chip_bytes, zone) = any_chip(edit rng)
+  var round: List<Step> = [
+    :keep(any_size(edit rng, 20, 1000)),
+    :batch(any_size(edit rng, 100, zone / 20)),
+    :brief(any_size(edit rng, 2049, zone * 3 / 4)),
+  ]
+  rng.shuffle(edit round)
+  expect Load { chip_bytes, round }.with_any_sleeps(edit rng).empty_zones_at_an_eighth() >= 32
 }
