@@ -90,7 +90,6 @@ pub unique type FarHeap {
   next_probe: u8,         // The page that's tried next, in a zone that has several.
   is_damaged: Bool,
   latest_save: Slot?,
-  split_slab: u8?,  // This zone was a slab until a shrink split a block there, and is still sparse.
   ledger: ProofOnly<Ledger>,  // Where each block is. Only proofs can read it, and it takes a byte.
 }
   claim every zone in @layout.zones..max_zones { @bounds[zone] == 0 }
@@ -185,7 +184,6 @@ fn FarHeap.empty(plan: Layout) -> FarHeap {
     next_probe: 0,
     is_damaged: false,
     latest_save: none,
-    split_slab: none,
     ledger: proof_only(Ledger.empty()),
   }
 }

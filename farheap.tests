@@ -84,9 +84,9 @@ test "a slab's holes serve other sizes before a request is refused" {
   expect heap.allocate(64) fails :no_room
 }
 
-test "slabs are started again once the one that a shrink ended is half full" {
+test "slabs are started again once one of those that shrinks ended is half full" {
   var heap = FarHeap(0, 1 << 16, zones: 16)
-  heap.shrink(heap.allocate(64), 32)
+  for _ in 0..3 { heap.shrink(heap.allocate(64), 32) }
   for _ in 0..heap.largest_block() / 128 + 1 { _ = heap.allocate(64) }
   expect heap.slabs.zones().is_empty()
 

@@ -2,7 +2,7 @@
 
 part of farheap
 
-fn FarHeap.is_saved(self) -> Bool { @latest_save is not none }
+spec fn FarHeap.is_saved(self) -> Bool { @latest_save is not none }
 
 // A blank zone has no records to keep.
 fn FarHeap.zones_with_records(self) -> ZoneSet {
@@ -94,7 +94,6 @@ fn FarHeap.kind_of(self, zone: ZoneNumber) -> Kind {
     return if stride == 1 { :slab_of_ones } else { :slab_of_twos }
   }
 
-  if @split_slab == u8(zone) { return :split_slab }
   if @sparse.has(zone) { :sparse } else { :dense }
 }
 
@@ -181,13 +180,9 @@ fn FarHeap.load(plan: Layout, snapshot: Snapshot) -> FarHeap fails Damaged {
     heap.bounds[zone] = entry.bound
     match entry.kind {
       :dense | :blank => {}
-      :sparse => heap.sparse.add(zone)
+      :sparse | :split_slab => heap.sparse.add(zone)
       :slab_of_ones => heap.slabs.adopt(zone, 1, run_end: 0)
       :slab_of_twos => heap.slabs.adopt(zone, 2, run_end: 0)
-      :split_slab => {
-        heap.sparse.add(zone)
-        heap.split_slab = u8(zone)
-      }
     }
   }
 

@@ -1,4 +1,5 @@
-// Where to look for room, when the holes that are known locally won't do.
+// Where to look for room, when the holes that are known locally won't do. The rule is first fit: a
+// request goes to the lowest zone that has room, so the blocks that are kept gather at the low end.
 
 part of farheap
 
@@ -6,11 +7,12 @@ part of farheap
 // blocks.
 const min_zones_for_slabs = 16
 
-// The lane isn't moved for one large request while it still has a hole of this many units.
-const useful_hole = 64
+// A request of up to this many units is small. Those come in runs, which the lane is there to
+// serve.
+const small_units = 64
 
-// When blocks are freed in order, one or two zones are half empty just because they're on their way
-// to being blank. If more are, they're used before any blank zone, to keep those for large blocks.
+// A new slab may pass over this many zones that are over half free. Passing over none would mix the
+// smallest blocks with the others, and no limit would let each slab that's shrunk start another.
 const max_sparse_zones = 2
 
 // How many pages of a large zone are tried, before all of it is searched.
@@ -43,10 +45,8 @@ fn FarHeap.refill(edit self, stride: Stride) -> Place? fails HeapError {
   }
 
   if @layout.zones < min_zones_for_slabs or @layout.zone_units < stride { return none }
-
-  // If blocks of two units are being shrunk, each would otherwise start a slab, and then end it.
-  if stride == 2 and @split_slab is not none { return none }
   zone = try @unused_zones().lowest()
+  if @sparse.without(@slabs.zones()).below(zone).count() > max_sparse_zones { return none }
   @start_slab(zone, stride)
   @carve_from_slab(stride)
 }
@@ -66,7 +66,7 @@ fn FarHeap.unused_zones(self) -> ZoneSet {
   unused
 }
 
-// Serves a request that the lane can't, and moves the lane to the zone that had room.
+// Serves a request that the lane can't, and may move the lane to the zone that had room.
 fn FarHeap.search(edit self, units: Size) -> Place fails HeapError {
   require units >= 1
   claim counted((old @wire).cost(), @wire.cost())
@@ -84,8 +84,8 @@ fn FarHeap.search(edit self, units: Size) -> Place fails HeapError {
 
   if @lane.has_unsent()
       and @may_fit(@lane.zone, units)
-      and not useful_hole <= @lane.largest() < units {
-    @update(@lane.zone)
+      and not small_units <= @lane.largest() < units {
+    @update(@lane.zone, wants_holes: true)
     if @carve_from_lane(units) is some(place) { return place }
   }
 
@@ -124,8 +124,8 @@ fn FarHeap.move_lane(edit self, zone: ZoneNumber, survey: Survey, units: Int) ->
     succeeds and @has_served(old self, result, units)
   }
 
+  (left, stays) = (@lane, @lane_stays(zone, units))
   @release_slab(zone)
-  left = @lane
   @renew_lane(zone, survey)
   place = @carve_from_lane(units) else never
   spec is_trusted =
@@ -135,10 +135,8 @@ fn FarHeap.move_lane(edit self, zone: ZoneNumber, survey: Survey, units: Int) ->
   }
 
   // If the old lane still has headers to send, it's either worth keeping or in a zone that mustn't
-  // be read for this request. So it stays, and this block's header is sent instead. A save sends
-  // them all, but the lane may still be worth keeping.
-  if left.has_unsent()
-      or (@is_saved() and left.zone != zone and useful_hole <= left.largest() < units) {
+  // be read for this request. So it stays then too, and this block's header is sent instead.
+  if stays or left.has_unsent() {
     @update(zone)
     spec sent = self
     @lane = left
@@ -147,6 +145,14 @@ fn FarHeap.move_lane(edit self, zone: ZoneNumber, survey: Survey, units: Int) ->
 
   proof one_zone_changed(old self, self, zone)
   place
+}
+
+// Small blocks mustn't follow a large one to its zone, if they have room in the lane or lower down.
+// They'd stay there when it had gone, and no zone would be left with room for the next.
+fn FarHeap.lane_stays(self, zone: ZoneNumber, units: Int) -> Bool {
+  zone != @lane.zone
+    and units > small_units
+    and (@lane.largest() >= small_units or (@first_fit(small_units) else max_zones) < zone)
 }
 
 // Finds some of a zone's holes. If none of them fits, the zone's bound says so afterward.
@@ -195,20 +201,24 @@ fn FarHeap.zone_to_try(self, units: Int) -> ZoneNumber? {
     every zone in 0..max_zones { not @may_fit(zone, units) }
   }
 
-  ordinary = ZoneSet.first(@layout.zones).without(@slabs.zones())
-
-  // Saves change when the lane moves, so they could leave zones part used. Those are filled first.
-  if @is_saved() and @roomiest(ordinary.without(@blank), max(units, useful_hole)) is some(zone) {
-    return zone
-  }
-
-  sparse = @sparse.without(@slabs.zones())
-  if sparse.count() > max_sparse_zones and @roomiest(sparse, units) is some(zone) { return zone }
-  @roomiest(ordinary, units)
+  @first_fit(units)
+    else @roomiest(@ordinary_zones(), units)
     else @pending.fullest_of(@layout, @pending.zones.without(@slabs.zones()))
     else @roomiest(@slabs.zones(), units)
     else @with_frees().lowest()
 }
+
+// A small request passes over zones that are half full, since the lane would soon have to move
+// again.
+fn FarHeap.first_fit(self, units: Int) -> ZoneNumber? {
+  claim if result is some(zone) { @bounds[zone] >= units }
+
+  roomy = @sparse.union(@blank)
+  @ordinary_zones()
+    .lowest_where(zone => @bounds[zone] >= units and (units > small_units or roomy.has(zone)))
+}
+
+fn FarHeap.ordinary_zones(self) -> ZoneSet { ZoneSet.first(@layout.zones).without(@slabs.zones()) }
 
 // The one of these zones with the largest bound, if that's large enough.
 fn FarHeap.roomiest(self, choices: ZoneSet, units: Int) -> ZoneNumber? {

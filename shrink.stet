@@ -128,7 +128,6 @@ inline fn FarHeap.free_from(
   claim if was_right and @wire.is_intact { @is_sound_in(zone) }
 
   prove if was_right { @agrees_from(zone, 0) and @has_stored(zone, 0, max_pages) }
-  if @slabs.zones().has(zone) and @split_slab is none { @split_slab = u8(zone) }
   @release_slab(zone)
   page.start_hole(unit - page.site.first_unit)
   @bounds[zone] = @layout.zone_units

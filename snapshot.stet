@@ -24,6 +24,7 @@ pub type Snapshot { bytes: [u8; max_bytes] }
 // A zone's part of the summary.
 pub data Entry { bound: u16, kind: Kind }
 
+// Only earlier versions saved a zone as a `split_slab`, which is a sparse one.
 pub type Kind = dense | sparse | blank | slab_of_ones | slab_of_twos | split_slab
 
 pub spec fn Snapshot.has_lane(self, saved: Lane) -> Bool {

@@ -3,8 +3,9 @@
 
 part of farheap
 
-// Applies a zone's frees and sends its new headers, with as few transfers as it can.
-fn FarHeap.update(edit self, zone: ZoneNumber) fails HeapError {
+// Applies a zone's frees and sends its new headers, with as few transfers as it can. The lane keeps
+// its holes unless new ones are wanted, or each save would start it on a fresh hole.
+fn FarHeap.update(edit self, zone: ZoneNumber, wants_holes: Bool = false) fails HeapError {
   require zone < @layout.zones
   claim counted((old @wire).cost(), @wire.cost())
   claim before Bus.read(address, into) { (old @layout).is_in_table(zone, address, into.size) }
@@ -23,7 +24,7 @@ fn FarHeap.update(edit self, zone: ZoneNumber) fails HeapError {
     @slabs.set_swept(zone)
     proof if (old self).is_sound_in(zone) { was_still_full(old self, self, zone) }
   } else if @layout.pages() == 1 or @blank.has(zone) or @slabs.unsent.has(zone) {
-    _ = @sweep(zone, wants_holes: @lane.zone == zone)
+    _ = @sweep(zone, wants_holes)
   } else {
     _ = @update_pages(zone, none)
   }
@@ -75,7 +76,7 @@ fn FarHeap.sweep(edit self, zone: ZoneNumber, wants_holes: Bool) -> Survey fails
   @finish_sweep(zone, edit sweep)
   if @blank.has(zone) { @release_slab(zone) }
   @report(zone, sweep.bad)
-  if @lane.zone == zone and slab is none { @renew_lane(zone, sweep.survey) }
+  if wants_holes and @lane.zone == zone and slab is none { @renew_lane(zone, sweep.survey) }
   sweep.survey
 }
 
@@ -249,7 +250,6 @@ inline fn FarHeap.finish_sweep(edit self, zone: ZoneNumber, edit sweep: Sweep) {
   @bounds[zone] = u16(largest)
   @blank.set(zone, largest == zone_units)
   @sparse.set(zone, zone_units / 2 < free_units < zone_units)
-  if @split_slab == u8(zone) and not @sparse.has(zone) { @split_slab = none }
   @slabs.set_swept(zone)
   if @lane.zone == zone { @lane.set_sent() }
   @ledger = proof_only(

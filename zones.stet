@@ -59,6 +59,10 @@ pub fn ZoneSet.without(self, other: ZoneSet) -> ZoneSet {
   ZoneSet { bits: @bits & ~other.bits }
 }
 
+pub fn ZoneSet.below(self, zone: ZoneNumber) -> ZoneSet {
+  ZoneSet { bits: @bits & (bit(zone) - 1) }
+}
+
 pub fn ZoneSet.count(self) -> Int { @bits.count_ones() }
 
 // The lowest of the zones that score the most.
@@ -84,6 +88,16 @@ pub fn ZoneSet.lowest(self) -> ZoneNumber? {
   claim if result is some(zone) { @has(zone) } else { @is_empty() }
 
   if @bits == 0 { none } else { @bits.trailing_zeros() }
+}
+
+pub inline fn ZoneSet.lowest_where(self, is_wanted: pure fn(ZoneNumber) -> Bool) -> ZoneNumber? {
+  claim if result is some(zone) { is_wanted(zone) }
+
+  for zone in 0..max_zones {
+    if @has(zone) and is_wanted(zone) { return zone }
+  }
+
+  none
 }
 
 fn bit(zone: ZoneNumber) -> u64 { u64(1) << zone }
