@@ -76,6 +76,19 @@ test "case 7: over half a zone is used briefly between batches" {
   expect load.run(18_000) succeeds
 }
 
+test "two captures of one size are open at once" {
+  set_time_limit(120s)
+  load = with_and_without_sleeps(large_chip, [
+    :open(:a, 4000),
+    :open(:b, 4000),
+    :shrink(:b, 100),
+    :shrink(:a, 100),
+    :sleep,
+  ])
+  expect load.empty_zones(1000) >= 56
+  expect load.run(25_000) succeeds
+}
+
 // A chip, and the size of its zones.
 fn any_chip(edit rng: random.Rng) -> (Size, Size) {
   if rng.chance(0.8) { (small_chip, 14_432) } else { (large_chip, 116_384) }
