@@ -101,7 +101,26 @@ test "captures pack tightly, whatever their size and whenever a reading is store
   most = any_size(edit rng, 64, zone * 3 / 4)
   var round: List<Step> = [:open(:a, most), :shrink(:a, any_size(edit rng, 20, most / 2))]
   round.insert(rng.below(3), :keep(any_size(edit rng, 20, zone / 8)))
-  expect Load { chip_bytes, round }.with_any_sleeps(edit rng).empty_zones_at_an_eighth() >= 46
+  expect Load { chip_bytes, round }.with_any_sleeps(edit rng).empty_zones_at_an_eighth() >= 52
+}
+
+test "two captures that are open at once pack tightly, whatever their sizes" (seed: u32) {
+  set_time_limit(120s)
+  var rng = random.new(seed)
+  (chip_bytes, zone) = any_chip(edit rng)
+  a = any_size(edit rng, 64, zone * 3 / 4)
+  b = if rng.chance(0.5) { a - 32 + rng.below(65) } else { any_size(edit rng, 64, zone * 3 / 4) }
+  var round: List<Step> = [:open(:a, a), :open(:b, b), :shrink(:a, any_size(edit rng, 16, a / 2))]
+  round.insert(2 + rng.below(2), :shrink(:b, any_size(edit rng, 16, b / 2)))
+
+  // With a reading too, one of the three may be shut in, but zones still end up half full.
+  has_reading = rng.chance(0.3)
+  if has_reading {
+    round.insert(rng.below(5), :keep(any_size(edit rng, 20, zone / 8)))
+  }
+
+  load = Load { chip_bytes, round }.with_any_sleeps(edit rng)
+  expect load.empty_zones_at_an_eighth() >= if has_reading { 44 } else { 52 }
 }
 
 test "large blocks that come and go don't scatter the ones that are kept" (seed: u32) {
