@@ -90,6 +90,7 @@ pub unique type FarHeap {
   next_probe: u8,         // The page that's tried next, in a zone that has several.
   is_damaged: Bool,
   latest_save: Slot?,
+  skipped_zone: u8?,  // From a shrink until the lane moves, searches pass over this and the lane's.
   ledger: ProofOnly<Ledger>,  // Where each block is. Only proofs can read it, and it takes a byte.
 }
   claim every zone in @layout.zones..max_zones { @bounds[zone] == 0 }
@@ -184,6 +185,7 @@ fn FarHeap.empty(plan: Layout) -> FarHeap {
     next_probe: 0,
     is_damaged: false,
     latest_save: none,
+    skipped_zone: none,
     ledger: proof_only(Ledger.empty()),
   }
 }
@@ -367,10 +369,12 @@ pub fn FarHeap.shrink(edit self, address: Address, bytes: Size) fails HeapError 
   @begin_call()
   place = @layout.place_of(address) else fail ShrinkError.not_a_block
   @catch_up(place.zone)
-  if @cut_block(place, @layout.units_for(bytes)) {
-    // This finds the zone's new bound, and lets the lane's next block follow straight on.
-    _ = @sweep(place.zone, wants_holes: @lane.zone == place.zone)
-  }
+  reached = @cut_block(place, @layout.units_for(bytes)) else return
+  old_end = @extent_end(place.zone, reached)
+
+  // This finds the zone's new bound, and lets the lane's next block follow straight on.
+  _ = @sweep(place.zone, wants_holes: @lane.zone == place.zone)
+  @keep_captures_apart(place.zone, old_end - place.unit)
 }
 
 // Applies the pending frees and sends the header changes that are waiting, so that later calls

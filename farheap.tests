@@ -87,7 +87,9 @@ test "a slab's holes serve other sizes before a request is refused" {
 test "slabs are started again once one of those that shrinks ended is half full" {
   var heap = FarHeap(0, 1 << 16, zones: 16)
   for _ in 0..3 { heap.shrink(heap.allocate(64), 32) }
-  for _ in 0..heap.largest_block() / 128 + 1 { _ = heap.allocate(64) }
+
+  // The first two of these are kept apart, in other zones than the rest.
+  for _ in 0..heap.largest_block() / 128 + 3 { _ = heap.allocate(64) }
   expect heap.slabs.zones().is_empty()
 
   heap.flush()

@@ -230,6 +230,16 @@ pub fn Lane.set_sent(edit self) {
   for edit hole in @holes { hole.start = hole.next }
 }
 
+// Leaves each hole with at most so many units to offer.
+pub fn Lane.limit(edit self, units: Size) {
+  proved require not @has_unsent()
+  claim not @has_unsent() and not @fits(units + 1)
+  claim every unit: Int { not @has_free(unit) or (old self).has_free(unit) }
+  claim every plan: Layout { @is_within(plan) or not (old self).is_within(plan) }
+
+  for edit hole in @holes { hole.end = u16(min(hole.end, hole.next + units)) }
+}
+
 pub fn Lane.largest(self) -> Int {
   var largest = 0
   for hole in @holes { largest = max(largest, hole.room()) }

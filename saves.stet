@@ -85,7 +85,7 @@ fn FarHeap.snapshot(self, bookmark: u64) -> Snapshot {
 }
 
 fn FarHeap.entry(self, zone: ZoneNumber) -> Entry {
-  Entry { bound: @bounds[zone], kind: @kind_of(zone) }
+  Entry { bound: @bounds[zone], kind: @kind_of(zone), is_skipped: @skipped_zone == u8(zone) }
 }
 
 fn FarHeap.kind_of(self, zone: ZoneNumber) -> Kind {
@@ -178,6 +178,7 @@ fn FarHeap.load(plan: Layout, snapshot: Snapshot) -> FarHeap fails Damaged {
     entry = snapshot.entry(plan, zone)
     heap.blank.set(zone, entry.kind is :blank)
     heap.bounds[zone] = entry.bound
+    if entry.is_skipped { heap.skipped_zone = u8(zone) }
     match entry.kind {
       :dense | :blank => {}
       :sparse | :split_slab => heap.sparse.add(zone)

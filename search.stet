@@ -3,9 +3,9 @@
 
 part of farheap
 
-// A slab ties up a whole zone, and a caller who asks for fewer zones than this needs them for large
-// blocks.
-const min_zones_for_slabs = 16
+// Slabs tie up whole zones, and so does keeping captures apart. A caller who asks for fewer zones
+// than this needs them for large blocks.
+const min_zones_to_spare = 16
 
 // A request of up to this many units is small. Those come in runs, which the lane is there to
 // serve.
@@ -44,7 +44,7 @@ fn FarHeap.refill(edit self, stride: Stride) -> Place? fails HeapError {
     if @carve_from_slab(stride) is some(place) { return place }
   }
 
-  if @layout.zones < min_zones_for_slabs or @layout.zone_units < stride { return none }
+  if @layout.zones < min_zones_to_spare or @layout.zone_units < stride { return none }
   zone = try @unused_zones().lowest()
   if @sparse.without(@slabs.zones()).below(zone).count() > max_sparse_zones { return none }
   @start_slab(zone, stride)
@@ -85,7 +85,7 @@ fn FarHeap.search(edit self, units: Size) -> Place fails HeapError {
   if @lane.has_unsent()
       and @may_fit(@lane.zone, units)
       and not small_units <= @lane.largest() < units {
-    @update(@lane.zone, wants_holes: true)
+    @update(@lane.zone, wants_holes: @skipped_zone is none)
     if @carve_from_lane(units) is some(place) { return place }
   }
 
@@ -124,8 +124,11 @@ fn FarHeap.move_lane(edit self, zone: ZoneNumber, survey: Survey, units: Int) ->
     succeeds and @has_served(old self, result, units)
   }
 
-  (left, stays) = (@lane, @lane_stays(zone, units))
+  stays = @lane_stays(zone, units)
+  @skipped_zone = if stays and @skipped_zone is not none { u8(zone) } else { none }
+  proof nothing_changed(old self, self)
   @release_slab(zone)
+  left = @lane
   @renew_lane(zone, survey)
   place = @carve_from_lane(units) else never
   spec is_trusted =
@@ -134,9 +137,8 @@ fn FarHeap.move_lane(edit self, zone: ZoneNumber, survey: Survey, units: Int) ->
     @is_sound_in(zone) and @has_gained_in(old self, place, units)
   }
 
-  // If the old lane still has headers to send, it's either worth keeping or in a zone that mustn't
-  // be read for this request. So it stays then too, and this block's header is sent instead.
-  if stays or left.has_unsent() {
+  // If the old lane stays, this block's header can't wait there, so it's sent now.
+  if stays {
     @update(zone)
     spec sent = self
     @lane = left
@@ -147,11 +149,20 @@ fn FarHeap.move_lane(edit self, zone: ZoneNumber, survey: Survey, units: Int) ->
   place
 }
 
-// Small blocks mustn't follow a large one to its zone, if they have room in the lane or lower down.
-// They'd stay there when it had gone, and no zone would be left with room for the next.
+// Whether the lane mustn't follow a request to this zone.
 fn FarHeap.lane_stays(self, zone: ZoneNumber, units: Int) -> Bool {
-  zone != @lane.zone
-    and units > small_units
+  if zone == @lane.zone { return false }
+
+  // If it still has headers to send, it's either worth keeping or in a zone that mustn't be read
+  // for this request.
+  if @lane.has_unsent() { return true }
+
+  // The first search after a shrink may be for a capture.
+  if @skipped_zone == @lane.zone { return true }
+
+  // Small blocks that followed a large one would stay when it had gone, and no zone would be left
+  // with room for the next. So they don't, while they have room in the lane or lower down.
+  units > small_units
     and (@lane.largest() >= small_units or (@first_fit(small_units) else max_zones) < zone)
 }
 
@@ -208,14 +219,21 @@ fn FarHeap.zone_to_try(self, units: Int) -> ZoneNumber? {
     else @with_frees().lowest()
 }
 
-// A small request passes over zones that are half full, since the lane would soon have to move
-// again.
+// The lowest ordinary zone that has room, leaving out some that are part used.
 fn FarHeap.first_fit(self, units: Int) -> ZoneNumber? {
   claim if result is some(zone) { @bounds[zone] >= units }
 
-  roomy = @sparse.union(@blank)
-  @ordinary_zones()
-    .lowest_where(zone => @bounds[zone] >= units and (units > small_units or roomy.has(zone)))
+  @ordinary_zones().lowest_where(zone => @bounds[zone] >= units and not @passes_over(zone, units))
+}
+
+fn FarHeap.passes_over(self, zone: ZoneNumber, units: Int) -> Bool {
+  if @blank.has(zone) { return false }
+
+  // The latest two blocks may be captures that are still open.
+  if @skipped_zone is some(skipped) { return zone == skipped or zone == @lane.zone }
+
+  // In a zone that's half full, the lane would soon have to move again.
+  units <= small_units and not @sparse.has(zone)
 }
 
 fn FarHeap.ordinary_zones(self) -> ZoneSet { ZoneSet.first(@layout.zones).without(@slabs.zones()) }

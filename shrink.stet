@@ -27,9 +27,10 @@ fn FarHeap.catch_up(edit self, zone: ZoneNumber) fails HeapError {
   }
 }
 
-// Returns false, and changes nothing, if the block has just so many units already. It's `simd`
-// because that isn't inlined, or its page would still be on the stack during the shrink's sweeps.
-simd fn FarHeap.cut_block(edit self, place: Place, units: Size) -> Bool
+// Returns how far the block went in the page where it was cut, or none, and changes nothing, if it
+// has just so many units already. This and the next are `simd` because that isn't inlined, or their
+// pages would still be on the stack during the shrink's sweeps.
+simd fn FarHeap.cut_block(edit self, place: Place, units: Size) -> Size?
     fails HeapError | ShrinkError {
   spec was_right = (old self).is_sound() and not (old self).has_unsent(place.zone)
   require @layout.has(place) and units >= 1
@@ -38,6 +39,10 @@ simd fn FarHeap.cut_block(edit self, place: Place, units: Size) -> Bool
   claim before Bus.read(address, into) { (old @layout).is_in_table(place.zone, address, into.size) }
   claim before Bus.write(address, data) { (old @layout).may_write(place.zone, address, data.size) }
   claim @is_settled(place.zone) and ((old @wire).is_intact or not @wire.is_intact)
+  claim if succeeds and result is some(reached) {
+    reached > place.unit and not @blank.has(place.zone)
+  }
+
   claim if fails HeapError(problem) { problem is :damaged and @is_damaged }
   claim if was_right and @wire.is_intact {
     @is_sound()
@@ -89,7 +94,7 @@ simd fn FarHeap.cut_block(edit self, place: Place, units: Size) -> Bool
       spec whole = self
       @free_from(zone, number, end, edit page)
       proof one_zone_changed(whole, self, zone)
-      return true
+      return next
     }
 
     if next < page.site.first_unit + page.site.units or number == @layout.pages() - 1 {
@@ -98,7 +103,51 @@ simd fn FarHeap.cut_block(edit self, place: Place, units: Size) -> Bool
     }
   }
 
-  false
+  none
+}
+
+// Where an extent ends, given how far it goes in one page. That's all of it, unless a page ends
+// there.
+simd fn FarHeap.extent_end(edit self, zone: ZoneNumber, reached: Size) -> Size fails HeapError {
+  require zone < @layout.zones
+  proved require not @blank.has(zone)
+  claim counted((old @wire).cost(), @wire.cost())
+  claim before Bus.read(address, into) { (old @layout).is_in_table(zone, address, into.size) }
+  claim @keeps_all(old self)
+  claim if fails { fails :damaged and not @follows_soundly(old self) } else { result >= reached }
+
+  var end = reached
+  for number in 1..@layout.pages() {
+    invariant counted((old @wire).cost(), @wire.cost()) and @keeps_all(old self)
+    invariant end >= reached and not @blank.has(zone)
+
+    if end != number * @layout.page_units() { continue }
+    spec before = self
+    prove if @is_sound() { @is_sound_in(zone) and @has_stored(zone, number, number + 1) }
+    end = @read_page(zone, number).extent_from(end)
+    proof if @follows_soundly(before) { page_was_read(before, self, zone) }
+  }
+
+  end
+}
+
+// More captures like the one that was shrunk may follow, and be open at once. A block right after
+// one would shut in the end that it gives back, which is too small for the next. So each of the
+// lane's holes now offers room for just one, and searches take turns among the zones.
+fn FarHeap.keep_captures_apart(edit self, zone: ZoneNumber, units: Size) {
+  proved require zone < @layout.zones and not @lane.has_unsent_in(zone)
+  claim @keeps_all(old self)
+
+  if @layout.zones < min_zones_to_spare { return }
+  @skipped_zone = @lane.zone
+  proof nothing_changed(old self, self)
+  if @lane.zone != zone { return }
+  @lane.limit(units)
+  proof if (old self).is_sound() {
+    prove (old self).is_sound_in(zone)
+    prove @is_sound_in(zone)
+    one_zone_changed(old self, self, zone)
+  }
 }
 
 // Frees the rest of the block that this unit is in. The zone can't stay a slab, since its blocks

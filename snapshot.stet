@@ -17,15 +17,18 @@ const lane_at = 8
 const entries_at = lane_at + lane.stored_bytes
 const entry_bytes = 3
 const kind_at = 2
+const skipped_flag = 128  // This is added to a kind.
 const max_bytes = entries_at + max_zones * (entry_bytes + 1)
 
 pub type Snapshot { bytes: [u8; max_bytes] }
 
 // A zone's part of the summary.
-pub data Entry { bound: u16, kind: Kind }
+pub data Entry { bound: u16, kind: Kind, is_skipped: Bool }
 
 // Only earlier versions saved a zone as a `split_slab`, which is a sparse one.
 pub type Kind = dense | sparse | blank | slab_of_ones | slab_of_twos | split_slab
+
+fn Entry.kind_byte(self) -> u8 { u8(Int(@kind) + Int(@is_skipped) * skipped_flag) }
 
 pub spec fn Snapshot.has_lane(self, saved: Lane) -> Bool {
   saved.is_stored_as(@bytes[lane_at..entries_at])
@@ -33,11 +36,11 @@ pub spec fn Snapshot.has_lane(self, saved: Lane) -> Bool {
 
 pub spec fn Snapshot.has_entry(self, zone: ZoneNumber, entry: Entry) -> Bool {
   at = entries_at + zone * entry_bytes
-  number_at(@bytes, at) == entry.bound and @bytes[at + kind_at] == Int(entry.kind)
+  number_at(@bytes, at) == entry.bound and @bytes[at + kind_at] == entry.kind_byte()
 }
 
 pub spec fn Snapshot.is_blank(self, zone: ZoneNumber) -> Bool {
-  @bytes[entries_at + zone * entry_bytes + kind_at] == Int(Kind.blank)
+  @bytes[entries_at + zone * entry_bytes + kind_at] % skipped_flag == Int(Kind.blank)
 }
 
 // Whether there's nothing after so many entries, not even a mark.
@@ -122,7 +125,7 @@ pub fn Snapshot.set_entry(edit self, zone: ZoneNumber, entry: Entry) {
 
   at = entries_at + zone * entry_bytes
   @bytes.store_le16(at, entry.bound)
-  @bytes[at + kind_at] = u8(Int(entry.kind))
+  @bytes[at + kind_at] = entry.kind_byte()
 }
 
 // This fails if no zone of the layout could have that entry.
@@ -134,9 +137,9 @@ pub fn Snapshot.entry(self, plan: Layout, zone: ZoneNumber) -> Entry fails Damag
 
   at = entries_at + zone * entry_bytes
   bound = @bytes.load_le16(at)
-  kind = Kind.all.get(@bytes[at + kind_at]) else fail Damaged {}
+  kind = Kind.all.get(@bytes[at + kind_at] % skipped_flag) else fail Damaged {}
   if bound > plan.zone_units or (kind is :blank and bound < plan.zone_units) { fail Damaged {} }
-  Entry { bound, kind }
+  Entry { bound, kind, is_skipped: @bytes[at + kind_at] >= skipped_flag }
 }
 
 // Whether the zone's saved records are in its backups. No zone's are when a snapshot is written.

@@ -1,9 +1,11 @@
 // Where blocks go. The numbered cases are those of the ticket "Stop refusing captures on a nearly
 // empty chip".
 
+import farheap { FarHeap }
 import random
-import farheap/bus { Bus }
+import farheap/bus { Bus, Cost }
 import farheap/chip { Chip }
+import ./blocks { fill }
 import ./loads { Load, Step, any_size }
 
 const small_chip = 1 << 20
@@ -87,6 +89,33 @@ test "two captures of one size are open at once" {
   ])
   expect load.empty_zones(1000) >= 56
   expect load.run(25_000) succeeds
+}
+
+test "two captures that span pages are open at once" with Bus = Chip.new(16 << 20) {
+  set_time_limit(120s)
+  load = with_and_without_sleeps(16 << 20, [
+    :open(:a, 70_000),
+    :open(:b, 70_000),
+    :shrink(:a, 1000),
+    :shrink(:b, 1000),
+    :sleep,
+  ])
+  expect load.empty_zones(500) >= 56
+}
+
+test "a capture that spans pages is followed by the next, with no search"
+    with Bus = Chip.new(16 << 20) {
+  var heap = FarHeap(0, 16 << 20)
+  first = heap.allocate(70_000)
+  heap.shrink(first, 1000)
+  expect heap.allocate(70_000) == first + 1024 and heap.last_cost() == Cost {}
+}
+
+test "a heap of few zones doesn't spend them on keeping captures apart" {
+  var heap = FarHeap(0, small_chip, zones: 4)
+  heap.shrink(heap.allocate(1000), 100)
+  for _ in 0..3 { _ = heap.allocate(2000) }
+  expect fill(edit heap, heap.largest_block()).size == 3
 }
 
 // A chip, and the size of its zones.
