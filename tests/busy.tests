@@ -80,3 +80,41 @@ test "shrinking a few of a sensor's records costs about as much as copying them"
   expect shrunk.bytes * 100 <= copied.bytes * 125
   expect refused_if_shrunk <= refused_if_copied + 60
 }
+
+type Pause = no_pause | flush | sleep
+
+// Shrinks or copies a few of many small records, and returns the transfers that it then takes to
+// replace records at random.
+fn transfers_afterward(seed: u32, shrinks: Bool) -> Int {
+  var heap = FarHeap(0, large_chip), rng = random.new(seed)
+  var records = List.filled_by(2000 + rng.below(8000), _ => heap.allocate(64))
+  pause = Pause.all[rng.below(3)]
+  rng.shuffle(edit records)
+  for edit address in records[..1 + rng.below(4)] {
+    address = keep_20_bytes(edit heap, address, shrinks)
+  }
+
+  before = Bus.traffic.transfers()
+  for round in 0..10_000 {
+    edit address = records[rng.below(records.size)]
+    heap.free(address)
+    address = heap.allocate(64)
+    if round % 2000 != 0 { continue }
+    match pause {
+      :no_pause => {}
+      :flush => heap.flush()
+      :sleep => {
+        heap.save(0)
+        heap = FarHeap.reopen(0, large_chip).0
+      }
+    }
+  }
+
+  Int(Bus.traffic.transfers() - before)
+}
+
+test "shrinking any few small records doesn't make later calls dearer" (seed: u32) {
+  set_time_limit(120s)
+  copied = transfers_afterward(seed, shrinks: false)
+  expect transfers_afterward(seed, shrinks: true) <= copied * 5 / 4 + 40
+}
