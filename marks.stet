@@ -8,6 +8,9 @@
 //     bitmap   the count of bytes    a bit for each position, up to the last
 //     gaps     the count of bytes    the gap before each position, in a Rice code
 //
+// A "stride" of 4,096 or more stands for every other position, and one odd one, which is what it
+// has over 4,096. Those are the headers of a full slab in which a block has been shrunk.
+//
 // A gap is written as `gap >> shift` zero bits, a one bit, and then its low `shift` bits. For
 // blocks of mixed sizes that comes to about seven bits each.
 
@@ -200,6 +203,22 @@ spec fn Marks.is_spaced(self, stride: Int, last: Int) -> Bool {
   }
 }
 
+// Whether the positions are the even ones up to `last`, and `odd`.
+spec fn Marks.is_split_grid(self, odd: Int, last: Int) -> Bool {
+  0 <= odd < last and @contains(last) and every at: Int {
+    @contains(at) == (at == odd or (0 <= at <= last and at % 2 == 0))
+  }
+}
+
+// Whether they're what the two bytes after a head of the spaced code say.
+spec fn Marks.fits_spacing(self, spacing: Int, last: Int) -> Bool {
+  if spacing < page_units {
+    @is_spaced(spacing, last)
+  } else {
+    @is_split_grid(spacing - page_units, last)
+  }
+}
+
 // How many positions are below this one.
 pub spec fn Marks.rank(self, at: Int) -> Int {
   decreases at
@@ -352,7 +371,7 @@ pub spec fn Marks.is_spelled_by(self, bytes: [u8]) -> Bool {
   (code, number) = (head / 4096, head % 4096)
   bytes.size == form_size(head)
     and if code == spaced_code {
-      number >= 2 * min_spaced and @is_spaced(number_at(body, 0), number)
+      number >= 2 * min_spaced and @fits_spacing(number_at(body, 0), number)
     } else if code >= grid_code {
       @is_grid(code - grid_code + 1, number + 1)
     } else if code == bitmap_code {
@@ -399,9 +418,11 @@ pub simd fn Marks.encode(self, edit out: [u8; max_bytes + padding]) -> Int {
     }
   }
 
-  if count >= min_spaced and end > 2 * min_spaced and @spacing() is some(stride) {
+  if count >= min_spaced
+      and end > 2 * min_spaced
+      and (@spacing() else @split_spacing(end)) is some(spacing) {
     out.store_le16(0, u16((spaced_code << 12) + end - 1))
-    out.store_le16(head_bytes, u16(stride))
+    out.store_le16(head_bytes, u16(spacing))
     return head_bytes + 2
   }
 
@@ -460,9 +481,15 @@ pub simd fn Marks.decode(edit self, bytes: [u8], units: Edge) {
   size = size_from_head(head, units) - head_bytes
   (code, body) = (Int(head >> 12), bytes[head_bytes..])
   if code == spaced_code {
-    (last, stride) = (Int(head & 0xfff), Int(body.load_le16(0)))
-    if not 1 <= stride <= last { fail Damaged {} }
-    @add_spaced(stride, last)
+    (last, spacing) = (Int(head & 0xfff), Int(body.load_le16(0)))
+    if 1 <= spacing <= last {
+      @add_spaced(spacing, last)
+    } else if 0 <= spacing - page_units < last {
+      @set_grid(2, last + 1)
+      @add(spacing - page_units)
+    } else {
+      fail Damaged {}
+    }
   } else if code >= grid_code {
     @set_grid(if code == grid_code { 1 } else { 2 }, Int(head & 0xfff) + 1)
   } else if code == bitmap_code {
@@ -690,6 +717,27 @@ inline fn Marks.end(self) -> Edge {
   }
 
   0
+}
+
+// The two bytes for a set that's every other position below `end`, and one more.
+fn Marks.split_spacing(self, end: Edge) -> Int? {
+  proved require @is_clear(end, page_units) and @contains(end - 1)
+  claim if result is some(spacing) {
+    spacing >= page_units and @is_split_grid(spacing - page_units, end - 1)
+  }
+
+  odd = first_bit(0, index => @words[index] & ~grid_word(2))
+  if odd >= end - 1 { return none }
+  for index, word in @words {
+    invariant every at in 0..index * 64 {
+      @contains(at) == (at == odd or (at < end and at % 2 == 0))
+    }
+
+    extra = if index == odd / 64 { bit(odd) } else { 0 }
+    if word != (grid_word(2) & bits_below(end - index * 64)) | extra { return none }
+  }
+
+  page_units + odd
 }
 
 fn Marks.is_on_grid(self, stride: Stride) -> Bool {

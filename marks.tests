@@ -47,6 +47,22 @@ test "a grid takes only its head, and sparse marks about a byte each" {
   expect round_trip(marks_at([page_units - 1])) == 2 + 2
 }
 
+test "a grid of two that's split once takes two bytes more, and any other split reads back too" {
+  var marks = Marks()
+  end = each(129, 3637, page_units)
+  marks.set_grid(2, end)
+  marks.add(each(1, 63, 65, 127))
+  expect round_trip(marks, end) == 2 + 2
+
+  match each(0, 1, 2) {
+    0 => marks.add(3)
+    1 => marks.remove(each(0, 64))
+    else => marks.add(page_units - 1)
+  }
+
+  expect round_trip(marks) > 2 + 2
+}
+
 test "ranges and searches agree with a list" (positions: List<Position>, from: Edge, to: Edge) {
   var marks = marks_at(positions.map(at => at))
   all = marks.positions()

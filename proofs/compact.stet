@@ -144,7 +144,7 @@ pub spec fn Marks.fits_head(self, head: Int, body: [u8], units: Int) -> Bool {
   code >= 1
     and form_size(head) <= head_bytes + (units + 7) / 8
     and if code == spaced_code {
-      units > 2 * min_spaced and @is_spaced(number_at(body, 0), number)
+      units > 2 * min_spaced and @fits_spacing(number_at(body, 0), number)
     } else if code >= grid_code {
       @is_grid(code - grid_code + 1, number + 1)
     } else if code == bitmap_code {
