@@ -4,6 +4,7 @@ import farheap { FarHeap }
 import random
 import farheap/bus { Address, Bus, Cost }
 import farheap/chip { Chip }
+import ./blocks { fill }
 
 const large_chip = 8 << 20
 
@@ -94,6 +95,9 @@ fn transfers_afterward(seed: u32, shrinks: Bool) -> Int {
     address = keep_20_bytes(edit heap, address, shrinks)
   }
 
+  // A busy heap has no empty zones.
+  _ = fill(edit heap, heap.largest_block())
+
   before = Bus.traffic.transfers()
   for round in 0..10_000 {
     edit address = records[rng.below(records.size)]
@@ -116,5 +120,7 @@ fn transfers_afterward(seed: u32, shrinks: Bool) -> Int {
 test "shrinking any few small records doesn't make later calls dearer" (seed: u32) {
   set_time_limit(120s)
   copied = transfers_afterward(seed, shrinks: false)
-  expect transfers_afterward(seed, shrinks: true) <= copied * 5 / 4 + 40
+
+  // The free of a shrunk record may cost a few dozen transfers, once.
+  expect transfers_afterward(seed, shrinks: true) <= copied * 5 / 4 + 120
 }
