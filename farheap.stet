@@ -301,11 +301,8 @@ fn FarHeap.free_slowly(edit self, place: Place) fails HeapError {
     match verdict {
       :kept => return
       :bad => break
-      :no_room(stride) => {
-        spec before = @pending.zones
-        @shed_spares(stride)
-        proof weighs_less(@pending.zones, before, 0)
-      }
+      :no_room(stride) => @shed_from(@slabs.cut(stride))
+      :has_tail => @shed_from(place)
       :above_mark if not @pending.has_room() => {
         proof some_zone_is_marked(@pending, @layout)
         if @pending.fullest_of(@layout, @pending.zones) is some(zone) {
@@ -322,16 +319,19 @@ fn FarHeap.free_slowly(edit self, place: Place) fails HeapError {
   fail :bad_free(@layout.address_of(place))
 }
 
-fn FarHeap.shed_spares(edit self, stride: Stride) fails HeapError {
-  proved require @slabs.is_full(stride)
+// Lowers a slab's mark to a spare, or to a block that has a tail.
+fn FarHeap.shed_from(edit self, cut: Place) fails HeapError {
+  proved require @slabs.has_spare(cut.zone, cut.unit) or @slabs.has_tail(cut.zone, cut.unit + 1)
   claim never fails :no_room
   claim counted((old @wire).cost(), @wire.cost())
-  claim @pending.zones.is_subset_of((old self).pending.zones)
+  claim @pending.zones.weight() <= (old self).pending.zones.weight() by {
+    weighs_less(@pending.zones, (old self).pending.zones, 0)
+  }
+
   claim if succeeds { @total_marks() < (old self).total_marks() }
   claim @keeps_all(old self)
   claim if fails problem { @has_failed_fairly(old self, problem) }
 
-  cut = @slabs.cut(stride)
   if @slabs.unsent.has(cut.zone) { @update(cut.zone) }
   @lower_mark(cut.zone, cut.unit)
   proof one_mark_moved(old self, self, cut.zone)

@@ -84,9 +84,26 @@ test "a slab's holes serve other sizes before a request is refused" {
   expect heap.allocate(64) fails :no_room
 }
 
+test "a slab goes on after four shrinks, and what they gave back is used before a refusal" {
+  var heap = FarHeap(0, 1 << 16, zones: 16)
+  blocks = List.filled_by(heap.largest_block() / 64 * 16, _ => heap.allocate(64))
+  shrunk = [blocks[0], blocks[1], blocks[54], blocks[200]]
+  for address in shrunk { heap.shrink(address, 32) }
+  heap.free(blocks[30])
+  expect heap.allocate(64) == blocks[30] and heap.last_cost() == Cost {}
+
+  // Its whole slot comes back when a shrunk block is freed.
+  heap.free(blocks[1])
+  expect heap.allocate(64) == blocks[1] and heap.slabs.zones().count() == 16
+
+  tails = List.filled_by(3, _ => heap.allocate(32)).sorted()
+  expect tails == [blocks[0] + 32, blocks[54] + 32, blocks[200] + 32]
+  expect heap.allocate(32) fails :no_room
+}
+
 test "slabs are started again once one of those that shrinks ended is half full" {
   var heap = FarHeap(0, 1 << 16, zones: 16)
-  for _ in 0..3 { heap.shrink(heap.allocate(64), 32) }
+  for _ in 0..3 * 5 { heap.shrink(heap.allocate(64), 32) }
 
   // The first two of these are kept apart, in other zones than the rest.
   for _ in 0..heap.largest_block() / 128 + 3 { _ = heap.allocate(64) }

@@ -11,7 +11,7 @@ import ./page { Header, Page, Site, extent_runs_on }
 const hole_count = 8
 
 // The room for new headers, in bytes. Most take one.
-const header_bytes = 102
+const header_bytes = 94
 
 // A save keeps the lane's zone, and where each hole starts and ends.
 pub const stored_bytes = 1 + 4 * hole_count

@@ -12,7 +12,7 @@ inline fn FarHeap.carve_from_slab(edit self, stride: Stride) -> Place? {
     @layout.has_room_at(place, stride)
       and (not (old self).is_sound() or (@is_sound() and @has_gained(old self, place, stride)))
   } else {
-    @keeps_all(old self)
+    @keeps_all(old self) and every zone in 0..max_zones { @slabs.is_same_in(old @slabs, zone) }
   }
 
   place = @slabs.carve(stride) else {
@@ -58,6 +58,7 @@ inline fn FarHeap.free_in_slab(edit self, place: Place) -> Verdict {
   claim @slabs.changed_only(old @slabs, place.zone)
     and @slabs.mark_in(place.zone) == (old @slabs).mark_in(place.zone)
   claim if result is :no_room(stride) { @slabs.is_full(stride) }
+  claim if result is :has_tail { @slabs.has_tail(place.zone, place.unit + 1) }
   claim if result is :above_mark {
     place.unit >= max(@slabs.mark_in(place.zone), @slabs.run_end(place.zone))
   }
@@ -132,6 +133,7 @@ inline fn FarHeap.release_slab(edit self, zone: ZoneNumber) {
   proved require not @slabs.unsent.has(zone)
   claim @slabs.size_in(zone) == 0 and @changed_only(old self, zone)
   claim @keeps_others(old self, zone) and @keeps_zone(old self, zone)
+  claim zone >= @layout.zones or @keeps_all(old self) by { one_zone_changed(old self, self, zone) }
 
   @slabs.release(zone)
 }

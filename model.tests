@@ -90,7 +90,10 @@ fn read_marks(table: [u8], edit at: Int) -> List<Int> {
   if code == 15 {
     stride = Int(table.load_le16(at))
     at += 2
-    if stride >= 4096 { return (List.filled_by(number / 2 + 1, n => n * 2) + [stride - 4096]).sorted() }
+    if stride >= 4096 {
+      return (List.filled_by(number / 2 + 1, n => n * 2) + [stride - 4096]).sorted()
+    }
+
     return List.filled_by(number / stride + 1, n => number % stride + n * stride)
   }
 

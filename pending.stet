@@ -9,7 +9,7 @@ import ./page { Page }
 import ./zones { ZoneSet }
 
 // The room for them, in bytes.
-const capacity = 242
+const capacity = 234
 
 // `zones` are those that have frees waiting.
 pub type Pending { indexes: Keys<capacity>, pub readonly zones: ZoneSet }

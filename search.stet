@@ -42,6 +42,9 @@ fn FarHeap.refill(edit self, stride: Stride) -> Place? fails HeapError {
     if @slabs.mark(zone) + stride > @layout.zone_units or not @may_fit(zone, stride) { continue }
     _ = @sweep(zone, wants_holes: false)
     if @carve_from_slab(stride) is some(place) { return place }
+
+    // If it has room even so, its mark is stuck at a tail that can't be listed.
+    if @bounds[zone] >= stride { @release_slab(zone) }
   }
 
   if @layout.zones < min_zones_to_spare or @layout.zone_units < stride { return none }

@@ -150,8 +150,8 @@ fn FarHeap.keep_captures_apart(edit self, zone: ZoneNumber, units: Size) {
   }
 }
 
-// Frees the rest of the block that this unit is in. The zone can't stay a slab, since its blocks
-// are no longer all one size.
+// Frees the rest of the block that this unit is in. A slab's mark has to drop below it, until a
+// sweep lists the new tail.
 inline fn FarHeap.free_from(
   edit self,
   zone: ZoneNumber,
@@ -177,7 +177,7 @@ inline fn FarHeap.free_from(
   claim if was_right and @wire.is_intact { @is_sound_in(zone) }
 
   prove if was_right { @agrees_from(zone, 0) and @has_stored(zone, 0, max_pages) }
-  @release_slab(zone)
+  @slabs.lower_mark(zone, unit.round_down(2))
   page.start_hole(unit - page.site.first_unit)
   @bounds[zone] = @layout.zone_units
   @ledger = proof_only(@ledger.with_blocks(zone, @blocks(zone).cut_at(unit)))
@@ -191,5 +191,8 @@ inline fn FarHeap.free_from(
   proof if was_right and @wire.is_intact {
     prove @blocks(zone).match_headers(@headers(zone), 0, @layout.zone_units)
     prove @lane_agrees(zone) and @slab_agrees(zone)
+    headers_will_match(self, zone)
+    prove @agrees_from(zone, 0) and @is_on_chip_from(zone, 0)
+    prove @has_true_bound(zone) and @knows_if_full(zone)
   }
 }

@@ -9,6 +9,9 @@
 //
 // The lowest spare is always used first. That keeps the holes near the end of the last slab, and
 // so keeps the marks high.
+//
+// A block of two that has been shrunk leaves a hole of one unit, called a tail. Those below the
+// mark are listed too, so the mark can only pass a few.
 
 must only panic explicitly
 
@@ -18,6 +21,7 @@ import ./layout { Layout, Place, Units, ZoneNumber, max_units, max_zones }
 import ./marks { Stride, is_multiple }
 import ./page { Header, Page, RecordSize, Site, max_record }
 import ./spares { Spares }
+import ./tails { Tails }
 import ./zones { ZoneSet }
 
 pub const largest_units = 2
@@ -40,6 +44,7 @@ type Class {
 
 pub type Slabs {
   classes: [Class; largest_units],
+  tails: Tails,
 
   // A slab's mark. An ordinary zone has none, so its entry holds the size of its record instead.
   marks: [u16; max_zones],
@@ -51,13 +56,14 @@ pub type Slabs {
   claim every zone in 0..max_zones { @is_in_order(zone) }
 
 // What became of a free.
-pub type Verdict = kept | bad | no_room(Stride) | above_mark
+pub type Verdict = kept | bad | no_room(Stride) | has_tail | above_mark
 
 pub fn Slabs.new() -> Slabs {
   claim every zone in 0..max_zones { result.size_in(zone) == 0 }
 
   Slabs {
     classes: [Class {}; largest_units],
+    tails: Tails(),
     marks: [0; max_zones],
     unsent: ZoneSet(),
     with_frees: ZoneSet(),
@@ -157,6 +163,7 @@ pub inline fn Slabs.free(edit self, place: Place) -> Verdict {
         or @has_spare(zone, unit)
         or @mark_in(zone) <= unit < @run_end(zone))
     :no_room(stride) => @is_full(stride)
+    :has_tail => @has_tail(zone, unit + 1)
     :above_mark => unit >= max(@mark_in(zone), @run_end(zone))
   }
 
@@ -174,6 +181,7 @@ pub inline fn Slabs.free(edit self, place: Place) -> Verdict {
     }
   }
 
+  if @tails.follow(place) { return :has_tail }
   match class.spares.add(place) {
     :added => {}
     :duplicate => return :bad
@@ -193,7 +201,8 @@ pub fn Slabs.cut(self, stride: Stride) -> Place {
   @classes[stride - 1].spares.cut()
 }
 
-// Forgets the spares from this unit on. The slab has to have been swept since it last changed.
+// Forgets the spares and tails from this unit on. The slab has to have been swept since it last
+// changed.
 pub fn Slabs.lower_mark(edit self, zone: ZoneNumber, unit: Units) {
   proved require not @unsent.has(zone)
     and (@size_in(zone) == 0 or is_multiple(unit, @size_in(zone)))
@@ -201,11 +210,13 @@ pub fn Slabs.lower_mark(edit self, zone: ZoneNumber, unit: Units) {
   claim @mark_in(zone) == min((old self).mark_in(zone), unit) and @run_end(zone) == 0
   claim every at: Int {
     @has_spare(zone, at) == ((old self).has_spare(zone, at) and at < unit)
+      and @has_tail(zone, at) == ((old self).has_tail(zone, at) and at < unit)
   }
 
   stride = @stride(zone) else return
   edit class = @classes[stride - 1]
   class.spares.remove(zone, unit, max_units)
+  @tails.remove(zone, unit)
   @marks[zone] = min(@marks[zone], u16(unit))
   if class.run_zone == zone { class.run_end = 0 }
 }
@@ -227,6 +238,11 @@ pub fn Slabs.raise_mark(
   edit mark = @marks[zone]
   mark = max(mark, u16(from.round_down(stride)))
   if class.run_zone == zone { class.run_end = 0 }
+  if mark < from < to {
+    if not @tails.add(zone, from) { return false }
+    mark = u16(from + 1)
+  }
+
   if to - mark >= long_hole * stride {
     (class.run_zone, class.run_end) = (u8(zone), u16(to))
     return false
@@ -279,6 +295,7 @@ pub fn Slabs.mark_blocks(self, zone: ZoneNumber, stride: Stride, edit page: Page
   (first, mark) = (Int(page.site.first_unit), Int(@marks[zone]))
   page.fill(stride, page.edge(mark))
   if 0 <= mark - first < page.site.units { page.start_hole(mark - first) }
+  @tails.mark_in(zone, edit page)
   @classes[stride - 1].spares.free_in(zone, edit page)
 }
 
@@ -286,11 +303,15 @@ pub fn Slabs.mark_blocks(self, zone: ZoneNumber, stride: Stride, edit page: Page
 // been used again.
 pub fn Slabs.is_still_full(self, zone: ZoneNumber, bound: u16) -> Bool {
   claim if result {
-    bound < @size_in(zone) and every unit: Int { not @has_spare(zone, unit) }
+    bound < @size_in(zone)
+      and @has_no_tails(zone)
+      and every unit: Int { not @has_spare(zone, unit) }
   }
 
   stride = @stride(zone) else return false
-  bound < stride and not @classes[stride - 1].spares.has_any_in(zone)
+  bound < stride
+    and not @classes[stride - 1].spares.has_any_in(zone)
+    and not @tails.has_any_in(zone)
 }
 
 pub fn Slabs.set_swept(edit self, zone: ZoneNumber) {

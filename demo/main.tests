@@ -6,12 +6,12 @@ test "the sensor frees every reading that it stored, and can fill the chip again
   expect code == 0
   expect stdout.out.utf8_lossy() == """
     set up: 1 call, 2 transfers, 17 bytes
-    stored: 18,299 calls, 78 transfers, 695 bytes
+    stored: 18,299 calls, 78 transfers, 689 bytes
     refused: 1 call, 0 transfers, 0 bytes
-    freed: 18,299 calls, 913 transfers, 5132 bytes
-    stored: 18,499 calls, 190 transfers, 4097 bytes
+    freed: 18,299 calls, 914 transfers, 5140 bytes
+    stored: 18,499 calls, 219 transfers, 5625 bytes
     refused: 1 call, 31 transfers, 124 bytes
-    freed: 18,499 calls, 913 transfers, 13328 bytes
+    freed: 18,499 calls, 930 transfers, 14171 bytes
 
     """
 }

@@ -158,13 +158,13 @@ pub spec fn Blocks.holes_fit(self, from: Int, to: Int, bound: Int) -> Bool {
   }
 }
 
-// Whether each block has this size, and starts at a multiple of it.
+// Whether each block starts at a multiple of this size, and has it unless it has been shrunk.
 pub spec fn Blocks.is_slab(self, stride: Int, zone_units: Int) -> Bool {
   every unit in 0..zone_units {
     if is_multiple(unit, stride) {
       @owner(unit) == nobody or (@owner(unit) == unit and unit + stride <= zone_units)
     } else {
-      @owner(unit) == @owner(unit - 1)
+      @owner(unit) == @owner(unit - 1) or @owner(unit) == nobody
     }
   }
 }

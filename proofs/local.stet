@@ -132,7 +132,9 @@ proof fn spare_was_kept(before: FarHeap, after: FarHeap, place: Place) {
     slab_overlay_is_right(after, number, unit, after.headers(number).at(unit))
   }
 
-  if before.was_full(number) and not before.slabs.unsent.has(number) {
+  if before.was_full(number)
+      and not before.slabs.unsent.has(number)
+      and before.slabs.has_no_tails(number) {
     record_is_full(before, number)
   }
 
@@ -142,7 +144,7 @@ proof fn spare_was_kept(before: FarHeap, after: FarHeap, place: Place) {
 proof fn record_is_full(heap: FarHeap, zone: ZoneNumber) {
   require heap.slabs.size_in(zone) > 0 and heap.slab_agrees(zone)
   require heap.blocks(zone).match_headers(heap.headers(zone), 0, heap.layout.zone_units)
-  require every unit: Int { not heap.slabs.has_spare(zone, unit) }
+  require heap.slabs.has_no_tails(zone) and every unit: Int { not heap.slabs.has_spare(zone, unit) }
   claim heap.has_full_record(zone)
 
   (blocks, stride) = (heap.blocks(zone), heap.slabs.size_in(zone))

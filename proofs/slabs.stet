@@ -8,6 +8,9 @@ spec fn Slabs.is_in_order(self, zone: ZoneNumber) -> Bool {
   not (ones.zones.has(zone) and twos.zones.has(zone))
     and ones.is_in_order(zone, 1, @marks[zone])
     and twos.is_in_order(zone, 2, @marks[zone])
+    and (every unit: Int {
+      not @tails.has(zone, unit) or (twos.zones.has(zone) and unit < @marks[zone] and unit % 2 == 1)
+    })
     and (@unsent.has(zone) or not @with_frees.has(zone))
     and (ones.zones.has(zone)
       or twos.zones.has(zone)
@@ -70,6 +73,24 @@ pub spec fn Slabs.has_spare(self, zone: ZoneNumber, unit: Int) -> Bool {
   @classes[0].spares.has(zone, unit) or @classes[1].spares.has(zone, unit)
 }
 
+pub spec fn Slabs.has_tail(self, zone: ZoneNumber, unit: Int) -> Bool {
+  opaque
+
+  claim if result {
+    0 < unit < @mark_in(zone) and @size_in(zone) == 2 and unit % 2 == 1
+  }
+
+  @tails.has(zone, unit)
+}
+
+pub spec fn Slabs.has_no_tails(self, zone: ZoneNumber) -> Bool {
+  every unit: Int { not @has_tail(zone, unit) }
+}
+
+spec fn Slabs.has_same_tails(self, before: Slabs, zone: ZoneNumber) -> Bool {
+  every unit: Int { @has_tail(zone, unit) == before.has_tail(zone, unit) }
+}
+
 pub spec fn Slabs.is_full(self, stride: Stride) -> Bool { @classes[stride - 1].spares.is_full() }
 
 pub spec fn Slabs.is_within(self, plan: Layout) -> Bool {
@@ -83,7 +104,7 @@ pub spec fn Slabs.is_within(self, plan: Layout) -> Bool {
 pub spec fn Slabs.overlay(self, zone: ZoneNumber, unit: Int, header: Header) -> Header {
   if @size_in(zone) == 0 or unit > @mark_in(zone) { return header }
   if unit == @mark_in(zone) { return header.or_hole() }
-  if @has_spare(zone, unit) {
+  if @has_spare(zone, unit) or @has_tail(zone, unit) {
     :hole
   } else if is_multiple(unit, @size_in(zone)) {
     :block
@@ -103,6 +124,7 @@ pub spec fn Slabs.has_same_holes(self, before: Slabs, zone: ZoneNumber) -> Bool 
   @size_in(zone) == before.size_in(zone)
     and @mark_in(zone) == before.mark_in(zone)
     and (@run_end(zone) == before.run_end(zone) or @run_end(zone) == 0)
+    and @has_same_tails(before, zone)
     and every unit: Int { @has_spare(zone, unit) == before.has_spare(zone, unit) }
 }
 
@@ -121,6 +143,7 @@ pub spec fn Slabs.is_carved_from(
   @size_in(zone) == stride
     and before.size_in(zone) == stride
     and @run_end(zone) == before.run_end(zone)
+    and @has_same_tails(before, zone)
     and @unsent.has(zone)
     and @with_frees.has(zone) == before.with_frees.has(zone)
     and (every at: Int {
@@ -140,6 +163,8 @@ pub spec fn Slabs.has_kept(self, before: Slabs, zone: ZoneNumber, unit: Int) -> 
   @size_in(zone) == before.size_in(zone)
     and @mark_in(zone) == before.mark_in(zone)
     and @run_end(zone) == before.run_end(zone)
+    and @has_same_tails(before, zone)
+    and not @has_tail(zone, unit + 1)
     and @with_frees.has(zone)
     and @has_spare(zone, unit)
     and not before.has_spare(zone, unit)
@@ -154,10 +179,12 @@ pub spec fn Slabs.has_risen(self, before: Slabs, zone: ZoneNumber, from: Int, to
   start = max(before.mark_in(zone), if is_multiple(from, stride) { from } else { from - 1 })
   @size_in(zone) == stride
     and start <= @mark_in(zone) <= max(start, to)
-    and (@run_end(zone) == 0 or @run_end(zone) == to)
+    and (@run_end(zone) == 0 or (@run_end(zone) == to and from <= @mark_in(zone)))
     and every unit: Int {
       @has_spare(zone, unit)
-        == (before.has_spare(zone, unit)
-          or (start <= unit < @mark_in(zone) and is_multiple(unit, stride)))
+          == (before.has_spare(zone, unit)
+            or (max(start, from) <= unit < @mark_in(zone) and is_multiple(unit, stride)))
+        and @has_tail(zone, unit)
+          == (before.has_tail(zone, unit) or (unit == from and start < from < @mark_in(zone)))
     }
 }

@@ -46,8 +46,8 @@ spec fn FarHeap.lane_agrees(self, zone: ZoneNumber) -> Bool {
   }
 }
 
-// A slab's spares are exactly its holes below the mark, and its run is free. No free in the queue
-// is for either.
+// A slab's spares and tails are exactly its holes below the mark, and its run is free. No free in
+// the queue is for either.
 spec fn FarHeap.slab_agrees(self, zone: ZoneNumber) -> Bool {
   (blocks, stride, mark) = (@blocks(zone), @slabs.size_in(zone), @slabs.mark_in(zone))
   stride == 0
@@ -55,8 +55,11 @@ spec fn FarHeap.slab_agrees(self, zone: ZoneNumber) -> Bool {
       and blocks.is_slab(stride, @layout.zone_units)
       and blocks.is_free(mark, @slabs.run_end(zone))
       and (every unit in 0..mark {
-        not is_multiple(unit, stride)
-          or @slabs.has_spare(zone, unit) == (blocks.owner(unit) == nobody)
+        if is_multiple(unit, stride) {
+          @slabs.has_spare(zone, unit) == (blocks.owner(unit) == nobody)
+        } else {
+          @slabs.has_tail(zone, unit) == (blocks.owner(unit) != blocks.owner(unit - 1))
+        }
       })
       and every unit: Int {
         not @is_waiting(zone, unit) or unit >= max(mark, @slabs.run_end(zone))
@@ -102,13 +105,13 @@ spec fn FarHeap.has_true_bound(self, zone: ZoneNumber) -> Bool {
 // Whether the zone is a slab that had no room for a block at its last sweep.
 spec fn FarHeap.was_full(self, zone: ZoneNumber) -> Bool { @bounds[zone] < @slabs.size_in(zone) }
 
-// A slab that was full has a record that says so, up to its mark.
+// A slab that was full has a record that says so, up to its mark, unless it has tails.
 spec fn FarHeap.knows_if_full(self, zone: ZoneNumber) -> Bool {
   if not @was_full(zone) { return true }
   @slabs.run_end(zone) < @slabs.mark_in(zone) + @slabs.size_in(zone)
     and not @blank.has(zone)
     and if @slabs.unsent.has(zone) {
-      @has_full_record(zone)
+      @has_full_record(zone) or not @slabs.has_no_tails(zone)
     } else {
       every unit: Int { not @slabs.has_spare(zone, unit) }
     }

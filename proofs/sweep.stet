@@ -328,6 +328,7 @@ proof fn was_still_full(before: FarHeap, after: FarHeap, zone: ZoneNumber) {
     and after.blocks(zone) == before.blocks(zone)
   require after.lane == before.lane and after.pending == before.pending
   require after.slabs.has_same_holes(before.slabs, zone) and not after.slabs.unsent.has(zone)
+  require before.slabs.has_no_tails(zone)
   require before.was_full(zone) and every unit: Int { not before.slabs.has_spare(zone, unit) }
   claim after.is_sound_in(zone)
 
