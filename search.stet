@@ -235,8 +235,8 @@ fn FarHeap.passes_over(self, zone: ZoneNumber, units: Int) -> Bool {
   // The latest two blocks may be captures that are still open.
   if @skipped_zone is some(skipped) { return zone == skipped or zone == @lane.zone }
 
-  // In a zone that's half full, the lane would soon have to move again.
-  units <= small_units and not @sparse.has(zone)
+  // If the lane moved to a zone that's half full, it would soon have to move again.
+  units <= small_units and not @sparse.has(zone) and zone != @lane.zone
 }
 
 fn FarHeap.ordinary_zones(self) -> ZoneSet { ZoneSet.first(@layout.zones).without(@slabs.zones()) }

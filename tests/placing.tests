@@ -78,6 +78,12 @@ test "case 7: over half a zone is used briefly between batches" {
   expect load.run(18_000) succeeds
 }
 
+test "the lane goes on filling its zone after a sleep" {
+  set_time_limit(120s)
+  load = with_and_without_sleeps(small_chip, [:keep(85), :sleep, :brief(74), :sleep])
+  expect load.empty_zones_at_an_eighth() >= 55
+}
+
 test "two captures of one size are open at once" {
   set_time_limit(120s)
   load = with_and_without_sleeps(large_chip, [
