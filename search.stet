@@ -235,8 +235,11 @@ fn FarHeap.passes_over(self, zone: ZoneNumber, units: Int) -> Bool {
   // The latest two blocks may be captures that are still open.
   if @skipped_zone is some(skipped) { return zone == skipped or zone == @lane.zone }
 
-  // If the lane moved to a zone that's half full, it would soon have to move again.
-  units <= small_units and not @sparse.has(zone) and zone != @lane.zone
+  // The lane stays in a zone of one page until it's full, as it does when it has headers to send.
+  if zone == @lane.zone and @layout.pages() == 1 { return false }
+
+  // If it moved to a zone that's half full, it would soon have to move again.
+  units <= small_units and not @sparse.has(zone)
 }
 
 fn FarHeap.ordinary_zones(self) -> ZoneSet { ZoneSet.first(@layout.zones).without(@slabs.zones()) }
