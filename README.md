@@ -72,6 +72,34 @@ If the heap notices that its headers have been overwritten, that call and all la
 `:damaged`. But they have no checksum, so a flipped bit usually goes unnoticed, and the heap may
 then hand out memory that's in use.
 
+### Where blocks go
+**A request goes to the lowest zone that has room for it.** So the blocks that you keep gather at the
+low end, and the other zones stay whole for large requests. The heap bends that rule in two ways:
+- To save transfers, it keeps a few of one zone's holes ready, and uses those first. Requests of up
+  to 64 units fill that zone before they move on, and then pass over any that's half full. Larger
+  ones don't draw them into a new zone while they have room lower down.
+- A block right after an open capture would shut in the end that it gives back. So once you've shrunk
+  a block, the next ones are kept apart, in different holes or zones. Captures then pack tightly,
+  even if you store a reading or open one other capture before the shrink. That needs 16 zones or
+  more.
+
+**The limit is that the heap can't know how long a block will live.** Small blocks that you keep can
+end up between short-lived ones, and break their room into pieces. A third open capture isn't kept
+apart either. These loads repeat one round until a request is refused, with no saves:
+
+| Chip | Round | Rounds | Then in use | Rounds with a second heap |
+|-|-|-:|-:|-:|
+| 1 MiB | Use 1,280 bytes briefly, keep the latest 50 blocks of 512, and keep 96 | 1,408 | 17% | 9,024 |
+| 1 MiB | Use 500 bytes briefly, and keep 600 | 832 | 55% | 1,408 |
+| 8 MiB | Open three captures of 4,000 bytes, and shrink each to 100 | 2,732 | 14% | 17,000 |
+
+To avoid that, give those blocks a second heap, in another part of the chip. Here the short-lived
+ones have the last 64 KiB, as one zone, and the third capture has the last 3 MiB. Each heap has its
+own 1,024 bytes and its own save.
+
+Sleeping applies the frees that were waiting, so it can change where blocks go. That may cost a few
+empty zones, on a chip of any size.
+
 ### Sleep and power cuts
 Reopening gives exactly the blocks that were in use at the latest save, and undoes the allocations,
 shrinks and frees since. If the power fails in a save, it gives either that save or the one before.
@@ -91,6 +119,16 @@ memory that's in use. So before you move a heap, cancel its save by making a hea
 `reopen` fails with `:damaged` if there is a save, but its summary has been overwritten with
 something that makes no sense. A reopening that fails has written nothing.
 
+**Damage to a save can go unreported,** even if its summary is wiped to zeros, since saves have no
+checksum. Reopening may then give `:no_saved_heap`, an earlier save or a wrong bookmark, or the heap
+may hand out memory that's in use.
+
+**One damaged zone may stop all saving.** `reopen` and `allocate` may then succeed at each waking,
+and `save` fail with `:damaged`. There's no repair, but the heap hasn't touched what's in your
+blocks. To recover, reopen for the bookmark, and without allocating, read the records that you need
+and send or copy them elsewhere. Then make a new heap with the same start. You lose the save and
+every block, in all of the zones, so any record that you didn't copy is gone.
+
 ## How it works
 - Each zone has a record on the chip, apart from its blocks. It holds their headers, in about seven
   bits each or less, and the free list (marks.stet, page.stet). A zone of over 4,096 units has a
@@ -103,55 +141,54 @@ something that makes no sense. A reopening that fails has written nothing.
 - Frees wait in order of address, in a byte or two each. When there's no room for another, the zone
   with the most has them applied (pending.stet).
 - In a heap of 16 zones or more, blocks of one and two units get zones of their own, called slabs.
-  Most frees there are checked locally, and used again before the chip hears of them (slabs.stet).
+  Most frees there are checked locally, and used again before the chip hears of them (slabs.stet). A
+  new slab isn't started above three zones that are over half free.
 - A shrink sends its zone's waiting changes, starts a hole at the block's new end, and sweeps the
-  zone (shrink.stet). If that's a slab, it becomes an ordinary zone, and no slab for blocks of two
-  units is started while it's over half free.
+  zone (shrink.stet). Slabs can keep track of four shrunk blocks between them (tails.stet). One that
+  meets another becomes an ordinary zone.
 - A save writes the summary to the spare one of two slots, and then one byte to choose that slot
   (directory.stet, snapshot.stet). The records stay where they are. Before a zone's are next
   changed, they're copied to the spare half of its table, and reopening copies them back
   (backup.stet).
-- A heap that has been saved fills the zones that are part used before it starts on an empty one, so
-  that sleeping doesn't scatter its blocks (search.stet).
 
 ## Speed
 bench/sensor.stet keeps an 8 MiB chip 85% full of a sensor's records, through ten million
-allocations and as many frees. At 3.2 µs for a transfer and 0.1 µs for a byte, that takes 2.3 s on
-the wire. The processor takes 1 to 1.7 s more, including the benchmark's own work.
+allocations and as many frees. At 3.2 µs for a transfer and 0.1 µs for a byte, that takes 2.4 s on
+the wire. The processor takes 0.7 to 1.7 s more, including the benchmark's own work.
 
 These are the average costs of a call on a nearly full 8 MiB chip, from bench/main.stet:
 
 | Blocks | Freed | Zones | Blocks in use | Transfers | Bytes |
 |-|-|-:|-:|-:|-:|
 | Up to 64 bytes | Oldest first | 64 | 181,030 | under 0.01 | under 1 |
-| Up to 2,000 bytes | Oldest first | 64 | 12,892 | 0.02 | 2 |
-| Up to 64 bytes | At random | 64 | 181,030 | 0.05 | 7 |
-| Up to 2,000 bytes | At random | 64 | 11,814 | 0.52 | 82 |
-| Up to 64 bytes | At random | 4 | 181,212 | 1.09 | 159 |
+| Up to 2,000 bytes | Oldest first | 64 | 12,884 | 0.02 | 2 |
+| Up to 64 bytes | At random | 64 | 181,030 | 0.05 | 8 |
+| Up to 2,000 bytes | At random | 64 | 11,783 | 0.53 | 84 |
+| Up to 64 bytes | At random | 4 | 181,212 | 1.10 | 162 |
 
 Those chips are about 90% full. On a completely full one, where each request needs the block that
 was just freed, a request may read every record of that block's zone. With 100-byte blocks, a free
 and a request together then take about 4 transfers with 64 zones, 34 with 16, and 104 with 4.
 
-With default settings on a chip of up to 8 MiB, a shrink takes about 5 transfers, and a few more if
-it's the zone's first change since a save or a reopening. It reads all of its zone's records, so in
-large zones it takes more: about 61 with 4 zones on 8 MiB, or with 64 on 128 MiB.
+With default settings on a chip of up to 8 MiB, a shrink takes 3 to 5 transfers, and a few more if
+it's the zone's first change since a save or a reopening. A request that's placed on its own, because
+it's large or kept apart, takes about 3. Both read all of their zone's records, so in large zones
+they take more: about 61 with 4 zones on 8 MiB, or with 64 on 128 MiB.
 
-Making a heap takes 2 or 3 transfers. One that's never saved takes no others that it didn't before
-there were saves. Reopening takes 2 if no record has changed since the save, and otherwise also
-copies back the records of each zone that has. These are the averages for reopening, allocating 40
-bytes and saving:
+Making a heap takes 2 or 3 transfers. Reopening takes 2 if no record has changed since the save, and
+otherwise also copies back the records of each zone that has. These are the averages for reopening,
+allocating 40 bytes and saving:
 
 | Chip | Zones | What it holds | Transfers | Bytes |
 |-|-:|-|-:|-:|
 | 8 MiB | 64 | Nothing, at first | 10 | 659 |
 | 8 MiB | 64 | A full load of a sensor's records, with 17% then freed | 11 | 1,188 |
-| 8 MiB | 64 | Blocks arranged to make the zones' records long | 10 | 4,232 |
+| 8 MiB | 64 | Blocks arranged to make the zones' records long | 11 | 4,240 |
 | 8 MiB | 4 | Nothing, at first | 121 | 1,853 |
 | 128 MiB | 64 | Nothing, at first | 290 | 4,212 |
 
 The last two have large zones, whose records are all backed up together. Backups also slow a busy
-heap: with a save every 10,000 calls, bench/sensor.stet's load takes 4.8 s on the wire.
+heap: with a save every 10,000 calls, bench/sensor.stet's load takes 4.0 s on the wire.
 
 ## What's proved
 Here "the tables" are the part of the region that the heap keeps for its headers and saves.
@@ -210,15 +247,15 @@ plain decoder of their own.
 - Which regions `FarHeap` accepts, and that its zones use nearly all of the region.
 - A heap takes at most 1,024 bytes. test/stack.sh checks the limit on the stack against the
   compiler's count of the deepest call.
-- How few transfers a call takes, and the bursts.
-- A run of shrunk blocks packs tightly, and isn't scattered over the zones. REVIEWS.md has runs
-  where that fails.
-- A wiped record is reported as `:damaged`.
+- How few transfers a call takes, and the bursts. test/sensor.sh holds the benchmark to its limits on
+  the wire, and its processor time is measured by hand.
+- All of "Where blocks go", with and without sleeps, and with loads drawn at random.
+- A few shrinks of small records cost a busy heap about as much as copying them.
+- A wiped record is reported as `:damaged`, and you can recover from it as above.
 - Reopening finds a save if its settings are the same, and otherwise fails with `:no_saved_heap`.
   Junk would have to match 17 bytes to pass for one.
 - A new heap cancels a save. If that's cut, or the first save is, there's a whole save or none. The
   tests cut every write of those, with six kinds of junk, and cut the other calls too.
-- The cost of waking, and that sleeping doesn't scatter blocks. It can scatter shrunk ones, as
-  REVIEWS.md shows.
+- The cost of waking, and that a save made by an earlier version reopens.
 - The package can be released with a driver of your own, in C (test/firmware.sh) or in Stet
   (slow/importer.sh). The second takes minutes, so run it by hand after changing a proof.
