@@ -63,9 +63,11 @@ simd fn FarHeap.cut_block(edit self, place: Place, units: Size) -> Size?
   if @blank.has(zone) { fail ShrinkError.not_a_block }
   for number in first..@layout.pages() {
     invariant counted((old @wire).cost(), @wire.cost()) and @keeps_others(old self, zone)
+    invariant number == first or @layout.page_start(number) <= end
+
+    // Reading the pages so far has changed nothing.
     invariant @is_settled(zone) and @ledger == old @ledger and not @blank.has(zone)
     invariant @keeps_all(old self) and @has_unsent(zone) == (old self).has_unsent(zone)
-    invariant number == first or @layout.page_start(number) <= end
 
     // The block has run on through the pages so far.
     invariant if was_right and @wire.is_intact and number > first {
@@ -191,8 +193,6 @@ inline fn FarHeap.free_from(
   proof if was_right and @wire.is_intact {
     prove @blocks(zone).match_headers(@headers(zone), 0, @layout.zone_units)
     prove @lane_agrees(zone) and @slab_agrees(zone)
-    headers_will_match(self, zone)
     prove @agrees_from(zone, 0) and @is_on_chip_from(zone, 0)
-    prove @has_true_bound(zone) and @knows_if_full(zone)
   }
 }

@@ -62,7 +62,6 @@ fn FarHeap.sweep(edit self, zone: ZoneNumber, wants_holes: Bool) -> Survey fails
   var sweep = Sweep { survey: Survey(wants_holes), rising: slab }
   for number in 0..@layout.pages() {
     invariant @changed_only(old self, zone) and @keeps_others(old self, zone)
-    invariant @slabs.size_in(zone) == (slab else 0) and sweep.survey.wants_holes == wants_holes
     invariant @has_only_drained(old self, zone, sweep.bad)
 
     // The pages before this one are up to date on the chip, and their holes have been seen.

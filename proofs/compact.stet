@@ -158,8 +158,6 @@ pub proof fn head_of(set: Marks, bytes: [u8], units: Int) {
   require set.starts(bytes, units)
   claim set.fits_head(number_at(bytes, 0), bytes[head_bytes..], units)
   claim is_head(number_at(bytes, 0), units)
-
-  prove number_at(bytes, 0) / 4096 != spaced_code or set.contains(number_at(bytes, 0) % 4096)
 }
 
 // Grids and strides.

@@ -129,7 +129,6 @@ pub proof fn half_changed(save: Save, before: Memory, after: Memory, zone: ZoneN
   )
   claim save.is_on(after) and save.has_same_marks(before, after)
 
-  prove save.has_same_marks(before, after)
   prove every other in 0..save.plan.zones {
     save.marked_half(after, other) is some(marked) and save.is_in(marked, after, other)
   } by {

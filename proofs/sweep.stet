@@ -234,12 +234,6 @@ proof fn known_page_fits(heap: FarHeap, zone: ZoneNumber, number: Int, page: Pag
   }
 
   claim heap.will_fit(zone, page)
-
-  if not heap.blank.has(zone) {
-    prove every unit in page.site.first_unit..page.site.end() {
-      heap.blocks(zone).allows(unit, heap.overlay(zone, unit, page.header(unit)))
-    }
-  }
 }
 
 // All that such a page can have from the mark on is the odd unit at the end of its zone.
@@ -301,8 +295,6 @@ proof fn mark_stayed_below(before: FarHeap, after: FarHeap, zone: ZoneNumber, en
 
   prove every unit in end..after.layout.zone_units {
     after.blocks(zone).allows(unit, after.overlay(zone, unit, after.headers(zone).at(unit)))
-  } by {
-    slab_overlay_is_right(after, zone, unit, after.headers(zone).at(unit))
   }
 }
 
