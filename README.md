@@ -73,15 +73,15 @@ If the heap notices that its headers have been overwritten, that call and all la
 then hand out memory that's in use.
 
 ### Where blocks go
-**A request goes to the lowest zone that has room for it.** So the blocks that you keep gather at the
-low end, and the other zones stay whole for large requests. The heap bends that rule in two ways:
+**A request goes to the lowest zone that has room for it.** So the blocks that you keep gather at
+the low end, and the other zones stay whole for large requests. The heap bends that rule in two ways:
 - To save transfers, it keeps a few of one zone's holes ready, and uses those first. Requests of up
   to 64 units fill that zone before they move on, and then pass over any that's half full. Larger
   ones don't draw them into a new zone while they have room lower down.
-- A block right after an open capture would shut in the end that it gives back. So once you've shrunk
-  a block, the next ones are kept apart, in different holes or zones. Captures then pack tightly,
-  even if you store a reading or open one other capture before the shrink. That needs 16 zones or
-  more.
+- A block right after an open capture would shut in the end that it gives back. So once you've
+  shrunk a block, the next ones are kept apart, in different holes or zones. Captures then pack
+  tightly, even if you store a reading or open one other capture before the shrink. That needs 16
+  zones or more.
 
 **The limit is that the heap can't know how long a block will live.** Small blocks that you keep can
 end up between short-lived ones, and break their room into pieces. A third open capture isn't kept
@@ -171,9 +171,9 @@ was just freed, a request may read every record of that block's zone. With 100-b
 and a request together then take about 4 transfers with 64 zones, 34 with 16, and 104 with 4.
 
 With default settings on a chip of up to 8 MiB, a shrink takes 3 to 5 transfers, and a few more if
-it's the zone's first change since a save or a reopening. A request that's placed on its own, because
-it's large or kept apart, takes about 3. Both read all of their zone's records, so in large zones
-they take more: about 61 with 4 zones on 8 MiB, or with 64 on 128 MiB.
+it's the zone's first change since a save or a reopening. A request that's placed on its own,
+because it's large or kept apart, takes about 3. Both read all of their zone's records, so in large
+zones they take more: about 61 with 4 zones on 8 MiB, or with 64 on 128 MiB.
 
 Making a heap takes 2 or 3 transfers. Reopening takes 2 if no record has changed since the save, and
 otherwise also copies back the records of each zone that has. These are the averages for reopening,
@@ -247,9 +247,9 @@ plain decoder of their own.
 - Which regions `FarHeap` accepts, and that its zones use nearly all of the region.
 - A heap takes at most 1,024 bytes. test/stack.sh checks the limit on the stack against the
   compiler's count of the deepest call.
-- How few transfers a call takes, and the bursts. test/sensor.sh holds the benchmark to its limits on
-  the wire, and its processor time is measured by hand.
-- All of "Where blocks go", with and without sleeps, and with loads drawn at random.
+- How few transfers a call takes, and the bursts. test/sensor.sh holds the benchmark to its limits
+  on the wire, and its processor time is measured by hand.
+- Where blocks go, and how well they pack, on fixed loads and on loads drawn at random.
 - A few shrinks of small records cost a busy heap about as much as copying them.
 - A wiped record is reported as `:damaged`, and you can recover from it as above.
 - Reopening finds a save if its settings are the same, and otherwise fails with `:no_saved_heap`.
