@@ -74,10 +74,12 @@ then hand out memory that's in use.
 
 ### Where blocks go
 **A request goes to the lowest zone that has room for it.** So the blocks that you keep gather at
-the low end, and the other zones stay whole for large requests. The heap bends that rule in two ways:
+the low end, and the other zones stay whole for large requests. The heap bends that rule in two
+ways:
 - To save transfers, it keeps a few of one zone's holes ready, and uses those first. Requests of up
   to 64 units fill that zone before they move on, and then pass over any that's half full. Larger
-  ones don't draw them into a new zone while they have room lower down.
+  ones don't draw them into a new zone while they have room lower down. Blocks of one or two units
+  mostly get zones of their own.
 - A block right after an open capture would shut in the end that it gives back. So once you've
   shrunk a block, the next ones are kept apart, in different holes or zones. Captures then pack
   tightly, even if you store a reading or open one other capture before the shrink. That needs 16
@@ -231,8 +233,8 @@ including bad frees:
   blocks' addresses and sizes. This whole list then holds for the reopened heap too. That reopening
   finds the save and succeeds is only tested.
 
-Once a read of the tables returns anything but what the heap last wrote or read there, only the first
-list holds. The proofs call that condition `is_intact`, in wire.stet.
+Once a read of the tables returns anything but what the heap last wrote or read there, only the
+first list holds. The proofs call that condition `is_intact`, in wire.stet.
 
 Most of the claims are on the seven calls in farheap.stet. The rule on cuts is a condition of
 `Wire.write`. The claims on what reopening gives are on `wake` in saves.stet, which does all of
