@@ -148,6 +148,12 @@ fn FarHeap.move_lane(edit self, zone: ZoneNumber, survey: Survey, units: Int) ->
     proof if is_trusted and @wire.is_intact { lane_has_left(sent, self, zone) }
   }
 
+  // Without these two, the proof takes a long search.
+  prove if is_trusted and @wire.is_intact { @keeps_others(old self, zone) }
+  prove if is_trusted and @wire.is_intact {
+    @is_sound_in(zone) and @has_gained_in(old self, place, units)
+  }
+
   proof one_zone_changed(old self, self, zone)
   place
 }
