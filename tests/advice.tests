@@ -3,10 +3,8 @@
 import farheap { FarHeap }
 import farheap/bus { Address, Bus }
 import farheap/chip { Chip }
-import ./loads { Load }
-
-const small_chip = 1 << 20
-const large_chip = 8 << 20
+import ./helpers/loads { Load }
+import ./helpers/chips { large_chip, reopened, small_chip, tiny_chip }
 
 with Bus = Chip.new(large_chip)
 
@@ -18,8 +16,8 @@ test "a heap of their own for short-lived blocks lets the kept ones pack" {
   expect load.run(together) succeeds
   expect load.run(together + 1) fails :no_room
 
-  split = small_chip - (64 << 10)
-  var lasting = FarHeap(0, split), passing = FarHeap(split, 64 << 10, zones: 1)
+  split = small_chip - tiny_chip
+  var lasting = FarHeap(0, split), passing = FarHeap(split, tiny_chip, zones: 1)
   var batches = Deque<Address>()
   for _ in 0..apart {
     passing.free(passing.allocate(brief))
@@ -57,7 +55,7 @@ test "if a damaged zone stops all saving, the saved records can be read, and a n
   // This is the first zone's record.
   Bus.write(6912, [u8(0); 64])
   for _ in 0..3 {
-    heap = FarHeap.reopen(0, small_chip).0
+    heap = reopened(small_chip, bookmark: u64(record))
     _ = heap.allocate(1000)
     expect heap.save(0) fails :damaged
   }

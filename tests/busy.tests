@@ -4,9 +4,8 @@ import farheap { FarHeap }
 import random
 import farheap/bus { Address, Bus, Cost }
 import farheap/chip { Chip }
-import ./blocks { fill }
-
-const large_chip = 8 << 20
+import ./helpers/blocks { fill }
+import ./helpers/chips { large_chip, sleep }
 
 with Bus = Chip.new(large_chip)
 
@@ -107,10 +106,7 @@ fn transfers_afterward(seed: u32, shrinks: Bool) -> Int {
     match pause {
       :no_pause => {}
       :flush => heap.flush()
-      :sleep => {
-        heap.save(0)
-        heap = FarHeap.reopen(0, large_chip).0
-      }
+      :sleep => sleep(edit heap, large_chip)
     }
   }
 

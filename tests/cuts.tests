@@ -4,9 +4,7 @@ import farheap { FarHeap, ReopenError }
 import farheap/bus { Bus }
 import farheap/chip { Chip }
 import ../power { Junk, Recorder, after_cut, chip_with }
-
-const region = 1 << 20
-const zone_bytes = 14_432
+import ./helpers/chips { small_chip, small_zone }
 
 // The chip ends where the tables do, so that touching a block would panic.
 with Bus = Chip.new(64 * 1920)
@@ -16,13 +14,13 @@ type Found = nothing | save(u64, Int)
 
 fn look(take chip: Chip) -> Found {
   with Bus = edit chip {
-    (reopened, bookmark) = FarHeap.reopen(0, region) catch ReopenError.no_saved_heap {
+    (woken, bookmark) = FarHeap.reopen(0, small_chip) catch ReopenError.no_saved_heap {
       return :nothing
     }
 
-    var heap = reopened, room = 0
+    var heap = woken, room = 0
     loop {
-      _ = heap.allocate(zone_bytes) catch :no_room { return :save(bookmark, room) }
+      _ = heap.allocate(small_zone) catch :no_room { return :save(bookmark, room) }
       room += 1
     }
   }
@@ -33,7 +31,7 @@ fn look_despite_cuts(chip: Chip) -> Found {
   var recorder = Recorder {}
   with Bus = copy chip {
     with Bus = edit recorder {
-      _ = FarHeap.reopen(0, region) catch ReopenError.no_saved_heap {}
+      _ = FarHeap.reopen(0, small_chip) catch ReopenError.no_saved_heap {}
     }
   }
 
@@ -49,8 +47,8 @@ fn look_despite_cuts(chip: Chip) -> Found {
 
 test "case 3: a cut gives the save before it or the one under way, and the same each time" {
   set_time_limit(120s)
-  var heap = FarHeap(0, region), recorder = Recorder {}
-  blocks = List.filled_by(10, _ => heap.allocate(zone_bytes))
+  var heap = FarHeap(0, small_chip), recorder = Recorder {}
+  blocks = List.filled_by(10, _ => heap.allocate(small_zone))
   heap.save(1)
 
   chip = chip_with(Bus.memory)
@@ -59,7 +57,7 @@ test "case 3: a cut gives the save before it or the one under way, and the same 
 
     // This empties their zones, so that the next blocks' records go over the saved ones.
     if each(false, true) { heap.flush() }
-    for _ in 0..20 { _ = heap.allocate(zone_bytes) }
+    for _ in 0..20 { _ = heap.allocate(small_zone) }
     heap.flush()
   }
 
@@ -75,10 +73,10 @@ test "case 3: a cut gives the save before it or the one under way, and the same 
 }
 
 test "a first save that's cut gives that save or none, and never one that was canceled" {
-  var earlier = FarHeap(0, region)
+  var earlier = FarHeap(0, small_chip)
   for _ in 0..each(0, 1, 2) { earlier.save(9) }
 
-  var heap = FarHeap(0, region), recorder = Recorder {}
+  var heap = FarHeap(0, small_chip), recorder = Recorder {}
   _ = heap.allocate(100)
   chip = chip_with(Bus.memory)
   with Bus = edit recorder { heap.save(1) }
@@ -91,15 +89,15 @@ test "a first save that's cut gives that save or none, and never one that was ca
 }
 
 test "a new heap that's cut leaves the latest save whole or none, and never an earlier one" {
-  var heap = FarHeap(0, region), recorder = Recorder {}
+  var heap = FarHeap(0, small_chip), recorder = Recorder {}
   saves = each(1, 2, 3)
   for n in 1..=saves {
-    _ = heap.allocate(zone_bytes)
+    _ = heap.allocate(small_zone)
     heap.save(u64(n))
   }
 
   chip = chip_with(Bus.memory)
-  with Bus = edit recorder { _ = FarHeap(0, region, zones: each(64, 4)) }
+  with Bus = edit recorder { _ = FarHeap(0, small_chip, zones: each(64, 4)) }
   for at in 0..=recorder.writes.size {
     for junk in Junk.all {
       cut = after_cut(chip, recorder.writes, at, junk)
@@ -107,7 +105,7 @@ test "a new heap that's cut leaves the latest save whole or none, and never an e
       expect found == :nothing
         or (found == :save(u64(saves), 64 - saves) and at < recorder.writes.size)
       with Bus = take cut {
-        expect FarHeap.reopen(0, region, zones: 4) fails ReopenError.no_saved_heap
+        expect FarHeap.reopen(0, small_chip, zones: 4) fails ReopenError.no_saved_heap
       }
     }
   }

@@ -5,11 +5,9 @@ import farheap { FarHeap }
 import random
 import farheap/bus { Bus, Cost }
 import farheap/chip { Chip }
-import ./blocks { fill }
-import ./loads { Load, Step, any_size }
-
-const small_chip = 1 << 20
-const large_chip = 8 << 20
+import ./helpers/blocks { fill }
+import ./helpers/loads { Load, Step, any_size }
+import ./helpers/chips { large_chip, large_zone, paged_chip, small_chip, small_zone }
 
 with Bus = Chip.new(large_chip)
 
@@ -53,7 +51,7 @@ test "case 3: large and small captures take turns" {
 test "case 4: a whole zone is used briefly between small blocks" {
   var round: List<Step> = [:open(:a, 64), :shrink(:a, 32)]
   if each(false, true) { round = [:keep(96)] }
-  load = with_and_without_sleeps(small_chip, round + [:brief(14_432), :sleep])
+  load = with_and_without_sleeps(small_chip, round + [:brief(small_zone), :sleep])
   expect load.empty_zones(100) >= 60
 }
 
@@ -97,9 +95,9 @@ test "two captures of one size are open at once" {
   expect load.run(25_000) succeeds
 }
 
-test "two captures that span pages are open at once" with Bus = Chip.new(16 << 20) {
+test "two captures that span pages are open at once" with Bus = Chip.new(paged_chip) {
   set_time_limit(120s)
-  load = with_and_without_sleeps(16 << 20, [
+  load = with_and_without_sleeps(paged_chip, [
     :open(:a, 70_000),
     :open(:b, 70_000),
     :shrink(:a, 1000),
@@ -110,8 +108,8 @@ test "two captures that span pages are open at once" with Bus = Chip.new(16 << 2
 }
 
 test "a capture that spans pages is followed by the next, with no search"
-    with Bus = Chip.new(16 << 20) {
-  var heap = FarHeap(0, 16 << 20)
+    with Bus = Chip.new(paged_chip) {
+  var heap = FarHeap(0, paged_chip)
   first = heap.allocate(70_000)
   heap.shrink(first, 1000)
   expect heap.allocate(70_000) == first + 1024 and heap.last_cost() == Cost {}
@@ -126,7 +124,7 @@ test "a heap of few zones doesn't spend them on keeping captures apart" {
 
 // A chip, and the size of its zones.
 fn any_chip(edit rng: random.Rng) -> (Size, Size) {
-  if rng.chance(0.8) { (small_chip, 14_432) } else { (large_chip, 116_384) }
+  if rng.chance(0.8) { (small_chip, small_zone) } else { (large_chip, large_zone) }
 }
 
 test "captures pack tightly, whatever their size and whenever a reading is stored" (seed: u32) {

@@ -6,24 +6,13 @@ import farheap { FarHeap, LayoutError, ReopenError, ShrinkError }
 import random
 import farheap/bus { Address, Bus, Cost }
 import farheap/chip { Chip }
-import ./blocks { Clutter, clutter, fill, overlap }
+import ./helpers/blocks { Clutter, clutter, fill, free_now, overlap }
 import ../power { chip_with }
-
-const small_chip = 1 << 20
-const large_chip = 8 << 20
+import ./helpers/chips {
+  large_chip, large_zone, reopened, sleep, small_chip, small_zone, tiny_chip,
+}
 
 with Bus = Chip.new(small_chip)
-
-fn free_now(edit heap: FarHeap, address: Address) {
-  heap.free(address)
-  heap.flush()
-}
-
-fn reopened(size: Size = small_chip, zones: farheap.ZoneCount = 64, bookmark: u64 = 0) -> FarHeap {
-  (heap, found) = FarHeap.reopen(0, size, zones: zones)
-  expect found == bookmark
-  heap
-}
 
 fn expect_no_save(start: Address = 0, size: Size = small_chip, unit: Int = 32, zones: Int = 64) {
   writes = Bus.traffic.writes
@@ -32,18 +21,17 @@ fn expect_no_save(start: Address = 0, size: Size = small_chip, unit: Int = 32, z
 }
 
 test "case 1: exactly the blocks that were in use are, and they keep their bytes" {
-  var first = FarHeap(0, small_chip)
-  (a, b, c) = (first.allocate(100), first.allocate(100), first.allocate(100))
+  var heap = FarHeap(0, small_chip)
+  (a, b, c) = (heap.allocate(100), heap.allocate(100), heap.allocate(100))
   for n, address in [a, b, c] { Bus.write(address, [u8(n + 1); 100]) }
-  first.free(b)
-  first.save(u64.max_value())
+  heap.free(b)
+  sleep(edit heap, small_chip, bookmark: u64.max_value())
 
-  var heap = reopened(bookmark: u64.max_value())
   rest = fill(edit heap, 32)
   expect rest.size == 28_856
   expect not rest.any(other => overlap(other, 32, a, 100) or overlap(other, 32, c, 100))
 
-  heap = reopened(bookmark: u64.max_value())
+  heap = reopened(small_chip, bookmark: u64.max_value())
   expect Bus.memory[a..a + 100] == [u8(1); 100] and Bus.memory[c..c + 100] == [u8(3); 100]
   expect free_now(edit heap, a) succeeds
   expect free_now(edit heap, b) fails :bad_free(b)
@@ -51,16 +39,16 @@ test "case 1: exactly the blocks that were in use are, and they keep their bytes
 
 test "case 2: a free and an allocation after the save are undone" {
   var first = FarHeap(0, small_chip)
-  blocks = List.filled_by(64, _ => first.allocate(14_432))
+  blocks = List.filled_by(64, _ => first.allocate(small_zone))
   first.save(1)
   first.free(blocks[0])
   _ = first.allocate(32)
   first.flush()
 
-  var heap = reopened(bookmark: 1)
+  var heap = reopened(small_chip, bookmark: 1)
   expect heap.allocate(1) fails :no_room
   heap.free(blocks[0])
-  expect heap.allocate(14_432) == blocks[0]
+  expect heap.allocate(small_zone) == blocks[0]
 }
 
 test "case 4: a chip that has never had a heap has no save" {
@@ -82,7 +70,7 @@ test "case 4: a save is only found with its own settings, and a new heap cancels
   expect_no_save(unit: 64)
   expect_no_save(size: small_chip - 1)
   expect_no_save(start: 1, size: small_chip - 1)
-  _ = reopened(bookmark: 1)
+  _ = reopened(small_chip, bookmark: 1)
 
   expect FarHeap(0, small_chip, zones: each(64, 4)).last_cost().transfers() <= 4
   expect_no_save()
@@ -116,13 +104,12 @@ test "case 5: a save that reports a bad free saves nothing" {
   expect first.save(2) fails :bad_free(a + 32)
 
   with Bus = chip_with(Bus.memory) {
-    var copied = reopened(bookmark: 1)
+    var copied = reopened(small_chip, bookmark: 1)
     expect_only(edit copied, [a], 1000)
   }
 
-  first.save(2)
-  var heap = reopened(bookmark: 2)
-  expect_only(edit heap, [a, b], 1000)
+  sleep(edit first, small_chip, bookmark: 2)
+  expect_only(edit first, [a, b], 1000)
 }
 
 // Checks that these are the only blocks in use, in a heap of 28,864 units.
@@ -154,15 +141,13 @@ test "case 6: a sensor that sleeps after each block wakes cheaply, and keeps its
   for n in 1..blocks.size { expect blocks[n - 1] + 40 <= blocks[n] }
   expect total.transfers() <= 20 * 10_000 and total.bytes <= 5000 * 10_000
   var heap = reopened(large_chip, bookmark: 10_000)
-  expect fill(edit heap, 116_384).size == 58
+  expect fill(edit heap, large_zone).size == 58
 }
 
 test "case 7: the smallest region at the default unit can be saved" with Bus = Chip.new(191) {
-  var first = FarHeap(0, 191, zones: 1)
-  address = first.allocate(32)
-  first.save(7)
-
-  var heap = reopened(191, zones: 1, bookmark: 7)
+  var heap = FarHeap(0, 191, zones: 1)
+  address = heap.allocate(32)
+  sleep(edit heap, 191, zones: 1, bookmark: 7)
   expect heap.allocate(1) fails :no_room
   heap.free(address)
   expect heap.allocate(1) == address
@@ -192,8 +177,8 @@ test "what a reopening has undone doesn't have to be undone again" {
   for address in blocks[..blocks.size / 2] { first.free(address) }
   _ = fill(edit first, 100)
 
-  expect reopened().last_cost().writes > 0
-  expect reopened().last_cost().transfers() == 2
+  expect reopened(small_chip).last_cost().writes > 0
+  expect reopened(small_chip).last_cost().transfers() == 2
 }
 
 // The tables as version 3bd8b4c left them, on a chip of zeros. It had made a slab of each size,
@@ -219,7 +204,7 @@ test "a save that an earlier version made reopens with the same blocks and bookm
 
   addresses = [8192, 8256, 11_712, 11_776, 15_232, 18_752, 22_272, 22_496, 25_792, 28_320]
   sizes = [32, 32, 32, 64, 512, 3520, 224, 2528, 2528, 96]
-  var heap = reopened(1 << 16, zones: 16, bookmark: 77)
+  var heap = reopened(tiny_chip, zones: 16, bookmark: 77)
   expect fill(edit heap, 32).size == 16 * 110 - sizes.sum() / 32
   for n, address in addresses {
     expect heap.shrink(address, sizes[n]) succeeds
@@ -235,10 +220,7 @@ fn zones_left(requests: [Request], sleeps: Bool) -> Int {
     for request in requests {
       address = heap.allocate(request.bytes) catch :no_room { return 0 }
       if request.is_kept { stored += request.bytes.round_up(32) } else { heap.free(address) }
-      if sleeps {
-        heap.save(0)
-        heap = reopened(large_chip)
-      }
+      if sleeps { sleep(edit heap, large_chip) }
     }
   }
 
@@ -257,7 +239,7 @@ test "sleeping doesn't scatter small blocks that come between large ones"
     with Bus = Chip.new(large_chip) {
   set_time_limit(120s)
   var requests = List.filled(each(1, 9, 49), Request { bytes: 3000 })
-  requests.push(Request { bytes: each(20_000, 70_000, 116_384), is_kept: each(true, false) })
+  requests.push(Request { bytes: each(20_000, 70_000, large_zone), is_kept: each(true, false) })
 
   // Some of these scatter blocks with no sleeping, and even over all of the zones.
   expect zones_left(requests, sleeps: true) >= max(zones_left(requests, sleeps: false), 48)

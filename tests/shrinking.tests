@@ -5,10 +5,8 @@ import farheap { FarHeap, HeapError, ShrinkError }
 import random
 import farheap/bus { Address, Bus, Cost }
 import farheap/chip { Chip }
-import ./blocks { Clutter, clutter, fill, overlap }
-
-const small_chip = 1 << 20
-const large_chip = 8 << 20
+import ./helpers/blocks { Clutter, clutter, fill, overlap }
+import ./helpers/chips { large_chip, reopened, sleep, small_chip, small_zone }
 
 with Bus = Chip.new(small_chip)
 
@@ -26,7 +24,7 @@ test "case 1: the end of a block is used again, and the rest keeps its bytes" {
 
 test "case 2: a full heap gets a hole of exactly the freed units" {
   var heap = FarHeap(0, small_chip)
-  blocks = List.filled_by(64, _ => heap.allocate(14_432))
+  blocks = List.filled_by(64, _ => heap.allocate(small_zone))
   heap.shrink(blocks[0], 4000)
   expect heap.allocate(10_433) fails :no_room
   expect heap.allocate(10_432) == blocks[0] + 4000
@@ -50,7 +48,7 @@ test "case 4: a block can be shrunk again, down to one unit, and then freed" {
   expect heap.shrink(a, 33) fails ShrinkError.too_large
   heap.free(a)
   heap.flush()
-  expect fill(edit heap, 14_432).size == 64
+  expect fill(edit heap, small_zone).size == 64
 }
 
 test "case 5: only the start of a block can be shrunk" {
@@ -82,13 +80,10 @@ test "case 6: a run of captures packs tightly, and its shrinks are cheap" {
 }
 
 test "case 7: a save keeps a block's new size" {
-  var first = FarHeap(0, small_chip)
-  first.shrink(first.allocate(1000), 100)
-  first.save(5)
-
-  (reopened, bookmark) = FarHeap.reopen(0, small_chip)
-  var heap = reopened
-  expect bookmark == 5 and fill(edit heap, 32).size == 28_860
+  var heap = FarHeap(0, small_chip)
+  heap.shrink(heap.allocate(1000), 100)
+  sleep(edit heap, small_chip, bookmark: 5)
+  expect fill(edit heap, 32).size == 28_860
 }
 
 test "case 8: a block of many pages can be shrunk" with Bus = Chip.new(large_chip) {
@@ -129,7 +124,7 @@ test "reopening undoes a shrink since the save" {
   first.shrink(a, 100)
   _ = fill(edit first, 100)
 
-  var heap = FarHeap.reopen(0, small_chip).0
+  var heap = reopened(small_chip)
   expect heap.shrink(a, 1000) succeeds
   expect fill(edit heap, 32).size == 28_832
 }
@@ -141,8 +136,7 @@ test "shrinks are cheap on a cluttered chip, even straight after waking"
   var heap = FarHeap(0, large_chip)
   clutter(edit heap, each(Clutter.all))
   for _ in 0..64 {
-    heap.save(0)
-    heap = FarHeap.reopen(0, large_chip).0
+    sleep(edit heap, large_chip)
     address = heap.allocate(40)
     heap.shrink(address, 20)
     expect heap.last_cost().transfers() <= 10
@@ -156,8 +150,7 @@ test "shrinks are cheap among frees and saves, in any order" with Bus = Chip.new
   var blocks = fill(edit heap, size)
   rng.shuffle(edit blocks)
   for n in 0..500 {
-    if n % 10 == 0 { heap.save(0) }
-    if n % 20 == 0 { heap = FarHeap.reopen(0, large_chip).0 }
+    if n % 20 == 0 { sleep(edit heap, large_chip) } else if n % 10 == 0 { heap.save(0) }
     for address in blocks[n * 10 + 1..n * 10 + 10] { heap.free(address) }
     heap.shrink(blocks[n * 10], rng.below(size))
     expect heap.last_cost().transfers() <= 10
@@ -171,10 +164,7 @@ fn zones_left(most: Size, kept: Size, reading: Size?, sleeps: Bool) -> Int {
   for _ in 0..4 * heap.largest_block() / (kept + (reading else 0)) {
     heap.shrink(heap.allocate(most), kept)
     if reading is some(bytes) { _ = heap.allocate(bytes) }
-    if sleeps {
-      heap.save(0)
-      heap = FarHeap.reopen(0, small_chip).0
-    }
+    if sleeps { sleep(edit heap, small_chip) }
   }
 
   fill(edit heap, heap.largest_block()).size

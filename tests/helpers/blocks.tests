@@ -1,4 +1,4 @@
-// Helpers for the other tests in this folder.
+// Ways to fill a heap, and to look at its blocks.
 
 import farheap { FarHeap }
 import random
@@ -10,6 +10,12 @@ pub fn fill(edit heap: FarHeap, bytes: Size) -> List<Address> {
   loop {
     blocks.push(heap.allocate(bytes) catch :no_room { return blocks })
   }
+}
+
+// Reports a bad free at once, by flushing.
+pub fn free_now(edit heap: FarHeap, address: Address) {
+  heap.free(address)
+  heap.flush()
 }
 
 pub fn overlap(a: Address, a_bytes: Size, b: Address, b_bytes: Size) -> Bool {

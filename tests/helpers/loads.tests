@@ -4,6 +4,7 @@ import farheap { FarHeap }
 import random
 import farheap/bus { Address }
 import ./blocks { fill }
+import ./chips { sleep }
 
 pub type Capture = a | b
 
@@ -37,10 +38,7 @@ pub fn Load.run(self, rounds: Int) -> FarHeap {
 
         :open(capture, bytes) => captures[Int(capture)] = heap.allocate(bytes)
         :shrink(capture, bytes) => heap.shrink(captures[Int(capture)], bytes)
-        :sleep => {
-          heap.save(0)
-          heap = FarHeap.reopen(0, @chip_bytes).0
-        }
+        :sleep => sleep(edit heap, @chip_bytes)
       }
     }
   }
