@@ -45,7 +45,7 @@ fn look_despite_cuts(chip: Chip) -> Found {
   found
 }
 
-test "case 3: a cut gives the save before it or the one under way, and the same each time" {
+test "a cut gives the save before it or the one under way, and the same each time" {
   set_time_limit(120s)
   var heap = FarHeap(0, small_chip), recorder = Recorder {}
   blocks = List.filled_by(10, _ => heap.allocate(small_zone))

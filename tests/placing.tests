@@ -1,13 +1,12 @@
-// Where blocks go. The numbered cases are those of the ticket "Stop refusing captures on a nearly
-// empty chip".
+// Where blocks go, and how well they pack, with and without sleeps.
 
 import farheap { FarHeap }
 import random
-import farheap/bus { Bus, Cost }
+import farheap/bus { Address, Bus, Cost }
 import farheap/chip { Chip }
 import ./helpers/blocks { fill }
-import ./helpers/loads { Load, Step, any_size }
 import ./helpers/chips { large_chip, large_zone, paged_chip, small_chip, small_zone }
+import ./helpers/loads { Load, Step, any_size }
 
 with Bus = Chip.new(large_chip)
 
@@ -16,7 +15,7 @@ fn with_and_without_sleeps(chip_bytes: Size, round: [Step]) -> Load {
   if each(false, true) { load } else { load.without_sleeps() }
 }
 
-test "case 1: a reading is stored during each capture" {
+test "captures pack tightly if a reading is stored during each" {
   set_time_limit(120s)
   (chip_bytes, most, rounds) = each((large_chip, 64_000, 3000), (small_chip, 8000, 400))
   load =
@@ -24,7 +23,7 @@ test "case 1: a reading is stored during each capture" {
   expect load.run(rounds) succeeds
 }
 
-test "case 2: two captures are open at once" {
+test "a large and a small capture that are open at once pack tightly" {
   set_time_limit(120s)
   load = with_and_without_sleeps(large_chip, [
     :open(:a, 4000),
@@ -37,7 +36,7 @@ test "case 2: two captures are open at once" {
   expect load.run(15_000) succeeds
 }
 
-test "case 3: large and small captures take turns" {
+test "large and small captures that take turns pack tightly" {
   load = with_and_without_sleeps(small_chip, [
     :open(:a, 8000),
     :shrink(:a, 100),
@@ -48,14 +47,14 @@ test "case 3: large and small captures take turns" {
   expect load.empty_zones(100) >= 57
 }
 
-test "case 4: a whole zone is used briefly between small blocks" {
+test "small blocks stay together if a whole zone is used briefly between them" {
   var round: List<Step> = [:open(:a, 64), :shrink(:a, 32)]
   if each(false, true) { round = [:keep(96)] }
   load = with_and_without_sleeps(small_chip, round + [:brief(small_zone), :sleep])
   expect load.empty_zones(100) >= 60
 }
 
-test "case 6: the latest batches and all readings are kept, with a sleep after each step" {
+test "readings and the latest batches stay together, even with a sleep after each step" {
   set_time_limit(120s)
   load = with_and_without_sleeps(large_chip, [
     :brief(8000),
@@ -69,7 +68,7 @@ test "case 6: the latest batches and all readings are kept, with a sleep after e
   expect load.run(40_000) succeeds
 }
 
-test "case 7: over half a zone is used briefly between batches" {
+test "batches stay together if over half a zone is used briefly between them" {
   set_time_limit(120s)
   load = with_and_without_sleeps(large_chip, [:keep(100), :batch(2000), :brief(64_000), :sleep])
   expect load.empty_zones(5000) >= 38
@@ -82,7 +81,7 @@ test "the lane goes on filling its zone after a sleep" {
   expect load.empty_zones_at_an_eighth() >= 55
 }
 
-test "two captures of one size are open at once" {
+test "two captures of one size that are open at once pack tightly" {
   set_time_limit(120s)
   load = with_and_without_sleeps(large_chip, [
     :open(:a, 4000),
@@ -95,7 +94,7 @@ test "two captures of one size are open at once" {
   expect load.run(25_000) succeeds
 }
 
-test "two captures that span pages are open at once" with Bus = Chip.new(paged_chip) {
+test "two open captures that span pages pack tightly" with Bus = Chip.new(paged_chip) {
   set_time_limit(120s)
   load = with_and_without_sleeps(paged_chip, [
     :open(:a, 70_000),
@@ -167,4 +166,52 @@ test "large blocks that come and go don't scatter the ones that are kept" (seed:
   ]
   rng.shuffle(edit round)
   expect Load { chip_bytes, round }.with_any_sleeps(edit rng).empty_zones_at_an_eighth() >= 32
+}
+
+test "a run of captures packs tightly, and its shrinks are cheap" {
+  var heap = FarHeap(0, small_chip), captures = List<Address>(), total = Cost {}
+  loop {
+    address = heap.allocate(4000) catch :no_room { break }
+    heap.shrink(address, 1000)
+    total.add(heap.last_cost())
+    captures.push(address)
+  }
+
+  expect captures.size == 704 and total.transfers() <= 10 * 704
+  for zone in captures.sorted().chunks(11) { expect zone[10] == zone[0] + 10 * 1024 }
+
+  heap = FarHeap(0, small_chip)
+  expect fill(edit heap, 4000).size == 192
+}
+
+test "a run of captures isn't scattered over the zones, even if they start out in slabs" {
+  set_time_limit(120s)
+  (most, kept) = each((64, 32), (96, 32), (96, 64), (4000, 1024))
+  var round: List<Step> = [:open(:a, most), :shrink(:a, kept)]
+  if each(none, some(32), some(64), some(96)) is some(reading) { round.push(:keep(reading)) }
+  load = with_and_without_sleeps(small_chip, round + [Step.sleep])
+  expect load.empty_zones(4 * small_zone / load.kept_bytes()) >= 56
+}
+
+// Runs the steps on the large chip until what they keep would fill 8 zones. Returns how many zones
+// are then empty, with no sleeps and with one after each step.
+fn empty_zones_awake_and_asleep(round: [Step]) -> (Int, Int) {
+  load = Load { chip_bytes: large_chip, round }
+  rounds = (8 * large_zone).ceil_div(load.kept_bytes())
+  (load.empty_zones(rounds), load.with_sleeps().empty_zones(rounds))
+}
+
+test "sleeping doesn't scatter blocks of one size" {
+  set_time_limit(120s)
+  (awake, asleep) = empty_zones_awake_and_asleep([:keep(each(32, 100, 1000, 10_000, 35_000))])
+  expect asleep >= awake
+}
+
+test "sleeping doesn't scatter small blocks that come between large ones" {
+  set_time_limit(120s)
+  var round = List.filled(each(1, 9, 49), Step.keep(3000))
+  large = each(20_000, 70_000, large_zone)
+  round.push(each(Step.keep(large), Step.brief(large)))
+  (awake, asleep) = empty_zones_awake_and_asleep(round)
+  expect asleep >= awake > 50
 }

@@ -23,6 +23,11 @@ pub fn Load.without_sleeps(self) -> Load {
   Load { ..self, round: @round.filter(step => step is not :sleep) }
 }
 
+// Adds a sleep after each step.
+pub fn Load.with_sleeps(self) -> Load {
+  Load { ..self, round: @round.flat_map(step => [step, Step.sleep]) }
+}
+
 // Runs it on a new heap, and fails if a request is refused.
 pub fn Load.run(self, rounds: Int) -> FarHeap {
   var heap = FarHeap(0, @chip_bytes), batches = Deque<Address>(), captures = [Address(0); 2]
@@ -51,17 +56,21 @@ pub fn Load.empty_zones(self, rounds: Int) -> Int {
   fill(edit heap, heap.largest_block()).size
 }
 
+// What each round keeps for good, in whole units.
+pub fn Load.kept_bytes(self) -> Int {
+  @round.sum(step => if step is :keep(bytes) | :shrink(_, bytes) { bytes.round_up(32) } else { 0 })
+}
+
 // Runs it until what it keeps would fill 8 zones, each with room left for its largest request.
 pub fn Load.empty_zones_at_an_eighth(self) -> Int {
-  var kept = 0, largest = 0
+  var largest = 0
   for step in @round {
-    if step is :keep(bytes) | :shrink(_, bytes) { kept += bytes.round_up(32) }
     if step is :keep(bytes) | :brief(bytes) | :batch(bytes) | :open(_, bytes) {
       largest = max(largest, bytes)
     }
   }
 
-  @empty_zones(8 * (FarHeap(0, @chip_bytes).largest_block() - largest) / kept)
+  @empty_zones(8 * (FarHeap(0, @chip_bytes).largest_block() - largest) / @kept_bytes())
 }
 
 // Adds no sleeps, or one at the end of the round, or one after each step.
@@ -69,7 +78,7 @@ pub fn Load.with_any_sleeps(self, edit rng: random.Rng) -> Load {
   match rng.below(3) {
     0 => self
     1 => Load { ..self, round: @round + [Step.sleep] }
-    else => Load { ..self, round: @round.flat_map(step => [step, Step.sleep]) }
+    else => @with_sleeps()
   }
 }
 

@@ -1,13 +1,79 @@
-// What a few shrinks of small records cost a busy heap afterward.
+// What waking and shrinking cost on the wire, and what shrinks cost the calls after them.
 
 import farheap { FarHeap }
 import random
 import farheap/bus { Address, Bus, Cost }
 import farheap/chip { Chip }
-import ./helpers/blocks { fill }
-import ./helpers/chips { large_chip, sleep }
+import ./helpers/blocks { Clutter, clutter, fill }
+import ./helpers/chips { large_chip, large_zone, reopened, sleep }
 
 with Bus = Chip.new(large_chip)
+
+test "a sensor that sleeps after each block wakes cheaply, and keeps its zones" {
+  set_time_limit(120s)
+  var first = FarHeap(0, large_chip), blocks = List<Address>(), total = Cost {}
+  first.save(0)
+  for round in 0..10_000 {
+    var heap = reopened(large_chip, bookmark: u64(round))
+    expect heap.last_cost().transfers() <= 4
+    total.add(heap.last_cost())
+    blocks.push(heap.allocate(40))
+    total.add(heap.last_cost())
+    heap.save(u64(round + 1))
+    total.add(heap.last_cost())
+  }
+
+  blocks.sort()
+  for n in 1..blocks.size { expect blocks[n - 1] + 40 <= blocks[n] }
+  expect total.transfers() <= 20 * 10_000 and total.bytes <= 5000 * 10_000
+  var heap = reopened(large_chip, bookmark: 10_000)
+  expect fill(edit heap, large_zone).size == 58
+}
+
+test "waking is cheap on a chip that's up to 85% full" {
+  set_time_limit(120s)
+  var heap = FarHeap(0, large_chip), total = Cost {}
+  clutter(edit heap, each(Clutter.all))
+  heap.save(0)
+  for _ in 0..64 {
+    heap = reopened(large_chip)
+    expect heap.last_cost().transfers() <= 4
+    total.add(heap.last_cost())
+    _ = heap.allocate(40)
+    total.add(heap.last_cost())
+    heap.save(0)
+    total.add(heap.last_cost())
+  }
+
+  expect total.transfers() <= 20 * 64 and total.bytes <= 5000 * 64
+}
+
+// Each shrink here has waiting changes to send, a backup to make, and a record of unknown size.
+test "shrinks are cheap on a cluttered chip, even straight after waking" {
+  set_time_limit(120s)
+  var heap = FarHeap(0, large_chip)
+  clutter(edit heap, each(Clutter.all))
+  for _ in 0..64 {
+    sleep(edit heap, large_chip)
+    address = heap.allocate(40)
+    heap.shrink(address, 20)
+    expect heap.last_cost().transfers() <= 10
+  }
+}
+
+test "shrinks are cheap among frees and saves, in any order" {
+  set_time_limit(120s)
+  var heap = FarHeap(0, large_chip), rng = random.new(1)
+  size = each(64, 96, 1000)
+  var blocks = fill(edit heap, size)
+  rng.shuffle(edit blocks)
+  for n in 0..500 {
+    if n % 20 == 0 { sleep(edit heap, large_chip) } else if n % 10 == 0 { heap.save(0) }
+    for address in blocks[n * 10 + 1..n * 10 + 10] { heap.free(address) }
+    heap.shrink(blocks[n * 10], rng.below(size))
+    expect heap.last_cost().transfers() <= 10
+  }
+}
 
 data Record { address: Address, units: Int }
 
@@ -71,7 +137,6 @@ fn four_runs(shrinks: Bool) -> (Cost, Int) {
   }
 }
 
-// This is case 5 of the ticket "Stop refusing captures on a nearly empty chip".
 test "shrinking a few of a sensor's records costs about as much as copying them" {
   set_time_limit(120s)
   (shrunk, refused_if_shrunk) = four_runs(shrinks: true)
