@@ -5,7 +5,7 @@ import random
 import farheap/bus { Address, Bus, Cost }
 import farheap/chip { Chip }
 import ./helpers/blocks { fill }
-import ./helpers/chips { large_chip, large_zone, paged_chip, small_chip, small_zone }
+import ./helpers/chips { large_chip, large_zone, paged_chip, sleep, small_chip, small_zone }
 import ./helpers/loads { Load, Step, any_size }
 
 with Bus = Chip.new(large_chip)
@@ -13,6 +13,27 @@ with Bus = Chip.new(large_chip)
 fn with_and_without_sleeps(chip_bytes: Size, round: [Step]) -> Load {
   load = Load { chip_bytes, round }
   if each(false, true) { load } else { load.without_sleeps() }
+}
+
+test "a request goes to the lowest zone that has room" {
+  var heap = FarHeap(0, small_chip)
+  blocks = List.filled_by(64, _ => heap.allocate(small_zone)).sorted()
+  for n in [40, 7, 23] { heap.free(blocks[n]) }
+  heap.flush()
+  if each(false, true) { sleep(edit heap, small_chip) }
+  expect fill(edit heap, small_zone) == [blocks[7], blocks[23], blocks[40]]
+}
+
+test "after a shrink, the next two captures are kept apart if there are 16 zones or more" {
+  (zones, third_at) = each((16, 58_112), (15, 4128))
+  sleeps = each(false, true)
+  var heap = FarHeap(0, small_chip, zones: zones)
+  first = heap.allocate(4000)
+  heap.shrink(first, 100)
+  for offset in [128, third_at] {
+    if sleeps { sleep(edit heap, small_chip, zones) }
+    expect heap.allocate(4000) == first + offset
+  }
 }
 
 test "captures pack tightly if a reading is stored during each" {

@@ -5,7 +5,7 @@ import random
 import farheap/bus { Address, Bus }
 import farheap/chip { Chip }
 import ./helpers/blocks { fill, free_now, overlap }
-import ./helpers/chips { large_chip, reopened, sleep, small_chip, small_zone }
+import ./helpers/chips { large_chip, reopened, sleep, small_chip, small_zone, tiny_chip }
 import ../power { chip_with }
 
 with Bus = Chip.new(small_chip)
@@ -70,6 +70,23 @@ test "a save is only found with its own settings, and a new heap cancels it" {
 
   expect FarHeap(0, small_chip, zones: each(64, 4)).last_cost().transfers() <= 3
   expect_no_save()
+}
+
+test "two heaps on one chip each have their own save" {
+  split = small_chip - tiny_chip
+  var low = FarHeap(0, split)
+  _ = low.allocate(1000)
+  low.save(1)
+  var high = FarHeap(split, tiny_chip, zones: 1)
+  _ = high.allocate(1000)
+  high.save(2)
+  _ = reopened(split, bookmark: 1)
+
+  _ = FarHeap(0, split)
+  expect_no_save(size: split)
+  (woken, bookmark) = FarHeap.reopen(split, tiny_chip, zones: 1)
+  high = woken
+  expect bookmark == 2 and fill(edit high, 32).size == 1784
 }
 
 test "the smallest heap cancels the save of a large one" {

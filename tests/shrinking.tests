@@ -4,7 +4,9 @@ import farheap { FarHeap, HeapError, ShrinkError }
 import farheap/bus { Bus }
 import farheap/chip { Chip }
 import ./helpers/blocks { fill, overlap }
-import ./helpers/chips { large_chip, reopened, sleep, small_chip, small_zone }
+import ./helpers/chips {
+  large_chip, paged_chip, reopened, sleep, small_chip, small_zone, tiny_chip,
+}
 
 with Bus = Chip.new(small_chip)
 
@@ -74,6 +76,26 @@ test "a block of many pages can be shrunk" with Bus = Chip.new(large_chip) {
   heap.shrink(blocks[0], 100_000)
   expect heap.allocate(1_764_001) fails :no_room
   expect heap.allocate(1_764_000) == blocks[0] + 100_000
+}
+
+test "a block that fills a zone of several pages gives back exactly its end"
+    with Bus = Chip.new(paged_chip) {
+  var heap = FarHeap(0, paged_chip)
+  lowest = List.filled_by(64, _ => heap.allocate(232_896)).sorted()[0]
+  heap.shrink(lowest, 32_768)
+  if each(false, true) { sleep(edit heap, paged_chip) }
+  expect heap.allocate(200_129) fails :no_room
+  expect heap.allocate(200_128) == lowest + 32_768
+}
+
+test "more small blocks can be shrunk than the slabs keep track of, and no unit is lost" {
+  var heap = FarHeap(0, tiny_chip, zones: 16)
+  blocks = fill(edit heap, 64).sorted()
+  expect blocks.size == 880
+  for address in blocks[..6] { heap.shrink(address, 32) }
+  if each(false, true) { sleep(edit heap, tiny_chip, zones: 16) }
+  expect heap.allocate(64) fails :no_room
+  expect fill(edit heap, 32).sorted() == blocks[..6].map(address => address + 32)
 }
 
 test "a block that has been freed isn't a block, even while its free is waiting" {
