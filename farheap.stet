@@ -324,6 +324,9 @@ fn FarHeap.shed_from(edit self, cut: Place) fails HeapError {
   proved require @slabs.has_spare(cut.zone, cut.unit) or @slabs.has_tail(cut.zone, cut.unit + 1)
   claim never fails :no_room
   claim counted((old @wire).cost(), @wire.cost())
+
+  // No zone gains waiting frees. The second claim follows, and shows that the caller's loop ends.
+  claim @pending.zones.is_subset_of((old self).pending.zones)
   claim @pending.zones.weight() <= (old self).pending.zones.weight() by {
     weighs_less(@pending.zones, (old self).pending.zones, 0)
   }
