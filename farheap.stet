@@ -1,11 +1,13 @@
 // An allocator for a large memory chip on a slow wire. Headers and free lists live on the chip, and
 // a small summary of each zone saves reading most of them.
+//
+// This file has the public calls and their claims. Its parts have their workings.
 
 pub module
 
 must only panic explicitly
 
-part local, saves, search, shrink, sweep, visit
+part frees, local, saves, search, shrink, sweep, visit
 part proofs/local, proofs/saves, proofs/shrink, proofs/soundness, proofs/summary, proofs/sweep
 
 import ./backup
@@ -169,27 +171,6 @@ pub fn FarHeap.reopen(
   FarHeap.wake(Layout(start, size, unit, zones), size, Wire())
 }
 
-fn FarHeap.empty(plan: Layout) -> FarHeap {
-  var bounds = [u16(0); max_zones]
-  bounds[..plan.zones].fill(u16(plan.zone_units))
-  FarHeap {
-    layout: plan,
-    wire: Wire(),
-    bounds,
-    blank: ZoneSet.first(plan.zones),
-    sparse: ZoneSet(),
-    pending: Pending(),
-    lane: Lane(0, Survey(false)),
-    slabs: Slabs(),
-    needs_backup: ZoneSet(),
-    next_probe: 0,
-    is_damaged: false,
-    latest_save: none,
-    skipped_zone: none,
-    ledger: proof_only(Ledger.empty()),
-  }
-}
-
 // What the latest call cost, even if it failed. At first, that's the call of `new` or `reopen`.
 pub fn FarHeap.last_cost(self) -> Cost { @wire.cost() }
 
@@ -275,69 +256,6 @@ pub fn FarHeap.free(edit self, address: Address) fails HeapError uses bus.Bus {
   @begin_call()
   place = @layout.place_of(address) else fail :bad_free(address)
   if @free_in_slab(place) is not :kept { @free_slowly(place) }
-}
-
-// A sweep can move a slab's mark, so this starts again after each one.
-fn FarHeap.free_slowly(edit self, place: Place) fails HeapError {
-  require @layout.has(place)
-  claim never fails :no_room
-  claim counted((old @wire).cost(), @wire.cost())
-  claim if fails or not @follows_soundly(old self) {
-    @keeps_all(old self)
-  } else {
-    @is_sound() and @has_lost(old self, place)
-  }
-
-  claim if fails problem {
-    @has_failed_to_free(old self, @layout.address_of(place), problem)
-  }
-
-  loop {
-    decreases (@pending.zones.weight(), @total_marks())
-
-    spec start = self
-    verdict = @free_in_slab(place)
-    proof one_mark_moved(start, self, place.zone)
-    match verdict {
-      :kept => return
-      :bad => break
-      :no_room(stride) => @shed_from(@slabs.cut(stride))
-      :has_tail => @shed_from(place)
-      :above_mark if not @pending.has_room() => {
-        proof some_zone_is_marked(@pending, @layout)
-        if @pending.fullest_of(@layout, @pending.zones) is some(zone) {
-          spec before = @pending.zones
-          @update(zone)
-          proof weighs_less(@pending.zones, before, zone)
-        }
-      }
-
-      :above_mark => if @queue_free(place) { return } else { break }
-    }
-  }
-
-  fail :bad_free(@layout.address_of(place))
-}
-
-// Lowers a slab's mark to a spare, or to a block that has a tail.
-fn FarHeap.shed_from(edit self, cut: Place) fails HeapError {
-  proved require @slabs.has_spare(cut.zone, cut.unit) or @slabs.has_tail(cut.zone, cut.unit + 1)
-  claim never fails :no_room
-  claim counted((old @wire).cost(), @wire.cost())
-
-  // No zone gains waiting frees. The second claim follows, and shows that the caller's loop ends.
-  claim @pending.zones.is_subset_of((old self).pending.zones)
-  claim @pending.zones.weight() <= (old self).pending.zones.weight() by {
-    weighs_less(@pending.zones, (old self).pending.zones, 0)
-  }
-
-  claim if succeeds { @total_marks() < (old self).total_marks() }
-  claim @keeps_all(old self)
-  claim if fails problem { @has_failed_fairly(old self, problem) }
-
-  if @slabs.unsent.has(cut.zone) { @update(cut.zone) }
-  @lower_mark(cut.zone, cut.unit)
-  proof one_mark_moved(old self, self, cut.zone)
 }
 
 // Frees the end of a block, and keeps its first `bytes`, which are rounded up as a request's are.
@@ -568,22 +486,4 @@ spec fn FarHeap.is_shorter(self, place: Place, units: Int) -> Bool {
 // join into a larger hole.
 spec fn FarHeap.rules_out(self, zone: ZoneNumber, bytes: Size) -> Bool {
   Int(@bounds[zone]) * @layout.unit < max(bytes, 1) and not @with_frees().has(zone)
-}
-
-fn FarHeap.may_fit(self, zone: ZoneNumber, units: Int) -> Bool {
-  claim result
-    == (@bounds[zone] >= units or @pending.zones.has(zone) or @slabs.with_frees.has(zone))
-
-  @bounds[zone] >= units or @with_frees().has(zone)
-}
-
-fn FarHeap.with_frees(self) -> ZoneSet { @pending.zones.union(@slabs.with_frees) }
-
-fn FarHeap.begin_call(edit self) fails HeapError {
-  claim @keeps_all(old self) and @wire.is_intact == old @wire.is_intact and @wire.cost() == Cost {}
-  claim if fails { fails :damaged and @is_damaged }
-
-  @wire.reset_cost()
-  proof nothing_changed(old self, self)
-  if @is_damaged { fail :damaged }
 }

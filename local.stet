@@ -3,6 +3,38 @@
 
 part of farheap
 
+// A heap with no blocks and no save.
+fn FarHeap.empty(plan: Layout) -> FarHeap {
+  var bounds = [u16(0); max_zones]
+  bounds[..plan.zones].fill(u16(plan.zone_units))
+  FarHeap {
+    layout: plan,
+    wire: Wire(),
+    bounds,
+    blank: ZoneSet.first(plan.zones),
+    sparse: ZoneSet(),
+    pending: Pending(),
+    lane: Lane(0, Survey(false)),
+    slabs: Slabs(),
+    needs_backup: ZoneSet(),
+    next_probe: 0,
+    is_damaged: false,
+    latest_save: none,
+    skipped_zone: none,
+    ledger: proof_only(Ledger.empty()),
+  }
+}
+
+// Each public call starts with this, so that its cost is counted from 0.
+fn FarHeap.begin_call(edit self) fails HeapError {
+  claim @keeps_all(old self) and @wire.is_intact == old @wire.is_intact and @wire.cost() == Cost {}
+  claim if fails { fails :damaged and @is_damaged }
+
+  @wire.reset_cost()
+  proof nothing_changed(old self, self)
+  if @is_damaged { fail :damaged }
+}
+
 inline fn FarHeap.carve_from_slab(edit self, stride: Stride) -> Place? {
   claim every zone in 0..max_zones {
     @slabs.with_frees.has(zone) == (old @slabs).with_frees.has(zone)

@@ -18,6 +18,16 @@ const max_sparse_zones = 2
 // How many pages of a large zone are tried, before all of it is searched.
 const probes = 2
 
+// Whether the summary allows a zone to be read for a request.
+fn FarHeap.may_fit(self, zone: ZoneNumber, units: Int) -> Bool {
+  claim result
+    == (@bounds[zone] >= units or @pending.zones.has(zone) or @slabs.with_frees.has(zone))
+
+  @bounds[zone] >= units or @with_frees().has(zone)
+}
+
+fn FarHeap.with_frees(self) -> ZoneSet { @pending.zones.union(@slabs.with_frees) }
+
 // Finds room in a slab when there are no spares, and starts a new slab if it has to.
 fn FarHeap.refill(edit self, stride: Stride) -> Place? fails HeapError {
   claim counted((old @wire).cost(), @wire.cost())
