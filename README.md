@@ -133,7 +133,7 @@ every block, in all of the zones, so any record that you didn't copy is gone.
 
 ## How it works
 - Each zone has a record on the chip, apart from its blocks. It holds their headers, in about seven
-  bits each or less, and the free list (marks.stet, page.stet). A zone of over 4,096 units has a
+  bits each or less, and the free list (positions.stet, page.stet). A zone of over 4,096 units has a
   record for each page of 1,024.
 - A sweep reads a record in one transfer, makes all the changes that are waiting, and sends them
   back in one burst. It also finds the zone's exact bound (sweep.stet, visit.stet).

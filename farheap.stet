@@ -15,7 +15,7 @@ import ./bus { Address, Bus, Cost }
 import ./directory { Slot }
 import ./lane { Lane, Survey }
 import ./layout { Layout, Place, Units, ZoneNumber, block_is_inside, max_pages, max_zones }
-import ./marks { Damaged, Stride, is_multiple }
+import ./positions { Damaged, Stride, is_multiple }
 import ./page { Header, Page, RecordSize, Site, room_for }
 import ./pending { Pending, marks_match_queue, some_zone_is_marked }
 import ./proofs/ledger {

@@ -5,7 +5,7 @@ must only panic explicitly
 
 import ./keys { Keys }
 import ./layout { Layout, Place, Units, ZoneNumber, max_units }
-import ./marks { Damaged, number_at }
+import ./positions { Damaged, number_at }
 import ./page { Header, Page, Site, extent_runs_on }
 
 const hole_count = 8

@@ -8,7 +8,7 @@
 
 import ./bus { Address }
 import ./keys { Key }
-import ./marks
+import ./positions
 import ./page { Site, max_record }
 
 pub const max_zones = 64
@@ -127,12 +127,12 @@ pub spec fn Layout.is_table_memory(self, address: Int, size: Int) -> Bool {
 // A zone is one page if it can be. A larger one has smaller pages, since it takes many more frees
 // before two of them share a page.
 pub fn Layout.page_units(self) -> Int {
-  if @zone_units <= marks.page_units { marks.page_units } else { small_page_units }
+  if @zone_units <= positions.page_units { positions.page_units } else { small_page_units }
 }
 
 // How many pages a zone has.
 pub fn Layout.pages(self) -> Int {
-  if @zone_units <= marks.page_units { 1 } else { Int(@zone_units).ceil_div(small_page_units) }
+  if @zone_units <= positions.page_units { 1 } else { Int(@zone_units).ceil_div(small_page_units) }
 }
 
 // Which page of its zone a unit is in.
@@ -141,13 +141,14 @@ pub fn Layout.page_of(self, unit: Units) -> Int {
     0 <= result < @pages() and @page_start(result) <= unit < @page_start(result + 1)
   }
 
-  if @zone_units <= marks.page_units { 0 } else { unit / small_page_units }
+  if @zone_units <= positions.page_units { 0 } else { unit / small_page_units }
 }
 
 // A page's first unit. The page after the last starts where the zone ends.
 pub spec fn Layout.page_start(self, number: Int) -> Int {
   min(
-    number * if @zone_units <= marks.page_units { marks.page_units } else { small_page_units },
+    number
+      * if @zone_units <= positions.page_units { positions.page_units } else { small_page_units },
     @zone_units,
   )
 }

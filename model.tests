@@ -61,8 +61,8 @@ pub fn Model.listed_holes(self, zone: Int, table: [u8]) -> List<(Int, Int)> {
   page_units = if @zone_units > 4096 { 1024 } else { 4096 }
   for first in 0..@zone_units by page_units {
     var at = first / page_units * 1028
-    headers = read_marks(table, edit at).map(unit => first + unit)
-    free.extend(read_marks(table, edit at).map(number => headers[number]))
+    headers = read_positions(table, edit at).map(unit => first + unit)
+    free.extend(read_positions(table, edit at).map(number => headers[number]))
     starts.extend(headers)
   }
 
@@ -84,7 +84,7 @@ pub fn Model.listed_holes(self, zone: Int, table: [u8]) -> List<(Int, Int)> {
   holes
 }
 
-fn read_marks(table: [u8], edit at: Int) -> List<Int> {
+fn read_positions(table: [u8], edit at: Int) -> List<Int> {
   (code, number) = (Int(table.load_le16(at)) / 4096, Int(table.load_le16(at)) % 4096)
   at += 2
   if code == 15 {
@@ -106,13 +106,13 @@ fn read_marks(table: [u8], edit at: Int) -> List<Int> {
 
   // A bitmap is a list of gaps with no low bits.
   shift = code % 12
-  var marks = List<Int>(), position = 0, n = 0
+  var positions = List<Int>(), position = 0, n = 0
   while n < bits.size {
     if bits[n] == 0 {
       position += 1 << shift
     } else {
       for low in 0..shift { position += bits[n + 1 + low] << low }
-      marks.push(position)
+      positions.push(position)
       position += 1
       n += shift
     }
@@ -120,5 +120,5 @@ fn read_marks(table: [u8], edit at: Int) -> List<Int> {
     n += 1
   }
 
-  marks
+  positions
 }

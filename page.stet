@@ -1,7 +1,7 @@
 // The headers and the free list for up to 4,096 units of a zone.
 //
 // A zone is cut into extents, each of which is a block or a hole. A page's record on the chip is
-// two sets of marks, one after the other. The headers mark where each extent starts, which also
+// two sets of positions, one after the other. The headers say where each extent starts, which also
 // gives its size, and the free list has the numbers of the ones that are holes.
 //
 //     units        b b b . . b . . . .
@@ -17,14 +17,14 @@ must only panic explicitly
 part proofs/page
 
 import ./bus { Address, Bus }
-import ./marks {
-  form_size, number_at, Damaged, Edge, Marks, Position, Stride, head_bytes, page_units,
+import ./positions {
+  form_size, number_at, Damaged, Edge, PositionSet, Position, Stride, head_bytes, page_units,
   size_from_head,
 }
 import ./proofs/memory { Memory }
 import ./wire { Wire, counted }
 
-pub const max_record = 2 * marks.max_bytes
+pub const max_record = 2 * positions.max_bytes
 
 // When a record is longer than expected, this much more is read in the hope of getting its end.
 const read_ahead = 24
@@ -47,15 +47,15 @@ pub spec fn Site.end(self) -> Int { @first_unit + @units }
 
 pub type Page {
   pub readonly site: Site,
-  starts: Marks,
-  holes: Marks,
-  record: [u8; max_record + marks.padding],
+  starts: PositionSet,
+  holes: PositionSet,
+  record: [u8; max_record + positions.padding],
   known: RecordSize,          // So many bytes of `record` are the same on the chip.
   headers_size: RecordSize?,  // This is none if the headers have to be encoded again.
 
   // For proofs: the free list that was last written, and whether the headers that were read were
   // well formed.
-  free_list: ProofOnly<Marks>,
+  free_list: ProofOnly<PositionSet>,
   was_well_formed: ProofOnly<Bool>,
 }
   claim @starts.is_clear(@site.units, page_units) and @holes.is_covered(@starts, 0, page_units)
@@ -114,12 +114,12 @@ pub fn Page.empty(site: Site) -> Page {
 fn Page.unread(site: Site) -> Page {
   Page {
     site,
-    starts: Marks(),
-    holes: Marks(),
-    record: [0; max_record + marks.padding],
+    starts: PositionSet(),
+    holes: PositionSet(),
+    record: [0; max_record + positions.padding],
     known: 0,
     headers_size: none,
-    free_list: proof_only(Marks()),
+    free_list: proof_only(PositionSet()),
     was_well_formed: proof_only(true),
   }
 }
@@ -154,7 +154,7 @@ pub fn Page.read(edit wire: Wire, site: Site, expected: RecordSize) -> Page {
   }
 
   page.starts.decode(page.record, site.units)
-  var free_list = Marks()
+  var free_list = PositionSet()
   free_list.decode(page.record[headers..], site.units)
   page.holes.add_ranks(free_list, page.starts)
   page.headers_size = headers
@@ -278,9 +278,9 @@ fn least_size(first: [u8], units: Edge) -> RecordSize {
   claim if result <= first.size {
     headers = form_size(number_at(first, 0))
     head_bytes <= first.size
-      and (not marks.is_head(number_at(first, 0), units)
+      and (not positions.is_head(number_at(first, 0), units)
         or (headers + head_bytes <= first.size
-          and (not marks.is_head(number_at(first, headers), units)
+          and (not positions.is_head(number_at(first, headers), units)
             or result == headers + form_size(number_at(first, headers)))))
   }
 
@@ -315,7 +315,7 @@ pub fn Page.write(edit self, edit wire: Wire) -> RecordSize {
 
   var burst = Burst {}
   headers = @headers_size else put(edit @record, @known, @starts, 0, edit burst)
-  proof marks.few_ranks(@starts, @site.units)
+  proof positions.few_ranks(@starts, @site.units)
   free_list = @holes.ranks_in(@starts)
   spec encoded = @record[..headers]
   size = put(edit @record, @known, free_list, headers, edit burst)
@@ -336,13 +336,13 @@ type Burst { from: RecordSize = max_record, to: RecordSize = 0 }
 
 // Encodes a set into the record, widens the burst to cover what that changed, and returns its end.
 inline fn put(
-  edit record: [u8; max_record + marks.padding],
+  edit record: [u8; max_record + positions.padding],
   known: RecordSize,
-  set: Marks,
+  set: PositionSet,
   start: RecordSize,
   edit burst: Burst,
 ) -> RecordSize {
-  proved require burst.to <= start <= marks.max_bytes
+  proved require burst.to <= start <= positions.max_bytes
   claim start <= result and burst.to <= result and set.is_spelled_by(record[start..result])
   claim every at in 0..record.size { start <= at < result or record[at] == (old record)[at] }
   claim burst.from <= old burst.from and burst.to >= old burst.to
@@ -350,7 +350,7 @@ inline fn put(
     burst.from <= at < burst.to or (at < known and record[at] == (old record)[at])
   }
 
-  var bytes = [u8(0); marks.max_bytes + marks.padding]
+  var bytes = [u8(0); positions.max_bytes + positions.padding]
   size = set.encode(edit bytes)
   (before, after) = (record[start..start + size], bytes[..size])
   comparable = (known - start).clamp(0, size)
@@ -442,7 +442,7 @@ pub fn Page.fill(edit self, stride: Stride, end: Edge) {
     @header(unit)
       == if not 0 <= at < end {
         (old self).header(unit)
-      } else if marks.is_multiple(at, stride) {
+      } else if positions.is_multiple(at, stride) {
         Header.block
       } else {
         Header.absent

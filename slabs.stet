@@ -18,7 +18,7 @@ must only panic explicitly
 part proofs/slabs
 
 import ./layout { Layout, Place, Units, ZoneNumber, max_units, max_zones }
-import ./marks { Stride, is_multiple }
+import ./positions { Stride, is_multiple }
 import ./page { Header, Page, RecordSize, Site, max_record }
 import ./spares { Spares }
 import ./tails { Tails }

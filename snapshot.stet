@@ -9,7 +9,7 @@ import ./bus { Address, Bus }
 import ./directory { Slot }
 import ./lane { Lane }
 import ./layout { Layout, ZoneNumber, max_zones }
-import ./marks { Damaged, number_at }
+import ./positions { Damaged, number_at }
 import ./proofs/memory { Memory }
 import ./wire { Wire, counted }
 

@@ -1,9 +1,9 @@
-// The compact form of a set of marks.
+// The compact form of a set of positions.
 
-part of marks
+part of positions
 
 // The bits for the gaps before the positions that are below `limit`.
-spec fn Marks.codes(self, shift: Shift, limit: Int) -> [Bool] {
+spec fn PositionSet.codes(self, shift: Shift, limit: Int) -> [Bool] {
   decreases limit
 
   if limit <= 0 { return [] }
@@ -28,7 +28,7 @@ spec fn code(gap: Int, shift: Shift) -> [Bool] {
   range_list(0, zeros + 1 + shift).map(i => i == zeros or has_bit(u64(gap), i - zeros - 1))
 }
 
-proof fn nothing_between(set: Marks, shift: Shift, from: Int, to: Int) {
+proof fn nothing_between(set: PositionSet, shift: Shift, from: Int, to: Int) {
   require 0 <= from <= to and set.is_clear(from, to)
   claim set.codes(shift, to) == set.codes(shift, from) and set.end_below(to) == set.end_below(from)
   decreases to
@@ -36,7 +36,7 @@ proof fn nothing_between(set: Marks, shift: Shift, from: Int, to: Int) {
   if from < to { nothing_between(set, shift, from, to - 1) }
 }
 
-proof fn codes_grow(set: Marks, shift: Shift, from: Int, to: Int) {
+proof fn codes_grow(set: PositionSet, shift: Shift, from: Int, to: Int) {
   require 0 <= from <= to
   claim set.codes(shift, from).is_prefix_of(set.codes(shift, to))
   decreases to
@@ -44,7 +44,7 @@ proof fn codes_grow(set: Marks, shift: Shift, from: Int, to: Int) {
   if from < to { codes_grow(set, shift, from, to - 1) }
 }
 
-proof fn next_code(set: Marks, shift: Shift, from: Int, at: Int) {
+proof fn next_code(set: PositionSet, shift: Shift, from: Int, at: Int) {
   require 0 <= from <= at and set.is_clear(from, at) and set.contains(at)
   claim set.codes(shift, at + 1) == set.codes(shift, from) + code(at - set.end_below(from), shift)
   claim set.codes(shift, at + 1).is_prefix_of(set.codes(shift, page_units))
@@ -54,7 +54,7 @@ proof fn next_code(set: Marks, shift: Shift, from: Int, at: Int) {
   codes_grow(set, shift, at + 1, page_units)
 }
 
-proof fn size_of_codes(set: Marks, shift: Shift, limit: Int) {
+proof fn size_of_codes(set: PositionSet, shift: Shift, limit: Int) {
   spec count = set.rank(limit)
   claim set.codes(shift, limit).size
     <= ((set.end_below(limit) - count) >> shift) + count * (shift + 1)
@@ -65,7 +65,7 @@ proof fn size_of_codes(set: Marks, shift: Shift, limit: Int) {
 }
 
 // With the shift that `encode` chooses, a list of gaps is no longer than a bitmap.
-proof fn gaps_are_short(set: Marks, shift: Int) {
+proof fn gaps_are_short(set: PositionSet, shift: Int) {
   spec (count, end) = (set.rank(page_units), set.end_below(page_units))
 
   require count > 0 and count * 5 <= end and shift == u64((end - count) / count).bit_width() - 1
@@ -77,15 +77,15 @@ proof fn gaps_are_short(set: Marks, shift: Int) {
   size_of_codes(set, shift, page_units)
 }
 
-spec fn Marks.is_grid(self, stride: Int, end: Int) -> Bool {
+spec fn PositionSet.is_grid(self, stride: Int, end: Int) -> Bool {
   every at: Int { @contains(at) == (0 <= at < end and is_multiple(at, stride)) }
 }
 
-spec fn Marks.is_bitmap(self, body: [u8]) -> Bool {
+spec fn PositionSet.is_bitmap(self, body: [u8]) -> Bool {
   every at: Int { @contains(at) == bit_in(body, at) }
 }
 
-spec fn Marks.is_gap_list(self, shift: Shift, body: [u8]) -> Bool {
+spec fn PositionSet.is_gap_list(self, shift: Shift, body: [u8]) -> Bool {
   packs(body, @codes(shift, page_units))
 }
 
@@ -128,7 +128,7 @@ proof fn same_bits(a: [u8], b: [u8], size: Int) {
 
 // Heads.
 
-proof fn grid_is_spelled(set: Marks, stride: Stride, bytes: [u8]) {
+proof fn grid_is_spelled(set: PositionSet, stride: Stride, bytes: [u8]) {
   spec end = set.end_below(page_units)
 
   require end > 0 and set.is_grid(stride, end)
@@ -139,7 +139,7 @@ proof fn grid_is_spelled(set: Marks, stride: Stride, bytes: [u8]) {
 }
 
 // What a reader that has got as far as the head knows of a set that was written there.
-pub spec fn Marks.fits_head(self, head: Int, body: [u8], units: Int) -> Bool {
+pub spec fn PositionSet.fits_head(self, head: Int, body: [u8], units: Int) -> Bool {
   (code, number) = (head / 4096, head % 4096)
   code >= 1
     and form_size(head) <= head_bytes + (units + 7) / 8
@@ -154,7 +154,7 @@ pub spec fn Marks.fits_head(self, head: Int, body: [u8], units: Int) -> Bool {
     }
 }
 
-pub proof fn head_of(set: Marks, bytes: [u8], units: Int) {
+pub proof fn head_of(set: PositionSet, bytes: [u8], units: Int) {
   require set.starts(bytes, units)
   claim set.fits_head(number_at(bytes, 0), bytes[head_bytes..], units)
   claim is_head(number_at(bytes, 0), units)
@@ -162,7 +162,7 @@ pub proof fn head_of(set: Marks, bytes: [u8], units: Int) {
 
 // Grids and strides.
 
-proof fn full_grid(set: Marks, stride: Stride, end: Int) {
+proof fn full_grid(set: PositionSet, stride: Stride, end: Int) {
   require end >= 0 and every at: Int { not set.contains(at) or is_multiple(at, stride) }
 
   spec most = if stride == 1 { end } else { (end + 1) / 2 }
@@ -179,7 +179,7 @@ proof fn full_grid(set: Marks, stride: Stride, end: Int) {
 }
 
 // Whether the positions below `done` are every `stride` from `first`, and `next` would follow them.
-spec fn Marks.is_spaced_so_far(self, first: Int, stride: Int, done: Int, next: Int) -> Bool {
+spec fn PositionSet.is_spaced_so_far(self, first: Int, stride: Int, done: Int, next: Int) -> Bool {
   0 <= first < stride
     and first <= next
     and next % stride == first
@@ -191,7 +191,7 @@ spec fn Marks.is_spaced_so_far(self, first: Int, stride: Int, done: Int, next: I
     and every at in 0..next { (at < done and @contains(at)) == (at % stride == first) }
 }
 
-proof fn one_more_stride(set: Marks, first: Int, stride: Int, done: Int, next: Int) {
+proof fn one_more_stride(set: PositionSet, first: Int, stride: Int, done: Int, next: Int) {
   require set.is_spaced_so_far(first, stride, done, next)
   require done <= next and set.is_clear(done, next) and set.contains(next)
   claim set.is_spaced_so_far(first, stride, next + 1, next + stride)
@@ -251,7 +251,7 @@ proof fn all_stored(bits: [Bool], before: [u8], out: [u8], size: Int, buffer: u6
 // Reading gaps.
 
 // Whether the gap that counts from position `from` starts at bit `start`.
-spec fn Marks.has_gap_at(self, shift: Shift, from: Int, start: Int) -> Bool {
+spec fn PositionSet.has_gap_at(self, shift: Shift, from: Int, start: Int) -> Bool {
   0 <= from <= page_units and @end_below(from) == from and @codes(shift, from).size == start
 }
 
@@ -278,7 +278,15 @@ proof fn window_read(body: [u8], done: Size, shift: Shift) {
 }
 
 // The bits from `start` on are the code for the next position.
-proof fn code_at(set: Marks, shift: Shift, body: [u8], size: Int, from: Int, start: Int, at: Int) {
+proof fn code_at(
+  set: PositionSet,
+  shift: Shift,
+  body: [u8],
+  size: Int,
+  from: Int,
+  start: Int,
+  at: Int,
+) {
   require 0 <= size <= min(body.size, bitmap_bytes) and set.is_gap_list(shift, body[..size])
   require set.has_gap_at(shift, from, start) and set.is_next(from, at) and at < page_units
 
@@ -291,7 +299,7 @@ proof fn code_at(set: Marks, shift: Shift, body: [u8], size: Int, from: Int, sta
 }
 
 proof fn gap_read(
-  set: Marks,
+  set: PositionSet,
   shift: Shift,
   body: [u8],
   size: Int,
@@ -327,7 +335,7 @@ proof fn gap_read(
   prove gap == ((gap >> shift) << shift) + low
 }
 
-proof fn no_gap_left(set: Marks, shift: Shift, body: [u8], size: Int, from: Int, start: Int) {
+proof fn no_gap_left(set: PositionSet, shift: Shift, body: [u8], size: Int, from: Int, start: Int) {
   require 0 <= size <= min(body.size, bitmap_bytes) and set.is_gap_list(shift, body[..size])
   require set.has_gap_at(shift, from, start) and is_zero(body, start, size * 8)
   claim set.is_clear(from, page_units)

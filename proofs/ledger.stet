@@ -3,7 +3,7 @@
 
 import ../lane { Survey }
 import ../layout { max_units, max_zones }
-import ../marks { is_multiple }
+import ../positions { is_multiple }
 import ../page { Header, Page, Site }
 import ./memory { Memory }
 

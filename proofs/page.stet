@@ -94,9 +94,9 @@ spec fn Page.is_begun_by(self, bytes: [u8], known: Int) -> Bool {
   headers = form_size(number_at(bytes, 0))
   size = headers + form_size(number_at(bytes, headers))
   known < head_bytes
-    or (marks.is_head(number_at(bytes, 0), @site.units)
+    or (positions.is_head(number_at(bytes, 0), @site.units)
       and (known < headers + head_bytes
-        or (marks.is_head(number_at(bytes, headers), @site.units)
+        or (positions.is_head(number_at(bytes, headers), @site.units)
           and (known < size or @is_spelled_by(bytes, headers)))))
 }
 
@@ -108,8 +108,8 @@ proof fn fetched_what_was_written(record: [u8], known: RecordSize, written: Page
   (headers, size) = (written.encoded_headers(), written.encoded_size())
   prove every at in 0..min(known, size) { record[at] == written.record[at] }
 
-  marks.head_of(written.starts, written.record, written.site.units)
-  marks.head_of(written.free_list, written.record[headers..], written.site.units)
+  positions.head_of(written.starts, written.record, written.site.units)
+  positions.head_of(written.free_list, written.record[headers..], written.site.units)
 }
 
 proof fn same_sets(page: Page, written: Page) {

@@ -16,7 +16,7 @@
 
 must only panic explicitly
 
-part proofs/marks, proofs/compact
+part proofs/positions, proofs/compact
 
 pub const page_units = 4096
 pub const head_bytes = 2
@@ -49,9 +49,9 @@ pub type Stride = Int where 1 <= it <= 2
 
 type Shift = Int where 1 <= it <= max_shift
 
-pub type Marks { words: [u64; word_count] }
+pub type PositionSet { words: [u64; word_count] }
 
-pub spec fn Marks.contains(self, at: Int) -> Bool {
+pub spec fn PositionSet.contains(self, at: Int) -> Bool {
   opaque
 
   claim if result { 0 <= at < page_units }
@@ -60,23 +60,23 @@ pub spec fn Marks.contains(self, at: Int) -> Bool {
 }
 
 // Whether there's no position in `from..to`.
-pub spec fn Marks.is_clear(self, from: Int, to: Int) -> Bool {
+pub spec fn PositionSet.is_clear(self, from: Int, to: Int) -> Bool {
   every at: Int { not (from <= at < to and @contains(at)) }
 }
 
-pub fn Marks.new() -> Marks {
+pub fn PositionSet.new() -> PositionSet {
   claim result.is_clear(0, page_units)
 
-  Marks { words: [0; word_count] }
+  PositionSet { words: [0; word_count] }
 }
 
-pub fn Marks.has(self, at: Position) -> Bool {
+pub fn PositionSet.has(self, at: Position) -> Bool {
   claim result == @contains(at)
 
   (@words[at / 64] & bit(at)) != 0
 }
 
-pub fn Marks.add(edit self, at: Position) {
+pub fn PositionSet.add(edit self, at: Position) {
   claim every other: Int {
     @contains(other) == ((old self).contains(other) or other == at)
   }
@@ -84,7 +84,7 @@ pub fn Marks.add(edit self, at: Position) {
   @words[at / 64] |= bit(at)
 }
 
-pub fn Marks.remove(edit self, at: Position) {
+pub fn PositionSet.remove(edit self, at: Position) {
   claim every other: Int {
     @contains(other) == ((old self).contains(other) and other != at)
   }
@@ -92,7 +92,7 @@ pub fn Marks.remove(edit self, at: Position) {
   @words[at / 64] &= ~bit(at)
 }
 
-pub fn Marks.remove_range(edit self, from: Edge, to: Edge) {
+pub fn PositionSet.remove_range(edit self, from: Edge, to: Edge) {
   claim every at: Int {
     @contains(at) == ((old self).contains(at) and not from <= at < to)
   }
@@ -107,7 +107,7 @@ pub fn Marks.remove_range(edit self, from: Edge, to: Edge) {
 }
 
 // Makes the positions below `end` exactly the multiples of `stride`.
-pub fn Marks.set_grid(edit self, stride: Stride, end: Edge) {
+pub fn PositionSet.set_grid(edit self, stride: Stride, end: Edge) {
   claim every at: Int {
     @contains(at) == if 0 <= at < end { is_multiple(at, stride) } else { (old self).contains(at) }
   }
@@ -121,14 +121,14 @@ pub fn Marks.set_grid(edit self, stride: Stride, end: Edge) {
 pub spec fn is_multiple(at: Int, stride: Int) -> Bool { stride == 1 or at % 2 == 0 }
 
 // The first position from `from` on, or `page_units` if there's none.
-pub fn Marks.next(self, from: Edge) -> Edge {
+pub fn PositionSet.next(self, from: Edge) -> Edge {
   claim @is_next(from, result)
 
   first_bit(from, index => @words[index])
 }
 
 // The same, but passing over the positions that are in `other`.
-pub fn Marks.next_except(self, other: Marks, from: Edge) -> Edge {
+pub fn PositionSet.next_except(self, other: PositionSet, from: Edge) -> Edge {
   claim result >= from and @is_covered(other, from, result)
   claim result == page_units or (@contains(result) and not other.contains(result))
 
@@ -136,7 +136,7 @@ pub fn Marks.next_except(self, other: Marks, from: Edge) -> Edge {
 }
 
 // The last position below `end` that isn't in `other`.
-pub fn Marks.previous_except(self, other: Marks, end: Edge) -> Position? {
+pub fn PositionSet.previous_except(self, other: PositionSet, end: Edge) -> Position? {
   claim if result is some(at) { at < end and @contains(at) and not other.contains(at) }
   claim @is_covered(other, (result else -1) + 1, end)
 
@@ -157,14 +157,14 @@ pub fn Marks.previous_except(self, other: Marks, end: Edge) -> Position? {
 }
 
 // Whether each position in `from..to` is in `other` too.
-pub spec fn Marks.is_covered(self, other: Marks, from: Int, to: Int) -> Bool {
+pub spec fn PositionSet.is_covered(self, other: PositionSet, from: Int, to: Int) -> Bool {
   every at: Int {
     not (from <= at < to and @contains(at)) or other.contains(at)
   }
 }
 
 // The stride, if the positions are evenly spaced all the way from the start of the page.
-pub fn Marks.spacing(self) -> Int? {
+pub fn PositionSet.spacing(self) -> Int? {
   claim if result is some(stride) { @is_spaced(stride, @end_below(page_units) - 1) }
 
   first = @next(0)
@@ -197,21 +197,21 @@ pub fn Marks.spacing(self) -> Int? {
 }
 
 // Whether the positions are `last`, and every `stride` back from there.
-spec fn Marks.is_spaced(self, stride: Int, last: Int) -> Bool {
+spec fn PositionSet.is_spaced(self, stride: Int, last: Int) -> Bool {
   1 <= stride <= last and every at: Int {
     @contains(at) == (0 <= at <= last and at % stride == last % stride)
   }
 }
 
 // Whether the positions are the even ones up to `last`, and `odd`.
-spec fn Marks.is_split_grid(self, odd: Int, last: Int) -> Bool {
+spec fn PositionSet.is_split_grid(self, odd: Int, last: Int) -> Bool {
   0 <= odd < last and @contains(last) and every at: Int {
     @contains(at) == (at == odd or (0 <= at <= last and at % 2 == 0))
   }
 }
 
 // Whether they're what the two bytes after a head of the spaced code say.
-spec fn Marks.fits_spacing(self, spacing: Int, last: Int) -> Bool {
+spec fn PositionSet.fits_spacing(self, spacing: Int, last: Int) -> Bool {
   if spacing < page_units {
     @is_spaced(spacing, last)
   } else {
@@ -220,7 +220,7 @@ spec fn Marks.fits_spacing(self, spacing: Int, last: Int) -> Bool {
 }
 
 // How many positions are below this one.
-pub spec fn Marks.rank(self, at: Int) -> Int {
+pub spec fn PositionSet.rank(self, at: Int) -> Int {
   decreases at
   claim 0 <= result <= max(at, 0)
 
@@ -228,10 +228,10 @@ pub spec fn Marks.rank(self, at: Int) -> Int {
 }
 
 // Numbers the members of `all` from 0, and returns the numbers of those that are in this set too.
-pub simd fn Marks.ranks_in(self, all: Marks) -> Marks {
+pub simd fn PositionSet.ranks_in(self, all: PositionSet) -> PositionSet {
   claim result.has_ranks(self, all, page_units)
 
-  var ranks = Marks(), before = 0
+  var ranks = PositionSet(), before = 0
   for index in 0..word_count {
     invariant before == all.rank(index * 64) and ranks.has_ranks(self, all, index * 64)
 
@@ -281,14 +281,14 @@ pub simd fn Marks.ranks_in(self, all: Marks) -> Marks {
 }
 
 // Whether this is what `part.ranks_in(all)` is for the positions below `end`.
-pub spec fn Marks.has_ranks(self, part: Marks, all: Marks, end: Int) -> Bool {
+pub spec fn PositionSet.has_ranks(self, part: PositionSet, all: PositionSet, end: Int) -> Bool {
   @is_clear(all.rank(end), page_units) and every at: Int {
     not (at < end and all.contains(at)) or @contains(all.rank(at)) == part.contains(at)
   }
 }
 
 // The reverse of `ranks_in`. It fills an empty set.
-pub fn Marks.add_ranks(edit self, ranks: Marks, all: Marks) {
+pub fn PositionSet.add_ranks(edit self, ranks: PositionSet, all: PositionSet) {
   claim succeeds == ranks.is_clear(all.rank(page_units), page_units)
   claim if (old self).is_clear(0, page_units) { @has_ranked(ranks, all, page_units) }
 
@@ -346,19 +346,19 @@ pub fn Marks.add_ranks(edit self, ranks: Marks, all: Marks) {
 }
 
 // Whether these are the members of `all` whose ranks are in `ranks`, and below `limit`.
-pub spec fn Marks.has_ranked(self, ranks: Marks, all: Marks, limit: Int) -> Bool {
+pub spec fn PositionSet.has_ranked(self, ranks: PositionSet, all: PositionSet, limit: Int) -> Bool {
   every at: Int {
     @contains(at) == (all.contains(at) and ranks.contains(all.rank(at)) and all.rank(at) < limit)
   }
 }
 
 // Whether `at` is the first position from `from` on, or `page_units` if there's none.
-pub spec fn Marks.is_next(self, from: Int, at: Int) -> Bool {
+pub spec fn PositionSet.is_next(self, from: Int, at: Int) -> Bool {
   from <= at and @is_clear(from, at) and (at == page_units or @contains(at))
 }
 
 // Whether these bytes are a compact form of the set, as the top of this file describes it.
-pub spec fn Marks.is_spelled_by(self, bytes: [u8]) -> Bool {
+pub spec fn PositionSet.is_spelled_by(self, bytes: [u8]) -> Bool {
   opaque
 
   claim if result {
@@ -400,7 +400,7 @@ pub spec fn number_at(bytes: [u8], at: Int) -> Int {
 }
 
 // Writes the compact form at the start of `out`, and returns its size.
-pub simd fn Marks.encode(self, edit out: [u8; max_bytes + padding]) -> Int {
+pub simd fn PositionSet.encode(self, edit out: [u8; max_bytes + padding]) -> Int {
   claim head_bytes <= result <= head_bytes + (@end_below(page_units) + 7) / 8
   claim @is_spelled_by(out[..result])
 
@@ -462,17 +462,17 @@ pub fn size_from_head(head: u16, units: Edge) -> Int {
 
 // Fills an empty set from the compact form at the start of `bytes`. Each position has to be below
 // `units`.
-pub simd fn Marks.decode(edit self, bytes: [u8], units: Edge) {
+pub simd fn PositionSet.decode(edit self, bytes: [u8], units: Edge) {
   require bytes.size >= max_bytes + padding
   claim if succeeds { @is_clear(units, page_units) }
 
   // A set reads back as it was written.
-  claim every set: Marks {
+  claim every set: PositionSet {
     if (old self).is_clear(0, page_units) and set.starts(bytes, units) { succeeds and self == set }
   }
 
   head = bytes.load_le16(0)
-  prove every set: Marks {
+  prove every set: PositionSet {
     if set.starts(bytes, units) { set.fits_head(head, bytes[head_bytes..], units) }
   } by {
     head_of(set, bytes, units)
@@ -498,7 +498,7 @@ pub simd fn Marks.decode(edit self, bytes: [u8], units: Edge) {
     @read_gaps(code, body, size)
   }
 
-  prove every set: Marks {
+  prove every set: PositionSet {
     if (old self).is_clear(0, page_units) and set.starts(bytes, units) { self == set }
   } by {
     same_positions(self, set)
@@ -508,7 +508,7 @@ pub simd fn Marks.decode(edit self, bytes: [u8], units: Edge) {
 }
 
 // Whether the bytes start with this set's compact form, and the set fits a page of so many units.
-pub spec fn Marks.starts(self, bytes: [u8], units: Int) -> Bool {
+pub spec fn PositionSet.starts(self, bytes: [u8], units: Int) -> Bool {
   size = form_size(number_at(bytes, 0))
   size <= bytes.size
     and @is_spelled_by(bytes[..size])
@@ -516,7 +516,7 @@ pub spec fn Marks.starts(self, bytes: [u8], units: Int) -> Bool {
     and @is_clear(units, page_units)
 }
 
-inline fn Marks.add_spaced(edit self, stride: Position, last: Position) {
+inline fn PositionSet.add_spaced(edit self, stride: Position, last: Position) {
   proved require 1 <= stride <= last
   claim if (old self).is_clear(0, page_units) { @is_spaced(stride, last) }
 
@@ -531,7 +531,7 @@ inline fn Marks.add_spaced(edit self, stride: Position, last: Position) {
   }
 }
 
-inline fn Marks.write_bitmap(self, end: Edge, edit out: [u8]) {
+inline fn PositionSet.write_bitmap(self, end: Edge, edit out: [u8]) {
   proved require @is_clear(end, page_units) and out.size >= bitmap_bytes
   claim @is_bitmap(out[..(end + 7) / 8])
 
@@ -543,7 +543,7 @@ inline fn Marks.write_bitmap(self, end: Edge, edit out: [u8]) {
   }
 }
 
-inline fn Marks.read_bitmap(edit self, body: [u8], size: Int) {
+inline fn PositionSet.read_bitmap(edit self, body: [u8], size: Int) {
   proved require 0 <= size <= bitmap_bytes <= body.size
   claim if (old self).is_clear(0, page_units) { @is_bitmap(body[..size]) }
 
@@ -563,7 +563,7 @@ inline fn Marks.read_bitmap(edit self, body: [u8], size: Int) {
 }
 
 // Returns the count of bytes.
-inline fn Marks.write_gaps(self, shift: Shift, edit out: [u8]) -> Int {
+inline fn PositionSet.write_gaps(self, shift: Shift, edit out: [u8]) -> Int {
   proved require @codes(shift, page_units).size <= page_units and out.size >= bitmap_bytes + padding
   claim result == (@codes(shift, page_units).size + 7) / 8
   claim @is_gap_list(shift, out[..result])
@@ -616,10 +616,10 @@ inline fn Marks.write_gaps(self, shift: Shift, edit out: [u8]) -> Int {
   size + (buffered + 7) / 8
 }
 
-inline fn Marks.read_gaps(edit self, shift: Shift, body: [u8], size: Int) {
+inline fn PositionSet.read_gaps(edit self, shift: Shift, body: [u8], size: Int) {
   proved require 0 <= size <= bitmap_bytes and body.size >= bitmap_bytes + padding
   spec was_empty = (old self).is_clear(0, page_units)
-  claim every set: Marks {
+  claim every set: PositionSet {
     if was_empty and set.is_gap_list(shift, body[..size]) {
       succeeds and @is_same_below(set, page_units)
     }
@@ -635,7 +635,7 @@ inline fn Marks.read_gaps(edit self, shift: Shift, body: [u8], size: Int) {
       and 0 <= from <= page_units
       and at == from + ((done - start) << shift)
     invariant done <= size * 8 + 32 and is_zero(body, start, done)
-    invariant every set: Marks {
+    invariant every set: PositionSet {
       if (old self).is_clear(0, page_units) and set.is_gap_list(shift, body[..size]) {
         @is_same_below(set, from) and set.has_gap_at(shift, from, start)
       }
@@ -653,7 +653,7 @@ inline fn Marks.read_gaps(edit self, shift: Shift, body: [u8], size: Int) {
 
     low = (window >> (zeros + 1)) & bits_below(shift)
     at += Int(low)
-    prove every set: Marks {
+    prove every set: PositionSet {
       if set.is_gap_list(shift, body[..size]) and set.has_gap_at(shift, from, start) {
         set.is_next(from, at)
           and set.contains(at)
@@ -672,7 +672,7 @@ inline fn Marks.read_gaps(edit self, shift: Shift, body: [u8], size: Int) {
     spec start = done
   }
 
-  prove every set: Marks {
+  prove every set: PositionSet {
     if set.is_gap_list(shift, body[..size]) and set.has_gap_at(shift, from, start) {
       set.is_clear(from, page_units)
     }
@@ -681,7 +681,7 @@ inline fn Marks.read_gaps(edit self, shift: Shift, body: [u8], size: Int) {
   }
 }
 
-inline fn Marks.count(self) -> Int {
+inline fn PositionSet.count(self) -> Int {
   claim result == @rank(page_units)
 
   var count = 0
@@ -694,7 +694,7 @@ inline fn Marks.count(self) -> Int {
 }
 
 // One more than the last position below `limit`, or 0 if there's none.
-pub spec fn Marks.end_below(self, limit: Int) -> Int {
+pub spec fn PositionSet.end_below(self, limit: Int) -> Int {
   decreases limit
   claim @rank(limit) <= result <= max(limit, 0) and @rank(result) == @rank(limit)
   claim @is_clear(result, limit) and (result == 0 or @contains(result - 1))
@@ -702,7 +702,7 @@ pub spec fn Marks.end_below(self, limit: Int) -> Int {
   if limit <= 0 { 0 } else if @contains(limit - 1) { limit } else { @end_below(limit - 1) }
 }
 
-inline fn Marks.end(self) -> Edge {
+inline fn PositionSet.end(self) -> Edge {
   claim result == @end_below(page_units)
 
   for index in reverse 0..word_count {
@@ -720,7 +720,7 @@ inline fn Marks.end(self) -> Edge {
 }
 
 // The two bytes for a set that's every other position below `end`, and one more.
-fn Marks.split_spacing(self, end: Edge) -> Int? {
+fn PositionSet.split_spacing(self, end: Edge) -> Int? {
   proved require @is_clear(end, page_units) and @contains(end - 1)
   claim if result is some(spacing) {
     spacing >= page_units and @is_split_grid(spacing - page_units, end - 1)
@@ -740,7 +740,7 @@ fn Marks.split_spacing(self, end: Edge) -> Int? {
   page_units + odd
 }
 
-fn Marks.is_on_grid(self, stride: Stride) -> Bool {
+fn PositionSet.is_on_grid(self, stride: Stride) -> Bool {
   claim if result {
     every at: Int { not @contains(at) or is_multiple(at, stride) }
   }

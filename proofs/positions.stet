@@ -1,8 +1,8 @@
 // What the bits of a set's words say about its positions.
 
-part of marks
+part of positions
 
-proof fn word_of(set: Marks, index: Int) {
+proof fn word_of(set: PositionSet, index: Int) {
   require 0 <= index < word_count
   claim every at: Int {
     if index * 64 <= at < index * 64 + 64 {
@@ -11,7 +11,7 @@ proof fn word_of(set: Marks, index: Int) {
   }
 }
 
-proof fn one_word_changed(before: Marks, after: Marks, index: Int) {
+proof fn one_word_changed(before: PositionSet, after: PositionSet, index: Int) {
   require 0 <= index < word_count
   require every other in 0..word_count {
     other == index or before.words[other] == after.words[other]
@@ -44,7 +44,7 @@ proof fn highest_bit(word: u64) {
     and (word == 0) == (word.bit_width() == 0)
 }
 
-proof fn ranks_rise(set: Marks) {
+proof fn ranks_rise(set: PositionSet) {
   claim every low: Int {
     every high: Int {
       not low < high or set.rank(low) + Int(set.contains(low)) <= set.rank(high)
@@ -52,7 +52,7 @@ proof fn ranks_rise(set: Marks) {
   }
 }
 
-proof fn ranks_in_word(set: Marks, index: Int) {
+proof fn ranks_in_word(set: PositionSet, index: Int) {
   require 0 <= index < word_count
 
   spec word = set.words[index]
@@ -69,7 +69,7 @@ proof fn ranks_in_word(set: Marks, index: Int) {
   }
 }
 
-proof fn rank_in_word(set: Marks, index: Int, k: Int) {
+proof fn rank_in_word(set: PositionSet, index: Int, k: Int) {
   require 0 <= index < word_count and 0 <= k <= 64
   claim set.rank(index * 64 + k)
     == set.rank(index * 64) + (set.words[index] & bits_below(k)).count_ones()
@@ -87,7 +87,7 @@ proof fn one_more_bit(word: u64, k: Int) {
     == (word & bits_below(k)).count_ones() + Int(has_bit(word, k))
 }
 
-proof fn ranks_in_full_word(set: Marks, index: Int) {
+proof fn ranks_in_full_word(set: PositionSet, index: Int) {
   require 0 <= index < word_count and set.words[index] == u64.max_value()
   claim every at: Int {
     if index * 64 <= at <= index * 64 + 64 {
@@ -98,7 +98,13 @@ proof fn ranks_in_full_word(set: Marks, index: Int) {
   word_of(set, index)
 }
 
-proof fn no_ranks_between(ranks: Marks, part: Marks, all: Marks, from: Int, to: Int) {
+proof fn no_ranks_between(
+  ranks: PositionSet,
+  part: PositionSet,
+  all: PositionSet,
+  from: Int,
+  to: Int,
+) {
   require from <= to and ranks.has_ranks(part, all, from)
   require every at: Int {
     not (from <= at < to and part.contains(at) and all.contains(at))
@@ -110,13 +116,13 @@ proof fn no_ranks_between(ranks: Marks, part: Marks, all: Marks, from: Int, to: 
 }
 
 // Whether `word` has the bits of the set's word whose ranks are at least `first`.
-spec fn Marks.is_word_from(self, index: Int, first: Int, word: u64) -> Bool {
+spec fn PositionSet.is_word_from(self, index: Int, first: Int, word: u64) -> Bool {
   every k in 0..64 {
     has_bit(word, k) == (@contains(index * 64 + k) and @rank(index * 64 + k) >= first)
   }
 }
 
-proof fn lowest_has_rank(set: Marks, index: Int, first: Int, word: u64) {
+proof fn lowest_has_rank(set: PositionSet, index: Int, first: Int, word: u64) {
   require 0 <= index < word_count and set.is_word_from(index, first, word)
   require set.rank(index * 64) <= first < set.rank(index * 64 + 64)
 
@@ -133,13 +139,13 @@ proof fn lowest_has_rank(set: Marks, index: Int, first: Int, word: u64) {
 }
 
 // Whether `word` has the positions of the set's word from `from` on.
-spec fn Marks.is_rest_of_word(self, index: Int, from: Int, word: u64) -> Bool {
+spec fn PositionSet.is_rest_of_word(self, index: Int, from: Int, word: u64) -> Bool {
   index * 64 <= from <= index * 64 + 64 and every k in 0..64 {
     has_bit(word, k) == (index * 64 + k >= from and @contains(index * 64 + k))
   }
 }
 
-proof fn next_in_word(set: Marks, index: Int, from: Int, word: u64) {
+proof fn next_in_word(set: PositionSet, index: Int, from: Int, word: u64) {
   require set.is_rest_of_word(index, from, word)
 
   spec at = index * 64 + word.trailing_zeros()
@@ -154,11 +160,11 @@ proof fn next_in_word(set: Marks, index: Int, from: Int, word: u64) {
 }
 
 // Whether this has the other set's positions below `end`, and no more.
-spec fn Marks.is_same_below(self, other: Marks, end: Int) -> Bool {
+spec fn PositionSet.is_same_below(self, other: PositionSet, end: Int) -> Bool {
   every at: Int { @contains(at) == (other.contains(at) and at < end) }
 }
 
-proof fn same_positions(a: Marks, b: Marks) {
+proof fn same_positions(a: PositionSet, b: PositionSet) {
   claim if a.is_same_below(b, page_units) { a == b }
 
   if a.is_same_below(b, page_units) {
@@ -174,7 +180,7 @@ proof fn same_word(a: u64, b: u64) {
 }
 
 // A set that fits a page has no more members than the page has units.
-pub proof fn few_ranks(set: Marks, units: Edge) {
+pub proof fn few_ranks(set: PositionSet, units: Edge) {
   require set.is_clear(units, page_units)
   claim set.rank(page_units) <= units
 
