@@ -1,8 +1,8 @@
 // Keeps a zone's records as they were at the latest save, while the heap goes on changing them.
 //
 // Before the first write to a zone after a save, its records are copied to their backups, and then
-// the save is marked to say so. Reopening copies them back, and then clears the mark. Each mark is
-// a byte of its own, and is only written while both copies are good, so a cut can leave any value.
+// its backup flag is set. Reopening copies them back, and then clears the flag. Each flag is a byte
+// of the save, and is only written while both copies are good, so a cut can leave any value.
 
 must only panic explicitly
 
@@ -12,11 +12,11 @@ import ./layout { Half, Layout, ZoneNumber }
 import ./page { Site }
 import ./proofs/ledger { stored_again }
 import ./proofs/memory { Memory }
-import ./proofs/cuts { Save, half_changed, half_is_spare, half_stays, mark_changed, pages_stay }
+import ./proofs/cuts { Save, half_changed, half_is_spare, half_stays, flag_changed, pages_stay }
 import ./snapshot
 import ./wire { Wire, counted }
 
-// Copies a zone's records into one half of its table, and marks that half as the save's. `known` is
+// Copies a zone's records into one half of its table, and flags that half as the save's. `known` is
 // what has just been read from the site `visited`, which isn't read again.
 pub fn move_to(
   edit wire: Wire,
@@ -37,7 +37,7 @@ pub fn move_to(
       and save.slot == slot
       and save.is_on(wire.memory)
       and not save.snapshot.is_blank(zone)
-      and save.marked_half(wire.memory, zone) == half.other()
+      and save.flagged_half(wire.memory, zone) == half.other()
   }
 
   claim counted((old wire).cost(), wire.cost())
@@ -47,8 +47,8 @@ pub fn move_to(
   claim (old wire).is_intact or not wire.is_intact
   claim if wire.is_intact and wire.save is some(save) {
     save.is_on(wire.memory) and every other in 0..plan.zones {
-      save.marked_half(wire.memory, other)
-        == if other == zone { some(half) } else { save.marked_half((old wire).memory, other) }
+      save.flagged_half(wire.memory, other)
+        == if other == zone { some(half) } else { save.flagged_half((old wire).memory, other) }
     }
   }
 
@@ -72,19 +72,19 @@ pub fn move_to(
     }
   }
 
-  mark = snapshot.backup_mark(plan, slot, zone)
+  flag = snapshot.backup_flag(plan, slot, zone)
   spec copied = wire.memory
   proof if wire.is_intact and wire.save is some(save) {
     is_partway(save, (old wire).memory, copied, zone, half)
     prove every cut: Memory {
-      if cut.is_rewritten(copied, mark, 1) { save.is_on(cut) }
+      if cut.is_rewritten(copied, flag, 1) { save.is_on(cut) }
     } by {
-      mark_changed(save, copied, cut, zone)
+      flag_changed(save, copied, cut, zone)
     }
   }
 
-  wire.write(mark, [u8(Int(half))])
-  prove wire.memory.is_rewritten(copied, mark, 1)
+  wire.write(flag, [u8(Int(half))])
+  prove wire.memory.is_rewritten(copied, flag, 1)
 }
 
 // While one half is being written, the save is safe in the other.
@@ -92,10 +92,10 @@ proof fn is_partway(save: Save, before: Memory, now: Memory, zone: ZoneNumber, h
   spec from = save.plan.half_start(zone, half)
   spec to = save.plan.half_end(zone, half)
 
-  require save.is_on(before) and save.marked_half(before, zone) == half.other()
+  require save.is_on(before) and save.flagged_half(before, zone) == half.other()
   require now.keeps_outside(before, from, to)
 
-  claim save.is_on(now) and save.has_same_marks(before, now) and save.can_spare(now, from, to)
+  claim save.is_on(now) and save.has_same_flags(before, now) and save.can_spare(now, from, to)
   claim save.is_in(half.other(), now, zone)
 
   half_changed(save, before, now, zone, half)

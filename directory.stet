@@ -81,7 +81,7 @@ pub fn commit(edit wire: Wire, plan: Layout, latest: Slot?, next: ProofOnly<Save
     }
 
   claim if is_ready and next is some(save) {
-    save.is_on(wire.memory) and save.has_same_marks((old wire).memory, wire.memory)
+    save.is_on(wire.memory) and save.has_same_flags((old wire).memory, wire.memory)
   }
 
   claim counted((old wire).cost(), wire.cost())

@@ -17,7 +17,7 @@ import ./lane { Lane, Survey }
 import ./layout { Layout, Place, Units, ZoneNumber, block_is_inside, max_pages, max_zones }
 import ./positions { Damaged, Stride, is_multiple }
 import ./page { Header, Page, RecordSize, Site, room_for }
-import ./pending { Pending, marks_match_queue, some_zone_is_marked }
+import ./pending { Pending, zones_match_queue, some_zone_has_frees }
 import ./proofs/ledger {
   Blocks, Headers, Ledger, block_added, block_runs_on, block_was_cut, blocks_add_no_hole,
   fewer_holes, extent_is_one_block, hole_runs_on, joined_page_fits, new_hole_fits, nobody,
@@ -99,7 +99,7 @@ pub unique type FarHeap {
   claim every zone in 0..max_zones { not @blank.has(zone) or @bounds[zone] >= @layout.zone_units }
   claim @lane.is_within(@layout) and @slabs.is_within(@layout)
 
-  // Each waiting free is at a place within the layout, and its zone is marked as having one.
+  // Each waiting free is at a place within the layout, and its zone is listed as having one.
   claim @pending.is_sound(@layout)
 
   // The latest save is on the chip, as long as that keeps what's written to it.

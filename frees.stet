@@ -30,7 +30,7 @@ fn FarHeap.free_slowly(edit self, place: Place) fails HeapError {
       :no_room(stride) => @shed_from(@slabs.cut(stride))
       :has_tail => @shed_from(place)
       :above_mark if not @pending.has_room() => {
-        proof some_zone_is_marked(@pending, @layout)
+        proof some_zone_has_frees(@pending, @layout)
         if @pending.fullest_of(@layout, @pending.zones) is some(zone) {
           spec before = @pending.zones
           @update(zone)

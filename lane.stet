@@ -209,7 +209,7 @@ pub fn Lane.has_unsent(self) -> Bool { not @blocks.is_empty() }
 
 pub fn Lane.has_unsent_in(self, zone: ZoneNumber) -> Bool { @zone == zone and @has_unsent() }
 
-// Whether `mark_blocks` has anything to do in this page.
+// Whether `put_headers` has anything to do in this page.
 pub fn Lane.has_changed(self, site: Site) -> Bool {
   claim every unit in site.first_unit..site.end() {
     every header: Header { result or @overlay(unit, header) == header }
@@ -300,7 +300,7 @@ pub spec fn Lane.is_carved_from(self, before: Lane, start: Int, units: Int) -> B
 }
 
 // Adds the new headers that belong in this page.
-pub fn Lane.mark_blocks(self, edit page: Page) {
+pub fn Lane.put_headers(self, edit page: Page) {
   spec site = old page.site
   claim every unit in site.first_unit..site.end() {
     page.header(unit) == @overlay(unit, (old page).header(unit))

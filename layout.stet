@@ -114,7 +114,7 @@ pub spec fn Layout.is_in_directory(self, address: Int, size: Int) -> Bool {
   @tables_start <= address and address + size <= @table_start(0)
 }
 
-// Whether a visit to the zone may write these bytes. The mark for its backup is in the directory.
+// Whether a visit to the zone may write these bytes. Its backup flag is in the directory.
 pub spec fn Layout.may_write(self, zone: Int, address: Int, size: Int) -> Bool {
   @is_in_table(zone, address, size) or (size == 1 and @is_in_directory(address, size))
 }

@@ -151,7 +151,7 @@ fn FarHeap.start_slab(edit self, zone: ZoneNumber, stride: Stride) {
   if @lane.zone == zone { @lane = Lane(zone, Survey(false)) }
   @slabs.adopt(zone, stride, @layout.zone_units)
   proof if (old self).is_sound() {
-    marks_match_queue(@pending, @layout, zone)
+    zones_match_queue(@pending, @layout, zone)
     prove (old self).is_sound_in(zone)
     prove @is_all_free(zone) and @blocks(zone).match_headers(@headers(zone), 0, @layout.zone_units)
     prove @lane_agrees(zone) and @slab_agrees(zone)

@@ -48,7 +48,7 @@ spec fn Pending.has_any(self, plan: Layout, zone: Int) -> Bool {
 }
 
 // What `is_sound` says of one zone.
-pub proof fn marks_match_queue(queue: Pending, plan: Layout, zone: ZoneNumber) {
+pub proof fn zones_match_queue(queue: Pending, plan: Layout, zone: ZoneNumber) {
   require queue.is_sound(plan)
   claim queue.zones.has(zone) == any unit in 0..plan.zone_units { queue.has(plan, zone, unit) }
 }
@@ -246,7 +246,7 @@ pub fn Pending.fullest_of(self, plan: Layout, choices: ZoneSet) -> ZoneNumber? {
   choices.max_by(zone => counts[zone])
 }
 
-pub proof fn some_zone_is_marked(queue: Pending, plan: Layout) {
+pub proof fn some_zone_has_frees(queue: Pending, plan: Layout) {
   require queue.is_sound(plan)
   claim queue.is_empty() or not queue.zones.is_empty()
   claim queue.has_room() or not queue.is_empty()

@@ -113,7 +113,7 @@ fn FarHeap.search(edit self, units: Size) -> Place fails HeapError {
     proof one_candidate_fewer(before, self, zone, units)
   }
 
-  proof some_zone_is_marked(@pending, @layout)
+  proof some_zone_has_frees(@pending, @layout)
   prove every zone in 0..@layout.zones { not (@is_sound() and @has_hole(zone, units)) } by {
     if @is_sound() { bound_is_true(self, zone, units) }
   }

@@ -285,7 +285,7 @@ pub fn Slabs.covers(self, zone: ZoneNumber, site: Site) -> Bool {
 }
 
 // Replaces what the page says about the units below the mark.
-pub fn Slabs.mark_blocks(self, zone: ZoneNumber, stride: Stride, edit page: Page) {
+pub fn Slabs.put_headers(self, zone: ZoneNumber, stride: Stride, edit page: Page) {
   spec site = old page.site
   proved require @size_in(zone) == stride and site.first_unit % 2 == 0 and site.end() <= max_units
   claim every unit in site.first_unit..site.end() {
@@ -295,7 +295,7 @@ pub fn Slabs.mark_blocks(self, zone: ZoneNumber, stride: Stride, edit page: Page
   (first, mark) = (Int(page.site.first_unit), Int(@marks[zone]))
   page.fill(stride, page.edge(mark))
   if 0 <= mark - first < page.site.units { page.start_hole(mark - first) }
-  @tails.mark_in(zone, edit page)
+  @tails.put_headers(zone, edit page)
   @classes[stride - 1].spares.free_in(zone, edit page)
 }
 

@@ -1,7 +1,10 @@
 // What a save keeps of local memory, in the form that it has in a slot of the directory. The rest
 // of a save is the zones' records.
 //
-//     | bookmark | lane | each zone's bound and kind | each zone's backup mark |
+//     | bookmark | lane | each zone's bound, kind and skipped flag | each zone's backup flag |
+//
+// The skipped flag is the top bit of the kind's byte. At most one zone has it, and only while
+// captures are being kept apart.
 
 must only panic explicitly
 
@@ -43,14 +46,14 @@ pub spec fn Snapshot.is_blank(self, zone: ZoneNumber) -> Bool {
   @bytes[entries_at + zone * entry_bytes + kind_at] % skipped_flag == Int(Kind.blank)
 }
 
-// Whether there's nothing after so many entries, not even a mark.
+// Whether there's nothing after so many entries, not even a backup flag.
 pub spec fn Snapshot.ends_after(self, zones: Int) -> Bool {
   every at in 0..max_bytes { at < entries_at + zones * entry_bytes or @bytes[at] == 0 }
 }
 
-// These two leave out the marks, which change after a save.
+// These two leave out the backup flags, which change after a save.
 pub spec fn Snapshot.is_stored_in(self, memory: Memory, plan: Layout, slot: Slot) -> Bool {
-  memory.holds(slot.address(plan), @bytes[..marks_at(plan)])
+  memory.holds(slot.address(plan), @bytes[..backup_flags_at(plan)])
 }
 
 pub spec fn Snapshot.is_like(self, other: Snapshot, plan: Layout) -> Bool {
@@ -64,7 +67,7 @@ pub spec fn Snapshot.is_like(self, other: Snapshot, plan: Layout) -> Bool {
         and every entry: Entry { @has_entry(zone, entry) == other.has_entry(zone, entry) })
   }
 
-  every at in 0..marks_at(plan) { @bytes[at] == other.bytes[at] }
+  every at in 0..backup_flags_at(plan) { @bytes[at] == other.bytes[at] }
 }
 
 pub fn Snapshot.new(bookmark: u64, current: Lane) -> Snapshot {
@@ -87,8 +90,8 @@ pub fn Snapshot.read(edit wire: Wire, plan: Layout, slot: Slot) -> Snapshot {
   }
 
   claim every zone in 0..plan.zones {
-    wire.memory.at(backup_mark(plan, slot, zone)) is some(mark)
-      and result.is_backed_up(plan, zone) == (mark != 0)
+    wire.memory.at(backup_flag(plan, slot, zone)) is some(flag)
+      and result.is_backed_up(plan, zone) == (flag != 0)
   }
 
   var snapshot = Snapshot { bytes: [0; max_bytes] }
@@ -103,7 +106,7 @@ pub fn Snapshot.write(self, edit wire: Wire, plan: Layout, slot: Slot) {
   claim wire.memory.is_same_outside((old wire).memory, slot.address(plan), slot.end(plan))
   claim @is_stored_in(wire.memory, plan, slot)
   claim every zone in 0..plan.zones {
-    not @ends_after(plan.zones) or wire.memory.at(backup_mark(plan, slot, zone)) == 0
+    not @ends_after(plan.zones) or wire.memory.at(backup_flag(plan, slot, zone)) == 0
   }
 
   wire.write(slot.address(plan), @bytes[..size_for(plan)])
@@ -144,16 +147,16 @@ pub fn Snapshot.entry(self, plan: Layout, zone: ZoneNumber) -> Entry fails Damag
 
 // Whether the zone's saved records are in its backups. No zone's are when a snapshot is written.
 pub fn Snapshot.is_backed_up(self, plan: Layout, zone: ZoneNumber) -> Bool {
-  @bytes[marks_at(plan) + zone] != 0
+  @bytes[backup_flags_at(plan) + zone] != 0
 }
 
 // Where that byte is on the chip.
-pub fn backup_mark(plan: Layout, slot: Slot, zone: ZoneNumber) -> Address {
+pub fn backup_flag(plan: Layout, slot: Slot, zone: ZoneNumber) -> Address {
   require zone < plan.zones
-  claim slot.address(plan) + marks_at(plan) <= result < slot.end(plan)
+  claim slot.address(plan) + backup_flags_at(plan) <= result < slot.end(plan)
 
-  slot.address(plan) + marks_at(plan) + zone
+  slot.address(plan) + backup_flags_at(plan) + zone
 }
 
-fn marks_at(plan: Layout) -> Int { entries_at + Int(plan.zones) * entry_bytes }
-fn size_for(plan: Layout) -> Int { marks_at(plan) + plan.zones }
+fn backup_flags_at(plan: Layout) -> Int { entries_at + Int(plan.zones) * entry_bytes }
+fn size_for(plan: Layout) -> Int { backup_flags_at(plan) + plan.zones }

@@ -272,7 +272,7 @@ inline fn FarHeap.renew_lane(edit self, zone: ZoneNumber, survey: Survey) {
   }
 
   @lane = Lane(zone, survey)
-  proof marks_match_queue(@pending, @layout, zone)
+  proof zones_match_queue(@pending, @layout, zone)
 }
 
 // Visits only the pages that have changes waiting, and `probed`, whose holes it returns. The zone's
@@ -388,6 +388,6 @@ fn FarHeap.report(self, zone: ZoneNumber, bad: Place?) fails HeapError {
     succeeds and not @pending.zones.has(zone)
   }
 
-  proof marks_match_queue(@pending, @layout, zone)
+  proof zones_match_queue(@pending, @layout, zone)
   if bad is some(place) { fail :bad_free(@layout.address_of(place)) }
 }

@@ -75,7 +75,7 @@ pub fn Tails.remove(edit self, zone: ZoneNumber, from: Units) {
 }
 
 // Starts a hole at each one that's in this page of the zone.
-pub fn Tails.mark_in(self, zone: ZoneNumber, edit page: Page) {
+pub fn Tails.put_headers(self, zone: ZoneNumber, edit page: Page) {
   spec site = old page.site
   proved require site.end() <= max_units
   claim every unit in site.first_unit..site.end() {

@@ -52,8 +52,8 @@ fn FarHeap.update_page(edit self, zone: ZoneNumber, edit page: Page, edit bad: P
   claim @bounds[zone] >= (old @bounds)[zone]
   claim if was_right { @has_updated(old self, zone, page) }
 
-  if @lane.has_unsent_in(zone) { @lane.mark_blocks(edit page) }
-  if @slabs.stride(zone) is some(stride) { @slabs.mark_blocks(zone, stride, edit page) }
+  if @lane.has_unsent_in(zone) { @lane.put_headers(edit page) }
+  if @slabs.stride(zone) is some(stride) { @slabs.put_headers(zone, stride, edit page) }
   prove if was_right { @fits(zone, page) }
   if bad is none { bad = @apply_frees(zone, edit page) }
 

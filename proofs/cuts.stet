@@ -4,7 +4,7 @@
 import ../directory { Slot }
 import ../layout { Half, Layout, ZoneNumber }
 import ../page { room_for }
-import ../snapshot { Snapshot, backup_mark }
+import ../snapshot { Snapshot, backup_flag }
 import ../zones { ZoneSet }
 import ./ledger { Ledger, still_stored }
 import ./memory { Memory }
@@ -23,15 +23,15 @@ pub spec fn Save.is_ready_in(self, memory: Memory) -> Bool {
   opaque
 
   @snapshot.is_stored_in(memory, @plan, @slot) and every zone in 0..@plan.zones {
-    @marked_half(memory, zone) is some(half) and @is_in(half, memory, zone)
+    @flagged_half(memory, zone) is some(half) and @is_in(half, memory, zone)
   }
 }
 
-// Which half of the zone's table its mark points to.
-pub spec fn Save.marked_half(self, memory: Memory, zone: ZoneNumber) -> Half? {
+// Which half of the zone's table its flag points to.
+pub spec fn Save.flagged_half(self, memory: Memory, zone: ZoneNumber) -> Half? {
   if zone >= @plan.zones { return none }
-  mark = try memory.at(backup_mark(@plan, @slot, zone))
-  if mark == 0 { Half.records } else { :backups }
+  flag = try memory.at(backup_flag(@plan, @slot, zone))
+  if flag == 0 { Half.records } else { :backups }
 }
 
 // Whether that half has the zone's saved records. A blank zone has none, and is never backed up.
@@ -57,7 +57,7 @@ pub spec fn Save.is_guarded(self, memory: Memory, needs_backup: ZoneSet) -> Bool
 
   @is_on(memory) and every zone in 0..@plan.zones {
     needs_backup.has(zone)
-      == (not @snapshot.is_blank(zone) and @marked_half(memory, zone) == :records)
+      == (not @snapshot.is_blank(zone) and @flagged_half(memory, zone) == :records)
   }
 }
 
@@ -66,17 +66,17 @@ pub spec fn Save.can_spare(self, memory: Memory, from: Int, to: Int) -> Bool {
   every later: Memory { not later.keeps_outside(memory, from, to) or @is_on(later) }
 }
 
-// Whether the save is on the chip, and its marks are clear below this zone, and from there on are
+// Whether the save is on the chip, and its flags are clear below this zone, and from there on are
 // as `found` has them.
 pub spec fn Save.is_restored_to(self, end: Int, memory: Memory, found: Snapshot) -> Bool {
   @is_on(memory) and every zone in 0..@plan.zones {
-    @marked_half(memory, zone)
+    @flagged_half(memory, zone)
       == if zone >= end and found.is_backed_up(@plan, zone) { Half.backups } else { :records }
   }
 }
 
-pub spec fn Save.has_same_marks(self, before: Memory, after: Memory) -> Bool {
-  every zone in 0..@plan.zones { @marked_half(after, zone) == @marked_half(before, zone) }
+pub spec fn Save.has_same_flags(self, before: Memory, after: Memory) -> Bool {
+  every zone in 0..@plan.zones { @flagged_half(after, zone) == @flagged_half(before, zone) }
 }
 
 // Records stay as they are while their own bytes do.
@@ -109,31 +109,31 @@ pub proof fn directory_changed(save: Save, before: Memory, after: Memory, from: 
   require save.is_ready_in(before) and after.keeps_outside(before, from, to)
   require to <= save.slot.address(save.plan)
     or (save.slot.end(save.plan) <= from and to <= save.plan.table_start(0))
-  claim save.is_ready_in(after) and save.has_same_marks(before, after)
+  claim save.is_ready_in(after) and save.has_same_flags(before, after)
 
   prove every zone in 0..save.plan.zones {
-    save.marked_half(after, zone) is some(half) and save.is_in(half, after, zone)
+    save.flagged_half(after, zone) is some(half) and save.is_in(half, after, zone)
   } by {
-    if save.marked_half(before, zone) is some(half) { half_stays(save, half, before, after, zone) }
+    if save.flagged_half(before, zone) is some(half) { half_stays(save, half, before, after, zone) }
   }
 }
 
-// And it only needs the half of each table that's marked.
+// And it only needs the half of each table that's flagged.
 pub proof fn half_changed(save: Save, before: Memory, after: Memory, zone: ZoneNumber, half: Half) {
   require save.is_on(before) and zone < save.plan.zones
-  require save.snapshot.is_blank(zone) or save.marked_half(before, zone) != half
+  require save.snapshot.is_blank(zone) or save.flagged_half(before, zone) != half
   require after.keeps_outside(
     before,
     save.plan.half_start(zone, half),
     save.plan.half_end(zone, half),
   )
-  claim save.is_on(after) and save.has_same_marks(before, after)
+  claim save.is_on(after) and save.has_same_flags(before, after)
 
   prove every other in 0..save.plan.zones {
-    save.marked_half(after, other) is some(marked) and save.is_in(marked, after, other)
+    save.flagged_half(after, other) is some(flagged) and save.is_in(flagged, after, other)
   } by {
-    if save.marked_half(before, other) is some(marked) {
-      half_stays(save, marked, before, after, other)
+    if save.flagged_half(before, other) is some(flagged) {
+      half_stays(save, flagged, before, after, other)
     }
   }
 }
@@ -143,7 +143,7 @@ pub proof fn half_is_spare(save: Save, memory: Memory, zone: ZoneNumber, half: H
   spec to = save.plan.half_end(zone, half)
 
   require save.is_on(memory) and zone < save.plan.zones
-  require save.snapshot.is_blank(zone) or save.marked_half(memory, zone) != half
+  require save.snapshot.is_blank(zone) or save.flagged_half(memory, zone) != half
 
   claim save.can_spare(memory, from, to)
 
@@ -154,17 +154,19 @@ pub proof fn half_is_spare(save: Save, memory: Memory, zone: ZoneNumber, half: H
   }
 }
 
-// While both halves are good, any mark will do.
-pub proof fn mark_changed(save: Save, before: Memory, after: Memory, zone: ZoneNumber) {
+// While both halves are good, any flag will do.
+pub proof fn flag_changed(save: Save, before: Memory, after: Memory, zone: ZoneNumber) {
   require zone < save.plan.zones and save.is_on(before)
   require save.is_in(:records, before, zone) and save.is_in(:backups, before, zone)
-  require after.is_rewritten(before, backup_mark(save.plan, save.slot, zone), 1)
+  require after.is_rewritten(before, backup_flag(save.plan, save.slot, zone), 1)
   claim save.is_on(after)
 
   prove every other in 0..save.plan.zones {
-    save.marked_half(after, other) is some(half) and save.is_in(half, after, other)
+    save.flagged_half(after, other) is some(half) and save.is_in(half, after, other)
   } by {
-    if save.marked_half(after, other) is some(half) { half_stays(save, half, before, after, other) }
+    if save.flagged_half(after, other) is some(half) {
+      half_stays(save, half, before, after, other)
+    }
   }
 }
 

@@ -37,7 +37,7 @@ spec fn FarHeap.is_woken_from(self, save: Save) -> Bool {
 proof fn save_is_ready(heap: FarHeap, save: Save, memory: Memory) {
   require heap.is_kept_as(save) and save.snapshot.is_stored_in(memory, save.plan, save.slot)
   require memory.is_same_from(save.plan.table_start(0), heap.wire.memory, 0, 0)
-  require every zone in 0..save.plan.zones { save.marked_half(memory, zone) == :records }
+  require every zone in 0..save.plan.zones { save.flagged_half(memory, zone) == :records }
   claim save.is_ready_in(memory)
 
   prove every zone in 0..save.plan.zones { save.is_in(:records, memory, zone) } by {
@@ -95,7 +95,7 @@ spec fn FarHeap.has_entry(self, zone: ZoneNumber, entry: Entry) -> Bool {
 proof fn has_woken(heap: FarHeap, save: Save) {
   require heap.layout == save.plan and heap.ledger == save.ledger
   require heap.is_loaded_from(save.snapshot, save.plan.zones) and save.is_on(heap.wire.memory)
-  require every zone in 0..save.plan.zones { save.marked_half(heap.wire.memory, zone) == :records }
+  require every zone in 0..save.plan.zones { save.flagged_half(heap.wire.memory, zone) == :records }
   claim heap.is_woken_from(save)
 
   prove every saved: FarHeap {
@@ -116,8 +116,8 @@ proof fn woken_heap_is_sound(saved: FarHeap, heap: FarHeap, save: Save) {
       not saved.is_waiting(zone, unit) and not heap.is_waiting(zone, unit)
     }
   } by {
-    marks_match_queue(saved.pending, saved.layout, zone)
-    marks_match_queue(heap.pending, heap.layout, zone)
+    zones_match_queue(saved.pending, saved.layout, zone)
+    zones_match_queue(heap.pending, heap.layout, zone)
   }
 
   prove every zone in 0..heap.layout.zones { heap.is_sound_in(zone) } by {

@@ -20,7 +20,7 @@ proof fn records_are_true(heap: FarHeap, zone: ZoneNumber) {
     heap.has_stored(zone, 0, max_pages)
   }
 
-  marks_match_queue(heap.pending, heap.layout, zone)
+  zones_match_queue(heap.pending, heap.layout, zone)
   prove heap.is_sound_in(zone)
 }
 

@@ -158,7 +158,7 @@ pub spec fn Slabs.is_carved_from(
     }
 }
 
-// Whether a block that wasn't a spare has become one, and its zone is marked as having a free.
+// Whether a block that wasn't a spare has become one, and its zone is listed as having a free.
 pub spec fn Slabs.has_kept(self, before: Slabs, zone: ZoneNumber, unit: Int) -> Bool {
   @size_in(zone) == before.size_in(zone)
     and @mark_in(zone) == before.mark_in(zone)

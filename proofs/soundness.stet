@@ -96,7 +96,7 @@ spec fn FarHeap.has_stored(self, zone: ZoneNumber, from: Int, to: Int) -> Bool {
   }
 }
 
-// No hole is larger than the bound, apart from spares in a slab that's marked as having frees.
+// No hole is larger than the bound, apart from spares in a slab that's listed as having frees.
 spec fn FarHeap.has_true_bound(self, zone: ZoneNumber) -> Bool {
   from = if @slabs.with_frees.has(zone) { @slabs.mark_in(zone) } else { 0 }
   @blocks(zone).holes_fit(from, @layout.zone_units, @bounds[zone])
@@ -193,7 +193,7 @@ proof fn bound_is_true(heap: FarHeap, zone: ZoneNumber, units: Size) {
   require heap.is_sound() and zone < heap.layout.zones and not heap.may_fit(zone, units)
   claim not heap.has_hole(zone, units)
 
-  marks_match_queue(heap.pending, heap.layout, zone)
+  zones_match_queue(heap.pending, heap.layout, zone)
   prove heap.is_sound_in(zone) and heap.has_true_bound(zone)
   prove every unit: Int { heap.block_at(zone, unit) == heap.blocks(zone).owner(unit) }
   prove every start in 0..=heap.layout.zone_units - units {
