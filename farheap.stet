@@ -19,7 +19,7 @@ import ./positions { Damaged, Stride, is_multiple }
 import ./page { Header, Page, RecordSize, Site, room_for }
 import ./pending { Pending, zones_match_queue, some_zone_has_frees }
 import ./proofs/ledger {
-  Blocks, Headers, Ledger, block_added, block_runs_on, block_was_cut, blocks_add_no_hole,
+  Blocks, Headers, Ledger, block_added, block_runs_on, block_was_shortened, blocks_add_no_hole,
   fewer_holes, extent_is_one_block, hole_runs_on, joined_page_fits, new_hole_fits, nobody,
   one_more_hole, page_shows_holes, still_stored, was_freed,
 }
@@ -290,7 +290,7 @@ pub fn FarHeap.shrink(edit self, address: Address, bytes: Size) fails HeapError 
   @begin_call()
   place = @layout.place_of(address) else fail ShrinkError.not_a_block
   @catch_up(place.zone)
-  reached = @cut_block(place, @layout.units_for(bytes)) else return
+  reached = @shorten_block(place, @layout.units_for(bytes)) else return
   old_end = @extent_end(place.zone, reached)
 
   // This finds the zone's new bound, and lets the lane's next block follow straight on.

@@ -439,7 +439,7 @@ test "it agrees with a plain model as blocks are shrunk" (seed: u32) with Bus = 
   for _ in 0..zones { expect heap.allocate(heap.largest_block()) succeeds }
 }
 
-test "a block can start, end and be cut at the edge of a page or of its zone" {
+test "a block can start, end and be shrunk at the edge of a page or of its zone" {
   var heap = FarHeap(0, 25_724, unit: 1, zones: 1), model = heap.empty_model()
   expect model.zone_units == 5 * 1024
   start = each(1, 1023, 1024)
@@ -448,8 +448,8 @@ test "a block can start, end and be cut at the edge of a page or of its zone" {
   heap.checked_allocate(edit model, end - start)
   if each(false, true) { heap.checked_allocate(edit model, 1) }
 
-  cut = each(1025, 2047, 2048, 2049, 5119, 5120, 5121)
-  heap.checked_shrink(edit model, model.first_address + start, cut - start)
+  new_end = each(1025, 2047, 2048, 2049, 5119, 5120, 5121)
+  heap.checked_shrink(edit model, model.first_address + start, new_end - start)
   heap.checked_flush(model)
 }
 

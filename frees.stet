@@ -27,7 +27,7 @@ fn FarHeap.free_slowly(edit self, place: Place) fails HeapError {
     match verdict {
       :kept => return
       :bad => break
-      :no_room(stride) => @shed_from(@slabs.cut(stride))
+      :no_room(stride) => @shed_from(@slabs.first_to_shed(stride))
       :has_tail => @shed_from(place)
       :above_mark if not @pending.has_room() => {
         proof some_zone_has_frees(@pending, @layout)
@@ -46,8 +46,9 @@ fn FarHeap.free_slowly(edit self, place: Place) fails HeapError {
 }
 
 // Lowers a slab's mark to a spare, or to a block that has a tail.
-fn FarHeap.shed_from(edit self, cut: Place) fails HeapError {
-  proved require @slabs.has_spare(cut.zone, cut.unit) or @slabs.has_tail(cut.zone, cut.unit + 1)
+fn FarHeap.shed_from(edit self, place: Place) fails HeapError {
+  proved require @slabs.has_spare(place.zone, place.unit)
+    or @slabs.has_tail(place.zone, place.unit + 1)
   claim never fails :no_room
   claim counted((old @wire).cost(), @wire.cost())
 
@@ -61,7 +62,7 @@ fn FarHeap.shed_from(edit self, cut: Place) fails HeapError {
   claim @keeps_all(old self)
   claim if fails problem { @has_failed_fairly(old self, problem) }
 
-  if @slabs.unsent.has(cut.zone) { @update(cut.zone) }
-  @lower_mark(cut.zone, cut.unit)
-  proof one_mark_moved(old self, self, cut.zone)
+  if @slabs.unsent.has(place.zone) { @update(place.zone) }
+  @lower_mark(place.zone, place.unit)
+  proof one_mark_moved(old self, self, place.zone)
 }

@@ -1,8 +1,8 @@
 // The headers and the free list for up to 4,096 units of a zone.
 //
-// A zone is cut into extents, each of which is a block or a hole. A page's record on the chip is
-// two sets of positions, one after the other. The headers say where each extent starts, which also
-// gives its size, and the free list has the numbers of the ones that are holes.
+// A zone is divided into extents, each of which is a block or a hole. A page's record on the chip
+// is two sets of positions, one after the other. The headers say where each extent starts, which
+// also gives its size, and the free list has the numbers of the ones that are holes.
 //
 //     units        b b b . . b . . . .
 //     headers      x     x   x x   x

@@ -1,4 +1,4 @@
-// How a block is cut short. Its size is only known on the chip, where it lasts until the next
+// How a block is shrunk. Its size is only known on the chip, where it lasts until the next
 // header. So a shrink checks that there's none before the new end, and starts a hole there.
 //
 //     before       b b b b b . . b
@@ -27,10 +27,10 @@ fn FarHeap.catch_up(edit self, zone: ZoneNumber) fails HeapError {
   }
 }
 
-// Returns how far the block went in the page where it was cut, or none, and changes nothing, if it
+// Returns how far the block went in the page of its new end, or none, and changes nothing, if it
 // has just so many units already. This and the next are `simd` because that isn't inlined, or their
 // pages would still be on the stack during the shrink's sweeps.
-simd fn FarHeap.cut_block(edit self, place: Place, units: Size) -> Size?
+simd fn FarHeap.shorten_block(edit self, place: Place, units: Size) -> Size?
     fails HeapError | ShrinkError {
   spec was_right = (old self).is_sound() and not (old self).has_unsent(place.zone)
   require @layout.has(place) and units >= 1
@@ -175,16 +175,16 @@ inline fn FarHeap.free_from(
   claim before Bus.read(address, into) { (old @layout).is_in_table(zone, address, into.size) }
   claim before Bus.write(address, data) { (old @layout).may_write(zone, address, data.size) }
   claim @keeps_others(old self, zone) and @is_settled(zone)
-  claim @blocks(zone) == (old self).blocks(zone).cut_at(unit)
+  claim @blocks(zone) == (old self).blocks(zone).shortened_to(unit)
   claim if was_right and @wire.is_intact { @is_sound_in(zone) }
 
   prove if was_right { @agrees_from(zone, 0) and @has_stored(zone, 0, max_pages) }
   @slabs.lower_mark(zone, unit.round_down(2))
   page.start_hole(unit - page.site.first_unit)
   @bounds[zone] = @layout.zone_units
-  @ledger = proof_only(@ledger.with_blocks(zone, @blocks(zone).cut_at(unit)))
+  @ledger = proof_only(@ledger.with_blocks(zone, @blocks(zone).shortened_to(unit)))
   proof if was_right {
-    block_was_cut((old self).blocks(zone), @layout.zone_units, unit)
+    block_was_shortened((old self).blocks(zone), @layout.zone_units, unit)
   }
 
   prove if was_right { @fits(zone, page) }

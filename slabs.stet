@@ -194,11 +194,11 @@ pub inline fn Slabs.free(edit self, place: Place) -> Verdict {
 }
 
 // Where a mark should be lowered to, when this size has no room for another spare.
-pub fn Slabs.cut(self, stride: Stride) -> Place {
+pub fn Slabs.first_to_shed(self, stride: Stride) -> Place {
   proved require @is_full(stride)
   claim @has_spare(result.zone, result.unit)
 
-  @classes[stride - 1].spares.cut()
+  @classes[stride - 1].spares.first_to_shed()
 }
 
 // Forgets the spares and tails from this unit on. The slab has to have been swept since it last

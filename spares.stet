@@ -193,20 +193,20 @@ pub fn Spares.remove(edit self, zone: ZoneNumber, from: Units, to: Units) {
   @rest.remove(low, high)
 }
 
-// Where to cut off the spares when there's no more room. It's in the last zone that has any, and
-// leaves at least half of them.
-pub fn Spares.cut(self) -> Place {
+// When there's no more room, the spares from this one on are forgotten. It's in the last zone that
+// has any, and leaves at least half of them.
+pub fn Spares.first_to_shed(self) -> Place {
   proved require @is_full()
   claim @has(result.zone, result.unit)
 
-  var total = 0, seen = 0, cut = Int(@rest.top) - 1
+  var total = 0, seen = 0, first = Int(@rest.top) - 1
   @rest.each(0, key_limit, _ => total += 1)
   @rest.each(0, key_limit, key => {
-    if seen <= total / 2 or key >> 16 != cut >> 16 { cut = key }
+    if seen <= total / 2 or key >> 16 != first >> 16 { first = key }
     seen += 1
   })
 
-  place_at(cut)
+  place_at(first)
 }
 
 // Lower places have higher keys, since those are the quickest to reach.

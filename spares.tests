@@ -18,11 +18,11 @@ test "it behaves like a set, and hands out one of the lowest" (seed: u32) {
     if rng.chance(add_chance) {
       added = spares.add(Place { zone, unit })
       if added == :no_room {
-        cut = spares.cut()
-        expect cut.zone == model.max()?.0 and model.has((cut.zone, cut.unit))
-        spares.remove(cut.zone, cut.unit, 300)
+        first = spares.first_to_shed()
+        expect first.zone == model.max()?.0 and model.has((first.zone, first.unit))
+        spares.remove(first.zone, first.unit, 300)
         before = model.size
-        model.retain(kept => kept < (cut.zone, cut.unit))
+        model.retain(kept => kept < (first.zone, first.unit))
         expect model.size >= before / 2
       } else {
         expect (added == :duplicate) == model.has((zone, unit))

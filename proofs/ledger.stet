@@ -94,7 +94,7 @@ pub spec fn Blocks.without(self, start: Int) -> Blocks {
 }
 
 // Leaves out this unit, and the rest of its block.
-pub spec fn Blocks.cut_at(self, end: Int) -> Blocks {
+pub spec fn Blocks.shortened_to(self, end: Int) -> Blocks {
   opaque
 
   claim every unit: Int {
@@ -281,11 +281,11 @@ pub proof fn block_added(before: Blocks, zone_units: Int, start: Int, units: Int
   }
 }
 
-// A cut only changes one header.
-pub proof fn block_was_cut(before: Blocks, zone_units: Int, end: Int) {
+// A shrink only changes one header.
+pub proof fn block_was_shortened(before: Blocks, zone_units: Int, end: Int) {
   require before.is_well_formed(zone_units) and 0 <= before.owner(end) < end
 
-  spec after = before.cut_at(end)
+  spec after = before.shortened_to(end)
   claim after.is_well_formed(zone_units) and after.allows(end, :hole)
   claim every unit: Int {
     every header: Header {
