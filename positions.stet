@@ -1,15 +1,16 @@
 // A set of positions in a page, and the compact form that it has on the chip.
 //
-// That form is a two-byte head, whose top four bits choose one of four codes.
+// There are five forms. Each starts with a two-byte head, whose top four bits are a code.
 //
-//     code     the other 12 bits     what follows
-//     grid     the last position     nothing, as it's every position up to there, or every other
-//     spaced   the last position     two bytes, for any other stride back from there
-//     bitmap   the count of bytes    a bit for each position, up to the last
-//     gaps     the count of bytes    the gap before each position, in a Rice code
+//     form     code      the other 12 bits    what follows
+//     gaps     1 to 11   the count of bytes   the gap before each position, in a Rice code
+//     bitmap   12        the count of bytes   a bit for each position, up to the last
+//     grid     13, 14    the last position    nothing, as it's every position, or every other
+//     spaced   15        the last position    two bytes: any other stride back from there
+//     split    15        the last position    two bytes: `split_tag`, plus one odd position
 //
-// A "stride" of 4,096 or more stands for every other position, and one odd one, which is what it
-// has over 4,096. Those are the headers of a full slab in which a block has been shrunk.
+// A split grid has every other position, and one odd one. Those are the headers of a full slab in
+// which a block has been shrunk.
 //
 // A gap is written as `gap >> shift` zero bits, a one bit, and then its low `shift` bits. For
 // blocks of mixed sizes that comes to about seven bits each.
@@ -35,10 +36,14 @@ pub const padding = 8
 const max_shift = 11
 const bitmap_code = 12
 const grid_code = 13  // This is for a stride of 1, and the next is for a stride of 2.
-const spaced_code = 15
+
+// The spaced and split forms share this code, as there's none left. The two bytes after the head
+// tell them apart, since no stride is as large as `split_tag`.
+const pattern_code = 15
+const split_tag = page_units
 
 // Fewer positions than this are about as short in a list of gaps.
-const min_spaced = 8
+const min_pattern = 8
 
 // The chip doesn't hold what the heap wrote to it.
 pub data Damaged {}
@@ -48,6 +53,7 @@ pub type Edge = Int where 0 <= it <= page_units
 pub type Stride = Int where 1 <= it <= 2
 
 type Shift = Int where 1 <= it <= max_shift
+type Form = gaps | bitmap | grid | spaced | split
 
 pub type PositionSet { words: [u64; word_count] }
 
@@ -210,12 +216,12 @@ spec fn PositionSet.is_split_grid(self, odd: Int, last: Int) -> Bool {
   }
 }
 
-// Whether they're what the two bytes after a head of the spaced code say.
-spec fn PositionSet.fits_spacing(self, spacing: Int, last: Int) -> Bool {
-  if spacing < page_units {
-    @is_spaced(spacing, last)
+// Whether they're what the two bytes after a head of the pattern code say.
+spec fn PositionSet.fits_pattern(self, detail: Int, last: Int) -> Bool {
+  if detail < split_tag {
+    @is_spaced(detail, last)
   } else {
-    @is_split_grid(spacing - page_units, last)
+    @is_split_grid(detail - split_tag, last)
   }
 }
 
@@ -370,8 +376,8 @@ pub spec fn PositionSet.is_spelled_by(self, bytes: [u8]) -> Bool {
   (head, body) = (number_at(bytes, 0), bytes[head_bytes..])
   (code, number) = (head / 4096, head % 4096)
   bytes.size == form_size(head)
-    and if code == spaced_code {
-      number >= 2 * min_spaced and @fits_spacing(number_at(body, 0), number)
+    and if code == pattern_code {
+      number >= 2 * min_pattern and @fits_pattern(number_at(body, 0), number)
     } else if code >= grid_code {
       @is_grid(code - grid_code + 1, number + 1)
     } else if code == bitmap_code {
@@ -384,7 +390,7 @@ pub spec fn PositionSet.is_spelled_by(self, bytes: [u8]) -> Bool {
 // The size of the compact form that has this head.
 pub spec fn form_size(head: Int) -> Int {
   head_bytes
-    + if head / 4096 == spaced_code {
+    + if head / 4096 == pattern_code {
       2
     } else if head / 4096 >= grid_code {
       0
@@ -418,12 +424,9 @@ pub simd fn PositionSet.encode(self, edit out: [u8; max_bytes + padding]) -> Int
     }
   }
 
-  if count >= min_spaced
-      and end > 2 * min_spaced
-      and (@spacing() else @split_spacing(end)) is some(spacing) {
-    out.store_le16(0, u16((spaced_code << 12) + end - 1))
-    out.store_le16(head_bytes, u16(spacing))
-    return head_bytes + 2
+  if count >= min_pattern and end > 2 * min_pattern {
+    if @spacing() is some(stride) { return write_pattern(end - 1, stride, edit out) }
+    if @split_at(end) is some(odd) { return write_pattern(end - 1, split_tag + odd, edit out) }
   }
 
   // A change to a bitmap only alters one byte, which makes up for its being a little longer.
@@ -444,7 +447,7 @@ pub simd fn PositionSet.encode(self, edit out: [u8; max_bytes + padding]) -> Int
 pub spec fn is_head(head: Int, units: Int) -> Bool {
   head >= 4096
     and form_size(head) <= head_bytes + (units + 7) / 8
-    and (head / 4096 != spaced_code or units > 2 * min_spaced)
+    and (head / 4096 != pattern_code or units > 2 * min_pattern)
 }
 
 // The size of the compact form that starts with this head, in a page of so many units.
@@ -455,7 +458,7 @@ pub fn size_from_head(head: u16, units: Edge) -> Int {
 
   (code, number) = (Int(head >> 12), Int(head & 0xfff))
   if code == grid_code or code == grid_code + 1 { return head_bytes }
-  if code == spaced_code and units > 2 * min_spaced { return head_bytes + 2 }
+  if code == pattern_code and units > 2 * min_pattern { return head_bytes + 2 }
   if not 1 <= code <= bitmap_code or number > (units + 7) / 8 { fail Damaged {} }
   head_bytes + number
 }
@@ -479,23 +482,18 @@ pub simd fn PositionSet.decode(edit self, bytes: [u8], units: Edge) {
   }
 
   size = size_from_head(head, units) - head_bytes
-  (code, body) = (Int(head >> 12), bytes[head_bytes..])
-  if code == spaced_code {
-    (last, spacing) = (Int(head & 0xfff), Int(body.load_le16(0)))
-    if 1 <= spacing <= last {
-      @add_spaced(spacing, last)
-    } else if 0 <= spacing - page_units < last {
-      @set_grid(2, last + 1)
-      @add(spacing - page_units)
+  (code, last, body) = (Int(head >> 12), Int(head & 0xfff), bytes[head_bytes..])
+  detail = Int(body.load_le16(0))
+  match form_of(code, detail) {
+    :gaps => @read_gaps(code, body, size)
+    :bitmap => @read_bitmap(body, size)
+    :grid => @set_grid(if code == grid_code { 1 } else { 2 }, last + 1)
+    :spaced => if 1 <= detail <= last { @add_spaced(detail, last) } else { fail Damaged {} }
+    :split => if detail - split_tag < last {
+      @add_split(detail - split_tag, last)
     } else {
       fail Damaged {}
     }
-  } else if code >= grid_code {
-    @set_grid(if code == grid_code { 1 } else { 2 }, Int(head & 0xfff) + 1)
-  } else if code == bitmap_code {
-    @read_bitmap(body, size)
-  } else {
-    @read_gaps(code, body, size)
   }
 
   prove every set: PositionSet {
@@ -514,6 +512,28 @@ pub spec fn PositionSet.starts(self, bytes: [u8], units: Int) -> Bool {
     and @is_spelled_by(bytes[..size])
     and 0 <= units
     and @is_clear(units, page_units)
+}
+
+// Which form has this code. `detail` is the two bytes after the head.
+inline fn form_of(code: Int, detail: Int) -> Form {
+  if code < bitmap_code { return :gaps }
+  if code == bitmap_code { return :bitmap }
+  if code < pattern_code { return :grid }
+  if detail < split_tag { :spaced } else { :split }
+}
+
+// Writes a spaced or a split form, and returns its size.
+inline fn write_pattern(last: Position, detail: Int, edit out: [u8; max_bytes + padding]) -> Int {
+  proved require 0 <= detail < split_tag + page_units
+
+  out.store_le16(0, u16((pattern_code << 12) + last))
+  out.store_le16(head_bytes, u16(detail))
+  head_bytes + 2
+}
+
+inline fn PositionSet.add_split(edit self, odd: Position, last: Position) {
+  @set_grid(2, last + 1)
+  @add(odd)
 }
 
 inline fn PositionSet.add_spaced(edit self, stride: Position, last: Position) {
@@ -719,12 +739,10 @@ inline fn PositionSet.end(self) -> Edge {
   0
 }
 
-// The two bytes for a set that's every other position below `end`, and one more.
-fn PositionSet.split_spacing(self, end: Edge) -> Int? {
+// The odd position, if the set is a split grid.
+fn PositionSet.split_at(self, end: Edge) -> Position? {
   proved require @is_clear(end, page_units) and @contains(end - 1)
-  claim if result is some(spacing) {
-    spacing >= page_units and @is_split_grid(spacing - page_units, end - 1)
-  }
+  claim if result is some(odd) { @is_split_grid(odd, end - 1) }
 
   odd = first_bit(0, index => @words[index] & ~grid_word(2))
   if odd >= end - 1 { return none }
@@ -737,7 +755,7 @@ fn PositionSet.split_spacing(self, end: Edge) -> Int? {
     if word != (grid_word(2) & bits_below(end - index * 64)) | extra { return none }
   }
 
-  page_units + odd
+  odd
 }
 
 fn PositionSet.is_on_grid(self, stride: Stride) -> Bool {

@@ -143,8 +143,8 @@ pub spec fn PositionSet.fits_head(self, head: Int, body: [u8], units: Int) -> Bo
   (code, number) = (head / 4096, head % 4096)
   code >= 1
     and form_size(head) <= head_bytes + (units + 7) / 8
-    and if code == spaced_code {
-      units > 2 * min_spaced and @fits_spacing(number_at(body, 0), number)
+    and if code == pattern_code {
+      units > 2 * min_pattern and @fits_pattern(number_at(body, 0), number)
     } else if code >= grid_code {
       @is_grid(code - grid_code + 1, number + 1)
     } else if code == bitmap_code {
