@@ -7,7 +7,7 @@ pub module
 
 must only panic explicitly
 
-part frees, local, saves, search, shrink, sweep, visit
+part frees, local, placement, saves, search, shrink, sweep, visit
 part proofs/local, proofs/saves, proofs/shrink, proofs/soundness, proofs/summary, proofs/sweep
 
 import ./backup
@@ -92,7 +92,7 @@ pub unique type FarHeap {
   next_probe: u8,         // The page that's tried next, in a zone that has several.
   is_damaged: Bool,
   latest_save: Slot?,
-  skipped_zone: u8?,  // From a shrink until the lane moves, searches pass over this and the lane's.
+  captures: Captures,         // Whether they're being kept apart.
   ledger: ProofOnly<Ledger>,  // Where each block is. Only proofs can read it, and it takes a byte.
 }
   claim every zone in @layout.zones..max_zones { @bounds[zone] == 0 }

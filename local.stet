@@ -20,7 +20,7 @@ fn FarHeap.empty(plan: Layout) -> FarHeap {
     next_probe: 0,
     is_damaged: false,
     latest_save: none,
-    skipped_zone: none,
+    captures: :not_expected,
     ledger: proof_only(Ledger.empty()),
   }
 }

@@ -85,7 +85,21 @@ fn FarHeap.snapshot(self, bookmark: u64) -> Snapshot {
 }
 
 fn FarHeap.entry(self, zone: ZoneNumber) -> Entry {
-  Entry { bound: @bounds[zone], kind: @kind_of(zone), is_skipped: @skipped_zone == u8(zone) }
+  Entry { bound: @bounds[zone], kind: @kind_of(zone), is_skipped: @is_skipped(zone) }
+}
+
+// A save keeps `captures` as a flag on one zone. Straight after a shrink, that's the lane's.
+fn FarHeap.is_skipped(self, zone: ZoneNumber) -> Bool {
+  match @captures {
+    :not_expected => false
+    :just_shrunk => zone == @lane.zone
+    :last_placed_in(last) => zone == last
+  }
+}
+
+// The reverse of `is_skipped`.
+fn FarHeap.captures_if_skipped(self, zone: ZoneNumber) -> Captures {
+  if zone == @lane.zone { :just_shrunk } else { :last_placed_in(u8(zone)) }
 }
 
 fn FarHeap.kind_of(self, zone: ZoneNumber) -> Kind {
@@ -178,7 +192,7 @@ fn FarHeap.load(plan: Layout, snapshot: Snapshot) -> FarHeap fails Damaged {
     entry = snapshot.entry(plan, zone)
     heap.blank.set(zone, entry.kind is :blank)
     heap.bounds[zone] = entry.bound
-    if entry.is_skipped { heap.skipped_zone = u8(zone) }
+    if entry.is_skipped { heap.captures = heap.captures_if_skipped(zone) }
     match entry.kind {
       :dense | :blank => {}
       :sparse | :split_slab => heap.sparse.add(zone)

@@ -1,19 +1,7 @@
-// Where to look for room, when the holes that are known locally won't do. The rule is first fit: a
-// request goes to the lowest zone that has room, so the blocks that are kept gather at the low end.
+// How a request is served when the holes that are known locally won't do. placement.stet chooses
+// the zone, and this file does the visits.
 
 part of farheap
-
-// Slabs tie up whole zones, and so does keeping captures apart. A caller who asks for fewer zones
-// than this needs them for large blocks.
-const min_zones_to_spare = 16
-
-// A request of up to this many units is small. Those come in runs, which the lane is there to
-// serve.
-const small_units = 64
-
-// A new slab may pass over this many zones that are over half free. Passing over none would mix the
-// smallest blocks with the others, and no limit would let each slab that's shrunk start another.
-const max_sparse_zones = 2
 
 // How many pages of a large zone are tried, before all of it is searched.
 const probes = 2
@@ -57,26 +45,9 @@ fn FarHeap.refill(edit self, stride: Stride) -> Place? fails HeapError {
     if @bounds[zone] >= stride { @release_slab(zone) }
   }
 
-  if @layout.zones < min_zones_to_spare or @layout.zone_units < stride { return none }
-  zone = try @unused_zones().lowest()
-  if @sparse.without(@slabs.zones()).below(zone).count() > max_sparse_zones { return none }
-  @start_slab(zone, stride)
+  if @layout.zone_units < stride { return none }
+  @start_slab(try @zone_for_new_slab(), stride)
   @carve_from_slab(stride)
-}
-
-spec fn FarHeap.is_unused(self, zone: ZoneNumber) -> Bool {
-  @blank.has(zone)
-    and @slabs.size_in(zone) == 0
-    and not @pending.zones.has(zone)
-    and not @lane.has_unsent_in(zone)
-}
-
-fn FarHeap.unused_zones(self) -> ZoneSet {
-  claim every zone in 0..max_zones { not result.has(zone) or @is_unused(zone) }
-
-  var unused = @blank.without(@slabs.zones()).without(@pending.zones)
-  if @lane.has_unsent() { unused.remove(@lane.zone) }
-  unused
 }
 
 // Serves a request that the lane can't, and may move the lane to the zone that had room.
@@ -95,10 +66,10 @@ fn FarHeap.search(edit self, units: Size) -> Place fails HeapError {
     every zone in 0..@layout.zones { not @has_hole(zone, units) }
   }
 
-  if @lane.has_unsent()
-      and @may_fit(@lane.zone, units)
-      and not small_units <= @lane.largest() < units {
-    @update(@lane.zone, wants_holes: @skipped_zone is none)
+  // The lane may only be out of room for headers, so those are sent first, unless it's still good
+  // for a run. It gets new holes too, unless that would put this block right after a capture.
+  if @lane.has_unsent() and @may_fit(@lane.zone, units) and not @interrupts_run(units) {
+    @update(@lane.zone, wants_holes: not @is_keeping_captures_apart())
     if @carve_from_lane(units) is some(place) { return place }
   }
 
@@ -109,7 +80,11 @@ fn FarHeap.search(edit self, units: Size) -> Place fails HeapError {
 
     spec before = self
     survey = @survey(zone, units)
-    if survey.largest >= units { return @move_lane(zone, survey, units) }
+    if survey.largest >= units {
+      if @lane_stays(zone, units) { return @place_alone(zone, survey, units) }
+      return @move_lane(zone, survey, units)
+    }
+
     proof one_candidate_fewer(before, self, zone, units)
   }
 
@@ -121,12 +96,28 @@ fn FarHeap.search(edit self, units: Size) -> Place fails HeapError {
   fail :no_room
 }
 
-// Carves a block from the holes that were just found in a zone.
-fn FarHeap.move_lane(edit self, zone: ZoneNumber, survey: Survey, units: Int) -> Place
+// Moves the lane to the holes that were just found in a zone, and carves a block there.
+fn FarHeap.move_lane(edit self, zone: ZoneNumber, survey: Survey, units: Int) -> Place {
+  require zone < @layout.zones and 1 <= units <= survey.largest
+  proved require @can_carve_from(zone, survey) and (zone == @lane.zone or not @lane.has_unsent())
+  claim @layout.has_room_at(result, units)
+  claim if (old self).is_sound() and (old self).blocks(zone).has_holes_of(survey) {
+    @has_served(old self, result, units)
+  }
+
+  @captures = :not_expected
+  proof nothing_changed(old self, self)
+  place = @carve_from_survey(zone, survey, units)
+  proof one_zone_changed(old self, self, zone)
+  place
+}
+
+// Carves a block from the holes that were just found in another zone than the lane's. Its header
+// can't wait in the lane, so it's sent at once.
+fn FarHeap.place_alone(edit self, zone: ZoneNumber, survey: Survey, units: Int) -> Place
     fails HeapError {
   require zone < @layout.zones and 1 <= units <= survey.largest
-  proved require @is_settled(zone) and not @lane.has_unsent_in(zone)
-  proved require survey.wants_holes and survey.is_before(@layout.zone_units)
+  proved require @can_carve_from(zone, survey) and zone != @lane.zone
   claim counted((old @wire).cost(), @wire.cost())
   claim never fails :no_room
   claim before Bus.read(address, into) { (old @layout).is_in_table(zone, address, into.size) }
@@ -137,26 +128,22 @@ fn FarHeap.move_lane(edit self, zone: ZoneNumber, survey: Survey, units: Int) ->
     succeeds and @has_served(old self, result, units)
   }
 
-  stays = @lane_stays(zone, units)
-  @skipped_zone = if stays and @skipped_zone is not none { u8(zone) } else { none }
+  if @is_keeping_captures_apart() { @captures = :last_placed_in(u8(zone)) }
   proof nothing_changed(old self, self)
-  @release_slab(zone)
-  left = @lane
-  @renew_lane(zone, survey)
-  place = @carve_from_lane(units) else never
+
+  // A new header only reaches the chip through a lane, so the real one is set aside meanwhile.
+  set_aside = @lane
+  place = @carve_from_survey(zone, survey, units)
   spec is_trusted =
     (old self).is_sound() and (old self).blocks(zone).has_holes_of(survey) and (old @wire).is_intact
   prove if is_trusted {
     @is_sound_in(zone) and @has_gained_in(old self, place, units)
   }
 
-  // If the old lane stays, this block's header can't wait there, so it's sent now.
-  if stays {
-    @update(zone)
-    spec sent = self
-    @lane = left
-    proof if is_trusted and @wire.is_intact { lane_has_left(sent, self, zone) }
-  }
+  @update(zone)
+  spec sent = self
+  @lane = set_aside
+  proof if is_trusted and @wire.is_intact { lane_has_left(sent, self, zone) }
 
   // Without these two, the proof takes a long search.
   prove if is_trusted and @wire.is_intact { @keeps_others(old self, zone) }
@@ -168,21 +155,33 @@ fn FarHeap.move_lane(edit self, zone: ZoneNumber, survey: Survey, units: Int) ->
   place
 }
 
-// Whether the lane mustn't follow a request to this zone.
-fn FarHeap.lane_stays(self, zone: ZoneNumber, units: Int) -> Bool {
-  if zone == @lane.zone { return false }
+// Replaces the lane with one that has the survey's holes, and carves a block from it.
+inline fn FarHeap.carve_from_survey(
+  edit self,
+  zone: ZoneNumber,
+  survey: Survey,
+  units: Int,
+) -> Place {
+  require zone < @layout.zones and 1 <= units <= survey.largest
+  proved require @can_carve_from(zone, survey)
+  claim result.zone == zone and @layout.has_room_at(result, units)
+  claim @lane.zone == zone and @slabs.size_in(zone) == 0 and @is_settled(zone)
+  claim @keeps_others_but_lane(old self, zone)
+  claim if (old self).is_sound_in(zone) and (old self).blocks(zone).has_holes_of(survey) {
+    @is_sound_in(zone) and @has_gained_in(old self, result, units)
+  }
 
-  // If it still has headers to send, it's either worth keeping or in a zone that mustn't be read
-  // for this request.
-  if @lane.has_unsent() { return true }
+  @release_slab(zone)
+  @renew_lane(zone, survey)
+  @carve_from_lane(units) else never
+}
 
-  // The first search after a shrink may be for a capture.
-  if @skipped_zone == @lane.zone { return true }
-
-  // Small blocks that followed a large one would stay when it had gone, and no zone would be left
-  // with room for the next. So they don't, while they have room in the lane or lower down.
-  units > small_units
-    and (@lane.largest() >= small_units or (@first_fit(small_units) else max_zones) < zone)
+// Whether nothing is waiting for the zone, and the survey lists holes that are inside it.
+spec fn FarHeap.can_carve_from(self, zone: ZoneNumber, survey: Survey) -> Bool {
+  @is_settled(zone)
+    and not @lane.has_unsent_in(zone)
+    and survey.wants_holes
+    and survey.is_before(@layout.zone_units)
 }
 
 // Finds some of a zone's holes. If none of them fits, the zone's bound says so afterward.
@@ -221,52 +220,4 @@ fn FarHeap.survey(edit self, zone: ZoneNumber, units: Int) -> Survey fails HeapE
   }
 
   @sweep(zone, wants_holes: true)
-}
-
-// Picks a zone that the summary doesn't rule out. One that only its pending frees could help comes
-// after the others, and slabs come last, since each stops being one if it's used.
-fn FarHeap.zone_to_try(self, units: Int) -> ZoneNumber? {
-  claim if result is some(zone) { @may_fit(zone, units) }
-  claim if result is none and units >= 1 {
-    every zone in 0..max_zones { not @may_fit(zone, units) }
-  }
-
-  @first_fit(units)
-    else @roomiest(@ordinary_zones(), units)
-    else @pending.fullest_of(@layout, @pending.zones.without(@slabs.zones()))
-    else @roomiest(@slabs.zones(), units)
-    else @with_frees().lowest()
-}
-
-// The lowest ordinary zone that has room, leaving out some that are part used.
-fn FarHeap.first_fit(self, units: Int) -> ZoneNumber? {
-  claim if result is some(zone) { @bounds[zone] >= units }
-
-  @ordinary_zones().lowest_where(zone => @bounds[zone] >= units and not @passes_over(zone, units))
-}
-
-fn FarHeap.passes_over(self, zone: ZoneNumber, units: Int) -> Bool {
-  if @blank.has(zone) { return false }
-
-  // The latest two blocks may be captures that are still open.
-  if @skipped_zone is some(skipped) { return zone == skipped or zone == @lane.zone }
-
-  // The lane stays in a zone of one page until it's full, as it does when it has headers to send.
-  if zone == @lane.zone and @layout.pages() == 1 { return false }
-
-  // If it moved to a zone that's half full, it would soon have to move again.
-  units <= small_units and not @sparse.has(zone)
-}
-
-fn FarHeap.ordinary_zones(self) -> ZoneSet { ZoneSet.first(@layout.zones).without(@slabs.zones()) }
-
-// The one of these zones with the largest bound, if that's large enough.
-fn FarHeap.roomiest(self, choices: ZoneSet, units: Int) -> ZoneNumber? {
-  claim if result is some(zone) { @bounds[zone] >= units }
-  claim if result is none {
-    every zone in 0..max_zones { not choices.has(zone) or @bounds[zone] < units }
-  }
-
-  zone = try choices.max_by(zone => @bounds[zone])
-  if @bounds[zone] >= units { zone } else { none }
 }

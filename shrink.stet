@@ -133,25 +133,6 @@ simd fn FarHeap.extent_end(edit self, zone: ZoneNumber, reached: Size) -> Size f
   end
 }
 
-// More captures like the one that was shrunk may follow, and be open at once. A block right after
-// one would shut in the end that it gives back, which is too small for the next. So each of the
-// lane's holes now offers room for just one, and searches take turns among the zones.
-fn FarHeap.keep_captures_apart(edit self, zone: ZoneNumber, units: Size) {
-  proved require zone < @layout.zones and not @lane.has_unsent_in(zone)
-  claim @keeps_all(old self)
-
-  if @layout.zones < min_zones_to_spare { return }
-  @skipped_zone = @lane.zone
-  proof nothing_changed(old self, self)
-  if @lane.zone != zone { return }
-  @lane.limit(units)
-  proof if (old self).is_sound() {
-    prove (old self).is_sound_in(zone)
-    prove @is_sound_in(zone)
-    one_zone_changed(old self, self, zone)
-  }
-}
-
 // Frees the rest of the block that this unit is in. A slab's mark has to drop below it, until a
 // sweep lists the new tail.
 inline fn FarHeap.free_from(
