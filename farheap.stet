@@ -290,12 +290,13 @@ pub fn FarHeap.shrink(edit self, address: Address, bytes: Size) fails HeapError 
   @begin_call()
   place = @layout.place_of(address) else fail ShrinkError.not_a_block
   @catch_up(place.zone)
-  reached = @shorten_block(place, @layout.units_for(bytes)) else return
-  old_end = @extent_end(place.zone, reached)
+  units = @layout.units_for(bytes)
+  old_units = @shorten_block(place, units)
+  if old_units == units { return }
 
   // This finds the zone's new bound, and lets the lane's next block follow straight on.
   _ = @sweep(place.zone, wants_holes: @lane.zone == place.zone)
-  @keep_captures_apart(place.zone, old_end - place.unit)
+  @keep_captures_apart(place.zone, old_units)
 }
 
 // Applies the pending frees and sends the header changes that are waiting, so that later calls

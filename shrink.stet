@@ -27,10 +27,9 @@ fn FarHeap.catch_up(edit self, zone: ZoneNumber) fails HeapError {
   }
 }
 
-// Returns how far the block went in the page of its new end, or none, and changes nothing, if it
-// has just so many units already. This and the next are `simd` because that isn't inlined, or their
-// pages would still be on the stack during the shrink's sweeps.
-simd fn FarHeap.shorten_block(edit self, place: Place, units: Size) -> Size?
+// Frees all but so many units of a block, and returns how many it had. This is `simd` because that
+// isn't inlined, or its page would still be on the stack during the shrink's sweeps.
+simd fn FarHeap.shorten_block(edit self, place: Place, units: Size) -> Size
     fails HeapError | ShrinkError {
   spec was_right = (old self).is_sound() and not (old self).has_unsent(place.zone)
   require @layout.has(place) and units >= 1
@@ -39,10 +38,7 @@ simd fn FarHeap.shorten_block(edit self, place: Place, units: Size) -> Size?
   claim before Bus.read(address, into) { (old @layout).is_in_table(place.zone, address, into.size) }
   claim before Bus.write(address, data) { (old @layout).may_write(place.zone, address, data.size) }
   claim @is_settled(place.zone) and ((old @wire).is_intact or not @wire.is_intact)
-  claim if succeeds and result is some(reached) {
-    reached > place.unit and not @blank.has(place.zone)
-  }
-
+  claim if succeeds { result >= units and not @blank.has(place.zone) }
   claim if fails HeapError(problem) { problem is :damaged and @is_damaged }
   claim if was_right and @wire.is_intact {
     @is_sound()
@@ -61,76 +57,67 @@ simd fn FarHeap.shorten_block(edit self, place: Place, units: Size) -> Size?
   spec blocks = @blocks(zone)
   proof if was_right { records_are_true(self, zone) }
   if @blank.has(zone) { fail ShrinkError.not_a_block }
+
+  // This follows the block to its old end, and starts a hole in the page that has the new one.
+  var old_end: Size = place.unit
   for number in first..@layout.pages() {
     invariant counted((old @wire).cost(), @wire.cost()) and @keeps_others(old self, zone)
-    invariant number == first or @layout.page_start(number) <= end
+    invariant @is_settled(zone) and not @blank.has(zone)
+    invariant number == first or old_end == @layout.page_start(number)
+    invariant number > first or old_end == place.unit
 
-    // Reading the pages so far has changed nothing.
-    invariant @is_settled(zone) and @ledger == old @ledger and not @blank.has(zone)
-    invariant @keeps_all(old self) and @has_unsent(zone) == (old self).has_unsent(zone)
+    // Up to the new end, nothing has changed, and the block has run on through each page.
+    invariant if old_end <= end {
+      @ledger == old @ledger
+        and @keeps_all(old self)
+        and @has_unsent(zone) == (old self).has_unsent(zone)
+    }
 
-    // The block has run on through the pages so far.
-    invariant if was_right and @wire.is_intact and number > first {
-      blocks.owner(@layout.page_start(number) - 1) == place.unit
+    invariant if was_right and @wire.is_intact and number > first and old_end <= end {
+      blocks.owner(old_end - 1) == place.unit
+    }
+
+    // After it, the block has been shrunk.
+    invariant if was_right and @wire.is_intact and old_end > end {
+      @is_sound() and @has_shrunk(old self, place, units)
     }
 
     spec before = self
-    prove if was_right and @wire.is_intact { @has_stored(zone, number, number + 1) } by {
-      records_are_true(self, zone)
+    spec is_before_end = old_end <= end
+    prove if was_right and @wire.is_intact {
+      @is_sound_in(zone) and @has_stored(zone, number, number + 1)
     }
 
     var page = @read_page(zone, number)
     spec is_right = was_right and @wire.is_intact
     proof if is_right { page_was_read(before, self, zone) }
-    prove if is_right { @headers(zone).are_on(page) and @has_read(zone, page) }
+    prove if is_right and is_before_end {
+      @headers(zone).are_on(page) and @has_read(zone, page)
+    } by {
+      records_are_true(self, zone)
+    }
+
     if number == first and page.block_from(place.unit) != place.unit {
       fail ShrinkError.not_a_block
     }
 
-    next = page.extent_from(place.unit + 1)
-    proof if is_right {
-      block_reaches(blocks, @layout.zone_units, page, place.unit, next)
+    old_end = page.extent_from(place.unit + 1)
+    proof if is_right and is_before_end {
+      block_reaches(blocks, @layout.zone_units, page, place.unit, old_end)
     }
 
-    if end < next {
+    if page.site.first_unit <= end < old_end {
       spec whole = self
       @free_from(zone, number, end, edit page)
       proof one_zone_changed(whole, self, zone)
-      return next
+      prove if was_right and @wire.is_intact { @is_sound() and @has_shrunk(old self, place, units) }
     }
 
-    if next < page.site.first_unit + page.site.units or number == @layout.pages() - 1 {
-      if end > next { fail ShrinkError.too_large }
-      break
-    }
+    if old_end < page.site.first_unit + page.site.units { break }
   }
 
-  none
-}
-
-// Where an extent ends, given how far it goes in one page. That's all of it, unless a page ends
-// there.
-simd fn FarHeap.extent_end(edit self, zone: ZoneNumber, reached: Size) -> Size fails HeapError {
-  require zone < @layout.zones
-  proved require not @blank.has(zone)
-  claim counted((old @wire).cost(), @wire.cost())
-  claim before Bus.read(address, into) { (old @layout).is_in_table(zone, address, into.size) }
-  claim @keeps_all(old self)
-  claim if fails { fails :damaged and not @follows_soundly(old self) } else { result >= reached }
-
-  var end = reached
-  for number in 1..@layout.pages() {
-    invariant counted((old @wire).cost(), @wire.cost()) and @keeps_all(old self)
-    invariant end >= reached and not @blank.has(zone)
-
-    if end != number * @layout.page_units() { continue }
-    spec before = self
-    prove if @is_sound() { @is_sound_in(zone) and @has_stored(zone, number, number + 1) }
-    end = @read_page(zone, number).extent_from(end)
-    proof if @follows_soundly(before) { page_was_read(before, self, zone) }
-  }
-
-  end
+  if end > old_end { fail ShrinkError.too_large }
+  old_end - place.unit
 }
 
 // Frees the rest of the block that this unit is in. A slab's mark has to drop below it, until a
