@@ -16,6 +16,7 @@ import ./directory { Slot }
 import ./lane { Lane, Survey }
 import ./layout { Layout, Place, Units, ZoneNumber, block_is_inside, max_pages, max_zones }
 import ./positions { Damaged, Stride, is_multiple }
+import ./note { Note }
 import ./page { Header, Page, RecordSize, Site, room_for }
 import ./pending { Pending, zones_match_queue, some_zone_has_frees }
 import ./proofs/ledger {

@@ -19,6 +19,7 @@ part proofs/slabs
 
 import ./layout { Layout, Place, Units, ZoneNumber, max_units, max_zones }
 import ./positions { Stride, is_multiple }
+import ./note { Note }
 import ./page { Header, Page, RecordSize, Site, max_record }
 import ./spares { Spares }
 import ./tails { Tails }
@@ -46,8 +47,8 @@ pub type Slabs {
   classes: [Class; largest_units],
   tails: Tails,
 
-  // A slab's mark. An ordinary zone has none, so its entry holds the size of its record instead.
-  marks: [u16; max_zones],
+  // Each slab's note is its mark. The other zones' notes are only kept here.
+  pub readonly notes: [Note; max_zones],
 
   // These have changed below their marks since their last sweep, and these have had frees there.
   pub readonly unsent: ZoneSet,
@@ -64,7 +65,7 @@ pub fn Slabs.new() -> Slabs {
   Slabs {
     classes: [Class {}; largest_units],
     tails: Tails(),
-    marks: [0; max_zones],
+    notes: [Note.of_record_size(0); max_zones],
     unsent: ZoneSet(),
     with_frees: ZoneSet(),
   }
@@ -82,7 +83,7 @@ pub fn Slabs.zones_of(self, units: Stride) -> ZoneSet {
   @classes[units - 1].zones
 }
 
-pub fn Slabs.mark(self, zone: ZoneNumber) -> Int { @marks[zone] }
+pub fn Slabs.mark(self, zone: ZoneNumber) -> Int { @notes[zone].mark() }
 
 // The size of a slab's blocks, or none if the zone isn't a slab.
 pub fn Slabs.stride(self, zone: ZoneNumber) -> Stride? {
@@ -92,19 +93,21 @@ pub fn Slabs.stride(self, zone: ZoneNumber) -> Stride? {
   1 + Int(@classes[1].zones.has(zone))
 }
 
-// How much of a zone's record to ask for. If that's too little, it costs another transfer.
-pub fn Slabs.record_size(self, zone: ZoneNumber) -> RecordSize {
-  if @stride(zone) is some(stride) { @classes[stride - 1].record_size } else { @marks[zone] }
+// The slabs of one size share a guess at how long their records are.
+pub fn Slabs.record_size(self, stride: Stride) -> RecordSize { @classes[stride - 1].record_size }
+
+pub fn Slabs.set_record_size(edit self, stride: Stride, size: RecordSize) {
+  claim every zone in 0..max_zones { @is_same_in(old self, zone) }
+
+  @classes[stride - 1].record_size = u16(size)
 }
 
-pub fn Slabs.set_record_size(edit self, zone: ZoneNumber, size: RecordSize) {
+// Replaces the note of a zone that isn't a slab.
+pub fn Slabs.set_note(edit self, zone: ZoneNumber, note: Note) {
+  proved require @size_in(zone) == 0 and note.record_size() <= max_record
   claim every other in 0..max_zones { @is_same_in(old self, other) }
 
-  if @stride(zone) is some(stride) {
-    @classes[stride - 1].record_size = u16(size)
-  } else {
-    @marks[zone] = u16(size)
-  }
+  @notes[zone] = note
 }
 
 // Makes a slab of a zone that's free from its start up to `run_end`.
@@ -115,7 +118,7 @@ pub fn Slabs.adopt(edit self, zone: ZoneNumber, stride: Stride, run_end: Units) 
 
   edit class = @classes[stride - 1]
   class.zones.add(zone)
-  @marks[zone] = 0
+  @notes[zone] = Note.of_mark(0)
   (class.run_zone, class.run_end) = (u8(zone), u16(run_end))
 }
 
@@ -126,7 +129,7 @@ pub fn Slabs.release(edit self, zone: ZoneNumber) {
 
   stride = @stride(zone) else return
   @lower_mark(zone, 0)
-  @marks[zone] = @classes[stride - 1].record_size
+  @notes[zone] = Note.of_record_size(@record_size(stride))
   @classes[stride - 1].zones.remove(zone)
 }
 
@@ -139,11 +142,11 @@ pub inline fn Slabs.carve(edit self, stride: Stride) -> Place? {
   }
 
   edit class = @classes[stride - 1]
-  var place = Place { zone: class.run_zone, unit: @marks[class.run_zone] }
+  var place = Place { zone: class.run_zone, unit: @notes[class.run_zone].mark() }
   if class.spares.pop() is some(spare) {
     place = spare
   } else if place.unit + stride <= class.run_end {
-    @marks[place.zone] += u16(stride)
+    @notes[place.zone] = Note.of_mark(place.unit + stride)
   } else {
     return none
   }
@@ -172,7 +175,7 @@ pub inline fn Slabs.free(edit self, place: Place) -> Verdict {
   stride = @stride(place.zone) else return :above_mark
   edit class = @classes[stride - 1]
   if (place.unit & (stride - 1)) != 0 { return :bad }
-  if place.unit >= @marks[place.zone] {
+  if place.unit >= @notes[place.zone].mark() {
     // A free of the run can't wait, or it could take away a block that's carved there.
     return if place.zone == class.run_zone and place.unit < class.run_end {
       :bad
@@ -217,7 +220,7 @@ pub fn Slabs.lower_mark(edit self, zone: ZoneNumber, unit: Units) {
   edit class = @classes[stride - 1]
   class.spares.remove(zone, unit, max_units)
   @tails.remove(zone, unit)
-  @marks[zone] = min(@marks[zone], u16(unit))
+  @notes[zone] = Note.of_mark(min(@notes[zone].mark(), unit))
   if class.run_zone == zone { class.run_end = 0 }
 }
 
@@ -235,20 +238,23 @@ pub fn Slabs.raise_mark(
   claim if result { @mark_in(zone) + stride > to }
 
   edit class = @classes[stride - 1]
-  edit mark = @marks[zone]
-  mark = max(mark, u16(from.round_down(stride)))
+  edit note = @notes[zone]
+  note = Note.of_mark(max(note.mark(), from.round_down(stride)))
   if class.run_zone == zone { class.run_end = 0 }
-  if mark < from < to {
+  if note.mark() < from < to {
     if not @tails.add(zone, from) { return false }
-    mark = u16(from + 1)
+    note = Note.of_mark(from + 1)
   }
 
-  if to - mark >= long_hole * stride {
+  if to - note.mark() >= long_hole * stride {
     (class.run_zone, class.run_end) = (u8(zone), u16(to))
     return false
   }
 
-  list_spares(edit class.spares, zone, stride, edit mark, to)
+  var mark = u16(note.mark())
+  is_listed = list_spares(edit class.spares, zone, stride, edit mark, to)
+  note = Note.of_mark(mark)
+  is_listed
 }
 
 // Returns false if it runs short of room before the mark reaches `to`.
@@ -281,7 +287,7 @@ pub fn Slabs.covers(self, zone: ZoneNumber, site: Site) -> Bool {
   claim result == (@size_in(zone) > 0 and @mark_in(zone) + @size_in(zone) > site.end())
 
   stride = @stride(zone) else return false
-  @marks[zone] + stride > site.first_unit + site.units
+  @mark(zone) + stride > site.first_unit + site.units
 }
 
 // Replaces what the page says about the units below the mark.
@@ -292,7 +298,7 @@ pub fn Slabs.put_headers(self, zone: ZoneNumber, stride: Stride, edit page: Page
     page.header(unit) == @overlay(zone, unit, (old page).header(unit))
   }
 
-  (first, mark) = (Int(page.site.first_unit), Int(@marks[zone]))
+  (first, mark) = (Int(page.site.first_unit), @mark(zone))
   page.fill(stride, page.edge(mark))
   if 0 <= mark - first < page.site.units { page.start_hole(mark - first) }
   @tails.put_headers(zone, edit page)

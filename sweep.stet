@@ -245,7 +245,7 @@ inline fn FarHeap.finish_sweep(edit self, zone: ZoneNumber, edit sweep: Sweep) {
 
   prove if was_right { (largest == zone_units) == @is_all_free(zone) }
 
-  if sweep.longest > 0 { @slabs.set_record_size(zone, sweep.longest) }
+  if sweep.longest > 0 { @set_record_size(zone, sweep.longest) }
   @bounds[zone] = u16(largest)
   @blank.set(zone, largest == zone_units)
   @sparse.set(zone, zone_units / 2 < free_units < zone_units)
@@ -377,7 +377,7 @@ inline fn FarHeap.visit_page(
     @is_updated_to(zone, number + 1) and @blocks(zone).has_holes_of(survey)
   }
 
-  if size > @slabs.record_size(zone) { @slabs.set_record_size(zone, size) }
+  if size > @record_size(zone) { @set_record_size(zone, size) }
 }
 
 fn FarHeap.report(self, zone: ZoneNumber, bad: Place?) fails HeapError {

@@ -2,6 +2,22 @@
 
 part of farheap
 
+// How much of a zone's record to ask for. If that's too little, it costs another transfer.
+fn FarHeap.record_size(self, zone: ZoneNumber) -> RecordSize {
+  if @slabs.stride(zone) is some(stride) { return @slabs.record_size(stride) }
+  @slabs.notes[zone].record_size()
+}
+
+inline fn FarHeap.set_record_size(edit self, zone: ZoneNumber, size: RecordSize) {
+  claim every other in 0..max_zones { @slabs.is_same_in(old @slabs, other) }
+
+  if @slabs.stride(zone) is some(stride) {
+    @slabs.set_record_size(stride, size)
+  } else {
+    @slabs.set_note(zone, Note.of_record_size(size))
+  }
+}
+
 fn FarHeap.read_page(edit self, zone: ZoneNumber, number: Int) -> Page fails HeapError {
   spec site = (old @layout).site(zone, number)
   require zone < @layout.zones and 0 <= number < @layout.pages()
@@ -21,11 +37,7 @@ fn FarHeap.read_page(edit self, zone: ZoneNumber, number: Int) -> Page fails Hea
   claim if succeeds { @wire.memory.holds(site.address, result.bytes_read()) }
   claim @wire.wrote_only(old @wire, 0, 0)
 
-  page = Page.read(
-    edit @wire,
-    @layout.site(zone, number),
-    @slabs.record_size(zone),
-  ) catch Damaged(_) {
+  page = Page.read(edit @wire, @layout.site(zone, number), @record_size(zone)) catch Damaged(_) {
     // A change may have been left half made, so the heap can't safely be used again.
     @is_damaged = true
     proof save_stays_guarded(old self, @wire, zone)

@@ -6,15 +6,15 @@ part of slabs
 spec fn Slabs.is_in_order(self, zone: ZoneNumber) -> Bool {
   (ones, twos) = (@classes[0], @classes[1])
   not (ones.zones.has(zone) and twos.zones.has(zone))
-    and ones.is_in_order(zone, 1, @marks[zone])
-    and twos.is_in_order(zone, 2, @marks[zone])
+    and ones.is_in_order(zone, 1, @mark(zone))
+    and twos.is_in_order(zone, 2, @mark(zone))
     and (every unit: Int {
-      not @tails.has(zone, unit) or (twos.zones.has(zone) and unit < @marks[zone] and unit % 2 == 1)
+      not @tails.has(zone, unit) or (twos.zones.has(zone) and unit < @mark(zone) and unit % 2 == 1)
     })
     and (@unsent.has(zone) or not @with_frees.has(zone))
     and (ones.zones.has(zone)
       or twos.zones.has(zone)
-      or (@marks[zone] <= max_record and not @unsent.has(zone)))
+      or (@notes[zone].record_size() <= max_record and not @unsent.has(zone)))
 }
 
 spec fn Class.is_in_order(self, zone: ZoneNumber, stride: Int, mark: Int) -> Bool {
@@ -47,7 +47,7 @@ pub spec fn Slabs.mark_in(self, zone: ZoneNumber) -> Int {
   claim 0 <= result <= max_units and is_multiple(result, @size_in(zone))
   claim result == if @size_in(zone) > 0 { @mark(zone) } else { 0 }
 
-  if @size_in(zone) > 0 { @marks[zone] } else { 0 }
+  if @size_in(zone) > 0 { @mark(zone) } else { 0 }
 }
 
 // Where the zone's run ends, or 0 if it has none.
