@@ -483,17 +483,12 @@ pub simd fn PositionSet.decode(edit self, bytes: [u8], units: Edge) {
 
   size = size_from_head(head, units) - head_bytes
   (code, last, body) = (Int(head >> 12), Int(head & 0xfff), bytes[head_bytes..])
-  detail = Int(body.load_le16(0))
-  match form_of(code, detail) {
+  match form_of(code, body) {
     :gaps => @read_gaps(code, body, size)
     :bitmap => @read_bitmap(body, size)
     :grid => @set_grid(if code == grid_code { 1 } else { 2 }, last + 1)
-    :spaced => if 1 <= detail <= last { @add_spaced(detail, last) } else { fail Damaged {} }
-    :split => if detail - split_tag < last {
-      @add_split(detail - split_tag, last)
-    } else {
-      fail Damaged {}
-    }
+    :spaced => @read_spaced(body, last)
+    :split => @read_split(body, last)
   }
 
   prove every set: PositionSet {
@@ -514,12 +509,15 @@ pub spec fn PositionSet.starts(self, bytes: [u8], units: Int) -> Bool {
     and @is_clear(units, page_units)
 }
 
-// Which form has this code. `detail` is the two bytes after the head.
-inline fn form_of(code: Int, detail: Int) -> Form {
-  if code < bitmap_code { return :gaps }
-  if code == bitmap_code { return :bitmap }
-  if code < pattern_code { return :grid }
-  if detail < split_tag { :spaced } else { :split }
+// Which form has this code in its head, and these bytes after it.
+inline fn form_of(code: Int, body: [u8]) -> Form {
+  proved require body.size >= 2
+
+  if code == pattern_code {
+    return if body.load_le16(0) < split_tag { :spaced } else { :split }
+  }
+
+  if code >= grid_code { :grid } else if code == bitmap_code { :bitmap } else { :gaps }
 }
 
 // Writes a spaced or a split form, and returns its size.
@@ -531,15 +529,22 @@ inline fn write_pattern(last: Position, detail: Int, edit out: [u8; max_bytes + 
   head_bytes + 2
 }
 
-inline fn PositionSet.add_split(edit self, odd: Position, last: Position) {
+inline fn PositionSet.read_split(edit self, body: [u8], last: Position) {
+  proved require body.size >= 2 and number_at(body, 0) >= split_tag
+
+  odd = Int(body.load_le16(0)) - split_tag
+  if odd >= last { fail Damaged {} }
   @set_grid(2, last + 1)
   @add(odd)
 }
 
-inline fn PositionSet.add_spaced(edit self, stride: Position, last: Position) {
-  proved require 1 <= stride <= last
-  claim if (old self).is_clear(0, page_units) { @is_spaced(stride, last) }
+inline fn PositionSet.read_spaced(edit self, body: [u8], last: Position) {
+  proved require body.size >= 2
+  claim succeeds == (1 <= number_at(body, 0) <= last)
+  claim if succeeds and (old self).is_clear(0, page_units) { @is_spaced(number_at(body, 0), last) }
 
+  stride = Int(body.load_le16(0))
+  if not 1 <= stride <= last { fail Damaged {} }
   for at in last % stride..=last by stride {
     invariant at % stride == last % stride
     invariant every other: Int {
