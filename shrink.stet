@@ -157,7 +157,7 @@ inline fn FarHeap.free_from(
 
   prove if was_right { @fits(zone, page) }
   size = @write_page(zone, number, edit page)
-  if size > @record_size(zone) { @set_record_size(zone, size) }
+  @raise_record_size(zone, size)
   proof if was_right and @wire.is_intact {
     prove @blocks(zone).match_headers(@headers(zone), 0, @layout.zone_units)
     prove @lane_agrees(zone) and @slab_agrees(zone)

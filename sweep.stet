@@ -377,7 +377,7 @@ inline fn FarHeap.visit_page(
     @is_updated_to(zone, number + 1) and @blocks(zone).has_holes_of(survey)
   }
 
-  if size > @record_size(zone) { @set_record_size(zone, size) }
+  @raise_record_size(zone, size)
 }
 
 fn FarHeap.report(self, zone: ZoneNumber, bad: Place?) fails HeapError {

@@ -8,7 +8,7 @@ fn FarHeap.record_size(self, zone: ZoneNumber) -> RecordSize {
   @slabs.notes[zone].record_size()
 }
 
-inline fn FarHeap.set_record_size(edit self, zone: ZoneNumber, size: RecordSize) {
+fn FarHeap.set_record_size(edit self, zone: ZoneNumber, size: RecordSize) {
   claim every other in 0..max_zones { @slabs.is_same_in(old @slabs, other) }
 
   if @slabs.stride(zone) is some(stride) {
@@ -16,6 +16,13 @@ inline fn FarHeap.set_record_size(edit self, zone: ZoneNumber, size: RecordSize)
   } else {
     @slabs.set_note(zone, Note.of_record_size(size))
   }
+}
+
+// After a change to just one page, the zone's other records may be longer than this one.
+fn FarHeap.raise_record_size(edit self, zone: ZoneNumber, size: RecordSize) {
+  claim every other in 0..max_zones { @slabs.is_same_in(old @slabs, other) }
+
+  if size > @record_size(zone) { @set_record_size(zone, size) }
 }
 
 fn FarHeap.read_page(edit self, zone: ZoneNumber, number: Int) -> Page fails HeapError {
