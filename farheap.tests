@@ -4,7 +4,9 @@ import sim
 import ./bus { Bus }
 import ./chip { Chip }
 import ./model { Block, Model }
-import ./power { Junk, Recorder, after_cut, chip_with }
+import ./power { Junk, after_cut, chip_with }
+import ./recorder { Recorder }
+import ./tests/helpers/blocks { free_now }
 
 with Bus = Chip.new(1 << 16)
 
@@ -209,32 +211,10 @@ test "a bad free in a full queue doesn't lose the others" {
   expect heap.allocate(heap.largest_block()) succeeds
 }
 
-// A chip that lists its transfers, so that a test can see where they went.
-type Tapped { transfers: List<Transfer> = [] }
-data Transfer { is_read: Bool, address: Int, size: Int }
-
-Tapped is Bus {
-  fn read(edit self, address: Address, edit into: [u8]) {
-    @transfers.push(Transfer { is_read: true, address, size: into.size })
-    Bus.read(address, edit into)
-  }
-
-  fn write(edit self, address: Address, data: [u8]) {
-    @transfers.push(Transfer { is_read: false, address, size: data.size })
-    Bus.write(address, data)
-  }
-}
-
-// Checks that the last call kept to the header tables, and counted exactly these transfers.
-fn FarHeap.check_transfers(self, transfers: [Transfer]) {
-  for transfer in transfers {
-    expect @layout.tables_start <= transfer.address
-    expect transfer.address + transfer.size <= @layout.blocks_start
-  }
-
-  reads = transfers.count(transfer => transfer.is_read)
-  moved = transfers.sum(transfer => transfer.size)
-  expect @last_cost() == Cost { reads, writes: transfers.size - reads, bytes: moved }
+// Checks that the last call kept to the tables, and counted exactly these transfers.
+fn FarHeap.check_transfers(self, recorder: Recorder) {
+  expect recorder.is_within(@layout.tables_start, @layout.blocks_start)
+  expect @last_cost() == recorder.cost()
 }
 
 fn FarHeap.has_pending(self, zone: ZoneNumber) -> Bool {
@@ -255,13 +235,13 @@ fn FarHeap.checked_allocate(edit self, edit model: Model, size: Size) {
   is_ruled_out =
     List.filled_by(@layout.zones, zone => @bounds[zone] < units and not @has_pending(zone))
 
-  var tap = Tapped {}
-  address = with Bus = edit tap {
+  var recorder = Recorder {}
+  address = with Bus = edit recorder {
     some(@allocate(size)) catch :no_room { none }
   }
 
-  @check_transfers(tap.transfers)
-  for transfer in tap.transfers.filter(transfer => transfer.is_read) {
+  @check_transfers(recorder)
+  for transfer in recorder.reads {
     expect not is_ruled_out[(transfer.address - @layout.table_start(0)) / @layout.table_bytes()]
   }
 
@@ -275,20 +255,20 @@ fn FarHeap.checked_allocate(edit self, edit model: Model, size: Size) {
 
 fn FarHeap.checked_free(edit self, edit model: Model, pick: Size) {
   if model.blocks.is_empty() { return }
-  var tap = Tapped {}
-  with Bus = edit tap { @free(model.remove(pick % model.blocks.size).address) }
-  @check_transfers(tap.transfers)
+  var recorder = Recorder {}
+  with Bus = edit recorder { @free(model.remove(pick % model.blocks.size).address) }
+  @check_transfers(recorder)
 }
 
 // Tries any address, with any size.
 fn FarHeap.checked_shrink(edit self, edit model: Model, address: Address, size: Size) {
   units = max((size + model.unit - 1) / model.unit, 1)
-  var tap = Tapped {}, refusal: ShrinkError? = none
-  with Bus = edit tap {
+  var recorder = Recorder {}, refusal: ShrinkError? = none
+  with Bus = edit recorder {
     @shrink(address, size) catch ShrinkError(e) { refusal = e }
   }
 
-  @check_transfers(tap.transfers)
+  @check_transfers(recorder)
   index = model.blocks.find_where(block => block.address == address) else {
     expect refusal == :not_a_block
     return
@@ -312,9 +292,9 @@ fn Model.random_shrink(self, edit rng: random.Rng) -> (Address, Size) {
 
 // After a flush, the chip has to say where every block and hole is, in each zone that has a block.
 fn FarHeap.checked_flush(edit self, model: Model) {
-  var tap = Tapped {}
-  with Bus = edit tap { @flush() }
-  @check_transfers(tap.transfers)
+  var recorder = Recorder {}
+  with Bus = edit recorder { @flush() }
+  @check_transfers(recorder)
   @flush()
   expect @last_cost() == Cost {}
   for zone in 0..@layout.zones {
@@ -519,8 +499,8 @@ test "junk in the tables never causes a panic, a hang or a transfer outside them
       flip_bits(edit rng, site)
     }
 
-    var tap = Tapped {}
-    with Bus = edit tap {
+    var recorder = Recorder {}
+    with Bus = edit recorder {
       {
         if rng.chance(0.2) {
           heap.flush()
@@ -537,7 +517,7 @@ test "junk in the tables never causes a panic, a hang or a transfer outside them
       } catch _ {}  // Any report will do, since there's no right answer any more.
     }
 
-    heap.check_transfers(tap.transfers)
+    heap.check_transfers(recorder)
   }
 }
 
@@ -553,11 +533,6 @@ test "errors say what went wrong" {
   expect "{LayoutError.zones_too_large}".starts_with("a zone has over 65517 units")
 }
 
-fn FarHeap.free_now(edit self, address: Address) {
-  @free(address)
-  @flush()
-}
-
 test "after any history, only the start of a block in use can be freed" (steps: List<Step>) {
   var heap = FarHeap(5, 1400, unit: 12, zones: 3), model = heap.empty_model()
   for step in steps { heap.checked_step(edit model, step) }
@@ -566,7 +541,7 @@ test "after any history, only the start of a block in use can be freed" (steps: 
   for index in 0..model.is_used.size {
     address = model.first_address + index * model.unit
     if model.has_block_at(address) { continue }
-    expect heap.free_now(address) fails :bad_free(address)
+    expect free_now(edit heap, address) fails :bad_free(address)
   }
 
   heap.checked_flush(model)
@@ -692,8 +667,8 @@ test "junk in a slab of several pages never causes a panic, a hang or a stray tr
       if rng.chance(0.03) { flip_bits(edit rng, site) } else { forge_record(edit rng, site) }
     }
 
-    var tap = Tapped {}
-    with Bus = edit tap {
+    var recorder = Recorder {}
+    with Bus = edit recorder {
       {
         if rng.chance(0.01) {
           heap.flush()
@@ -707,7 +682,7 @@ test "junk in a slab of several pages never causes a panic, a hang or a stray tr
       } catch _ {}  // Any report will do, since there's no right answer any more.
     }
 
-    heap.check_transfers(tap.transfers)
+    heap.check_transfers(recorder)
   }
 }
 
@@ -743,9 +718,9 @@ fn Sensor.new(settings: Settings) -> Sensor {
 }
 
 fn FarHeap.checked_save(edit self, bookmark: u64) {
-  var tap = Tapped {}
-  with Bus = edit tap { @save(bookmark) }
-  @check_transfers(tap.transfers)
+  var recorder = Recorder {}
+  with Bus = edit recorder { @save(bookmark) }
+  @check_transfers(recorder)
 }
 
 fn Sensor.save(edit self) {
@@ -756,10 +731,10 @@ fn Sensor.save(edit self) {
 
 // Returns the bookmark.
 fn Sensor.reopen(edit self) -> u64 {
-  var tap = Tapped {}
+  var recorder = Recorder {}
   Settings { start, size, unit, zones } = @settings
-  (heap, bookmark) = with Bus = edit tap { FarHeap.reopen(start, size, unit, zones) }
-  heap.check_transfers(tap.transfers)
+  (heap, bookmark) = with Bus = edit recorder { FarHeap.reopen(start, size, unit, zones) }
+  heap.check_transfers(recorder)
   @heap = heap
   bookmark
 }
@@ -873,8 +848,8 @@ test "junk in a save never causes a panic, a hang or a stray transfer" (seed: u3
   edit heap = sensor.heap
   var blocks = sensor.model.blocks.map(block => Address(block.address))
   for _ in 0..200 {
-    var tap = Tapped {}
-    with Bus = edit tap {
+    var recorder = Recorder {}
+    with Bus = edit recorder {
       {
         if rng.chance(0.1) {
           heap.save(0)
@@ -889,7 +864,7 @@ test "junk in a save never causes a panic, a hang or a stray transfer" (seed: u3
       } catch _ {}  // Any report will do, since there's no right answer any more.
     }
 
-    heap.check_transfers(tap.transfers)
+    heap.check_transfers(recorder)
   }
 }
 

@@ -2,20 +2,9 @@
 // writes. A cut during a read leaves the chip as one just before the next write does.
 
 import random
-import ./bus { Address, Bus }
+import ./bus { Bus }
 import ./chip { Chip }
-
-pub data Write { address: Address, bytes: List<u8> }
-pub data Recorder { writes: List<Write> = [] }
-
-pub Recorder is Bus {
-  fn read(edit self, address: Address, edit into: [u8]) { Bus.read(address, edit into) }
-
-  fn write(edit self, address: Address, bytes: [u8]) {
-    @writes.push(Write { address, bytes })
-    Bus.write(address, bytes)
-  }
-}
+import ./recorder { Write }
 
 pub fn chip_with(memory: [u8]) -> Chip {
   var chip = Chip.new(memory.size)

@@ -3,7 +3,8 @@
 import farheap { FarHeap, ReopenError }
 import farheap/bus { Bus }
 import farheap/chip { Chip }
-import ../power { Junk, Recorder, after_cut, chip_with }
+import ../power { Junk, after_cut, chip_with }
+import ../recorder { Recorder }
 import ./helpers/chips { small_chip, small_zone }
 
 // The chip ends where the tables do, so that touching a block would panic.
