@@ -282,12 +282,14 @@ fn FarHeap.checked_shrink(edit self, edit model: Model, address: Address, size: 
   }
 }
 
-// This is mostly the start of a block, and a size that's at most a unit too large for it.
-fn Model.random_shrink(self, edit rng: random.Rng) -> (Address, Size) {
-  block = rng.choice(@blocks) else Block { address: @first_address, units: 1 }
+// This is mostly of the start of a block, with a size that's at most a unit too large for it.
+fn FarHeap.checked_random_shrink(edit self, edit model: Model, edit rng: random.Rng) {
+  block = rng.choice(model.blocks) else Block { address: model.first_address, units: 1 }
   offset = if rng.chance(0.85) { 0 } else { rng.below(block.units + 2) }
   units = if rng.chance(0.3) { block.units + rng.below(3) - 1 } else { rng.below(block.units) }
-  (block.address + offset * @unit, max(units * @unit - rng.below(@unit), 0))
+  (address, size) =
+    (block.address + offset * model.unit, max(units * model.unit - rng.below(model.unit), 0))
+  @checked_shrink(edit model, address, size)
 }
 
 // After a flush, the chip has to say where every block and hole is, in each zone that has a block.
@@ -318,12 +320,56 @@ fn FarHeap.checked_step(edit self, edit model: Model, step: Step) {
     :free(pick) => @checked_free(edit model, pick)
     :shrink(seed) => {
       var rng = random.new(seed)
-      (address, size) = model.random_shrink(edit rng)
-      @checked_shrink(edit model, address, size)
+      @checked_random_shrink(edit model, edit rng)
     }
 
     :flush => @checked_flush(model)
   }
+}
+
+// How the size of a request is drawn, in bytes.
+type Sizes = exactly(Size) | below(Size) | mostly_small(Size)
+
+fn Sizes.draw(self, edit rng: random.Rng) -> Size {
+  match self {
+    :exactly(size) => size
+    :below(limit) => rng.below(limit)
+    :mostly_small(largest) => rng.below(rng.below(largest) + 2)
+  }
+}
+
+// A random call may be a shrink. If not, it may be a free, and otherwise it's a request.
+data Mix { sizes: Sizes, free_chance: F64, shrink_chance: F64 = 0.0 }
+
+fn FarHeap.checked_calls(edit self, edit model: Model, edit rng: random.Rng, calls: Int, mix: Mix) {
+  for _ in 0..calls {
+    if rng.chance(mix.shrink_chance) {
+      @checked_random_shrink(edit model, edit rng)
+    } else if rng.chance(mix.free_chance) {
+      @checked_free(edit model, rng.below(1 << 20))
+    } else {
+      @checked_allocate(edit model, mix.sizes.draw(edit rng))
+    }
+  }
+}
+
+// Makes so many calls in each of four phases, on a new heap. It then frees every block, and expects
+// every zone to be whole.
+fn FarHeap.fill_and_empty(
+  edit self,
+  edit rng: random.Rng,
+  calls: Int,
+  sizes: Sizes,
+  shrink_chance: F64 = 0.0,
+) {
+  var model = @empty_model()
+  for free_chance in [0.1, 0.5, 0.9, 0.3] {
+    @checked_calls(edit model, edit rng, calls, Mix { sizes, free_chance, shrink_chance })
+    if rng.chance(0.5) { @checked_flush(model) }
+  }
+
+  while not model.blocks.is_empty() { @checked_free(edit model, rng.below(1 << 20)) }
+  for _ in 0..@layout.zones { expect @allocate(@largest_block()) succeeds }
 }
 
 test "it agrees with a plain model in a few tiny zones" (steps: List<Step>) {
@@ -348,22 +394,14 @@ test "it agrees with a plain model as the chip fills and empties" (seed: u32) {
     (65_000, 1, 3),
   ][rng.below(7)]
   largest_request = [2 * unit, 4 * unit, 40, 400, 20_000][rng.below(5)]
-  one_size: Size? = if rng.chance(0.15) { rng.below(40) } else { none }
-  var heap = FarHeap(rng.below(100), size, unit, zones), model = heap.empty_model()
-  for free_chance in [0.1, 0.5, 0.9, 0.3] {
-    for _ in 0..500 {
-      if rng.chance(free_chance) {
-        heap.checked_free(edit model, rng.below(1 << 20))
-      } else {
-        heap.checked_allocate(edit model, one_size else rng.below(rng.below(largest_request) + 2))
-      }
-    }
-
-    if rng.chance(0.5) { heap.checked_flush(model) }
+  sizes: Sizes = if rng.chance(0.15) {
+    :exactly(rng.below(40))
+  } else {
+    :mostly_small(largest_request)
   }
 
-  while not model.blocks.is_empty() { heap.checked_free(edit model, rng.below(1 << 20)) }
-  for _ in 0..zones { expect heap.allocate(heap.largest_block()) succeeds }
+  var heap = FarHeap(rng.below(100), size, unit, zones)
+  heap.fill_and_empty(edit rng, calls: 500, sizes)
 }
 
 test "it agrees with a plain model as small blocks come and go in bursts" (seed: u32)
@@ -399,24 +437,8 @@ test "it agrees with a plain model as blocks are shrunk" (seed: u32) with Bus = 
   ][rng.below(6)]
   largest_request = [2 * unit, 4 * unit, 40, 400, 6000][rng.below(5)]
   shrink_chance = [0.01, 0.1, 0.5][rng.below(3)]
-  var heap = FarHeap(rng.below(100), size, unit, zones), model = heap.empty_model()
-  for free_chance in [0.1, 0.5, 0.9, 0.3] {
-    for _ in 0..300 {
-      if rng.chance(shrink_chance) {
-        (address, kept) = model.random_shrink(edit rng)
-        heap.checked_shrink(edit model, address, kept)
-      } else if rng.chance(free_chance) {
-        heap.checked_free(edit model, rng.below(1 << 20))
-      } else {
-        heap.checked_allocate(edit model, rng.below(largest_request + 1))
-      }
-    }
-
-    if rng.chance(0.5) { heap.checked_flush(model) }
-  }
-
-  while not model.blocks.is_empty() { heap.checked_free(edit model, rng.below(1 << 20)) }
-  for _ in 0..zones { expect heap.allocate(heap.largest_block()) succeeds }
+  var heap = FarHeap(rng.below(100), size, unit, zones)
+  heap.fill_and_empty(edit rng, calls: 300, sizes: :below(largest_request + 1), shrink_chance)
 }
 
 test "a block can start, end and be shrunk at the edge of a page or of its zone" {
@@ -705,7 +727,7 @@ type Sensor {
   model: Model,
   saved: Model,
   bookmark: u64 = 0,
-  shrinks: Bool = false,
+  shrink_chance: F64 = 0.0,
 }
 
 data Settings { start: Address, size: Size, unit: UnitBytes, zones: ZoneCount }
@@ -762,16 +784,8 @@ test "it agrees with a plain model through saves and sleeps" (steps: List<Sleepy
 
 fn Sensor.work(edit self, edit rng: random.Rng, calls: Int, largest_request: Int) {
   free_chance = [0.1, 0.3, 0.5, 0.9][rng.below(4)]
-  for _ in 0..calls {
-    if @shrinks and rng.chance(0.1) {
-      (address, size) = @model.random_shrink(edit rng)
-      @heap.checked_shrink(edit @model, address, size)
-    } else if rng.chance(free_chance) {
-      @heap.checked_free(edit @model, rng.below(1 << 20))
-    } else {
-      @heap.checked_allocate(edit @model, rng.below(rng.below(largest_request) + 2))
-    }
-  }
+  mix = Mix { sizes: :mostly_small(largest_request), free_chance, shrink_chance: @shrink_chance }
+  @heap.checked_calls(edit @model, edit rng, calls, mix)
 }
 
 // Takes the chip back to how it was, and makes the writes again until the power fails. That's in
@@ -799,7 +813,7 @@ test "it agrees with a plain model through power cuts in any call" (seed: u32)
   ][rng.below(6)]
   largest_request = [2 * unit, 4 * unit, 40, 400, 5000][rng.below(5)]
   var sensor = Sensor(Settings { start: rng.below(100), size, unit, zones })
-  sensor.shrinks = each(false, true)
+  sensor.shrink_chance = each(0.0, 0.1)
   for _ in 0..8 {
     if rng.chance(0.5) {
       sensor.work(edit rng, rng.below(400), largest_request)
