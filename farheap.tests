@@ -514,33 +514,49 @@ test "junk in the tables never causes a panic, a hang or a transfer outside them
   var rng = random.new(seed)
   (region, zones, largest) = [(4000, 4, 48), (8000, 16, 12), (40_000, 1, 400)][rng.below(3)]
   var heap = FarHeap(0, region, unit: 4, zones), blocks = List<Address>()
-  shrinks = each(false, true)
+  mix = Mix { sizes: :below(largest), free_chance: 0.4, shrink_chance: each(0.0, 0.2) }
   for step in 0..400 {
     if step >= 100 and rng.chance(0.2) {
       site = heap.layout.site(rng.below(min(zones, 4)), rng.below(heap.layout.pages()))
       flip_bits(edit rng, site)
     }
 
-    var recorder = Recorder {}
-    with Bus = edit recorder {
-      {
-        if rng.chance(0.2) {
-          heap.flush()
-        } else if shrinks and rng.chance(0.2) and rng.choice(blocks) is some(address) {
-          heap.shrink(address, rng.below(largest))
-        } else if blocks.is_empty() or rng.chance(0.6) {
-          size = rng.below(largest)
-          address = heap.allocate(size)
-          expect heap.layout.blocks_start <= address and address + size <= region
-          blocks.push(address)
-        } else {
-          heap.free(blocks.swap_remove(rng.below(blocks.size)))
-        }
-      } catch _ {}  // Any report will do, since there's no right answer any more.
-    }
-
-    heap.check_transfers(recorder)
+    heap.call_despite_junk(edit blocks, edit rng, region, mix, flush_chance: 0.2)
   }
+}
+
+// Makes a random call on a heap whose tables may hold junk. Any report will do, since there's no
+// right answer any more, but its transfers and its blocks have to stay where they belong.
+fn FarHeap.call_despite_junk(
+  edit self,
+  edit blocks: List<Address>,
+  edit rng: random.Rng,
+  region: Size,
+  mix: Mix,
+  flush_chance: F64 = 0.0,
+  save_chance: F64 = 0.0,
+) {
+  var recorder = Recorder {}
+  with Bus = edit recorder {
+    {
+      if rng.chance(flush_chance) {
+        @flush()
+      } else if rng.chance(save_chance) {
+        @save(0)
+      } else if rng.chance(mix.shrink_chance) and rng.choice(blocks) is some(address) {
+        @shrink(address, mix.sizes.draw(edit rng))
+      } else if not blocks.is_empty() and rng.chance(mix.free_chance) {
+        @free(blocks.swap_remove(rng.below(blocks.size)))
+      } else {
+        size = mix.sizes.draw(edit rng)
+        address = @allocate(size)
+        expect @layout.blocks_start <= address and address + size <= region
+        blocks.push(address)
+      }
+    } catch _ {}
+  }
+
+  @check_transfers(recorder)
 }
 
 // One changed bit often passes for a real record, so it gets further than random bytes do.
@@ -689,22 +705,9 @@ test "junk in a slab of several pages never causes a panic, a hang or a stray tr
       if rng.chance(0.03) { flip_bits(edit rng, site) } else { forge_record(edit rng, site) }
     }
 
-    var recorder = Recorder {}
-    with Bus = edit recorder {
-      {
-        if rng.chance(0.01) {
-          heap.flush()
-        } else if rng.chance(if step % 1000 < 450 { 0.95 } else { 0.05 }) {
-          heap.free(blocks.swap_remove(rng.below(blocks.size)))
-        } else {
-          address = heap.allocate(stride)
-          expect heap.layout.blocks_start <= address and address + stride <= region
-          blocks.push(address)
-        }
-      } catch _ {}  // Any report will do, since there's no right answer any more.
-    }
-
-    heap.check_transfers(recorder)
+    free_chance = if step % 1000 < 450 { 0.95 } else { 0.05 }
+    mix = Mix { sizes: :exactly(stride), free_chance }
+    heap.call_despite_junk(edit blocks, edit rng, region, mix, flush_chance: 0.01)
   }
 }
 
@@ -859,26 +862,10 @@ test "junk in a save never causes a panic, a hang or a stray transfer" (seed: u3
     return
   }
 
-  edit heap = sensor.heap
   var blocks = sensor.model.blocks.map(block => Address(block.address))
+  mix = Mix { sizes: :below(largest), free_chance: 0.4 }
   for _ in 0..200 {
-    var recorder = Recorder {}
-    with Bus = edit recorder {
-      {
-        if rng.chance(0.1) {
-          heap.save(0)
-        } else if blocks.is_empty() or rng.chance(0.6) {
-          bytes_wanted = rng.below(largest)
-          address = heap.allocate(bytes_wanted)
-          expect heap.layout.blocks_start <= address and address + bytes_wanted <= size
-          blocks.push(address)
-        } else {
-          heap.free(blocks.swap_remove(rng.below(blocks.size)))
-        }
-      } catch _ {}  // Any report will do, since there's no right answer any more.
-    }
-
-    heap.check_transfers(recorder)
+    sensor.heap.call_despite_junk(edit blocks, edit rng, size, mix, save_chance: 0.1)
   }
 }
 
