@@ -590,46 +590,64 @@ test "each bad free among good ones is reported once, and takes no block away" (
   var rng = random.new(seed)
   (size, zones) = [(4000, 1), (20_000, 16), (45_000, 1)][rng.below(3)]
   largest_request = [3, 6, 200][rng.below(3)]
-  var heap = FarHeap(0, size, unit: 1, zones), model = heap.empty_model()
-  var unreported = List<Int>()
+  var caller = Caller(FarHeap(0, size, unit: 1, zones))
   for step in 0..1200 {
-    {
-      if rng.chance(0.1) {
-        // This is often just past a block, and so next in line to be handed out.
-        near = rng.choice(model.blocks)?.address else model.first_address
-        address = near + rng.below(2 * largest_request)
-        if unreported.has(address) or model.has_block_at(address) { continue }
-        unreported.push(address)
-        heap.free_despite_reports(address, edit unreported)
-      } else if not model.blocks.is_empty() and rng.chance(if step < 600 { 0.2 } else { 0.7 }) {
-        address = model.remove(rng.below(model.blocks.size)).address
-        heap.free_despite_reports(address, edit unreported)
-      } else {
-        units = 1 + rng.below(largest_request)
-        address = heap.allocate(units)
-        expect model.add(Block { address, units })
-      }
-    } catch e {
-      if e != :no_room { cross_off(e, edit unreported) }
+    if rng.chance(0.1) {
+      // This is often just past a block, and so next in line to be handed out.
+      near = rng.choice(caller.model.blocks)?.address else caller.model.first_address
+      caller.free_wrongly(near + rng.below(2 * largest_request))
+    } else {
+      free_chance = if step < 600 { 0.2 } else { 0.7 }
+      units = 1 + rng.below(largest_request)
+      caller.free_or_allocate(edit rng, free_chance, units)
     }
   }
 
-  heap.flush_despite_reports(edit unreported)
-  heap.checked_flush(model)
+  caller.expect_all_reported()
 }
 
-fn FarHeap.flush_despite_reports(edit self, edit unreported: List<Int>) {
-  while unreported.size > 0 {
-    var report: HeapError? = none
-    @flush() catch e { report = e }
-    cross_off(report else panic("a bad free wasn't reported"), edit unreported)
+// A caller who frees some addresses that aren't blocks, and expects one report of each. Its heap's
+// unit is one byte.
+type Caller {
+  heap: FarHeap,
+  model: Model,
+  unreported: List<Int> = [],
+  late_reports: Int = 0,
+  refusals: Int = 0,
+}
+
+fn Caller.new(take heap: FarHeap) -> Caller {
+  model = heap.empty_model()
+  Caller { heap, model }
+}
+
+// Does nothing if a block starts there, or if that address is still to be reported.
+fn Caller.free_wrongly(edit self, address: Address) {
+  if @unreported.has(address) or @model.has_block_at(address) { return }
+  @unreported.push(address)
+  @free(address)
+  @late_reports += Int(@unreported.has(address))
+}
+
+fn Caller.free_or_allocate(edit self, edit rng: random.Rng, free_chance: F64, units: Size) {
+  if not @model.blocks.is_empty() and rng.chance(free_chance) {
+    block = @model.remove(rng.below(@model.blocks.size))
+    return @free(block.address)
   }
+
+  address = @heap.allocate(units) catch e {
+    if e == :no_room { @refusals += 1 } else { @cross_off(e) }
+    return
+  }
+
+  expect @model.add(Block { address, units })
 }
 
-fn FarHeap.free_despite_reports(edit self, address: Address, edit unreported: List<Int>) {
+// Makes the call again after each report of an earlier free.
+fn Caller.free(edit self, address: Address) {
   loop {
-    @free(address) catch e {
-      cross_off(e, edit unreported)
+    @heap.free(address) catch e {
+      @cross_off(e)
       if e != :bad_free(address) { continue }
     }
 
@@ -637,9 +655,20 @@ fn FarHeap.free_despite_reports(edit self, address: Address, edit unreported: Li
   }
 }
 
-fn cross_off(report: HeapError, edit unreported: List<Int>) {
+fn Caller.cross_off(edit self, report: HeapError) {
   :bad_free(address) = report else panic("the chip is sound")
-  _ = unreported.swap_remove(unreported.find(address) else panic("a good free was reported"))
+  _ = @unreported.swap_remove(@unreported.find(address) else panic("a good free was reported"))
+}
+
+// Flushes until each has been reported, and then checks that no block was taken away.
+fn Caller.expect_all_reported(edit self) {
+  while @unreported.size > 0 {
+    var report: HeapError? = none
+    @heap.flush() catch e { report = e }
+    @cross_off(report else panic("a bad free wasn't reported"))
+  }
+
+  @heap.checked_flush(@model)
 }
 
 // Fills the first slab of a heap whose zones have five pages, and starts on the second.
@@ -655,38 +684,25 @@ test "in a slab of several pages, each bad free is reported once, and takes no b
   seed: u32,
 ) with Bus = Chip.new(341_000) {
   set_time_limit(120s)
-  var rng = random.new(seed), unreported = List<Int>(), late_reports = 0
+  var rng = random.new(seed)
 
   // A zone has an even number of units in one of these, and an odd number in the other.
-  var heap = FarHeap(0, 340_000 + 80 * rng.below(2), unit: 1, zones: 16), model = heap.empty_model()
+  var caller = Caller(FarHeap(0, 340_000 + 80 * rng.below(2), unit: 1, zones: 16))
   stride = 1 + rng.below(2)
-  heap.fill_large_slab(edit model, stride)
+  caller.heap.fill_large_slab(edit caller.model, stride)
 
   // A burst of frees overflows the spares and lowers the mark, so that later ones have to wait.
   for step in 0..3000 {
-    is_freeing = step % 1000 < 600
-    {
-      if rng.chance(0.3) {
-        address = model.first_address + rng.below(2 * model.zone_units)
-        if unreported.has(address) or model.has_block_at(address) { continue }
-        unreported.push(address)
-        heap.free_despite_reports(address, edit unreported)
-        late_reports += Int(unreported.has(address))
-      } else if rng.chance(if is_freeing { 0.95 } else { 0.05 }) {
-        address = model.remove(rng.below(model.blocks.size)).address
-        heap.free_despite_reports(address, edit unreported)
-      } else {
-        address = heap.allocate(stride)
-        expect model.add(Block { address, units: stride })
-      }
-    } catch e {
-      cross_off(e, edit unreported)
+    if rng.chance(0.3) {
+      caller.free_wrongly(caller.model.first_address + rng.below(2 * caller.model.zone_units))
+    } else {
+      free_chance = if step % 1000 < 600 { 0.95 } else { 0.05 }
+      caller.free_or_allocate(edit rng, free_chance, units: stride)
     }
   }
 
-  expect late_reports > 0
-  heap.flush_despite_reports(edit unreported)
-  heap.checked_flush(model)
+  expect caller.late_reports > 0 and caller.refusals == 0
+  caller.expect_all_reported()
 }
 
 test "junk in a slab of several pages never causes a panic, a hang or a stray transfer" (seed: u32)
