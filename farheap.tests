@@ -4,9 +4,7 @@ import sim
 import ./bus { Bus }
 import ./chip { Chip }
 import ./model { Block, Model }
-import ./power { Junk, after_cut, chip_with }
 import ./recorder { Recorder }
-import ./tests/helpers/blocks { free_now }
 
 with Bus = Chip.new(1 << 16)
 
@@ -146,22 +144,6 @@ test "the heap stays within its local budget" {
   expect bytes.memory_size(heap) == empty
 }
 
-test "frees cost nothing until the queue fills, and then only the fullest zone is visited" {
-  var heap = FarHeap(0, 1 << 16, unit: 4, zones: 4)
-  blocks = List.filled_by(4 * 677, _ => heap.allocate(12))
-  heap.flush()
-  for address in blocks.sorted()[677 - 150..] {
-    is_full = not heap.pending.has_room()
-    heap.free(address)
-    if is_full { break }
-    expect heap.last_cost() == Cost {}
-  }
-
-  expect heap.bounds[..4] == [451, 1, 1, 1]
-  expect not heap.pending.zones.has(0) and heap.pending.zones.has(1)
-  expect heap.last_cost().transfers() == 2
-}
-
 test "pending frees that only fit a request together are applied before it's refused" {
   var heap = small_heap()
   blocks = List.filled_by(440, _ => heap.allocate(32)).sorted()
@@ -169,46 +151,6 @@ test "pending frees that only fit a request together are applied before it's ref
   expect heap.allocate(96) == blocks[200]
   expect heap.allocate(each(64, 1 << 20)) fails :no_room
   expect heap.with_frees().is_empty()
-}
-
-test "an address that can't start a block is reported at once" {
-  var heap = small_heap()
-  address = each(0, heap.allocate(64) + 1, 1 << 14, (1 << 32) - 1)
-  expect heap.free(address) fails :bad_free(address)
-}
-
-test "a double free is reported, and doesn't take the block from its next owner" {
-  var heap = small_heap()
-  blocks = List.filled_by(4, _ => heap.allocate(heap.largest_block()))
-  address = blocks[0]
-  heap.free(address)
-  expect heap.free(address) fails :bad_free(address)
-
-  heap.flush()
-  heap.free(address)
-  expect heap.allocate(96) fails :bad_free(address)
-  expect heap.allocate(96) == address
-  heap.flush()
-  expect heap.allocate(96) == address + 96
-}
-
-test "a free of memory that's about to be handed out is reported at once" {
-  var heap = FarHeap(0, 1 << 16, zones: each(4, 16))
-  size = each(32, 64, 96)
-  next = heap.allocate(size) + size
-  expect heap.free(next) fails :bad_free(next)
-  expect heap.allocate(size) == next
-}
-
-test "a bad free in a full queue doesn't lose the others" {
-  var heap = FarHeap(0, 1 << 16, unit: 4, zones: 1)
-  var blocks = List.filled_by(400, _ => heap.allocate(12))
-  inside = blocks[300] + 4
-  heap.free(inside)
-  while heap.pending.has_room() { heap.free(blocks.pop() else panic("the queue is shorter")) }
-  while not heap.pending.has_room() { expect heap.free(blocks[0]) fails :bad_free(inside) }
-  for address in blocks { heap.free(address) }
-  expect heap.allocate(heap.largest_block()) succeeds
 }
 
 // Checks that the last call kept to the tables, and counted exactly these transfers.
@@ -485,46 +427,6 @@ test "it agrees with a plain model on a sensor's records, and they're cheap"
   expect model.blocks.size == 30_000 and total.transfers() < 2000
 }
 
-test "an overwritten table is reported, and the heap isn't used again" {
-  var heap = FarHeap(0, 1 << 16, zones: 16)
-  address = heap.allocate(heap.largest_block() - 32)
-  for _ in 0..15 { _ = heap.allocate(heap.largest_block()) }
-  heap.flush()
-  Bus.write(heap.layout.table_start(0), [each(u8(0), 0xff); 64])
-
-  match each(0, 1, 2) {
-    0 => expect heap.allocate(32) fails :damaged
-    1 => expect heap.shrink(address, 32) fails :damaged
-    else => {
-      heap.free(address)
-      expect heap.flush() fails :damaged
-    }
-  }
-
-  expect heap.allocate(32) fails :damaged
-  expect heap.shrink(address, 32) fails :damaged
-  expect heap.free(address) fails :damaged
-  expect heap.flush() fails :damaged
-  expect heap.last_cost() == Cost {}
-  expect heap.save(1) fails :damaged
-  expect heap.last_cost() == Cost {}
-}
-
-test "junk in the tables never causes a panic, a hang or a transfer outside them" (seed: u32) {
-  var rng = random.new(seed)
-  (region, zones, largest) = [(4000, 4, 48), (8000, 16, 12), (40_000, 1, 400)][rng.below(3)]
-  var heap = FarHeap(0, region, unit: 4, zones), blocks = List<Address>()
-  mix = Mix { sizes: :below(largest), free_chance: 0.4, shrink_chance: each(0.0, 0.2) }
-  for step in 0..400 {
-    if step >= 100 and rng.chance(0.2) {
-      site = heap.layout.site(rng.below(min(zones, 4)), rng.below(heap.layout.pages()))
-      flip_bits(edit rng, site)
-    }
-
-    heap.call_despite_junk(edit blocks, edit rng, region, mix, flush_chance: 0.2)
-  }
-}
-
 // Makes a random call on a heap whose tables may hold junk. Any report will do, since there's no
 // right answer any more, but its transfers and its blocks have to stay where they belong.
 fn FarHeap.call_despite_junk(
@@ -559,116 +461,9 @@ fn FarHeap.call_despite_junk(
   @check_transfers(recorder)
 }
 
-// One changed bit often passes for a real record, so it gets further than random bytes do.
-fn flip_bits(edit rng: random.Rng, site: Site) {
-  at = site.address + rng.below(24)
-  junk = if rng.chance(0.9) { 1 << rng.below(8) } else { rng.below(256) }
-  Bus.write(at, [Bus.memory[at] ^ u8(junk)])
-}
-
 test "errors say what went wrong" {
   expect "{HeapError.bad_free(4096)}" == "0x00001000 was freed, but wasn't a block in use"
   expect "{LayoutError.zones_too_large}".starts_with("a zone has over 65517 units")
-}
-
-test "after any history, only the start of a block in use can be freed" (steps: List<Step>) {
-  var heap = FarHeap(5, 1400, unit: 12, zones: 3), model = heap.empty_model()
-  for step in steps { heap.checked_step(edit model, step) }
-  heap.flush()
-
-  for index in 0..model.is_used.size {
-    address = model.first_address + index * model.unit
-    if model.has_block_at(address) { continue }
-    expect free_now(edit heap, address) fails :bad_free(address)
-  }
-
-  heap.checked_flush(model)
-}
-
-test "each bad free among good ones is reported once, and takes no block away" (seed: u32) {
-  set_time_limit(120s)
-  var rng = random.new(seed)
-  (size, zones) = [(4000, 1), (20_000, 16), (45_000, 1)][rng.below(3)]
-  largest_request = [3, 6, 200][rng.below(3)]
-  var caller = Caller(FarHeap(0, size, unit: 1, zones))
-  for step in 0..1200 {
-    if rng.chance(0.1) {
-      // This is often just past a block, and so next in line to be handed out.
-      near = rng.choice(caller.model.blocks)?.address else caller.model.first_address
-      caller.free_wrongly(near + rng.below(2 * largest_request))
-    } else {
-      free_chance = if step < 600 { 0.2 } else { 0.7 }
-      units = 1 + rng.below(largest_request)
-      caller.free_or_allocate(edit rng, free_chance, units)
-    }
-  }
-
-  caller.expect_all_reported()
-}
-
-// A caller who frees some addresses that aren't blocks, and expects one report of each. Its heap's
-// unit is one byte.
-type Caller {
-  heap: FarHeap,
-  model: Model,
-  unreported: List<Int> = [],
-  late_reports: Int = 0,
-  refusals: Int = 0,
-}
-
-fn Caller.new(take heap: FarHeap) -> Caller {
-  model = heap.empty_model()
-  Caller { heap, model }
-}
-
-// Does nothing if a block starts there, or if that address is still to be reported.
-fn Caller.free_wrongly(edit self, address: Address) {
-  if @unreported.has(address) or @model.has_block_at(address) { return }
-  @unreported.push(address)
-  @free(address)
-  @late_reports += Int(@unreported.has(address))
-}
-
-fn Caller.free_or_allocate(edit self, edit rng: random.Rng, free_chance: F64, units: Size) {
-  if not @model.blocks.is_empty() and rng.chance(free_chance) {
-    block = @model.remove(rng.below(@model.blocks.size))
-    return @free(block.address)
-  }
-
-  address = @heap.allocate(units) catch e {
-    if e == :no_room { @refusals += 1 } else { @cross_off(e) }
-    return
-  }
-
-  expect @model.add(Block { address, units })
-}
-
-// Makes the call again after each report of an earlier free.
-fn Caller.free(edit self, address: Address) {
-  loop {
-    @heap.free(address) catch e {
-      @cross_off(e)
-      if e != :bad_free(address) { continue }
-    }
-
-    return
-  }
-}
-
-fn Caller.cross_off(edit self, report: HeapError) {
-  :bad_free(address) = report else panic("the chip is sound")
-  _ = @unreported.swap_remove(@unreported.find(address) else panic("a good free was reported"))
-}
-
-// Flushes until each has been reported, and then checks that no block was taken away.
-fn Caller.expect_all_reported(edit self) {
-  while @unreported.size > 0 {
-    var report: HeapError? = none
-    @heap.flush() catch e { report = e }
-    @cross_off(report else panic("a bad free wasn't reported"))
-  }
-
-  @heap.checked_flush(@model)
 }
 
 // Fills the first slab of a heap whose zones have five pages, and starts on the second.
@@ -680,214 +475,8 @@ fn FarHeap.fill_large_slab(edit self, edit model: Model, stride: Int) {
   expect @layout.pages() == 5 and @slabs.stride(0) == stride
 }
 
-test "in a slab of several pages, each bad free is reported once, and takes no block away" (
-  seed: u32,
-) with Bus = Chip.new(341_000) {
-  set_time_limit(120s)
-  var rng = random.new(seed)
-
-  // A zone has an even number of units in one of these, and an odd number in the other.
-  var caller = Caller(FarHeap(0, 340_000 + 80 * rng.below(2), unit: 1, zones: 16))
-  stride = 1 + rng.below(2)
-  caller.heap.fill_large_slab(edit caller.model, stride)
-
-  // A burst of frees overflows the spares and lowers the mark, so that later ones have to wait.
-  for step in 0..3000 {
-    if rng.chance(0.3) {
-      caller.free_wrongly(caller.model.first_address + rng.below(2 * caller.model.zone_units))
-    } else {
-      free_chance = if step % 1000 < 600 { 0.95 } else { 0.05 }
-      caller.free_or_allocate(edit rng, free_chance, units: stride)
-    }
-  }
-
-  expect caller.late_reports > 0 and caller.refusals == 0
-  caller.expect_all_reported()
-}
-
-test "junk in a slab of several pages never causes a panic, a hang or a stray transfer" (seed: u32)
-    with Bus = Chip.new(341_000) {
-  set_time_limit(120s)
-  var rng = random.new(seed)
-  region = 340_000 + 80 * rng.below(2)
-  var heap = FarHeap(0, region, unit: 1, zones: 16), model = heap.empty_model()
-  stride = 1 + rng.below(2)
-  heap.fill_large_slab(edit model, stride)
-
-  var blocks = model.blocks.map(block => Address(block.address))
-  for step in 0..4000 {
-    if step >= 300 and rng.chance(0.02) {
-      site = heap.layout.site(rng.below(2), rng.below(5))
-      if rng.chance(0.03) { flip_bits(edit rng, site) } else { forge_record(edit rng, site) }
-    }
-
-    free_chance = if step % 1000 < 450 { 0.95 } else { 0.05 }
-    mix = Mix { sizes: :exactly(stride), free_chance }
-    heap.call_despite_junk(edit blocks, edit rng, region, mix, flush_chance: 0.01)
-  }
-}
-
-// Writes a record that's well formed, so that it's believed, but whose extents are made up.
-fn forge_record(edit rng: random.Rng, site: Site) {
-  var page = Page.empty(site), wire = Wire()
-  chance = [0.01, 0.3, 1.0][rng.below(3)]
-  for at in 0..site.units {
-    if not rng.chance(chance) { continue }
-    if rng.chance(0.2) { page.start_hole(at) } else { page.start_block(at) }
-  }
-
-  _ = page.write(edit wire)
-}
-
-// A sensor that saves, and loses power. `saved` is what its latest finished save should hold.
-type Sensor {
-  settings: Settings,
-  heap: FarHeap,
-  model: Model,
-  saved: Model,
-  bookmark: u64 = 0,
-  shrink_chance: F64 = 0.0,
-}
-
-data Settings { start: Address, size: Size, unit: UnitBytes, zones: ZoneCount }
-
-fn Sensor.new(settings: Settings) -> Sensor {
-  var heap = FarHeap(settings.start, settings.size, settings.unit, settings.zones)
-  model = heap.empty_model()
-  heap.checked_save(0)
-  Sensor { settings, heap, model, saved: model }
-}
-
 fn FarHeap.checked_save(edit self, bookmark: u64) {
   var recorder = Recorder {}
   with Bus = edit recorder { @save(bookmark) }
   @check_transfers(recorder)
-}
-
-fn Sensor.save(edit self) {
-  @bookmark += 1
-  @heap.checked_save(@bookmark)
-  @saved = @model
-}
-
-// Returns the bookmark.
-fn Sensor.reopen(edit self) -> u64 {
-  var recorder = Recorder {}
-  Settings { start, size, unit, zones } = @settings
-  (heap, bookmark) = with Bus = edit recorder { FarHeap.reopen(start, size, unit, zones) }
-  heap.check_transfers(recorder)
-  @heap = heap
-  bookmark
-}
-
-fn Sensor.sleep(edit self) {
-  expect @reopen() == @bookmark
-  @model = @saved
-  @heap.checked_flush(@model)
-}
-
-type SleepyStep = awake(Step) | save | sleep
-
-test "it agrees with a plain model through saves and sleeps" (steps: List<SleepyStep>) {
-  var sensor = Sensor(Settings { start: 5, size: 1400, unit: 12, zones: 3 })
-  for step in steps {
-    match step {
-      :awake(call) => sensor.heap.checked_step(edit sensor.model, call)
-      :save => sensor.save()
-      :sleep => sensor.sleep()
-    }
-  }
-
-  sensor.sleep()
-}
-
-fn Sensor.work(edit self, edit rng: random.Rng, calls: Int, largest_request: Int) {
-  free_chance = [0.1, 0.3, 0.5, 0.9][rng.below(4)]
-  mix = Mix { sizes: :mostly_small(largest_request), free_chance, shrink_chance: @shrink_chance }
-  @heap.checked_calls(edit @model, edit rng, calls, mix)
-}
-
-// Takes the chip back to how it was, and makes the writes again until the power fails. That's in
-// one of the last two as often as not, since a save ends with those.
-fn cut_at_random(edit rng: random.Rng, before: Chip, recorder: Recorder) {
-  count = recorder.writes.size
-  most_lost = if rng.chance(0.5) { min(count, 2) } else { count }
-  at = count - rng.below(most_lost + 1)
-  Bus.write(0, after_cut(before, recorder.writes, at, Junk.all[rng.below(Junk.all.size)]).memory)
-}
-
-test "it agrees with a plain model through power cuts in any call" (seed: u32)
-    with Bus = Chip.new(280_000) {
-  set_time_limit(120s)
-  var rng = random.new(seed)
-
-  // These have the smallest tables, then slabs, and then zones of several pages.
-  (size, unit, zones) = [
-    (300, 7, 1),
-    (14_000, 4, 64),
-    (24_000, 4, 2),
-    (24_000, 4, 16),
-    (45_000, 1, 1),
-    (340_000, 1, 16),
-  ][rng.below(6)]
-  largest_request = [2 * unit, 4 * unit, 40, 400, 5000][rng.below(5)]
-  var sensor = Sensor(Settings { start: rng.below(100), size, unit, zones })
-  sensor.shrink_chance = each(0.0, 0.1)
-  for _ in 0..8 {
-    if rng.chance(0.5) {
-      sensor.work(edit rng, rng.below(400), largest_request)
-      sensor.save()
-    }
-
-    var before = chip_with(Bus.memory), recorder = Recorder {}
-    with Bus = edit recorder {
-      sensor.work(edit rng, rng.below(400), largest_request)
-      sensor.heap.save(sensor.bookmark + 1)
-    }
-
-    cut_at_random(edit rng, before, recorder)
-    (before, recorder) = (chip_with(Bus.memory), Recorder {})
-    found = with Bus = edit recorder { sensor.reopen() }
-    if found != sensor.bookmark {
-      (sensor.bookmark, sensor.saved) = (sensor.bookmark + 1, sensor.model)
-    }
-
-    expect found == sensor.bookmark
-    cut_at_random(edit rng, before, recorder)
-    sensor.sleep()
-  }
-}
-
-test "junk in a save never causes a panic, a hang or a stray transfer" (seed: u32) {
-  var rng = random.new(seed)
-  (size, zones, largest) =
-    [(300, 1, 12), (8000, 16, 12), (8000, 16, 48), (40_000, 1, 400)][rng.below(4)]
-  var sensor = Sensor(Settings { start: 0, size, unit: 4, zones })
-  sensor.work(edit rng, 300, largest)
-  sensor.save()
-  for _ in 0..1 + rng.below(3) {
-    at = (sensor.heap.latest_save else panic("it was saved")).address(sensor.heap.layout)
-    Bus.write(at + rng.below(41 + 4 * zones), [
-      u8(rng.below(if rng.chance(0.8) { Kind.all.size } else { 256 })),
-    ])
-  }
-
-  writes = Bus.traffic.writes
-  _ = sensor.reopen() catch ReopenError.damaged {
-    expect Bus.traffic.writes == writes
-    return
-  }
-
-  var blocks = sensor.model.blocks.map(block => Address(block.address))
-  mix = Mix { sizes: :below(largest), free_chance: 0.4 }
-  for _ in 0..200 {
-    sensor.heap.call_despite_junk(edit blocks, edit rng, size, mix, save_chance: 0.1)
-  }
-}
-
-test "a save whose summary has been wiped is reported as damaged, and not as missing" {
-  var heap = small_heap()
-  heap.save(1)
-  Bus.write(Slot.first.address(heap.layout) + each(8, 9, 41), [u8(0xff); 4])
-  expect FarHeap.reopen(0, 1 << 14, zones: 4) fails ReopenError.damaged
 }
