@@ -1,6 +1,7 @@
-import bytes
+// Compares the heap with the plain model in model.tests. The helpers come first, and the tests of
+// the heap's parts, such as frees.tests, share them.
+
 import random
-import sim
 import ./bus { Bus }
 import ./chip { Chip }
 import ./model { Block, Model }
@@ -8,150 +9,30 @@ import ./recorder { Recorder }
 
 with Bus = Chip.new(1 << 16)
 
+// Heaps to start from.
+
 // Four zones of 110 units.
 fn small_heap() -> FarHeap { FarHeap(0, 1 << 14, zones: 4) }
 
-test "freed memory is used again" {
-  var heap = small_heap()
-  blocks = List.filled_by(4, _ => heap.allocate(heap.largest_block()))
-  expect heap.allocate(1) fails :no_room
-  heap.free(blocks[2])
-  expect heap.allocate(heap.largest_block()) == blocks[2]
-}
-
-test "a request that every summary rules out costs nothing" {
-  var heap = small_heap()
-  for _ in 0..4 { _ = heap.allocate(heap.largest_block() - 64) }
-  heap.flush()
-  expect heap.allocate(each(65, 1 << 20, 1 << 56)) fails :no_room
-  expect heap.last_cost() == Cost {}
-}
-
-test "a search that finds nothing isn't repeated" {
-  var heap = FarHeap(0, 1 << 16, zones: 16)
-  for _ in 0..16 { _ = heap.allocate(heap.largest_block() - 9 * 32) }
-
-  // The last zone's bound hasn't been lowered yet.
-  expect heap.allocate(10 * 32) fails :no_room
-  expect heap.last_cost().transfers() > 0
-  expect heap.allocate(10 * 32) fails :no_room
-  expect heap.last_cost() == Cost {}
-}
-
-test "a run of new blocks shares its transfers" {
-  var heap = FarHeap(0, 1 << 16, unit: 4, zones: 16), total = Cost {}
-  size = each(4, 8, 12)
-  for _ in 0..1300 {
-    _ = heap.allocate(size)
-    total.add(heap.last_cost())
-  }
-
-  expect total.transfers() <= if size == 12 { 32 } else { 0 }
-}
-
-test "a small block that's freed is used again with no transfers" {
-  var heap = FarHeap(0, 1 << 16, zones: 16), rng = random.new(1)
-  sizes = List.filled_by(900, n => 32 + n % 2 * 32)
-  blocks = sizes.map(size => heap.allocate(size))
-  heap.flush()
-  for _ in 0..1000 {
-    n = rng.below(900)
-    heap.free(blocks[n])
-    expect heap.last_cost() == Cost {}
-    expect heap.allocate(sizes[n]) == blocks[n] and heap.last_cost() == Cost {}
+fn FarHeap.empty_model(self) -> Model {
+  Model {
+    first_address: @layout.blocks_start,
+    unit: @layout.unit,
+    zone_units: @layout.zone_units,
+    is_used: List.filled(Int(@layout.zones) * @layout.zone_units, false),
   }
 }
 
-test "a flush doesn't write a full slab whose frees have all been used again" {
-  var heap = FarHeap(0, 1 << 16, zones: 16)
-  blocks = List.filled_by(heap.largest_block() / 32, _ => heap.allocate(32))
-  heap.flush()
-  heap.free(blocks[7])
-  expect heap.allocate(32) == blocks[7]
-  heap.flush()
-  expect heap.last_cost() == Cost {}
-
-  heap.free(blocks[7])
-  heap.flush()
-  expect heap.last_cost().reads == 0 and heap.last_cost().writes == 1
-}
-
-test "a slab's holes serve other sizes before a request is refused" {
-  var heap = FarHeap(0, 1 << 16, zones: 16)
-  blocks = List.filled_by(heap.largest_block() / 64 * 16, _ => heap.allocate(64))
-  for address in blocks[10..13] { heap.free(address) }
-  expect heap.allocate(160) == blocks[10]
-  expect heap.allocate(64) fails :no_room
-}
-
-test "a slab goes on after four shrinks, and what they gave back is used before a refusal" {
-  var heap = FarHeap(0, 1 << 16, zones: 16)
-  blocks = List.filled_by(heap.largest_block() / 64 * 16, _ => heap.allocate(64))
-  shrunk = [blocks[0], blocks[1], blocks[54], blocks[200]]
-  for address in shrunk { heap.shrink(address, 32) }
-  heap.free(blocks[30])
-  expect heap.allocate(64) == blocks[30] and heap.last_cost() == Cost {}
-
-  // Its whole slot comes back when a shrunk block is freed.
-  heap.free(blocks[1])
-  expect heap.allocate(64) == blocks[1] and heap.slabs.zones().count() == 16
-
-  tails = List.filled_by(3, _ => heap.allocate(32)).sorted()
-  expect tails == [blocks[0] + 32, blocks[54] + 32, blocks[200] + 32]
-  expect heap.allocate(32) fails :no_room
-}
-
-test "slabs are started again once one of those that shrinks ended is half full" {
-  var heap = FarHeap(0, 1 << 16, zones: 16)
-  for _ in 0..3 * 5 { heap.shrink(heap.allocate(64), 32) }
-
-  // The first two of these are kept apart, in other zones than the rest.
-  for _ in 0..heap.largest_block() / 128 + 3 { _ = heap.allocate(64) }
-  expect heap.slabs.zones().is_empty()
-
-  heap.flush()
-  _ = heap.allocate(64)
-  expect heap.slabs.zones().count() == 1
-}
-
-test "a heap that's a quarter full keeps zones whole, however its blocks are freed"
-    with Bus = Chip.new(1 << 20) {
-  var heap = FarHeap(0, 1 << 20), rng = random.new(1)
-  var blocks = List.filled_by(1000, _ => heap.allocate(rng.below(440)))
-  for _ in 0..20_000 {
-    edit address = blocks[rng.below(1000)]
-    heap.free(address)
-    address = heap.allocate(rng.below(440))
+// Fills the first slab of a heap whose zones have five pages, and starts on the second.
+fn FarHeap.fill_large_slab(edit self, edit model: Model, stride: Int) {
+  for _ in 0..(model.zone_units + 1500) / stride {
+    expect model.add(Block { address: @allocate(stride), units: stride })
   }
 
-  for _ in 0..24 { expect heap.allocate(heap.largest_block()) succeeds }
+  expect @layout.pages() == 5 and @slabs.stride(0) == stride
 }
 
-test "empty blocks have different addresses" {
-  var heap = small_heap()
-  expect heap.allocate(0) != heap.allocate(0)
-}
-
-test "the heap stays within its local budget" {
-  // Room for one heap in a list is its exact size, where `bytes.memory_size` only estimates.
-  var heaps = List<FarHeap>()
-  expect sim.bytes_allocated(() => heaps.reserve(100)) <= 100 * local_budget
-
-  var heap = FarHeap(0, 1 << 16, unit: 4)
-  empty = bytes.memory_size(heap) else panic("a heap can be measured")
-  blocks = List.filled_by(5000, _ => heap.allocate(4))
-  for at in 0..blocks.size by 2 { heap.free(blocks[at]) }
-  expect bytes.memory_size(heap) == empty
-}
-
-test "pending frees that only fit a request together are applied before it's refused" {
-  var heap = small_heap()
-  blocks = List.filled_by(440, _ => heap.allocate(32)).sorted()
-  for at in [0, 2, 4, 6, 200, 202, 201, 400] { heap.free(blocks[at]) }
-  expect heap.allocate(96) == blocks[200]
-  expect heap.allocate(each(64, 1 << 20)) fails :no_room
-  expect heap.with_frees().is_empty()
-}
+// Calls that are checked against the model and the wire.
 
 // Checks that the last call kept to the tables, and counted exactly these transfers.
 fn FarHeap.check_transfers(self, recorder: Recorder) {
@@ -161,15 +42,6 @@ fn FarHeap.check_transfers(self, recorder: Recorder) {
 
 fn FarHeap.has_pending(self, zone: ZoneNumber) -> Bool {
   @pending.last_in(@layout, zone) is not none or @slabs.with_frees.has(zone)
-}
-
-fn FarHeap.empty_model(self) -> Model {
-  Model {
-    first_address: @layout.blocks_start,
-    unit: @layout.unit,
-    zone_units: @layout.zone_units,
-    is_used: List.filled(Int(@layout.zones) * @layout.zone_units, false),
-  }
 }
 
 fn FarHeap.checked_allocate(edit self, edit model: Model, size: Size) {
@@ -224,16 +96,6 @@ fn FarHeap.checked_shrink(edit self, edit model: Model, address: Address, size: 
   }
 }
 
-// This is mostly of the start of a block, with a size that's at most a unit too large for it.
-fn FarHeap.checked_random_shrink(edit self, edit model: Model, edit rng: random.Rng) {
-  block = rng.choice(model.blocks) else Block { address: model.first_address, units: 1 }
-  offset = if rng.chance(0.85) { 0 } else { rng.below(block.units + 2) }
-  units = if rng.chance(0.3) { block.units + rng.below(3) - 1 } else { rng.below(block.units) }
-  (address, size) =
-    (block.address + offset * model.unit, max(units * model.unit - rng.below(model.unit), 0))
-  @checked_shrink(edit model, address, size)
-}
-
 // After a flush, the chip has to say where every block and hole is, in each zone that has a block.
 fn FarHeap.checked_flush(edit self, model: Model) {
   var recorder = Recorder {}
@@ -252,6 +114,24 @@ fn FarHeap.checked_flush(edit self, model: Model) {
     expect listed == model.holes(zone)
     expect @bounds[zone] >= model.largest_hole(zone)
   }
+}
+
+fn FarHeap.checked_save(edit self, bookmark: u64) {
+  var recorder = Recorder {}
+  with Bus = edit recorder { @save(bookmark) }
+  @check_transfers(recorder)
+}
+
+// Histories of such calls.
+
+// This is mostly of the start of a block, with a size that's at most a unit too large for it.
+fn FarHeap.checked_random_shrink(edit self, edit model: Model, edit rng: random.Rng) {
+  block = rng.choice(model.blocks) else Block { address: model.first_address, units: 1 }
+  offset = if rng.chance(0.85) { 0 } else { rng.below(block.units + 2) }
+  units = if rng.chance(0.3) { block.units + rng.below(3) - 1 } else { rng.below(block.units) }
+  (address, size) =
+    (block.address + offset * model.unit, max(units * model.unit - rng.below(model.unit), 0))
+  @checked_shrink(edit model, address, size)
 }
 
 type Step = allocate(u8) | free(u8) | shrink(u32) | flush
@@ -313,6 +193,42 @@ fn FarHeap.fill_and_empty(
   while not model.blocks.is_empty() { @checked_free(edit model, rng.below(1 << 20)) }
   for _ in 0..@layout.zones { expect @allocate(@largest_block()) succeeds }
 }
+
+// Makes a random call on a heap whose tables may hold junk. Any report will do, since there's no
+// right answer any more, but its transfers and its blocks have to stay where they belong.
+fn FarHeap.call_despite_junk(
+  edit self,
+  edit blocks: List<Address>,
+  edit rng: random.Rng,
+  region: Size,
+  mix: Mix,
+  flush_chance: F64 = 0.0,
+  save_chance: F64 = 0.0,
+) {
+  var recorder = Recorder {}
+  with Bus = edit recorder {
+    {
+      if rng.chance(flush_chance) {
+        @flush()
+      } else if rng.chance(save_chance) {
+        @save(0)
+      } else if rng.chance(mix.shrink_chance) and rng.choice(blocks) is some(address) {
+        @shrink(address, mix.sizes.draw(edit rng))
+      } else if not blocks.is_empty() and rng.chance(mix.free_chance) {
+        @free(blocks.swap_remove(rng.below(blocks.size)))
+      } else {
+        size = mix.sizes.draw(edit rng)
+        address = @allocate(size)
+        expect @layout.blocks_start <= address and address + size <= region
+        blocks.push(address)
+      }
+    } catch _ {}
+  }
+
+  @check_transfers(recorder)
+}
+
+// The tests.
 
 test "it agrees with a plain model in a few tiny zones" (steps: List<Step>) {
   var heap = FarHeap(5, 1400, unit: 12, zones: 3), model = heap.empty_model()
@@ -383,20 +299,6 @@ test "it agrees with a plain model as blocks are shrunk" (seed: u32) with Bus = 
   heap.fill_and_empty(edit rng, calls: 300, sizes: :below(largest_request + 1), shrink_chance)
 }
 
-test "a block can start, end and be shrunk at the edge of a page or of its zone" {
-  var heap = FarHeap(0, 25_724, unit: 1, zones: 1), model = heap.empty_model()
-  expect model.zone_units == 5 * 1024
-  start = each(1, 1023, 1024)
-  end = each(2047, 2048, 2049, 5119, 5120)
-  heap.checked_allocate(edit model, start)
-  heap.checked_allocate(edit model, end - start)
-  if each(false, true) { heap.checked_allocate(edit model, 1) }
-
-  new_end = each(1025, 2047, 2048, 2049, 5119, 5120, 5121)
-  heap.checked_shrink(edit model, model.first_address + start, new_end - start)
-  heap.checked_flush(model)
-}
-
 test "it agrees with a plain model on a sensor's records, and they're cheap"
     with Bus = Chip.new(8 << 20) {
   set_time_limit(120s)
@@ -427,56 +329,7 @@ test "it agrees with a plain model on a sensor's records, and they're cheap"
   expect model.blocks.size == 30_000 and total.transfers() < 2000
 }
 
-// Makes a random call on a heap whose tables may hold junk. Any report will do, since there's no
-// right answer any more, but its transfers and its blocks have to stay where they belong.
-fn FarHeap.call_despite_junk(
-  edit self,
-  edit blocks: List<Address>,
-  edit rng: random.Rng,
-  region: Size,
-  mix: Mix,
-  flush_chance: F64 = 0.0,
-  save_chance: F64 = 0.0,
-) {
-  var recorder = Recorder {}
-  with Bus = edit recorder {
-    {
-      if rng.chance(flush_chance) {
-        @flush()
-      } else if rng.chance(save_chance) {
-        @save(0)
-      } else if rng.chance(mix.shrink_chance) and rng.choice(blocks) is some(address) {
-        @shrink(address, mix.sizes.draw(edit rng))
-      } else if not blocks.is_empty() and rng.chance(mix.free_chance) {
-        @free(blocks.swap_remove(rng.below(blocks.size)))
-      } else {
-        size = mix.sizes.draw(edit rng)
-        address = @allocate(size)
-        expect @layout.blocks_start <= address and address + size <= region
-        blocks.push(address)
-      }
-    } catch _ {}
-  }
-
-  @check_transfers(recorder)
-}
-
 test "errors say what went wrong" {
   expect "{HeapError.bad_free(4096)}" == "0x00001000 was freed, but wasn't a block in use"
   expect "{LayoutError.zones_too_large}".starts_with("a zone has over 65517 units")
-}
-
-// Fills the first slab of a heap whose zones have five pages, and starts on the second.
-fn FarHeap.fill_large_slab(edit self, edit model: Model, stride: Int) {
-  for _ in 0..(model.zone_units + 1500) / stride {
-    expect model.add(Block { address: @allocate(stride), units: stride })
-  }
-
-  expect @layout.pages() == 5 and @slabs.stride(0) == stride
-}
-
-fn FarHeap.checked_save(edit self, bookmark: u64) {
-  var recorder = Recorder {}
-  with Bus = edit recorder { @save(bookmark) }
-  @check_transfers(recorder)
 }
