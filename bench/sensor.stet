@@ -1,6 +1,6 @@
 // Times a sensor's records on a chip that's kept about 85% full. A run's time is the processor's
-// plus the wire's. With no arguments this runs the load in TICKET.md, and with `all`, or their
-// names, it runs variations on it.
+// plus the wire's. With no arguments this runs the standard load, whose speed README.md gives.
+// With `all`, or their names, it runs variations on it.
 
 import farheap { FarHeap }
 import random
@@ -10,11 +10,11 @@ import farheap/chip { Chip }
 const setup_nanos = 3200
 const byte_nanos = 100
 
-// How the load differs from the ticket's:
+// How the load differs from the standard one:
 // - by_bytes frees whenever the heap is over its limit, so frees and allocations come in bursts.
 // - stragglers puts the oldest record in the place of one that's freed at random, so it lives on.
 table Load   | chip_bytes: Int | zones: Int | percent: Int | rounds: Int | flush_every: Int {
-  ticket     | 8 << 20         | 64         | 85           | 10_000_000  | 10_000
+  standard   | 8 << 20         | 64         | 85           | 10_000_000  | 10_000
   by_bytes   | 8 << 20         | 64         | 85           | 1_000_000   | 10_000
   stragglers | 8 << 20         | 64         | 85           | 1_000_000   | 10_000
   emptier    | 8 << 20         | 64         | 80           | 1_000_000   | 10_000
@@ -38,7 +38,7 @@ fn main() -> u8 {
     }
   }
 
-  if loads.is_empty() { loads.push(:ticket) }
+  if loads.is_empty() { loads.push(:standard) }
   Console.print("load        blocks  refused  transfers       bytes   wire ms   cpu ms  total ms")
   for load in loads {
     with Bus = Chip.new(load.chip_bytes) { measure(load) }

@@ -7,4 +7,4 @@ out=$(mktemp -d)
 trap 'rm -rf "$out"' EXIT
 stet build bench/sensor.stet -o "$out/sensor"
 "$out/sensor" | tee "$out/table"
-awk '$1 == "ticket" && $3 <= 20 && $6 <= 2566 { ok = 1 } END { exit !ok }' "$out/table"
+awk '$1 == "standard" && $3 <= 20 && $6 <= 2566 { ok = 1 } END { exit !ok }' "$out/table"

@@ -1,4 +1,4 @@
-// Cuts the power at each write in turn. farheap.tests does so at random, in longer runs.
+// Cuts the power at each write in turn. saves.tests does so at random, in longer runs.
 
 import farheap { FarHeap, ReopenError }
 import farheap/bus { Bus }
