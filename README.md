@@ -1,13 +1,27 @@
 # farheap
 
-An allocator for a large memory chip on a slow wire, where every transfer pays a setup cost. Block
-headers and free lists live on the chip. Locally it keeps 1,024 bytes, however many blocks there
-are: a bound on each zone's largest hole, a queue of frees, and a few holes that are ready to use.
-A call that visits the chip also needs up to 5,120 bytes of stack on x86-64, plus your bus driver's.
-A heap that has been saved can be reopened after sleep, a reset or a power cut.
+farheap is a memory allocator for a device, such as a salmon pen's sensor, that has very little fast
+memory and a large memory chip at the end of a slow wire. You ask it for a block of some size, and
+it gives you an address on the chip. Every transfer over the wire pays a setup cost, so the heap
+makes as few as it can, and tells you what each call cost. A heap that has been saved can be
+reopened after sleep, a reset or a power cut.
 
-## Using it
-Add the package with `stet add DIR pen/farheap`, where DIR is this folder.
+The heap keeps most of its bookkeeping on the chip. It takes 1,024 bytes of local memory, however
+many blocks there are. A call also needs up to 5,120 bytes of stack on x86-64, plus whatever your
+driver for the wire needs.
+
+## Running the example
+Make a program and add the package to it, where DIR is this folder:
+
+```sh
+stet new sensor tool empty
+cd sensor
+stet add DIR pen/farheap
+```
+
+Put this in src/main.stet. It stores two readings on a simulated chip, and saves the heap after
+each, as a sensor would before it sleeps. A save includes a bookmark, which is any number that you
+want back when you wake.
 
 ```stet
 import pen/farheap { FarHeap, ReopenError }
@@ -37,10 +51,29 @@ fn main() {
 }
 ```
 
+`stet run` then prints the address of each reading, and of the one before it:
+
+```text
+stored 122880 after 0
+stored 122912 after 122880
+```
+
 `Chip` is a simulation. For a real chip, provide the port `Bus`, which has just `read` and `write`.
 demo/main.stet is a longer example, and test/firmware.c provides the bus from C. Your first
 `stet release` takes a few minutes, since it checks the package's proofs again.
 
+## How the heap divides the chip
+- A **unit** is the smallest amount that the heap hands out, which is 32 bytes by default. Every
+  block is a whole number of units, and its address is a multiple of the unit.
+- A **zone** is one of the equal parts that the heap's memory is divided into. There are 64 by
+  default. A block lies in one zone, so fewer zones allow larger blocks.
+- A **hole** is a run of free units in one zone.
+- The **tables** are the start of the heap's region, which it keeps for itself. They hold its saves,
+  a **header** that says where each block or hole starts, and a **free list** of the holes.
+- The **summary** is what the heap knows locally about each zone. It has a **bound** on the size of
+  the zone's largest hole, so a request needn't read a zone that's too full for it.
+
+## The calls
 | Call | What it does |
 |-|-|
 | `FarHeap(start, size, unit: 32, zones: 64)` | Makes an empty heap in a region of the chip, and cancels any save with that start. |
@@ -50,40 +83,40 @@ demo/main.stet is a longer example, and test/firmware.c provides the bus from C.
 | `flush()` | Does the waiting work now, say while the sensor is idle. It's never required. |
 | `save(bookmark)` | Flushes, and records which blocks are in use, with any 64-bit number. |
 | `FarHeap.reopen(start, size, unit: 32, zones: 64)` | Returns the heap and the bookmark of the latest save, or fails with `:no_saved_heap`. |
-| `last_cost()` | The reads, writes and bytes of the latest call, even if it failed. |
-| `largest_block()` | The size of a zone, which no block can exceed. |
+| `last_cost()` | Returns the reads, writes and bytes of the latest call, even if it failed. |
+| `largest_block()` | Returns the size of a zone, which no block can exceed. |
 
-Blocks are rounded up and aligned to `unit` bytes, and each unit costs four more bytes for headers.
-There are at most 64 zones, of at most 65,517 units each, so a chip over about 140 MiB needs a
-larger unit. Addresses have 32 bits.
+Each unit costs four more bytes in the tables. There are at most 64 zones, of at most 65,517 units
+each, so a chip over about 140 MiB needs a larger unit. Addresses have 32 bits.
 
 Frees are applied later, so a free of something that isn't a block may be reported by a later call,
 as `:bad_free(address)`. The heap is unharmed, but that call hasn't done its own job, so make it
 again, unless it was the free of that very address. A second free of an address that has since been
 handed out again can't be noticed, and frees the new block.
 
-If you don't know how much you'll need, allocate the most, and `shrink` the block afterward. The new
-size is rounded up as a request is, so 0 keeps one unit. The block's present size changes nothing,
-and a larger one fails with `ShrinkError.too_large`. An address that isn't the start of a block in
-use fails with `ShrinkError.not_a_block`, in that same call. Like any call, a shrink may report an
-earlier bad free or damage instead, as a `HeapError`.
+If you don't know how much you'll need, allocate the most, and `shrink` the block afterward. Such a
+block is called a **capture**, and it's **open** until you shrink it. The new size is rounded up as
+a request is, so 0 keeps one unit. The block's present size changes nothing, and a larger one fails
+with `ShrinkError.too_large`. An address that isn't the start of a block in use fails with
+`ShrinkError.not_a_block`, in that same call. Like any call, a shrink may report an earlier bad free
+or damage instead, as a `HeapError`.
 
 If the heap notices that its headers have been overwritten, that call and all later ones fail with
 `:damaged`. But they have no checksum, so a flipped bit usually goes unnoticed, and the heap may
 then hand out memory that's in use.
 
 ### Where blocks go
-**A request goes to the lowest zone that has room for it.** So the blocks that you keep gather at
-the low end, and the other zones stay whole for large requests. The heap bends that rule in two
-ways:
-- To save transfers, it keeps a few of one zone's holes ready, and uses those first. Requests of up
-  to 64 units fill that zone before they move on, and then pass over any that's half full. Larger
-  ones don't draw them into a new zone while they have room lower down. Blocks of one or two units
-  mostly get zones of their own.
-- A block right after an open capture would shut in the end that it gives back. So once you've
-  shrunk a block, the next ones are kept apart, in different holes or zones. Captures then pack
-  tightly, even if you store a reading or open one other capture before the shrink. That needs 16
-  zones or more.
+**The rule is first fit: a request goes to the lowest zone that has room for it.** So the blocks
+that you keep gather at the low end, and the other zones stay whole for large requests. The rule has
+two exceptions:
+- **Runs of small requests.** To save transfers, the heap keeps a few of one zone's holes ready, and
+  uses those first. Requests of up to 64 units fill that zone before they move on, and then pass
+  over any that's half full. Larger ones don't draw them into a new zone while they have room lower
+  down. Blocks of one or two units mostly get zones of their own.
+- **Keeping captures apart.** A block right after an open capture would shut in the end that it
+  gives back. So once you've shrunk a block, the next ones are kept apart, in different holes or
+  zones. Captures then pack tightly, even if you store a reading or open one other capture before
+  the shrink. That needs 16 zones or more.
 
 **The limit is that the heap can't know how long a block will live.** Small blocks that you keep can
 end up between short-lived ones, and break their room into pieces. A third open capture isn't kept
@@ -106,12 +139,13 @@ empty zones, on a chip of any size.
 Reopening gives exactly the blocks that were in use at the latest save, and undoes the allocations,
 shrinks and frees since. If the power fails in a save, it gives either that save or the one before.
 A save that reports a bad free or damage has saved nothing. Reopen with the settings that made the
-heap, and don't go on using an earlier `FarHeap` for the same region.
+heap, since any others give `:no_saved_heap`. Don't go on using an earlier `FarHeap` for the same
+region.
 
 **Reopening doesn't undo what you wrote in blocks.** A block that you've freed since the save may be
 handed out again. If you write to it and the power then fails, the old block comes back with the new
 bytes in it. So if its old contents would matter, save after the free and before you write to any
-new block. That goes for the end of a block that you've shrunk, too. In the same way, write a record
+new block. That goes for the end of a block that you've shrunk, too. In the same way, write a block
 before you save the bookmark that leads to it.
 
 **A heap that's made over a saved one, with another start, overwrites it.** It doesn't cancel that
@@ -127,24 +161,25 @@ may hand out memory that's in use.
 
 **One damaged zone may stop all saving.** `reopen` and `allocate` may then succeed at each waking,
 and `save` fail with `:damaged`. There's no repair, but the heap hasn't touched what's in your
-blocks. To recover, reopen for the bookmark, and without allocating, read the records that you need
+blocks. To recover, reopen for the bookmark, and without allocating, read the blocks that you need
 and send or copy them elsewhere. Then make a new heap with the same start. You lose the save and
-every block, in all of the zones, so any record that you didn't copy is gone.
+every block, in all of the zones, so anything that you didn't copy is gone.
 
 ## How it works
-- Each zone has a record on the chip, apart from its blocks. It holds their headers, in about seven
-  bits each or less, and the free list (positions.stet, page.stet). A zone of over 4,096 units has a
-  record for each page of 1,024.
-- A sweep reads a record in one transfer, makes all the changes that are waiting, and sends them
+- Each zone has a **record** in the tables. It holds the zone's headers, in about seven bits each or
+  less, and its free list (page.stet, positions.stet). A zone of over 4,096 units is divided into
+  **pages** of 1,024, with a record for each.
+- A **sweep** reads a record in one transfer, makes all the changes that are waiting, and sends them
   back in one burst. It also finds the zone's exact bound (sweep.stet, visit.stet).
-- A request only visits zones whose bound allows it, and then those with frees pending
-  (search.stet). Blocks are then carved from that zone's largest holes, with no transfers, and their
-  headers wait for its next sweep (lane.stet).
-- Frees wait in order of address, in a byte or two each. When there's no room for another, the zone
-  with the most has them applied (pending.stet).
-- In a heap of 16 zones or more, blocks of one and two units get zones of their own, called slabs.
-  Most frees there are checked locally, and used again before the chip hears of them (slabs.stet). A
-  new slab isn't started above three zones that are over half free.
+- A request only visits zones whose bound allows it, and then those with frees pending (search.stet,
+  placement.stet). A few of that zone's largest holes are then kept locally, as the **lane**. Blocks
+  are carved from them with no transfers, and their headers wait for the next sweep (lane.stet).
+- Frees wait in a queue, in order of address, and take a byte or two each. When there's no room for
+  another, the zone with the most has them applied (pending.stet, frees.stet).
+- In a heap of 16 zones or more, blocks of one and two units get zones of their own, called
+  **slabs**. Each has a **mark**, below which all of its holes are known locally. So most frees
+  there are checked locally, and used again before the chip hears of them (slabs.stet). A new slab
+  isn't started above three zones that are over half free.
 - A shrink sends its zone's waiting changes, starts a hole at the block's new end, and sweeps the
   zone (shrink.stet). Slabs can keep track of four shrunk blocks between them (tails.stet). One that
   meets another becomes an ordinary zone.
@@ -193,9 +228,7 @@ The last two have large zones, whose records are all backed up together. Backups
 heap: with a save every 10,000 calls, bench/sensor.stet's load takes 4.0 s on the wire.
 
 ## What's proved
-Here "the tables" are the part of the region that the heap keeps for its headers and saves.
-
-**Whatever the chip contains, even junk,** for a new heap and a reopened one alike:
+**Whatever the chip contains, even junk,** these hold for a new heap and a reopened one alike:
 - Every call ends, if your bus driver's calls do. The heap's code only panics if a single call moves
   4 GiB. That leaves out running out of stack, and a panic in your driver.
 - A request never reads a zone that its summary rules out. It's refused only when no frees are
@@ -208,8 +241,8 @@ Here "the tables" are the part of the region that the heap keeps for its headers
 - A reopening that fails writes nothing, and making a heap takes at most 3 transfers.
 - No call allocates local memory. That's proved with `Chip` as the bus, and not with your driver.
 
-**As long as the chip keeps what the heap writes to the tables,** after any series of calls,
-including bad frees:
+**As long as the chip keeps what the heap writes to the tables,** these hold after any series of
+calls, including bad frees:
 - A new block overlaps no block that's in use.
 - A free that succeeds takes away the block that starts at its address, if there is one. Nothing
   else takes a block away, and a call that fails changes no block.
@@ -244,20 +277,25 @@ proofs/soundness.stet says what each call keeps true. To read a file without its
 
 ## What's only tested
 The tests compare each call with a plain model, watch the wire, and read the chip's records with a
-plain decoder of their own.
+plain decoder of their own. They check these things, which aren't proved:
 - Each bad free is reported once, at the latest by a `flush`, and no good free is reported.
-- Which regions `FarHeap` accepts, and that its zones use nearly all of the region.
+- `FarHeap` accepts the regions that it should, and its zones use nearly all of the region.
 - A heap takes at most 1,024 bytes. test/stack.sh checks the limit on the stack against the
   compiler's count of the deepest call.
-- How few transfers a call takes, and the bursts. test/sensor.sh holds the benchmark to its limits
-  on the wire, and its processor time is measured by hand.
-- Where blocks go, and how well they pack, on fixed loads and on loads drawn at random.
+- Calls take few transfers, and nearby changes go out in one burst. test/sensor.sh holds the
+  benchmark to its limits on the wire, and its processor time is measured by hand.
+- Blocks go where the rule says, and pack well, on fixed loads and on loads drawn at random.
 - A few shrinks of small records cost a busy heap about as much as copying them.
 - A wiped record is reported as `:damaged`, and you can recover from it as above.
 - Reopening finds a save if its settings are the same, and otherwise fails with `:no_saved_heap`.
   Junk would have to match 17 bytes to pass for one.
 - A new heap cancels a save. If that's cut, or the first save is, there's a whole save or none. The
   tests cut every write of those, with six kinds of junk, and cut the other calls too.
-- The cost of waking, and that a save made by an earlier version reopens.
+- Waking is cheap, and a save made by an earlier version reopens.
 - The package can be released with a driver of your own, in C (test/firmware.sh) or in Stet
   (slow/importer.sh). The second takes minutes, so run it by hand after changing a proof.
+
+## Running the checks
+`stet prove` checks the proofs, which takes a few minutes the first time. `stet test` runs the tests
+beside the code and in tests/, and `stet test --scripts` also runs the scripts in test/, which check
+what's built. AGENTS.md says where a new test belongs.
