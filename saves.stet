@@ -73,13 +73,7 @@ fn FarHeap.snapshot(self, bookmark: u64) -> Snapshot {
     and result.ends_after(@layout.zones)
 
   var snapshot = Snapshot(bookmark, @lane)
-  for zone in 0..@layout.zones {
-    invariant snapshot.has_lane(@lane)
-      and snapshot.bookmark() == bookmark
-      and snapshot.ends_after(zone)
-
-    snapshot.set_entry(zone, @entry(zone))
-  }
+  for zone in 0..@layout.zones { snapshot.set_entry(zone, @entry(zone)) }
 
   snapshot
 }
